@@ -1,0 +1,15 @@
+# Notes
+
+## Open questions
+- **Who is a repeated loser?** SPEC.md doesn't say. Here it's a task that has been restarted a set number of times, for any cause, since its last clean turn, which is one with a commit and no restart. Counting only back-to-back failures would almost never fire, since a restarted task begins its next turn at the retry address and commits at once.
+- **Is a task inside a range before its first instruction has run?** Here it is, as in Linux. It restarts, though it has no work to lose.
+- **May a range have stores before its last one?** Here it may, since a free list's push has to link its node first. A restart doesn't undo them, so they must only write words that the task owns. The package can't check that.
+
+## Rules that must always hold
+1. If my task is preempted, migrated or signaled before its committing store, it restarts at its retry address.
+2. If it's interrupted after that store, it never restarts, so nothing is done twice.
+3. The per-core counters sum to exactly the number of committed increments.
+4. No node of a free list is lost or handed out twice.
+5. An extension never runs past the cap, and each of its ticks comes off that task's next turn.
+6. A range that the kernel couldn't restart safely is refused, and the refusal changes nothing.
+7. Each retry is reported once, under its cause.
