@@ -1,0 +1,34 @@
+// The simulated processor's instruction set. Code and data are separate: an Address is the position
+// of an instruction, and memory is a row of 64-bit words.
+
+pub type Address = Size
+pub type Register = r0 | r1 | r2 | r3 | r4 | r5 | r6 | r7
+
+// An instruction that uses memory names the word whose number is `base` plus `offset`.
+pub type Instruction =
+  | set(to: Register, value: Int)
+  | add(to: Register, from: Register, amount: Int)
+  | read_core(to: Register)
+  | load(to: Register, base: Register, offset: Int)
+  | store(from: Register, base: Register, offset: Int)
+  | exchange(register: Register, base: Register, offset: Int)  // Swaps the two atomically.
+  | jump(target: Address)
+  | jump_if_zero(test: Register, target: Address)
+  | jump_unless_zero(test: Register, target: Address)
+  | work(ticks: Ticks)  // Stands for computing that touches no shared memory.
+  | yield               // Gives up the rest of the turn.
+  | resume              // Returns from a signal handler.
+  | halt
+
+// A number of ticks that something takes, which is at least one.
+pub type Ticks = Size where it >= 1
+
+pub fn Instruction.target(self) -> Address? {
+  match self {
+    :jump(target) | :jump_if_zero(_, target) | :jump_unless_zero(_, target) => target
+    else => none
+  }
+}
+
+// Whether the instruction at the next address may run after this one.
+pub fn Instruction.falls_through(self) -> Bool { self is not (:jump(_) | :resume | :halt) }
