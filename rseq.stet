@@ -5,6 +5,7 @@ pub module
 
 import ./src/instruction
 import ./src/program
+import ./src/section
 
 pub type Address = instruction.Address
 pub type Instruction = instruction.Instruction
@@ -13,3 +14,5 @@ pub type Ticks = instruction.Ticks
 
 pub type BadProgram = program.BadProgram
 pub type Program = program.Program
+pub type BadSection = section.BadSection
+pub type Section = section.Section

@@ -32,3 +32,9 @@ pub fn Instruction.target(self) -> Address? {
 
 // Whether the instruction at the next address may run after this one.
 pub fn Instruction.falls_through(self) -> Bool { self is not (:jump(_) | :resume | :halt) }
+
+// Whether a section may hold this. An exchange would publish a change before the commit, and the
+// rest would leave the core or the handler with the section half done.
+pub fn Instruction.can_restart(self) -> Bool {
+  self is not (:exchange(_, _, _) | :yield | :resume | :halt)
+}

@@ -1,5 +1,6 @@
-// A task's code, checked so that it can never leave the program.
+// A task's code and its registered sections, checked so that the kernel can always restart them.
 import ./instruction { Address, Instruction }
+import ./section { BadSection, Section, default_max_length }
 
 pub type BadProgram = runs_off_the_end | jump_outside(at: Address) | handler_outside
 
@@ -13,17 +14,79 @@ BadProgram is Shown {
   }
 }
 
+// The lowest and highest addresses of the jumps that lead to one instruction.
+data Sources { first: Address, last: Address }
+
 // A task starts at address 0. A signal sends it to the handler, if there is one.
-pub type Program { pub readonly code: List<Instruction>, pub readonly handler: Address? }
+//
+// The private lists have an item for each address. They make finding a section one load, and let
+// registering one look at nothing but its own instructions, however large the program is.
+pub type Program {
+  pub readonly code: List<Instruction>,
+  pub readonly handler: Address?,
+  pub readonly sections: List<Section>,
+  covering: List<Section?>,
+  sources: List<Sources?>,
+  is_retry: List<Bool>,
+}
 
 pub fn Program.new(take code: List<Instruction>, handler: Address? = none) -> Program
     fails BadProgram {
   if code.last() is not some(last) or last.falls_through() { fail BadProgram.runs_off_the_end }
   if handler is some(entry) and entry >= code.size { fail BadProgram.handler_outside }
+
+  sources = jump_sources(code)
+  covering = List<Section?>.filled(code.size, none)
+  is_retry = List.filled(code.size, false)
+  Program { code, handler, sections: [], covering, sources, is_retry }
+}
+
+fn jump_sources(code: [Instruction]) -> List<Sources?> fails BadProgram {
+  var sources = List<Sources?>.filled(code.size, none)
   for at, instruction in code {
     target = instruction.target() else continue
     if target >= code.size { fail BadProgram.jump_outside(at) }
+    sources[target] = Sources { first: sources[target]?.first else at, last: at }
   }
 
-  Program { code, handler }
+  sources
+}
+
+// The section in which a task is if its next instruction is at this address. It takes constant
+// time.
+pub fn Program.section_at(self, address: Address) -> Section? { try @covering.get(address) }
+
+// Makes a range restartable, or fails and changes nothing.
+pub fn Program.register(edit self, section: Section, max_length: Size = default_max_length)
+    fails BadSection {
+  @check(section, max_length)
+  for at in section.start..section.commit + 1 { @covering[at] = section }
+  @is_retry[section.retry] = true
+  @sections.push(section)
+}
+
+fn Program.check(self, section: Section, max_length: Size) fails BadSection {
+  Section { start, commit, retry } = section
+  if commit < start { fail :backward }
+  if commit >= @code.size or retry >= @code.size { fail :outside_code }
+  if commit - start >= max_length { fail :too_long(max_length) }
+  if @code[commit] is not :store(_, _, _) { fail :commit_is_not_a_store }
+
+  // A restart has to take the task out of every section, or it would wait in the middle of one.
+  if section.contains(retry) or @covering[retry] is not none { fail :retry_inside(retry) }
+
+  for at in start..commit + 1 {
+    if @covering[at] is some(other) { fail :overlaps(other) }
+    if @is_retry[at] { fail :retry_inside(at) }
+    if not @code[at].can_restart() { fail :cannot_restart(at) }
+    if @code[at].target() is some(target) and start <= target <= at { fail :loops(at) }
+    if at > start and @is_entered_from_outside(at, section) { fail :entered_midway(at) }
+  }
+}
+
+// A task that came in midway could commit values that it had read before an interruption.
+fn Program.is_entered_from_outside(self, at: Address, section: Section) -> Bool {
+  if @handler == at { return true }
+  sources = @sources[at] else return false
+  sources.first < section.start or sources.last > section.commit
 }
