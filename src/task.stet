@@ -1,0 +1,115 @@
+// One task, and the processor that runs it a tick at a time.
+import ./instruction { Address, Register }
+import ./memory { Costs, Memory }
+import ./program { Program }
+import ./stats { Stats }
+
+pub type Fault = outside_memory | overflow | not_in_handler
+pub type State = waiting | running | halted | faulted(fault: Fault, at: Address)
+
+// What a tick did, as far as the scheduler cares.
+pub type Outcome = ran | committed | yielded | ended
+
+data Context { pc: Address, registers: [Int; 8] }
+
+pub type Task {
+  pub readonly program: Frozen<Program>,
+  pub readonly state: State = :waiting,
+  pub readonly core: Size,  // Where it's running or waiting, or where it ended.
+  pub readonly stats: Stats = Stats {},
+  context: Context,
+  // An instruction takes effect in its first tick. These are the ticks that it still has to pay.
+  stall: Int = 0,
+}
+
+// The task starts with the argument in r0, and 0 in its other registers.
+pub fn Task.new(take program: Frozen<Program>, core: Size, argument: Int) -> Task {
+  Task { program, core, context: Context { pc: 0, registers: [argument, 0, 0, 0, 0, 0, 0, 0] } }
+}
+
+// The address of the instruction that it will run next.
+pub fn Task.pc(self) -> Address { @context.pc }
+
+pub fn Task.value(self, register: Register) -> Int { @context.registers[Int(register)] }
+
+pub fn Task.has_ended(self) -> Bool { @state is :halted | :faulted(_, _) }
+
+internal fn Task.dispatch(edit self) {
+  require @state is :waiting
+
+  @state = :running
+}
+
+internal fn Task.tick(edit self, edit memory: Memory, costs: Costs) -> Outcome {
+  require @state is :running
+
+  @stats.ticks += 1
+  if @stall > 0 {
+    @stall -= 1
+    return :ran
+  }
+
+  pc = @context.pc
+  @execute(edit memory, costs) catch fault {
+    @state = :faulted(fault, pc)
+    :ended
+  }
+}
+
+fn Task.execute(edit self, edit memory: Memory, costs: Costs) -> Outcome fails Fault {
+  pc = @context.pc
+  var next = pc + 1, outcome = Outcome.ran
+  match @program.code[pc] {
+    :set(to, value) => @put(to, value)
+    :add(to, from, amount) => @put(to, @value(from).checked_add(amount) else fail Fault.overflow)
+    :read_core(to) => @put(to, @core)
+    :load(to, base, offset) => {
+      word = @reach(edit memory, base, offset, costs)
+      @put(to, memory.words[word])
+    }
+    :store(from, base, offset) => {
+      word = @reach(edit memory, base, offset, costs)
+      memory.write(word, @value(from))
+      if @program.section_at(pc) is some(section) and section.commit == pc {
+        @stats.commits += 1
+        outcome = :committed
+      }
+    }
+    :exchange(register, base, offset) => {
+      word = @reach(edit memory, base, offset, costs)
+      found = memory.words[word]
+      memory.write(word, @value(register))
+      @put(register, found)
+      @stall += costs.atomic
+      @stats.atomics += 1
+    }
+    :jump(target) => next = target
+    :jump_if_zero(test, target) => if @value(test) == 0 { next = target }
+    :jump_unless_zero(test, target) => if @value(test) != 0 { next = target }
+    :work(ticks) => @stall = ticks - 1
+    :yield => outcome = :yielded
+    :resume => fail Fault.not_in_handler
+    :halt => {
+      @state = :halted
+      return :ended
+    }
+  }
+
+  @context.pc = next
+  outcome
+}
+
+fn Task.put(edit self, register: Register, value: Int) { @context.registers[Int(register)] = value }
+
+// Returns the number of the word that an instruction names, and charges for a cache miss.
+fn Task.reach(edit self, edit memory: Memory, base: Register, offset: Int, costs: Costs) -> Size
+    fails Fault {
+  word = @value(base).checked_add(offset) else fail :outside_memory
+  if not 0 <= word < memory.words.size { fail :outside_memory }
+  if memory.fetch(word, @core) {
+    @stall += costs.cache_miss
+    @stats.cache_misses += 1
+  }
+
+  word
+}

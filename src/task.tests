@@ -1,0 +1,72 @@
+import ./instruction { Instruction }
+import ./section { Section }
+
+fn started(program: Program, core: Size = 0, argument: Int = 0) -> Task {
+  var task = Task.new(Frozen.of(program), core, argument)
+  task.dispatch()
+  task
+}
+
+fn Task.finish(edit self, edit memory: Memory) {
+  while not @has_ended() { _ = @tick(edit memory, Costs {}) }
+}
+
+fn finished(code: List<Instruction>, edit memory: Memory, core: Size = 0) -> Task {
+  var task = started(Program.new(code), core)
+  task.finish(edit memory)
+  task
+}
+
+test "a task loops, loads, stores and exchanges" {
+  code: List<Instruction> = [
+    :read_core(:r1),
+    :load(:r2, :r1, -1),
+    :add(:r2, :r2, 10),
+    :store(:r2, :r1, -1),
+    :add(:r0, :r0, -1),
+    :jump_unless_zero(:r0, 1),
+    :jump_if_zero(:r0, 8),
+    :halt,
+    :set(:r3, 7),
+    :exchange(:r3, :r0, 0),
+    :halt,
+  ]
+
+  var memory = Memory([4, 5]), task = started(Program.new(code), core: 2, argument: 3)
+  task.finish(edit memory)
+  expect memory.words == [7, 35] and task.value(:r3) == 4 and task.state == :halted
+  expect task.stats.commits == 0
+}
+
+test "work, atomics and words from another core's cache take extra ticks" {
+  var memory = Memory([0])
+  expect finished([:work(9), :halt], edit memory).stats == Stats { ticks: 10 }
+  expect finished([:load(:r1, :r0, 0), :halt], edit memory).stats == Stats { ticks: 2 }
+
+  twice: List<Instruction> = [:exchange(:r1, :r0, 0), :store(:r1, :r0, 0), :halt]
+  expect finished(twice, edit memory, core: 1).stats
+    == Stats { ticks: 3 + 40 + 20, atomics: 1, cache_misses: 1 }
+}
+
+test "a bad instruction ends its task, and changes no memory" {
+  (bad, fault) = each(
+    (Instruction.store(:r1, :r0, 1), Fault.outside_memory),
+    (Instruction.exchange(:r1, :r0, -1), Fault.outside_memory),
+    (Instruction.load(:r1, :r1, Int.max_value()), Fault.outside_memory),
+    (Instruction.add(:r1, :r1, Int.max_value()), Fault.overflow),
+    (Instruction.resume, Fault.not_in_handler),
+  )
+
+  var memory = Memory([0])
+  expect finished([:set(:r1, 1), bad, :halt], edit memory).state == :faulted(fault, 1)
+  expect memory.words == [0]
+}
+
+test "only a section's last store is a commit" {
+  store = Instruction.store(:r0, :r0, 0)
+  var program = Program.new([store, store, store, :halt])
+  program.register(Section { start: 0, commit: 1, retry: 3 })
+  var memory = Memory([0]), task = started(program)
+  outcomes = List.filled_by(4, _ => task.tick(edit memory, Costs {}))
+  expect outcomes == [:ran, :committed, :ran, :ended] and task.stats.commits == 1
+}
