@@ -13,3 +13,8 @@
 5. An extension never runs past the cap, and each of its ticks comes off that task's next turn.
 6. A range that the kernel couldn't restart safely is refused, and the refusal changes nothing.
 7. Each retry is reported once, under its cause.
+
+## Other rules
+- A signal is delivered before the task's next instruction. While its handler runs, more signals wait, and they count as one. A task with no handler is restarted all the same.
+- A handler starts with the task's registers, and `resume` puts them all back. A restart puts none back.
+- A word outside memory, a sum that overflows or a `resume` outside the handler ends that task with a fault, and the others go on.

@@ -1,14 +1,16 @@
-// One task, and the processor that runs it a tick at a time.
+// One task, the processor that runs it a tick at a time, and what an interruption does to it. The
+// scheduler decides when these things happen, but only this module can move a task or restart it.
 import ./instruction { Address, Register }
 import ./memory { Costs, Memory }
 import ./program { Program }
-import ./stats { Stats }
+import ./section { Section }
+import ./stats { Cause, Stats }
 
 pub type Fault = outside_memory | overflow | not_in_handler
 pub type State = waiting | running | halted | faulted(fault: Fault, at: Address)
 
 // What a tick did, as far as the scheduler cares.
-pub type Outcome = ran | committed | yielded | ended
+pub type Outcome = ran | committed | restarted | yielded | ended
 
 data Context { pc: Address, registers: [Int; 8] }
 
@@ -17,7 +19,10 @@ pub type Task {
   pub readonly state: State = :waiting,
   pub readonly core: Size,  // Where it's running or waiting, or where it ended.
   pub readonly stats: Stats = Stats {},
+  pub readonly attempt_ticks: Int = 0,  // The time since it entered the section that it's in.
   context: Context,
+  interrupted: Context? = none,  // What the signal handler will return to, if it's running.
+  is_signal_pending: Bool = false,
   // An instruction takes effect in its first tick. These are the ticks that it still has to pay.
   stall: Int = 0,
 }
@@ -34,10 +39,41 @@ pub fn Task.value(self, register: Register) -> Int { @context.registers[Int(regi
 
 pub fn Task.has_ended(self) -> Bool { @state is :halted | :faulted(_, _) }
 
+// The section whose commit it has yet to run, if it's in one.
+pub fn Task.section(self) -> Section? { @program.section_at(@context.pc) }
+
 internal fn Task.dispatch(edit self) {
   require @state is :waiting
 
   @state = :running
+}
+
+// Takes the task off its core, to wait for the given one, which may be the same. Returns whether it
+// was restarted.
+internal fn Task.interrupt(edit self, cause: Cause, next_core: Size) -> Bool {
+  require @state is :running
+
+  @state = :waiting
+  @core = next_core
+  @restart_if_inside(cause)
+}
+
+// A waiting task has no section under way, so moving it interrupts nothing.
+internal fn Task.reassign(edit self, core: Size) {
+  require @state is :waiting
+
+  @core = core
+}
+
+// The signal is delivered before the task's next instruction, or when its handler has returned.
+internal fn Task.send_signal(edit self) { @is_signal_pending = true }
+
+fn Task.restart_if_inside(edit self, cause: Cause) -> Bool {
+  section = @section() else return false
+  @context.pc = section.retry
+  @stats.retries.record(cause)
+  @stats.wasted_ticks += replace(edit @attempt_ticks, 0)
+  true
 }
 
 internal fn Task.tick(edit self, edit memory: Memory, costs: Costs) -> Outcome {
@@ -46,14 +82,36 @@ internal fn Task.tick(edit self, edit memory: Memory, costs: Costs) -> Outcome {
   @stats.ticks += 1
   if @stall > 0 {
     @stall -= 1
+    if @section() is not none { @attempt_ticks += 1 }
     return :ran
   }
 
+  if @is_signal_pending and @interrupted is none { return @deliver_signal(costs) }
+
   pc = @context.pc
-  @execute(edit memory, costs) catch fault {
+  section = @section()
+  outcome = @execute(edit memory, costs) catch fault {
     @state = :faulted(fault, pc)
     :ended
   }
+
+  is_still_inside = section is some(entered) and entered.contains(@context.pc)
+  @attempt_ticks = if is_still_inside { @attempt_ticks + 1 } else { 0 }
+  outcome
+}
+
+// The restart comes first, so that the handler returns to the retry address.
+fn Task.deliver_signal(edit self, costs: Costs) -> Outcome {
+  was_restarted = @restart_if_inside(:signal)
+  @is_signal_pending = false
+  @stats.signals += 1
+  @stall = costs.signal
+  if @program.handler is some(handler) {
+    @interrupted = @context
+    @context.pc = handler
+  }
+
+  if was_restarted { :restarted } else { :ran }
 }
 
 fn Task.execute(edit self, edit memory: Memory, costs: Costs) -> Outcome fails Fault {
@@ -87,8 +145,14 @@ fn Task.execute(edit self, edit memory: Memory, costs: Costs) -> Outcome fails F
     :jump_if_zero(test, target) => if @value(test) == 0 { next = target }
     :jump_unless_zero(test, target) => if @value(test) != 0 { next = target }
     :work(ticks) => @stall = ticks - 1
-    :yield => outcome = :yielded
-    :resume => fail Fault.not_in_handler
+    :yield => {
+      @state = :waiting
+      outcome = :yielded
+    }
+    :resume => {
+      @context = @interrupted.take() else fail Fault.not_in_handler
+      return :ran
+    }
     :halt => {
       @state = :halted
       return :ended

@@ -1,5 +1,4 @@
 import ./instruction { Instruction }
-import ./section { Section }
 
 fn started(program: Program, core: Size = 0, argument: Int = 0) -> Task {
   var task = Task.new(Frozen.of(program), core, argument)
@@ -69,4 +68,78 @@ test "only a section's last store is a commit" {
   var memory = Memory([0]), task = started(program)
   outcomes = List.filled_by(4, _ => task.tick(edit memory, Costs {}))
   expect outcomes == [:ran, :committed, :ran, :ended] and task.stats.commits == 1
+}
+
+// Adds 1 to its core's word in the section from 1 to 4. The handler, at 7, clobbers a register.
+fn increment(handler: Address? = 7) -> Program {
+  code: List<Instruction> = [
+    :work(1),
+    :read_core(:r1),
+    :load(:r2, :r1, 0),
+    :add(:r2, :r2, 1),
+    :store(:r2, :r1, 0),
+    :halt,
+    :jump(1),
+    :set(:r0, -1),
+    :resume,
+  ]
+
+  var program = Program.new(code, handler)
+  program.register(Section { start: 1, commit: 4, retry: 6 })
+  program
+}
+
+fn Task.advance(edit self, edit memory: Memory, ticks: Int) {
+  for _ in 0..ticks { _ = @tick(edit memory, Costs { signal: 0 }) }
+}
+
+test "each cause restarts a task before the committing store, and none does after it" {
+  done = each(0..6)
+  cause = each(Cause.all)
+  var memory = Memory([0, 0]), task = started(increment(), argument: 9)
+  task.advance(edit memory, done)
+  if cause is :signal {
+    task.send_signal()
+    task.advance(edit memory, 3)  // It's delivered, and the handler runs and returns.
+  } else {
+    _ = task.interrupt(cause, if cause is :migration { 1 } else { 0 })
+    task.dispatch()
+  }
+
+  is_inside = 1 <= done <= 4
+  expect task.pc() == if is_inside { 6 } else { done }
+  expect task.stats.retries.of(cause) == Int(is_inside)
+  expect task.stats.retries.total() == Int(is_inside)
+  expect task.stats.wasted_ticks == if is_inside { done - 1 } else { 0 }
+
+  task.finish(edit memory)
+  expect memory.words == if cause is :migration and done <= 4 { [0, 1] } else { [1, 0] }
+  expect task.stats.commits == 1 and task.value(:r0) == 9
+}
+
+test "a task that's still paying for its commit's cache miss isn't restarted" {
+  var memory = Memory([0]), task = started(increment())
+  task.advance(edit memory, 4)
+  _ = memory.fetch(0, core: 1)
+  task.advance(edit memory, 2)
+  expect task.stall > 0 and not task.interrupt(:preemption, 0)
+}
+
+test "a signal restarts a task that has no handler" {
+  var memory = Memory([0]), task = started(increment(handler: none))
+  task.advance(edit memory, 3)
+  task.send_signal()
+  expect task.tick(edit memory, Costs {}) == :restarted and task.pc() == 6
+}
+
+test "signals that come during the handler wait for it, and count as one" {
+  var memory = Memory([0]), task = started(increment(), argument: 9)
+  task.send_signal()
+  task.advance(edit memory, 1)
+  task.send_signal()
+  task.send_signal()
+  task.advance(edit memory, 2)
+  expect task.pc() == 0 and task.stats.signals == 1
+  task.finish(edit memory)
+  expect task.stats.signals == 2 and task.value(:r0) == 9
 }
