@@ -4,15 +4,35 @@
 pub module
 
 import ./src/instruction
+import ./src/kernel
+import ./src/memory
 import ./src/program
 import ./src/section
+import ./src/stats
+import ./src/task
 
+// Writing a program.
 pub type Address = instruction.Address
 pub type Instruction = instruction.Instruction
 pub type Register = instruction.Register
-pub type Ticks = instruction.Ticks
-
-pub type BadProgram = program.BadProgram
 pub type Program = program.Program
-pub type BadSection = section.BadSection
+pub type BadProgram = program.BadProgram
 pub type Section = section.Section
+pub type BadSection = section.BadSection
+
+// Running it.
+pub type Kernel = kernel.Kernel
+pub type Config = kernel.Config
+pub type CoreCount = kernel.CoreCount
+pub type Costs = memory.Costs
+pub type Ticks = instruction.Ticks
+pub type TaskId = kernel.TaskId
+pub type StillRunning = kernel.StillRunning
+
+// Seeing what happened.
+pub type Task = task.Task
+pub type State = task.State
+pub type Fault = task.Fault
+pub type Stats = stats.Stats
+pub type Retries = stats.Retries
+pub type Cause = stats.Cause

@@ -7,6 +7,9 @@ pub data Section { start: Address, commit: Address, retry: Address }
 
 pub fn Section.contains(self, address: Address) -> Bool { @start <= address <= @commit }
 
+// Whether a task at this address has run some of the section, but not its commit.
+pub fn Section.is_midway(self, address: Address) -> Bool { @start < address <= @commit }
+
 // How many instructions count as short, unless the caller says otherwise.
 pub const default_max_length = 32
 

@@ -3,7 +3,7 @@
 import ./instruction { Address, Register }
 import ./memory { Costs, Memory }
 import ./program { Program }
-import ./section { Section }
+import ./section { BadSection, Section }
 import ./stats { Cause, Stats }
 
 pub type Fault = outside_memory | overflow | not_in_handler
@@ -39,8 +39,19 @@ pub fn Task.value(self, register: Register) -> Int { @context.registers[Int(regi
 
 pub fn Task.has_ended(self) -> Bool { @state is :halted | :faulted(_, _) }
 
-// The section whose commit it has yet to run, if it's in one.
-pub fn Task.section(self) -> Section? { @program.section_at(@context.pc) }
+// The section whose commit it has yet to run, if it's in one. A task that's still paying for the
+// instruction before a section hasn't reached it.
+pub fn Task.section(self) -> Section? {
+  section = try @program.section_at(@context.pc)
+  if @context.pc == section.start and @stall > 0 { none } else { section }
+}
+
+internal fn Task.register(edit self, section: Section, max_length: Size) fails BadSection {
+  // What the task has read so far wasn't protected, so it mustn't go on to commit it.
+  if section.is_midway(@context.pc) { fail :entered_midway(@context.pc) }
+  if @interrupted is some(saved) and section.is_midway(saved.pc) { fail :entered_midway(saved.pc) }
+  @program.edit_value(program => program.register(section, max_length))
+}
 
 internal fn Task.dispatch(edit self) {
   require @state is :waiting
@@ -81,8 +92,8 @@ internal fn Task.tick(edit self, edit memory: Memory, costs: Costs) -> Outcome {
 
   @stats.ticks += 1
   if @stall > 0 {
-    @stall -= 1
     if @section() is not none { @attempt_ticks += 1 }
+    @stall -= 1
     return :ran
   }
 

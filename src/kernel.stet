@@ -1,0 +1,168 @@
+// The scheduler: cores that take their tasks in turn, all on one clock.
+import ./instruction { Ticks }
+import ./memory { Costs, Memory }
+import ./program { Program }
+import ./section { BadSection, Section, default_max_length }
+import ./stats { Cause }
+import ./task { Task }
+
+pub type CoreCount = Size where it >= 1
+
+pub data Config { cores: CoreCount = 4, slice: Ticks = 1000, costs: Costs = Costs {} }
+
+// Use one only with the kernel that it came from.
+pub type TaskId = index of Kernel.tasks
+
+pub data StillRunning { tasks: Int }
+
+StillRunning is Shown {
+  fn text(self) -> Text {
+    "max_ticks ran out with {@tasks.with_noun("task", "tasks")} unfinished"
+  }
+}
+
+type Core {
+  running: TaskId? = none,
+  queue: Deque<TaskId> = Deque(),
+  switching: Size = 0,  // The ticks until it can run its next task.
+  turn_left: Size = 0,
+}
+
+pub type Kernel {
+  pub readonly config: Config,
+  pub readonly now: Int = 0,
+  pub readonly unfinished: Int = 0,
+  pub readonly tasks: List<Task> = [],
+  memory: Memory,
+  cores: List<Core>,
+}
+
+// `words` is the memory that the tasks start with.
+pub fn Kernel.new(config: Config, take words: List<Int>) -> Kernel {
+  Kernel { config, memory: Memory(words), cores: List.filled(config.cores, Core {}) }
+}
+
+pub fn Kernel.words(self) -> [Int] { @memory.words }
+
+pub fn Kernel.task(self, id: TaskId) -> read Task { @tasks[id] }
+
+pub fn Kernel.running_on(self, core: Size) -> TaskId? {
+  require core < @config.cores
+
+  @cores[core].running
+}
+
+// Queues a new task on a core, with the argument in r0. It has the sections that the program has.
+pub fn Kernel.spawn(
+  edit self,
+  take program: Frozen<Program>,
+  core: Size,
+  argument: Int = 0,
+) -> ignorable TaskId {
+  require core < @config.cores
+
+  @tasks.push(Task(program, core, argument))
+  id = TaskId.at(@tasks, @tasks.size - 1)
+  @cores[core].queue.push_back(id)
+  @unfinished += 1
+  id
+}
+
+// Registers one more section, for this task alone. If it shared its program, it gets a copy.
+pub fn Kernel.register(
+  edit self,
+  id: TaskId,
+  section: Section,
+  max_length: Size = default_max_length,
+) fails BadSection {
+  @tasks[id].register(section, max_length)
+}
+
+// Ends a running task's turn now, as more urgent work would. Any other task is left alone.
+pub fn Kernel.preempt(edit self, id: TaskId) {
+  if @task(id).state is :running { @interrupt(id, :preemption, @task(id).core) }
+}
+
+// Moves a task to the back of another core's queue, unless it has ended or is already there.
+pub fn Kernel.migrate(edit self, id: TaskId, core: Size) {
+  require core < @config.cores
+
+  from = @task(id).core
+  if from == core { return }
+  match @task(id).state {
+    :running => @interrupt(id, :migration, core)
+    :waiting => {
+      @cores[from].queue.retain(other => other != id)
+      @tasks[id].reassign(core)
+      @cores[core].queue.push_back(id)
+    }
+    :halted | :faulted(_, _) => {}
+  }
+}
+
+pub fn Kernel.signal(edit self, id: TaskId) { @tasks[id].send_signal() }
+
+// Runs until every task has ended. If that takes too long, it fails, and can be called again.
+pub fn Kernel.run(edit self, max_ticks: Size) fails StillRunning {
+  @advance(max_ticks)
+  if @unfinished > 0 { fail StillRunning { tasks: @unfinished } }
+}
+
+// Runs for this many ticks, or until every task has ended. In a tick, the cores go in order.
+pub fn Kernel.advance(edit self, ticks: Size) {
+  for _ in 0..ticks {
+    if @unfinished == 0 { return }
+    for core in 0..@cores.size { @tick_core(core) }
+    @now += 1
+  }
+}
+
+fn Kernel.tick_core(edit self, core: Size) {
+  if @cores[core].switching > 0 {
+    @cores[core].switching -= 1
+    return
+  }
+
+  id = @cores[core].running else @dispatch(core) else return
+  @cores[core].turn_left -= 1
+  match @tasks[id].tick(edit @memory, @config.costs) {
+    :ran | :committed | :restarted => if @cores[core].turn_left == 0 { @expire(id, core) }
+    :yielded => {
+      @cores[core].vacate(@config.costs)
+      @cores[core].queue.push_back(id)
+    }
+    :ended => {
+      @cores[core].vacate(@config.costs)
+      @unfinished -= 1
+    }
+  }
+}
+
+fn Kernel.dispatch(edit self, core: Size) -> TaskId? {
+  id = try @cores[core].queue.pop_front()
+  @tasks[id].dispatch()
+  @cores[core].running = id
+  @cores[core].turn_left = @config.slice
+  id
+}
+
+// A task that has its core to itself goes straight on to its next turn, and isn't interrupted.
+fn Kernel.expire(edit self, id: TaskId, core: Size) {
+  if @cores[core].queue.is_empty() {
+    @cores[core].turn_left = @config.slice
+  } else {
+    @interrupt(id, :preemption, core)
+  }
+}
+
+fn Kernel.interrupt(edit self, id: TaskId, cause: Cause, next_core: Size) {
+  core = @task(id).core
+  _ = @tasks[id].interrupt(cause, next_core)
+  @cores[core].vacate(@config.costs)
+  @cores[next_core].queue.push_back(id)
+}
+
+fn Core.vacate(edit self, costs: Costs) {
+  @running = none
+  @switching = costs.switch
+}

@@ -1,0 +1,118 @@
+import ./instruction { Instruction }
+import ./stats { Retries }
+
+const free = Costs { cache_miss: 0, atomic: 0, signal: 0, switch: 0 }
+const increment_section = Section { start: 1, commit: 4, retry: 6 }
+
+// Works for `lead` ticks, and then takes four to add 1 to its core's word.
+fn unprotected(lead: Ticks = 1) -> Program {
+  code: List<Instruction> = [
+    :work(lead),
+    :read_core(:r1),
+    :load(:r2, :r1, 0),
+    :add(:r2, :r2, 1),
+    :store(:r2, :r1, 0),
+    :halt,
+    :jump(1),
+    :resume,
+  ]
+
+  Program.new(code, handler: 7)
+}
+
+fn increment(lead: Ticks = 1) -> Frozen<Program> {
+  var program = unprotected(lead)
+  program.register(increment_section)
+  Frozen.of(program)
+}
+
+fn worker(ticks: Ticks) -> Frozen<Program> { Frozen.of(Program.new([:work(ticks), :halt])) }
+
+// Runs on, and returns how long each task has now run.
+fn Kernel.ticks_after(edit self, ticks: Size) -> List<Int> {
+  @advance(ticks)
+  @tasks.map(task => task.stats.ticks)
+}
+
+test "tasks on a core take turns, with a switch between them, and cores run side by side" {
+  var kernel = Kernel(Config { cores: 2, slice: 10, costs: Costs { switch: 3 } }, [])
+  for core in [0, 0, 1] { kernel.spawn(worker(99), core) }
+  expect kernel.ticks_after(13) == [10, 0, 13]
+  expect kernel.ticks_after(14) == [11, 10, 27]
+  expect kernel.run(max_ticks: 100) fails StillRunning { tasks: 2 }
+  kernel.run(max_ticks: 1000)
+  expect kernel.now == 200 + 19 * 3
+}
+
+test "a task that yields or faults makes way for the next" {
+  var kernel = Kernel(Config { cores: 1, costs: free }, [])
+  kernel.spawn(Frozen.of(Program.new([each(Instruction.yield, :resume), :halt])), 0)
+  kernel.spawn(worker(4), 0)
+  expect kernel.ticks_after(6) == [1, 5]
+  expect kernel.run(max_ticks: 1) succeeds
+}
+
+test "the timer restarts a task only between its section's start and its store" {
+  lead = each(1..=12)
+  var kernel = Kernel(Config { cores: 1, slice: 10, costs: free }, [0])
+  first = kernel.spawn(increment(lead), 0)
+  kernel.spawn(increment(), 0)
+  kernel.run(max_ticks: 100)
+  expect kernel.words() == [2]
+  expect kernel.task(first).stats.retries == Retries { preemption: Int(7 <= lead <= 10) }
+}
+
+test "the timer doesn't interrupt a task that has its core to itself" {
+  var kernel = Kernel(Config { cores: 1, slice: 1 }, [0])
+  id = kernel.spawn(increment(), 0)
+  kernel.run(max_ticks: 6)
+  expect kernel.words() == [1] and kernel.task(id).stats.retries == Retries {}
+}
+
+test "a task that's migrated inside its section commits on its new core" {
+  var kernel = Kernel(Config { cores: 2 }, [0, 0])
+  id = kernel.spawn(increment(), 0)
+  kernel.advance(4)
+  kernel.migrate(id, 0)  // It's already there.
+  expect kernel.task(id).pc() == 4 and kernel.running_on(0) == id
+  kernel.migrate(id, 1)
+  kernel.run(max_ticks: 100)
+  expect kernel.words() == [0, 1] and kernel.task(id).stats.retries == Retries { migration: 1 }
+}
+
+test "a task that's preempted and then moved while it waits is restarted once" {
+  var kernel = Kernel(Config { cores: 2 }, [0, 0])
+  id = kernel.spawn(increment(), 0)
+  kernel.advance(3)
+  kernel.preempt(id)
+  kernel.preempt(id)
+  kernel.migrate(id, 1)
+  kernel.signal(id)
+  kernel.run(max_ticks: 500)
+  expect kernel.words() == [0, 1] and kernel.task(id).stats.retries == Retries { preemption: 1 }
+}
+
+test "a section protects only the task that registered it" {
+  var kernel = Kernel(Config { cores: 1, costs: free }, [0])
+  program = Frozen.of(unprotected())
+  ids = [kernel.spawn(program, 0), kernel.spawn(program, 0)]
+  registrant = each(0, 1)
+  kernel.register(ids[registrant], increment_section)
+  kernel.advance(3)
+  kernel.preempt(ids[0])
+  kernel.run(max_ticks: 100)
+  expect kernel.words() == [if registrant == 0 { 2 } else { 1 }]
+}
+
+test "a task can't register a section that it's partway through, even from its handler" {
+  var kernel = Kernel(Config { cores: 1 }, [0])
+  id = kernel.spawn(Frozen.of(unprotected()), 0)
+  kernel.advance(3)
+  if each(false, true) {
+    kernel.signal(id)
+    kernel.advance(1)
+  }
+
+  expect kernel.register(id, increment_section) fails :entered_midway(3)
+  expect kernel.task(id).program.sections.is_empty()
+}
