@@ -21,3 +21,4 @@
 - Each core takes its own tasks in turn, and a task changes core only when it's migrated. A task that has a core to itself isn't interrupted by the timer.
 - Moving a task that's waiting is no interruption, and nor is a `yield`.
 - A task can't register a range that it's partway through.
+- An extension only puts off the timer. It ends when the task commits, leaves the range or is interrupted in another way, and it's owed even if the task didn't get to commit.

@@ -3,6 +3,7 @@
 
 pub module
 
+import ./src/budget
 import ./src/instruction
 import ./src/kernel
 import ./src/memory
@@ -24,6 +25,7 @@ pub type BadSection = section.BadSection
 pub type Kernel = kernel.Kernel
 pub type Config = kernel.Config
 pub type CoreCount = kernel.CoreCount
+pub type Policy = budget.Policy
 pub type Costs = memory.Costs
 pub type Ticks = instruction.Ticks
 pub type TaskId = kernel.TaskId
@@ -33,6 +35,7 @@ pub type StillRunning = kernel.StillRunning
 pub type Task = task.Task
 pub type State = task.State
 pub type Fault = task.Fault
+pub type Budget = budget.Budget
 pub type Stats = stats.Stats
 pub type Retries = stats.Retries
 pub type Cause = stats.Cause

@@ -1,5 +1,5 @@
 // The scheduler: cores that take their tasks in turn, all on one clock.
-import ./instruction { Ticks }
+import ./budget { Policy }
 import ./memory { Costs, Memory }
 import ./program { Program }
 import ./section { BadSection, Section, default_max_length }
@@ -8,7 +8,7 @@ import ./task { Task }
 
 pub type CoreCount = Size where it >= 1
 
-pub data Config { cores: CoreCount = 4, slice: Ticks = 1000, costs: Costs = Costs {} }
+pub data Config { cores: CoreCount = 4, policy: Policy = Policy {}, costs: Costs = Costs {} }
 
 // Use one only with the kernel that it came from.
 pub type TaskId = index of Kernel.tasks
@@ -25,7 +25,6 @@ type Core {
   running: TaskId? = none,
   queue: Deque<TaskId> = Deque(),
   switching: Size = 0,  // The ticks until it can run its next task.
-  turn_left: Size = 0,
 }
 
 pub type Kernel {
@@ -61,7 +60,7 @@ pub fn Kernel.spawn(
 ) -> ignorable TaskId {
   require core < @config.cores
 
-  @tasks.push(Task(program, core, argument))
+  @tasks.push(Task(program, core, argument, @config.policy))
   id = TaskId.at(@tasks, @tasks.size - 1)
   @cores[core].queue.push_back(id)
   @unfinished += 1
@@ -118,15 +117,15 @@ pub fn Kernel.advance(edit self, ticks: Size) {
 }
 
 fn Kernel.tick_core(edit self, core: Size) {
+  if @cores[core].running is some(id) and @tasks[id].budget.left == 0 { @expire(id, core) }
   if @cores[core].switching > 0 {
     @cores[core].switching -= 1
     return
   }
 
   id = @cores[core].running else @dispatch(core) else return
-  @cores[core].turn_left -= 1
   match @tasks[id].tick(edit @memory, @config.costs) {
-    :ran | :committed | :restarted => if @cores[core].turn_left == 0 { @expire(id, core) }
+    :ran => {}
     :yielded => {
       @cores[core].vacate(@config.costs)
       @cores[core].queue.push_back(id)
@@ -142,22 +141,21 @@ fn Kernel.dispatch(edit self, core: Size) -> TaskId? {
   id = try @cores[core].queue.pop_front()
   @tasks[id].dispatch()
   @cores[core].running = id
-  @cores[core].turn_left = @config.slice
   id
 }
 
 // A task that has its core to itself goes straight on to its next turn, and isn't interrupted.
 fn Kernel.expire(edit self, id: TaskId, core: Size) {
   if @cores[core].queue.is_empty() {
-    @cores[core].turn_left = @config.slice
-  } else {
+    @tasks[id].renew()
+  } else if not @tasks[id].may_extend() {
     @interrupt(id, :preemption, core)
   }
 }
 
 fn Kernel.interrupt(edit self, id: TaskId, cause: Cause, next_core: Size) {
   core = @task(id).core
-  _ = @tasks[id].interrupt(cause, next_core)
+  @tasks[id].interrupt(cause, next_core)
   @cores[core].vacate(@config.costs)
   @cores[next_core].queue.push_back(id)
 }

@@ -1,8 +1,10 @@
-import ./instruction { Instruction }
+import ./instruction { Instruction, Ticks }
 import ./stats { Retries }
 
 const free = Costs { cache_miss: 0, atomic: 0, signal: 0, switch: 0 }
 const increment_section = Section { start: 1, commit: 4, retry: 6 }
+
+fn fixed(slice: Ticks) -> Policy { Policy { slice, extension_cap: 0 } }
 
 // Works for `lead` ticks, and then takes four to add 1 to its core's word.
 fn unprotected(lead: Ticks = 1) -> Program {
@@ -35,7 +37,7 @@ fn Kernel.ticks_after(edit self, ticks: Size) -> List<Int> {
 }
 
 test "tasks on a core take turns, with a switch between them, and cores run side by side" {
-  var kernel = Kernel(Config { cores: 2, slice: 10, costs: Costs { switch: 3 } }, [])
+  var kernel = Kernel(Config { cores: 2, policy: fixed(10), costs: Costs { switch: 3 } }, [])
   for core in [0, 0, 1] { kernel.spawn(worker(99), core) }
   expect kernel.ticks_after(13) == [10, 0, 13]
   expect kernel.ticks_after(14) == [11, 10, 27]
@@ -54,7 +56,7 @@ test "a task that yields or faults makes way for the next" {
 
 test "the timer restarts a task only between its section's start and its store" {
   lead = each(1..=12)
-  var kernel = Kernel(Config { cores: 1, slice: 10, costs: free }, [0])
+  var kernel = Kernel(Config { cores: 1, policy: fixed(10), costs: free }, [0])
   first = kernel.spawn(increment(lead), 0)
   kernel.spawn(increment(), 0)
   kernel.run(max_ticks: 100)
@@ -63,7 +65,7 @@ test "the timer restarts a task only between its section's start and its store" 
 }
 
 test "the timer doesn't interrupt a task that has its core to itself" {
-  var kernel = Kernel(Config { cores: 1, slice: 1 }, [0])
+  var kernel = Kernel(Config { cores: 1, policy: fixed(1) }, [0])
   id = kernel.spawn(increment(), 0)
   kernel.run(max_ticks: 6)
   expect kernel.words() == [1] and kernel.task(id).stats.retries == Retries {}
@@ -115,4 +117,76 @@ test "a task can't register a section that it's partway through, even from its h
 
   expect kernel.register(id, increment_section) fails :entered_midway(3)
   expect kernel.task(id).program.sections.is_empty()
+}
+
+// Forever works for `lead` ticks, and then runs two sections, of `length` ticks and of one.
+fn repeater(lead: Ticks, length: Ticks) -> Frozen<Program> {
+  store = Instruction.store(:r0, :r0, 0)
+  var program = Program.new([:work(lead), :work(length - 1), store, store, :jump(0)])
+  program.register(Section { start: 1, commit: 2, retry: 0 })
+  program.register(Section { start: 3, commit: 3, retry: 4 })
+  Frozen.of(program)
+}
+
+// Runs a task against a rival for some turns, and returns the length of each as a bystander sees
+// it.
+fn turn_lengths(program: Frozen<Program>, policy: Policy, turns: Size) -> (List<Int>, Task) {
+  var kernel = Kernel(Config { cores: 1, policy, costs: free }, [0]), lengths = List<Int>()
+  id = kernel.spawn(program, 0)
+  kernel.spawn(worker(1_000_000), 0)
+  var length = 0
+  while lengths.size < turns {
+    kernel.advance(1)
+    if kernel.running_on(0) == id {
+      length += 1
+    } else if length > 0 {
+      lengths.push(replace(edit length, 0))
+    }
+  }
+
+  (lengths, kernel.task(id))
+}
+
+test "a repeated loser is extended up to its commit, and its next turn is that much shorter" {
+  (lengths, task) = turn_lengths(repeater(7, 6), Policy { slice: 10, extension_cap: 5 }, 4)
+  expect lengths == [10, 10, 13, 7]
+  expect task.stats.commits == 1 and task.budget.extensions == 1
+}
+
+test "without extensions, the same task never commits" {
+  (lengths, task) = turn_lengths(repeater(7, 6), fixed(10), 4)
+  expect lengths == [10, 10, 10, 10] and task.stats.commits == 0
+}
+
+test "a task that the cap doesn't save is restarted, and still repays" {
+  (lengths, task) = turn_lengths(repeater(2, 50), Policy { slice: 10, extension_cap: 3 }, 6)
+  expect lengths == [10, 10, 13, 7 + 3, 7 + 3, 7 + 3]
+  expect task.stats.retries == Retries { preemption: 6 } and task.budget.debt == 3
+}
+
+test "a task that's outside its sections is never extended" {
+  policy = Policy { slice: 10, extension_cap: 5, losses_to_qualify: 0 }
+  expect turn_lengths(repeater(100, 2), policy, 3).0 == [10, 10, 10]
+}
+
+test "an extension doesn't hold off other interruptions, and the debt follows the task" {
+  policy = Policy { slice: 10, extension_cap: 5, losses_to_qualify: 0 }
+  var kernel = Kernel(Config { cores: 2, policy, costs: free }, [0])
+  id = kernel.spawn(repeater(7, 6), 0)
+  kernel.spawn(worker(100), 0)
+  kernel.advance(12)
+  cause = each(Cause.all)
+  match cause {
+    :preemption => kernel.preempt(id)
+    :migration => kernel.migrate(id, 1)
+    :signal => {
+      kernel.signal(id)
+      kernel.advance(1)
+    }
+  }
+
+  expect kernel.task(id).stats.retries.of(cause) == 1 and kernel.task(id).pc() == 0
+  extension = kernel.task(id).stats.ticks - 10
+  while kernel.task(id).budget.turns < 2 { kernel.advance(1) }
+  expect extension >= 2 and kernel.task(id).budget.left == 10 - extension - 1
 }

@@ -1,5 +1,6 @@
 // One task, the processor that runs it a tick at a time, and what an interruption does to it. The
 // scheduler decides when these things happen, but only this module can move a task or restart it.
+import ./budget { Budget, Policy }
 import ./instruction { Address, Register }
 import ./memory { Costs, Memory }
 import ./program { Program }
@@ -10,7 +11,7 @@ pub type Fault = outside_memory | overflow | not_in_handler
 pub type State = waiting | running | halted | faulted(fault: Fault, at: Address)
 
 // What a tick did, as far as the scheduler cares.
-pub type Outcome = ran | committed | restarted | yielded | ended
+pub type Outcome = ran | yielded | ended
 
 data Context { pc: Address, registers: [Int; 8] }
 
@@ -18,6 +19,7 @@ pub type Task {
   pub readonly program: Frozen<Program>,
   pub readonly state: State = :waiting,
   pub readonly core: Size,  // Where it's running or waiting, or where it ended.
+  pub readonly budget: Budget,
   pub readonly stats: Stats = Stats {},
   pub readonly attempt_ticks: Int = 0,  // The time since it entered the section that it's in.
   context: Context,
@@ -28,8 +30,14 @@ pub type Task {
 }
 
 // The task starts with the argument in r0, and 0 in its other registers.
-pub fn Task.new(take program: Frozen<Program>, core: Size, argument: Int) -> Task {
-  Task { program, core, context: Context { pc: 0, registers: [argument, 0, 0, 0, 0, 0, 0, 0] } }
+internal fn Task.new(
+  take program: Frozen<Program>,
+  core: Size,
+  argument: Int,
+  policy: Policy,
+) -> Task {
+  context = Context { pc: 0, registers: [argument, 0, 0, 0, 0, 0, 0, 0] }
+  Task { program, core, budget: Budget(policy), context }
 }
 
 // The address of the instruction that it will run next.
@@ -57,11 +65,20 @@ internal fn Task.dispatch(edit self) {
   require @state is :waiting
 
   @state = :running
+  @budget.begin_turn()
 }
 
-// Takes the task off its core, to wait for the given one, which may be the same. Returns whether it
-// was restarted.
-internal fn Task.interrupt(edit self, cause: Cause, next_core: Size) -> Bool {
+// Begins another turn without leaving the core.
+internal fn Task.renew(edit self) { @budget.begin_turn() }
+
+// Whether it may run past the end of its slice. An extension only serves the attempt in which it
+// began, so the task can't use it to go on into another section.
+pub fn Task.may_extend(self) -> Bool {
+  @budget.may_borrow() and @section() is not none and @attempt_ticks >= @budget.debt
+}
+
+// Takes the task off its core, to wait for the given one, which may be the same.
+internal fn Task.interrupt(edit self, cause: Cause, next_core: Size) {
   require @state is :running
 
   @state = :waiting
@@ -79,17 +96,20 @@ internal fn Task.reassign(edit self, core: Size) {
 // The signal is delivered before the task's next instruction, or when its handler has returned.
 internal fn Task.send_signal(edit self) { @is_signal_pending = true }
 
-fn Task.restart_if_inside(edit self, cause: Cause) -> Bool {
-  section = @section() else return false
+fn Task.restart_if_inside(edit self, cause: Cause) {
+  section = @section() else return
   @context.pc = section.retry
+  @stall = 0  // The instruction that it was paying for is abandoned with the rest.
   @stats.retries.record(cause)
   @stats.wasted_ticks += replace(edit @attempt_ticks, 0)
-  true
+  @budget.note_restart()
 }
 
 internal fn Task.tick(edit self, edit memory: Memory, costs: Costs) -> Outcome {
   require @state is :running
+  require @budget.left > 0 or @may_extend()
 
+  @budget.spend()
   @stats.ticks += 1
   if @stall > 0 {
     if @section() is not none { @attempt_ticks += 1 }
@@ -97,7 +117,10 @@ internal fn Task.tick(edit self, edit memory: Memory, costs: Costs) -> Outcome {
     return :ran
   }
 
-  if @is_signal_pending and @interrupted is none { return @deliver_signal(costs) }
+  if @is_signal_pending and @interrupted is none {
+    @deliver_signal(costs)
+    return :ran
+  }
 
   pc = @context.pc
   section = @section()
@@ -112,8 +135,8 @@ internal fn Task.tick(edit self, edit memory: Memory, costs: Costs) -> Outcome {
 }
 
 // The restart comes first, so that the handler returns to the retry address.
-fn Task.deliver_signal(edit self, costs: Costs) -> Outcome {
-  was_restarted = @restart_if_inside(:signal)
+fn Task.deliver_signal(edit self, costs: Costs) {
+  @restart_if_inside(:signal)
   @is_signal_pending = false
   @stats.signals += 1
   @stall = costs.signal
@@ -121,8 +144,6 @@ fn Task.deliver_signal(edit self, costs: Costs) -> Outcome {
     @interrupted = @context
     @context.pc = handler
   }
-
-  if was_restarted { :restarted } else { :ran }
 }
 
 fn Task.execute(edit self, edit memory: Memory, costs: Costs) -> Outcome fails Fault {
@@ -141,7 +162,7 @@ fn Task.execute(edit self, edit memory: Memory, costs: Costs) -> Outcome fails F
       memory.write(word, @value(from))
       if @program.section_at(pc) is some(section) and section.commit == pc {
         @stats.commits += 1
-        outcome = :committed
+        @budget.note_commit()
       }
     }
     :exchange(register, base, offset) => {

@@ -1,7 +1,7 @@
 import ./instruction { Instruction }
 
 fn started(program: Program, core: Size = 0, argument: Int = 0) -> Task {
-  var task = Task.new(Frozen.of(program), core, argument)
+  var task = Task.new(Frozen.of(program), core, argument, Policy {})
   task.dispatch()
   task
 }
@@ -66,8 +66,10 @@ test "only a section's last store is a commit" {
   var program = Program.new([store, store, store, :halt])
   program.register(Section { start: 0, commit: 1, retry: 3 })
   var memory = Memory([0]), task = started(program)
-  outcomes = List.filled_by(4, _ => task.tick(edit memory, Costs {}))
-  expect outcomes == [:ran, :committed, :ran, :ended] and task.stats.commits == 1
+  for commits in [0, 1, 1, 1] {
+    task.advance(edit memory, 1)
+    expect task.stats.commits == commits
+  }
 }
 
 // Adds 1 to its core's word in the section from 1 to 4. The handler, at 7, clobbers a register.
@@ -102,7 +104,7 @@ test "each cause restarts a task before the committing store, and none does afte
     task.send_signal()
     task.advance(edit memory, 3)  // It's delivered, and the handler runs and returns.
   } else {
-    _ = task.interrupt(cause, if cause is :migration { 1 } else { 0 })
+    task.interrupt(cause, if cause is :migration { 1 } else { 0 })
     task.dispatch()
   }
 
@@ -122,14 +124,16 @@ test "a task that's still paying for its commit's cache miss isn't restarted" {
   task.advance(edit memory, 4)
   _ = memory.fetch(0, core: 1)
   task.advance(edit memory, 2)
-  expect task.stall > 0 and not task.interrupt(:preemption, 0)
+  task.interrupt(:preemption, 0)
+  expect task.stall > 0 and task.pc() == 5 and task.stats.retries.total() == 0
 }
 
 test "a signal restarts a task that has no handler" {
   var memory = Memory([0]), task = started(increment(handler: none))
   task.advance(edit memory, 3)
   task.send_signal()
-  expect task.tick(edit memory, Costs {}) == :restarted and task.pc() == 6
+  task.advance(edit memory, 1)
+  expect task.stats.retries.signal == 1 and task.pc() == 6
 }
 
 test "signals that come during the handler wait for it, and count as one" {
