@@ -3,6 +3,7 @@
 
 pub module
 
+import ./src/assembler
 import ./src/budget
 import ./src/instruction
 import ./src/kernel
@@ -13,6 +14,9 @@ import ./src/stats
 import ./src/task
 
 // Writing a program.
+pub type Assembler = assembler.Assembler
+pub type Label = assembler.Label
+pub type UnplacedLabel = assembler.UnplacedLabel
 pub type Address = instruction.Address
 pub type Instruction = instruction.Instruction
 pub type Register = instruction.Register
