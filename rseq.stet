@@ -8,6 +8,7 @@ import ./src/budget
 import ./src/instruction
 import ./src/kernel
 import ./src/memory
+import ./src/per_core
 import ./src/program
 import ./src/section
 import ./src/stats
@@ -24,6 +25,13 @@ pub type Program = program.Program
 pub type BadProgram = program.BadProgram
 pub type Section = section.Section
 pub type BadSection = section.BadSection
+
+// Ready-made code for it.
+pub type Counter = per_core.Counter
+pub type FreeList = per_core.FreeList
+pub type BrokenList = per_core.BrokenList
+pub type Guard = per_core.Guard
+pub type CallerRegister = per_core.CallerRegister
 
 // Running it.
 pub type Kernel = kernel.Kernel

@@ -1,0 +1,144 @@
+// Ready-made per-core counters and free lists, guarded by a section or, for comparison, by a lock.
+// The code that they emit overwrites r5, r6 and r7.
+import ./assembler { Assembler }
+import ./instruction { Register }
+import ./kernel { Kernel }
+
+// A lock is a word that starts as 0. A signal handler mustn't take one that its task may hold.
+pub type Guard =
+  | restart
+  | core_lock(first: Size)   // Each core has a lock, at `first` plus its number.
+  | shared_lock(word: Size)  // All cores use one lock, and core 0's data.
+
+const slot = Register.r7  // The number of the core whose data is in use.
+const scratch = Register.r6
+const tries_left = Register.r5
+
+pub type CallerRegister = Register where it is not (:r5 | :r6 | :r7), "r5 to r7 are overwritten"
+
+// Each core counts in the word at `first` plus its number.
+pub data Counter { first: Size, guard: Guard = :restart }
+
+pub fn Counter.increment(self, edit code: Assembler) {
+  guarded(edit code, @guard, (edit body) => {
+    body.emit(:load(scratch, slot, @first))
+    body.emit(:add(scratch, scratch, 1))
+    body.emit(:store(scratch, slot, @first))
+  })
+}
+
+pub fn Counter.total(self, kernel: Kernel) -> Int {
+  kernel.words()[@first..@first + kernel.config.cores].sum()
+}
+
+// Each core's list starts at the word at `first` plus its number. A node is the number of a word,
+// which holds the next node while it's on a list. 0 ends a list, so word 0 can't be a node.
+pub data FreeList { first: Size, guard: Guard = :restart }
+
+// Takes a node from this core's list, or gives 0 if that's empty.
+pub fn FreeList.pop(self, edit code: Assembler, to: CallerRegister) {
+  guarded(edit code, @guard, (edit body) => {
+    done = body.label()
+    body.emit(:load(to, slot, @first))
+    body.jump_if_zero(to, done)
+    body.emit(:load(scratch, to, 0))
+    body.emit(:store(scratch, slot, @first))
+    body.place(done)
+  })
+}
+
+// Gives a node that the task owns to this core's list.
+pub fn FreeList.push(self, edit code: Assembler, node: CallerRegister) {
+  guarded(edit code, @guard, (edit body) => {
+    body.emit(:load(scratch, slot, @first))
+    body.emit(:store(scratch, node, 0))  // Nobody else can see this until the commit.
+    body.emit(:store(node, slot, @first))
+  })
+}
+
+// Links a node into a core's list, in the memory that a kernel is going to start with.
+pub fn FreeList.stock(self, edit words: [Int], core: Size, node: Size) {
+  require node > 0
+
+  words[node] = replace(edit words[@first + core], node)
+}
+
+pub data BrokenList { node: Int }
+
+BrokenList is Shown {
+  fn text(self) -> Text {
+    "the free lists have node {@node} twice, or it's outside memory"
+  }
+}
+
+// The nodes on all the cores' lists.
+pub fn FreeList.nodes(self, kernel: Kernel) -> Set<Int> fails BrokenList {
+  words = kernel.words()
+  var nodes = Set<Int>()
+  for head in words[@first..@first + kernel.config.cores] {
+    var node = head
+    while node != 0 {
+      if nodes.has(node) { fail BrokenList { node } }
+      nodes.add(node)
+      node = words.get(node) else fail BrokenList { node }
+    }
+  }
+
+  nodes
+}
+
+// How often a task tries the shared lock before it supposes that the holder isn't running.
+const shared_lock_tries = 16
+
+fn guarded(edit code: Assembler, guard: Guard, body: fn(edit Assembler)) {
+  match guard {
+    :restart => code.restartable((edit section) => {
+      section.emit(:read_core(slot))
+      body(edit section)
+    })
+    :core_lock(first) => {
+      lock_core(edit code, first)
+      body(edit code)
+      unlock(edit code, first)
+    }
+    :shared_lock(word) => {
+      lock_shared(edit code, word)
+      body(edit code)
+      unlock(edit code, word)
+    }
+  }
+}
+
+// If a core's lock is held, its holder has been taken off that core, so spinning wouldn't help.
+fn lock_core(edit code: Assembler, first: Size) {
+  held = code.label()
+  again = code.here()
+  code.emit(:read_core(slot))
+  code.emit(:set(scratch, 1))
+  code.emit(:exchange(scratch, slot, first))
+  code.jump_if_zero(scratch, held)
+  code.emit(:yield)
+  code.jump(again)
+  code.place(held)
+}
+
+fn lock_shared(edit code: Assembler, word: Size) {
+  held = code.label()
+  code.emit(:set(slot, 0))
+  code.emit(:set(scratch, 1))
+  again = code.here()
+  code.emit(:set(tries_left, shared_lock_tries))
+  spin = code.here()
+  code.emit(:exchange(scratch, slot, word))
+  code.jump_if_zero(scratch, held)
+  code.emit(:add(tries_left, tries_left, -1))
+  code.jump_unless_zero(tries_left, spin)
+  code.emit(:yield)
+  code.jump(again)
+  code.place(held)
+}
+
+fn unlock(edit code: Assembler, first: Size) {
+  code.emit(:set(scratch, 0))
+  code.emit(:store(scratch, slot, first))
+}
