@@ -10,6 +10,7 @@ import ./src/kernel
 import ./src/memory
 import ./src/per_core
 import ./src/program
+import ./src/report
 import ./src/section
 import ./src/stats
 import ./src/task
@@ -44,6 +45,7 @@ pub type TaskId = kernel.TaskId
 pub type StillRunning = kernel.StillRunning
 
 // Seeing what happened.
+pub type Report = report.Report
 pub type Task = task.Task
 pub type State = task.State
 pub type Fault = task.Fault

@@ -31,6 +31,7 @@ pub type Kernel {
   pub readonly config: Config,
   pub readonly now: Int = 0,
   pub readonly unfinished: Int = 0,
+  pub readonly switch_ticks: Int = 0,  // The time that all cores have spent between tasks.
   pub readonly tasks: List<Task> = [],
   memory: Memory,
   cores: List<Core>,
@@ -120,6 +121,7 @@ fn Kernel.tick_core(edit self, core: Size) {
   if @cores[core].running is some(id) and @tasks[id].budget.left == 0 { @expire(id, core) }
   if @cores[core].switching > 0 {
     @cores[core].switching -= 1
+    @switch_ticks += 1
     return
   }
 

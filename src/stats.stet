@@ -31,3 +31,15 @@ pub data Stats {
   atomics: Int = 0,
   cache_misses: Int = 0,
 }
+
+pub fn Stats.add(edit self, other: Stats) {
+  @ticks += other.ticks
+  @commits += other.commits
+  @retries.preemption += other.retries.preemption
+  @retries.migration += other.retries.migration
+  @retries.signal += other.retries.signal
+  @wasted_ticks += other.wasted_ticks
+  @signals += other.signals
+  @atomics += other.atomics
+  @cache_misses += other.cache_misses
+}

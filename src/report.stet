@@ -1,0 +1,45 @@
+// Totals over all of a kernel's tasks.
+import ./kernel { Kernel }
+import ./stats { Stats }
+
+pub data Report {
+  elapsed: Int,
+  stats: Stats,
+  switch_ticks: Int,
+  faults: Int,
+  extensions: Int,
+  borrowed_ticks: Int,
+  repaid_ticks: Int,  // The rest is owed by tasks that haven't had another turn.
+}
+
+pub fn Report.of(kernel: Kernel) -> Report {
+  var stats = Stats {}
+  for task in kernel.tasks { stats.add(task.stats) }
+  Report {
+    elapsed: kernel.now,
+    stats,
+    switch_ticks: kernel.switch_ticks,
+    faults: kernel.tasks.count(task => task.state is :faulted(_, _)),
+    extensions: kernel.tasks.sum(task => task.budget.extensions),
+    borrowed_ticks: kernel.tasks.sum(task => task.budget.borrowed),
+    repaid_ticks: kernel.tasks.sum(task => task.budget.repaid),
+  }
+}
+
+// The time that cores spent running tasks or switching between them.
+pub fn Report.busy_ticks(self) -> Int { @stats.ticks + @switch_ticks }
+
+Report is Shown {
+  fn text(self) -> Text {
+    retries = @stats.retries
+    causes =
+      "preemption {retries.preemption}, migration {retries.migration}, signal {retries.signal}"
+    """
+      ticks       {@elapsed} elapsed, {@busy_ticks()} busy, {@stats.wasted_ticks} lost to retries
+      commits     {@stats.commits}
+      retries     {retries.total()} ({causes})
+      extensions  {@extensions} ({@borrowed_ticks} ticks borrowed, {@repaid_ticks} repaid)
+      faults      {@faults}
+      """
+  }
+}
