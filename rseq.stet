@@ -8,6 +8,7 @@ import ./src/budget
 import ./src/instruction
 import ./src/kernel
 import ./src/memory
+import ./src/noise
 import ./src/per_core
 import ./src/program
 import ./src/report
@@ -42,6 +43,7 @@ pub type Policy = budget.Policy
 pub type Costs = memory.Costs
 pub type Ticks = instruction.Ticks
 pub type TaskId = kernel.TaskId
+pub type Noise = noise.Noise
 pub type StillRunning = kernel.StillRunning
 
 // Seeing what happened.
