@@ -1,0 +1,134 @@
+// The rules, checked at every tick of random runs by a watcher that only sees what a user can.
+import random
+
+// Has a counter's section next to another, a pop that may leave early, a lock, and a handler with a
+// section of its own. Words 0 to 3 are counters, 4 to 7 are lists, 8 is a lock, and 9 is its count.
+fn busy_program(work: Ticks) -> Frozen<Program> {
+  counter = Counter { first: 0 }
+  list = FreeList { first: 4 }
+  var code = Assembler()
+  code.repeat(:r0, (edit body) => {
+    body.emit(:work(work))
+    counter.increment(edit body)
+    counter.increment(edit body)
+    empty = body.label()
+    list.pop(edit body, :r1)
+    body.jump_if_zero(:r1, empty)
+    list.push(edit body, :r1)
+    body.place(empty)
+    Counter { first: 9, guard: :shared_lock(8) }.increment(edit body)
+  })
+
+  code.emit(:halt)
+  code.on_signal((edit handler) => counter.increment(edit handler))
+  code.finish()
+}
+
+// This searches the list of sections, and doesn't use the kernel's own lookup.
+fn section_around(task: Task) -> Section? {
+  task.program.sections.first_where(section => section.start <= task.pc() <= section.commit)
+}
+
+// What the watcher has worked out for one task.
+data Watch {
+  turn: Int = 0,
+  ran: Int = 0,  // In this turn.
+  allowed: Int = 0,
+  increments: Int = 0,
+}
+
+// `cause` is the only kind of interruption that can have come between the two, if one did.
+fn check_restart(before: Task, after: Task, cause: Cause, was_interrupted: Bool) {
+  retries = after.stats.retries.total() - before.stats.retries.total()
+  expect retries == after.stats.retries.of(cause) - before.stats.retries.of(cause)
+  section = section_around(before)
+  if not was_interrupted or section is none {
+    expect retries == 0
+  } else if section is some(found) and before.pc() > found.start {
+    expect retries == 1
+  }
+
+  if was_interrupted and cause is not :signal {
+    expect after.pc() == if retries == 0 { before.pc() } else { section?.retry }
+  }
+}
+
+fn Watch.tick(edit self, before: Task, after: Task, policy: Policy) {
+  was_signaled = after.stats.signals > before.stats.signals
+  did_run = after.stats.ticks > before.stats.ticks
+  was_preempted = before.state is :running and not did_run
+  cause: Cause = if was_signaled { :signal } else { :preemption }
+  check_restart(before, after, cause, was_signaled or was_preempted)
+  if not did_run { return }
+
+  if after.budget.turns > @turn {
+    @allowed = policy.slice - max(@ran - @allowed, 0)
+    @turn += 1
+    @ran = 0
+  }
+
+  @ran += 1
+  expect @ran <= @allowed + policy.extension_cap
+  if was_signaled { return }
+  section = section_around(before)
+  if @ran > @allowed {
+    expect section is not none and before.stats.retries.total() >= policy.losses_to_qualify
+  }
+
+  is_increment = before.program.code[before.pc()] == :store(:r6, :r7, 0)
+  if is_increment and after.pc() == before.pc() + 1 { @increments += 1 }
+}
+
+test "the rules hold at every tick, whatever the machine and the interruptions" (seed: u32) {
+  var rng = random.new(seed)
+  slice = 12 + rng.below(30)
+  policy = Policy { slice, extension_cap: rng.below(slice), losses_to_qualify: rng.below(3) }
+
+  // A switch takes a tick or more, so that the watcher sees a task between its turns.
+  costs = Costs {
+    cache_miss: rng.below(4),
+    atomic: 1,
+    signal: rng.below(4),
+    switch: 1 + rng.below(3),
+  }
+
+  cores = 1 + rng.below(4)
+  counter = Counter { first: 0 }
+  list = FreeList { first: 4 }
+  var words = List.filled(13, 0)
+  for node in 10..13 { list.stock(edit words, rng.below(cores), node) }
+
+  var kernel = Kernel(Config { cores, policy, costs }, words)
+  program = busy_program(1 + rng.below(9))
+  ids = List.filled_by(1 + rng.below(7), _ => kernel.spawn(program, rng.below(cores), argument: 5))
+  var watches = List.filled(ids.size, Watch {})
+  while kernel.unfinished > 0 {
+    expect kernel.now < 100_000
+    id = ids[rng.below(ids.size)]
+    core = rng.below(cores)
+    before = copy kernel.task(id)
+    is_running = before.state is :running
+    match rng.below(30) {
+      0 => {
+        kernel.preempt(id)
+        check_restart(before, kernel.task(id), :preemption, is_running)
+      }
+      1 => {
+        kernel.migrate(id, core)
+        check_restart(before, kernel.task(id), :migration, is_running and core != before.core)
+      }
+      2 => kernel.signal(id)
+      else => {}
+    }
+
+    earlier = copy kernel.tasks
+    kernel.advance(1)
+    for at, task in kernel.tasks { watches[at].tick(earlier[at], task, policy) }
+    expect counter.total(kernel) == watches.sum(watch => watch.increments)
+  }
+
+  report = Report.of(kernel)
+  expect report.faults == 0 and kernel.words()[9] == ids.size * 5
+  expect counter.total(kernel) == ids.size * 5 * 2 + report.stats.signals
+  expect list.nodes(kernel) == Set.of([10, 11, 12])
+}
