@@ -5,6 +5,7 @@ pub module
 
 import ./src/assembler
 import ./src/budget
+import ./src/comparison
 import ./src/instruction
 import ./src/kernel
 import ./src/memory
@@ -55,3 +56,11 @@ pub type Budget = budget.Budget
 pub type Stats = stats.Stats
 pub type Retries = stats.Retries
 pub type Cause = stats.Cause
+
+// Comparing its cost with locking.
+pub type Comparison = comparison.Comparison
+pub type Measurement = comparison.Measurement
+pub type Strategy = comparison.Strategy
+pub type Workload = comparison.Workload
+pub type Job = comparison.Job
+pub type Count = comparison.Count
