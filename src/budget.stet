@@ -19,10 +19,14 @@ pub type Budget {
   has_committed: Bool = false,
   has_restarted: Bool = false,
 }
+  claim @debt <= @policy.extension_cap
+  claim @borrowed == @repaid + @debt
 
 internal fn Budget.new(policy: Policy) -> Budget { Budget { policy } }
 
 internal fn Budget.begin_turn(edit self) {
+  claim @left == @policy.slice - old @debt and @left >= 1 and @debt == 0
+
   @turns += 1
   @left = @policy.slice - @debt
   @repaid += @debt

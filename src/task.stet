@@ -28,6 +28,8 @@ pub type Task {
   // An instruction takes effect in its first tick. These are the ticks that it still has to pay.
   stall: Int = 0,
 }
+  // However often it's extended, it has had no more than a slice for each turn, and what it owes.
+  claim @stats.ticks + @budget.left <= @budget.turns * @budget.policy.slice + @budget.debt
 
 // The task starts with the argument in r0, and 0 in its other registers.
 internal fn Task.new(
@@ -108,6 +110,13 @@ fn Task.restart_if_inside(edit self, cause: Cause) {
 internal fn Task.tick(edit self, edit memory: Memory, costs: Costs) -> Outcome {
   require @state is :running
   require @budget.left > 0 or @may_extend()
+
+  // Each tick comes out of the turn or is owed, and only a repeated loser in a section can owe one.
+  claim @stats.ticks == old @stats.ticks + 1
+  claim @budget.debt - @budget.left == old @budget.debt - old @budget.left + 1
+  claim if @budget.debt > old @budget.debt {
+    old @budget.losses >= @budget.policy.losses_to_qualify and (old self).section() is not none
+  }
 
   @budget.spend()
   @stats.ticks += 1
