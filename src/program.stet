@@ -29,6 +29,18 @@ pub type Program {
   sources: List<Sources?>,
   is_retry: List<Bool>,
 }
+  claim @covering.size == @code.size and @is_retry.size == @code.size
+  claim are_sources(@code, @sources)
+  claim every at, found in @covering {
+    if found is some(section) {
+      section.contains(at) and @sections.has(section) and not @is_retry[at]
+    }
+  }
+  claim every section in @sections {
+    is_safe(@code, @handler, section)
+      and @is_retry[section.retry]
+      and every at in section.start..section.commit + 1 { @covering[at] == section }
+  }
 
 pub fn Program.new(take code: List<Instruction>, handler: Address? = none) -> Program
     fails BadProgram {
@@ -42,8 +54,17 @@ pub fn Program.new(take code: List<Instruction>, handler: Address? = none) -> Pr
 }
 
 fn jump_sources(code: [Instruction]) -> List<Sources?> fails BadProgram {
+  claim if succeeds { are_sources(code, result) }
+
   var sources = List<Sources?>.filled(code.size, none)
   for at, instruction in code {
+    invariant sources.size == code.size
+    invariant every found in sources {
+      if found is some(known) { known.first <= known.last < at }
+    }
+
+    invariant every from in 0..at { is_listed(code, sources, from) }
+
     target = instruction.target() else continue
     if target >= code.size { fail BadProgram.jump_outside(at) }
     sources[target] = Sources { first: sources[target]?.first else at, last: at }
@@ -54,18 +75,43 @@ fn jump_sources(code: [Instruction]) -> List<Sources?> fails BadProgram {
 
 // The section in which a task is if its next instruction is at this address. It takes constant
 // time.
-pub fn Program.section_at(self, address: Address) -> Section? { try @covering.get(address) }
+pub fn Program.section_at(self, address: Address) -> Section? {
+  claim if result is some(found) {
+    @sections.has(found) and found.start <= address <= found.commit
+  }
+
+  claim every section in @sections {
+    if section.start <= address <= section.commit { result == section }
+  }
+
+  try @covering.get(address)
+}
 
 // Makes a range restartable, or fails and changes nothing.
 pub fn Program.register(edit self, section: Section, max_length: Size = default_max_length)
     fails BadSection {
+  claim if fails { identical(self, old self) }
+  claim if succeeds { @sections == old @sections + [section] }
+  claim if succeeds { section.commit - section.start < max_length }
+  claim @code == old @code and @handler == old @handler
+
   @check(section, max_length)
-  for at in section.start..section.commit + 1 { @covering[at] = section }
+  @covering[section.start..section.commit + 1].fill(section)
   @is_retry[section.retry] = true
   @sections.push(section)
 }
 
 fn Program.check(self, section: Section, max_length: Size) fails BadSection {
+  claim if succeeds {
+    is_safe(@code, @handler, section)
+      and section.commit - section.start < max_length
+      and not section.contains(section.retry)
+      and @covering[section.retry] is none
+      and every at in section.start..section.commit + 1 {
+        @covering[at] is none and not @is_retry[at]
+      }
+  }
+
   Section { start, commit, retry } = section
   if commit < start { fail :backward }
   if commit >= @code.size or retry >= @code.size { fail :outside_code }
@@ -89,4 +135,34 @@ fn Program.is_entered_from_outside(self, at: Address, section: Section) -> Bool 
   if @handler == at { return true }
   sources = @sources[at] else return false
   sources.first < section.start or sources.last > section.commit
+}
+
+// What the kernel needs of a section. It ends with a store and makes no call to the kernel, and a
+// task can only come in at its start and go forward.
+pub spec fn is_safe(code: [Instruction], handler: Address?, section: Section) -> Bool {
+  Section { start, commit, retry } = section
+  start <= commit < code.size
+    and retry < code.size
+    and code[commit] is :store(_, _, _)
+    and not (handler is some(entry) and start < entry <= commit)
+    and (every at in start..commit + 1 {
+      code[at] is not (:exchange(_, _, _) | :yield | :resume | :halt)
+    })
+    and every at, instruction in code {
+      if instruction.target() is some(target) and start <= target <= commit {
+        if start <= at <= commit { target > at } else { target == start }
+      }
+    }
+}
+
+spec fn are_sources(code: [Instruction], sources: [Sources?]) -> Bool {
+  sources.size == code.size and every from in 0..code.size { is_listed(code, sources, from) }
+}
+
+spec fn is_listed(code: [Instruction], sources: [Sources?], from: Int) -> Bool {
+  if code.get(from)?.target() is some(target) {
+    target < sources.size and sources[target] is some(known) and known.first <= from <= known.last
+  } else {
+    true
+  }
 }
