@@ -36,6 +36,16 @@ pub type Kernel {
   memory: Memory,
   cores: List<Core>,
 }
+  // A running task has its core to itself.
+  claim @cores.size == @config.cores
+  claim every at, task in @tasks {
+    if task.state is :running { @cores.get(task.core)?.running is some(id) and Int(id) == at }
+  }
+  claim every at, core in @cores {
+    if core.running is some(id) {
+      @tasks.get(Int(id)) is some(task) and task.state is :running and task.core == at
+    }
+  }
 
 // `words` is the memory that the tasks start with.
 pub fn Kernel.new(config: Config, take words: List<Int>) -> Kernel {
@@ -80,12 +90,20 @@ pub fn Kernel.register(
 
 // Ends a running task's turn now, as more urgent work would. Any other task is left alone.
 pub fn Kernel.preempt(edit self, id: TaskId) {
+  claim if (old self).task(id).state is :running {
+    (old self).task(id).is_redirected(:preemption, @task(id).pc(), @task(id).stats.retries)
+  }
+
   if @task(id).state is :running { @interrupt(id, :preemption, @task(id).core) }
 }
 
 // Moves a task to the back of another core's queue, unless it has ended or is already there.
 pub fn Kernel.migrate(edit self, id: TaskId, core: Size) {
   require core < @config.cores
+
+  claim if (old self).task(id).state is :running and (old self).task(id).core != core {
+    (old self).task(id).is_redirected(:migration, @task(id).pc(), @task(id).stats.retries)
+  }
 
   from = @task(id).core
   if from == core { return }
@@ -140,14 +158,22 @@ fn Kernel.tick_core(edit self, core: Size) {
 }
 
 fn Kernel.dispatch(edit self, core: Size) -> TaskId? {
+  require @cores[core].running is none
+
   id = try @cores[core].queue.pop_front()
-  @tasks[id].dispatch()
+  @tasks[id].dispatch(core)
   @cores[core].running = id
   id
 }
 
 // A task that has its core to itself goes straight on to its next turn, and isn't interrupted.
 fn Kernel.expire(edit self, id: TaskId, core: Size) {
+  proved require @cores.get(core)?.running == id
+
+  claim if @task(id).state is :waiting {
+    (old self).task(id).is_redirected(:preemption, @task(id).pc(), @task(id).stats.retries)
+  }
+
   if @cores[core].queue.is_empty() {
     @tasks[id].renew()
   } else if not @tasks[id].may_extend() {

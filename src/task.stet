@@ -5,7 +5,7 @@ import ./instruction { Address, Register }
 import ./memory { Costs, Memory }
 import ./program { Program }
 import ./section { BadSection, Section }
-import ./stats { Cause, Stats }
+import ./stats { Cause, Retries, Stats }
 
 pub type Fault = outside_memory | overflow | not_in_handler
 pub type State = waiting | running | halted | faulted(fault: Fault, at: Address)
@@ -26,10 +26,13 @@ pub type Task {
   interrupted: Context? = none,  // What the signal handler will return to, if it's running.
   is_signal_pending: Bool = false,
   // An instruction takes effect in its first tick. These are the ticks that it still has to pay.
-  stall: Int = 0,
+  stall: Int where it >= 0 = 0,
 }
   // However often it's extended, it has had no more than a slice for each turn, and what it owes.
   claim @stats.ticks + @budget.left <= @budget.turns * @budget.policy.slice + @budget.debt
+  // It never comes back to a half-done section, whether from a queue or from its handler.
+  claim if @state is :waiting { not is_midway(@program, @context.pc) }
+  claim if @interrupted is some(saved) { not is_midway(@program, saved.pc) }
 
 // The task starts with the argument in r0, and 0 in its other registers.
 internal fn Task.new(
@@ -63,8 +66,8 @@ internal fn Task.register(edit self, section: Section, max_length: Size) fails B
   @program.edit_value(program => program.register(section, max_length))
 }
 
-internal fn Task.dispatch(edit self) {
-  require @state is :waiting
+internal fn Task.dispatch(edit self, core: Size) {
+  require @state is :waiting and @core == core
 
   @state = :running
   @budget.begin_turn()
@@ -83,9 +86,11 @@ pub fn Task.may_extend(self) -> Bool {
 internal fn Task.interrupt(edit self, cause: Cause, next_core: Size) {
   require @state is :running
 
+  claim (old self).is_redirected(cause, @context.pc, @stats.retries)
+
+  @restart_if_inside(cause)
   @state = :waiting
   @core = next_core
-  @restart_if_inside(cause)
 }
 
 // A waiting task has no section under way, so moving it interrupts nothing.
@@ -116,6 +121,20 @@ internal fn Task.tick(edit self, edit memory: Memory, costs: Costs) -> Outcome {
   claim @budget.debt - @budget.left == old @budget.debt - old @budget.left + 1
   claim if @budget.debt > old @budget.debt {
     old @budget.losses >= @budget.policy.losses_to_qualify and (old self).section() is not none
+  }
+
+  // A commit is the last store of a section, and leaves the task just past that section.
+  claim @stats.commits == old @stats.commits
+    or (@stats.commits == old @stats.commits + 1
+      and @context.pc == old @context.pc + 1
+      and any section in @program.sections { section.commit == old @context.pc })
+
+  // A signal is delivered before the next instruction, and nothing else in a tick causes a restart.
+  claim if old @stall == 0 and old @is_signal_pending and old @interrupted is none {
+    (old self).is_redirected(:signal, @interrupted?.pc else @context.pc, @stats.retries)
+      and memory.words == old memory.words
+  } else {
+    @stats.retries == old @stats.retries
   }
 
   @budget.spend()
@@ -156,6 +175,8 @@ fn Task.deliver_signal(edit self, costs: Costs) {
 }
 
 fn Task.execute(edit self, edit memory: Memory, costs: Costs) -> Outcome fails Fault {
+  proved require @state is :running
+
   pc = @context.pc
   var next = pc + 1, outcome = Outcome.ran
   match @program.code[pc] {
@@ -217,4 +238,28 @@ fn Task.reach(edit self, edit memory: Memory, base: Register, offset: Int, costs
   }
 
   word
+}
+
+spec fn is_midway(program: Program, address: Address) -> Bool {
+  any section in program.sections { section.start < address <= section.commit }
+}
+
+// The rule for interrupting this task, given where it goes on from and its retries afterward. If it
+// has reached a section and not run the commit, that's the retry address, with one more retry of
+// that cause. Otherwise nothing changes.
+pub spec fn Task.is_redirected(self, cause: Cause, next_pc: Address, retries: Retries) -> Bool {
+  pc = @context.pc
+  is_inside = is_midway(@program, pc)
+    or (@stall == 0 and any section in @program.sections { section.start == pc })
+
+  retries.preemption == @stats.retries.preemption + Int(is_inside and cause is :preemption)
+    and retries.migration == @stats.retries.migration + Int(is_inside and cause is :migration)
+    and retries.signal == @stats.retries.signal + Int(is_inside and cause is :signal)
+    and if is_inside {
+      every section in @program.sections {
+        if section.start <= pc <= section.commit { next_pc == section.retry }
+      }
+    } else {
+      next_pc == pc
+    }
 }

@@ -2,7 +2,7 @@ import ./instruction { Instruction }
 
 fn started(program: Program, core: Size = 0, argument: Int = 0) -> Task {
   var task = Task.new(Frozen.of(program), core, argument, Policy {})
-  task.dispatch()
+  task.dispatch(task.core)
   task
 }
 
@@ -105,7 +105,7 @@ test "each cause restarts a task before the committing store, and none does afte
     task.advance(edit memory, 3)  // It's delivered, and the handler runs and returns.
   } else {
     task.interrupt(cause, if cause is :migration { 1 } else { 0 })
-    task.dispatch()
+    task.dispatch(task.core)
   }
 
   is_inside = 1 <= done <= 4
