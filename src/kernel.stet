@@ -1,5 +1,6 @@
 // The scheduler: cores that take their tasks in turn, all on one clock.
 import ./budget { Policy }
+import ./counting { is_counting }
 import ./memory { Costs, Memory }
 import ./program { Program }
 import ./section { BadSection, Section, default_max_length }
@@ -44,6 +45,11 @@ pub type Kernel {
   claim every at, core in @cores {
     if core.running is some(id) {
       @tasks.get(Int(id)) is some(task) and task.state is :running and task.core == at
+    }
+  }
+  claim every method except [spawn, register] {
+    every first: Size {
+      if (old self).adds_up(first) { @adds_up(first) }
     }
   }
 
@@ -129,8 +135,19 @@ pub fn Kernel.run(edit self, max_ticks: Size) fails StillRunning {
 // Runs for this many ticks, or until every task has ended. In a tick, the cores go in order.
 pub fn Kernel.advance(edit self, ticks: Size) {
   for _ in 0..ticks {
+    invariant every first: Size {
+      if (old self).adds_up(first) { @adds_up(first) }
+    }
+
     if @unfinished == 0 { return }
-    for core in 0..@cores.size { @tick_core(core) }
+    for core in 0..@cores.size {
+      invariant every first: Size {
+        if (old self).adds_up(first) { @adds_up(first) }
+      }
+
+      @tick_core(core)
+    }
+
     @now += 1
   }
 }
@@ -191,4 +208,12 @@ fn Kernel.interrupt(edit self, id: TaskId, cause: Cause, next_core: Size) {
 fn Core.vacate(edit self, costs: Costs) {
   @running = none
   @switching = costs.switch
+}
+
+// Whether all the tasks only count, at `first`, and the cores' counters sum to their commits.
+pub spec fn Kernel.adds_up(self, first: Int) -> Bool {
+  0 <= first
+    and first + @config.cores <= @memory.words.size
+    and (every task in @tasks { is_counting(task, @memory.words, first) })
+    and @memory.words[first..first + @config.cores].sum() == @tasks.sum(task => task.stats.commits)
 }

@@ -1,6 +1,6 @@
 // Totals over all of a kernel's tasks.
 import ./kernel { Kernel }
-import ./stats { Stats }
+import ./stats { Cause, Stats }
 
 pub data Report {
   elapsed: Int,
@@ -13,6 +13,11 @@ pub data Report {
 }
 
 pub fn Report.of(kernel: Kernel) -> Report {
+  claim result.stats.commits == kernel.tasks.sum(task => task.stats.commits)
+  claim every cause: Cause {
+    result.stats.retries.of(cause) == kernel.tasks.sum(task => task.stats.retries.of(cause))
+  }
+
   var stats = Stats {}
   for task in kernel.tasks { stats.add(task.stats) }
   Report {

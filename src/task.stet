@@ -1,6 +1,7 @@
 // One task, the processor that runs it a tick at a time, and what an interruption does to it. The
 // scheduler decides when these things happen, but only this module can move a task or restart it.
 import ./budget { Budget, Policy }
+import ./counting { has_added, is_counting }
 import ./instruction { Address, Register }
 import ./memory { Costs, Memory }
 import ./program { Program }
@@ -135,6 +136,18 @@ internal fn Task.tick(edit self, edit memory: Memory, costs: Costs) -> Outcome {
       and memory.words == old memory.words
   } else {
     @stats.retries == old @stats.retries
+  }
+
+  claim every first: Size {
+    if is_counting(old self, old memory.words, first) {
+      is_counting(self, memory.words, first)
+        and has_added(
+          old memory.words,
+          memory.words,
+          first + @core,
+          @stats.commits - old @stats.commits,
+        )
+    }
   }
 
   @budget.spend()
