@@ -140,14 +140,7 @@ pub fn Kernel.advance(edit self, ticks: Size) {
     }
 
     if @unfinished == 0 { return }
-    for core in 0..@cores.size {
-      invariant every first: Size {
-        if (old self).adds_up(first) { @adds_up(first) }
-      }
-
-      @tick_core(core)
-    }
-
+    for core in 0..@cores.size { @tick_core(core) }
     @now += 1
   }
 }

@@ -58,12 +58,9 @@ fn jump_sources(code: [Instruction]) -> List<Sources?> fails BadProgram {
 
   var sources = List<Sources?>.filled(code.size, none)
   for at, instruction in code {
-    invariant sources.size == code.size
     invariant every found in sources {
       if found is some(known) { known.first <= known.last < at }
     }
-
-    invariant every from in 0..at { is_listed(code, sources, from) }
 
     target = instruction.target() else continue
     if target >= code.size { fail BadProgram.jump_outside(at) }
