@@ -29,6 +29,8 @@ pub type Program {
   sources: List<Sources?>,
   is_retry: List<Bool>,
 }
+  claim @code.last() is some(last) and not last.falls_through()
+  claim if @handler is some(entry) { entry < @code.size }
   claim @covering.size == @code.size and @is_retry.size == @code.size
   claim are_sources(@code, @sources)
   claim every at, found in @covering {

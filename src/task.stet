@@ -31,6 +31,9 @@ pub type Task {
 }
   // However often it's extended, it has had no more than a slice for each turn, and what it owes.
   claim @stats.ticks + @budget.left <= @budget.turns * @budget.policy.slice + @budget.debt
+  // It never leaves its code.
+  claim @context.pc < @program.code.size
+  claim if @interrupted is some(saved) { saved.pc < @program.code.size }
   // It never comes back to a half-done section, whether from a queue or from its handler.
   claim if @state is :waiting { not is_midway(@program, @context.pc) }
   claim if @interrupted is some(saved) { not is_midway(@program, saved.pc) }
