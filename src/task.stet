@@ -64,6 +64,8 @@ pub fn Task.section(self) -> Section? {
 }
 
 internal fn Task.register(edit self, section: Section, max_length: Size) fails BadSection {
+  claim if fails { identical(self, old self) }
+
   // What the task has read so far wasn't protected, so it mustn't go on to commit it.
   if section.is_midway(@context.pc) { fail :entered_midway(@context.pc) }
   if @interrupted is some(saved) and section.is_midway(saved.pc) { fail :entered_midway(saved.pc) }
@@ -73,12 +75,18 @@ internal fn Task.register(edit self, section: Section, max_length: Size) fails B
 internal fn Task.dispatch(edit self, core: Size) {
   require @state is :waiting and @core == core
 
+  claim @budget.left == @budget.policy.slice - old @budget.debt
+
   @state = :running
   @budget.begin_turn()
 }
 
 // Begins another turn without leaving the core.
-internal fn Task.renew(edit self) { @budget.begin_turn() }
+internal fn Task.renew(edit self) {
+  claim @budget.left == @budget.policy.slice - old @budget.debt
+
+  @budget.begin_turn()
+}
 
 // Whether it may run past the end of its slice. An extension only serves the attempt in which it
 // began, so the task can't use it to go on into another section.
