@@ -132,3 +132,28 @@ test "the rules hold at every tick, whatever the machine and the interruptions" 
   expect counter.total(kernel) == ids.size * 5 * 2 + report.stats.signals
   expect list.nodes(kernel) == Set.of([10, 11, 12])
 }
+
+test "a refusal says where the trouble is, or which limit to raise" {
+  expect "{BadProgram.jump_outside(3)}" == "the jump at 3 goes outside the code"
+  expect "{BadSection.too_long(32)}" == "the section has more instructions than max_length, 32"
+  expect "{StillRunning { tasks: 1 }}" == "max_ticks ran out with 1 task unfinished"
+}
+
+test "the README's hand-written range is restarted on its new core" {
+  var kernel = Kernel(Config { cores: 2 }, words: [0, 0])
+  program = Program([
+    :read_core(:r1),
+    :load(:r2, :r1, 0),
+    :add(:r2, :r2, 5),
+    :store(:r2, :r1, 0),
+    :halt,
+    :jump(0),
+  ])
+
+  task = kernel.spawn(Frozen.of(program), core: 0)
+  kernel.register(task, Section { start: 0, commit: 3, retry: 5 })
+  kernel.advance(3)
+  kernel.migrate(task, core: 1)
+  kernel.run(max_ticks: 1000)
+  expect kernel.words() == [0, 5] and kernel.task(task).stats.retries.migration == 1
+}
