@@ -1,10 +1,13 @@
 // The scheduler: cores that take their tasks in turn, all on one clock.
+part running
+
 import ./budget { Policy }
 import ./counting { is_counting }
 import ./memory { Costs, Memory }
 import ./program { Program }
 import ./section { BadSection, Section, default_max_length }
 import ./stats { Cause }
+import ./strikes { Strikes }
 import ./task { Task }
 
 pub type CoreCount = Size where it >= 1

@@ -1,0 +1,208 @@
+// Runs generated programs on generated machines, and compares the whole kernel with a plain run's.
+import random
+
+import ./assembler { Assembler }
+import ./budget { Policy }
+import ./instruction { Instruction, Register }
+import ./kernel { Config, Kernel, TaskId }
+import ./memory { Costs }
+import ./noise { Noise }
+import ./per_core { Counter, FreeList, Guard }
+import ./plain { any_noise, below_any, run_plainly }
+import ./program { Program }
+import ./section { Section }
+
+// Each core has a counter, a list and a lock, and the nodes come after those.
+const max_cores = 6
+const first_node = 3 * max_cores
+const memory_size = first_node + 8
+
+fn any_register(edit rng: random.Rng) -> Register { Register.all[rng.below(8)] }
+
+// Mostly a word's number, but at times one that's negative, or at the edge of 32 or 64 bits.
+fn any_number(edit rng: random.Rng) -> Int {
+  edges = [
+    -1,
+    -1,
+    (1 << 31) - 1,
+    1 << 31,
+    1 << 32,
+    -(1 << 31) - 1,
+    Int.max_value(),
+    Int.min_value(),
+  ]
+  if rng.chance(0.1) { edges[rng.below(edges.size)] } else { below_any(edit rng, [2, 12]) }
+}
+
+fn any_instruction(edit rng: random.Rng, size: Size) -> Instruction {
+  (a, b) = (any_register(edit rng), any_register(edit rng))
+  (number, target) = (any_number(edit rng), rng.below(size))
+  match rng.below(16) {
+    0 => :set(a, number)
+    1 | 2 => :add(a, b, number)
+    3 => :read_core(a)
+    4 | 5 => :load(a, b, number)
+    6..=8 => :store(a, b, number)
+    9 => :exchange(a, b, number)
+    10 => :jump_if_zero(a, target)
+    11 => :jump_unless_zero(a, target)
+    12 => [Instruction.jump(target), :yield, :resume, :halt][rng.below(4)]
+    else => :work(if rng.chance(0.03) { 1 << (30 + rng.below(5)) } else { 1 + rng.below(20) })
+  }
+}
+
+// Counters and free lists with work between them, and with a lock around a few.
+fn desk_program(edit rng: random.Rng) -> Frozen<Program> {
+  guards = [Guard.restart, :core_lock(2 * max_cores), :shared_lock(2 * max_cores)]
+  has_locks = rng.chance(0.3)
+  var code = Assembler()
+  code.repeat(:r0, (edit body) => {
+    for _ in 0..1 + rng.below(8) {
+      guard = guards[if has_locks { rng.below(3) } else { 0 }]
+      list = FreeList { first: max_cores, guard }
+      node = [Register.r1, :r2][rng.below(2)]
+      if rng.chance(0.8) { body.emit(:work(1 + rng.below(20))) }
+      if rng.chance(0.5) {
+        Counter { first: 0, guard }.increment(edit body)
+        continue
+      }
+
+      empty = body.label()
+      list.pop(edit body, node)
+      if rng.chance(0.5) { body.emit(:work(1 + rng.below(20))) }
+      body.jump_if_zero(node, empty)
+      if rng.chance(0.5) { body.emit(:work(1 + rng.below(20))) }
+      list.push(edit body, node)
+      body.place(empty)
+    }
+  })
+
+  code.emit(:halt)
+  if rng.chance(0.5) {
+    code.on_signal((edit body) => Counter { first: 0 }.increment(edit body))
+  }
+
+  code.finish()
+}
+
+// The same instruction, but with one operand drawn again.
+fn altered(instruction: Instruction, edit rng: random.Rng, size: Size) -> Instruction {
+  (r, n, pick) = (any_register(edit rng), any_number(edit rng), rng.below(3))
+  match instruction {
+    :read_core(_) => :read_core(r)
+    :add(a, b, k) => [Instruction.add(r, b, k), :add(a, r, k), :add(a, b, n)][pick]
+    :load(a, b, k) => [Instruction.load(r, b, k), :load(a, r, k), :load(a, b, n)][pick]
+    :store(a, b, k) => [Instruction.store(r, b, k), :store(a, r, k), :store(a, b, n)][pick]
+    :jump_if_zero(a, to) => if pick == 0 {
+      :jump_if_zero(r, to)
+    } else {
+      :jump_if_zero(a, rng.below(size))
+    }
+    else => any_instruction(edit rng, size)
+  }
+}
+
+fn any_section(edit rng: random.Rng, size: Size) -> Section {
+  start = rng.below(size)
+  Section { start, commit: start + rng.below(6), retry: rng.below(size) }
+}
+
+// A desk's program, one that's nearly so, or any code at all.
+fn any_program(edit rng: random.Rng) -> Frozen<Program> {
+  desk = desk_program(edit rng)
+  kind = rng.below(4)
+  if kind < 2 { return desk }
+
+  var code = copy desk.code
+  for at in 0..code.size - 1 {
+    if kind == 2 {
+      code[at] = any_instruction(edit rng, code.size)
+    } else if rng.chance(0.1) {
+      code[at] = altered(code[at], edit rng, code.size)
+    }
+  }
+
+  var program = Program(code, desk.handler)
+  for section in desk.sections {
+    if rng.chance(0.8) {
+      program.register(section) catch _ {}
+    }
+  }
+
+  for _ in 0..30 {
+    program.register(any_section(edit rng, code.size)) catch _ {}
+  }
+
+  Frozen.of(program)
+}
+
+fn any_kernel(edit rng: random.Rng) -> Kernel {
+  slice = 1 + below_any(edit rng, [8, 60, 1000])
+  policy = Policy { slice, extension_cap: rng.below(slice), losses_to_qualify: rng.below(3) }
+  costs = Costs {
+    cache_miss: below_any(edit rng, [2, 50]),
+    atomic: below_any(edit rng, [2, 30]),
+    signal: below_any(edit rng, [2, 60]),
+    switch: below_any(edit rng, [2, 120]),
+  }
+
+  cores = 1 + rng.below(max_cores)
+  var words = List.filled(memory_size, 0)
+  for node in first_node..memory_size {
+    FreeList { first: max_cores }.stock(edit words, rng.below(cores), node)
+  }
+
+  if rng.chance(0.2) { words[rng.below(memory_size)] = any_number(edit rng) }
+  if rng.chance(0.1) { words[0] = Int.max_value() - 5 }
+
+  var kernel = Kernel(Config { cores, policy, costs }, words), program = any_program(edit rng)
+  for _ in 0..1 + rng.below(12) {
+    if rng.chance(0.1) { program = any_program(edit rng) }
+    kernel.spawn(program, rng.below(cores), argument: below_any(edit rng, [4, 100]))
+  }
+
+  kernel
+}
+
+// Does one of the things that a caller can do between runs.
+fn meddle(edit kernel: Kernel, seed: Int) {
+  var rng = random.new(seed)
+  id = TaskId.at(kernel.tasks, rng.below(kernel.tasks.size))
+  core = rng.below(kernel.config.cores)
+  match rng.below(5) {
+    0 => kernel.preempt(id)
+    1 => kernel.migrate(id, core)
+    2 => kernel.signal(id)
+    3 => kernel.spawn(kernel.task(id).program, core, argument: 3)
+    else => for _ in 0..10 {
+      kernel.register(id, any_section(edit rng, kernel.task(id).program.code.size)) catch _ {}
+    }
+  }
+}
+
+fn check_world(seed: Int) {
+  var rng = random.new(seed), fast = any_kernel(edit rng), plain = copy fast
+  for _ in 0..5 {
+    ticks = below_any(edit rng, [10, 300, 3000, 3000])
+    if rng.chance(0.25) {
+      fast.advance(ticks)
+      run_plainly(Noise {}, edit plain, ticks)
+    } else {
+      noise = any_noise(edit rng)
+      noise.run(edit fast, ticks) catch _ {}
+      run_plainly(noise, edit plain, ticks)
+    }
+
+    expect fast == plain
+    choice = rng.below(1_000_000)
+    meddle(edit fast, choice)
+    meddle(edit plain, choice)
+  }
+}
+
+test "any run leaves the kernel just as a plain one does" (seed: u32) { check_world(seed) }
+
+test "a thousand fixed worlds run just as they do plainly" {
+  set_time_limit(120s)
+  for seed in 0..1000 { check_world(seed) }
+}
