@@ -33,7 +33,7 @@ pub fn counters_add_up(
 
     match event {
       :spawn(program, core, argument) => kernel.spawn(program, core, argument)
-      :advance(ticks) => kernel.advance(ticks)
+      :advance(ticks) => kernel.advance_by_ticks(ticks)
       :preempt(id) => kernel.preempt(id)
       :migrate(id, core) => kernel.migrate(id, core)
       :signal(id) => kernel.signal(id)

@@ -54,6 +54,12 @@ internal fn Budget.spend(edit self) {
   }
 }
 
+internal fn Budget.spend_in_turn(edit self, ticks: Size) {
+  require ticks <= @left
+
+  @left -= ticks
+}
+
 internal fn Budget.note_commit(edit self) { @has_committed = true }
 
 internal fn Budget.note_restart(edit self) {

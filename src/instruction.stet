@@ -30,6 +30,14 @@ pub fn Instruction.target(self) -> Address? {
   }
 }
 
+// The base and the offset of the word that it uses.
+internal fn Instruction.word(self) -> (Register, Int)? {
+  match self {
+    :load(_, base, offset) | :store(_, base, offset) | :exchange(_, base, offset) => (base, offset)
+    else => none
+  }
+}
+
 // Whether the instruction at the next address may run after this one.
 pub fn Instruction.falls_through(self) -> Bool { self is not (:jump(_) | :resume | :halt) }
 

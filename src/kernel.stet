@@ -4,6 +4,7 @@ part running
 import ./budget { Policy }
 import ./counting { is_counting }
 import ./memory { Costs, Memory }
+import ./noise { Noise }
 import ./program { Program }
 import ./section { BadSection, Section, default_max_length }
 import ./stats { Cause }
@@ -29,6 +30,7 @@ type Core {
   running: TaskId? = none,
   queue: Deque<TaskId> = Deque(),
   switching: Size = 0,  // The ticks until it can run its next task.
+  clock: Int = 0,       // How far it has got in a stretch, and otherwise 0. See running.stet.
 }
 
 pub type Kernel {
@@ -50,7 +52,7 @@ pub type Kernel {
       @tasks.get(Int(id)) is some(task) and task.state is :running and task.core == at
     }
   }
-  claim every method except [spawn, register] {
+  claim every method except [spawn, register, advance, advance_under, run_in_order, run_core] {
     every first: Size {
       if (old self).adds_up(first) { @adds_up(first) }
     }
@@ -137,6 +139,13 @@ pub fn Kernel.run(edit self, max_ticks: Size) fails StillRunning {
 
 // Runs for this many ticks, or until every task has ended. In a tick, the cores go in order.
 pub fn Kernel.advance(edit self, ticks: Size) {
+  if ticks < min_stretch { return @advance_by_ticks(ticks) }
+  var no_strikes = Strikes(Noise {}, @config.cores, @now)
+  @advance_under(edit no_strikes, ticks)
+}
+
+// The plain way to advance, which the proofs are about. running.stet has the fast one.
+pub fn Kernel.advance_by_ticks(edit self, ticks: Size) {
   for _ in 0..ticks {
     invariant every first: Size {
       if (old self).adds_up(first) { @adds_up(first) }
@@ -157,6 +166,12 @@ fn Kernel.tick_core(edit self, core: Size) {
   }
 
   id = @cores[core].running else @dispatch(core) else return
+  @tick_task(id, core)
+}
+
+inline fn Kernel.tick_task(edit self, id: TaskId, core: Size) {
+  proved require @cores.get(core)?.running == id
+
   match @tasks[id].tick(edit @memory, @config.costs) {
     :ran => {}
     :yielded => {

@@ -19,7 +19,7 @@ pub fn run_plainly(noise: Noise, edit kernel: Kernel, max_ticks: Size) {
   while left > 0 and kernel.unfinished > 0 {
     var quiet: Int = left
     for source in sources { quiet = min(quiet, source.due_in) }
-    kernel.advance(quiet)
+    kernel.advance_by_ticks(quiet)
     left -= quiet
     for edit source in sources {
       source.due_in -= quiet

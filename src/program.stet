@@ -1,6 +1,7 @@
 // A task's code and its registered sections, checked so that the kernel can always restart them.
 import ./instruction { Address, Instruction }
 import ./section { BadSection, Section, default_max_length }
+import ./step { Step, add_section, steps_for }
 
 pub type BadProgram = runs_off_the_end | jump_outside(at: Address) | handler_outside
 
@@ -25,6 +26,7 @@ pub type Program {
   pub readonly code: List<Instruction>,
   pub readonly handler: Address?,
   pub readonly sections: List<Section>,
+  internal readonly steps: List<Step>,
   covering: List<Section?>,
   sources: List<Sources?>,
   is_retry: List<Bool>,
@@ -52,7 +54,8 @@ pub fn Program.new(take code: List<Instruction>, handler: Address? = none) -> Pr
   sources = jump_sources(code)
   covering = List<Section?>.filled(code.size, none)
   is_retry = List.filled(code.size, false)
-  Program { code, handler, sections: [], covering, sources, is_retry }
+  steps = steps_for(code)
+  Program { code, handler, sections: [], steps, covering, sources, is_retry }
 }
 
 fn jump_sources(code: [Instruction]) -> List<Sources?> fails BadProgram {
@@ -98,6 +101,7 @@ pub fn Program.register(edit self, section: Section, max_length: Size = default_
   @covering[section.start..section.commit + 1].fill(section)
   @is_retry[section.retry] = true
   @sections.push(section)
+  add_section(edit @steps, @code, section)
 }
 
 fn Program.check(self, section: Section, max_length: Size) fails BadSection {

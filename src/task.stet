@@ -1,5 +1,7 @@
 // One task, the processor that runs it a tick at a time, and what an interruption does to it. The
 // scheduler decides when these things happen, but only this module can move a task or restart it.
+part sprint
+
 import ./budget { Budget, Policy }
 import ./counting { has_added, is_counting }
 import ./instruction { Address, Register }
@@ -115,6 +117,8 @@ internal fn Task.reassign(edit self, core: Size) {
 // The signal is delivered before the task's next instruction, or when its handler has returned.
 internal fn Task.send_signal(edit self) { @is_signal_pending = true }
 
+fn Task.has_signal_due(self) -> Bool { @is_signal_pending and @interrupted is none }
+
 fn Task.restart_if_inside(edit self, cause: Cause) {
   section = @section() else return
   @context.pc = section.retry
@@ -169,7 +173,7 @@ internal fn Task.tick(edit self, edit memory: Memory, costs: Costs) -> Outcome {
     return :ran
   }
 
-  if @is_signal_pending and @interrupted is none {
+  if @has_signal_due() {
     @deliver_signal(costs)
     return :ran
   }

@@ -1,0 +1,42 @@
+// A program's code in the form that a task sprints through, with eight bytes for each address.
+import ./instruction { Instruction, Register }
+import ./section { Section }
+
+// Most are the instruction of the same name. A slow one is left to `Task.tick`, as is any whose
+// number doesn't fit.
+pub type Step =
+  | slow
+  | work(ticks: u32)
+  | set(to: Register, value: i32)
+  | add(to: Register, from: Register, amount: i32)
+  | read_core(to: Register)
+  | jump(target: u32)
+  | jump_if_zero(test: Register, target: u32)
+  | jump_unless_zero(test: Register, target: u32)
+
+// The steps of code that has no sections yet.
+pub fn steps_for(code: [Instruction]) -> List<Step> {
+  code.map(instruction => quick_step(instruction) else :slow)
+}
+
+fn quick_step(instruction: Instruction) -> Step? {
+  match instruction {
+    :work(ticks) => :work(try u32.of(ticks))
+    :set(to, value) => :set(to, try i32.of(value))
+    :add(to, from, amount) => :add(to, from, try i32.of(amount))
+    :read_core(to) => :read_core(to)
+    :jump(target) => :jump(try u32.of(target))
+    :jump_if_zero(test, target) => :jump_if_zero(test, try u32.of(target))
+    :jump_unless_zero(test, target) => :jump_unless_zero(test, try u32.of(target))
+    :load(_, _, _) | :store(_, _, _) | :exchange(_, _, _) | :yield | :resume | :halt => none
+  }
+}
+
+// A sprint doesn't look for sections, so the steps that begin an attempt or may end one are slow.
+pub fn add_section(edit steps: [Step], code: [Instruction], section: Section) {
+  for at in section.start..section.commit {
+    if code[at].target() is not none { steps[at] = :slow }
+  }
+
+  steps[section.start] = :slow
+}
