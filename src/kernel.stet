@@ -6,6 +6,7 @@ import ./counting { is_counting }
 import ./memory { Costs, Memory }
 import ./noise { Noise }
 import ./program { Program }
+import ./queue { Links, Queue }
 import ./section { BadSection, Section, default_max_length }
 import ./stats { Cause }
 import ./strikes { Strikes }
@@ -28,7 +29,7 @@ StillRunning is Shown {
 
 type Core {
   running: TaskId? = none,
-  queue: Deque<TaskId> = Deque(),
+  queue: Queue = :empty,
   switching: Size = 0,  // The ticks until it can run its next task.
   clock: Int = 0,       // How far it has got in a stretch, and otherwise 0. See running.stet.
 }
@@ -41,6 +42,7 @@ pub type Kernel {
   pub readonly tasks: List<Task> = [],
   memory: Memory,
   cores: List<Core>,
+  behind: Links = SideTable(),
 }
   // A running task has its core to itself.
   claim @cores.size == @config.cores
@@ -84,7 +86,8 @@ pub fn Kernel.spawn(
 
   @tasks.push(Task(program, core, argument, @config.policy))
   id = TaskId.at(@tasks, @tasks.size - 1)
-  @cores[core].queue.push_back(id)
+  @behind.push(id)
+  @cores[core].queue.push(edit @behind, id)
   @unfinished += 1
   id
 }
@@ -121,9 +124,9 @@ pub fn Kernel.migrate(edit self, id: TaskId, core: Size) {
   match @task(id).state {
     :running => @interrupt(id, :migration, core)
     :waiting => {
-      @cores[from].queue.retain(other => other != id)
+      @cores[from].queue.remove(edit @behind, id)
       @tasks[id].reassign(core)
-      @cores[core].queue.push_back(id)
+      @cores[core].queue.push(edit @behind, id)
     }
     :halted | :faulted(_, _) => {}
   }
@@ -176,7 +179,7 @@ inline fn Kernel.tick_task(edit self, id: TaskId, core: Size) {
     :ran => {}
     :yielded => {
       @cores[core].vacate(@config.costs)
-      @cores[core].queue.push_back(id)
+      @cores[core].queue.push(edit @behind, id)
     }
     :ended => {
       @cores[core].vacate(@config.costs)
@@ -188,7 +191,7 @@ inline fn Kernel.tick_task(edit self, id: TaskId, core: Size) {
 fn Kernel.dispatch(edit self, core: Size) -> TaskId? {
   require @cores[core].running is none
 
-  id = try @cores[core].queue.pop_front()
+  id = try @cores[core].queue.pop(@behind)
   @tasks[id].dispatch(core)
   @cores[core].running = id
   id
@@ -202,7 +205,7 @@ fn Kernel.expire(edit self, id: TaskId, core: Size) {
     (old self).task(id).is_redirected(:preemption, @task(id).pc(), @task(id).stats.retries)
   }
 
-  if @cores[core].queue.is_empty() {
+  if @cores[core].queue is :empty {
     @tasks[id].renew()
   } else if not @tasks[id].may_extend() {
     @interrupt(id, :preemption, core)
@@ -213,7 +216,7 @@ fn Kernel.interrupt(edit self, id: TaskId, cause: Cause, next_core: Size) {
   core = @task(id).core
   @tasks[id].interrupt(cause, next_core)
   @cores[core].vacate(@config.costs)
-  @cores[next_core].queue.push_back(id)
+  @cores[next_core].queue.push(edit @behind, id)
 }
 
 fn Core.vacate(edit self, costs: Costs) {

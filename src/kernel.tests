@@ -94,6 +94,17 @@ test "a task that's preempted and then moved while it waits is restarted once" {
   expect kernel.words() == [0, 1] and kernel.task(id).stats.retries == Retries { preemption: 1 }
 }
 
+test "a waiting task can be moved from any place in its queue, and the rest keep their order" {
+  var kernel = Kernel(Config { cores: 2, policy: fixed(1), costs: free }, [])
+  var ids = List.filled_by(3, _ => kernel.spawn(worker(99), 0))
+  moved = ids.remove(each(0..3))
+  kernel.migrate(moved, 1)
+  for id in ids + ids {
+    kernel.advance(1)
+    expect kernel.running_on(0) == id and kernel.running_on(1) == moved
+  }
+}
+
 test "a section protects only the task that registered it" {
   var kernel = Kernel(Config { cores: 1, costs: free }, [0])
   program = Frozen.of(unprotected())

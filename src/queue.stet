@@ -1,0 +1,30 @@
+// The tasks that wait for a core, as a linked list, so that it takes no time to save a core.
+import ./kernel { TaskId }
+
+// The task behind each task. It means nothing for one that's last, or isn't waiting.
+pub type Links = SideTable<TaskId, TaskId>
+
+pub type Queue = empty | tasks(first: TaskId, last: TaskId)
+
+pub inline fn Queue.push(edit self, edit behind: Links, id: TaskId) {
+  match self {
+    :empty => self = :tasks(id, id)
+    :tasks(first, last) => {
+      behind[last] = id
+      self = :tasks(first, id)
+    }
+  }
+}
+
+pub inline fn Queue.pop(edit self, behind: Links) -> TaskId? {
+  :tasks(first, last) = self else return none
+  self = if first == last { :empty } else { :tasks(behind[first], last) }
+  first
+}
+
+pub fn Queue.remove(edit self, edit behind: Links, id: TaskId) {
+  var rest = replace(edit self, :empty)
+  while rest.pop(behind) is some(other) {
+    if other != id { @push(edit behind, other) }
+  }
+}
