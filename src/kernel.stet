@@ -1,9 +1,11 @@
 // The scheduler: cores that take their tasks in turn, all on one clock.
 part running
 
+import hint
+
 import ./budget { Policy }
 import ./counting { is_counting }
-import ./memory { Costs, Memory }
+import ./memory { Costs, Memory, Tick, max_stretch }
 import ./noise { Noise }
 import ./program { Program }
 import ./queue { Links, Queue }
@@ -11,6 +13,7 @@ import ./section { BadSection, Section, default_max_length }
 import ./stats { Cause }
 import ./strikes { Strikes }
 import ./task { Task }
+import ./task_log { TaskLog }
 
 pub type CoreCount = Size where it >= 1
 
@@ -43,6 +46,7 @@ pub type Kernel {
   memory: Memory,
   cores: List<Core>,
   behind: Links = SideTable(),
+  log: TaskLog = TaskLog(),
 }
   // A running task has its core to itself.
   claim @cores.size == @config.cores
@@ -54,7 +58,7 @@ pub type Kernel {
       @tasks.get(Int(id)) is some(task) and task.state is :running and task.core == at
     }
   }
-  claim every method except [spawn, register, advance, advance_under, run_in_order, run_core] {
+  claim every pub method except [spawn, register, advance, advance_under] {
     every first: Size {
       if (old self).adds_up(first) { @adds_up(first) }
     }
@@ -87,6 +91,7 @@ pub fn Kernel.spawn(
   @tasks.push(Task(program, core, argument, @config.policy))
   id = TaskId.at(@tasks, @tasks.size - 1)
   @behind.push(id)
+  @log.add_task()
   @cores[core].queue.push(edit @behind, id)
   @unfinished += 1
   id

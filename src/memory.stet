@@ -8,13 +8,27 @@ pub data Costs {
   switch: Size = 100,     // Taking a task off a core. The core pays this, and not the task's turn.
 }
 
+// A time within a stretch of a run. See running.stet.
+pub type Tick = Size where it <= max_stretch
+pub const max_stretch = (1 << 32) - 1
+
+// The core that last used a word in this stretch, counting from 1, and a tick by which it had.
+data Claim { holder: u32 = 0, tick: u32 = 0 }
+
+data SavedWord { word: Size, value: Int, last_core: Size? }
+
 // Each word is a cache line of its own, which moves to whichever core uses it.
-pub type Memory { pub readonly words: List<Int>, last_core: List<Size?> }
-  where last_core.size == words.size
+pub type Memory {
+  pub readonly words: List<Int>,
+  last_core: List<Size?>,
+  claims: List<Claim>,
+  saved: List<SavedWord> = [],  // The claimed words, as they were before the stretch.
+} where last_core.size == words.size and claims.size == words.size
 
 pub fn Memory.new(take words: List<Int>) -> Memory {
   last_core = List<Size?>.filled(words.size, none)
-  Memory { words, last_core }
+  claims = List.filled(words.size, Claim {})
+  Memory { words, last_core, claims }
 }
 
 // Moves a word into a core's cache, and returns whether it had to come from another core's.
@@ -28,4 +42,43 @@ pub fn Memory.write(edit self, word: Size, value: Int) {
   require word < @words.size
 
   @words[word] = value
+}
+
+// Notes that a core is about to fetch a word. Returns false if another core has already used it at
+// what should have been a later time, or if this core's number is too large to note.
+pub fn Memory.claim_word(edit self, word: Size, core: Size, tick: Tick) -> Bool {
+  holder = u32.of(core + 1) else return false
+  last = @claims[word]
+  if last.holder == 0 {
+    @saved.push(SavedWord { word, value: @words[word], last_core: @last_core[word] })
+  } else if (last.tick, last.holder) > (u32(tick), holder) {
+    return false
+  }
+
+  @claims[word] = Claim { holder, tick: u32(tick) }
+  true
+}
+
+// Whether the core was the last to claim this word, which is then in its cache.
+pub inline fn Memory.is_held(self, word: Int, core: Size) -> Bool {
+  0 <= word < @words.size and @claims[word].holder == core + 1
+}
+
+// Notes that a word's holder has used it again.
+pub inline fn Memory.renew_claim(edit self, word: Size, tick: Tick) {
+  @claims[word].tick = u32(tick)
+}
+
+pub fn Memory.undo_claims(edit self) {
+  for SavedWord { word, value, last_core } in @saved {
+    @words[word] = value
+    @last_core[word] = last_core
+  }
+
+  @release_claims()
+}
+
+pub fn Memory.release_claims(edit self) {
+  for saved in @saved { @claims[saved.word] = Claim {} }
+  @saved.clear()
 }

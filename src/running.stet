@@ -1,68 +1,174 @@
 // Runs a kernel quickly, and leaves it just as `advance_by_ticks` would have. Time goes by in
 // stretches, during which each core has its own clock, which counts from the stretch's start.
+//
+// Cores only affect each other by migrations and through memory, and per-core code seldom shares a
+// word. So a stretch is first run with the cores *apart*, each going ahead by itself. If they turn
+// out to have used a word in the wrong order, the stretch is undone. The ticks around that clash
+// are then run *in order*, with each core waiting for the others before it uses memory.
 part of kernel
 
-// Fewer ticks than this aren't worth setting the cores' clocks for.
+// These only affect speed. Fewer ticks than min_stretch aren't worth setting the clocks for.
 const min_stretch = 8
+const min_round = 256
+const max_ticks_in_order = 1 << 16
+
+data Stretch {
+  last_end: Int = 0,  // The time by which the tasks that have ended had done so.
+  tick: Int = 0,      // The tick that every core has reached.
+}
+
+data Clash {}
 
 // Runs as `advance` does, with each interruption that's due by the end.
 internal fn Kernel.advance_under(edit self, edit strikes: Strikes, ticks: Size) {
   end = @now + ticks
-  while @now < end and @unfinished > 0 {
-    quiet = min(end, strikes.at) - @now
-    if quiet < min_stretch { @advance_by_ticks(quiet) } else { @run_in_order(quiet) }
-    while strikes.at == @now { @strike(edit strikes) }
+  var round = min_round, ticks_apart = max_stretch, ticks_in_order = min_round
+  while end - @now >= min_stretch and @unfinished > 0 {
+    var stretch = Stretch {}
+    if @try_apart(edit strikes, edit stretch, round, min(ticks_apart, end - @now)) {
+      round = stretch.tick
+      ticks_apart = min(ticks_apart + ticks_apart / 2, max_stretch)
+      ticks_in_order = max(ticks_in_order - stretch.tick, min_round)
+      continue
+    }
+
+    // Shorter stretches close in on the clash, until it's in the first round.
+    round = min_round
+    ticks_apart = max(stretch.tick / 2, min_round)
+    if stretch.tick == 0 {
+      @advance_in_order(edit strikes, min(end, @now + ticks_in_order))
+      ticks_in_order = min(2 * ticks_in_order, max_ticks_in_order)
+    }
+  }
+
+  @advance_in_order(edit strikes, end)
+}
+
+// Runs a stretch of up to this many ticks, or returns false and changes nothing.
+fn Kernel.try_apart(
+  edit self,
+  edit strikes: Strikes,
+  edit stretch: Stretch,
+  round: Tick,
+  ticks: Tick,
+) -> Bool {
+  before = (copy @cores, @unfinished, @switch_ticks, strikes)
+  for core in @cores {
+    if core.running is some(id) { @log.save(id, @tasks, @behind) }
+  }
+
+  @run_apart(edit strikes, edit stretch, round, ticks) catch _ {
+    (@cores, @unfinished, @switch_ticks, strikes) = before
+    @memory.undo_claims()
+    @log.undo(edit @tasks, edit @behind)
+    for core in @cores { core.queue.cut_off(edit @behind) }
+    return false
+  }
+
+  @memory.release_claims()
+  @log.clear()
+  @end_stretch(stretch)
+  true
+}
+
+// The cores meet after each round, which is as long as those before it. Otherwise one could spin
+// to the end of the stretch, waiting for a word that another was about to write.
+fn Kernel.run_apart(
+  edit self,
+  edit strikes: Strikes,
+  edit stretch: Stretch,
+  first_round: Tick,
+  ticks: Tick,
+) fails Clash {
+  while stretch.tick < ticks and @unfinished > 0 {
+    until = min(max(2 * stretch.tick, first_round), ticks)
+    while strikes.at - @now <= until and @unfinished > 0 {
+      @strike_apart(edit strikes, edit stretch)
+    }
+
+    for core in 0..@cores.size { @catch_up(core, until, edit stretch) }
+    stretch.tick = until
+    if @log.is_large() { return }
   }
 }
 
-fn Kernel.strike(edit self, edit strikes: Strikes) {
+// Only the cores that an interruption touches have to reach its time.
+fn Kernel.strike_apart(edit self, edit strikes: Strikes, edit stretch: Stretch) fails Clash {
+  at = strikes.at - @now
+  @catch_up(strikes.core, at, edit stretch)
+  if @strike(edit strikes) is some((id, core)) {
+    @catch_up(core, at, edit stretch)
+    @cores[core].clock = max(@cores[core].clock, at)  // An idle core's clock stands still.
+    @migrate(id, core)
+  }
+}
+
+fn Kernel.catch_up(edit self, core: Size, until: Tick, edit stretch: Stretch) fails Clash {
+  hint.no_inline()
+  if @run_core(core, until, edit stretch, is_apart: true) < until { fail Clash {} }
+}
+
+// Makes the interruption that's due, unless it's a migration, which it returns.
+inline fn Kernel.strike(edit self, edit strikes: Strikes) -> (TaskId, Size)? {
+  var migration: (TaskId, Size)? = none
   if @cores[strikes.core].running is some(id) {
     match strikes.cause {
       :preemption => @preempt(id)
-      :migration => if strikes.destination() is some(core) { @migrate(id, core) }
+      :migration => if strikes.destination() is some(core) { migration = (id, core) }
       :signal => @signal(id)
     }
   }
 
   strikes.next()
+  migration
 }
 
-// Runs a stretch with no interruptions. Cores only affect each other through memory, so each runs
-// ahead until it needs a word, and then waits for the others to reach that tick.
-fn Kernel.run_in_order(edit self, ticks: Size) {
-  var due = List.filled(@cores.size, 0), tick = 0, last_end = 0
-  while tick < ticks {
+fn Kernel.advance_in_order(edit self, edit strikes: Strikes, end: Int) {
+  while @now < end and @unfinished > 0 {
+    quiet = min(end, strikes.at) - @now
+    if quiet < min_stretch { @advance_by_ticks(quiet) } else { @run_in_order(quiet) }
+    while strikes.at == @now {
+      if @strike(edit strikes) is some((id, core)) { @migrate(id, core) }
+    }
+  }
+}
+
+// Runs a stretch that has no interruptions.
+fn Kernel.run_in_order(edit self, ticks: Tick) {
+  var due = List.filled(@cores.size, 0), stretch = Stretch {}
+  while stretch.tick < ticks {
     var next: Int = ticks
     for core, edit time in due {
-      if time == tick {
-        time = @run_core(core, ticks, edit last_end, at => at <= tick)
-      }
-
+      if time == stretch.tick { time = @run_core(core, ticks, edit stretch, is_apart: false) }
       next = min(next, time)
     }
 
-    tick = next
+    stretch.tick = next
   }
 
-  @end_stretch(if @unfinished == 0 { last_end } else { ticks })
+  @end_stretch(stretch)
 }
 
 // Runs a core up to a time, and returns that, or else the tick at which it may not use its word.
 inline fn Kernel.run_core(
   edit self,
   core: Size,
-  until: Size,
-  edit last_end: Int,
-  may_use: fn(Size) -> Bool,
-) -> Size {
-  var clock = @cores[core].clock, stopped = until
+  until: Tick,
+  edit stretch: Stretch,
+  is_apart: Bool,
+) -> Int {
+  var clock = @cores[core].clock, stopped: Int = until
   loop {
     clock += @take_switch(core)
     if clock >= until { break }
+    if is_apart and @cores[core].running is none and @cores[core].queue is :tasks(next, _) {
+      @log.save(next, @tasks, @behind)
+    }
+
     id = @cores[core].running else @dispatch(core) else break
     if @tasks[id].budget.left > 0 {
       turn_end = clock + @tasks[id].budget.left
-      clock = @tasks[id].sprint(clock, min(until, turn_end))
+      clock = @tasks[id].sprint(edit @memory, clock, min(until, turn_end))
       if clock == until { break }
     }
 
@@ -71,15 +177,17 @@ inline fn Kernel.run_core(
       if @cores[core].running is none or @tasks[id].budget.left > 0 { continue }
     }
 
-    if @tasks[id].next_word(@memory) is not none and not may_use(clock) {
-      stopped = clock
-      break
+    if @tasks[id].next_word(@memory) is some(word) {
+      may_use = if is_apart { @memory.claim_word(word, core, clock) } else { clock == stretch.tick }
+      if not may_use {
+        stopped = clock
+        break
+      }
     }
 
-    unfinished = @unfinished
     @tick_task(id, core)
     clock += 1
-    if @unfinished < unfinished { last_end = max(last_end, clock) }
+    if @tasks[id].has_ended() { stretch.last_end = max(stretch.last_end, clock) }
   }
 
   @cores[core].clock = clock
@@ -94,7 +202,8 @@ fn Kernel.take_switch(edit self, core: Size) -> Size {
 }
 
 // A core whose clock is past the end is switching, and gets back the ticks that it hasn't spent.
-fn Kernel.end_stretch(edit self, ticks: Size) {
+fn Kernel.end_stretch(edit self, stretch: Stretch) {
+  ticks = if @unfinished == 0 { stretch.last_end } else { stretch.tick }
   for edit core in @cores {
     ahead = max(replace(edit core.clock, 0) - ticks, 0)
     core.switching += ahead

@@ -2,12 +2,12 @@
 part of task
 
 // Runs from one time to another within the turn, and returns the time that it reached. It stops
-// early at anything that needs `tick`.
-internal inline fn Task.sprint(edit self, from: Size, until: Size) -> Size {
+// early at anything that needs `tick`, such as a word that its core hasn't claimed.
+internal inline fn Task.sprint(edit self, edit memory: Memory, from: Tick, until: Tick) -> Tick {
   require from <= until <= from + @budget.left
 
   var clock = from + @stall
-  if clock < until and not @has_signal_due() { clock = @run_steps(clock, until) }
+  if clock < until and not @has_signal_due() { clock = @run_steps(edit memory, clock, until) }
 
   reached = min(clock, until)
   @stall = clock - reached
@@ -20,10 +20,11 @@ internal inline fn Task.sprint(edit self, from: Size, until: Size) -> Size {
 }
 
 // Runs the steps that begin before `until`, and returns the time at which the last is paid for.
-inline fn Task.run_steps(edit self, from: Size, until: Size) -> Int {
+inline fn Task.run_steps(edit self, edit memory: Memory, from: Tick, until: Tick) -> Int {
   steps = @program.steps[..]
+  core = @core
   edit registers = @context.registers
-  var clock: Int = from, pc: Address = @context.pc
+  var clock: Int = from, pc: Int = @context.pc, commits = 0
   while clock < until {
     match steps[pc] {
       :slow => break
@@ -32,7 +33,23 @@ inline fn Task.run_steps(edit self, from: Size, until: Size) -> Int {
       :add(to, source, amount) => {
         registers[Int(to)] = registers[Int(source)].checked_add(amount) else break
       }
-      :read_core(to) => registers[Int(to)] = @core
+      :read_core(to) => registers[Int(to)] = core
+      :load(to, base, offset) => {
+        word = registers[Int(base)].checked_add(offset) else break
+        if not memory.is_held(word, core) { break }
+        memory.renew_claim(word, clock)
+        registers[Int(to)] = memory.words[word]
+      }
+      :store(source, base, offset) | :commit(source, base, offset) => {
+        word = registers[Int(base)].checked_add(offset) else break
+        if not memory.is_held(word, core) { break }
+        memory.renew_claim(word, clock)
+        memory.write(word, registers[Int(source)])
+        if steps[pc] is :commit(_, _, _) {
+          commits += 1
+          @attempt_ticks = 0
+        }
+      }
       :jump(target) => {
         (pc, clock) = (target, clock + 1)
         continue
@@ -51,6 +68,8 @@ inline fn Task.run_steps(edit self, from: Size, until: Size) -> Int {
   }
 
   @context.pc = pc
+  @stats.commits += commits
+  if commits > 0 { @budget.note_commit() }
   clock
 }
 

@@ -10,6 +10,9 @@ pub type Step =
   | set(to: Register, value: i32)
   | add(to: Register, from: Register, amount: i32)
   | read_core(to: Register)
+  | load(to: Register, base: Register, offset: i32)
+  | store(from: Register, base: Register, offset: i32)
+  | commit(from: Register, base: Register, offset: i32)  // A section's last store.
   | jump(target: u32)
   | jump_if_zero(test: Register, target: u32)
   | jump_unless_zero(test: Register, target: u32)
@@ -25,17 +28,24 @@ fn quick_step(instruction: Instruction) -> Step? {
     :set(to, value) => :set(to, try i32.of(value))
     :add(to, from, amount) => :add(to, from, try i32.of(amount))
     :read_core(to) => :read_core(to)
+    :load(to, base, offset) => :load(to, base, try i32.of(offset))
+    :store(from, base, offset) => :store(from, base, try i32.of(offset))
     :jump(target) => :jump(try u32.of(target))
     :jump_if_zero(test, target) => :jump_if_zero(test, try u32.of(target))
     :jump_unless_zero(test, target) => :jump_unless_zero(test, try u32.of(target))
-    :load(_, _, _) | :store(_, _, _) | :exchange(_, _, _) | :yield | :resume | :halt => none
+    :exchange(_, _, _) | :yield | :resume | :halt => none
   }
 }
 
-// A sprint doesn't look for sections, so the steps that begin an attempt or may end one are slow.
+// A sprint doesn't look for sections, so the steps that begin an attempt or may jump out of one are
+// slow.
 pub fn add_section(edit steps: [Step], code: [Instruction], section: Section) {
   for at in section.start..section.commit {
     if code[at].target() is not none { steps[at] = :slow }
+  }
+
+  if steps[section.commit] is :store(from, base, offset) {
+    steps[section.commit] = :commit(from, base, offset)
   }
 
   steps[section.start] = :slow

@@ -5,7 +5,7 @@ part sprint
 import ./budget { Budget, Policy }
 import ./counting { has_added, is_counting }
 import ./instruction { Address, Register }
-import ./memory { Costs, Memory }
+import ./memory { Costs, Memory, Tick }
 import ./program { Program }
 import ./section { BadSection, Section }
 import ./stats { Cause, Retries, Stats }
@@ -55,6 +55,9 @@ internal fn Task.new(
 pub fn Task.pc(self) -> Address { @context.pc }
 
 pub fn Task.value(self, register: Register) -> Int { @context.registers[Int(register)] }
+
+// Whether it's just as `new` would make it.
+internal fn Task.is_new(self) -> Bool { @budget.turns == 0 and not @is_signal_pending }
 
 pub fn Task.has_ended(self) -> Bool { @state is :halted | :faulted(_, _) }
 
