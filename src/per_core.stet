@@ -10,8 +10,8 @@ pub type Guard =
   | core_lock(first: Size)   // Each core has a lock, at `first` plus its number.
   | shared_lock(word: Size)  // All cores use one lock, and core 0's data.
 
-const slot = Register.r7  // The number of the core whose data is in use.
-const scratch = Register.r6
+internal const slot = Register.r7  // The number of the core whose data is in use.
+internal const scratch = Register.r6
 const tries_left = Register.r5
 
 pub type CallerRegister = Register where it is not (:r5 | :r6 | :r7), "r5 to r7 are overwritten"

@@ -28,17 +28,25 @@ inline fn Task.run_steps(edit self, edit memory: Memory, from: Tick, until: Tick
   while clock < until {
     match steps[pc] {
       :slow => break
-      :work(ticks) => clock += Int(ticks) - 1
-      :set(to, value) => registers[Int(to)] = value
+      :work(ticks) => (pc, clock) = (pc + 1, clock + ticks)
+      :set(to, value) => {
+        registers[Int(to)] = value
+        (pc, clock) = (pc + 1, clock + 1)
+      }
       :add(to, source, amount) => {
         registers[Int(to)] = registers[Int(source)].checked_add(amount) else break
+        (pc, clock) = (pc + 1, clock + 1)
       }
-      :read_core(to) => registers[Int(to)] = core
+      :read_core(to) => {
+        registers[Int(to)] = core
+        (pc, clock) = (pc + 1, clock + 1)
+      }
       :load(to, base, offset) => {
         word = registers[Int(base)].checked_add(offset) else break
         if not memory.is_held(word, core) { break }
         memory.renew_claim(word, clock)
         registers[Int(to)] = memory.words[word]
+        (pc, clock) = (pc + 1, clock + 1)
       }
       :store(source, base, offset) | :commit(source, base, offset) => {
         word = registers[Int(base)].checked_add(offset) else break
@@ -49,28 +57,73 @@ inline fn Task.run_steps(edit self, edit memory: Memory, from: Tick, until: Tick
           commits += 1
           @attempt_ticks = 0
         }
+
+        (pc, clock) = (pc + 1, clock + 1)
       }
-      :jump(target) => {
-        (pc, clock) = (target, clock + 1)
-        continue
+      :jump(target) => (pc, clock) = (target, clock + 1)
+      :jump_if_zero(test, target) => {
+        (pc, clock) = (if registers[Int(test)] == 0 { Int(target) } else { pc + 1 }, clock + 1)
       }
-      :jump_if_zero(test, target) => if registers[Int(test)] == 0 {
-        (pc, clock) = (target, clock + 1)
-        continue
+      :jump_unless_zero(test, target) => {
+        (pc, clock) = (if registers[Int(test)] != 0 { Int(target) } else { pc + 1 }, clock + 1)
       }
-      :jump_unless_zero(test, target) => if registers[Int(test)] != 0 {
-        (pc, clock) = (target, clock + 1)
-        continue
+      :increment(first) => {
+        word = core + first
+        if clock + 4 >= until or not memory.is_held(word, core) { break }
+        count = memory.words[word].checked_add(1) else break
+        memory.renew_claim(word, clock + 3)
+        memory.write(word, count)
+        (registers[Int(slot)], registers[Int(scratch)]) = (core, count)
+        commits += 1
+        (pc, clock) = past_work(steps, pc + 4, clock + 4)
+      }
+      :pop(to, first) => {
+        head = core + first
+        if clock + 5 >= until or not memory.is_held(head, core) { break }
+        node = memory.words[head]
+        if node == 0 {
+          memory.renew_claim(head, clock + 1)
+          (registers[Int(slot)], registers[Int(to)]) = (core, 0)
+          (pc, clock) = past_work(steps, pc + 5, clock + 3)
+          continue
+        }
+
+        if not memory.is_held(node, core) { break }
+        next = memory.words[node]
+        memory.renew_claim(head, clock + 4)
+        memory.renew_claim(node, clock + 4)
+        memory.write(head, next)
+        (registers[Int(slot)], registers[Int(scratch)], registers[Int(to)]) = (core, next, node)
+        commits += 1
+        (pc, clock) = past_work(steps, pc + 5, clock + 5)
+      }
+      :push(source, first) => {
+        (head, node) = (core + first, registers[Int(source)])
+        if clock + 4 >= until or not memory.is_held(head, core) or not memory.is_held(node, core) {
+          break
+        }
+
+        next = memory.words[head]
+        memory.renew_claim(head, clock + 3)
+        memory.renew_claim(node, clock + 3)
+        memory.write(node, next)
+        memory.write(head, node)
+        (registers[Int(slot)], registers[Int(scratch)]) = (core, next)
+        commits += 1
+        (pc, clock) = past_work(steps, pc + 4, clock + 4)
       }
     }
-
-    (pc, clock) = (pc + 1, clock + 1)
   }
 
   @context.pc = pc
   @stats.commits += commits
   if commits > 0 { @budget.note_commit() }
   clock
+}
+
+// Work often follows a section, and taking it at once saves a trip round the loop.
+inline fn past_work(steps: [Step], pc: Int, clock: Tick) -> (Int, Int) {
+  if steps[pc] is :work(ticks) { (pc + 1, clock + ticks) } else { (pc, clock) }
 }
 
 // The word that its next tick will use, if there is one.

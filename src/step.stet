@@ -1,5 +1,6 @@
 // A program's code in the form that a task sprints through, with eight bytes for each address.
 import ./instruction { Instruction, Register }
+import ./per_core { CallerRegister, scratch, slot }
 import ./section { Section }
 
 // Most are the instruction of the same name. A slow one is left to `Task.tick`, as is any whose
@@ -16,6 +17,10 @@ pub type Step =
   | jump(target: u32)
   | jump_if_zero(test: Register, target: u32)
   | jump_unless_zero(test: Register, target: u32)
+  // These are whole sections, as a Counter or a FreeList emits them.
+  | increment(first: u32)
+  | pop(to: CallerRegister, first: u32)
+  | push(node: CallerRegister, first: u32)
 
 // The steps of code that has no sections yet.
 pub fn steps_for(code: [Instruction]) -> List<Step> {
@@ -38,7 +43,7 @@ fn quick_step(instruction: Instruction) -> Step? {
 }
 
 // A sprint doesn't look for sections, so the steps that begin an attempt or may jump out of one are
-// slow.
+// slow, unless they run the whole section.
 pub fn add_section(edit steps: [Step], code: [Instruction], section: Section) {
   for at in section.start..section.commit {
     if code[at].target() is not none { steps[at] = :slow }
@@ -48,5 +53,32 @@ pub fn add_section(edit steps: [Step], code: [Instruction], section: Section) {
     steps[section.commit] = :commit(from, base, offset)
   }
 
-  steps[section.start] = :slow
+  steps[section.start] = whole_section(code, section) else :slow
+}
+
+fn whole_section(code: [Instruction], section: Section) -> Step? {
+  end = section.commit + 1
+  [:read_core(core), :load(to, base, offset), ..] = code[section.start..end] else return none
+  if core != slot or base != slot { return none }
+  first = try u32.of(offset)
+  rest = code[section.start + 2..end]
+  if CallerRegister.of(to) is some(node) {
+    pop: [Instruction; 3] = [
+      :jump_if_zero(node, end),
+      :load(scratch, node, 0),
+      :store(scratch, slot, offset),
+    ]
+    return if rest == pop { :pop(node, first) } else { none }
+  }
+
+  if to != scratch { return none }
+  if rest == [:add(scratch, scratch, 1), :store(scratch, slot, offset)] { return :increment(first) }
+
+  [:store(_, link, _), _] = rest else return none
+  node = try CallerRegister.of(link)
+  if rest == [:store(scratch, node, 0), :store(node, slot, offset)] {
+    :push(node, first)
+  } else {
+    none
+  }
 }

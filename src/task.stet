@@ -6,9 +6,11 @@ import ./budget { Budget, Policy }
 import ./counting { has_added, is_counting }
 import ./instruction { Address, Register }
 import ./memory { Costs, Memory, Tick }
+import ./per_core { scratch, slot }
 import ./program { Program }
 import ./section { BadSection, Section }
 import ./stats { Cause, Retries, Stats }
+import ./step { Step }
 
 pub type Fault = outside_memory | overflow | not_in_handler
 pub type State = waiting | running | halted | faulted(fault: Fault, at: Address)
