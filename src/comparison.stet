@@ -2,8 +2,9 @@
 import unicode
 
 import ./assembler { Assembler }
+import ./contention
 import ./instruction { Ticks }
-import ./kernel { Config, Kernel, StillRunning }
+import ./kernel { Config, CoreCount, Kernel, StillRunning }
 import ./noise { Noise }
 import ./per_core { Counter, FreeList, Guard }
 import ./program { Program }
@@ -47,8 +48,6 @@ pub fn Comparison.of(
   Comparison { measurements }
 }
 
-// Memory has a word of data for each core, then a lock for each core, and then a node for each
-// task.
 fn measure(
   strategy: Strategy,
   workload: Workload,
@@ -56,6 +55,49 @@ fn measure(
   noise: Noise,
   max_ticks: Size,
 ) -> Measurement fails StillRunning {
+  rounds = workload.tasks * workload.rounds
+  (report, pushes) = if strategy is :shared_lock and contention.can_model(config) {
+    start = first_words(strategy, workload, config.cores)
+    (modeled, words) = contention.run(workload, config, start, noise, max_ticks)
+    check_data(workload, Kernel(config, words))
+    (modeled, if workload.job is :free_lists { rounds } else { 0 })
+  } else {
+    var kernel = kernel_for(strategy, workload, config)
+    noise.run(edit kernel, max_ticks)
+    check_data(workload, kernel)
+    (Report.of(kernel), kernel.tasks.sum(task => task.value(:r2)))
+  }
+
+  operations = rounds + pushes
+  overhead = report.busy_ticks() - rounds * workload.work
+  Measurement { strategy, operations, ticks_per_operation: F64(overhead) / F64(operations), report }
+}
+
+// A cost would mean nothing if the work had come out wrong.
+fn check_data(workload: Workload, kernel: Kernel) {
+  is_intact = match workload.job {
+    :counters => Counter { first: 0 }.total(kernel) == workload.tasks * workload.rounds
+    :free_lists => (FreeList { first: 0 }.nodes(kernel).size catch _ { -1 }) == workload.tasks
+  }
+
+  if not is_intact { panic("every guard keeps its data intact") }
+}
+
+// Memory has a word of data for each core, then a lock for each core, and then a node for each
+// task.
+fn first_words(strategy: Strategy, workload: Workload, cores: CoreCount) -> List<Int> {
+  var words = List.filled(2 * cores + workload.tasks, 0)
+  if workload.job is :free_lists {
+    for task in 0..workload.tasks {
+      core = if strategy is :shared_lock { 0 } else { task % cores }
+      FreeList { first: 0 }.stock(edit words, core, node: 2 * cores + task)
+    }
+  }
+
+  words
+}
+
+fn kernel_for(strategy: Strategy, workload: Workload, config: Config) -> Kernel {
   cores = config.cores
   guard: Guard = match strategy {
     :restart => :restart
@@ -63,40 +105,17 @@ fn measure(
     :shared_lock => :shared_lock(cores)
   }
 
-  counter = Counter { first: 0, guard }
-  list = FreeList { first: 0, guard }
-  var words = List.filled(2 * cores + workload.tasks, 0)
-  if workload.job is :free_lists {
-    for task in 0..workload.tasks {
-      core = if strategy is :shared_lock { 0 } else { task % cores }
-      list.stock(edit words, core, node: 2 * cores + task)
-    }
-  }
-
-  var kernel = Kernel(config, words)
-  program = program_for(workload, counter, list)
+  var kernel = Kernel(config, first_words(strategy, workload, cores))
+  program = program_for(workload, Counter { first: 0, guard }, FreeList { first: 0, guard })
   for task in 0..workload.tasks {
     kernel.spawn(program, task % cores, argument: workload.rounds)
   }
 
-  noise.run(edit kernel, max_ticks)
-
-  // A cost would mean nothing if the work had come out wrong.
-  rounds = workload.tasks * workload.rounds
-  is_intact = match workload.job {
-    :counters => counter.total(kernel) == rounds
-    :free_lists => (list.nodes(kernel).size catch _ { -1 }) == workload.tasks
-  }
-
-  if not is_intact { panic("every guard keeps its data intact") }
-
-  report = Report.of(kernel)
-  operations = rounds + kernel.tasks.sum(task => task.value(:r2))
-  overhead = report.busy_ticks() - rounds * workload.work
-  Measurement { strategy, operations, ticks_per_operation: F64(overhead) / F64(operations), report }
+  kernel
 }
 
 // A task that finds its list empty has nothing to push, so it counts its pushes in r2.
+// contention.stet follows this code's timing, so change the two together.
 fn program_for(workload: Workload, counter: Counter, list: FreeList) -> Frozen<Program> {
   var code = Assembler()
   code.repeat(:r0, (edit round) => {

@@ -1,4 +1,8 @@
+import random
+
+import ./budget { Policy }
 import ./memory { Costs }
+import ./plain { any_noise, below_any, run_plainly }
 
 test "with nobody to contend with, the costs are those of the instructions" {
   workload = Workload { job: :counters, tasks: 1, rounds: 1000 }
@@ -40,4 +44,53 @@ test "work that doesn't finish in time isn't measured" {
     Noise {},
     max_ticks: 100,
   ) fails StillRunning { tasks: 16 }
+}
+
+// Most of these machines are ones that contention.stet can model, and some only just.
+fn any_config(edit rng: random.Rng) -> Config {
+  (cache_miss, exchange) = (below_any(edit rng, [2, 8, 50]), below_any(edit rng, [2, 8, 30]))
+  switch = cache_miss + exchange + 2 + below_any(edit rng, [4, 60])
+  cores = 1 + below_any(edit rng, [4, 8, 20])
+  slice = cores + below_any(edit rng, [20, 200, 1500])
+  Config {
+    cores,
+    policy: Policy { slice, extension_cap: rng.below(slice), losses_to_qualify: rng.below(3) },
+    costs: Costs { cache_miss, atomic: exchange, signal: below_any(edit rng, [3, 60]), switch },
+  }
+}
+
+fn check_measurement(strategy: Strategy, seed: Int) {
+  var rng = random.new(seed)
+  workload = Workload {
+    job: Job.all[rng.below(2)],
+    tasks: 1 + below_any(edit rng, [6, 30]),
+    rounds: 1 + rng.below(6),
+    work: 1 + below_any(edit rng, [3, 30, 500]),
+  }
+
+  config = any_config(edit rng)
+  noise = any_noise(edit rng)
+  max_ticks = below_any(edit rng, [3000, 50_000, 50_000])
+  var kernel = kernel_for(strategy, workload, config)
+  run_plainly(noise, edit kernel, max_ticks)
+  if kernel.unfinished > 0 {
+    expect measure(strategy, workload, config, noise, max_ticks) fails StillRunning { tasks }
+      and tasks == kernel.unfinished
+    return
+  }
+
+  measurement = measure(strategy, workload, config, noise, max_ticks: kernel.now)
+  pushes = kernel.tasks.sum(task => task.value(:r2))
+  expect measurement.report == Report.of(kernel)
+  expect measurement.operations == workload.tasks * workload.rounds + pushes
+  expect measure(strategy, workload, config, noise, max_ticks: kernel.now - 1) fails _
+}
+
+test "any measurement is that of a kernel that's run plainly" (strategy: Strategy, seed: u32) {
+  check_measurement(strategy, seed)
+}
+
+test "a thousand fixed workloads cost the shared lock what they do plainly" {
+  set_time_limit(120s)
+  for seed in 0..1000 { check_measurement(:shared_lock, seed) }
 }

@@ -88,7 +88,7 @@ pub fn FreeList.nodes(self, kernel: Kernel) -> Set<Int> fails BrokenList {
 }
 
 // How often a task tries the shared lock before it supposes that the holder isn't running.
-const shared_lock_tries = 16
+internal const shared_lock_tries = 16
 
 fn guarded(edit code: Assembler, guard: Guard, body: fn(edit Assembler)) {
   match guard {
@@ -122,6 +122,7 @@ fn lock_core(edit code: Assembler, first: Size) {
   code.place(held)
 }
 
+// contention.stet follows this code's timing, so change the two together.
 fn lock_shared(edit code: Assembler, word: Size) {
   held = code.label()
   code.emit(:set(slot, 0))

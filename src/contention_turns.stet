@@ -1,0 +1,149 @@
+// The model's scheduler. A turn is planned as it begins, on the assumption that every
+// exchange will fail and miss, and is planned again if anything else happens.
+part of contention
+
+// Later than any run goes on, with room to add to it.
+const distant = 1 << 61
+
+// A core's latest turn, which may be over. The core's tasks form a ring, with `task` at the back.
+data Turn {
+  size: Int = 0,
+  task: Size = 0,
+  ahead: Size = 0,  // The task that a running one is behind.
+  start: Int = 0,
+  expires_at: Int = 0,
+  acts_at: Int = -1,
+  // Its exchanges, or else its action, are in from..until. It's running for a strike up to `until`.
+  from: Int = 0,
+  until: Int = -1,
+  end: Int,
+  next_start: Int = distant,
+}
+
+inline fn Turn.plan(edit self, edit task: Contender, tries_span: Int, switch: Size) {
+  if task.action is :yield {
+    @from = max(@start, @acts_at - min(task.span, tries_span))
+    @until = min(@expires_at, @acts_at)
+    @end = min(@expires_at, @acts_at + 1)
+  } else {
+    @from = @acts_at
+    @until = min(@expires_at, @acts_at + 1)
+    @end = @expires_at
+  }
+
+  task.wait = @acts_at - @end
+  @next_start = @end + switch
+}
+
+inline fn Contention.replan(edit self, core: Size, now: Int) {
+  tries_span = @tries_span()
+  edit turn = @cores[core]
+  turn.plan(edit @tasks[turn.task], tries_span, @config.costs.switch)
+  @disturb(core, now)
+}
+
+inline fn Contention.disturb(edit self, core: Size, now: Int) {
+  is_witness = (core == @witnesses.0) | (core == @witnesses.1)
+  @witnessed_until = min(@witnessed_until, choose(is_witness, now, distant))
+}
+
+inline fn Contention.begin_turn(edit self, core: Size) {
+  tries_span = @tries_span()
+  edit turn = @cores[core]
+  turn.ahead = turn.task
+  turn.task = @tasks[turn.task].behind
+  edit task = @tasks[turn.task]
+  has_yielded = task.wait < 0
+  task.span = choose(has_yielded, yield_lead + tries_span, task.span)
+
+  // A task that has its core to itself goes from turn to turn with no switch.
+  turn.start = turn.next_start
+  turn.expires_at = choose(turn.size == 1, distant, turn.start + @config.policy.slice)
+  turn.acts_at = turn.start + choose(has_yielded, task.span, task.wait)
+  turn.plan(edit task, tries_span, @config.costs.switch)
+  @stats.atomics += shared_lock_tries * Int(has_yielded)
+  @turns += 1
+}
+
+// Begins the core's turns that start before this time.
+fn Contention.catch_up(edit self, core: Size, now: Int) {
+  while @cores[core].next_start < now { @begin_turn(core) }
+}
+
+// The cores take a turn each in rotation, so that there are few branches to mispredict.
+fn Contention.catch_up_all(edit self, now: Int) {
+  var count = 0
+  for core, turn in @cores {
+    @lagging[count] = core
+    count += Int(turn.next_start < now)
+  }
+
+  while count > 0 {
+    for at in 0..replace(edit count, 0) {
+      core = @lagging[at]
+      @begin_turn(core)
+      @lagging[count] = core
+      count += Int(@cores[core].next_start < now)
+    }
+  }
+}
+
+fn Contention.strike(edit self) {
+  (now, core) = (@strikes.at, @strikes.core)
+  @catch_up(core, now)
+  if now <= @cores[core].until {
+    @note_skipped_use(core, now)
+    match @strikes.cause {
+      :preemption => @end_turn(core, now)
+      :migration => if @strikes.destination() is some(next_core) { @migrate(core, next_core, now) }
+      :signal => @signal(core, now)
+    }
+  }
+
+  @strikes.next()
+}
+
+fn Contention.end_turn(edit self, core: Size, now: Int) {
+  @cores[core].expires_at = now
+  @replan(core, now)
+  @cores[core].until = -1
+}
+
+fn Contention.migrate(edit self, core: Size, next_core: Size, now: Int) {
+  id = @cores[core].task
+  if @tasks[id].action is not (:yield | :halt) { @holder_core = next_core }
+  @end_turn(core, now)
+  @dequeue(core)
+  @catch_up(next_core, now)
+  @enqueue(id, next_core, now)
+}
+
+// Takes the task whose turn has just ended out of its ring.
+fn Contention.dequeue(edit self, core: Size) {
+  edit turn = @cores[core]
+  @tasks[turn.ahead].behind = @tasks[turn.task].behind
+  turn.task = turn.ahead
+  turn.size -= 1
+  if turn.size == 0 { turn.next_start = distant }
+}
+
+fn Contention.enqueue(edit self, id: Size, core: Size, now: Int) {
+  edit turn = @cores[core]
+  turn.size += 1
+  if turn.size == 1 {
+    ready_at = turn.end + @config.costs.switch
+    (turn.task, turn.next_start) = (id, max(ready_at, now))
+    @idle_ticks += turn.next_start - ready_at
+    @tasks[id].behind = id
+    return
+  }
+
+  is_running = now <= turn.until
+  ahead = if is_running { replace(edit turn.ahead, id) } else { replace(edit turn.task, id) }
+  behind = replace(edit @tasks[ahead].behind, id)
+  @tasks[id].behind = behind
+  if is_running and turn.size == 2 {
+    turn.expires_at = turn.start + (now - turn.start).round_up(@config.policy.slice)
+    @replan(core, now)
+  }
+}
