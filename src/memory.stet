@@ -69,6 +69,11 @@ pub inline fn Memory.renew_claim(edit self, word: Size, tick: Tick) {
   @claims[word].tick = u32(tick)
 }
 
+pub inline fn Memory.write_held(edit self, word: Size, value: Int, tick: Tick) {
+  @renew_claim(word, tick)
+  @words[word] = value
+}
+
 pub fn Memory.undo_claims(edit self) {
   for SavedWord { word, value, last_core } in @saved {
     @words[word] = value

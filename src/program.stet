@@ -1,7 +1,7 @@
 // A task's code and its registered sections, checked so that the kernel can always restart them.
 import ./instruction { Address, Instruction }
 import ./section { BadSection, Section, default_max_length }
-import ./step { Step, add_section, steps_for }
+import ./step { Steps }
 
 pub type BadProgram = runs_off_the_end | jump_outside(at: Address) | handler_outside
 
@@ -26,7 +26,7 @@ pub type Program {
   pub readonly code: List<Instruction>,
   pub readonly handler: Address?,
   pub readonly sections: List<Section>,
-  internal readonly steps: List<Step>,
+  internal readonly steps: Steps,
   covering: List<Section?>,
   sources: List<Sources?>,
   is_retry: List<Bool>,
@@ -54,7 +54,7 @@ pub fn Program.new(take code: List<Instruction>, handler: Address? = none) -> Pr
   sources = jump_sources(code)
   covering = List<Section?>.filled(code.size, none)
   is_retry = List.filled(code.size, false)
-  steps = steps_for(code)
+  steps = Steps(code)
   Program { code, handler, sections: [], steps, covering, sources, is_retry }
 }
 
@@ -101,7 +101,7 @@ pub fn Program.register(edit self, section: Section, max_length: Size = default_
   @covering[section.start..section.commit + 1].fill(section)
   @is_retry[section.retry] = true
   @sections.push(section)
-  add_section(edit @steps, @code, section)
+  @steps.add_section(@code, section)
 }
 
 fn Program.check(self, section: Section, max_length: Size) fails BadSection {

@@ -21,13 +21,26 @@ internal inline fn Task.sprint(edit self, edit memory: Memory, from: Tick, until
 
 // Runs the steps that begin before `until`, and returns the time at which the last is paid for.
 inline fn Task.run_steps(edit self, edit memory: Memory, from: Tick, until: Tick) -> Int {
-  steps = @program.steps[..]
+  steps = @program.steps.by_address[..]
+  passages = @program.steps.passages[..]
   core = @core
   edit registers = @context.registers
   var clock: Int = from, pc: Int = @context.pc, commits = 0
   while clock < until {
-    match steps[pc] {
-      :slow => break
+    var step = steps[pc]
+    if step is :passage(number, point) {
+      passage = passages[number]
+      if passage.cross(point, edit registers, edit memory, core, clock, until) is some(crossing) {
+        commits += crossing.commits
+        (pc, clock) = past_work(steps, crossing.pc, crossing.clock)
+        continue
+      }
+
+      step = passage.steps[point]
+    }
+
+    match step {
+      :slow | :passage(_, _) => break
       :work(ticks) => (pc, clock) = (pc + 1, clock + ticks)
       :set(to, value) => {
         registers[Int(to)] = value
@@ -51,9 +64,8 @@ inline fn Task.run_steps(edit self, edit memory: Memory, from: Tick, until: Tick
       :store(source, base, offset) | :commit(source, base, offset) => {
         word = registers[Int(base)].checked_add(offset) else break
         if not memory.is_held(word, core) { break }
-        memory.renew_claim(word, clock)
-        memory.write(word, registers[Int(source)])
-        if steps[pc] is :commit(_, _, _) {
+        memory.write_held(word, registers[Int(source)], clock)
+        if step is :commit(_, _, _) {
           commits += 1
           @attempt_ticks = 0
         }
@@ -71,8 +83,7 @@ inline fn Task.run_steps(edit self, edit memory: Memory, from: Tick, until: Tick
         word = core + first
         if clock + 4 >= until or not memory.is_held(word, core) { break }
         count = memory.words[word].checked_add(1) else break
-        memory.renew_claim(word, clock + 3)
-        memory.write(word, count)
+        memory.write_held(word, count, clock + 3)
         (registers[Int(slot)], registers[Int(scratch)]) = (core, count)
         commits += 1
         (pc, clock) = past_work(steps, pc + 4, clock + 4)
@@ -90,9 +101,8 @@ inline fn Task.run_steps(edit self, edit memory: Memory, from: Tick, until: Tick
 
         if not memory.is_held(node, core) { break }
         next = memory.words[node]
-        memory.renew_claim(head, clock + 4)
         memory.renew_claim(node, clock + 4)
-        memory.write(head, next)
+        memory.write_held(head, next, clock + 4)
         (registers[Int(slot)], registers[Int(scratch)], registers[Int(to)]) = (core, next, node)
         commits += 1
         (pc, clock) = past_work(steps, pc + 5, clock + 5)
@@ -104,10 +114,8 @@ inline fn Task.run_steps(edit self, edit memory: Memory, from: Tick, until: Tick
         }
 
         next = memory.words[head]
-        memory.renew_claim(head, clock + 3)
-        memory.renew_claim(node, clock + 3)
-        memory.write(node, next)
-        memory.write(head, node)
+        memory.write_held(node, next, clock + 3)
+        memory.write_held(head, node, clock + 3)
         (registers[Int(slot)], registers[Int(scratch)]) = (core, next)
         commits += 1
         (pc, clock) = past_work(steps, pc + 4, clock + 4)

@@ -1,5 +1,6 @@
 // A program's code in the form that a task sprints through, with eight bytes for each address.
-import ./instruction { Instruction, Register }
+import ./instruction { Address, Instruction, Register }
+import ./passage { Passage }
 import ./per_core { CallerRegister, scratch, slot }
 import ./section { Section }
 
@@ -21,10 +22,16 @@ pub type Step =
   | increment(first: u32)
   | pop(to: CallerRegister, first: u32)
   | push(node: CallerRegister, first: u32)
+  | passage(number: u32, point: u16)  // The passage keeps the step that this replaced.
+
+pub type Steps { pub readonly by_address: List<Step>, pub readonly passages: List<Passage> = [] }
+
+// Crossing fewer steps than this takes longer than running them.
+const min_crossing = 6
 
 // The steps of code that has no sections yet.
-pub fn steps_for(code: [Instruction]) -> List<Step> {
-  code.map(instruction => quick_step(instruction) else :slow)
+pub fn Steps.new(code: [Instruction]) -> Steps {
+  Steps { by_address: code.map(instruction => quick_step(instruction) else :slow) }
 }
 
 fn quick_step(instruction: Instruction) -> Step? {
@@ -44,16 +51,43 @@ fn quick_step(instruction: Instruction) -> Step? {
 
 // A sprint doesn't look for sections, so the steps that begin an attempt or may jump out of one are
 // slow, unless they run the whole section.
-pub fn add_section(edit steps: [Step], code: [Instruction], section: Section) {
+pub fn Steps.add_section(edit self, code: [Instruction], section: Section) {
   for at in section.start..section.commit {
-    if code[at].target() is not none { steps[at] = :slow }
+    if code[at].target() is not none { @by_address[at] = :slow }
   }
 
-  if steps[section.commit] is :store(from, base, offset) {
-    steps[section.commit] = :commit(from, base, offset)
+  if @by_address[section.commit] is :store(from, base, offset) {
+    @by_address[section.commit] = :commit(from, base, offset)
   }
 
-  steps[section.start] = whole_section(code, section) else :slow
+  whole = whole_section(code, section)
+  @by_address[section.start] = whole else :slow
+  if whole is none or @extend_passage(section.start) { return }
+
+  if @passages.last() is some(last) and last.steps.size < min_crossing { @passages.pop() }
+  @passages.push(Passage(section.start))
+  _ = @extend_passage(section.start)
+}
+
+// Returns whether the latest passage could be taken on through the section at this address. A later
+// section can't cover any of the steps between two others, since none of those is a store.
+fn Steps.extend_passage(edit self, start: Address) -> Bool {
+  number = u32.of(@passages.size - 1) else return false
+  edit passage = @passages[number]
+  if passage.end() > start { return false }
+  between = @by_address[passage.end()..start]
+  if not between.all(step => step is :work(_) | :jump_if_zero(_, _)) { return false }
+
+  while passage.end() <= start {
+    step = @by_address[passage.end()]
+    if not passage.extend(step) { return false }
+    point = u16.of(passage.steps.size - min_crossing) else continue
+    if passage.steps[point] is not :work(_) {
+      @by_address[passage.address(point)] = :passage(number, point)
+    }
+  }
+
+  true
 }
 
 fn whole_section(code: [Instruction], section: Section) -> Step? {

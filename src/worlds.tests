@@ -51,27 +51,41 @@ fn any_instruction(edit rng: random.Rng, size: Size) -> Instruction {
   }
 }
 
-// Counters and free lists with work between them, and with a lock around a few.
+fn emit_work(edit code: Assembler, edit rng: random.Rng) {
+  while rng.chance(0.5) {
+    code.emit(:work(1 + below_any(edit rng, [3, 20, 20, 20, 20, 300])))
+  }
+}
+
+// Counters and free lists with work between them. A few have a lock around them, push without
+// looking at what they popped, or use each other's words.
 fn desk_program(edit rng: random.Rng) -> Frozen<Program> {
   guards = [Guard.restart, :core_lock(2 * max_cores), :shared_lock(2 * max_cores)]
   has_locks = rng.chance(0.3)
+  oddity = if rng.chance(0.3) { 0.15 } else { 0.0 }
   var code = Assembler()
   code.repeat(:r0, (edit body) => {
-    for _ in 0..1 + rng.below(8) {
+    for _ in 0..1 + rng.below(16) {
       guard = guards[if has_locks { rng.below(3) } else { 0 }]
-      list = FreeList { first: max_cores, guard }
-      node = [Register.r1, :r2][rng.below(2)]
-      if rng.chance(0.8) { body.emit(:work(1 + rng.below(20))) }
+      counter = Counter {
+        first: if rng.chance(oddity) { rng.below(memory_size) } else { 0 },
+        guard,
+      }
+
+      list = FreeList { first: if rng.chance(oddity) { 0 } else { max_cores }, guard }
+      node: Register = if rng.chance(oddity) { :r2 } else { :r1 }
+      emit_work(edit body, edit rng)
       if rng.chance(0.5) {
-        Counter { first: 0, guard }.increment(edit body)
+        counter.increment(edit body)
         continue
       }
 
       empty = body.label()
-      list.pop(edit body, node)
-      if rng.chance(0.5) { body.emit(:work(1 + rng.below(20))) }
-      body.jump_if_zero(node, empty)
-      if rng.chance(0.5) { body.emit(:work(1 + rng.below(20))) }
+      if not rng.chance(oddity) { list.pop(edit body, node) }
+      emit_work(edit body, edit rng)
+      if not rng.chance(oddity) { body.jump_if_zero(node, empty) }
+      if rng.chance(0.2) { counter.increment(edit body) }
+      emit_work(edit body, edit rng)
       list.push(edit body, node)
       body.place(empty)
     }
@@ -205,4 +219,24 @@ test "any run leaves the kernel just as a plain one does" (seed: u32) { check_wo
 test "a thousand fixed worlds run just as they do plainly" {
   set_time_limit(120s)
   for seed in 0..1000 { check_world(seed) }
+}
+
+test "a row of sections that's too long for one passage runs just as it does plainly" {
+  list = FreeList { first: 1 }
+  var code = Assembler()
+  for _ in 0..300 {
+    list.pop(edit code, :r1)
+    code.emit(:work(255))
+    Counter { first: 0 }.increment(edit code)
+    list.push(edit code, :r1)
+  }
+
+  code.emit(:halt)
+  var fast = Kernel(Config { cores: 1, policy: Policy { slice: each(1000, 100_000) } }, [0, 2, 0])
+  for _ in 0..2 { fast.spawn(code.finish(), 0) }
+
+  var plain = copy fast
+  fast.advance(150_000)
+  plain.advance_by_ticks(150_000)
+  expect fast == plain
 }
