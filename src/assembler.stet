@@ -1,6 +1,6 @@
 // Writes a program with labels in place of addresses.
 import ./instruction { Address, Instruction, Register }
-import ./program { BadProgram, Program }
+import ./program { BadProgram, Program, check_code }
 import ./section { BadSection, Section, default_max_length }
 
 // Use one only with the assembler that it came from.
@@ -95,7 +95,7 @@ pub fn Assembler.finish(self, max_length: Size = default_max_length) -> Frozen<P
   for (at, label) in @jumps { code[at] = aimed(code[at], @address(label)) }
 
   // The code is checked as it was written, since it mustn't run on into the jumps that are added.
-  _ = Program.new(code, @handler)
+  check_code(code, @handler)
   for Range { start, end, retry } in @ranges {
     if end == start { fail BadSection.commit_is_not_a_store }
     retry_at = if retry is some(label) { @address(label) } else { code.size }

@@ -15,18 +15,18 @@ pub const max_stretch = (1 << 32) - 1
 // The core that last used a word in this stretch, counting from 1, and a tick by which it had.
 data Claim { holder: u32 = 0, tick: u32 = 0 }
 
-data SavedWord { word: Size, value: Int, last_core: Size? }
+data SavedWord { word: Size, value: Int, last_core: Int }
 
 // Each word is a cache line of its own, which moves to whichever core uses it.
 pub type Memory {
   pub readonly words: List<Int>,
-  last_core: List<Size?>,
+  last_core: List<Int>,  // Counting from 1, so that unused words need no memory here.
   claims: List<Claim>,
   saved: List<SavedWord> = [],  // The claimed words, as they were before the stretch.
 } where last_core.size == words.size and claims.size == words.size
 
 pub fn Memory.new(take words: List<Int>) -> Memory {
-  last_core = List<Size?>.filled(words.size, none)
+  last_core = List.filled(words.size, 0)
   claims = List.filled(words.size, Claim {})
   Memory { words, last_core, claims }
 }
@@ -35,7 +35,8 @@ pub fn Memory.new(take words: List<Int>) -> Memory {
 pub fn Memory.fetch(edit self, word: Size, core: Size) -> Bool {
   require word < @words.size
 
-  replace(edit @last_core[word], core) is some(other) and other != core
+  last = replace(edit @last_core[word], core + 1)
+  last != 0 and last != core + 1
 }
 
 pub fn Memory.write(edit self, word: Size, value: Int) {

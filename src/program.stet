@@ -15,61 +15,71 @@ BadProgram is Shown {
   }
 }
 
+type SectionId = index of Program.sections
+
 // The lowest and highest addresses of the jumps that lead to one instruction.
 data Sources { first: Address, last: Address }
 
 // A task starts at address 0. A signal sends it to the handler, if there is one.
 //
-// The private lists have an item for each address. They make finding a section one load, and let
+// The private tables are looked up by address. They make finding a section two loads, and let
 // registering one look at nothing but its own instructions, however large the program is.
 pub type Program {
   pub readonly code: List<Instruction>,
   pub readonly handler: Address?,
   pub readonly sections: List<Section>,
   internal readonly steps: Steps,
-  covering: List<Section?>,
-  sources: List<Sources?>,
+  covering: List<SectionId?>,
+  sources: Map<Address, Sources>,
   is_retry: List<Bool>,
 }
   claim @code.last() is some(last) and not last.falls_through()
   claim if @handler is some(entry) { entry < @code.size }
   claim @covering.size == @code.size and @is_retry.size == @code.size
+  claim every instruction in @code {
+    if instruction.target() is some(target) { target < @code.size }
+  }
   claim are_sources(@code, @sources)
   claim every at, found in @covering {
-    if found is some(section) {
-      section.contains(at) and @sections.has(section) and not @is_retry[at]
+    if found is some(id) {
+      Int(id) < @sections.size and @sections[id].contains(at) and not @is_retry[at]
     }
   }
   claim every section in @sections {
     is_safe(@code, @handler, section)
       and @is_retry[section.retry]
-      and every at in section.start..section.commit + 1 { @covering[at] == section }
+      and every at in section.start..section.commit + 1 {
+        @covering[at] is some(id) and @sections[id] == section
+      }
   }
 
 pub fn Program.new(take code: List<Instruction>, handler: Address? = none) -> Program
     fails BadProgram {
-  if code.last() is not some(last) or last.falls_through() { fail BadProgram.runs_off_the_end }
-  if handler is some(entry) and entry >= code.size { fail BadProgram.handler_outside }
-
+  check_code(code, handler)
   sources = jump_sources(code)
-  covering = List<Section?>.filled(code.size, none)
+  covering = List<SectionId?>.filled(code.size, none)
   is_retry = List.filled(code.size, false)
   steps = Steps(code)
   Program { code, handler, sections: [], steps, covering, sources, is_retry }
 }
 
-fn jump_sources(code: [Instruction]) -> List<Sources?> fails BadProgram {
-  claim if succeeds { are_sources(code, result) }
+internal fn check_code(code: [Instruction], handler: Address?) fails BadProgram {
+  if code.last() is not some(last) or last.falls_through() { fail BadProgram.runs_off_the_end }
+  if handler is some(entry) and entry >= code.size { fail BadProgram.handler_outside }
+  stray =
+    code.find_where(instruction => instruction.target() is some(target) and target >= code.size)
+  if stray is some(at) { fail BadProgram.jump_outside(at) }
+}
 
-  var sources = List<Sources?>.filled(code.size, none)
+fn jump_sources(code: [Instruction]) -> Map<Address, Sources> {
+  claim are_sources(code, result)
+
+  var sources = Map<Address, Sources>()
   for at, instruction in code {
-    invariant every found in sources {
-      if found is some(known) { known.first <= known.last < at }
-    }
+    invariant every _, known in sources { known.first <= known.last < at }
 
     target = instruction.target() else continue
-    if target >= code.size { fail BadProgram.jump_outside(at) }
-    sources[target] = Sources { first: sources[target]?.first else at, last: at }
+    sources[target] = Sources { first: sources.get(target)?.first else at, last: at }
   }
 
   sources
@@ -86,7 +96,8 @@ pub fn Program.section_at(self, address: Address) -> Section? {
     if section.start <= address <= section.commit { result == section }
   }
 
-  try @covering.get(address)
+  found = try @covering.get(address)
+  @sections[try found]
 }
 
 // Makes a range restartable, or fails and changes nothing.
@@ -98,9 +109,10 @@ pub fn Program.register(edit self, section: Section, max_length: Size = default_
   claim @code == old @code and @handler == old @handler
 
   @check(section, max_length)
-  @covering[section.start..section.commit + 1].fill(section)
-  @is_retry[section.retry] = true
   @sections.push(section)
+  id = SectionId.at(@sections, @sections.size - 1)
+  @covering[section.start..section.commit + 1].fill(id)
+  @is_retry[section.retry] = true
   @steps.add_section(@code, section)
 }
 
@@ -125,7 +137,7 @@ fn Program.check(self, section: Section, max_length: Size) fails BadSection {
   if section.contains(retry) or @covering[retry] is not none { fail :retry_inside(retry) }
 
   for at in start..commit + 1 {
-    if @covering[at] is some(other) { fail :overlaps(other) }
+    if @covering[at] is some(other) { fail :overlaps(@sections[other]) }
     if @is_retry[at] { fail :retry_inside(at) }
     if not @code[at].can_restart() { fail :cannot_restart(at) }
     if @code[at].target() is some(target) and start <= target <= at { fail :loops(at) }
@@ -136,7 +148,7 @@ fn Program.check(self, section: Section, max_length: Size) fails BadSection {
 // A task that came in midway could commit values that it had read before an interruption.
 fn Program.is_entered_from_outside(self, at: Address, section: Section) -> Bool {
   if @handler == at { return true }
-  sources = @sources[at] else return false
+  sources = @sources.get(at) else return false
   sources.first < section.start or sources.last > section.commit
 }
 
@@ -158,13 +170,13 @@ pub spec fn is_safe(code: [Instruction], handler: Address?, section: Section) ->
     }
 }
 
-spec fn are_sources(code: [Instruction], sources: [Sources?]) -> Bool {
-  sources.size == code.size and every from in 0..code.size { is_listed(code, sources, from) }
+spec fn are_sources(code: [Instruction], sources: Map<Address, Sources>) -> Bool {
+  every from in 0..code.size { is_listed(code, sources, from) }
 }
 
-spec fn is_listed(code: [Instruction], sources: [Sources?], from: Int) -> Bool {
+spec fn is_listed(code: [Instruction], sources: Map<Address, Sources>, from: Int) -> Bool {
   if code.get(from)?.target() is some(target) {
-    target < sources.size and sources[target] is some(known) and known.first <= from <= known.last
+    sources.get(target) is some(known) and known.first <= from <= known.last
   } else {
     true
   }

@@ -163,6 +163,8 @@ inline fn Kernel.run_core(
     if clock >= until { break }
     if is_apart and @cores[core].running is none and @cores[core].queue is :tasks(next, _) {
       @log.save(next, @tasks, @behind)
+      @tasks.prefetch(Int(@behind[next]))
+      @behind.items.prefetch(Int(@behind[next]))
     }
 
     id = @cores[core].running else @dispatch(core) else break

@@ -28,7 +28,7 @@ pub type Task {
   pub readonly stats: Stats = Stats {},
   pub readonly attempt_ticks: Int = 0,  // The time since it entered the section that it's in.
   context: Context,
-  interrupted: Context? = none,  // What the signal handler will return to, if it's running.
+  interrupted: Box<Context>? = none,  // What the signal handler will return to, if it's running.
   is_signal_pending: Bool = false,
   // An instruction takes effect in its first tick. These are the ticks that it still has to pay.
   stall: Int where it >= 0 = 0,
@@ -202,7 +202,7 @@ fn Task.deliver_signal(edit self, costs: Costs) {
   @stats.signals += 1
   @stall = costs.signal
   if @program.handler is some(handler) {
-    @interrupted = @context
+    @interrupted = Box.of(@context)
     @context.pc = handler
   }
 }
@@ -245,7 +245,8 @@ fn Task.execute(edit self, edit memory: Memory, costs: Costs) -> Outcome fails F
       outcome = :yielded
     }
     :resume => {
-      @context = @interrupted.take() else fail Fault.not_in_handler
+      saved = @interrupted.take() else fail Fault.not_in_handler
+      @context = saved.value
       return :ran
     }
     :halt => {

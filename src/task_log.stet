@@ -51,6 +51,6 @@ pub fn TaskLog.undo(edit self, edit tasks: [Task], edit behind: Links) {
 pub fn TaskLog.clear(edit self) {
   for saved in @new_tasks { @is_saved[saved.id] = false }
   for saved in @old_tasks { @is_saved[saved.id] = false }
-  @new_tasks.clear()
+  @new_tasks = []  // Tasks are only new once, so this gives back its memory.
   @old_tasks.clear()
 }
