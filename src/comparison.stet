@@ -1,4 +1,5 @@
 // Runs the same work under restartable sections and under locks, and compares what it cost.
+import parallel
 import unicode
 
 import ./assembler { Assembler }
@@ -44,7 +45,8 @@ pub fn Comparison.of(
   noise: Noise,
   max_ticks: Size,
 ) -> Comparison fails StillRunning {
-  measurements = Strategy.all.map(strategy => measure(strategy, workload, config, noise, max_ticks))
+  measurements =
+    parallel.map(Strategy.all, strategy => measure(strategy, workload, config, noise, max_ticks))
   Comparison { measurements }
 }
 
