@@ -48,17 +48,10 @@ pub type Kernel {
   behind: Links = SideTable(),
   log: TaskLog = TaskLog(),
 }
-  // A running task has its core to itself.
-  claim @cores.size == @config.cores
-  claim every at, task in @tasks {
-    if task.state is :running { @cores.get(task.core)?.running is some(id) and Int(id) == at }
+  claim every pub method except [run, advance, advance_under] {
+    if (old self).is_consistent() { @is_consistent() }
   }
-  claim every at, core in @cores {
-    if core.running is some(id) {
-      @tasks.get(Int(id)) is some(task) and task.state is :running and task.core == at
-    }
-  }
-  claim every pub method except [spawn, register, advance, advance_under] {
+  claim every pub method except [spawn, register, run, advance, advance_under] {
     every first: Size {
       if (old self).adds_up(first) { @adds_up(first) }
     }
@@ -147,6 +140,8 @@ pub fn Kernel.run(edit self, max_ticks: Size) fails StillRunning {
 
 // Runs for this many ticks, or until every task has ended. In a tick, the cores go in order.
 pub fn Kernel.advance(edit self, ticks: Size) {
+  tested claim same as Kernel.advance_by_ticks
+
   if ticks < min_stretch { return @advance_by_ticks(ticks) }
   var no_strikes = Strikes(Noise {}, @config.cores, @now)
   @advance_under(edit no_strikes, ticks)
@@ -155,6 +150,7 @@ pub fn Kernel.advance(edit self, ticks: Size) {
 // The plain way to advance, which the proofs are about. running.stet has the fast one.
 pub fn Kernel.advance_by_ticks(edit self, ticks: Size) {
   for _ in 0..ticks {
+    invariant if (old self).is_consistent() { @is_consistent() }
     invariant every first: Size {
       if (old self).adds_up(first) { @adds_up(first) }
     }
@@ -166,6 +162,11 @@ pub fn Kernel.advance_by_ticks(edit self, ticks: Size) {
 }
 
 fn Kernel.tick_core(edit self, core: Size) {
+  claim if (old self).is_consistent() { @is_consistent() }
+  claim every first: Size {
+    if (old self).adds_up(first) { @adds_up(first) }
+  }
+
   if @cores[core].running is some(id) and @tasks[id].budget.left == 0 { @expire(id, core) }
   if @cores[core].switching > 0 {
     @cores[core].switching -= 1
@@ -178,8 +179,6 @@ fn Kernel.tick_core(edit self, core: Size) {
 }
 
 inline fn Kernel.tick_task(edit self, id: TaskId, core: Size) {
-  proved require @cores.get(core)?.running == id
-
   match @tasks[id].tick(edit @memory, @config.costs) {
     :ran => {}
     :yielded => {
@@ -204,7 +203,7 @@ fn Kernel.dispatch(edit self, core: Size) -> TaskId? {
 
 // A task that has its core to itself goes straight on to its next turn, and isn't interrupted.
 fn Kernel.expire(edit self, id: TaskId, core: Size) {
-  proved require @cores.get(core)?.running == id
+  require @task(id).state is :running
 
   claim if @task(id).state is :waiting {
     (old self).task(id).is_redirected(:preemption, @task(id).pc(), @task(id).stats.retries)
@@ -229,9 +228,23 @@ fn Core.vacate(edit self, costs: Costs) {
   @switching = costs.switch
 }
 
+// Whether each running task has its core to itself.
+spec fn Kernel.is_consistent(self) -> Bool {
+  @cores.size == @config.cores
+    and (every at, task in @tasks {
+      if task.state is :running { @cores.get(task.core)?.running is some(id) and Int(id) == at }
+    })
+    and every at, core in @cores {
+      if core.running is some(id) {
+        @tasks.get(Int(id)) is some(task) and task.state is :running and task.core == at
+      }
+    }
+}
+
 // Whether all the tasks only count, at `first`, and the cores' counters sum to their commits.
 pub spec fn Kernel.adds_up(self, first: Int) -> Bool {
-  0 <= first
+  @is_consistent()
+    and 0 <= first
     and first + @config.cores <= @memory.words.size
     and (every task in @tasks { is_counting(task, @memory.words, first) })
     and @memory.words[first..first + @config.cores].sum() == @tasks.sum(task => task.stats.commits)

@@ -137,6 +137,11 @@ fn Program.check(self, section: Section, max_length: Size) fails BadSection {
   if section.contains(retry) or @covering[retry] is not none { fail :retry_inside(retry) }
 
   for at in start..commit + 1 {
+    invariant not (@handler is some(entry) and start < entry < at)
+    invariant every from, instruction in @code {
+      if instruction.target() is some(target) and start < target < at { section.contains(from) }
+    }
+
     if @covering[at] is some(other) { fail :overlaps(@sections[other]) }
     if @is_retry[at] { fail :retry_inside(at) }
     if not @code[at].can_restart() { fail :cannot_restart(at) }
@@ -147,6 +152,12 @@ fn Program.check(self, section: Section, max_length: Size) fails BadSection {
 
 // A task that came in midway could commit values that it had read before an interruption.
 fn Program.is_entered_from_outside(self, at: Address, section: Section) -> Bool {
+  claim if not result {
+    @handler != at and every from, instruction in @code {
+      if instruction.target() == at { section.contains(from) }
+    }
+  }
+
   if @handler == at { return true }
   sources = @sources.get(at) else return false
   sources.first < section.start or sources.last > section.commit

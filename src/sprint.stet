@@ -4,6 +4,7 @@ part of task
 // Runs from one time to another within the turn, and returns the time that it reached. It stops
 // early at anything that needs `tick`, such as a word that its core hasn't claimed.
 internal inline fn Task.sprint(edit self, edit memory: Memory, from: Tick, until: Tick) -> Tick {
+  require @state is :running
   require from <= until <= from + @budget.left
 
   var clock = from + @stall
@@ -21,6 +22,8 @@ internal inline fn Task.sprint(edit self, edit memory: Memory, from: Tick, until
 
 // Runs the steps that begin before `until`, and returns the time at which the last is paid for.
 inline fn Task.run_steps(edit self, edit memory: Memory, from: Tick, until: Tick) -> Int {
+  require @state is :running
+
   steps = @program.steps.by_address[..]
   passages = @program.steps.passages[..]
   core = @core
@@ -123,6 +126,7 @@ inline fn Task.run_steps(edit self, edit memory: Memory, from: Tick, until: Tick
     }
   }
 
+  if pc >= @program.code.size { panic("no step leads out of the code") }
   @context.pc = pc
   @stats.commits += commits
   if commits > 0 { @budget.note_commit() }
