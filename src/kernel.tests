@@ -201,3 +201,10 @@ test "an extension doesn't hold off other interruptions, and the debt follows th
   while kernel.task(id).budget.turns < 2 { kernel.advance(1) }
   expect extension >= 2 and kernel.task(id).budget.left == 10 - extension - 1
 }
+
+test "work and turns that are longer than a stretch are timed exactly" {
+  var kernel = Kernel(Config { cores: 1, policy: fixed(1 << 33) }, [])
+  for _ in 0..2 { kernel.spawn(worker(1 << 34), 0) }
+  Noise {}.run(edit kernel, Size.largest())
+  expect kernel.now == 2 * ((1 << 34) + 1) + 5 * 100 and kernel.switch_ticks == 5 * 100
+}

@@ -240,3 +240,46 @@ test "a row of sections that's too long for one passage runs just as it does pla
   plain.advance_by_ticks(150_000)
   expect fast == plain
 }
+
+test "more tasks than the log likes to hold run just as they do plainly, up to a late clash" {
+  var code = Assembler()
+  code.repeat(:r0, (edit body) => Counter { first: 0 }.increment(edit body))
+  code.emit(:store(:r6, :r0, 4))  // All the cores share this word.
+  code.emit(:halt)
+  program = code.finish()
+  policy = Policy { slice: 10, extension_cap: 3 }
+  var fast = Kernel(Config { policy, costs: Costs { switch: 1 } }, List.filled(5, 0))
+  for task in 0..1500 { fast.spawn(program, task % 4, argument: 8) }
+
+  var plain = copy fast
+  noise = Noise { preempt_every: 50, migrate_every: 50, signal_every: 50 }
+  for ticks in [5000, 100_000] {
+    noise.run(edit fast, ticks) catch _ {}
+    run_plainly(noise, edit plain, ticks)
+    expect fast == plain
+  }
+}
+
+// Word 0 is the counter, and word 1 is the list, which may be empty or have itself as a node.
+test "a passage runs as it does plainly, whenever another core looks at its words" {
+  list = FreeList { first: 1 }
+  var code = Assembler()
+  code.repeat(:r0, (edit body) => {
+    for _ in 0..3 {
+      list.pop(edit body, :r1)
+      list.push(edit body, :r1)
+      Counter { first: 0 }.increment(edit body)
+    }
+  })
+
+  code.emit(:halt)
+  reader = Program([:work(each(1..80)), :load(:r1, :r0, each(0..3)), :halt])
+  var fast = Kernel(Config { cores: 2 }, [0, each(0..3), 0])
+  fast.spawn(code.finish(), 0, argument: 3)
+  fast.spawn(Frozen.of(reader), 1)
+
+  var plain = copy fast
+  fast.advance(200)
+  plain.advance_by_ticks(200)
+  expect fast == plain
+}
