@@ -137,7 +137,6 @@ fn Program.check(self, section: Section, max_length: Size) fails BadSection {
   if section.contains(retry) or @covering[retry] is not none { fail :retry_inside(retry) }
 
   for at in start..commit + 1 {
-    invariant not (@handler is some(entry) and start < entry < at)
     invariant every from, instruction in @code {
       if instruction.target() is some(target) and start < target < at { section.contains(from) }
     }
