@@ -1,8 +1,6 @@
 // The scheduler: cores that take their tasks in turn, all on one clock.
 part running
 
-import hint
-
 import ./budget { Policy }
 import ./counting { is_counting }
 import ./memory { Costs, Memory, Tick, max_stretch }

@@ -104,7 +104,6 @@ fn Kernel.strike_apart(edit self, edit strikes: Strikes, edit stretch: Stretch) 
 }
 
 fn Kernel.catch_up(edit self, core: Size, until: Tick, edit stretch: Stretch) fails Clash {
-  hint.no_inline()
   if @run_core(core, until, edit stretch, is_apart: true) < until { fail Clash {} }
 }
 
