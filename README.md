@@ -1,5 +1,5 @@
 # rseq
-Restartable sequences in a simulated kernel, as a Stet package. A task registers a short range of instructions, a *section*, whose last store commits a change to its core's data. If the task is preempted, migrated or signaled before that store, the kernel sends it to a retry address, so it needs no lock. The package validates sections, finds them with one load at each switch, lends repeated losers a brief slice extension, reports retries by cause, and compares the cost with locking.
+Restartable sequences in a simulated kernel, as a Stet package. A task registers a short range of instructions, a *section*, whose last store commits a change to its core's data. If the task is preempted, migrated or signaled before that store, the kernel sends it to a retry address, so it needs no lock. The package validates sections, finds them with two loads at each switch, lends repeated losers a brief slice extension, reports retries by cause, and compares the cost with locking.
 
 ## Using it
 Add it to your project with `stet add DIR desk/rseq`, where DIR is this folder.
@@ -59,7 +59,7 @@ fn main() {
 | `Assembler` | Writes a program with labels, `repeat`, `restartable` and `on_signal`. src/instruction.stet lists the instructions. |
 | `Program`, `Section` | Code, with its sections. Every task that's spawned from it has them. |
 | `Counter`, `FreeList` | Emit `increment`, `push` and `pop`, in a section or under a lock. They overwrite r5 to r7. |
-| `Kernel` | `spawn`, `register`, `advance`, `run`, `preempt`, `migrate` and `signal`. `words` and `task` show the state. |
+| `Kernel` | `spawn`, `register`, `advance`, `advance_by_ticks`, `run`, `preempt`, `migrate` and `signal`. `words` and `task` show the state. |
 | `Config` | The cores, the `Policy` (slice, extension cap, losses that earn an extension) and the `Costs`. |
 | `Noise` | Runs a kernel under random interruptions, which a seed repeats. |
 | `Report` | Commits, retries by cause, wasted time and extensions. Each task has its own `stats` and `budget`. |
@@ -83,16 +83,32 @@ shared lock      1361.3  13,270,434  557,321  598,416        0
 
 `ticks/op` is all the cores' busy time apart from the tasks' own work. These are a model's numbers, and no processor's. An instruction takes one tick, and `Costs` adds more for an exchange, a word that another core used last, a signal and a switch. The shared lock is a plain test-and-set that yields after 16 tries, so a better one would lose by less.
 
-bench/main.stet times the package itself. Finding a section took 3 ns among 100, and 14 ns among a million, where it misses the cache. Simulating took 8 to 13 ns for each busy tick of a core.
+## How fast it runs
+bench/study/main.stet times a desk's study, with each kind of interruption about every 1,000 ticks. It needs 10 MB, of which 6 MB is the 20,000 tasks.
+
+| Part | Time |
+|-|-|
+| Assembling and registering 2,000 sections | under 1 ms |
+| 20 million commits by 64 tasks on 16 cores | 70 ms |
+| 20 million commits by 20,000 tasks on 256 cores | 55 ms |
+| Comparing guards for counters and for free lists, with 64 tasks on 16 cores | 130 ms |
+
+`advance_by_ticks` runs every tick of every core in order, at about 10 ns each. The other ways to run give the same results with less work:
+- Each core runs ahead by itself. If two turn out to have used a word in the wrong order, that stretch is undone and run in order (src/running.stet). So code whose cores share a word at nearly every tick gains nothing.
+- A task takes work, a ready-made section or a whole row of them as one step (src/sprint.stet, src/passage.stet).
+- `Comparison` runs its strategies on separate threads, and works out the shared lock's spinning without running each try (src/contention.stet).
+
+bench/main.stet times the lookup. Finding a section took 4 ns among 100, and 23 ns among a million, where it misses the cache.
 
 ## What's proved
-The proofs cover calls that return.
+The proofs cover calls that return, and a kernel that's run by `advance_by_ticks`. That `advance`, `run` and `Noise.run` leave it in the same state is only tested. However it's run, it's proved that no task waits with a section half done, and that none owes more than the cap.
 - A task that's preempted, migrated or signaled in a section, before its commit, goes on from that section's retry address, and one retry is counted under that cause. Anywhere else, including just after the commit, it keeps its place and no retry is counted. No task ever waits, or runs its handler, with a section half done. A signal counts from when it's delivered.
 - The per-core counters sum to exactly the reported commits, on any number of cores and under any order of spawns, ticks and interruptions (proved.stet). That's for programs whose only writes are one `Counter`'s restartable increments. That `Counter` and `Assembler` emit such a program is only tested.
 - A task never owes more than the extension's cap, each tick past its slice is owed, and its next turn is shorter by exactly that much. It can only go past its slice as a repeated loser, inside a section, which is checked on every tick.
 - Every registered section meets the list above, a refused one leaves the program unchanged, and the lookup finds exactly the section that holds an address. A task never leaves its code.
 
 ## What's only tested
+- That the fast ways to run agree with `advance_by_ticks`. Generated programs, machines and noise are run both ways, and the whole kernels are compared, as are a `Comparison`'s reports.
 - That free lists never lose or repeat a node, and that the locks work. Three tasks on two cores are run under every placement of up to two interruptions, and three for the restartable counter. The same code without its sections fails that search.
 - That every valid section is accepted, against a plain search of the whole program.
 - When the timer fires, that a signal is delivered, and the order in which tasks run.
