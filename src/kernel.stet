@@ -138,14 +138,13 @@ pub fn Kernel.run(edit self, max_ticks: Size) fails StillRunning {
 
 // Runs for this many ticks, or until every task has ended. In a tick, the cores go in order.
 pub fn Kernel.advance(edit self, ticks: Size) {
-  tested claim same as Kernel.advance_by_ticks
-
   if ticks < min_stretch { return @advance_by_ticks(ticks) }
   var no_strikes = Strikes(Noise {}, @config.cores, @now)
   @advance_under(edit no_strikes, ticks)
 }
 
-// The plain way to advance, which the proofs are about. running.stet has the fast one.
+// The plain way to advance, which the proofs are about. running.stet has the fast one, and
+// worlds.tests compares the two.
 pub fn Kernel.advance_by_ticks(edit self, ticks: Size) {
   for _ in 0..ticks {
     invariant if (old self).is_consistent() { @is_consistent() }
