@@ -95,6 +95,12 @@ pub fn Kernel.register(
   section: Section,
   max_length: Size = default_max_length,
 ) fails BadSection {
+  claim succeeds == (old self).task(id).allows(section, max_length)
+  claim if fails { identical(self, old self) }
+  claim if succeeds {
+    @task(id).program.sections == (old self).task(id).program.sections + [section]
+  }
+
   @tasks[id].register(section, max_length)
 }
 
@@ -176,6 +182,13 @@ fn Kernel.tick_core(edit self, core: Size) {
 }
 
 inline fn Kernel.tick_task(edit self, id: TaskId, core: Size) {
+  spec is_on_core = (old @cores).get(core)?.running == id
+
+  claim if is_on_core and (old self).is_consistent() { @is_consistent() }
+  claim every first: Size {
+    if is_on_core and (old self).adds_up(first) { @adds_up(first) }
+  }
+
   match @tasks[id].tick(edit @memory, @config.costs) {
     :ran => {}
     :yielded => {
@@ -192,6 +205,12 @@ inline fn Kernel.tick_task(edit self, id: TaskId, core: Size) {
 fn Kernel.dispatch(edit self, core: Size) -> TaskId? {
   require @cores[core].running is none
 
+  claim @cores[core].running == result
+  claim if (old self).is_consistent() { @is_consistent() }
+  claim every first: Size {
+    if (old self).adds_up(first) { @adds_up(first) }
+  }
+
   id = try @cores[core].queue.pop(@behind)
   @tasks[id].dispatch(core)
   @cores[core].running = id
@@ -200,7 +219,14 @@ fn Kernel.dispatch(edit self, core: Size) -> TaskId? {
 
 // A task that has its core to itself goes straight on to its next turn, and isn't interrupted.
 fn Kernel.expire(edit self, id: TaskId, core: Size) {
+  spec is_on_core = (old @cores).get(core)?.running == id
+
   require @task(id).state is :running
+
+  claim if is_on_core and (old self).is_consistent() { @is_consistent() }
+  claim every first: Size {
+    if is_on_core and (old self).adds_up(first) { @adds_up(first) }
+  }
 
   claim if @task(id).state is :waiting {
     (old self).task(id).is_redirected(:preemption, @task(id).pc(), @task(id).stats.retries)

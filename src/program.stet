@@ -40,6 +40,11 @@ pub type Program {
     if instruction.target() is some(target) { target < @code.size }
   }
   claim are_sources(@code, @sources)
+  claim every at, is_retry in @is_retry {
+    if is_retry {
+      any section in @sections { section.retry == at }
+    }
+  }
   claim every at, found in @covering {
     if found is some(id) {
       Int(id) < @sections.size and @sections[id].contains(at) and not @is_retry[at]
@@ -77,6 +82,7 @@ fn jump_sources(code: [Instruction]) -> Map<Address, Sources> {
   var sources = Map<Address, Sources>()
   for at, instruction in code {
     invariant every _, known in sources { known.first <= known.last < at }
+    invariant are_jumps(code, sources)
 
     target = instruction.target() else continue
     sources[target] = Sources { first: sources.get(target)?.first else at, last: at }
@@ -103,6 +109,7 @@ pub fn Program.section_at(self, address: Address) -> Section? {
 // Makes a range restartable, or fails and changes nothing.
 pub fn Program.register(edit self, section: Section, max_length: Size = default_max_length)
     fails BadSection {
+  claim succeeds == (old self).allows(section, max_length)
   claim if fails { identical(self, old self) }
   claim if succeeds { @sections == old @sections + [section] }
   claim if succeeds { section.commit - section.start < max_length }
@@ -117,6 +124,7 @@ pub fn Program.register(edit self, section: Section, max_length: Size = default_
 }
 
 fn Program.check(self, section: Section, max_length: Size) fails BadSection {
+  claim succeeds == @allows(section, max_length)
   claim if succeeds {
     is_safe(@code, @handler, section)
       and section.commit - section.start < max_length
@@ -151,15 +159,27 @@ fn Program.check(self, section: Section, max_length: Size) fails BadSection {
 
 // A task that came in midway could commit values that it had read before an interruption.
 fn Program.is_entered_from_outside(self, at: Address, section: Section) -> Bool {
-  claim if not result {
-    @handler != at and every from, instruction in @code {
+  claim result
+    != (@handler != at and every from, instruction in @code {
       if instruction.target() == at { section.contains(from) }
-    }
-  }
+    })
 
   if @handler == at { return true }
   sources = @sources.get(at) else return false
   sources.first < section.start or sources.last > section.commit
+}
+
+// The README's list of what's asked of a new section.
+pub spec fn Program.allows(self, section: Section, max_length: Int) -> Bool {
+  Section { start, commit, retry } = section
+  is_safe(@code, @handler, section)
+    and commit - start < max_length
+    and not start <= retry <= commit
+    and every other in @sections {
+      (other.commit < start or commit < other.start)
+        and not start <= other.retry <= commit
+        and not other.start <= retry <= other.commit
+    }
 }
 
 // What the kernel needs of a section. It ends with a store and makes no call to the kernel, and a
@@ -181,7 +201,13 @@ pub spec fn is_safe(code: [Instruction], handler: Address?, section: Section) ->
 }
 
 spec fn are_sources(code: [Instruction], sources: Map<Address, Sources>) -> Bool {
-  every from in 0..code.size { is_listed(code, sources, from) }
+  are_jumps(code, sources) and every from in 0..code.size { is_listed(code, sources, from) }
+}
+
+spec fn are_jumps(code: [Instruction], sources: Map<Address, Sources>) -> Bool {
+  every target, known in sources {
+    code.get(known.first)?.target() == target and code.get(known.last)?.target() == target
+  }
 }
 
 spec fn is_listed(code: [Instruction], sources: Map<Address, Sources>, from: Int) -> Bool {

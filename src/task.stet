@@ -71,7 +71,9 @@ pub fn Task.section(self) -> Section? {
 }
 
 internal fn Task.register(edit self, section: Section, max_length: Size) fails BadSection {
+  claim succeeds == (old self).allows(section, max_length)
   claim if fails { identical(self, old self) }
+  claim if succeeds { @program.sections == old @program.sections + [section] }
 
   // What the task has read so far wasn't protected, so it mustn't go on to commit it.
   if section.is_midway(@context.pc) { fail :entered_midway(@context.pc) }
@@ -276,6 +278,13 @@ fn Task.reach(edit self, edit memory: Memory, base: Register, offset: Int, costs
 
 spec fn is_midway(program: Program, address: Address) -> Bool {
   any section in program.sections { section.start < address <= section.commit }
+}
+
+// Whether its program allows the section, and it isn't partway through, even under its handler.
+pub spec fn Task.allows(self, section: Section, max_length: Int) -> Bool {
+  @program.allows(section, max_length)
+    and not section.start < @context.pc <= section.commit
+    and not (@interrupted is some(saved) and section.start < saved.pc <= section.commit)
 }
 
 // The rule for interrupting this task, given where it goes on from and its retries afterward. If it
