@@ -20,6 +20,7 @@ pub type Budget {
   has_restarted: Bool = false,
 }
   claim @debt <= @policy.extension_cap
+  claim @debt == 0 or @left == 0
   claim @borrowed == @repaid + @debt
 
 internal fn Budget.new(policy: Policy) -> Budget { Budget { policy } }

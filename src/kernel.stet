@@ -165,6 +165,8 @@ pub fn Kernel.advance_by_ticks(edit self, ticks: Size) {
 }
 
 fn Kernel.tick_core(edit self, core: Size) {
+  claim never uses Task.interrupt except [Kernel.expire]
+  claim before Kernel.expire(kernel, id, _) { kernel.tasks[id].budget.left == 0 }
   claim if (old self).is_consistent() { @is_consistent() }
   claim every first: Size {
     if (old self).adds_up(first) { @adds_up(first) }
@@ -226,6 +228,15 @@ fn Kernel.expire(edit self, id: TaskId, core: Size) {
   claim if is_on_core and (old self).is_consistent() { @is_consistent() }
   claim every first: Size {
     if is_on_core and (old self).adds_up(first) { @adds_up(first) }
+  }
+
+  // With others waiting, it goes on untouched if it may be extended, and is otherwise preempted.
+  claim if (old @cores)[core].queue is not :empty {
+    if (old self).task(id).may_extend() {
+      identical(self, old self)
+    } else {
+      @task(id).state is :waiting
+    }
   }
 
   claim if @task(id).state is :waiting {

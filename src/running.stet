@@ -156,6 +156,9 @@ inline fn Kernel.run_core(
   edit stretch: Stretch,
   is_apart: Bool,
 ) -> Int {
+  claim never uses Task.interrupt except [Kernel.expire]
+  claim before Kernel.expire(kernel, id, _) { kernel.tasks[id].budget.left == 0 }
+
   var clock = @cores[core].clock, stopped: Int = until
   loop {
     clock += @take_switch(core)

@@ -7,6 +7,10 @@ internal inline fn Task.sprint(edit self, edit memory: Memory, from: Tick, until
   require @state is :running
   require from <= until <= from + @budget.left
 
+  // Each tick comes out of the turn, and nothing is restarted.
+  claim @stats.ticks + @budget.left == old @stats.ticks + old @budget.left
+  claim @budget.debt == old @budget.debt and @stats.retries == old @stats.retries
+
   var clock = from + @stall
   if clock < until and not @has_signal_due() { clock = @run_steps(edit memory, clock, until) }
 

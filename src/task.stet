@@ -35,6 +35,7 @@ pub type Task {
 }
   // However often it's extended, it has had no more than a slice for each turn, and what it owes.
   claim @stats.ticks + @budget.left <= @budget.turns * @budget.policy.slice + @budget.debt
+  claim @attempt_ticks >= 0
   // It never leaves its code.
   claim @context.pc < @program.code.size
   claim if @interrupted is some(saved) { saved.pc < @program.code.size }
@@ -100,6 +101,8 @@ internal fn Task.renew(edit self) {
 // Whether it may run past the end of its slice. An extension only serves the attempt in which it
 // began, so the task can't use it to go on into another section.
 pub fn Task.may_extend(self) -> Bool {
+  claim if @budget.debt == 0 { result == @deserves_extension() }
+
   @budget.may_borrow() and @section() is not none and @attempt_ticks >= @budget.debt
 }
 
@@ -144,6 +147,17 @@ internal fn Task.tick(edit self, edit memory: Memory, costs: Costs) -> Outcome {
   claim @budget.debt - @budget.left == old @budget.debt - old @budget.left + 1
   claim if @budget.debt > old @budget.debt {
     old @budget.losses >= @budget.policy.losses_to_qualify and (old self).section() is not none
+  }
+
+  // An extension lasts until the task commits, leaves its section, restarts or reaches the cap.
+  claim if @budget.debt > old @budget.debt and @state is :running {
+    @may_extend()
+      == (@budget.debt < @budget.policy.extension_cap
+        and @stats.commits == old @stats.commits
+        and @stats.retries == old @stats.retries
+        and any section in @program.sections {
+          section.contains(old @context.pc) and section.contains(@context.pc)
+        })
   }
 
   // A commit is the last store of a section, and leaves the task just past that section.
@@ -287,14 +301,25 @@ pub spec fn Task.allows(self, section: Section, max_length: Int) -> Bool {
     and not (@interrupted is some(saved) and section.start < saved.pc <= section.commit)
 }
 
+// Whether it has reached a section, and hasn't run the commit.
+spec fn Task.is_inside(self) -> Bool {
+  is_midway(@program, @context.pc)
+    or (@stall == 0 and any section in @program.sections { section.start == @context.pc })
+}
+
+// Whether it's a repeated loser in a section, under a policy that has extensions.
+pub spec fn Task.deserves_extension(self) -> Bool {
+  @is_inside()
+    and @budget.losses >= @budget.policy.losses_to_qualify
+    and @budget.policy.extension_cap > 0
+}
+
 // The rule for interrupting this task, given where it goes on from and its retries afterward. If it
 // has reached a section and not run the commit, that's the retry address, with one more retry of
 // that cause. Otherwise nothing changes.
 pub spec fn Task.is_redirected(self, cause: Cause, next_pc: Address, retries: Retries) -> Bool {
   pc = @context.pc
-  is_inside = is_midway(@program, pc)
-    or (@stall == 0 and any section in @program.sections { section.start == pc })
-
+  is_inside = @is_inside()
   retries.preemption == @stats.retries.preemption + Int(is_inside and cause is :preemption)
     and retries.migration == @stats.retries.migration + Int(is_inside and cause is :migration)
     and retries.signal == @stats.retries.signal + Int(is_inside and cause is :signal)
