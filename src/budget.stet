@@ -21,6 +21,7 @@ pub type Budget {
 }
   claim @debt <= @policy.extension_cap
   claim @debt == 0 or @left == 0
+  claim @turns >= 0
   claim @borrowed == @repaid + @debt
 
 internal fn Budget.new(policy: Policy) -> Budget { Budget { policy } }

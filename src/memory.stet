@@ -24,6 +24,10 @@ pub type Memory {
   claims: List<Claim>,
   saved: List<SavedWord> = [],  // The claimed words, as they were before the stretch.
 } where last_core.size == words.size and claims.size == words.size
+  claim every saved in @saved { saved.word < @words.size and @claims[saved.word].holder != 0 }
+  claim every word, last in @claims {
+    if last.holder != 0 { has_word(@saved, word) }
+  }
 
 pub fn Memory.new(take words: List<Int>) -> Memory {
   last_core = List.filled(words.size, 0)
@@ -35,6 +39,8 @@ pub fn Memory.new(take words: List<Int>) -> Memory {
 pub fn Memory.fetch(edit self, word: Size, core: Size) -> Bool {
   require word < @words.size
 
+  claim @undone() == (old self).undone()
+
   last = replace(edit @last_core[word], core + 1)
   last != 0 and last != core + 1
 }
@@ -42,12 +48,18 @@ pub fn Memory.fetch(edit self, word: Size, core: Size) -> Bool {
 pub fn Memory.write(edit self, word: Size, value: Int) {
   require word < @words.size
 
+  claim if @is_claimed(word) { @undone() == (old self).undone() }
+
+  proof write_is_undone(@words, @saved, word, value)
   @words[word] = value
 }
 
 // Notes that a core is about to fetch a word. Returns false if another core has already used it at
 // what should have been a later time, or if this core's number is too large to note.
 pub fn Memory.claim_word(edit self, word: Size, core: Size, tick: Tick) -> Bool {
+  claim @words == old @words and @undone() == (old self).undone()
+  claim if result { @is_claimed(word) }
+
   holder = u32.of(core + 1) else return false
   last = @claims[word]
   if last.holder == 0 {
@@ -71,12 +83,27 @@ pub inline fn Memory.renew_claim(edit self, word: Size, tick: Tick) {
 }
 
 pub inline fn Memory.write_held(edit self, word: Size, value: Int, tick: Tick) {
+  proved require @is_claimed(word)
+
+  claim @undone() == (old self).undone()
+
   @renew_claim(word, tick)
+  proof write_is_undone(@words, @saved, word, value)
   @words[word] = value
 }
 
+pub fn Memory.has_claims(self) -> Bool {
+  claim if not result { @undone() == @words }
+
+  not @saved.is_empty()
+}
+
 pub fn Memory.undo_claims(edit self) {
-  for SavedWord { word, value, last_core } in @saved {
+  claim @words == (old self).undone()
+
+  for at, SavedWord { word, value, last_core } in @saved {
+    invariant @words == restored(old @words, @saved[..at])
+
     @words[word] = value
     @last_core[word] = last_core
   }
@@ -85,6 +112,50 @@ pub fn Memory.undo_claims(edit self) {
 }
 
 pub fn Memory.release_claims(edit self) {
-  for saved in @saved { @claims[saved.word] = Claim {} }
+  claim @words == old @words and not @has_claims()
+
+  for at, saved in @saved {
+    invariant every word, last in @claims {
+      if last.holder != 0 {
+        any later in at..@saved.size { @saved[later].word == word }
+      }
+    }
+
+    @claims[saved.word] = Claim {}
+  }
+
   @saved.clear()
+}
+
+pub spec fn Memory.is_claimed(self, word: Int) -> Bool {
+  0 <= word < @words.size and @claims[word].holder != 0
+}
+
+// The words that `undo_claims` would leave.
+pub spec fn Memory.undone(self) -> [Int] { restored(@words, @saved) }
+
+spec fn restored(words: [Int], saved: [SavedWord]) -> [Int] {
+  require every each in saved { each.word < words.size }
+
+  claim result.size == words.size
+  claim every word in 0..words.size { has_word(saved, word) or result[word] == words[word] }
+
+  last = saved.last() else return words
+  restored(words, saved[..saved.size - 1]).with_item_at(last.word, last.value)
+}
+
+spec fn has_word(saved: [SavedWord], word: Int) -> Bool {
+  any each in saved { each.word == word }
+}
+
+proof fn write_is_undone(words: [Int], saved: [SavedWord], word: Int, value: Int) {
+  require 0 <= word < words.size, every each in saved { each.word < words.size }
+
+  claim every other in 0..words.size {
+    if other != word or has_word(saved, word) {
+      restored(words.with_item_at(word, value), saved)[other] == restored(words, saved)[other]
+    }
+  }
+
+  if saved.size > 0 { write_is_undone(words, saved[..saved.size - 1], word, value) }
 }

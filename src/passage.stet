@@ -93,6 +93,8 @@ pub inline fn Passage.cross(
   clock: Tick,
   until: Tick,
 ) -> Crossing? {
+  claim memory.undone() == (old memory).undone()
+
   from = @points[point]
   to = @points[@point_at(from.tick + until - clock - 1)]
   if to.tick == from.tick { return none }

@@ -10,6 +10,7 @@ internal inline fn Task.sprint(edit self, edit memory: Memory, from: Tick, until
   // Each tick comes out of the turn, and nothing is restarted.
   claim @stats.ticks + @budget.left == old @stats.ticks + old @budget.left
   claim @budget.debt == old @budget.debt and @stats.retries == old @stats.retries
+  claim memory.undone() == (old memory).undone()
 
   var clock = from + @stall
   if clock < until and not @has_signal_due() { clock = @run_steps(edit memory, clock, until) }
@@ -28,12 +29,16 @@ internal inline fn Task.sprint(edit self, edit memory: Memory, from: Tick, until
 inline fn Task.run_steps(edit self, edit memory: Memory, from: Tick, until: Tick) -> Int {
   require @state is :running
 
+  claim memory.undone() == (old memory).undone()
+
   steps = @program.steps.by_address[..]
   passages = @program.steps.passages[..]
   core = @core
   edit registers = @context.registers
   var clock: Int = from, pc: Int = @context.pc, commits = 0
   while clock < until {
+    invariant memory.undone() == (old memory).undone()
+
     var step = steps[pc]
     if step is :passage(number, point) {
       passage = passages[number]

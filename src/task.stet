@@ -36,6 +36,15 @@ pub type Task {
   // However often it's extended, it has had no more than a slice for each turn, and what it owes.
   claim @stats.ticks + @budget.left <= @budget.turns * @budget.policy.slice + @budget.debt
   claim @attempt_ticks >= 0
+  claim if @budget.turns == 0 {
+    @state is :waiting
+      and @budget == Budget(@budget.policy)
+      and @stats == Stats {}
+      and @attempt_ticks == 0
+      and @context == first_context(@context.registers[0])
+      and @interrupted is none
+      and @stall == 0
+  }
   // It never leaves its code.
   claim @context.pc < @program.code.size
   claim if @interrupted is some(saved) { saved.pc < @program.code.size }
@@ -50,8 +59,11 @@ internal fn Task.new(
   argument: Int,
   policy: Policy,
 ) -> Task {
-  context = Context { pc: 0, registers: [argument, 0, 0, 0, 0, 0, 0, 0] }
-  Task { program, core, budget: Budget(policy), context }
+  Task { program, core, budget: Budget(policy), context: first_context(argument) }
+}
+
+fn first_context(argument: Int) -> Context {
+  Context { pc: 0, registers: [argument, 0, 0, 0, 0, 0, 0, 0] }
 }
 
 // The address of the instruction that it will run next.
@@ -60,7 +72,13 @@ pub fn Task.pc(self) -> Address { @context.pc }
 pub fn Task.value(self, register: Register) -> Int { @context.registers[Int(register)] }
 
 // Whether it's just as `new` would make it.
-internal fn Task.is_new(self) -> Bool { @budget.turns == 0 and not @is_signal_pending }
+internal fn Task.is_new(self) -> Bool {
+  claim if result {
+    identical(self, Task(@program, @core, @value(:r0), @budget.policy))
+  }
+
+  @budget.turns == 0 and not @is_signal_pending
+}
 
 pub fn Task.has_ended(self) -> Bool { @state is :halted | :faulted(_, _) }
 
@@ -130,6 +148,8 @@ internal fn Task.send_signal(edit self) { @is_signal_pending = true }
 fn Task.has_signal_due(self) -> Bool { @is_signal_pending and @interrupted is none }
 
 fn Task.restart_if_inside(edit self, cause: Cause) {
+  proved require @state is :running
+
   section = @section() else return
   @context.pc = section.retry
   @stall = 0  // The instruction that it was paying for is abandoned with the rest.
@@ -174,6 +194,7 @@ internal fn Task.tick(edit self, edit memory: Memory, costs: Costs) -> Outcome {
     @stats.retries == old @stats.retries
   }
 
+  claim if (old self).is_undoable(old memory) { memory.undone() == (old memory).undone() }
   claim every first: Size {
     if is_counting(old self, old memory.words, first) {
       is_counting(self, memory.words, first)
@@ -213,6 +234,8 @@ internal fn Task.tick(edit self, edit memory: Memory, costs: Costs) -> Outcome {
 
 // The restart comes first, so that the handler returns to the retry address.
 fn Task.deliver_signal(edit self, costs: Costs) {
+  proved require @state is :running
+
   @restart_if_inside(:signal)
   @is_signal_pending = false
   @stats.signals += 1
@@ -275,11 +298,17 @@ fn Task.execute(edit self, edit memory: Memory, costs: Costs) -> Outcome fails F
   outcome
 }
 
-fn Task.put(edit self, register: Register, value: Int) { @context.registers[Int(register)] = value }
+fn Task.put(edit self, register: Register, value: Int) {
+  proved require @state is :running
+
+  @context.registers[Int(register)] = value
+}
 
 // Returns the number of the word that an instruction names, and charges for a cache miss.
 fn Task.reach(edit self, edit memory: Memory, base: Register, offset: Int, costs: Costs) -> Size
     fails Fault {
+  proved require @state is :running
+
   word = @value(base).checked_add(offset) else fail :outside_memory
   if not 0 <= word < memory.words.size { fail :outside_memory }
   if memory.fetch(word, @core) {
@@ -299,6 +328,11 @@ pub spec fn Task.allows(self, section: Section, max_length: Int) -> Bool {
   @program.allows(section, max_length)
     and not section.start < @context.pc <= section.commit
     and not (@interrupted is some(saved) and section.start < saved.pc <= section.commit)
+}
+
+// Whether the word that its next tick will use, if any, has been saved.
+internal spec fn Task.is_undoable(self, memory: Memory) -> Bool {
+  if @next_word(memory) is some(word) { memory.is_claimed(word) } else { true }
 }
 
 // Whether it has reached a section, and hasn't run the commit.
