@@ -46,8 +46,15 @@ pub type Kernel {
   behind: Links = SideTable(),
   log: TaskLog = TaskLog(),
 }
-  claim every pub method except [run, advance, advance_under] {
-    if (old self).is_consistent() { @is_consistent() }
+  // A running task has its core to itself.
+  claim @cores.size == @config.cores
+  claim every at, task in @tasks {
+    if task.state is :running { @cores.get(task.core)?.running is some(id) and Int(id) == at }
+  }
+  claim every at, core in @cores {
+    if core.running is some(id) {
+      @tasks.get(Int(id)) is some(task) and task.state is :running and task.core == at
+    }
   }
   claim every pub method except [spawn, register, run, advance, advance_under] {
     every first: Size {
@@ -106,6 +113,7 @@ pub fn Kernel.register(
 
 // Ends a running task's turn now, as more urgent work would. Any other task is left alone.
 pub fn Kernel.preempt(edit self, id: TaskId) {
+  claim @keeps_undo(old self)
   claim if (old self).task(id).state is :running {
     (old self).task(id).is_redirected(:preemption, @task(id).pc(), @task(id).stats.retries)
   }
@@ -153,7 +161,6 @@ pub fn Kernel.advance(edit self, ticks: Size) {
 // worlds.tests compares the two.
 pub fn Kernel.advance_by_ticks(edit self, ticks: Size) {
   for _ in 0..ticks {
-    invariant if (old self).is_consistent() { @is_consistent() }
     invariant every first: Size {
       if (old self).adds_up(first) { @adds_up(first) }
     }
@@ -167,7 +174,6 @@ pub fn Kernel.advance_by_ticks(edit self, ticks: Size) {
 fn Kernel.tick_core(edit self, core: Size) {
   claim never uses Task.interrupt except [Kernel.expire]
   claim before Kernel.expire(kernel, id, _) { kernel.tasks[id].budget.left == 0 }
-  claim if (old self).is_consistent() { @is_consistent() }
   claim every first: Size {
     if (old self).adds_up(first) { @adds_up(first) }
   }
@@ -184,11 +190,11 @@ fn Kernel.tick_core(edit self, core: Size) {
 }
 
 inline fn Kernel.tick_task(edit self, id: TaskId, core: Size) {
-  spec is_on_core = (old @cores).get(core)?.running == id
+  proved require @cores.get(core)?.running == id
 
-  claim if is_on_core and (old self).is_consistent() { @is_consistent() }
+  claim if (old self).tasks[id].is_undoable(old @memory) { @keeps_undo(old self) }
   claim every first: Size {
-    if is_on_core and (old self).adds_up(first) { @adds_up(first) }
+    if (old self).adds_up(first) { @adds_up(first) }
   }
 
   match @tasks[id].tick(edit @memory, @config.costs) {
@@ -208,7 +214,9 @@ fn Kernel.dispatch(edit self, core: Size) -> TaskId? {
   require @cores[core].running is none
 
   claim @cores[core].running == result
-  claim if (old self).is_consistent() { @is_consistent() }
+  claim if result is some(id) { (old @cores)[core].queue is :tasks(next, _) and next == id }
+  claim (result is some(id) and not @log.has(Int(id))) or @keeps_undo(old self)
+  claim identical(@log, old @log)
   claim every first: Size {
     if (old self).adds_up(first) { @adds_up(first) }
   }
@@ -221,14 +229,13 @@ fn Kernel.dispatch(edit self, core: Size) -> TaskId? {
 
 // A task that has its core to itself goes straight on to its next turn, and isn't interrupted.
 fn Kernel.expire(edit self, id: TaskId, core: Size) {
-  spec is_on_core = (old @cores).get(core)?.running == id
+  proved require @cores.get(core)?.running == id
 
-  require @task(id).state is :running
-
-  claim if is_on_core and (old self).is_consistent() { @is_consistent() }
   claim every first: Size {
-    if is_on_core and (old self).adds_up(first) { @adds_up(first) }
+    if (old self).adds_up(first) { @adds_up(first) }
   }
+
+  claim @keeps_undo(old self)
 
   // With others waiting, it goes on untouched if it may be extended, and is otherwise preempted.
   claim if (old @cores)[core].queue is not :empty {
@@ -262,23 +269,9 @@ fn Core.vacate(edit self, costs: Costs) {
   @switching = costs.switch
 }
 
-// Whether each running task has its core to itself.
-spec fn Kernel.is_consistent(self) -> Bool {
-  @cores.size == @config.cores
-    and (every at, task in @tasks {
-      if task.state is :running { @cores.get(task.core)?.running is some(id) and Int(id) == at }
-    })
-    and every at, core in @cores {
-      if core.running is some(id) {
-        @tasks.get(Int(id)) is some(task) and task.state is :running and task.core == at
-      }
-    }
-}
-
 // Whether all the tasks only count, at `first`, and the cores' counters sum to their commits.
 pub spec fn Kernel.adds_up(self, first: Int) -> Bool {
-  @is_consistent()
-    and 0 <= first
+  0 <= first
     and first + @config.cores <= @memory.words.size
     and (every task in @tasks { is_counting(task, @memory.words, first) })
     and @memory.words[first..first + @config.cores].sum() == @tasks.sum(task => task.stats.commits)

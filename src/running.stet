@@ -52,8 +52,19 @@ fn Kernel.try_apart(
   round: Tick,
   ticks: Tick,
 ) -> Bool {
+  require @log.is_empty() and not @memory.has_claims()
+
+  claim if not result {
+    identical(@tasks, old @tasks) and @words() == (old self).words()
+  }
+
   before = (copy @cores, @unfinished, @switch_ticks, strikes)
-  for core in @cores {
+  for done, core in @cores {
+    invariant @log.undoes(@tasks, @tasks)
+    invariant every earlier in @cores[..done] {
+      if earlier.running is some(id) { @log.has(Int(id)) }
+    }
+
     if core.running is some(id) { @log.save(id, @tasks, @behind) }
   }
 
@@ -80,13 +91,24 @@ fn Kernel.run_apart(
   first_round: Tick,
   ticks: Tick,
 ) fails Clash {
+  claim @keeps_undo(old self)
+
   while stretch.tick < ticks and @unfinished > 0 {
+    invariant @keeps_undo(old self)
+
     until = min(max(2 * stretch.tick, first_round), ticks)
     while strikes.at - @now <= until and @unfinished > 0 {
+      invariant @keeps_undo(old self)
+
       @strike_apart(edit strikes, edit stretch)
     }
 
-    for core in 0..@cores.size { @catch_up(core, until, edit stretch) }
+    for core in 0..@cores.size {
+      invariant @keeps_undo(old self)
+
+      @catch_up(core, until, edit stretch)
+    }
+
     stretch.tick = until
     if @log.is_large() { return }
   }
@@ -94,6 +116,8 @@ fn Kernel.run_apart(
 
 // Only the cores that an interruption touches have to reach its time.
 fn Kernel.strike_apart(edit self, edit strikes: Strikes, edit stretch: Stretch) fails Clash {
+  claim @keeps_undo(old self)
+
   at = strikes.at - @now
   @catch_up(strikes.core, at, edit stretch)
   if @strike(edit strikes) is some((id, core)) {
@@ -104,11 +128,16 @@ fn Kernel.strike_apart(edit self, edit strikes: Strikes, edit stretch: Stretch) 
 }
 
 fn Kernel.catch_up(edit self, core: Size, until: Tick, edit stretch: Stretch) fails Clash {
+  claim @keeps_undo(old self)
+
   if @run_core(core, until, edit stretch, is_apart: true) < until { fail Clash {} }
 }
 
 // Makes the interruption that's due, unless it's a migration, which it returns.
 inline fn Kernel.strike(edit self, edit strikes: Strikes) -> (TaskId, Size)? {
+  claim @keeps_undo(old self)
+  claim if result is some((id, _)) { @cores[old strikes.core].running == id }
+
   var migration: (TaskId, Size)? = none
   if @cores[strikes.core].running is some(id) {
     match strikes.cause {
@@ -158,9 +187,12 @@ inline fn Kernel.run_core(
 ) -> Int {
   claim never uses Task.interrupt except [Kernel.expire]
   claim before Kernel.expire(kernel, id, _) { kernel.tasks[id].budget.left == 0 }
+  claim if is_apart { @keeps_undo(old self) }
 
   var clock = @cores[core].clock, stopped: Int = until
   loop {
+    invariant if is_apart { @keeps_undo(old self) }
+
     clock += @take_switch(core)
     if clock >= until { break }
     if is_apart and @cores[core].running is none and @cores[core].queue is :tasks(next, _) {
@@ -215,4 +247,22 @@ fn Kernel.end_stretch(edit self, stretch: Stretch) {
   }
 
   @now += ticks
+}
+
+// Whether an undo would give these tasks, even after the running ones have gone on.
+spec fn Kernel.undoes_to(self, tasks: [Task]) -> Bool {
+  @log.undoes(@tasks, tasks) and every at, task in @tasks {
+    if task.state is :running { @log.has(at) }
+  }
+}
+
+// Whether an undo would give the same tasks and words now as it would have earlier.
+spec fn Kernel.keeps_undo(self, earlier: Kernel) -> Bool {
+  @memory.undone() == earlier.memory.undone()
+    and (every at in 0..earlier.tasks.size {
+      if earlier.log.has(at) { @log.has(at) }
+    })
+    and every tasks: List<Task> {
+      if earlier.undoes_to(tasks) { @undoes_to(tasks) }
+    }
 }

@@ -51,6 +51,7 @@ pub type Task {
   // It never comes back to a half-done section, whether from a queue or from its handler.
   claim if @state is :waiting { not is_midway(@program, @context.pc) }
   claim if @interrupted is some(saved) { not is_midway(@program, saved.pc) }
+  claim every pub method except [register] { @is_like(old self) }
 
 // The task starts with the argument in r0, and 0 in its other registers.
 internal fn Task.new(
@@ -328,6 +329,11 @@ pub spec fn Task.allows(self, section: Section, max_length: Int) -> Bool {
   @program.allows(section, max_length)
     and not section.start < @context.pc <= section.commit
     and not (@interrupted is some(saved) and section.start < saved.pc <= section.commit)
+}
+
+// Whether it has the same program and policy as the other.
+internal spec fn Task.is_like(self, other: Task) -> Bool {
+  identical(@program, other.program) and @budget.policy == other.budget.policy
 }
 
 // Whether the word that its next tick will use, if any, has been saved.
