@@ -6,6 +6,7 @@ import ./budget { Budget, Policy }
 import ./counting { has_added, is_counting }
 import ./instruction { Address, Register }
 import ./memory { Costs, Memory, Tick }
+import ./model { Frame, Status, Thread, View }
 import ./per_core { scratch, slot }
 import ./program { Program }
 import ./section { BadSection, Section }
@@ -130,10 +131,15 @@ internal fn Task.interrupt(edit self, cause: Cause, next_core: Size) {
   require @state is :running
 
   claim (old self).is_redirected(cause, @context.pc, @stats.retries)
+  claim every words: List<Int> { (old self).view(words).leads_to(@view(words)) }
 
   @restart_if_inside(cause)
+  spec restarted = self
   @state = :waiting
   @core = next_core
+  prove every words: List<Int> { (old self).view(words).leads_to(@view(words)) } by {
+    model.acts((old self).view(words), restarted.view(words), :wait)
+  }
 }
 
 // A waiting task has no section under way, so moving it interrupts nothing.
@@ -150,6 +156,11 @@ fn Task.has_signal_due(self) -> Bool { @is_signal_pending and @interrupted is no
 
 fn Task.restart_if_inside(edit self, cause: Cause) {
   proved require @state is :running
+
+  claim every words: List<Int> { (old self).view(words).leads_to(@view(words)) } by {
+    model.stays((old self).view(words))
+    model.acts((old self).view(words), (old self).view(words), :restart)
+  }
 
   section = @section() else return
   @context.pc = section.retry
@@ -195,6 +206,7 @@ internal fn Task.tick(edit self, edit memory: Memory, costs: Costs) -> Outcome {
     @stats.retries == old @stats.retries
   }
 
+  claim (old self).view(old memory.words).leads_to(@view(memory.words))
   claim if (old self).is_undoable(old memory) { memory.undone() == (old memory).undone() }
   claim every first: Size {
     if is_counting(old self, old memory.words, first) {
@@ -208,6 +220,8 @@ internal fn Task.tick(edit self, edit memory: Memory, costs: Costs) -> Outcome {
     }
   }
 
+  spec start = @view(memory.words)
+  proof model.stays(start)
   @budget.spend()
   @stats.ticks += 1
   if @stall > 0 {
@@ -228,6 +242,12 @@ internal fn Task.tick(edit self, edit memory: Memory, costs: Costs) -> Outcome {
     :ended
   }
 
+  proof {
+    model.acts(start, start, :end)
+    model.acts(start, start, :execute)
+    model.acts(start, start.execute(), :wait)
+  }
+
   is_still_inside = section is some(entered) and entered.contains(@context.pc)
   @attempt_ticks = if is_still_inside { @attempt_ticks + 1 } else { 0 }
   outcome
@@ -237,7 +257,12 @@ internal fn Task.tick(edit self, edit memory: Memory, costs: Costs) -> Outcome {
 fn Task.deliver_signal(edit self, costs: Costs) {
   proved require @state is :running
 
+  proved require @interrupted is none
+
+  claim every words: List<Int> { (old self).view(words).leads_to(@view(words)) }
+
   @restart_if_inside(:signal)
+  spec restarted = self
   @is_signal_pending = false
   @stats.signals += 1
   @stall = costs.signal
@@ -245,10 +270,29 @@ fn Task.deliver_signal(edit self, costs: Costs) {
     @interrupted = Box.of(@context)
     @context.pc = handler
   }
+
+  prove every words: List<Int> { (old self).view(words).leads_to(@view(words)) } by {
+    model.acts((old self).view(words), restarted.view(words), :enter_handler)
+  }
 }
 
 fn Task.execute(edit self, edit memory: Memory, costs: Costs) -> Outcome fails Fault {
+  spec start = (old self).view(old memory.words)
+
   proved require @state is :running
+
+  claim identical(
+    @view(memory.words),
+    if fails {
+      start
+    } else {
+      match result {
+        :ran => start.execute()
+        :yielded => start.execute().after(:wait)
+        :ended => start.after(:end)
+      }
+    },
+  )
 
   pc = @context.pc
   var next = pc + 1, outcome = Outcome.ran
@@ -330,6 +374,25 @@ pub spec fn Task.allows(self, section: Section, max_length: Int) -> Bool {
     and not section.start < @context.pc <= section.commit
     and not (@interrupted is some(saved) and section.start < saved.pc <= section.commit)
 }
+
+// The task as model.stet sees it.
+internal spec fn Task.thread(self) -> Thread {
+  Thread {
+    program: @program.value,
+    status: match @state {
+      :waiting => Status.waiting
+      :running => Status.running(@core)
+      :halted | :faulted(_, _) => Status.ended
+    },
+    frame: @context.frame(),
+    interrupted: if @interrupted is some(saved) { saved.value.frame() } else { none },
+    commits: @stats.commits,
+  }
+}
+
+spec fn Context.frame(self) -> Frame { Frame { pc: @pc, registers: @registers } }
+
+internal spec fn Task.view(self, words: [Int]) -> View { View { thread: @thread(), words } }
 
 // Whether it has the same program and policy as the other.
 internal spec fn Task.is_like(self, other: Task) -> Bool {
