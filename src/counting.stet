@@ -1,17 +1,7 @@
 // The terms in which it's proved that per-core counters add up. None of this is compiled.
-import ./instruction { Instruction }
 import ./program { Program }
+import ./ready_made { is_increment }
 import ./task { Task }
-
-// Whether these are the four instructions that add 1 to the word at `first` plus the core's number.
-pub spec fn is_increment(code: [Instruction], start: Int, first: Int) -> Bool {
-  0 <= start
-    and start + 4 <= code.size
-    and code[start] is :read_core(:r7)
-    and (code[start + 1] is :load(:r6, :r7, from) and from == first)
-    and code[start + 2] is :add(:r6, :r6, 1)
-    and (code[start + 3] is :store(:r6, :r7, to) and to == first)
-}
 
 // Whether the program's only writes are increments of that counter, each in a section of its own.
 // Around them it may load, jump, yield and handle signals as it likes.

@@ -2,9 +2,10 @@
 //
 // Its sections use one counter and one free list, and its pops and pushes alternate. So between any
 // two of its points, the increments come to one sum, and the same node goes on and off the list.
-import ./instruction { Address, Register }
+import ./instruction { Address, Instruction, Register }
 import ./memory { Memory, Tick }
 import ./per_core { scratch, slot }
+import ./section { Section }
 import ./step { Step }
 
 // The place before one of the passage's steps, or after the last. It counts from the first.
@@ -29,6 +30,10 @@ pub type Passage {
   rows: List<TickRow> = [TickRow { points_before: 0, bits: 1 }],
   pub readonly steps: List<Step> = [],
 }
+  claim @points.size == @steps.size + 1
+  claim every step in @steps {
+    step is :work(_) | :jump_if_zero(_, _) | :increment(_) | :pop(_, _) | :push(_, _)
+  }
 
 // Longer work ends a passage, since the rows would then take more memory than the code.
 const max_work = 255
@@ -41,6 +46,11 @@ pub fn Passage.end(self) -> Address { @address(@steps.size) }
 
 // Adds the step that's at its end, or returns false if that can't be part of it.
 pub fn Passage.extend(edit self, step: Step) -> Bool {
+  claim @steps == if result { old @steps + [step] } else { old @steps }
+  claim every point in 0..(old @steps).size + 1 {
+    @address_of(point) == (old self).address_of(point)
+  }
+
   var point = @points[@steps.size], length: u16 = 1
   if point.tick > u16.max_value() - max_work { return false }
   match step {
@@ -136,4 +146,12 @@ pub inline fn Passage.cross(
   }
 
   Crossing { pc: @start + to.address, clock: reached, commits: increments + list_changes }
+}
+
+pub spec fn Passage.address_of(self, point: Int) -> Int {
+  @start + (@points.get(point)?.address else 0)
+}
+
+pub spec fn Passage.is_for(self, code: [Instruction], sections: [Section]) -> Bool {
+  every point, step in @steps { step.is_for(code, sections, @address_of(point)) }
 }

@@ -39,6 +39,7 @@ pub type Program {
   claim every instruction in @code {
     if instruction.target() is some(target) { target < @code.size }
   }
+  claim @steps.are_for(@code, @sections)
   claim are_sources(@code, @sources)
   claim every at, is_retry in @is_retry {
     if is_retry {

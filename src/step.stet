@@ -2,6 +2,7 @@
 import ./instruction { Address, Instruction, Register }
 import ./passage { Passage }
 import ./per_core { CallerRegister, scratch, slot }
+import ./ready_made { has_section, is_increment, is_pop, is_push }
 import ./section { Section }
 
 // Most are the instruction of the same name. A slow one is left to `Task.tick`, as is any whose
@@ -25,12 +26,21 @@ pub type Step =
   | passage(number: u32, point: u16)  // The passage keeps the step that this replaced.
 
 pub type Steps { pub readonly by_address: List<Step>, pub readonly passages: List<Passage> = [] }
+  claim every at, step in @by_address {
+    if step is :passage(number, point) {
+      @passages.get(number) is some(passage)
+        and point + min_crossing <= passage.steps.size
+        and passage.address_of(point) == at
+    }
+  }
 
 // Crossing fewer steps than this takes longer than running them.
 const min_crossing = 6
 
 // The steps of code that has no sections yet.
 pub fn Steps.new(code: [Instruction]) -> Steps {
+  claim result.are_for(code, [])
+
   Steps { by_address: code.map(instruction => quick_step(instruction) else :slow) }
 }
 
@@ -52,7 +62,17 @@ fn quick_step(instruction: Instruction) -> Step? {
 // A sprint doesn't look for sections, so the steps that begin an attempt or may jump out of one are
 // slow, unless they run the whole section.
 pub fn Steps.add_section(edit self, code: [Instruction], section: Section) {
+  claim every sections: List<Section> {
+    if (old self).are_for(code, sections) and code.get(section.commit) is some(:store(_, _, _)) {
+      @are_for(code, sections + [section])
+    }
+  }
+
   for at in section.start..section.commit {
+    invariant every sections: List<Section> {
+      if (old self).are_for(code, sections) { @are_for(code, sections) }
+    }
+
     if code[at].target() is not none { @by_address[at] = :slow }
   }
 
@@ -62,16 +82,34 @@ pub fn Steps.add_section(edit self, code: [Instruction], section: Section) {
 
   whole = whole_section(code, section)
   @by_address[section.start] = whole else :slow
-  if whole is none or @extend_passage(section.start) { return }
+  prove every sections: List<Section> {
+    if (old self).are_for(code, sections) and code.get(section.commit) is some(:store(_, _, _)) {
+      @are_for(code, sections + [section])
+    }
+  }
+
+  spec marked = self
+  if whole is not none and not @extend_passage(section.start) { @begin_passage(section.start) }
+  prove every sections: List<Section> {
+    if marked.are_for(code, sections + [section]) { @are_for(code, sections + [section]) }
+  } by {
+    keeps(marked, self, Source { code, sections: sections + [section] })
+  }
+}
+
+fn Steps.begin_passage(edit self, start: Address) {
+  claim @stays_right(old self)
 
   if @passages.last() is some(last) and last.steps.size < min_crossing { @passages.pop() }
-  @passages.push(Passage(section.start))
-  _ = @extend_passage(section.start)
+  @passages.push(Passage(start))
+  _ = @extend_passage(start)
 }
 
 // Returns whether the latest passage could be taken on through the section at this address. A later
 // section can't cover any of the steps between two others, since none of those is a store.
 fn Steps.extend_passage(edit self, start: Address) -> Bool {
+  claim @stays_right(old self)
+
   number = u32.of(@passages.size - 1) else return false
   edit passage = @passages[number]
   if passage.end() > start { return false }
@@ -79,6 +117,8 @@ fn Steps.extend_passage(edit self, start: Address) -> Bool {
   if not between.all(step => step is :work(_) | :jump_if_zero(_, _)) { return false }
 
   while passage.end() <= start {
+    invariant @stays_right(old self)
+
     step = @by_address[passage.end()]
     if not passage.extend(step) { return false }
     point = u16.of(passage.steps.size - min_crossing) else continue
@@ -91,6 +131,10 @@ fn Steps.extend_passage(edit self, start: Address) -> Bool {
 }
 
 fn whole_section(code: [Instruction], section: Section) -> Step? {
+  claim if result is some(step) {
+    step is not (:store(_, _, _) | :passage(_, _)) and step.is_for(code, [section], section.start)
+  }
+
   end = section.commit + 1
   [:read_core(core), :load(to, base, offset), ..] = code[section.start..end] else return none
   if core != slot or base != slot { return none }
@@ -114,5 +158,50 @@ fn whole_section(code: [Instruction], section: Section) -> Step? {
     :push(node, first)
   } else {
     none
+  }
+}
+
+// Whether every step, including those in passages, stands for the code at its address.
+pub spec fn Steps.are_for(self, code: [Instruction], sections: [Section]) -> Bool {
+  @by_address.size == code.size
+    and (every at, step in @by_address { step.is_for(code, sections, at) })
+    and every passage in @passages { passage.is_for(code, sections) }
+}
+
+spec data Source { code: [Instruction], sections: [Section] }
+
+// Whether these steps are for any code that the earlier ones were.
+spec fn Steps.stays_right(self, earlier: Steps) -> Bool {
+  every source: Source {
+    if earlier.are_for(source.code, source.sections) { @are_for(source.code, source.sections) }
+  }
+}
+
+pub spec fn Step.is_for(self, code: [Instruction], sections: [Section], at: Int) -> Bool {
+  instruction = code.get(at) else return false
+  is_commit = any section in sections { section.commit == at }
+  match self {
+    :slow | :passage(_, _) => true
+    :work(ticks) => instruction is :work(found) and found == ticks
+    :set(to, value) => instruction == :set(to, value)
+    :add(to, from, amount) => instruction == :add(to, from, amount)
+    :read_core(to) => instruction == :read_core(to)
+    :load(to, base, offset) => instruction == :load(to, base, offset)
+    :store(from, base, offset) => instruction == :store(from, base, offset) and not is_commit
+    :commit(from, base, offset) => instruction == :store(from, base, offset) and is_commit
+    :jump(target) => instruction == :jump(target)
+    :jump_if_zero(test, target) => instruction == :jump_if_zero(test, target)
+    :jump_unless_zero(test, target) => instruction == :jump_unless_zero(test, target)
+    :increment(first) => is_increment(code, at, first) and has_section(sections, at, 4)
+    :pop(to, first) => is_pop(code, at, to, first) and has_section(sections, at, 5)
+    :push(node, first) => is_push(code, at, node, first) and has_section(sections, at, 4)
+  }
+}
+
+proof fn keeps(earlier: Steps, later: Steps, source: Source) {
+  require later.stays_right(earlier)
+
+  claim if earlier.are_for(source.code, source.sections) {
+    later.are_for(source.code, source.sections)
   }
 }
