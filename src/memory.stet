@@ -85,6 +85,8 @@ pub inline fn Memory.renew_claim(edit self, word: Size, tick: Tick) {
 pub inline fn Memory.write_held(edit self, word: Size, value: Int, tick: Tick) {
   proved require @is_claimed(word)
 
+  claim @words == (old @words).with_item_at(word, value)
+  claim every other: Int { @is_claimed(other) == (old self).is_claimed(other) }
   claim @undone() == (old self).undone()
 
   @renew_claim(word, tick)

@@ -52,6 +52,16 @@ pub spec fn View.put(self, register: Register, value: Int) -> View {
   View { ..self, thread: Thread { ..@thread, frame: Frame { ..@thread.frame, registers } } }
 }
 
+pub spec fn View.moved(self, pc: Int, registers: [Int], words: [Int]) -> View {
+  require registers.size == 8
+
+  View { thread: Thread { ..@thread, frame: Frame { pc, registers } }, words }
+}
+
+pub spec fn View.holds(self, registers: [Int], words: [Int]) -> Bool {
+  @thread.frame.registers == registers and @words == words
+}
+
 pub spec fn View.has(self, word: Int) -> Bool { 0 <= word < @words.size }
 
 pub spec fn View.load(self, word: Int) -> Int { @words.get(word) else 0 }

@@ -2,9 +2,13 @@
 //
 // Its sections use one counter and one free list, and its pops and pushes alternate. So between any
 // two of its points, the increments come to one sum, and the same node goes on and off the list.
+part crossing
+
 import ./instruction { Address, Instruction, Register }
 import ./memory { Memory, Tick }
+import ./model { View }
 import ./per_core { scratch, slot }
+import ./ready_made { incremented, is_on, popped, pushed }
 import ./section { Section }
 import ./step { Step }
 
@@ -31,8 +35,18 @@ pub type Passage {
   pub readonly steps: List<Step> = [],
 }
   claim @points.size == @steps.size + 1
-  claim every step in @steps {
-    step is :work(_) | :jump_if_zero(_, _) | :increment(_) | :pop(_, _) | :push(_, _)
+  claim if @counter is none {
+    every point in @points { point.increments == 0 }
+  } else {
+    @counter != @list
+  }
+  claim if @list is none {
+    not @starts_with_push and every point in @points { point.list_changes == 0 }
+  }
+  claim @node is not (:r6 | :r7)
+  claim every at in 0..@steps.size { @follows(at) }
+  claim every later in 0..@points.size {
+    every earlier in 0..later { @points[later].is_past(@points[earlier]) }
   }
 
 // Longer work ends a passage, since the rows would then take more memory than the code.
@@ -104,10 +118,22 @@ pub inline fn Passage.cross(
   until: Tick,
 ) -> Crossing? {
   claim memory.undone() == (old memory).undone()
+  claim if result is none {
+    registers == old registers and memory.words == old memory.words
+  }
+
+  claim every view: View {
+    if result is some(made)
+        and @is_at(view, point, core)
+        and view.holds(old registers, old memory.words) {
+      view.leads_to(made.applied(view, registers, memory.words))
+    }
+  }
 
   from = @points[point]
-  to = @points[@point_at(from.tick + until - clock - 1)]
-  if to.tick == from.tick { return none }
+  last = @point_at(from.tick + until - clock - 1)
+  if last <= point { return none }
+  to = @points[last]
   reached = clock + to.tick - from.tick
   increments = Int(to.increments) - from.increments
   list_changes = Int(to.list_changes) - from.list_changes
@@ -145,7 +171,45 @@ pub inline fn Passage.cross(
     registers[Int(scratch)] = if to.is_after_increment { count } else { rest }
   }
 
-  Crossing { pc: @start + to.address, clock: reached, commits: increments + list_changes }
+  crossing = Crossing {
+    pc: @start + to.address,
+    clock: reached,
+    commits: increments + list_changes,
+  }
+
+  prove every view: View {
+    if view.holds(old registers, old memory.words) { @can_cross(view, core, from, to) }
+  }
+
+  prove every view: View {
+    if view.holds(old registers, old memory.words) {
+      memory.words == @crossed_words(view, core, from, to)
+    }
+  } by {
+    cases list_changes > 0, increments > 0, had_node
+  }
+
+  prove every view: View {
+    if view.holds(old registers, old memory.words) {
+      registers == @crossed_registers(view, core, from, to)
+    }
+  } by {
+    cases list_changes > 0, increments > 0, had_node
+  }
+
+  prove every view: View {
+    if @is_at(view, point, core) and view.holds(old registers, old memory.words) {
+      view.leads_to(crossing.applied(view, registers, memory.words))
+    }
+  } by {
+    lands(self, view, core, point, last, crossing, registers, memory.words)
+  }
+
+  crossing
+}
+
+pub spec fn Crossing.applied(self, view: View, registers: [Int; 8], words: [Int]) -> View {
+  view.moved(@pc, registers, words).add_commits(@commits)
 }
 
 pub spec fn Passage.address_of(self, point: Int) -> Int {

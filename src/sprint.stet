@@ -10,8 +10,10 @@ internal inline fn Task.sprint(edit self, edit memory: Memory, from: Tick, until
   // Each tick comes out of the turn, and nothing is restarted.
   claim @stats.ticks + @budget.left == old @stats.ticks + old @budget.left
   claim @budget.debt == old @budget.debt and @stats.retries == old @stats.retries
+  claim (old self).view(old memory.words).leads_to(@view(memory.words))
   claim memory.undone() == (old memory).undone()
 
+  proof model.stays(@view(memory.words))
   var clock = from + @stall
   if clock < until and not @has_signal_due() { clock = @run_steps(edit memory, clock, until) }
 
@@ -30,7 +32,10 @@ inline fn Task.run_steps(edit self, edit memory: Memory, from: Tick, until: Tick
   require @state is :running
 
   claim memory.undone() == (old memory).undone()
+  claim (old self).view(old memory.words).leads_to(@view(memory.words))
 
+  spec start = @view(memory.words)
+  proof model.stays(start)
   steps = @program.steps.by_address[..]
   passages = @program.steps.passages[..]
   core = @core
@@ -38,12 +43,18 @@ inline fn Task.run_steps(edit self, edit memory: Memory, from: Tick, until: Tick
   var clock: Int = from, pc: Int = @context.pc, commits = 0
   while clock < until {
     invariant memory.undone() == (old memory).undone()
+    invariant start.leads_to(start.moved(pc, registers, memory.words).add_commits(commits))
 
+    spec view = start.moved(pc, registers, memory.words).add_commits(commits)
+    proof model.acts(start, view, :execute)
     var step = steps[pc]
     if step is :passage(number, point) {
       passage = passages[number]
       if passage.cross(point, edit registers, edit memory, core, clock, until) is some(crossing) {
         commits += crossing.commits
+        spec crossed = start.moved(crossing.pc, registers, memory.words).add_commits(commits)
+        proof model.goes_on(start, view, crossed)
+        proof model.acts(start, crossed, :execute)
         (pc, clock) = past_work(steps, crossing.pc, crossing.clock)
         continue
       }
@@ -51,6 +62,7 @@ inline fn Task.run_steps(edit self, edit memory: Memory, from: Tick, until: Tick
       step = passage.steps[point]
     }
 
+    prove step.is_for(start.thread.program.code, start.thread.program.sections, pc)
     match step {
       :slow | :passage(_, _) => break
       :work(ticks) => (pc, clock) = (pc + 1, clock + ticks)
@@ -98,6 +110,12 @@ inline fn Task.run_steps(edit self, edit memory: Memory, from: Tick, until: Tick
         memory.write_held(word, count, clock + 3)
         (registers[Int(slot)], registers[Int(scratch)]) = (core, count)
         commits += 1
+        proof ready_made.increments(start, view, core, first)
+        proof works(
+          start,
+          ready_made.incremented(view, core, first),
+          start.moved(pc + 4, registers, memory.words).add_commits(commits),
+        )
         (pc, clock) = past_work(steps, pc + 4, clock + 4)
       }
       :pop(to, first) => {
@@ -107,6 +125,12 @@ inline fn Task.run_steps(edit self, edit memory: Memory, from: Tick, until: Tick
         if node == 0 {
           memory.renew_claim(head, clock + 1)
           (registers[Int(slot)], registers[Int(to)]) = (core, 0)
+          proof ready_made.pops(start, view, core, to, first)
+          proof works(
+            start,
+            ready_made.popped(view, core, to, first),
+            start.moved(pc + 5, registers, memory.words).add_commits(commits),
+          )
           (pc, clock) = past_work(steps, pc + 5, clock + 3)
           continue
         }
@@ -117,6 +141,12 @@ inline fn Task.run_steps(edit self, edit memory: Memory, from: Tick, until: Tick
         memory.write_held(head, next, clock + 4)
         (registers[Int(slot)], registers[Int(scratch)], registers[Int(to)]) = (core, next, node)
         commits += 1
+        proof ready_made.pops(start, view, core, to, first)
+        proof works(
+          start,
+          ready_made.popped(view, core, to, first),
+          start.moved(pc + 5, registers, memory.words).add_commits(commits),
+        )
         (pc, clock) = past_work(steps, pc + 5, clock + 5)
       }
       :push(source, first) => {
@@ -130,6 +160,12 @@ inline fn Task.run_steps(edit self, edit memory: Memory, from: Tick, until: Tick
         memory.write_held(head, node, clock + 3)
         (registers[Int(slot)], registers[Int(scratch)]) = (core, next)
         commits += 1
+        proof ready_made.pushes(start, view, core, source, first)
+        proof works(
+          start,
+          ready_made.pushed(view, core, source, first),
+          start.moved(pc + 4, registers, memory.words).add_commits(commits),
+        )
         (pc, clock) = past_work(steps, pc + 4, clock + 4)
       }
     }
@@ -153,4 +189,16 @@ internal fn Task.next_word(self, memory: Memory) -> Size? {
   (base, offset) = try @program.code[@context.pc].word()
   word = try @value(base).checked_add(offset)
   if 0 <= word < memory.words.size { word } else { none }
+}
+
+// The model has reached the same view, and can take any work that's there.
+proof fn works(start: View, expected: View, view: View) {
+  require start.leads_to(expected), identical(expected, view)
+
+  claim start.leads_to(view)
+  claim if view.thread.instruction() is some(:work(_)) {
+    start.leads_to(view.at(view.thread.frame.pc + 1))
+  }
+
+  model.acts(start, view, :execute)
 }

@@ -9,6 +9,7 @@ import ./memory { Costs, Memory, Tick }
 import ./model { Frame, Status, Thread, View }
 import ./per_core { scratch, slot }
 import ./program { Program }
+import ./ready_made
 import ./section { BadSection, Section }
 import ./stats { Cause, Retries, Stats }
 import ./step { Step }
