@@ -46,7 +46,7 @@ spec fn Passage.has_node(self, point: Point) -> Bool {
 
 // Whether the thread is running this passage's code, and has reached the point.
 pub spec fn Passage.is_at(self, view: View, point: Int, core: Int) -> Bool {
-  is_on(view, core)
+  view.thread.is_on(core)
     and 0 <= point <= @steps.size
     and view.thread.frame.pc == @address_of(point)
     and @is_for(view.thread.program.code, view.thread.program.sections)

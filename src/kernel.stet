@@ -12,6 +12,7 @@ import ./stats { Cause }
 import ./strikes { Strikes }
 import ./task { Task }
 import ./task_log { TaskLog }
+import ./world { World }
 
 pub type CoreCount = Size where it >= 1
 
@@ -56,6 +57,8 @@ pub type Kernel {
       @tasks.get(Int(id)) is some(task) and task.state is :running and task.core == at
     }
   }
+  // However it's run or interrupted, it only makes the moves of the model.
+  claim every pub method except [spawn, register] { world_of(old self).runs_to(world_of(self)) }
   claim every pub method except [spawn, register, run, advance, advance_under] {
     every first: Size {
       if (old self).adds_up(first) { @adds_up(first) }
@@ -64,6 +67,8 @@ pub type Kernel {
 
 // `words` is the memory that the tasks start with.
 pub fn Kernel.new(config: Config, take words: List<Int>) -> Kernel {
+  claim identical(world_of(result), World { cores: config.cores, words, threads: [] })
+
   Kernel { config, memory: Memory(words), cores: List.filled(config.cores, Core {}) }
 }
 
@@ -85,6 +90,8 @@ pub fn Kernel.spawn(
   argument: Int = 0,
 ) -> ignorable TaskId {
   require core < @config.cores
+
+  claim identical(world_of(self), world_of(old self).after(:spawn(program.value, argument)))
 
   @tasks.push(Task(program, core, argument, @config.policy))
   id = TaskId.at(@tasks, @tasks.size - 1)
@@ -108,6 +115,13 @@ pub fn Kernel.register(
     @task(id).program.sections == (old self).task(id).program.sections + [section]
   }
 
+  claim if succeeds {
+    identical(
+      world_of(self),
+      world_of(old self).after(:register(Int(id), section, @task(id).program.value)),
+    )
+  }
+
   @tasks[id].register(section, max_length)
 }
 
@@ -118,6 +132,7 @@ pub fn Kernel.preempt(edit self, id: TaskId) {
     (old self).task(id).is_redirected(:preemption, @task(id).pc(), @task(id).stats.retries)
   }
 
+  proof world.stays(world_of(self))
   if @task(id).state is :running { @interrupt(id, :preemption, @task(id).core) }
 }
 
@@ -129,6 +144,7 @@ pub fn Kernel.migrate(edit self, id: TaskId, core: Size) {
     (old self).task(id).is_redirected(:migration, @task(id).pc(), @task(id).stats.retries)
   }
 
+  proof world.stays(world_of(self))
   from = @task(id).core
   if from == core { return }
   match @task(id).state {
@@ -137,12 +153,17 @@ pub fn Kernel.migrate(edit self, id: TaskId, core: Size) {
       @cores[from].queue.remove(edit @behind, id)
       @tasks[id].reassign(core)
       @cores[core].queue.push(edit @behind, id)
+      prove identical(world_of(self), world_of(old self))
     }
     :halted | :faulted(_, _) => {}
   }
 }
 
-pub fn Kernel.signal(edit self, id: TaskId) { @tasks[id].send_signal() }
+pub fn Kernel.signal(edit self, id: TaskId) {
+  proof world.stays(world_of(self))
+  @tasks[id].send_signal()
+  prove identical(world_of(self), world_of(old self))
+}
 
 // Runs until every task has ended. If that takes too long, it fails, and can be called again.
 pub fn Kernel.run(edit self, max_ticks: Size) fails StillRunning {
@@ -160,24 +181,33 @@ pub fn Kernel.advance(edit self, ticks: Size) {
 // The plain way to advance, which the proofs are about. running.stet has the fast one, and
 // worlds.tests compares the two.
 pub fn Kernel.advance_by_ticks(edit self, ticks: Size) {
+  proof world.stays(world_of(self))
   for _ in 0..ticks {
+    invariant world_of(old self).runs_to(world_of(self))
     invariant every first: Size {
       if (old self).adds_up(first) { @adds_up(first) }
     }
 
     if @unfinished == 0 { return }
-    for core in 0..@cores.size { @tick_core(core) }
+    for core in 0..@cores.size {
+      invariant world_of(old self).runs_to(world_of(self))
+
+      @tick_core(core)
+    }
+
     @now += 1
   }
 }
 
 fn Kernel.tick_core(edit self, core: Size) {
+  claim world_of(old self).runs_to(world_of(self))
   claim never uses Task.interrupt except [Kernel.expire]
   claim before Kernel.expire(kernel, id, _) { kernel.tasks[id].budget.left == 0 }
   claim every first: Size {
     if (old self).adds_up(first) { @adds_up(first) }
   }
 
+  proof world.stays(world_of(self))
   if @cores[core].running is some(id) and @tasks[id].budget.left == 0 { @expire(id, core) }
   if @cores[core].switching > 0 {
     @cores[core].switching -= 1
@@ -192,6 +222,7 @@ fn Kernel.tick_core(edit self, core: Size) {
 inline fn Kernel.tick_task(edit self, id: TaskId, core: Size) {
   proved require @cores.get(core)?.running == id
 
+  claim world_of(old self).runs_to(world_of(self))
   claim if (old self).tasks[id].is_undoable(old @memory) { @keeps_undo(old self) }
   claim every first: Size {
     if (old self).adds_up(first) { @adds_up(first) }
@@ -208,12 +239,15 @@ inline fn Kernel.tick_task(edit self, id: TaskId, core: Size) {
       @unfinished -= 1
     }
   }
+
+  proof one_runs(old self, id, self)
 }
 
 fn Kernel.dispatch(edit self, core: Size) -> TaskId? {
   require @cores[core].running is none
 
   claim @cores[core].running == result
+  claim world_of(old self).runs_to(world_of(self))
   claim if result is some(id) { (old @cores)[core].queue is :tasks(next, _) and next == id }
   claim (result is some(id) and not @log.has(Int(id))) or @keeps_undo(old self)
   claim identical(@log, old @log)
@@ -221,9 +255,12 @@ fn Kernel.dispatch(edit self, core: Size) -> TaskId? {
     if (old self).adds_up(first) { @adds_up(first) }
   }
 
+  proof world.stays(world_of(self))
   id = try @cores[core].queue.pop(@behind)
   @tasks[id].dispatch(core)
   @cores[core].running = id
+  proof world.moves_once(world_of(old self), :dispatch(Int(id), core))
+  prove identical(world_of(self), world_of(old self).after(:dispatch(Int(id), core)))
   id
 }
 
@@ -236,6 +273,8 @@ fn Kernel.expire(edit self, id: TaskId, core: Size) {
   }
 
   claim @keeps_undo(old self)
+
+  claim world_of(old self).runs_to(world_of(self))
 
   // With others waiting, it goes on untouched if it may be extended, and is otherwise preempted.
   claim if (old @cores)[core].queue is not :empty {
@@ -250,23 +289,53 @@ fn Kernel.expire(edit self, id: TaskId, core: Size) {
     (old self).task(id).is_redirected(:preemption, @task(id).pc(), @task(id).stats.retries)
   }
 
+  proof world.stays(world_of(self))
   if @cores[core].queue is :empty {
     @tasks[id].renew()
+    prove identical(world_of(self), world_of(old self))
   } else if not @tasks[id].may_extend() {
     @interrupt(id, :preemption, core)
   }
 }
 
 fn Kernel.interrupt(edit self, id: TaskId, cause: Cause, next_core: Size) {
+  claim world_of(old self).runs_to(world_of(self))
+
   core = @task(id).core
   @tasks[id].interrupt(cause, next_core)
   @cores[core].vacate(@config.costs)
   @cores[next_core].queue.push(edit @behind, id)
+  proof one_runs(old self, id, self)
 }
 
 fn Core.vacate(edit self, costs: Costs) {
   @running = none
   @switching = costs.switch
+}
+
+// The kernel as world.stet sees it.
+pub spec fn world_of(kernel: Kernel) -> World {
+  threads = kernel.tasks.map(task => task.thread())
+  World { cores: kernel.config.cores, words: kernel.memory.words, threads }
+}
+
+// If only one task has changed, and it has followed the model, then so has the kernel.
+proof fn one_runs(before: Kernel, id: TaskId, after: Kernel) {
+  require Int(id) < before.tasks.size,
+    after.tasks.size == before.tasks.size,
+    after.config == before.config
+  require every at, task in after.tasks { at == Int(id) or identical(task, before.tasks[at]) }
+  require before.tasks[id].view(before.memory.words)
+    .leads_to(after.tasks[id].view(after.memory.words))
+
+  claim world_of(before).runs_to(world_of(after))
+
+  world.one_runs(
+    world_of(before),
+    Int(id),
+    after.tasks[id].view(after.memory.words),
+    world_of(after),
+  )
 }
 
 // Whether all the tasks only count, at `first`, and the cores' counters sum to their commits.

@@ -16,6 +16,8 @@ pub spec data Thread {
   commits: Int,
 }
 
+pub spec fn Thread.is_on(self, core: Int) -> Bool { @status is :running(at) and at == core }
+
 pub spec fn Thread.value(self, register: Register) -> Int { @frame.registers[Int(register)] }
 
 // The instruction that it's about to run, if it's on a core.
@@ -152,7 +154,7 @@ pub spec fn View.after_all(self, acts: [Act]) -> View {
   @after_all(acts[..acts.size - 1]).after(last)
 }
 
-spec data Acts { list: [Act] }
+pub spec data Acts { list: [Act] }
 
 pub spec fn View.leads_to(self, later: View) -> Bool {
   opaque

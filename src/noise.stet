@@ -1,6 +1,6 @@
 // Interrupts a kernel's tasks at random, in a way that a seed repeats.
 import ./instruction { Ticks }
-import ./kernel { Kernel, StillRunning }
+import ./kernel { Kernel, StillRunning, world_of }
 import ./stats { Cause }
 import ./strikes { Strikes }
 
@@ -15,6 +15,8 @@ pub data Noise {
 
 // Runs the kernel as its own `run` does, but with these interruptions.
 pub fn Noise.run(self, edit kernel: Kernel, max_ticks: Size) fails StillRunning {
+  claim world_of(old kernel).runs_to(world_of(kernel))
+
   var strikes = Strikes(self, kernel.config.cores, kernel.now)
   kernel.advance_under(edit strikes, max_ticks)
   if kernel.unfinished > 0 { fail StillRunning { tasks: kernel.unfinished } }

@@ -8,7 +8,7 @@ import ./instruction { Address, Instruction, Register }
 import ./memory { Memory, Tick }
 import ./model { View }
 import ./per_core { scratch, slot }
-import ./ready_made { incremented, is_on, popped, pushed }
+import ./ready_made { incremented, popped, pushed }
 import ./section { Section }
 import ./step { Step }
 

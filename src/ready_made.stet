@@ -70,16 +70,12 @@ pub spec fn pushed(view: View, core: Int, from: Register, first: Int) -> View {
   committed(view, core, 4, next).store(node, next).store(core + first, node)
 }
 
-pub spec fn is_on(view: View, core: Int) -> Bool {
-  view.thread.status is :running(at) and at == core
-}
-
 pub proof fn increments(start: View, view: View, core: Int, first: Int) {
   program = view.thread.program
   pc = view.thread.frame.pc
 
   claim if start.leads_to(view)
-      and is_on(view, core)
+      and view.thread.is_on(core)
       and is_increment(program.code, pc, first)
       and has_section(program.sections, pc, 4)
       and view.has(core + first) {
@@ -101,7 +97,7 @@ pub proof fn pops(start: View, view: View, core: Int, to: Register, first: Int) 
   node = view.load(core + first)
 
   claim if start.leads_to(view)
-      and is_on(view, core)
+      and view.thread.is_on(core)
       and is_pop(program.code, pc, to, first)
       and has_section(program.sections, pc, 5)
       and view.has(core + first)
@@ -129,7 +125,7 @@ pub proof fn pushes(start: View, view: View, core: Int, from: Register, first: I
   node = view.thread.value(from)
 
   claim if start.leads_to(view)
-      and is_on(view, core)
+      and view.thread.is_on(core)
       and is_push(program.code, pc, from, first)
       and has_section(program.sections, pc, 4)
       and view.has(core + first)

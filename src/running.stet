@@ -21,9 +21,12 @@ data Clash {}
 
 // Runs as `advance` does, with each interruption that's due by the end.
 internal fn Kernel.advance_under(edit self, edit strikes: Strikes, ticks: Size) {
+  proof world.stays(world_of(self))
   end = @now + ticks
   var round = min_round, ticks_apart = max_stretch, ticks_in_order = min_round
   while end - @now >= min_stretch and @unfinished > 0 {
+    invariant world_of(old self).runs_to(world_of(self))
+
     var stretch = Stretch {}
     if @try_apart(edit strikes, edit stretch, round, min(ticks_apart, end - @now)) {
       round = stretch.tick
@@ -58,6 +61,9 @@ fn Kernel.try_apart(
     identical(@tasks, old @tasks) and @words() == (old self).words()
   }
 
+  claim world_of(old self).runs_to(world_of(self))
+
+  proof world.stays(world_of(self))
   before = (copy @cores, @unfinished, @switch_ticks, strikes)
   for done, core in @cores {
     invariant @log.undoes(@tasks, @tasks)
@@ -92,19 +98,24 @@ fn Kernel.run_apart(
   ticks: Tick,
 ) fails Clash {
   claim @keeps_undo(old self)
+  claim world_of(old self).runs_to(world_of(self))
 
+  proof world.stays(world_of(self))
   while stretch.tick < ticks and @unfinished > 0 {
     invariant @keeps_undo(old self)
+    invariant world_of(old self).runs_to(world_of(self))
 
     until = min(max(2 * stretch.tick, first_round), ticks)
     while strikes.at - @now <= until and @unfinished > 0 {
       invariant @keeps_undo(old self)
+      invariant world_of(old self).runs_to(world_of(self))
 
       @strike_apart(edit strikes, edit stretch)
     }
 
     for core in 0..@cores.size {
       invariant @keeps_undo(old self)
+      invariant world_of(old self).runs_to(world_of(self))
 
       @catch_up(core, until, edit stretch)
     }
@@ -117,6 +128,7 @@ fn Kernel.run_apart(
 // Only the cores that an interruption touches have to reach its time.
 fn Kernel.strike_apart(edit self, edit strikes: Strikes, edit stretch: Stretch) fails Clash {
   claim @keeps_undo(old self)
+  claim world_of(old self).runs_to(world_of(self))
 
   at = strikes.at - @now
   @catch_up(strikes.core, at, edit stretch)
@@ -129,6 +141,7 @@ fn Kernel.strike_apart(edit self, edit strikes: Strikes, edit stretch: Stretch) 
 
 fn Kernel.catch_up(edit self, core: Size, until: Tick, edit stretch: Stretch) fails Clash {
   claim @keeps_undo(old self)
+  claim world_of(old self).runs_to(world_of(self))
 
   if @run_core(core, until, edit stretch, is_apart: true) < until { fail Clash {} }
 }
@@ -136,8 +149,10 @@ fn Kernel.catch_up(edit self, core: Size, until: Tick, edit stretch: Stretch) fa
 // Makes the interruption that's due, unless it's a migration, which it returns.
 inline fn Kernel.strike(edit self, edit strikes: Strikes) -> (TaskId, Size)? {
   claim @keeps_undo(old self)
+  claim world_of(old self).runs_to(world_of(self))
   claim if result is some((id, _)) { @cores[old strikes.core].running == id }
 
+  proof world.stays(world_of(self))
   var migration: (TaskId, Size)? = none
   if @cores[strikes.core].running is some(id) {
     match strikes.cause {
@@ -152,10 +167,17 @@ inline fn Kernel.strike(edit self, edit strikes: Strikes) -> (TaskId, Size)? {
 }
 
 fn Kernel.advance_in_order(edit self, edit strikes: Strikes, end: Int) {
+  claim world_of(old self).runs_to(world_of(self))
+
+  proof world.stays(world_of(self))
   while @now < end and @unfinished > 0 {
+    invariant world_of(old self).runs_to(world_of(self))
+
     quiet = min(end, strikes.at) - @now
     if quiet < min_stretch { @advance_by_ticks(quiet) } else { @run_in_order(quiet) }
     while strikes.at == @now {
+      invariant world_of(old self).runs_to(world_of(self))
+
       if @strike(edit strikes) is some((id, core)) { @migrate(id, core) }
     }
   }
@@ -163,10 +185,17 @@ fn Kernel.advance_in_order(edit self, edit strikes: Strikes, end: Int) {
 
 // Runs a stretch that has no interruptions.
 fn Kernel.run_in_order(edit self, ticks: Tick) {
+  claim world_of(old self).runs_to(world_of(self))
+
+  proof world.stays(world_of(self))
   var due = List.filled(@cores.size, 0), stretch = Stretch {}
   while stretch.tick < ticks {
+    invariant world_of(old self).runs_to(world_of(self))
+
     var next: Int = ticks
     for core, edit time in due {
+      invariant world_of(old self).runs_to(world_of(self))
+
       if time == stretch.tick { time = @run_core(core, ticks, edit stretch, is_apart: false) }
       next = min(next, time)
     }
@@ -188,10 +217,13 @@ inline fn Kernel.run_core(
   claim never uses Task.interrupt except [Kernel.expire]
   claim before Kernel.expire(kernel, id, _) { kernel.tasks[id].budget.left == 0 }
   claim if is_apart { @keeps_undo(old self) }
+  claim world_of(old self).runs_to(world_of(self))
 
+  proof world.stays(world_of(self))
   var clock = @cores[core].clock, stopped: Int = until
   loop {
     invariant if is_apart { @keeps_undo(old self) }
+    invariant world_of(old self).runs_to(world_of(self))
 
     clock += @take_switch(core)
     if clock >= until { break }
@@ -204,7 +236,7 @@ inline fn Kernel.run_core(
     id = @cores[core].running else @dispatch(core) else break
     if @tasks[id].budget.left > 0 {
       turn_end = clock + @tasks[id].budget.left
-      clock = @tasks[id].sprint(edit @memory, clock, min(until, turn_end))
+      clock = @sprint(id, clock, min(until, turn_end))
       if clock == until { break }
     }
 
@@ -228,6 +260,15 @@ inline fn Kernel.run_core(
 
   @cores[core].clock = clock
   stopped
+}
+
+inline fn Kernel.sprint(edit self, id: TaskId, from: Tick, until: Tick) -> Tick {
+  claim @keeps_undo(old self)
+  claim world_of(old self).runs_to(world_of(self))
+
+  reached = @tasks[id].sprint(edit @memory, from, until)
+  proof one_runs(old self, id, self)
+  reached
 }
 
 // Counts the whole of a core's switch at once, and returns its length.

@@ -1,0 +1,159 @@
+// All of the model's threads together, on their cores. None of this is compiled.
+import ./model { Act, Frame, Status, Thread, View }
+import ./program { Program }
+import ./section { Section }
+
+pub spec data World { cores: Int, words: [Int], threads: [Thread] }
+
+pub spec type Move =
+  | act(id: Int, act: Act)
+  | dispatch(id: Int, core: Int)
+  | spawn(program: Program, argument: Int)
+  | register(id: Int, section: Section, program: Program)  // The program that has the section.
+
+pub spec data History { moves: [Move] }
+
+pub spec fn World.view(self, id: Int) -> View {
+  require 0 <= id < @threads.size
+
+  View { thread: @threads[id], words: @words }
+}
+
+pub spec fn World.with_view(self, id: Int, view: View) -> World {
+  require 0 <= id < @threads.size
+
+  World { ..self, words: view.words, threads: @threads.with_item_at(id, view.thread) }
+}
+
+pub spec fn World.with_thread(self, id: Int, thread: Thread) -> World {
+  require 0 <= id < @threads.size
+
+  World { ..self, threads: @threads.with_item_at(id, thread) }
+}
+
+// A move that isn't possible does nothing.
+pub spec fn World.after(self, move: Move) -> World {
+  match move {
+    :act(id, act) => if 0 <= id < @threads.size {
+      @with_view(id, @view(id).after(act))
+    } else {
+      self
+    }
+    :dispatch(id, core) => {
+      thread = @threads.get(id) else return self
+      is_free = 0 <= core < @cores and every other in @threads { not other.is_on(core) }
+      if not is_free or thread.status is not :waiting { return self }
+      @with_thread(id, Thread { ..thread, status: :running(core) })
+    }
+    :spawn(program, argument) => {
+      frame = Frame { pc: 0, registers: [argument, 0, 0, 0, 0, 0, 0, 0] }
+      thread = Thread { program, status: :waiting, frame, interrupted: none, commits: 0 }
+      World { ..self, threads: @threads + [thread] }
+    }
+    :register(id, section, program) => {
+      thread = @threads.get(id) else return self
+      if can_register(thread, section, program) {
+        @with_thread(id, Thread { ..thread, program })
+      } else {
+        self
+      }
+    }
+  }
+}
+
+spec fn can_register(thread: Thread, section: Section, program: Program) -> Bool {
+  program.code == thread.program.code
+    and program.handler == thread.program.handler
+    and program.sections == thread.program.sections + [section]
+    and thread.program.allows(section, program.code.size)
+    and not section.start < thread.frame.pc <= section.commit
+    and not (thread.interrupted is some(frame) and section.start < frame.pc <= section.commit)
+}
+
+pub spec fn World.after_all(self, moves: [Move]) -> World {
+  last = moves.last() else return self
+  @after_all(moves[..moves.size - 1]).after(last)
+}
+
+// Whether its threads can get there by themselves, with nothing spawned or registered.
+pub spec fn World.runs_to(self, later: World) -> Bool {
+  opaque
+  any history: History {
+    is_run(history.moves) and identical(@after_all(history.moves), later)
+  }
+}
+
+pub spec fn is_run(moves: [Move]) -> Bool {
+  every move in moves { move is :act(_, _) | :dispatch(_, _) }
+}
+
+proof fn is_reached(world: World, history: History) {
+  require is_run(history.moves)
+
+  claim world.runs_to(world.after_all(history.moves))
+}
+
+pub proof fn stays(world: World) {
+  claim world.runs_to(world)
+
+  is_reached(world, History { moves: [] })
+}
+
+pub proof fn moves_once(world: World, move: Move) {
+  require move is :act(_, _) | :dispatch(_, _)
+
+  claim world.runs_to(world.after(move))
+
+  is_reached(world, History { moves: [move] })
+}
+
+pub proof fn joins(world: World, earlier: [Move], later: [Move]) {
+  claim identical(world.after_all(earlier + later), world.after_all(earlier).after_all(later))
+
+  if later.size > 0 { joins(world, earlier, later[..later.size - 1]) }
+}
+
+pub proof fn goes_on(start: World, middle: World, end: World) {
+  about start.runs_to(middle), middle.runs_to(end)
+
+  claim if start.runs_to(middle) and middle.runs_to(end) { start.runs_to(end) }
+
+  prove every earlier: History {
+    every later: History {
+      if is_run(earlier.moves) and is_run(later.moves) {
+        start.runs_to(start.after_all(earlier.moves).after_all(later.moves))
+      }
+    }
+  } by {
+    joins(start, earlier.moves, later.moves)
+    is_reached(start, History { moves: earlier.moves + later.moves })
+  }
+}
+
+// What one thread can do by itself, it can do among the others.
+pub proof fn one_runs(world: World, id: Int, view: View, later: World) {
+  require 0 <= id < world.threads.size, world.view(id).leads_to(view)
+  require identical(later, world.with_view(id, view))
+
+  claim world.runs_to(later)
+
+  prove every acts: model.Acts {
+    world.runs_to(world.with_view(id, world.view(id).after_all(acts.list)))
+  } by {
+    one_acts(world, id, acts.list)
+  }
+}
+
+proof fn one_acts(world: World, id: Int, acts: [Act]) {
+  require 0 <= id < world.threads.size
+
+  claim world.runs_to(world.with_view(id, world.view(id).after_all(acts)))
+
+  if acts.last() is some(last) {
+    earlier = world.with_view(id, world.view(id).after_all(acts[..acts.size - 1]))
+    one_acts(world, id, acts[..acts.size - 1])
+    moves_once(earlier, :act(id, last))
+  } else {
+    stays(world)
+  }
+}
