@@ -1,5 +1,6 @@
 import ./assembler { Assembler }
 import ./per_core { Counter, Guard }
+import ./program
 
 fn counting_program(guard: Guard) -> Frozen<Program> {
   counter = Counter { first: 5, guard }

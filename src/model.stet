@@ -34,6 +34,10 @@ pub spec fn Thread.written_word(self) -> Int? {
   }
 }
 
+pub spec fn Thread.written_value(self) -> Int {
+  if @instruction() is some(:store(from, _, _) | :exchange(from, _, _)) { @value(from) } else { 0 }
+}
+
 pub spec fn Thread.is_committing(self) -> Bool {
   any section in @program.sections { section.commit == @frame.pc }
 }

@@ -1,7 +1,7 @@
 // The sections that a Counter and a FreeList emit, and what the model does when it runs one without
 // interruption. None of this is compiled.
 import ./instruction { Instruction, Register }
-import ./model { View }
+import ./model { Thread, View }
 import ./program { Program }
 import ./section { Section }
 
@@ -42,6 +42,12 @@ pub spec fn has_section(sections: [Section], start: Int, length: Int) -> Bool {
   any section in sections {
     section.start == start and section.commit == start + length - 1
   }
+}
+
+// Whether the thread is in such a section, and has run this many of its instructions.
+pub spec fn is_in_increment(thread: Thread, first: Int, done: Int) -> Bool {
+  start = thread.frame.pc - done
+  is_increment(thread.program.code, start, first) and has_section(thread.program.sections, start, 4)
 }
 
 // The view once the section that it's at has committed.

@@ -1,4 +1,5 @@
 // All of the model's threads together, on their cores. None of this is compiled.
+import ./instruction { Instruction }
 import ./model { Act, Frame, Status, Thread, View }
 import ./program { Program }
 import ./section { Section }
@@ -156,4 +157,143 @@ proof fn one_acts(world: World, id: Int, acts: [Act]) {
   } else {
     stays(world)
   }
+}
+
+// Whether memory has a word for each core, starting at `first`.
+pub spec fn World.has_row(self, first: Int) -> Bool { 0 <= first <= first + @cores <= @words.size }
+
+// The thread whose instruction this move runs, if it runs one.
+pub spec fn World.executor(self, move: Move) -> Thread? {
+  :act(id, :execute) = move else return none
+  if 0 <= id < @threads.size and @view(id).can_execute() { @threads[id] } else { none }
+}
+
+// What's true whatever the programs are.
+pub spec fn World.is_sound(self) -> Bool {
+  every id, thread in @threads {
+    is_sound(thread, @cores)
+      and if thread.status is :running(core) {
+        every other_id, other in @threads { other_id == id or not other.is_on(core) }
+      }
+  }
+}
+
+// Only a running thread is midway through a section, and any core number that it read there is
+// right.
+pub spec fn is_sound(thread: Thread, cores: Int) -> Bool {
+  sections = thread.program.sections
+  (if thread.interrupted is some(frame) {
+    every section in sections { not section.start < frame.pc <= section.commit }
+  })
+    and match thread.status {
+      :waiting => not thread.is_midway()
+      :ended => true
+      :running(core) => 0 <= core < cores and every section in sections {
+        if section.start < thread.frame.pc <= section.commit
+            and keeps_core(thread.program.code, section) {
+          thread.value(:r7) == core
+        }
+      }
+    }
+}
+
+// Whether the section begins by reading the core's number into r7, and then leaves it there.
+pub spec fn keeps_core(code: [Instruction], section: Section) -> Bool {
+  code.get(section.start) is some(:read_core(:r7))
+    and every at in section.start + 1..section.commit {
+      code.get(at) is not some(:set(:r7, _) | :add(:r7, _, _) | :load(:r7, _, _))
+    }
+}
+
+// A thread only gets midway through a section by running one of its earlier instructions.
+pub proof fn comes_in_order(view: View, act: Act, cores: Int) {
+  require is_sound(view.thread, cores)
+
+  before = view.thread
+  after = view.after(act).thread
+
+  claim identical(after.program, before.program)
+  claim if after.status is :running(_) { after.status == before.status }
+  claim every section in before.program.sections {
+    if section.start < after.frame.pc <= section.commit {
+      (identical(after.frame, before.frame) and view.after(act).words == view.words)
+        or (act is :execute
+          and view.can_execute()
+          and section.start <= before.frame.pc < after.frame.pc)
+    }
+  }
+}
+
+proof fn stays_sound(view: View, act: Act, cores: Int) {
+  require is_sound(view.thread, cores)
+
+  claim is_sound(view.after(act).thread, cores)
+
+  comes_in_order(view, act, cores)
+}
+
+pub proof fn is_always_sound(start: World, moves: [Move]) {
+  require start.threads.size == 0
+
+  end = start.after_all(moves)
+
+  claim end.is_sound() and end.cores == start.cores and end.words.size == start.words.size
+
+  if moves.last() is some(last) {
+    before = start.after_all(moves[..moves.size - 1])
+    is_always_sound(start, moves[..moves.size - 1])
+    moves_soundly(before, last)
+    writes_one_word(before, last)
+  }
+}
+
+proof fn moves_soundly(before: World, move: Move) {
+  require before.is_sound()
+
+  claim before.after(move).is_sound()
+
+  if move is :act(id, act) and 0 <= id < before.threads.size {
+    stays_sound(before.view(id), act, before.cores)
+    comes_in_order(before.view(id), act, before.cores)
+  }
+}
+
+pub proof fn writes_one_word(before: World, move: Move) {
+  claim before.after(move).cores == before.cores
+  claim if before.executor(move) is some(thread) and thread.written_word() is some(word) {
+    0 <= word < before.words.size
+      and before.after(move).words == before.words.with_item_at(word, thread.written_value())
+  } else {
+    before.after(move).words == before.words
+  }
+}
+
+// What a move does to one thread: it runs an instruction, stays as it was, or is in no section.
+pub proof fn describe(before: World, move: Move, id: Int) {
+  require before.is_sound(), 0 <= id < before.after(move).threads.size
+
+  thread = before.after(move).threads[id]
+
+  claim if thread.status is :running(_) and thread.is_midway() {
+    before.threads.get(id) is some(earlier)
+      and earlier.status == thread.status
+      and earlier.program.code == thread.program.code
+      and (every section in thread.program.sections {
+        if section.start < thread.frame.pc <= section.commit {
+          earlier.program.sections.has(section)
+        }
+      })
+      and if before.executor(move) is not none and move is :act(mover, _) and mover == id {
+        identical(thread, before.view(id).execute().thread)
+          and every section in thread.program.sections {
+            if section.start < thread.frame.pc <= section.commit {
+              section.start <= earlier.frame.pc < thread.frame.pc
+            }
+          }
+      } else {
+        identical(thread.frame, earlier.frame)
+      }
+  }
+
+  if move is :act(mover, act) and mover == id { comes_in_order(before.view(id), act, before.cores) }
 }
