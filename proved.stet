@@ -1,5 +1,6 @@
 // This file is only here for its proof, and the package's users can't import it.
 import ./proofs/counters { all_spare_counter, increments }
+import ./proofs/free_lists { Ledger }
 import ./src/counting { only_counts }
 import ./src/kernel { Config, Kernel, TaskId, world_of }
 import ./src/noise { Noise }
@@ -181,4 +182,25 @@ pub proof fn any_counter_adds_up(
 
   counters.adds_up(start, moves, counter.first)
   world.is_always_sound(start, moves)
+}
+
+// In any programs at all, each node is on exactly one list or is held by the one task that popped
+// it, so long as only pops and pushes write the heads, and tasks only push or write nodes they
+// hold.
+pub proof fn any_list_keeps_its_nodes(
+  config: Config,
+  words: [Int],
+  ledger: Ledger,
+  moves: [Move],
+  kernel: Kernel,
+) {
+  start = first_world(config, words)
+
+  require identical(start.after_all(moves), world_of(kernel))
+  require ledger.describes(words), ledger.allows_all(start, moves)
+
+  claim ledger.after_all(start, moves).describes(kernel.words())
+  claim ledger.after_all(start, moves).has_same_nodes(ledger)
+
+  free_lists.loses_nothing(ledger, start, moves)
 }

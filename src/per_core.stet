@@ -1,5 +1,6 @@
 // Ready-made per-core counters and free lists, guarded by a section or, for comparison, by a lock.
 // The code that they emit overwrites r5, r6 and r7.
+import /proofs/free_lists { Ledger }
 import ./assembler { Assembler }
 import ./instruction { Register }
 import ./kernel { Kernel }
@@ -60,6 +61,14 @@ pub fn FreeList.push(self, edit code: Assembler, node: CallerRegister) {
 pub fn FreeList.stock(self, edit words: [Int], core: Size, node: Size) {
   require node > 0
 
+  claim every ledger: Ledger {
+    if ledger.describes(old words)
+        and ledger.role(@first + core) is :head(_)
+        and ledger.role(node) is :other {
+      ledger.pushed(@first + core, node).describes(words)
+    }
+  }
+
   words[node] = replace(edit words[@first + core], node)
 }
 
@@ -73,11 +82,39 @@ BrokenList is Shown {
 
 // The nodes on all the cores' lists.
 pub fn FreeList.nodes(self, kernel: Kernel) -> Set<Int> fails BrokenList {
+  claim every ledger: Ledger {
+    if @is_described(kernel, ledger) {
+      succeeds and every node: Int {
+        result.has(node) == ledger.is_listed(node, @first, @first + kernel.config.cores)
+      }
+    }
+  }
+
   words = kernel.words()
   var nodes = Set<Int>()
-  for head in words[@first..@first + kernel.config.cores] {
+  for core, head in words[@first..@first + kernel.config.cores] {
+    invariant every ledger: Ledger {
+      if @is_described(kernel, ledger) {
+        every node: Int {
+          nodes.has(node) == ledger.is_listed(node, @first, @first + core)
+        }
+      }
+    }
+
     var node = head
     while node != 0 {
+      invariant every ledger: Ledger {
+        if @is_described(kernel, ledger) {
+          (node == 0 or ledger.is_listed(node, @first + core, @first + core + 1))
+            and every other: Int {
+              nodes.has(other)
+                == (ledger.is_listed(other, @first, @first + core)
+                  or (ledger.is_listed(other, @first + core, @first + core + 1)
+                    and ledger.depth(other) > ledger.depth(node)))
+            }
+        }
+      }
+
       if nodes.has(node) { fail BrokenList { node } }
       nodes.add(node)
       node = words.get(node) else fail BrokenList { node }
@@ -85,6 +122,10 @@ pub fn FreeList.nodes(self, kernel: Kernel) -> Set<Int> fails BrokenList {
   }
 
   nodes
+}
+
+spec fn FreeList.is_described(self, kernel: Kernel, ledger: Ledger) -> Bool {
+  ledger.describes(kernel.words()) and ledger.has_list(@first, kernel.config.cores)
 }
 
 // How often a task tries the shared lock before it supposes that the holder isn't running.

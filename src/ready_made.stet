@@ -4,6 +4,7 @@ import ./instruction { Instruction, Register }
 import ./model { Thread, View }
 import ./program { Program }
 import ./section { Section }
+import ./world { is_sound }
 
 // Whether these are the four instructions that add 1 to the word at `first` plus the core's number.
 pub spec fn is_increment(code: [Instruction], start: Int, first: Int) -> Bool {
@@ -48,6 +49,24 @@ pub spec fn has_section(sections: [Section], start: Int, length: Int) -> Bool {
 pub spec fn is_in_increment(thread: Thread, first: Int, done: Int) -> Bool {
   start = thread.frame.pc - done
   is_increment(thread.program.code, start, first) and has_section(thread.program.sections, start, 4)
+}
+
+pub spec data Operands { node: Register, first: Int }
+
+pub spec fn pop_in(thread: Thread, done: Int) -> Operands? {
+  start = thread.frame.pc - done
+  some(:load(node, _, first)) = thread.program.code.get(start + 1) else return none
+  is_inside = is_pop(thread.program.code, start, node, first)
+    and has_section(thread.program.sections, start, 5)
+  if is_inside { Operands { node, first } } else { none }
+}
+
+pub spec fn push_in(thread: Thread, done: Int) -> Operands? {
+  start = thread.frame.pc - done
+  some(:store(node, _, first)) = thread.program.code.get(start + 3) else return none
+  is_inside = is_push(thread.program.code, start, node, first)
+    and has_section(thread.program.sections, start, 4)
+  if is_inside { Operands { node, first } } else { none }
 }
 
 // The view once the section that it's at has committed.
@@ -154,4 +173,17 @@ pub proof fn executes(start: View, view: View, next: View) {
   claim start.leads_to(next)
 
   model.acts(start, view, :execute)
+}
+
+// A pop or a push commits to the list of the core that it's on.
+pub proof fn knows_its_core(thread: Thread, cores: Int) {
+  require is_sound(thread, cores)
+
+  claim if thread.status is :running(core) and pop_in(thread, done: 4) is some(pop) {
+    thread.written_word() == pop.first + core and thread.written_value() == thread.value(:r6)
+  }
+
+  claim if thread.status is :running(core) and push_in(thread, done: 3) is some(push) {
+    thread.written_word() == push.first + core and thread.written_value() == thread.value(push.node)
+  }
 }
