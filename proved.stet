@@ -1,166 +1,15 @@
-// This file is only here for its proof, and the package's users can't import it.
+// The rules about counters and free lists. This file is only here for its proofs, and the package's
+// users can't import it. `kernel_after` makes any calls on a real kernel, and claims that some
+// moves of the model explain them.
+import ./proofs/calls { Call, explains, first_world, kernel_after }
+import ./proofs/careful { Desk }
 import ./proofs/counters { all_spare_counter, increments }
+import ./proofs/desks { fits, has_in, is_accepted, list_changes }
 import ./proofs/free_lists { Ledger }
-import ./src/counting { only_counts }
-import ./src/kernel { Config, Kernel, TaskId, world_of }
-import ./src/noise { Noise }
-import ./src/per_core { Counter }
-import ./src/program { Program }
+import ./src/kernel { Config, Kernel, world_of }
+import ./src/per_core { Counter, FreeList }
 import ./src/report { Report }
-import ./src/section { Section }
 import ./src/world { History, Move, World }
-
-pub type Event =
-  | spawn(program: Frozen<Program>, core: Size, argument: Int)
-  | advance(ticks: Size)
-  | preempt(TaskId)
-  | migrate(TaskId, core: Size)
-  | signal(TaskId)
-
-// On any machine, and whatever happens in whatever order, the per-core counters sum to exactly the
-// number of committed increments.
-pub fn counters_add_up(
-  config: Config,
-  counter: Counter,
-  memory_size: Size,
-  events: [Event],
-) -> Bool {
-  require counter.first + config.cores <= memory_size
-  proved require every event in events {
-    if event is :spawn(program, _, _) { only_counts(program, counter.first) }
-  }
-
-  claim result
-
-  var kernel = Kernel(config, List.filled(memory_size, 0))
-  for event in events {
-    invariant kernel.adds_up(counter.first)
-
-    match event {
-      :spawn(program, core, argument) => kernel.spawn(program, core, argument)
-      :advance(ticks) => kernel.advance_by_ticks(ticks)
-      :preempt(id) => kernel.preempt(id)
-      :migrate(id, core) => kernel.migrate(id, core)
-      :signal(id) => kernel.signal(id)
-    }
-  }
-
-  counter.total(kernel) == Report.of(kernel).stats.commits
-}
-
-// Everything that a caller can do to a kernel.
-pub type Call =
-  | spawn(program: Frozen<Program>, core: Size, argument: Int)
-  | register(TaskId, Section, max_length: Size)
-  | advance(ticks: Size)
-  | advance_by_ticks(ticks: Size)
-  | run(max_ticks: Size)
-  | run_under(Noise, max_ticks: Size)
-  | preempt(TaskId)
-  | migrate(TaskId, core: Size)
-  | signal(TaskId)
-
-// Whatever calls are made, some moves of the model lead to the same words, registers and commits.
-// The rules in proofs/ are about any such moves.
-pub fn kernel_after(config: Config, words: [Int], calls: [Call]) -> Kernel {
-  claim result.config == config
-  claim any history: History {
-    explains(history.moves, first_world(config, words), calls, world_of(result))
-  }
-
-  var kernel = Kernel(config, words)
-  spec start = first_world(config, words)
-  proof is_explained(History { moves: [] }, start, calls, world_of(kernel))
-  for at in 0..calls.size {
-    invariant kernel.config == config
-    invariant any history: History { explains(history.moves, start, calls, world_of(kernel)) }
-
-    spec before = world_of(kernel)
-    make(calls, at, edit kernel)
-    proof stays_explained(start, calls, before, world_of(kernel))
-  }
-
-  kernel
-}
-
-fn make(calls: [Call], at: Size, edit kernel: Kernel) {
-  claim kernel.config == old kernel.config
-  claim any history: History {
-    explains(history.moves, world_of(old kernel), calls, world_of(kernel))
-  }
-
-  spec before = world_of(kernel)
-  match calls[at] {
-    :spawn(program, core, argument) => {
-      kernel.spawn(program, core, argument)
-      proof is_explained(
-        History { moves: [:spawn(program.value, argument)] },
-        before,
-        calls,
-        world_of(kernel),
-      )
-    }
-    :register(id, section, max_length) => {
-      proof is_explained(History { moves: [] }, before, calls, before)
-      kernel.register(id, section, max_length) catch _ { return }
-      proof is_explained(
-        History { moves: [:register(Int(id), section, kernel.task(id).program.value)] },
-        before,
-        calls,
-        world_of(kernel),
-      )
-    }
-    :advance(ticks) => kernel.advance(ticks)
-    :advance_by_ticks(ticks) => kernel.advance_by_ticks(ticks)
-    :run(max_ticks) => kernel.run(max_ticks) catch _ {}
-    :run_under(noise, max_ticks) => noise.run(edit kernel, max_ticks) catch _ {}
-    :preempt(id) => kernel.preempt(id)
-    :migrate(id, core) => kernel.migrate(id, core)
-    :signal(id) => kernel.signal(id)
-  }
-}
-
-pub spec fn first_world(config: Config, words: [Int]) -> World {
-  World { cores: config.cores, words, threads: [] }
-}
-
-// Whether the moves lead from one world to the other, and only spawn programs that the calls do.
-pub spec fn explains(moves: [Move], start: World, calls: [Call], end: World) -> Bool {
-  identical(start.after_all(moves), end) and every move in moves { is_called_for(move, calls) }
-}
-
-pub spec fn is_called_for(move: Move, calls: [Call]) -> Bool {
-  :spawn(program, _) = move else return true
-  any call in calls {
-    call is :spawn(spawned, _, _) and identical(spawned.value, program)
-  }
-}
-
-proof fn is_explained(history: History, start: World, calls: [Call], end: World) {
-  require explains(history.moves, start, calls, end)
-
-  claim any found: History { explains(found.moves, start, calls, end) }
-}
-
-proof fn stays_explained(start: World, calls: [Call], middle: World, end: World) {
-  require any earlier: History { explains(earlier.moves, start, calls, middle) }
-  require any later: History { explains(later.moves, middle, calls, end) }
-
-  claim any history: History { explains(history.moves, start, calls, end) }
-
-  prove every earlier: History {
-    every later: History {
-      if explains(earlier.moves, start, calls, middle)
-          and explains(later.moves, middle, calls, end) {
-        any history: History { explains(history.moves, start, calls, end) }
-      }
-    }
-  } by {
-    prove every move in earlier.moves + later.moves { is_called_for(move, calls) }
-    world.joins(start, earlier.moves, later.moves)
-    is_explained(History { moves: earlier.moves + later.moves }, start, calls, end)
-  }
-}
 
 // In any programs at all, a counter goes up by exactly the increments that were committed, so long
 // as nothing else wrote its words.
@@ -203,4 +52,180 @@ pub proof fn any_list_keeps_its_nodes(
   claim ledger.after_all(start, moves).has_same_nodes(ledger)
 
   free_lists.loses_nothing(ledger, start, moves)
+}
+
+// Whether the calls only spawn programs that the desk accepts, and memory starts with its counters,
+// heads and nodes in different words and every node on a list.
+pub spec fn is_set_up(
+  desk: Desk,
+  ledger: Ledger,
+  config: Config,
+  words: [Int],
+  calls: [Call],
+) -> Bool {
+  (every call in calls {
+    if call is :spawn(program, _, _) { desk.accepts(program.value) }
+  })
+    and ledger.describes(words)
+    and fits(desk, ledger, config.cores)
+    and every role in ledger.roles { role is not :held(_) }
+}
+
+// With any number of counters and free lists, each counter goes up by exactly its committed
+// increments, and those, with the pops and pushes, are all of the commits. Every node is on one
+// list, or in the register that one task popped it into.
+pub proof fn desk_keeps_its_data(
+  desk: Desk,
+  ledger: Ledger,
+  config: Config,
+  words: [Int],
+  calls: [Call],
+  moves: [Move],
+  kernel: Kernel,
+) {
+  start = first_world(config, words)
+  end = world_of(kernel)
+  last = ledger.after_all(start, moves)
+
+  require is_set_up(desk, ledger, config, words, calls), explains(moves, start, calls, end)
+
+  claim every first in desk.counters {
+    counters.total(end, first) == counters.total(start, first) + increments(start, moves, first)
+  } by {
+    counters.adds_up(start, moves, first)
+  }
+
+  claim kernel.tasks.sum(task => task.stats.commits)
+    == desk.counters.sum(first => increments(start, moves, first)) + list_changes(start, moves)
+  claim if desk.lists.is_empty() { list_changes(start, moves) == 0 }
+  claim last.describes(kernel.words()) and last.has_same_nodes(ledger)
+  claim every node, role in last.roles {
+    if role is :held(hand) {
+      end.threads.get(hand.id) is some(thread)
+        and has_in(thread, hand, node)
+        and not has_halted(kernel, hand.id)
+    }
+  } by {
+    desks.finds_holder(desk, last, end, node)
+  }
+
+  prove every move in moves { is_accepted(desk, move) }
+  desks.stays_in_order(desk, ledger, start, moves)
+  free_lists.loses_nothing(ledger, start, moves)
+}
+
+// Whether a task has halted, and not from its signal handler.
+pub spec fn has_halted(kernel: Kernel, id: Int) -> Bool {
+  kernel.tasks.get(id) is some(task) and task.state is :halted and not task.is_in_handler()
+}
+
+// If there are only counters, their totals come to exactly the reported commits.
+pub fn counters_add_up(
+  config: Config,
+  memory_size: Size,
+  firsts: List<Size>,
+  calls: [Call],
+) -> Bool {
+  spec desk = Desk { counters: firsts, lists: [], notes: [] }
+
+  proved require every at, first in firsts {
+    first + config.cores <= memory_size
+      and every other in firsts[..at] { (other - first).abs() >= config.cores }
+  }
+
+  proved require every call in calls {
+    if call is :spawn(program, _, _) { desk.accepts(program.value) }
+  }
+
+  claim result
+
+  words = List.filled(memory_size, 0)
+  kernel = kernel_after(config, words, calls)
+  spec start = first_world(config, words)
+  spec ledger = Ledger {
+    roles: words.map(_ => free_lists.Role.other),
+    stacks: words.map(_ => words[..0]),
+  }
+
+  prove is_set_up(desk, ledger, config, words, calls)
+  prove every history: History {
+    if explains(history.moves, start, calls, world_of(kernel)) {
+      firsts.sum(first => counters.total(world_of(kernel), first))
+        == kernel.tasks.sum(task => task.stats.commits)
+    }
+  } by {
+    desk_keeps_its_data(desk, ledger, config, words, calls, history.moves, kernel)
+    prove every first in firsts { counters.total(start, first) == 0 }
+    sum_same(
+      firsts,
+      first => counters.total(world_of(kernel), first),
+      first => increments(start, history.moves, first),
+    )
+  }
+
+  var total = 0
+  for at, first in firsts {
+    invariant total == firsts[..at].sum(each => counters.total(world_of(kernel), each))
+
+    total += Counter { first }.total(kernel)
+  }
+
+  total == Report.of(kernel).stats.commits
+}
+
+// Beside any counters, a free list never repeats a node or gains one, and once every task has
+// halted, it has all that it began with.
+pub fn list_keeps_its_nodes(
+  config: Config,
+  words: [Int],
+  desk: Desk,
+  ledger: ProofOnly<Ledger>,
+  list: FreeList,
+  calls: [Call],
+) -> Bool {
+  proved require is_set_up(desk, ledger, config, words, calls) and desk.lists == [list.first]
+  proved require every head, role in ledger.roles {
+    if role is :head(_) { list.first <= head < list.first + config.cores }
+  }
+
+  claim succeeds and result
+
+  before = list.nodes(Kernel(config, words))
+  kernel = kernel_after(config, words, calls)
+  prove every history: History {
+    if explains(history.moves, first_world(config, words), calls, world_of(kernel)) {
+      last = ledger.after_all(first_world(config, words), history.moves)
+      last.describes(kernel.words()) and last.has_list(list.first, config.cores)
+    }
+  } by {
+    desk_keeps_its_data(desk, ledger, config, words, calls, history.moves, kernel)
+  }
+
+  after = list.nodes(kernel)
+  have_halted = kernel.tasks.all(task => task.state is :halted and not task.is_in_handler())
+
+  spec start = first_world(config, words)
+  spec end = list.first + config.cores
+  prove every node: Int { before.has(node) == ledger.is_node(node) }
+  prove every history: History {
+    if explains(history.moves, start, calls, world_of(kernel)) {
+      every node: Int {
+        if after.has(node) { before.has(node) } else { not (have_halted and before.has(node)) }
+      }
+    }
+  } by {
+    last = ledger.after_all(start, history.moves)
+    desk_keeps_its_data(desk, ledger, config, words, calls, history.moves, kernel)
+    prove last.has_list(list.first, config.cores)
+    prove every node: Int { after.has(node) == last.is_listed(node, list.first, end) }
+    prove every node: Int {
+      last.is_listed(node, list.first, end) == (last.role(node) is :listed(_, _))
+    }
+
+    prove if have_halted {
+      every role in last.roles { role is not :held(_) }
+    }
+  }
+
+  before.has_all(after) and (after.has_all(before) or not have_halted)
 }

@@ -2,7 +2,6 @@
 part running
 
 import ./budget { Policy }
-import ./counting { is_counting }
 import ./memory { Costs, Memory, Tick, max_stretch }
 import ./noise { Noise }
 import ./program { Program }
@@ -59,11 +58,6 @@ pub type Kernel {
   }
   // However it's run or interrupted, it only makes the moves of the model.
   claim every pub method except [spawn, register] { world_of(old self).runs_to(world_of(self)) }
-  claim every pub method except [spawn, register, run, advance, advance_under] {
-    every first: Size {
-      if (old self).adds_up(first) { @adds_up(first) }
-    }
-  }
 
 // `words` is the memory that the tasks start with.
 pub fn Kernel.new(config: Config, take words: List<Int>) -> Kernel {
@@ -140,6 +134,8 @@ pub fn Kernel.preempt(edit self, id: TaskId) {
 pub fn Kernel.migrate(edit self, id: TaskId, core: Size) {
   require core < @config.cores
 
+  claim identical(@memory, old @memory)
+  claim if (old @log).has(Int(id)) { @keeps_undo(old self) }
   claim if (old self).task(id).state is :running and (old self).task(id).core != core {
     (old self).task(id).is_redirected(:migration, @task(id).pc(), @task(id).stats.retries)
   }
@@ -160,6 +156,8 @@ pub fn Kernel.migrate(edit self, id: TaskId, core: Size) {
 }
 
 pub fn Kernel.signal(edit self, id: TaskId) {
+  claim if (old self).task(id).state is :running { @keeps_undo(old self) }
+
   proof world.stays(world_of(self))
   @tasks[id].send_signal()
   prove identical(world_of(self), world_of(old self))
@@ -184,9 +182,6 @@ pub fn Kernel.advance_by_ticks(edit self, ticks: Size) {
   proof world.stays(world_of(self))
   for _ in 0..ticks {
     invariant world_of(old self).runs_to(world_of(self))
-    invariant every first: Size {
-      if (old self).adds_up(first) { @adds_up(first) }
-    }
 
     if @unfinished == 0 { return }
     for core in 0..@cores.size {
@@ -203,9 +198,6 @@ fn Kernel.tick_core(edit self, core: Size) {
   claim world_of(old self).runs_to(world_of(self))
   claim never uses Task.interrupt except [Kernel.expire]
   claim before Kernel.expire(kernel, id, _) { kernel.tasks[id].budget.left == 0 }
-  claim every first: Size {
-    if (old self).adds_up(first) { @adds_up(first) }
-  }
 
   proof world.stays(world_of(self))
   if @cores[core].running is some(id) and @tasks[id].budget.left == 0 { @expire(id, core) }
@@ -224,9 +216,6 @@ inline fn Kernel.tick_task(edit self, id: TaskId, core: Size) {
 
   claim world_of(old self).runs_to(world_of(self))
   claim if (old self).tasks[id].is_undoable(old @memory) { @keeps_undo(old self) }
-  claim every first: Size {
-    if (old self).adds_up(first) { @adds_up(first) }
-  }
 
   match @tasks[id].tick(edit @memory, @config.costs) {
     :ran => {}
@@ -251,9 +240,6 @@ fn Kernel.dispatch(edit self, core: Size) -> TaskId? {
   claim if result is some(id) { (old @cores)[core].queue is :tasks(next, _) and next == id }
   claim (result is some(id) and not @log.has(Int(id))) or @keeps_undo(old self)
   claim identical(@log, old @log)
-  claim every first: Size {
-    if (old self).adds_up(first) { @adds_up(first) }
-  }
 
   proof world.stays(world_of(self))
   id = try @cores[core].queue.pop(@behind)
@@ -267,10 +253,6 @@ fn Kernel.dispatch(edit self, core: Size) -> TaskId? {
 // A task that has its core to itself goes straight on to its next turn, and isn't interrupted.
 fn Kernel.expire(edit self, id: TaskId, core: Size) {
   proved require @cores.get(core)?.running == id
-
-  claim every first: Size {
-    if (old self).adds_up(first) { @adds_up(first) }
-  }
 
   claim @keeps_undo(old self)
 
@@ -336,12 +318,4 @@ proof fn one_runs(before: Kernel, id: TaskId, after: Kernel) {
     after.tasks[id].view(after.memory.words),
     world_of(after),
   )
-}
-
-// Whether all the tasks only count, at `first`, and the cores' counters sum to their commits.
-pub spec fn Kernel.adds_up(self, first: Int) -> Bool {
-  0 <= first
-    and first + @config.cores <= @memory.words.size
-    and (every task in @tasks { is_counting(task, @memory.words, first) })
-    and @memory.words[first..first + @config.cores].sum() == @tasks.sum(task => task.stats.commits)
 }

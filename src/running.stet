@@ -133,8 +133,10 @@ fn Kernel.strike_apart(edit self, edit strikes: Strikes, edit stretch: Stretch) 
   at = strikes.at - @now
   @catch_up(strikes.core, at, edit stretch)
   if @strike(edit strikes) is some((id, core)) {
+    prove if (old self).has_saved_running() { @log.has(Int(id)) }
     @catch_up(core, at, edit stretch)
     @cores[core].clock = max(@cores[core].clock, at)  // An idle core's clock stands still.
+    prove @keeps_undo(old self) and if (old self).has_saved_running() { @log.has(Int(id)) }
     @migrate(id, core)
   }
 }
@@ -290,20 +292,29 @@ fn Kernel.end_stretch(edit self, stretch: Stretch) {
   @now += ticks
 }
 
-// Whether an undo would give these tasks, even after the running ones have gone on.
-spec fn Kernel.undoes_to(self, tasks: [Task]) -> Bool {
-  @log.undoes(@tasks, tasks) and every at, task in @tasks {
+spec fn Kernel.has_saved_running(self) -> Bool {
+  every at, task in @tasks {
     if task.state is :running { @log.has(at) }
   }
 }
 
-// Whether an undo would give the same tasks and words now as it would have earlier.
+// Whether an undo would give the same words and tasks now as it would have earlier.
 spec fn Kernel.keeps_undo(self, earlier: Kernel) -> Bool {
   @memory.undone() == earlier.memory.undone()
-    and (every at in 0..earlier.tasks.size {
-      if earlier.log.has(at) { @log.has(at) }
-    })
-    and every tasks: List<Task> {
-      if earlier.undoes_to(tasks) { @undoes_to(tasks) }
+    and if earlier.has_saved_running() {
+      @has_saved_running()
+        and @tasks.size == earlier.tasks.size
+        and (every at in 0..@tasks.size {
+          if earlier.log.has(at) { @log.has(at) }
+        })
+        and every tasks: List<Task> {
+          if earlier.log.undoes(earlier.tasks, tasks) { @log.undoes(@tasks, tasks) }
+        }
     }
+}
+
+proof fn still_keeps_undo(first: Kernel, second: Kernel, third: Kernel) {
+  about second.keeps_undo(first), third.keeps_undo(second)
+
+  claim if second.keeps_undo(first) and third.keeps_undo(second) { third.keeps_undo(first) }
 }

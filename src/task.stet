@@ -3,7 +3,6 @@
 part sprint
 
 import ./budget { Budget, Policy }
-import ./counting { has_added, is_counting }
 import ./instruction { Address, Register }
 import ./memory { Costs, Memory, Tick }
 import ./model { Frame, Status, Thread, View }
@@ -50,6 +49,7 @@ pub type Task {
   // It never leaves its code.
   claim @context.pc < @program.code.size
   claim if @interrupted is some(saved) { saved.pc < @program.code.size }
+  claim if @state is :halted { @program.code.get(@context.pc) is some(:halt) }
   // It never comes back to a half-done section, whether from a queue or from its handler.
   claim if @state is :waiting { not is_midway(@program, @context.pc) }
   claim if @interrupted is some(saved) { not is_midway(@program, saved.pc) }
@@ -82,6 +82,8 @@ internal fn Task.is_new(self) -> Bool {
 
   @budget.turns == 0 and not @is_signal_pending
 }
+
+pub fn Task.is_in_handler(self) -> Bool { @interrupted is not none }
 
 pub fn Task.has_ended(self) -> Bool { @state is :halted | :faulted(_, _) }
 
@@ -209,17 +211,6 @@ internal fn Task.tick(edit self, edit memory: Memory, costs: Costs) -> Outcome {
 
   claim (old self).view(old memory.words).leads_to(@view(memory.words))
   claim if (old self).is_undoable(old memory) { memory.undone() == (old memory).undone() }
-  claim every first: Size {
-    if is_counting(old self, old memory.words, first) {
-      is_counting(self, memory.words, first)
-        and has_added(
-          old memory.words,
-          memory.words,
-          first + @core,
-          @stats.commits - old @stats.commits,
-        )
-    }
-  }
 
   spec start = @view(memory.words)
   proof model.stays(start)
