@@ -5,6 +5,7 @@ import ./proofs/calls { Call, explains, first_world, kernel_after }
 import ./proofs/careful { Desk }
 import ./proofs/counters { all_spare_counter, increments }
 import ./proofs/desks { fits, has_in, is_accepted, list_changes }
+import ./proofs/emitting
 import ./proofs/free_lists { Ledger }
 import ./src/kernel { Config, Kernel, world_of }
 import ./src/per_core { Counter, FreeList }

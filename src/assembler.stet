@@ -1,6 +1,7 @@
 // Writes a program with labels in place of addresses.
 import ./instruction { Address, Instruction, Register }
 import ./program { BadProgram, Program, check_code }
+import ./ready_made { has_section }
 import ./section { BadSection, Section, default_max_length }
 
 // Use one only with the assembler that it came from.
@@ -21,6 +22,12 @@ pub type Assembler {
   ranges: List<Range> = [],
   handler: Address? = none,
 }
+  claim every jump in @jumps { jump.0 < @code.size }
+  claim every later in 0..@jumps.size {
+    every earlier in 0..later { @jumps[earlier].0 < @jumps[later].0 }
+  }
+  // Nothing that has been written is changed later. The exceptions only call these and their body.
+  claim every pub method except [repeat, restartable, on_signal] { @extends(old self) }
 
 pub fn Assembler.new() -> Assembler { Assembler {} }
 
@@ -57,7 +64,7 @@ pub fn Assembler.jump_unless_zero(edit self, test: Register, to: Label) {
 
 fn Assembler.emit_jump(edit self, jump: Instruction, to: Label) {
   @jumps.push((@code.size, to))
-  @emit(jump)
+  @code.push(jump)
 }
 
 // Runs the body as many times as the register says, and counts that register down to 0.
@@ -91,12 +98,34 @@ pub fn Assembler.on_signal(edit self, body: fn(edit Assembler)) {
 // Returns the program with its sections registered, ready for any number of tasks to share.
 pub fn Assembler.finish(self, max_length: Size = default_max_length) -> Frozen<Program>
     fails UnplacedLabel | BadProgram | BadSection {
+  claim if succeeds { @describes(result.value) }
+
   var code = copy @code, sections = List<Section>()
-  for (at, label) in @jumps { code[at] = aimed(code[at], @address(label)) }
+  for done, (at, label) in @jumps {
+    invariant code.size == @code.size
+    invariant every other in 0..code.size {
+      if any jump in @jumps[..done] { jump.0 == other } {
+        @is_aimed(other, code[other])
+      } else {
+        code[other] == @code[other]
+      }
+    }
+
+    code[at] = aimed(code[at], @address(label))
+  }
+
+  prove every at, instruction in code { @will_have(at, instruction) }
 
   // The code is checked as it was written, since it mustn't run on into the jumps that are added.
   check_code(code, @handler)
-  for Range { start, end, retry } in @ranges {
+  spec written = code
+  for done, Range { start, end, retry } in @ranges {
+    invariant written.is_prefix_of(code)
+      and every at in written.size..code.size { code[at] is :jump(_) }
+    invariant sections.size == done and every at in 0..done {
+      sections[at].start == @ranges[at].start and sections[at].commit == @ranges[at].end - 1
+    }
+
     if end == start { fail BadSection.commit_is_not_a_store }
     retry_at = if retry is some(label) { @address(label) } else { code.size }
     if retry is none {
@@ -108,8 +137,14 @@ pub fn Assembler.finish(self, max_length: Size = default_max_length) -> Frozen<P
     sections.push(Section { start, commit: end - 1, retry: retry_at })
   }
 
+  spec whole = code
   var program = Program.new(code, @handler)
-  for section in sections { program.register(section, max_length) }
+  for done, section in sections {
+    invariant program.code == whole and program.sections == sections[..done]
+
+    program.register(section, max_length)
+  }
+
   Frozen.of(program)
 }
 
@@ -123,5 +158,80 @@ fn aimed(jump: Instruction, target: Address) -> Instruction {
     :jump_if_zero(test, _) => :jump_if_zero(test, target)
     :jump_unless_zero(test, _) => :jump_unless_zero(test, target)
     else => panic("only jumps are listed as jumps")
+  }
+}
+
+pub spec fn Assembler.size(self) -> Int { @code.size }
+
+// The code so far, whose jumps to labels haven't been aimed.
+pub spec fn Assembler.draft(self) -> [Instruction] { @code }
+
+// Whether `finish` will put this instruction at this address, whatever is written next.
+pub spec fn Assembler.will_have(self, at: Int, instruction: Instruction) -> Bool {
+  if any jump in @jumps { jump.0 == at } {
+    @is_aimed(at, instruction)
+  } else {
+    @code.get(at) == instruction
+  }
+}
+
+spec fn Assembler.is_aimed(self, at: Int, instruction: Instruction) -> Bool {
+  written = @code.get(at) else return false
+  target = instruction.target() else return false
+  is_same_kind = match written {
+    :jump(_) => instruction is :jump(_)
+    :jump_if_zero(test, _) => instruction is :jump_if_zero(found, _) and found == test
+    :jump_unless_zero(test, _) => instruction is :jump_unless_zero(found, _) and found == test
+    else => false
+  }
+
+  is_same_kind and any jump in @jumps {
+    jump.0 == at and @labels.get(Int(jump.1)) is some(some(placed)) and placed == target
+  }
+}
+
+pub spec fn Assembler.has_range(self, start: Int, length: Int) -> Bool {
+  any range in @ranges { range.start == start and range.end == start + length }
+}
+
+// Whether these instructions are all that it has written since then, and are one section.
+pub spec fn Assembler.has_added(self, earlier: Assembler, section: [Instruction]) -> Bool {
+  @extends(earlier)
+    and @size() == earlier.size() + section.size
+    and @has_range(earlier.size(), section.size)
+    and every at, instruction in section { @will_have(earlier.size() + at, instruction) }
+}
+
+pub spec fn Assembler.extends(self, earlier: Assembler) -> Bool {
+  earlier.code.is_prefix_of(@code)
+    and earlier.ranges.is_prefix_of(@ranges)
+    and earlier.jumps.is_prefix_of(@jumps)
+    and (every at in earlier.jumps.size..@jumps.size { @jumps[at].0 >= earlier.code.size })
+    and earlier.labels.size <= @labels.size
+    and every at, label in earlier.labels { label is none or @labels[at] == label }
+}
+
+// Whether the program has this code and these sections, and then only jumps.
+pub spec fn Assembler.describes(self, program: Program) -> Bool {
+  @code.size <= program.code.size
+    and (every at, instruction in program.code {
+      if at < @code.size { @will_have(at, instruction) } else { instruction is :jump(_) }
+    })
+    and every range in @ranges {
+      has_section(program.sections, range.start, range.end - range.start)
+    }
+}
+
+pub proof fn keeps_what_it_has(earlier: Assembler, later: Assembler, program: Program) {
+  require later.extends(earlier), later.describes(program)
+
+  claim every at in 0..earlier.size() {
+    every instruction: Instruction {
+      if earlier.will_have(at, instruction) { program.code[at] == instruction }
+    }
+  }
+
+  claim every range in earlier.ranges {
+    has_section(program.sections, range.start, range.end - range.start)
   }
 }

@@ -21,6 +21,15 @@ pub type CallerRegister = Register where it is not (:r5 | :r6 | :r7), "r5 to r7 
 pub data Counter { first: Size, guard: Guard = :restart }
 
 pub fn Counter.increment(self, edit code: Assembler) {
+  claim if @guard is :restart {
+    code.has_added(old code, [
+      :read_core(:r7),
+      :load(:r6, :r7, @first),
+      :add(:r6, :r6, 1),
+      :store(:r6, :r7, @first),
+    ])
+  }
+
   guarded(edit code, @guard, (edit body) => {
     body.emit(:load(scratch, slot, @first))
     body.emit(:add(scratch, scratch, 1))
@@ -38,6 +47,16 @@ pub data FreeList { first: Size, guard: Guard = :restart }
 
 // Takes a node from this core's list, or gives 0 if that's empty.
 pub fn FreeList.pop(self, edit code: Assembler, to: CallerRegister) {
+  claim if @guard is :restart {
+    code.has_added(old code, [
+      :read_core(:r7),
+      :load(to, :r7, @first),
+      :jump_if_zero(to, code.size()),
+      :load(:r6, to, 0),
+      :store(:r6, :r7, @first),
+    ])
+  }
+
   guarded(edit code, @guard, (edit body) => {
     done = body.label()
     body.emit(:load(to, slot, @first))
@@ -50,6 +69,15 @@ pub fn FreeList.pop(self, edit code: Assembler, to: CallerRegister) {
 
 // Gives a node that the task owns to this core's list.
 pub fn FreeList.push(self, edit code: Assembler, node: CallerRegister) {
+  claim if @guard is :restart {
+    code.has_added(old code, [
+      :read_core(:r7),
+      :load(:r6, :r7, @first),
+      :store(:r6, node, 0),
+      :store(node, :r7, @first),
+    ])
+  }
+
   guarded(edit code, @guard, (edit body) => {
     body.emit(:load(scratch, slot, @first))
     body.emit(:store(scratch, node, 0))  // Nobody else can see this until the commit.

@@ -61,6 +61,10 @@ pub type Program {
 
 pub fn Program.new(take code: List<Instruction>, handler: Address? = none) -> Program
     fails BadProgram {
+  claim if succeeds {
+    result.code == code and result.handler == handler and result.sections.is_empty()
+  }
+
   check_code(code, handler)
   sources = jump_sources(code)
   covering = List<SectionId?>.filled(code.size, none)

@@ -1,0 +1,112 @@
+// Why a finished program has the very sections that the other proofs are about.
+import /src/assembler { Assembler }
+import /src/instruction { Instruction }
+import /src/per_core { CallerRegister, Counter, FreeList }
+import /src/program { Program }
+import /src/ready_made { has_section, is_increment, is_pop, is_push }
+import ./careful { Desk }
+
+pub type Operation = increment | pop(CallerRegister) | push(CallerRegister)
+
+// Whatever was written before a ready-made section, and whatever is written after it, the finished
+// program has that section as ready_made.stet describes it.
+pub fn emit(operation: Operation, first: Size, edit code: Assembler) {
+  spec start = (old code).size()
+
+  claim every later: Assembler {
+    every program: Program {
+      if later.extends(code) and later.describes(program) {
+        match operation {
+          :increment =>
+            is_increment(program.code, start, first) and has_section(program.sections, start, 4)
+          :pop(to) =>
+            is_pop(program.code, start, to, first) and has_section(program.sections, start, 5)
+          :push(node) =>
+            is_push(program.code, start, node, first) and has_section(program.sections, start, 4)
+        }
+      }
+    }
+  } by {
+    assembler.keeps_what_it_has(code, later, program)
+  }
+
+  match operation {
+    :increment => Counter { first }.increment(edit code)
+    :pop(to) => FreeList { first }.pop(edit code, to)
+    :push(node) => FreeList { first }.push(edit code, node)
+  }
+}
+
+pub type Piece = increment(first: Size) | other(Instruction)
+
+// A loop and a handler that are made of increments, and any instructions that don't write, are a
+// program that `counters_add_up` covers.
+pub fn counting_program(firsts: List<Size>, body: [Piece], handler: [Piece]) -> Frozen<Program> {
+  proved require are_for(body, firsts), are_for(handler, firsts)
+
+  claim if succeeds {
+    Desk { counters: firsts, lists: [], notes: [] }.accepts(result.value)
+  }
+
+  var code = Assembler()
+  code.repeat(:r0, (edit round) => emit_pieces(firsts, body, edit round))
+  code.emit(:halt)
+  code.on_signal((edit inner) => emit_pieces(firsts, handler, edit inner))
+  program = code.finish()
+  proof is_accepted(firsts, code, program.value)
+  program
+}
+
+pub spec fn are_for(pieces: [Piece], firsts: [Size]) -> Bool {
+  every piece in pieces {
+    match piece {
+      :increment(first) => firsts.has(first)
+      :other(instruction) => instruction is not (:store(_, _, _) | :exchange(_, _, _))
+    }
+  }
+}
+
+fn emit_pieces(firsts: [Size], pieces: [Piece], edit code: Assembler) {
+  claim if are_for(pieces, firsts) and only_counts(old code, firsts) { only_counts(code, firsts) }
+
+  for piece in pieces {
+    invariant if are_for(pieces, firsts) and only_counts(old code, firsts) {
+      only_counts(code, firsts)
+    }
+
+    match piece {
+      :increment(first) => Counter { first }.increment(edit code)
+      :other(instruction) => code.emit(instruction)
+    }
+  }
+}
+
+spec fn only_counts(code: Assembler, firsts: [Size]) -> Bool {
+  every at in 0..code.size() { writes_well(code, firsts, at) }
+}
+
+spec fn writes_well(code: Assembler, firsts: [Size], at: Int) -> Bool {
+  instruction = code.draft().get(at) else return true
+  match instruction {
+    :exchange(_, _, _) => false
+    :store(_, _, first) => {
+      firsts.any(each => each == first)
+        and is_increment(code.draft(), at - 3, first)
+        and code.has_range(at - 3, 4)
+    }
+    else => true
+  }
+}
+
+proof fn is_accepted(firsts: List<Size>, code: Assembler, program: Program) {
+  desk = Desk { counters: firsts, lists: [], notes: [] }
+
+  require only_counts(code, firsts), code.describes(program)
+
+  claim desk.accepts(program)
+
+  prove desk.notes_for(program).rows.is_empty()
+  prove every pc in 0..program.code.size {
+    desk.is_careful_at(program, desk.notes_for(program), pc)
+  }
+}
