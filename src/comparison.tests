@@ -94,3 +94,10 @@ test "a thousand fixed workloads cost the shared lock what they do plainly" {
   set_time_limit(120s)
   for seed in 0..1000 { check_measurement(:shared_lock, seed) }
 }
+
+// test/shared_lock.stet would otherwise compare a kernel with a kernel.
+test "the model takes a study's machines, and those at the edge of what test/ tries" {
+  expect contention.can_model(Config { cores: each(16, 256) })
+  costs = Costs { cache_miss: 660_000, atomic: 330_000, switch: 990_003 }
+  expect contention.can_model(Config { cores: 256, policy: Policy { slice: 256 }, costs })
+}
