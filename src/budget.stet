@@ -28,6 +28,8 @@ internal fn Budget.new(policy: Policy) -> Budget { Budget { policy } }
 
 internal fn Budget.begin_turn(edit self) {
   claim @left == @policy.slice - old @debt and @left >= 1 and @debt == 0
+  claim @losses == if old @has_committed and not old @has_restarted { 0 } else { old @losses }
+  claim not @has_committed and not @has_restarted
 
   @turns += 1
   @left = @policy.slice - @debt
@@ -67,4 +69,11 @@ internal fn Budget.note_commit(edit self) { @has_committed = true }
 internal fn Budget.note_restart(edit self) {
   @has_restarted = true
   @losses += 1
+}
+
+// Whether it has counted just this many commits and restarts since then.
+pub spec fn Budget.has_noted(self, earlier: Budget, commits: Int, restarts: Int) -> Bool {
+  @losses == earlier.losses + restarts
+    and @has_committed == (earlier.has_committed or commits > 0)
+    and @has_restarted == (earlier.has_restarted or restarts > 0)
 }

@@ -56,6 +56,7 @@ pub type Kernel {
       @tasks.get(Int(id)) is some(task) and task.state is :running and task.core == at
     }
   }
+  claim @unfinished == @tasks.count(task => not task.has_ended())
   // However it's run or interrupted, it only makes the moves of the model.
   claim every pub method except [spawn, register] { world_of(old self).runs_to(world_of(self)) }
 
@@ -165,6 +166,8 @@ pub fn Kernel.signal(edit self, id: TaskId) {
 
 // Runs until every task has ended. If that takes too long, it fails, and can be called again.
 pub fn Kernel.run(edit self, max_ticks: Size) fails StillRunning {
+  claim succeeds == every task in @tasks { task.has_ended() }
+
   @advance(max_ticks)
   if @unfinished > 0 { fail StillRunning { tasks: @unfinished } }
 }

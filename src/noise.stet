@@ -15,6 +15,7 @@ pub data Noise {
 
 // Runs the kernel as its own `run` does, but with these interruptions.
 pub fn Noise.run(self, edit kernel: Kernel, max_ticks: Size) fails StillRunning {
+  claim succeeds == every task in kernel.tasks { task.has_ended() }
   claim world_of(old kernel).runs_to(world_of(kernel))
 
   var strikes = Strikes(self, kernel.config.cores, kernel.now)

@@ -10,6 +10,10 @@ internal inline fn Task.sprint(edit self, edit memory: Memory, from: Tick, until
   // Each tick comes out of the turn, and nothing is restarted.
   claim @stats.ticks + @budget.left == old @stats.ticks + old @budget.left
   claim @budget.debt == old @budget.debt and @stats.retries == old @stats.retries
+  claim if (old self).has_signal_due() {
+    @context == old @context and memory.words == old memory.words
+  }
+
   claim (old self).view(old memory.words).leads_to(@view(memory.words))
   claim memory.undone() == (old memory).undone()
 
@@ -33,6 +37,8 @@ inline fn Task.run_steps(edit self, edit memory: Memory, from: Tick, until: Tick
 
   claim memory.undone() == (old memory).undone()
   claim (old self).view(old memory.words).leads_to(@view(memory.words))
+
+  claim @has_noted_since(old self)
 
   spec start = @view(memory.words)
   proof model.stays(start)

@@ -53,6 +53,8 @@ pub type Task {
   // It never comes back to a half-done section, whether from a queue or from its handler.
   claim if @state is :waiting { not is_midway(@program, @context.pc) }
   claim if @interrupted is some(saved) { not is_midway(@program, saved.pc) }
+  // Its budget hears of every commit and restart, which decide whether it's a repeated loser.
+  claim every pub method except [dispatch, renew] { @has_noted_since(old self) }
   claim every pub method except [register] { @is_like(old self) }
 
 // The task starts with the argument in r0, and 0 in its other registers.
@@ -385,6 +387,11 @@ internal spec fn Task.thread(self) -> Thread {
 spec fn Context.frame(self) -> Frame { Frame { pc: @pc, registers: @registers } }
 
 internal spec fn Task.view(self, words: [Int]) -> View { View { thread: @thread(), words } }
+
+spec fn Task.has_noted_since(self, earlier: Task) -> Bool {
+  restarts = Cause.all.sum(cause => @stats.retries.of(cause) - earlier.stats.retries.of(cause))
+  @budget.has_noted(earlier.budget, @stats.commits - earlier.stats.commits, restarts)
+}
 
 // Whether it has the same program and policy as the other.
 internal spec fn Task.is_like(self, other: Task) -> Bool {
