@@ -1,5 +1,9 @@
+import random
+
+import ./budget { Policy }
 import ./kernel { Config }
 import ./memory { Costs }
+import ./noise { Noise }
 import ./program { Program }
 
 // Two cores have their data in words 0 and 1, and their locks in 2 and 3. The nodes are 4 to 6.
@@ -103,6 +107,71 @@ test "without its sections, the same code only works until it's interrupted" {
   expect bad_counts(:restart, is_registered: false, interruptions: 1) > 0
   expect bad_lists(:restart, is_registered: false, interruptions: 0) == 0
   expect bad_lists(:restart, is_registered: false, interruptions: 1) > 0
+}
+
+// Takes three nodes, scribbles on their links and gives them back. The word after a node says
+// whether it's in use, and the task faults if it's handed one that is.
+fn borrow_nodes(list: FreeList, edit code: Assembler) {
+  registers = [Register.r1, :r2, :r3]
+  for node in registers {
+    skip = code.label()
+    list.pop(edit code, node)
+    code.jump_if_zero(node, skip)
+    code.emit(:store(node, node, 0))
+    code.emit(:set(:r4, 1))
+    code.emit(:exchange(:r4, node, 1))
+    code.jump_if_zero(:r4, skip)
+    code.emit(:load(:r4, :r4, -2))
+    code.place(skip)
+  }
+
+  for node in registers {
+    skip = code.label()
+    code.jump_if_zero(node, skip)
+    code.emit(:store(:r4, node, 1))
+    list.push(edit code, node)
+    code.place(skip)
+  }
+}
+
+// Eight cores have their heads, counters and locks in the first 24 words.
+fn keeps_data_in_a_crowd(guard: Guard, is_registered: Bool, seed: Int) -> Bool {
+  (list, counter) = (FreeList { first: 0, guard }, Counter { first: 8, guard })
+  var rng = random.new(seed), code = Assembler(), words = List.filled(24 + 2 * 60, 0)
+  code.repeat(:r0, (edit body) => {
+    borrow_nodes(list, edit body)
+    counter.increment(edit body)
+  })
+
+  code.emit(:halt)
+  code.on_signal((edit handler) => if guard is :restart { borrow_nodes(list, edit handler) })
+  program = code.finish()
+  chosen = if is_registered { program } else { Frozen.of(Program(program.code, program.handler)) }
+
+  cores = 2 + rng.below(7)
+  nodes = List.filled_by(60, at => 24 + 2 * at)
+  for node in nodes { list.stock(edit words, rng.below(cores), node) }
+  policy = Policy { slice: 20 + rng.below(100), extension_cap: rng.below(20) }
+  costs = Costs { cache_miss: rng.below(5), atomic: 1, signal: 1, switch: rng.below(5) }
+  var kernel = Kernel(Config { cores, policy, costs }, words)
+  for task in 0..40 { kernel.spawn(chosen, task % cores, argument: 20) }
+
+  noise = Noise { seed, preempt_every: 30, migrate_every: 30, signal_every: 100 }
+  noise.run(edit kernel, max_ticks: 10_000_000)
+  found = list.nodes(kernel) catch _ { return false }
+  kernel.tasks.all(task => task.state is :halted)
+    and found == Set.of(nodes)
+    and counter.total(kernel) == 40 * 20
+}
+
+test "a crowd that writes in its nodes never shares or loses one, under any guard" (seed: u32) {
+  set_time_limit(120s)
+  guard = [Guard.restart, :core_lock(16), :shared_lock(16)][seed % 3]
+  expect keeps_data_in_a_crowd(guard, is_registered: true, seed)
+}
+
+test "without its sections, the crowd does" {
+  expect not keeps_data_in_a_crowd(:restart, is_registered: false, seed: each(0..3))
 }
 
 test "a list that loops or leaves memory is reported" {
