@@ -29,7 +29,7 @@ pub fn kernel_after(config: Config, words: [Int], calls: [Call]) -> Kernel {
   spec start = first_world(config, words)
   proof is_explained(History { moves: [] }, start, calls, world_of(kernel))
   for at in 0..calls.size {
-    invariant kernel.config == config
+    // The calls so far are explained.
     invariant any history: History { explains(history.moves, start, calls, world_of(kernel)) }
 
     spec before = world_of(kernel)
@@ -113,8 +113,6 @@ proof fn stays_explained(start: World, calls: [Call], middle: World, end: World)
       }
     }
   } by {
-    prove every move in earlier.moves + later.moves { is_called_for(move, calls) }
     world.joins(start, earlier.moves, later.moves)
-    is_explained(History { moves: earlier.moves + later.moves }, start, calls, end)
   }
 }

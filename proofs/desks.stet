@@ -236,13 +236,10 @@ proof fn commits_once(desk: Desk, ledger: Ledger, before: World, move: Move) {
     commits_in_one_way(thread)
     if thread.instruction() is some(:store(_, _, first))
         and is_in_increment(thread, first, done: 3) {
-      prove desk.counters.any(each => each == first)
       counts_one(before, move, desk.counters, first)
     } else {
       counts_one(before, move, desk.counters, -1)
     }
-  } else {
-    counts_one(before, move, desk.counters, -1)
   }
 }
 
@@ -285,11 +282,6 @@ pub proof fn finds_holder(desk: Desk, ledger: Ledger, now: World, node: Int) {
 
   claim if ledger.role(node) is :held(hand) {
     now.threads.get(hand.id) is some(thread) and has_in(thread, hand, node) and not is_done(thread)
-  }
-
-  if ledger.role(node) is :held(hand) {
-    thread = now.threads[hand.id]
-    prove desk.is_careful_at(thread.program, desk.notes_for(thread.program), thread.frame.pc)
   }
 }
 

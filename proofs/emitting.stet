@@ -26,8 +26,6 @@ pub fn emit(operation: Operation, first: Size, edit code: Assembler) {
         }
       }
     }
-  } by {
-    assembler.keeps_what_it_has(code, later, program)
   }
 
   match operation {
@@ -70,10 +68,6 @@ fn emit_pieces(firsts: [Size], pieces: [Piece], edit code: Assembler) {
   claim if are_for(pieces, firsts) and only_counts(old code, firsts) { only_counts(code, firsts) }
 
   for piece in pieces {
-    invariant if are_for(pieces, firsts) and only_counts(old code, firsts) {
-      only_counts(code, firsts)
-    }
-
     match piece {
       :increment(first) => Counter { first }.increment(edit code)
       :other(instruction) => code.emit(instruction)
@@ -104,9 +98,4 @@ proof fn is_accepted(firsts: List<Size>, code: Assembler, program: Program) {
   require only_counts(code, firsts), code.describes(program)
 
   claim desk.accepts(program)
-
-  prove desk.notes_for(program).rows.is_empty()
-  prove every pc in 0..program.code.size {
-    desk.is_careful_at(program, desk.notes_for(program), pc)
-  }
 }

@@ -192,7 +192,6 @@ pub proof fn pops_a_free_node(ledger: Ledger, before: World, move: Move) {
 
   if before.executor(move) is some(thread) and thread.written_word() is some(head) {
     ready_made.knows_its_core(thread, before.cores)
-    prove if ledger.role(head) is :head(_) { ledger.describes_word(before.words, head) }
   }
 }
 
@@ -209,6 +208,7 @@ pub proof fn still_describes(ledger: Ledger, before: World, move: Move) {
     ready_made.knows_its_core(thread, before.cores)
     prove ledger.is_current(id, thread, before.words)
     if ledger.role(word) is not :head(_) {
+      // It's nobody's link, so no list changes.
       ignores_write(ledger, before.words, word, thread.written_value())
     } else if pop_in(thread, done: 4) is some(pop) {
       hand = Hand { id, is_in_handler: thread.interrupted is not none, register: pop.node }
@@ -219,7 +219,7 @@ pub proof fn still_describes(ledger: Ledger, before: World, move: Move) {
   }
 }
 
-pub proof fn ignores_write(ledger: Ledger, words: [Int], word: Int, value: Int) {
+proof fn ignores_write(ledger: Ledger, words: [Int], word: Int, value: Int) {
   require ledger.describes(words), 0 <= word < words.size, ledger.role(word) is :other | :held(_)
 
   claim ledger.describes(words.with_item_at(word, value))
@@ -231,20 +231,14 @@ proof fn follows_pop(ledger: Ledger, words: [Int], head: Int, node: Int, hand: H
   claim 0 <= node < words.size
   claim ledger.popped(head, node, hand).describes(words.with_item_at(head, words.get(node) else 0))
   claim ledger.popped(head, node, hand).has_same_nodes(ledger)
-
-  prove ledger.describes_word(words, head)
-  prove ledger.role(node) == :listed(head, ledger.stack(head).size - 1)
-  prove ledger.describes_word(words, node)
 }
 
-pub proof fn follows_push(ledger: Ledger, words: [Int], head: Int, node: Int) {
+proof fn follows_push(ledger: Ledger, words: [Int], head: Int, node: Int) {
   require ledger.describes(words), ledger.role(head) is :head(_), ledger.role(node) is :held(_)
   require words[node] == words[head]
 
   claim ledger.pushed(head, node).describes(words.with_item_at(head, node))
   claim ledger.pushed(head, node).has_same_nodes(ledger)
-
-  prove ledger.describes_word(words, head)
 }
 
 proof fn stays_current(ledger: Ledger, before: World, move: Move) {

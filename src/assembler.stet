@@ -102,7 +102,6 @@ pub fn Assembler.finish(self, max_length: Size = default_max_length) -> Frozen<P
 
   var code = copy @code, sections = List<Section>()
   for done, (at, label) in @jumps {
-    invariant code.size == @code.size
     invariant every other in 0..code.size {
       if any jump in @jumps[..done] { jump.0 == other } {
         @is_aimed(other, code[other])
@@ -220,18 +219,4 @@ pub spec fn Assembler.describes(self, program: Program) -> Bool {
     and every range in @ranges {
       has_section(program.sections, range.start, range.end - range.start)
     }
-}
-
-pub proof fn keeps_what_it_has(earlier: Assembler, later: Assembler, program: Program) {
-  require later.extends(earlier), later.describes(program)
-
-  claim every at in 0..earlier.size() {
-    every instruction: Instruction {
-      if earlier.will_have(at, instruction) { program.code[at] == instruction }
-    }
-  }
-
-  claim every range in earlier.ranges {
-    has_section(program.sections, range.start, range.end - range.start)
-  }
 }

@@ -146,10 +146,6 @@ proof fn lands(
   claim view.leads_to(crossing.applied(view, registers, words))
 
   crosses(passage, view, core, first, last)
-  prove identical(
-    passage.crossed(view, core, first, last),
-    crossing.applied(view, registers, words),
-  )
 }
 
 proof fn crosses(passage: Passage, view: View, core: Int, first: Int, last: Int) {
@@ -159,10 +155,7 @@ proof fn crosses(passage: Passage, view: View, core: Int, first: Int, last: Int)
 
   claim view.leads_to(passage.crossed(view, core, first, last))
 
-  if last == first {
-    model.stays(view)
-    prove identical(passage.crossed(view, core, first, last), view)
-  } else {
+  if last > first {
     crosses(passage, view, core, first, last - 1)
     takes_step(passage, view, core, first, last - 1)
   }
@@ -209,16 +202,6 @@ proof fn takes_pop(passage: Passage, view: View, core: Int, first: Int, at: Int,
   expected = popped(before, core, passage.node, list)
 
   claim identical(after, expected)
-
-  (from, here) = (passage.points[first], passage.points[at])
-  node = passage.node_in(view, core, from)
-  prove passage.follows(at)
-  prove not passage.has_node(here) and passage.has_node(passage.points[at + 1])
-  prove if here.list_changes == from.list_changes { not passage.has_node(from) }
-  prove before.load(core + list) == node
-  prove before.load(node) == passage.rest_in(view, core, from)
-  prove after.words == expected.words
-  prove after.thread.frame.registers == expected.thread.frame.registers
 }
 
 proof fn takes_push(passage: Passage, view: View, core: Int, first: Int, at: Int, list: u32) {
@@ -234,12 +217,8 @@ proof fn takes_push(passage: Passage, view: View, core: Int, first: Int, at: Int
   claim identical(after, expected)
 
   (from, here) = (passage.points[first], passage.points[at])
-  node = passage.node_in(view, core, from)
   prove passage.follows(at)
-  prove passage.has_node(here) and not passage.has_node(passage.points[at + 1])
   prove if here.list_changes == from.list_changes { passage.has_node(from) }
-  prove before.thread.value(passage.node) == node
   prove before.load(core + list) == passage.rest_in(view, core, from)
   prove after.words == expected.words
-  prove after.thread.frame.registers == expected.thread.frame.registers
 }

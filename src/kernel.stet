@@ -150,7 +150,6 @@ pub fn Kernel.migrate(edit self, id: TaskId, core: Size) {
       @cores[from].queue.remove(edit @behind, id)
       @tasks[id].reassign(core)
       @cores[core].queue.push(edit @behind, id)
-      prove identical(world_of(self), world_of(old self))
     }
     :halted | :faulted(_, _) => {}
   }
@@ -161,7 +160,6 @@ pub fn Kernel.signal(edit self, id: TaskId) {
 
   proof world.stays(world_of(self))
   @tasks[id].send_signal()
-  prove identical(world_of(self), world_of(old self))
 }
 
 // Runs until every task has ended. If that takes too long, it fails, and can be called again.
@@ -179,20 +177,14 @@ pub fn Kernel.advance(edit self, ticks: Size) {
   @advance_under(edit no_strikes, ticks)
 }
 
-// The plain way to advance, which the proofs are about. running.stet has the fast one, and
-// worlds.tests compares the two.
+// The plain way to advance. running.stet has the fast one, and worlds.tests compares the two.
 pub fn Kernel.advance_by_ticks(edit self, ticks: Size) {
   proof world.stays(world_of(self))
   for _ in 0..ticks {
     invariant world_of(old self).runs_to(world_of(self))
 
     if @unfinished == 0 { return }
-    for core in 0..@cores.size {
-      invariant world_of(old self).runs_to(world_of(self))
-
-      @tick_core(core)
-    }
-
+    for core in 0..@cores.size { @tick_core(core) }
     @now += 1
   }
 }
@@ -277,7 +269,6 @@ fn Kernel.expire(edit self, id: TaskId, core: Size) {
   proof world.stays(world_of(self))
   if @cores[core].queue is :empty {
     @tasks[id].renew()
-    prove identical(world_of(self), world_of(old self))
   } else if not @tasks[id].may_extend() {
     @interrupt(id, :preemption, core)
   }

@@ -103,9 +103,7 @@ pub fn Memory.has_claims(self) -> Bool {
 pub fn Memory.undo_claims(edit self) {
   claim @words == (old self).undone()
 
-  for at, SavedWord { word, value, last_core } in @saved {
-    invariant @words == restored(old @words, @saved[..at])
-
+  for SavedWord { word, value, last_core } in @saved {
     @words[word] = value
     @last_core[word] = last_core
   }
@@ -116,16 +114,7 @@ pub fn Memory.undo_claims(edit self) {
 pub fn Memory.release_claims(edit self) {
   claim @words == old @words and not @has_claims()
 
-  for at, saved in @saved {
-    invariant every word, last in @claims {
-      if last.holder != 0 {
-        any later in at..@saved.size { @saved[later].word == word }
-      }
-    }
-
-    @claims[saved.word] = Claim {}
-  }
-
+  for saved in @saved { @claims[saved.word] = Claim {} }
   @saved.clear()
 }
 

@@ -165,11 +165,7 @@ pub spec fn View.leads_to(self, later: View) -> Bool {
   any acts: Acts { identical(@after_all(acts.list), later) }
 }
 
-pub proof fn stays(view: View) {
-  claim view.leads_to(view)
-
-  is_reached(view, Acts { list: [] })
-}
+pub proof fn stays(view: View) { claim view.leads_to(view) }
 
 proof fn is_reached(view: View, acts: Acts) { claim view.leads_to(view.after_all(acts.list)) }
 

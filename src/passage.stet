@@ -178,23 +178,9 @@ pub inline fn Passage.cross(
   }
 
   prove every view: View {
-    if view.holds(old registers, old memory.words) { @can_cross(view, core, from, to) }
-  }
-
-  prove every view: View {
-    if view.holds(old registers, old memory.words) {
-      memory.words == @crossed_words(view, core, from, to)
-    }
-  } by {
-    cases list_changes > 0, increments > 0, had_node
-  }
-
-  prove every view: View {
     if view.holds(old registers, old memory.words) {
       registers == @crossed_registers(view, core, from, to)
     }
-  } by {
-    cases list_changes > 0, increments > 0, had_node
   }
 
   prove every view: View {

@@ -86,9 +86,6 @@ fn jump_sources(code: [Instruction]) -> Map<Address, Sources> {
 
   var sources = Map<Address, Sources>()
   for at, instruction in code {
-    invariant every _, known in sources { known.first <= known.last < at }
-    invariant are_jumps(code, sources)
-
     target = instruction.target() else continue
     sources[target] = Sources { first: sources.get(target)?.first else at, last: at }
   }

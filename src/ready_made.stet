@@ -111,7 +111,7 @@ pub proof fn increments(start: View, view: View, core: Int, first: Int) {
     added = read.at(pc + 3).put(:r6, view.load(core + first) + 1)
     executes(start, view, read)
     executes(start, read, loaded)
-    executes(start, loaded, added)
+    executes(start, loaded, added)  // Each instruction has a step, though this one needs none.
     executes(start, added, incremented(view, core, first))
   }
 }
@@ -133,9 +133,7 @@ pub proof fn pops(start: View, view: View, core: Int, to: Register, first: Int) 
     loaded = read.at(pc + 2).put(to, node)
     executes(start, view, read)
     executes(start, read, loaded)
-    if node == 0 {
-      executes(start, loaded, popped(view, core, to, first))
-    } else {
+    if node != 0 {
       followed = loaded.at(pc + 4).put(:r6, view.load(node))
       executes(start, loaded, loaded.at(pc + 3))
       executes(start, loaded.at(pc + 3), followed)

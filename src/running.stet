@@ -25,8 +25,6 @@ internal fn Kernel.advance_under(edit self, edit strikes: Strikes, ticks: Size) 
   end = @now + ticks
   var round = min_round, ticks_apart = max_stretch, ticks_in_order = min_round
   while end - @now >= min_stretch and @unfinished > 0 {
-    invariant world_of(old self).runs_to(world_of(self))
-
     var stretch = Stretch {}
     if @try_apart(edit strikes, edit stretch, round, min(ticks_apart, end - @now)) {
       round = stretch.tick
@@ -102,24 +100,14 @@ fn Kernel.run_apart(
 
   proof world.stays(world_of(self))
   while stretch.tick < ticks and @unfinished > 0 {
-    invariant @keeps_undo(old self)
-    invariant world_of(old self).runs_to(world_of(self))
-
     until = min(max(2 * stretch.tick, first_round), ticks)
     while strikes.at - @now <= until and @unfinished > 0 {
-      invariant @keeps_undo(old self)
       invariant world_of(old self).runs_to(world_of(self))
 
       @strike_apart(edit strikes, edit stretch)
     }
 
-    for core in 0..@cores.size {
-      invariant @keeps_undo(old self)
-      invariant world_of(old self).runs_to(world_of(self))
-
-      @catch_up(core, until, edit stretch)
-    }
-
+    for core in 0..@cores.size { @catch_up(core, until, edit stretch) }
     stretch.tick = until
     if @log.is_large() { return }
   }
@@ -178,8 +166,6 @@ fn Kernel.advance_in_order(edit self, edit strikes: Strikes, end: Int) {
     quiet = min(end, strikes.at) - @now
     if quiet < min_stretch { @advance_by_ticks(quiet) } else { @run_in_order(quiet) }
     while strikes.at == @now {
-      invariant world_of(old self).runs_to(world_of(self))
-
       if @strike(edit strikes) is some((id, core)) { @migrate(id, core) }
     }
   }
@@ -196,8 +182,6 @@ fn Kernel.run_in_order(edit self, ticks: Tick) {
 
     var next: Int = ticks
     for core, edit time in due {
-      invariant world_of(old self).runs_to(world_of(self))
-
       if time == stretch.tick { time = @run_core(core, ticks, edit stretch, is_apart: false) }
       next = min(next, time)
     }

@@ -37,7 +37,6 @@ inline fn Task.run_steps(edit self, edit memory: Memory, from: Tick, until: Tick
 
   claim memory.undone() == (old memory).undone()
   claim (old self).view(old memory.words).leads_to(@view(memory.words))
-
   claim @has_noted_since(old self)
 
   spec start = @view(memory.words)

@@ -88,13 +88,7 @@ pub fn Steps.add_section(edit self, code: [Instruction], section: Section) {
     }
   }
 
-  spec marked = self
   if whole is not none and not @extend_passage(section.start) { @begin_passage(section.start) }
-  prove every sections: List<Section> {
-    if marked.are_for(code, sections + [section]) { @are_for(code, sections + [section]) }
-  } by {
-    keeps(marked, self, Source { code, sections: sections + [section] })
-  }
 }
 
 fn Steps.begin_passage(edit self, start: Address) {
@@ -195,13 +189,5 @@ pub spec fn Step.is_for(self, code: [Instruction], sections: [Section], at: Int)
     :increment(first) => is_increment(code, at, first) and has_section(sections, at, 4)
     :pop(to, first) => is_pop(code, at, to, first) and has_section(sections, at, 5)
     :push(node, first) => is_push(code, at, node, first) and has_section(sections, at, 4)
-  }
-}
-
-proof fn keeps(earlier: Steps, later: Steps, source: Source) {
-  require later.stays_right(earlier)
-
-  claim if earlier.are_for(source.code, source.sections) {
-    later.are_for(source.code, source.sections)
   }
 }

@@ -250,7 +250,6 @@ internal fn Task.tick(edit self, edit memory: Memory, costs: Costs) -> Outcome {
 // The restart comes first, so that the handler returns to the retry address.
 fn Task.deliver_signal(edit self, costs: Costs) {
   proved require @state is :running
-
   proved require @interrupted is none
 
   claim every words: List<Int> { (old self).view(words).leads_to(@view(words)) }

@@ -95,26 +95,15 @@ pub fn TaskLog.undo(edit self, edit tasks: [Task], edit behind: Links) {
 pub fn TaskLog.clear(edit self) {
   claim @is_empty()
 
-  for done, saved in @new_tasks {
+  for saved in @new_tasks {
     invariant every at, is_saved in @is_saved.items {
       if is_saved { is_listed(@new_tasks, @old_tasks, at) }
     }
 
-    invariant every earlier in @new_tasks[..done] { not @has(Int(earlier.id)) }
-
     @is_saved[saved.id] = false
   }
 
-  for done, saved in @old_tasks {
-    invariant every at, is_saved in @is_saved.items {
-      if is_saved { is_listed(@new_tasks, @old_tasks, at) }
-    }
-
-    invariant every earlier in @new_tasks { not @has(Int(earlier.id)) }
-    invariant every earlier in @old_tasks[..done] { not @has(Int(earlier.id)) }
-
-    @is_saved[saved.id] = false
-  }
+  for saved in @old_tasks { @is_saved[saved.id] = false }
 
   @new_tasks = []  // Tasks are only new once, so this gives back its memory.
   @old_tasks.clear()

@@ -127,7 +127,6 @@ pub proof fn goes_on(start: World, middle: World, end: World) {
     }
   } by {
     joins(start, earlier.moves, later.moves)
-    is_reached(start, History { moves: earlier.moves + later.moves })
   }
 }
 
