@@ -4,6 +4,7 @@
 - **Who is a repeated loser?** SPEC.md doesn't say. Here it's a task that has been restarted a set number of times, for any cause, since its last clean turn, which is one with a commit and no restart. Counting only back-to-back failures would almost never fire, since a restarted task begins its next turn at the retry address and commits at once.
 - **Is a task inside a range before its first instruction has run?** Here it is, as in Linux, once the instruction before the range has finished. It restarts, though it has no work to lose.
 - **May a range have stores before its last one?** Here it may, since a free list's push has to link its node first. A restart doesn't undo them, so they must only write words that the task owns. The package can't check that.
+- **Should a push check its node?** Here it doesn't, since that would cost every push a tick. `pop` gives 0 when the list is empty, and a task that pushes that 0 overwrites word 0 and loses whatever is on its core's list. So rule 4 is for tasks that only push nodes that they hold.
 
 ## Rules that must always hold
 1. If my task is preempted, migrated or signaled before its committing store, it restarts at its retry address.
@@ -18,6 +19,7 @@
 - A signal is delivered before the task's next instruction. While its handler runs, more signals wait, and they count as one. A task with no handler is restarted all the same.
 - A handler starts with the task's registers, and `resume` puts them all back. A restart puts none back.
 - A word outside memory, a sum that overflows or a `resume` outside the handler ends that task with a fault, and the others go on.
+- A task that halts or faults while it holds a node keeps it. The kernel doesn't put it back on a list.
 - Each core takes its own tasks in turn, and a task changes core only when it's migrated. A task that has a core to itself isn't interrupted by the timer.
 - Moving a task that's waiting is no interruption, and nor is a `yield`.
 - A task can't register a range that it's partway through.

@@ -101,18 +101,40 @@ bench/study/main.stet times a desk's study, with each kind of interruption about
 bench/main.stet times the lookup. Finding a section took 4 ns among 100, and 23 ns among a million, where it misses the cache.
 
 ## What's proved
-The proofs cover calls that return, and a kernel that's run by `advance_by_ticks`. That `advance`, `run` and `Noise.run` leave it in the same state is only tested. However it's run, it's proved that no task waits with a section half done, and that none owes more than the cap.
-- A task that's preempted, migrated or signaled in a section, before its commit, goes on from that section's retry address, and one retry is counted under that cause. Anywhere else, including just after the commit, it keeps its place and no retry is counted. No task ever waits, or runs its handler, with a section half done. A signal counts from when it's delivered.
-- The per-core counters sum to exactly the reported commits, on any number of cores and under any order of spawns, ticks and interruptions (proved.stet). That's for programs whose only writes are one `Counter`'s restartable increments. That `Counter` and `Assembler` emit such a program is only tested.
-- A task never owes more than the extension's cap, each tick past its slice is owed, and its next turn is shorter by exactly that much. It can only go past its slice as a repeated loser, inside a section, which is checked on every tick.
-- Every registered section meets the list above, a refused one leaves the program unchanged, and the lookup finds exactly the section that holds an address. A task never leaves its code.
+The proofs cover calls that return, and every way to run a kernel: `run`, `advance`, `advance_by_ticks` and `Noise.run`. They don't say that a run gets anywhere, or how long it takes.
+
+**Restarts**
+- A task that's preempted, migrated or signaled in a section, before its commit, goes on from that section's retry address, and one retry is counted under that cause. Anywhere else, including just after the commit, it keeps its place and no retry is counted. A signal counts from when it's delivered.
+- No task ever waits, or runs its handler, with a section half done. A running task has its core to itself, and a task never leaves its code.
+- The fast ways to run only do what the tasks' instructions would, one at a time and in some order, and count a commit exactly when a section's last store runs. A stretch that's undone leaves every task and word as it was. That the order is the one that `advance_by_ticks` takes is only tested.
+- `run` succeeds exactly if every task has ended.
+
+**Counters and free lists** (proved.stet). These are about restartable ones, on any number of cores, and under any order of spawns, registrations, runs and interruptions.
+- A counter's words go up by exactly its committed increments. That's in any programs, so long as nothing else writes those words.
+- Each node is on exactly one list, or is held by the one task that popped it. That's in any programs, so long as only their own core's pops and pushes write the lists' heads, and a task only pushes or writes a node that it holds. Handing a node straight to another task, or pushing a new one during a run, is outside the proof.
+- Both conditions are met if the programs only write by `increment`, `pop` and `push`, on counters, heads and nodes in different words, and push each node that they pop once, from the same register, after testing it for 0. proofs/careful.stet has that as a test of a program's text. The reported commits are then exactly the increments, pops and pushes, so with only counters, they're the sum of the totals. With one `FreeList`, `nodes` finds all of its nodes once every task has halted outside its handler.
+- `Counter` and `FreeList` emit the very sections that those proofs are about, and `finish` registers them unchanged. A loop and a handler made of increments, and of instructions that don't write, pass the test of the text. That a program with a free list passes it is only tested, on two examples.
+
+**Extensions**
+- A task's losses are its restarts since its last turn with a commit and no restart. If it has enough, is inside a section as its slice ends, and the cap isn't 0, the timer leaves it running. The extension then lasts just until it commits, leaves the section, restarts or reaches the cap, and if another task is waiting, the timer then preempts it.
+- A task never owes more than the cap, each tick past its slice is owed, and its next turn is shorter by exactly that much.
+
+**Sections**
+- `register` accepts a section exactly if it meets the list above and the task isn't partway through it. A refusal leaves the program and the kernel unchanged. The lookup finds exactly the section that holds an address.
+
+src/model.stet and src/world.stet are a small machine with no clock. The kernel's claims say that it only makes that machine's moves, and proofs/ proves the rules of any such moves. None of those files is compiled in.
+
+## What's checked as it runs
+A bug in one of these would panic.
+- On every tick, that a task only goes past its slice as a repeated loser inside a section.
+- That a task is waiting for the core that takes it, that a sprint stays in its code, and that the undo logs are empty as a stretch begins.
+- That a `Comparison`'s counters and lists came out right, under each guard.
 
 ## What's only tested
-- That the fast ways to run agree with `advance_by_ticks`. Generated programs, machines and noise are run both ways, and the whole kernels are compared, as are a `Comparison`'s reports.
-- That free lists never lose or repeat a node, and that the locks work. Three tasks on two cores are run under every placement of up to two interruptions, and three for the restartable counter. The same code without its sections fails that search.
-- That every valid section is accepted, against a plain search of the whole program.
-- When the timer fires, that a signal is delivered, and the order in which tasks run.
-- Who counts as a repeated loser, that one does get its extension, and that it ends at the commit.
-- The assembler, the noise, the costs and the report's other figures. Random runs are also watched from outside at every tick, and test/large.stet runs 200,000 sections, and 20,000 tasks on 256 cores.
+- That the fast ways to run agree with `advance_by_ticks` on the time and order of everything. Generated programs, machines and noise are run both ways, and the whole kernels are compared.
+- The shared lock's figures in a `Comparison`. They're compared with that lock's code on a real kernel, for a thousand small workloads, for the study's own, and for 200 with up to 5,000 rounds, 2,000 tasks or 256 cores (test/shared_lock.stet).
+- That the locks work. Three tasks on two cores are run under every placement of up to two interruptions, and forty on up to eight cores under noise. So are the sections, and the same code without them fails both.
+- That the timer fires as a slice ends, that a signal is delivered, the order in which tasks run, and that none drops out of its queue.
+- Which reason a refusal gives, where `Assembler` puts a retry address, the noise, the costs and the report's other figures. Random runs are also watched from outside at every tick, and test/large.stet runs 200,000 sections, and 20,000 tasks on 256 cores.
 
 Nothing promises that a task finishes. A section that's longer than a slice and its extension, or a storm of signals, can starve it, and `run` then fails with `StillRunning`. A core, task or label that doesn't exist, or a cap that isn't less than the slice, is the caller's mistake and panics.
