@@ -1,9 +1,9 @@
 // Ties any list of calls on a real kernel to the moves of the model.
-import /src/kernel { Config, Kernel, TaskId, world_of }
-import /src/noise { Noise }
-import /src/program { Program }
-import /src/section { Section }
-import /src/world { History, Move, World }
+import ../src/kernel { Config, Kernel, TaskId, world_of }
+import ../src/noise { Noise }
+import ../src/program { Program }
+import ../src/section { Section }
+import ../src/world { History, Move, World }
 
 // Everything that a caller can do to a kernel.
 pub type Call =

@@ -1,9 +1,9 @@
 // A test on a program's text that shows it meets the conditions in counters.stet and
 // free_lists.stet, however it's run. careful.tests tries it on real programs.
-import /src/instruction { Register }
-import /src/model { Frame, Thread }
-import /src/program { Program }
-import /src/ready_made { has_section, is_increment, is_pop, is_push }
+import ../src/instruction { Register }
+import ../src/model { Frame, Thread }
+import ../src/program { Program }
+import ../src/ready_made { has_section, is_increment, is_pop, is_push }
 
 // What a register has at some address, of the nodes that its task has popped.
 pub type Holding = nothing | node | node_or_zero

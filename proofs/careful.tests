@@ -1,6 +1,6 @@
 // A condition that no program met would make the proofs say nothing, so these try it on real ones.
-import /src/assembler { Assembler }
-import /src/per_core { Counter, FreeList }
+import ../src/assembler { Assembler }
+import ../src/per_core { Counter, FreeList }
 
 const orders = Counter { first: 0 }
 const fills = Counter { first: 4 }

@@ -1,8 +1,8 @@
 // Why a counter sums to its committed increments, in any program and under any moves of the model.
 // None of this is compiled.
-import /src/model { Thread }
-import /src/ready_made { is_in_increment }
-import /src/world { Move, World }
+import ../src/model { Thread }
+import ../src/ready_made { is_in_increment }
+import ../src/world { Move, World }
 
 pub spec fn total(world: World, first: Int) -> Int {
   if world.has_row(first) { world.words[first..first + world.cores].sum() } else { 0 }

@@ -1,9 +1,9 @@
 // Why programs that a Desk accepts keep all its counters and free lists right. The proof is that
 // each thread's registers hold just the nodes that its notes say.
-import /src/instruction { Register }
-import /src/model { Act, Frame, Thread, View }
-import /src/ready_made { is_in_increment, pop_in, push_in }
-import /src/world { Move, World }
+import ../src/instruction { Register }
+import ../src/model { Act, Frame, Thread, View }
+import ../src/ready_made { is_in_increment, pop_in, push_in }
+import ../src/world { Move, World }
 import ./careful { Desk, Notes }
 import ./counters { all_spare_counter, increments, is_increment_of, spares_counter }
 import ./free_lists { Hand, Ledger }

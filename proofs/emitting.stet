@@ -1,9 +1,9 @@
 // Why a finished program has the very sections that the other proofs are about.
-import /src/assembler { Assembler }
-import /src/instruction { Instruction }
-import /src/per_core { CallerRegister, Counter, FreeList }
-import /src/program { Program }
-import /src/ready_made { has_section, is_increment, is_pop, is_push }
+import ../src/assembler { Assembler }
+import ../src/instruction { Instruction }
+import ../src/per_core { CallerRegister, Counter, FreeList }
+import ../src/program { Program }
+import ../src/ready_made { has_section, is_increment, is_pop, is_push }
 import ./careful { Desk }
 
 pub type Operation = increment | pop(CallerRegister) | push(CallerRegister)

@@ -1,9 +1,9 @@
 // Why no node of a free list is lost or handed out twice, in any program and under any moves of the
 // model. A ledger says where each node is, and the proof is that memory always agrees with it.
-import /src/instruction { Register }
-import /src/model { Thread }
-import /src/ready_made { pop_in, push_in }
-import /src/world { Move, World }
+import ../src/instruction { Register }
+import ../src/model { Thread }
+import ../src/ready_made { pop_in, push_in }
+import ../src/world { Move, World }
 
 // Who popped a node, and into which register.
 pub spec data Hand { id: Int, is_in_handler: Bool, register: Register }

@@ -1,6 +1,6 @@
 // Ready-made per-core counters and free lists, guarded by a section or, for comparison, by a lock.
 // The code that they emit overwrites r5, r6 and r7.
-import /proofs/free_lists { Ledger }
+import ../proofs/free_lists { Ledger }
 import ./assembler { Assembler }
 import ./instruction { Register }
 import ./kernel { Kernel }
