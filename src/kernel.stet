@@ -253,6 +253,13 @@ fn Kernel.expire(edit self, id: TaskId, core: Size) {
 
   claim world_of(old self).runs_to(world_of(self))
 
+  // With its core to itself, it goes on.
+  claim if (old @cores)[core].queue is :empty {
+    @task(id).state is :running
+      and @task(id).pc() == (old self).task(id).pc()
+      and @task(id).stats == (old self).task(id).stats
+  }
+
   // With others waiting, it goes on untouched if it may be extended, and is otherwise preempted.
   claim if (old @cores)[core].queue is not :empty {
     if (old self).task(id).may_extend() {
