@@ -253,6 +253,8 @@ fn Kernel.expire(edit self, id: TaskId, core: Size) {
 
   claim world_of(old self).runs_to(world_of(self))
 
+  claim @cores[core].running is none or @cores[core].running == id
+
   // With its core to itself, it goes on.
   claim if (old @cores)[core].queue is :empty {
     @task(id).state is :running

@@ -249,6 +249,7 @@ inline fn Kernel.run_core(
 }
 
 inline fn Kernel.sprint(edit self, id: TaskId, from: Tick, until: Tick) -> Tick {
+  claim identical(@cores, old @cores)
   claim @keeps_undo(old self)
   claim world_of(old self).runs_to(world_of(self))
 
