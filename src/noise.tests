@@ -1,7 +1,10 @@
 import ./assembler { Assembler }
 import ./kernel { Config }
 import ./per_core { Counter }
+import ./program { Program }
 import ./report { Report }
+
+fn spinner() -> Frozen<Program> { Frozen.of(Program([:jump(0)])) }
 
 // There is only one task, so the timer never interrupts it.
 fn report_under(noise: Noise, max_ticks: Size = 1_000_000, cores: Size = 2) -> Report {
@@ -34,6 +37,16 @@ test "noise that's absent, very rare or impossible interrupts nothing" {
   expect report_under(Noise {}).stats.retries.total() == 0
   expect report_under(Noise { signal_every: Size.largest() }).stats.signals == 0
   expect report_under(Noise { migrate_every: 1 }, cores: 1).stats.retries.total() == 0
+}
+
+test "a run that's carried on in short pieces is still interrupted" {
+  var kernel = Kernel(Config { cores: 1 }, [])
+  id = kernel.spawn(spinner(), 0)
+  for _ in 0..1000 {
+    Noise { signal_every: 1000 }.run(edit kernel, max_ticks: 100) catch _ {}
+  }
+
+  expect 70 <= kernel.task(id).stats.signals <= 130
 }
 
 test "a storm that lets nothing finish runs out of time" {
