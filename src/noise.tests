@@ -1,8 +1,14 @@
+import random
+
 import ./assembler { Assembler }
+import ./budget { Policy }
 import ./kernel { Config }
+import ./memory { Costs }
 import ./per_core { Counter }
+import ./plain { below_any }
 import ./program { Program }
 import ./report { Report }
+import ./task { Task }
 
 fn spinner() -> Frozen<Program> { Frozen.of(Program([:jump(0)])) }
 
@@ -47,6 +53,44 @@ test "a run that's carried on in short pieces is still interrupted" {
   }
 
   expect 70 <= kernel.task(id).stats.signals <= 130
+}
+
+// The interruptions that these tasks have had, if only noise has ended their turns.
+fn strikes_on(tasks: [Task]) -> Int {
+  tasks.sum(task => task.stats.signals + task.budget.turns - Int(task.state is :running))
+}
+
+// Each margin is over six standard deviations.
+test "noise keeps its mean, and favors no core, however a run is divided" (seed: u32) {
+  var rng = random.new(seed)
+  mean = 1 + rng.below(20)
+  cause = Cause.all[rng.below(3)]
+  noise = match cause {
+    :preemption => Noise { seed, preempt_every: mean }
+    :migration => Noise { seed, migrate_every: mean }
+    :signal => Noise { seed, signal_every: mean }
+  }
+
+  // A core always has a task running, and nothing but the noise interrupts it.
+  policy = Policy { slice: Size.largest() }
+  var kernel = Kernel(Config { cores: 2, policy, costs: Costs { signal: 0, switch: 0 } }, [])
+  for task in 0..400 { kernel.spawn(spinner(), task % 2) }
+
+  longest = 1 + below_any(edit rng, [4, 40, 400])
+  var left = 1000 * mean
+  while left > 0 {
+    ticks = min(1 + rng.below(longest), left)
+    noise.run(edit kernel, ticks) catch _ {}
+    left -= ticks
+    if rng.chance(0.1) { kernel.advance(rng.below(10)) }
+  }
+
+  expect 800 <= strikes_on(kernel.tasks) <= 1200
+  if cause is not :migration {
+    for core in 0..2 {
+      expect 350 <= strikes_on(kernel.tasks.filter(task => task.core == core)) <= 650
+    }
+  }
 }
 
 test "a storm that lets nothing finish runs out of time" {
