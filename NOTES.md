@@ -24,3 +24,4 @@
 - Moving a task that's waiting is no interruption, and nor is a `yield`.
 - A task can't register a range that it's partway through.
 - An extension only puts off the timer. It ends when the task commits, leaves the range or is interrupted in another way, and it's owed even if the task didn't get to commit.
+- Noise keeps its means however a run is divided into calls. The same calls repeat a run, but dividing it differently gives other interruptions.

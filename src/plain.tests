@@ -6,14 +6,17 @@ import ./instruction { Ticks }
 import ./kernel { Kernel }
 import ./noise { Noise }
 import ./stats { Cause }
+import ./strikes { generator }
 
 data Source { cause: Cause, mean: Ticks, due_in: Int }
 
 pub fn run_plainly(noise: Noise, edit kernel: Kernel, max_ticks: Size) {
-  var rng = random.new(noise.seed), sources = List<Source>(), left = max_ticks
+  var rng = generator(noise.seed, kernel.now), sources = List<Source>(), left = max_ticks
   for at, found in [noise.preempt_every, noise.migrate_every, noise.signal_every] {
     mean = found else continue
-    sources.push(Source { cause: Cause.all[at], mean, due_in: gap(edit rng, mean) })
+    var due_in = gap(edit rng, mean)
+    if kernel.now > 0 { due_in = min(due_in, 1 + rng.below(2 * mean)) }
+    sources.push(Source { cause: Cause.all[at], mean, due_in })
   }
 
   while left > 0 and kernel.unfinished > 0 {

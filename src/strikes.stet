@@ -21,15 +21,23 @@ pub type Strikes {
   due: [Int; 3] = [end_of_time; 3],
 }
 
+// A run that starts later draws other numbers, and joins each kind's gap partway. So the means hold
+// even if a kernel is run a few ticks at a time.
 pub fn Strikes.new(noise: Noise, cores: CoreCount, now: Int) -> Strikes {
-  var strikes = Strikes { rng: random.new(noise.seed), cores }
+  var strikes = Strikes { rng: generator(noise.seed, now), cores }
   for cause in Cause.all {
     strikes.means[Int(cause)] = noise.mean(cause) else continue
-    strikes.due[Int(cause)] = now + strikes.gap(cause)
+    wait = if now == 0 { strikes.gap(cause) } else { strikes.rest_of_gap(cause) }
+    strikes.due[Int(cause)] = now + wait
   }
 
   strikes.choose()
   strikes
+}
+
+// The multiplier is any large odd number, so that nearby seeds and times don't share a generator.
+pub fn generator(seed: Int, now: Int) -> random.Rng {
+  random.new(seed +% now *% 0x2545_f491_4f6c_dd1d)
 }
 
 // Where the migration that's due sends its task. Ask once, and only if it found a task running,
@@ -47,6 +55,11 @@ pub fn Strikes.next(edit self) {
 }
 
 fn Strikes.gap(edit self, cause: Cause) -> Int { 1 + @rng.below(2 * @means[Int(cause)] - 1) }
+
+// What's left of a gap at a random time. Each length is as likely as it is that a gap reaches it.
+fn Strikes.rest_of_gap(edit self, cause: Cause) -> Int {
+  min(@gap(cause), 1 + @rng.below(2 * @means[Int(cause)]))
+}
 
 fn Strikes.choose(edit self) {
   @at = min(@due[0], min(@due[1], @due[2]))
