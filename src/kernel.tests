@@ -105,6 +105,14 @@ test "a waiting task can be moved from any place in its queue, and the rest keep
   }
 }
 
+test "a long queue can be spread over the cores in good time" {
+  var kernel = Kernel(Config { cores: 4 }, [])
+  program = worker(1)
+  ids = List.filled_by(200_000, _ => kernel.spawn(program, 0))
+  for at, id in reverse ids { kernel.migrate(id, at % 4) }
+  kernel.run(max_ticks: 50_000 * 102)
+}
+
 test "a section protects only the task that registered it" {
   var kernel = Kernel(Config { cores: 1, costs: free }, [0])
   program = Frozen.of(unprotected())
