@@ -1,6 +1,8 @@
 // The scheduler: cores that take their tasks in turn, all on one clock.
 part running
 
+import cost
+
 import ./budget { Policy }
 import ./memory { Costs, Memory, Tick, max_stretch }
 import ./noise { Noise }
@@ -12,6 +14,9 @@ import ./strikes { Strikes }
 import ./task { Task }
 import ./task_log { TaskLog }
 import ./world { World }
+
+// A limit on an interruption's work, however many tasks, cores and sections there are.
+const few_steps = 100
 
 pub type CoreCount = Size where it >= 1
 
@@ -122,6 +127,7 @@ pub fn Kernel.register(
 
 // Ends a running task's turn now, as more urgent work would. Any other task is left alone.
 pub fn Kernel.preempt(edit self, id: TaskId) {
+  claim cost.steps() <= few_steps
   claim @keeps_undo(old self)
   claim if (old self).task(id).state is :running {
     (old self).task(id).is_redirected(:preemption, @task(id).pc(), @task(id).stats.retries)
@@ -135,6 +141,7 @@ pub fn Kernel.preempt(edit self, id: TaskId) {
 pub fn Kernel.migrate(edit self, id: TaskId, core: Size) {
   require core < @config.cores
 
+  claim cost.steps() <= few_steps
   claim identical(@memory, old @memory)
   claim if (old @log).has(Int(id)) { @keeps_undo(old self) }
   claim if (old self).task(id).state is :running and (old self).task(id).core != core {
@@ -156,6 +163,7 @@ pub fn Kernel.migrate(edit self, id: TaskId, core: Size) {
 }
 
 pub fn Kernel.signal(edit self, id: TaskId) {
+  claim cost.steps() <= few_steps
   claim if (old self).task(id).state is :running { @keeps_undo(old self) }
 
   proof world.stays(world_of(self))
