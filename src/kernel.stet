@@ -7,7 +7,7 @@ import ./budget { Policy }
 import ./memory { Costs, Memory, Tick, max_stretch }
 import ./noise { Noise }
 import ./program { Program }
-import ./queue { Links, Queue }
+import ./queue { Link, Links, Queue }
 import ./section { BadSection, Section, default_max_length }
 import ./stats { Cause }
 import ./strikes { Strikes }
@@ -48,7 +48,7 @@ pub type Kernel {
   pub readonly tasks: List<Task> = [],
   memory: Memory,
   cores: List<Core>,
-  behind: Links = SideTable(),
+  links: Links = SideTable(),
   log: TaskLog = TaskLog(),
 }
   // A running task has its core to itself.
@@ -95,9 +95,9 @@ pub fn Kernel.spawn(
 
   @tasks.push(Task(program, core, argument, @config.policy))
   id = TaskId.at(@tasks, @tasks.size - 1)
-  @behind.push(id)
+  @links.push(Link { ahead: id, behind: id })
   @log.add_task()
-  @cores[core].queue.push(edit @behind, id)
+  @cores[core].queue.push(edit @links, id)
   @unfinished += 1
   id
 }
@@ -154,9 +154,9 @@ pub fn Kernel.migrate(edit self, id: TaskId, core: Size) {
   match @task(id).state {
     :running => @interrupt(id, :migration, core)
     :waiting => {
-      @cores[from].queue.remove(edit @behind, id)
+      @cores[from].queue.remove(edit @links, id)
       @tasks[id].reassign(core)
-      @cores[core].queue.push(edit @behind, id)
+      @cores[core].queue.push(edit @links, id)
     }
     :halted | :faulted(_, _) => {}
   }
@@ -224,7 +224,7 @@ inline fn Kernel.tick_task(edit self, id: TaskId, core: Size) {
     :ran => {}
     :yielded => {
       @cores[core].vacate(@config.costs)
-      @cores[core].queue.push(edit @behind, id)
+      @cores[core].queue.push(edit @links, id)
     }
     :ended => {
       @cores[core].vacate(@config.costs)
@@ -245,7 +245,7 @@ fn Kernel.dispatch(edit self, core: Size) -> TaskId? {
   claim identical(@log, old @log)
 
   proof world.stays(world_of(self))
-  id = try @cores[core].queue.pop(@behind)
+  id = try @cores[core].queue.pop(@links)
   @tasks[id].dispatch(core)
   @cores[core].running = id
   proof world.moves_once(world_of(old self), :dispatch(Int(id), core))
@@ -297,7 +297,7 @@ fn Kernel.interrupt(edit self, id: TaskId, cause: Cause, next_core: Size) {
   core = @task(id).core
   @tasks[id].interrupt(cause, next_core)
   @cores[core].vacate(@config.costs)
-  @cores[next_core].queue.push(edit @behind, id)
+  @cores[next_core].queue.push(edit @links, id)
   proof one_runs(old self, id, self)
 }
 

@@ -105,12 +105,41 @@ test "a waiting task can be moved from any place in its queue, and the rest keep
   }
 }
 
+type Shuffle = move(task: u8, core: u8) | tick
+
+test "tasks take their turns as plain lists would have them, however they're moved" (
+  steps: List<Shuffle>,
+) {
+  var kernel = Kernel(Config { cores: 2, costs: free }, [])
+  yielder = Frozen.of(Program([:yield, :jump(0)]))
+  ids = List.filled_by(6, _ => kernel.spawn(yielder, 0))
+  var queues: List<List<TaskId>> = [ids, []]
+  for step in steps + List.filled(2 * ids.size, Shuffle.tick) {
+    match step {
+      :move(task, core) => {
+        (id, to) = (ids[task % 6], Int(core % 2))
+        kernel.migrate(id, to)
+        if queues[1 - to].find(id) is some(at) { queues[to].push(queues[1 - to].remove(at)) }
+      }
+      :tick => {
+        before = copy kernel.tasks
+        kernel.advance(1)
+        for edit queue in queues {
+          id = queue.first() else continue
+          expect kernel.task(id).stats.ticks == before[Int(id)].stats.ticks + 1
+          if kernel.task(id).state is :waiting { queue.push(queue.remove(0)) }
+        }
+      }
+    }
+  }
+}
+
 test "a long queue can be spread over the cores in good time" {
   var kernel = Kernel(Config { cores: 4 }, [])
   program = worker(1)
   ids = List.filled_by(200_000, _ => kernel.spawn(program, 0))
   for at, id in reverse ids { kernel.migrate(id, at % 4) }
-  kernel.run(max_ticks: 50_000 * 102)
+  expect kernel.run(max_ticks: 50_000 * 102) succeeds
 }
 
 test "a section protects only the task that registered it" {

@@ -69,14 +69,14 @@ fn Kernel.try_apart(
       if earlier.running is some(id) { @log.has(Int(id)) }
     }
 
-    if core.running is some(id) { @log.save(id, @tasks, @behind) }
+    if core.running is some(id) { @log.save(id, @tasks, @links) }
   }
 
   @run_apart(edit strikes, edit stretch, round, ticks) catch _ {
     (@cores, @unfinished, @switch_ticks, strikes) = before
     @memory.undo_claims()
-    @log.undo(edit @tasks, edit @behind)
-    for core in @cores { core.queue.cut_off(edit @behind) }
+    @log.undo(edit @tasks, edit @links)
+    for core in @cores { core.queue.cut_off(edit @links) }
     return false
   }
 
@@ -214,9 +214,9 @@ inline fn Kernel.run_core(
     clock += @take_switch(core)
     if clock >= until { break }
     if is_apart and @cores[core].running is none and @cores[core].queue is :tasks(next, _) {
-      @log.save(next, @tasks, @behind)
-      @tasks.prefetch(Int(@behind[next]))
-      @behind.items.prefetch(Int(@behind[next]))
+      @log.save(next, @tasks, @links)
+      @tasks.prefetch(Int(@links[next].behind))
+      @links.items.prefetch(Int(@links[next].behind))
     }
 
     id = @cores[core].running else @dispatch(core) else break

@@ -1,11 +1,11 @@
 // Keeps each task as it was before it first ran in a stretch, so that the stretch can be undone.
 import ./kernel { TaskId }
-import ./queue { Links }
+import ./queue { Link, Links }
 import ./task { Task }
 
 // A task that had never run can be made again from its core and its argument.
-data NewTask { id: TaskId, behind: TaskId, core: Size, argument: Int }
-data OldTask { id: TaskId, behind: TaskId, task: Task }
+data NewTask { id: TaskId, link: Link, core: Size, argument: Int }
+data OldTask { id: TaskId, link: Link, task: Task }
 
 pub type TaskLog {
   is_saved: SideTable<TaskId, Bool> = SideTable(),
@@ -31,7 +31,7 @@ pub fn TaskLog.is_empty(self) -> Bool {
 // Whether to end the stretch soon, so that the log stays in the cache.
 pub fn TaskLog.is_large(self) -> Bool { @old_tasks.size > 1000 }
 
-pub inline fn TaskLog.save(edit self, id: TaskId, tasks: [Task], behind: Links) {
+pub inline fn TaskLog.save(edit self, id: TaskId, tasks: [Task], links: Links) {
   claim @has(Int(id))
   claim every at in 0..tasks.size {
     if (old self).has(at) { @has(at) }
@@ -41,19 +41,19 @@ pub inline fn TaskLog.save(edit self, id: TaskId, tasks: [Task], behind: Links) 
     if (old self).undoes(tasks, before) { @undoes(tasks, before) }
   }
 
-  if not @is_saved[id] { @add(id, tasks[Int(id)], behind[id]) }
+  if not @is_saved[id] { @add(id, tasks[Int(id)], links[id]) }
 }
 
-fn TaskLog.add(edit self, id: TaskId, task: Task, behind: TaskId) {
+fn TaskLog.add(edit self, id: TaskId, task: Task, link: Link) {
   @is_saved[id] = true
   if task.is_new() {
-    @new_tasks.push(NewTask { id, behind, core: task.core, argument: task.value(:r0) })
+    @new_tasks.push(NewTask { id, link, core: task.core, argument: task.value(:r0) })
   } else {
-    @old_tasks.push(OldTask { id, behind, task })
+    @old_tasks.push(OldTask { id, link, task })
   }
 }
 
-pub fn TaskLog.undo(edit self, edit tasks: [Task], edit behind: Links) {
+pub fn TaskLog.undo(edit self, edit tasks: [Task], edit links: Links) {
   claim every before: List<Task> {
     if (old self).undoes(old tasks, before) { identical(tasks, before) }
   }
@@ -69,7 +69,7 @@ pub fn TaskLog.undo(edit self, edit tasks: [Task], edit behind: Links) {
 
     edit task = tasks[Int(saved.id)]
     task = Task(task.program, saved.core, saved.argument, task.budget.policy)
-    behind[saved.id] = saved.behind
+    links[saved.id] = saved.link
   }
 
   for done, saved in @old_tasks {
@@ -86,7 +86,7 @@ pub fn TaskLog.undo(edit self, edit tasks: [Task], edit behind: Links) {
     }
 
     tasks[Int(saved.id)] = saved.task
-    behind[saved.id] = saved.behind
+    links[saved.id] = saved.link
   }
 
   @clear()
