@@ -1,0 +1,19 @@
+// Tasks that share a program still share it after a section has been refused to each.
+import rseq { Assembler, Config, Counter, Kernel }
+import unix { Process }
+
+fn main() -> u8 {
+  var code = Assembler(), kernel = Kernel(Config {}, [])
+  for _ in 0..2000 { Counter { first: 0 }.increment(edit code) }
+  code.emit(:halt)
+  program = code.finish()
+  for _ in 0..1000 {
+    id = kernel.spawn(program, core: 0)
+    kernel.register(id, program.sections[0]) catch _ { continue }
+    panic("a section overlaps itself")
+  }
+
+  :ok(_, _, peak) = Process.resource_usage() else panic("a process can see its own memory")
+  Console.print("{kernel.tasks.size} tasks in {peak / 1_000_000} MB")
+  if peak < 100_000_000 { 0 } else { 1 }
+}
