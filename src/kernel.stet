@@ -111,6 +111,7 @@ pub fn Kernel.register(
 ) fails BadSection {
   claim succeeds == (old self).task(id).allows(section, max_length)
   claim if fails { identical(self, old self) }
+  claim if fails { cost.memory() == 0 }
   claim if succeeds {
     @task(id).program.sections == (old self).task(id).program.sections + [section]
   }
