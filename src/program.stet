@@ -125,7 +125,7 @@ pub fn Program.register(edit self, section: Section, max_length: Size = default_
   @steps.add_section(@code, section)
 }
 
-fn Program.check(self, section: Section, max_length: Size) fails BadSection {
+internal fn Program.check(self, section: Section, max_length: Size) fails BadSection {
   claim succeeds == @allows(section, max_length)
   claim if succeeds {
     is_safe(@code, @handler, section)

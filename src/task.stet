@@ -104,6 +104,9 @@ internal fn Task.register(edit self, section: Section, max_length: Size) fails B
   // What the task has read so far wasn't protected, so it mustn't go on to commit it.
   if section.is_midway(@context.pc) { fail :entered_midway(@context.pc) }
   if @interrupted is some(saved) and section.is_midway(saved.pc) { fail :entered_midway(saved.pc) }
+
+  // Editing a shared program copies it, so a refusal has to come first.
+  @program.check(section, max_length)
   @program.edit_value(program => program.register(section, max_length))
 }
 
