@@ -2,7 +2,14 @@
 import rseq { Assembler, Config, Counter, Kernel }
 import unix { Process }
 
+// It starts at the peak of whatever launched this process, so only its growth means anything.
+fn peak_memory() -> Int {
+  :ok(_, _, bytes) = Process.resource_usage() else panic("a process can see its own memory")
+  bytes
+}
+
 fn main() -> u8 {
+  before = peak_memory()
   var code = Assembler(), kernel = Kernel(Config {}, [])
   for _ in 0..2000 { Counter { first: 0 }.increment(edit code) }
   code.emit(:halt)
@@ -13,7 +20,7 @@ fn main() -> u8 {
     panic("a section overlaps itself")
   }
 
-  :ok(_, _, peak) = Process.resource_usage() else panic("a process can see its own memory")
-  Console.print("{kernel.tasks.size} tasks in {peak / 1_000_000} MB")
-  if peak < 100_000_000 { 0 } else { 1 }
+  growth = peak_memory() - before
+  Console.print("{kernel.tasks.size} tasks took {growth / 1_000_000} MB")
+  if growth < 100_000_000 { 0 } else { 1 }
 }
