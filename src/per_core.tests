@@ -179,3 +179,25 @@ test "a list that loops or leaves memory is reported" {
   kernel = Kernel(Config { cores: 1 }, [1, next])
   expect FreeList { first: 0 }.nodes(kernel) fails BrokenList { node: next }
 }
+
+test "a counter under a shared lock totals its one word, and not its neighbors" {
+  counter = Counter { first: 0, guard: :shared_lock(1) }
+  var code = Assembler(), kernel = Kernel(Config { cores: 4 }, [0, 0, 70, 7])
+  counter.increment(edit code)
+  code.emit(:halt)
+  kernel.spawn(code.finish(), core: 3)
+  kernel.run(max_ticks: 100)
+  expect counter.total(kernel) == 1
+}
+
+test "a core can pop the node that it was stocked with, under a shared lock too" {
+  list = FreeList { first: 0, guard: :shared_lock(2) }
+  var code = Assembler(), words = [0, 0, 0, 0]
+  list.stock(edit words, core: 1, node: 3)
+  list.pop(edit code, :r1)
+  code.emit(:halt)
+  var kernel = Kernel(Config { cores: 2 }, words)
+  id = kernel.spawn(code.finish(), core: 1)
+  kernel.run(max_ticks: 100)
+  expect kernel.task(id).value(:r1) == 3
+}
