@@ -201,3 +201,32 @@ test "a core can pop the node that it was stocked with, under a shared lock too"
   kernel.run(max_ticks: 100)
   expect kernel.task(id).value(:r1) == 3
 }
+
+// Other data fills every word that the guard's description leaves free.
+test "under any guard, the host sees just the data that the tasks do" (seed: u32) {
+  var rng = random.new(seed)
+  cores = 1 + rng.below(4)
+  guard = [Guard.restart, :core_lock(8), :shared_lock(8)][rng.below(3)]
+  (list, counter) = (FreeList { first: 0, guard }, Counter { first: 4, guard })
+  var words = List.filled_by(20, _ => 1 + rng.below(19))
+  for first in [0, 4, 8] {
+    words[first..first + if guard is :shared_lock(_) { 1 } else { cores }].fill(0)
+  }
+
+  var code = Assembler()
+  list.pop(edit code, :r1)
+  counter.increment(edit code)
+  code.emit(:halt)
+
+  // Each task is on a core that has been given a node for it.
+  nodes = List.filled_by(rng.below(9), at => 12 + at)
+  homes = nodes.map(_ => rng.below(cores))
+  for at, node in nodes { list.stock(edit words, homes[at], node) }
+  var kernel = Kernel(Config { cores }, words)
+  for core in homes { kernel.spawn(code.finish(), core) }
+  expect list.nodes(kernel) == Set.of(nodes) and counter.total(kernel) == 0
+
+  kernel.run(max_ticks: 100_000)
+  expect kernel.tasks.map(task => task.value(:r1)).sorted() == nodes
+  expect list.nodes(kernel).is_empty() and counter.total(kernel) == nodes.size
+}
