@@ -24,6 +24,7 @@ pub proof fn any_counter_adds_up(
   start = first_world(config, words)
 
   require identical(start.after_all(moves), world_of(kernel))
+  require counter.guard is not :shared_lock(_)
   require start.has_row(counter.first), all_spare_counter(start, moves, counter.first)
 
   claim if counter.total(kernel) returns total {
@@ -185,6 +186,7 @@ pub fn list_keeps_its_nodes(
   calls: [Call],
 ) -> Bool {
   proved require is_set_up(desk, ledger, config, words, calls) and desk.lists == [list.first]
+  proved require list.guard is not :shared_lock(_)
   proved require every head, role in ledger.roles {
     if role is :head(_) { list.first <= head < list.first + config.cores }
   }

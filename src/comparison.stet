@@ -90,23 +90,24 @@ fn check_data(workload: Workload, kernel: Kernel) {
 fn first_words(strategy: Strategy, workload: Workload, cores: CoreCount) -> List<Int> {
   var words = List.filled(2 * cores + workload.tasks, 0)
   if workload.job is :free_lists {
-    for task in 0..workload.tasks {
-      core = if strategy is :shared_lock { 0 } else { task % cores }
-      FreeList { first: 0 }.stock(edit words, core, node: 2 * cores + task)
-    }
+    list = FreeList { first: 0, guard: guard_for(strategy, cores) }
+    for task in 0..workload.tasks { list.stock(edit words, task % cores, node: 2 * cores + task) }
   }
 
   words
 }
 
-fn kernel_for(strategy: Strategy, workload: Workload, config: Config) -> Kernel {
-  cores = config.cores
-  guard: Guard = match strategy {
+fn guard_for(strategy: Strategy, cores: CoreCount) -> Guard {
+  match strategy {
     :restart => :restart
     :core_lock => :core_lock(cores)
     :shared_lock => :shared_lock(cores)
   }
+}
 
+fn kernel_for(strategy: Strategy, workload: Workload, config: Config) -> Kernel {
+  cores = config.cores
+  guard = guard_for(strategy, cores)
   var kernel = Kernel(config, first_words(strategy, workload, cores))
   program = program_for(workload, Counter { first: 0, guard }, FreeList { first: 0, guard })
   for task in 0..workload.tasks {

@@ -3,13 +3,22 @@
 import ../proofs/free_lists { Ledger }
 import ./assembler { Assembler }
 import ./instruction { Register }
-import ./kernel { Kernel }
+import ./kernel { CoreCount, Kernel }
 
 // A lock is a word that starts as 0. A signal handler mustn't take one that its task may hold.
 pub type Guard =
   | restart
-  | core_lock(first: Size)   // Each core has a lock, at `first` plus its number.
-  | shared_lock(word: Size)  // All cores use one lock, and core 0's data.
+  | core_lock(first: Size)  // Each core has a lock, at `first` plus its number.
+  // All cores use one lock, and core 0's data, which needs just one word.
+  | shared_lock(word: Size)
+
+// The number of the core whose data this one uses.
+fn Guard.slot_of(self, core: Size) -> Size {
+  if self is :shared_lock(_) { 0 } else { core }
+}
+
+// How many words a counter, or the heads of a free list, take.
+fn Guard.slots(self, cores: CoreCount) -> Size { @slot_of(cores - 1) + 1 }
 
 internal const slot = Register.r7  // The number of the core whose data is in use.
 internal const scratch = Register.r6
@@ -38,12 +47,16 @@ pub fn Counter.increment(self, edit code: Assembler) {
 }
 
 pub fn Counter.total(self, kernel: Kernel) -> Int {
-  kernel.words()[@first..@first + kernel.config.cores].sum()
+  kernel.words()[@first..@first + @guard.slots(kernel.config.cores)].sum()
 }
 
 // Each core's list starts at the word at `first` plus its number. A node is the number of a word,
 // which holds the next node while it's on a list. 0 ends a list, so word 0 can't be a node.
 pub data FreeList { first: Size, guard: Guard = :restart }
+
+fn FreeList.head(self, core: Size) -> Int { @first + @guard.slot_of(core) }
+
+fn FreeList.end_of_heads(self, kernel: Kernel) -> Int { @first + @guard.slots(kernel.config.cores) }
 
 // Takes a node from this core's list, or gives 0 if that's empty.
 pub fn FreeList.pop(self, edit code: Assembler, to: CallerRegister) {
@@ -85,19 +98,19 @@ pub fn FreeList.push(self, edit code: Assembler, node: CallerRegister) {
   })
 }
 
-// Links a node into a core's list, in the memory that a kernel is going to start with.
+// Links a node into the list that a core uses, in the memory that a kernel is going to start with.
 pub fn FreeList.stock(self, edit words: [Int], core: Size, node: Size) {
   require node > 0
 
   claim every ledger: Ledger {
     if ledger.describes(old words)
-        and ledger.role(@first + core) is :head(_)
+        and ledger.role(@head(core)) is :head(_)
         and ledger.role(node) is :other {
-      ledger.pushed(@first + core, node).describes(words)
+      ledger.pushed(@head(core), node).describes(words)
     }
   }
 
-  words[node] = replace(edit words[@first + core], node)
+  words[node] = replace(edit words[@head(core)], node)
 }
 
 pub data BrokenList { node: Int }
@@ -113,14 +126,14 @@ pub fn FreeList.nodes(self, kernel: Kernel) -> Set<Int> fails BrokenList {
   claim every ledger: Ledger {
     if @is_described(kernel, ledger) {
       succeeds and every node: Int {
-        result.has(node) == ledger.is_listed(node, @first, @first + kernel.config.cores)
+        result.has(node) == ledger.is_listed(node, @first, @end_of_heads(kernel))
       }
     }
   }
 
   words = kernel.words()
   var nodes = Set<Int>()
-  for core, head in words[@first..@first + kernel.config.cores] {
+  for core, head in words[@first..@end_of_heads(kernel)] {
     invariant every ledger: Ledger {
       if @is_described(kernel, ledger) {
         every node: Int {
@@ -153,7 +166,7 @@ pub fn FreeList.nodes(self, kernel: Kernel) -> Set<Int> fails BrokenList {
 }
 
 spec fn FreeList.is_described(self, kernel: Kernel, ledger: Ledger) -> Bool {
-  ledger.describes(kernel.words()) and ledger.has_list(@first, kernel.config.cores)
+  ledger.describes(kernel.words()) and ledger.has_list(@first, @guard.slots(kernel.config.cores))
 }
 
 // How often a task tries the shared lock before it supposes that the holder isn't running.
