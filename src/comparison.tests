@@ -46,6 +46,11 @@ test "work that doesn't finish in time isn't measured" {
   ) fails StillRunning { tasks: 16 }
 }
 
+test "nor is work that could never be counted" {
+  workload = Workload { job: :counters, tasks: 200, rounds: Size.largest() }
+  expect Comparison.of(workload, Config {}, Noise {}, 1000) fails StillRunning { tasks: 200 }
+}
+
 // Most of these machines are ones that contention.stet can model, and some only just.
 fn any_config(edit rng: random.Rng) -> Config {
   (cache_miss, exchange) = (below_any(edit rng, [2, 8, 50]), below_any(edit rng, [2, 8, 30]))

@@ -245,3 +245,11 @@ test "work and turns that are longer than a stretch are timed exactly" {
   Noise {}.run(edit kernel, Size.largest())
   expect kernel.now == 2 * ((1 << 34) + 1) + 5 * 100 and kernel.switch_ticks == 5 * 100
 }
+
+test "a switch that outlasts the run is only counted up to its end" {
+  var kernel = Kernel(Config { cores: 256, costs: Costs { switch: Size.largest() } }, [])
+  for core in 0..256 { kernel.spawn(worker(9), core) }
+  kernel.spawn(worker(9), 0)
+  kernel.advance(100)
+  expect kernel.switch_ticks == 256 * 90
+}
