@@ -75,7 +75,16 @@ fn check_measurement(strategy: Strategy, seed: Int) {
 
   config = any_config(edit rng)
   noise = any_noise(edit rng)
-  max_ticks = below_any(edit rng, [3000, 50_000, 50_000])
+  check_run(strategy, workload, config, noise, below_any(edit rng, [3000, 50_000, 50_000]))
+}
+
+fn check_run(
+  strategy: Strategy,
+  workload: Workload,
+  config: Config,
+  noise: Noise,
+  max_ticks: Size,
+) {
   var kernel = kernel_for(strategy, workload, config)
   run_plainly(noise, edit kernel, max_ticks)
   if kernel.unfinished > 0 {
@@ -98,6 +107,50 @@ test "any measurement is that of a kernel that's run plainly" (strategy: Strateg
 test "a thousand fixed workloads cost the shared lock what they do plainly" {
   set_time_limit(120s)
   for seed in 0..1000 { check_measurement(:shared_lock, seed) }
+}
+
+// A small number, one at the edge of 32 bits, or the largest that a setting can be.
+fn any_size(edit rng: random.Rng) -> Ticks {
+  [1, 1, 2 + rng.below(9), (1 << 32) - 1, 1 << 32, Size.largest(), Size.largest()][rng.below(7)]
+}
+
+test "a short run goes as a plain one does, however large its settings are" (seed: u32) {
+  var rng = random.new(seed)
+  slice = any_size(edit rng)
+  config = Config {
+    cores: [1, 3, 200][rng.below(3)],
+    policy: Policy { slice, extension_cap: slice - 1, losses_to_qualify: any_size(edit rng) - 1 },
+    costs: Costs {
+      cache_miss: any_size(edit rng),
+      atomic: any_size(edit rng),
+      signal: any_size(edit rng),
+      switch: any_size(edit rng),
+    },
+  }
+
+  workload = Workload {
+    job: Job.all[rng.below(2)],
+    tasks: [1, 3, 200][rng.below(3)],
+    rounds: any_size(edit rng),
+    work: any_size(edit rng),
+  }
+
+  noise = Noise {
+    seed: [Int.min_value(), seed, Int.max_value()][rng.below(3)],
+    preempt_every: any_size(edit rng),
+    migrate_every: any_size(edit rng),
+    signal_every: any_size(edit rng),
+  }
+
+  for strategy in Strategy.all {
+    check_run(strategy, workload, config, noise, max_ticks: 200)
+    var fast = kernel_for(strategy, workload, config), plain = copy fast
+    for _ in 0..2 {
+      noise.run(edit fast, 100) catch _ {}
+      run_plainly(noise, edit plain, 100)
+      expect fast == plain
+    }
+  }
 }
 
 // test/shared_lock.stet would otherwise compare a kernel with a kernel.
