@@ -22,6 +22,9 @@ pub data Workload {
   work: Ticks = 20,  // What a task computes by itself in each round.
 }
 
+// This may overflow for a workload that hasn't been run to its end.
+fn Workload.all_rounds(self) -> Int { @tasks * @rounds }
+
 pub table Strategy | title: Str {
   restart          | "restartable"
   core_lock        | "lock per core"
@@ -57,12 +60,11 @@ fn measure(
   noise: Noise,
   max_ticks: Size,
 ) -> Measurement fails StillRunning {
-  rounds = workload.tasks * workload.rounds
   (report, pushes) = if strategy is :shared_lock and contention.can_model(config) {
     start = first_words(strategy, workload, config.cores)
     (modeled, words) = contention.run(workload, config, start, noise, max_ticks)
     check_data(workload, Kernel(config, words))
-    (modeled, if workload.job is :free_lists { rounds } else { 0 })
+    (modeled, if workload.job is :free_lists { workload.all_rounds() } else { 0 })
   } else {
     var kernel = kernel_for(strategy, workload, config)
     noise.run(edit kernel, max_ticks)
@@ -70,15 +72,15 @@ fn measure(
     (Report.of(kernel), kernel.tasks.sum(task => task.value(:r2)))
   }
 
-  operations = rounds + pushes
-  overhead = report.busy_ticks() - rounds * workload.work
+  operations = workload.all_rounds() + pushes
+  overhead = report.busy_ticks() - workload.all_rounds() * workload.work
   Measurement { strategy, operations, ticks_per_operation: F64(overhead) / F64(operations), report }
 }
 
 // A cost would mean nothing if the work had come out wrong.
 fn check_data(workload: Workload, kernel: Kernel) {
   is_intact = match workload.job {
-    :counters => Counter { first: 0 }.total(kernel) == workload.tasks * workload.rounds
+    :counters => Counter { first: 0 }.total(kernel) == workload.all_rounds()
     :free_lists => (FreeList { first: 0 }.nodes(kernel).size catch _ { -1 }) == workload.tasks
   }
 

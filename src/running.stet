@@ -211,7 +211,7 @@ inline fn Kernel.run_core(
     invariant if is_apart { @keeps_undo(old self) }
     invariant world_of(old self).runs_to(world_of(self))
 
-    clock += @take_switch(core)
+    clock += @take_switch(core, until - clock)
     if clock >= until { break }
     if is_apart and @cores[core].running is none and @cores[core].queue is :tasks(next, _) {
       @log.save(next, @tasks, @links)
@@ -258,14 +258,15 @@ inline fn Kernel.sprint(edit self, id: TaskId, from: Tick, until: Tick) -> Tick 
   reached
 }
 
-// Counts the whole of a core's switch at once, and returns its length.
-fn Kernel.take_switch(edit self, core: Size) -> Size {
-  ticks = replace(edit @cores[core].switching, 0)
+// Counts as much of a core's switch as there's time for, and returns its length.
+fn Kernel.take_switch(edit self, core: Size, time_left: Size) -> Size {
+  ticks = min(@cores[core].switching, time_left)
+  @cores[core].switching -= ticks
   @switch_ticks += ticks
   ticks
 }
 
-// A core whose clock is past the end is switching, and gets back the ticks that it hasn't spent.
+// A core that went on switching after the last task had ended gets those ticks back.
 fn Kernel.end_stretch(edit self, stretch: Stretch) {
   ticks = if @unfinished == 0 { stretch.last_end } else { stretch.tick }
   for edit core in @cores {
