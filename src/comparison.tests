@@ -153,6 +153,16 @@ test "a short run goes as a plain one does, however large its settings are" (see
   }
 }
 
+// With this seed, no task comes to a core that one has left, so all finish, after many turns.
+test "tasks that leave endless switches behind them are measured as a kernel's are" {
+  config = Config { cores: 1000, costs: Costs { cache_miss: 0, atomic: 0, switch: Size.largest() } }
+  workload = Workload { job: :counters, tasks: 8, rounds: 1, work: 15_000 }
+  noise = Noise { seed: 61342, migrate_every: 1 }
+  var kernel = kernel_for(:shared_lock, workload, config)
+  noise.run(edit kernel, 16_000)
+  expect measure(:shared_lock, workload, config, noise, 16_000).report == Report.of(kernel)
+}
+
 // test/shared_lock.stet would otherwise compare a kernel with a kernel.
 test "the model takes a study's machines, and those at the edge of what test/ tries" {
   expect contention.can_model(Config { cores: each(16, 256) })
