@@ -346,12 +346,13 @@ fn Contention.next_instruction(self, distance: Int, has_work: Bool) -> Int {
 fn Contention.report(self) -> Report {
   elapsed = @cores.map(turn => turn.end).max() else panic("there's a core")
   switch = @config.costs.switch
-  unspent = @cores.sum(turn => max(turn.end + switch - elapsed, 0))
-  ticks = @cores.sum(turn => turn.end + switch) - @turns * switch - @idle_ticks
+  last_turns = @cores.filter(turn => turn.end > 0)
+  between_turns = (@turns - last_turns.size) * switch
+  ticks = last_turns.sum(turn => turn.end) - between_turns - @idle_ticks
   Report {
     elapsed,
     stats: Stats { ..@stats, ticks, cache_misses: @stats.cache_misses + @stats.atomics },
-    switch_ticks: @turns * switch - unspent,
+    switch_ticks: between_turns + last_turns.sum(turn => min(switch, elapsed - turn.end)),
     faults: 0,
     extensions: 0,
     borrowed_ticks: 0,
