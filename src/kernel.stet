@@ -62,6 +62,8 @@ pub type Kernel {
     }
   }
   claim @unfinished == @tasks.count(task => not task.has_ended())
+  // The slice and the cap in each task's claims are the ones that the caller chose.
+  claim every task in @tasks { task.budget.policy == @config.policy }
   // However it's run or interrupted, it only makes the moves of the model.
   claim every pub method except [spawn, register] { world_of(old self).runs_to(world_of(self)) }
 
@@ -132,7 +134,13 @@ pub fn Kernel.preempt(edit self, id: TaskId) {
   claim @keeps_undo(old self)
   claim if (old self).task(id).state is :running {
     (old self).task(id).is_redirected(:preemption, @task(id).pc(), @task(id).stats.retries)
+      and @task(id).state is :waiting
+      and @task(id).core == (old self).task(id).core
+  } else {
+    identical(self, old self)
   }
+
+  claim @only_changed(id, old self)
 
   proof world.stays(world_of(self))
   if @task(id).state is :running { @interrupt(id, :preemption, @task(id).core) }
@@ -147,7 +155,13 @@ pub fn Kernel.migrate(edit self, id: TaskId, core: Size) {
   claim if (old @log).has(Int(id)) { @keeps_undo(old self) }
   claim if (old self).task(id).state is :running and (old self).task(id).core != core {
     (old self).task(id).is_redirected(:migration, @task(id).pc(), @task(id).stats.retries)
+      and @task(id).state is :waiting
+  } else {
+    @task(id).is_undisturbed((old self).task(id))
   }
+
+  claim @task(id).has_ended() or @task(id).core == core
+  claim @only_changed(id, old self)
 
   proof world.stays(world_of(self))
   from = @task(id).core
@@ -166,6 +180,8 @@ pub fn Kernel.migrate(edit self, id: TaskId, core: Size) {
 pub fn Kernel.signal(edit self, id: TaskId) {
   claim cost.steps() <= few_steps
   claim if (old self).task(id).state is :running { @keeps_undo(old self) }
+  claim @task(id).is_signaled() and @task(id).is_undisturbed((old self).task(id))
+  claim @only_changed(id, old self)
 
   proof world.stays(world_of(self))
   @tasks[id].send_signal()
@@ -201,6 +217,7 @@ pub fn Kernel.advance_by_ticks(edit self, ticks: Size) {
 fn Kernel.tick_core(edit self, core: Size) {
   claim world_of(old self).runs_to(world_of(self))
   claim never uses Task.interrupt except [Kernel.expire]
+  claim never uses Task.renew except [Kernel.expire]
   claim before Kernel.expire(kernel, id, _) { kernel.tasks[id].budget.left == 0 }
 
   proof world.stays(world_of(self))
@@ -305,6 +322,11 @@ fn Kernel.interrupt(edit self, id: TaskId, cause: Cause, next_core: Size) {
 fn Core.vacate(edit self, costs: Costs) {
   @running = none
   @switching = costs.switch
+}
+
+spec fn Kernel.only_changed(self, id: TaskId, earlier: Kernel) -> Bool {
+  @tasks.size == earlier.tasks.size
+    and every at, task in @tasks { at == Int(id) or identical(task, earlier.tasks[at]) }
 }
 
 // The kernel as world.stet sees it.

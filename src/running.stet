@@ -201,6 +201,7 @@ inline fn Kernel.run_core(
   is_apart: Bool,
 ) -> Int {
   claim never uses Task.interrupt except [Kernel.expire]
+  claim never uses Task.renew except [Kernel.expire]
   claim before Kernel.expire(kernel, id, _) { kernel.tasks[id].budget.left == 0 }
   claim if is_apart { @keeps_undo(old self) }
   claim world_of(old self).runs_to(world_of(self))

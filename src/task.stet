@@ -400,6 +400,13 @@ internal spec fn Task.is_like(self, other: Task) -> Bool {
   identical(@program, other.program) and @budget.policy == other.budget.policy
 }
 
+// Whether it has kept its place, and nothing has been counted against it.
+internal spec fn Task.is_undisturbed(self, earlier: Task) -> Bool {
+  @state == earlier.state and @context == earlier.context and @stats == earlier.stats
+}
+
+internal spec fn Task.is_signaled(self) -> Bool { @is_signal_pending }
+
 // Whether the word that its next tick will use, if any, has been saved.
 internal spec fn Task.is_undoable(self, memory: Memory) -> Bool {
   if @next_word(memory) is some(word) { memory.is_claimed(word) } else { true }
