@@ -1,10 +1,11 @@
 # Notes
 
 ## Open questions
+- **Should a task be extended again right after an extension that failed?** Here it is. But each extension then only makes up for the one before, so a section that needs more than a slice never commits, even if it would fit in a slice and the cap. One signal can start that. Skipping the next extension would give the task a full turn again, at the price of sometimes refusing a repeated loser.
 - **Who is a repeated loser?** SPEC.md doesn't say. Here it's a task that has been restarted a set number of times, for any cause, since its last clean turn, which is one with a commit and no restart. Counting only back-to-back failures would almost never fire, since a restarted task begins its next turn at the retry address and commits at once.
 - **Is a task inside a range before its first instruction has run?** Here it is, as in Linux, once the instruction before the range has finished. It restarts, though it has no work to lose.
 - **May a range have stores before its last one?** Here it may, since a free list's push has to link its node first. A restart doesn't undo them, so they must only write words that the task owns. The package can't check that.
-- **Should a push check its node?** Here it doesn't, since that would cost every push a tick. `pop` gives 0 when the list is empty, and a task that pushes that 0 overwrites word 0 and loses whatever is on its core's list. So rule 4 is for tasks that only push nodes that they hold.
+- **Should a push check its node?** Here it doesn't, since that would cost every push a tick. `pop` gives 0 when the list is empty, and a task that pushes that 0 overwrites word 0, which may be a counter's, and loses whatever is on its core's list. Nothing reports it. So rules 3 and 4 are for tasks that only push nodes that they hold.
 
 ## Rules that must always hold
 1. If my task is preempted, migrated or signaled before its committing store, it restarts at its retry address.

@@ -134,7 +134,8 @@ A bug in one of these would panic.
 - That the fast ways to run agree with `advance_by_ticks` on the time and order of everything. Generated programs, machines and noise are run both ways, and the whole kernels are compared.
 - The shared lock's figures in a `Comparison`. They're compared with that lock's code on a real kernel, for a thousand small workloads, for the study's own, and for 200 with up to 5,000 rounds, 2,000 tasks or 256 cores (test/shared_lock.stet).
 - That the locks work. Three tasks on two cores are run under every placement of up to two interruptions, and forty on up to eight cores under noise. So are the sections, and the same code without them fails both.
+- That a section that can be retried within a slice commits, once the noise stops.
 - That the timer fires as a slice ends, that a signal is delivered, the order in which tasks run, and that none drops out of its queue.
 - Which reason a refusal gives, where `Assembler` puts a retry address, the noise, the costs and the report's other figures. Random runs are also watched from outside at every tick, and test/large.stet runs 200,000 sections, and 20,000 tasks on 256 cores.
 
-Nothing promises that a task finishes. A section that's longer than a slice and its extension, or a storm of signals, can starve it, and `run` then fails with `StillRunning`. A core, task or label that doesn't exist, or a cap that isn't less than the slice, is the caller's mistake and panics.
+Nothing promises that a task finishes. A storm of signals can starve it, and so can a section that takes more than a slice to retry, even if an extension would cover the rest. `run` then fails with `StillRunning`. A core, task or label that doesn't exist, or a cap that isn't less than the slice, is the caller's mistake and panics.

@@ -1,3 +1,6 @@
+import random
+
+import ./assembler { Assembler }
 import ./instruction { Instruction, Ticks }
 import ./stats { Retries }
 
@@ -210,6 +213,47 @@ test "a task that the cap doesn't save is restarted, and still repays" {
   (lengths, task) = turn_lengths(repeater(2, 50), Policy { slice: 10, extension_cap: 3 }, 6)
   expect lengths == [10, 10, 13, 7 + 3, 7 + 3, 7 + 3]
   expect task.stats.retries == Retries { preemption: 6 } and task.budget.debt == 3
+}
+
+// Runs a section of `length` one-tick instructions as often as its argument says. A retry takes one
+// more tick, to jump back.
+fn long_section(lead: Ticks, length: Ticks) -> Frozen<Program> {
+  var code = Assembler()
+  code.repeat(:r0, (edit round) => {
+    round.emit(:work(lead))
+    round.restartable((edit section) => {
+      for _ in 0..length { section.emit(:store(:r1, :r1, 0)) }
+    })
+  })
+
+  code.emit(:halt)
+  code.finish()
+}
+
+test "a section that's shorter than a slice gets through once the noise stops" (seed: u32) {
+  var rng = random.new(seed)
+  slice = 2 + rng.below(20)
+  policy = Policy { slice, extension_cap: rng.below(slice), losses_to_qualify: rng.below(4) }
+  var kernel = Kernel(Config { cores: 1, policy, costs: Costs { signal: 3, switch: 1 } }, [0])
+  length = if rng.chance(0.5) { slice - 1 } else { 1 + rng.below(slice - 1) }
+  id = kernel.spawn(long_section(1 + rng.below(30), length), 0, argument: 20)
+  kernel.spawn(worker(1_000_000), 0)
+  Noise { seed, preempt_every: 20, signal_every: 20 }.run(edit kernel, rng.below(500)) catch _ {}
+  kernel.advance(20_000)
+  expect kernel.task(id).state is :halted
+}
+
+// NOTES.md asks whether it should. Each extension only makes up for the one before.
+test "a section that needs its extension starves once an extension has failed" {
+  policy = Policy { slice: 10, extension_cap: 5 }
+  var kernel = Kernel(Config { cores: 1, policy, costs: free }, [0])
+  id = kernel.spawn(long_section(lead: 1, length: 12), 0, argument: 1)
+  kernel.spawn(worker(1_000_000), 0)
+  kernel.advance(45)  // It's halfway through its third turn, the first that can be extended.
+  is_signaled = each(false, true)
+  if is_signaled { kernel.signal(id) }
+  kernel.advance(10_000)
+  expect kernel.task(id).stats.commits == if is_signaled { 0 } else { 1 }
 }
 
 test "a task that's outside its sections is never extended" {
