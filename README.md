@@ -58,10 +58,10 @@ fn main() {
 |-|-|
 | `Assembler` | Writes a program with labels, `repeat`, `restartable` and `on_signal`. src/instruction.stet lists the instructions. |
 | `Program`, `Section` | Code, with its sections. Every task that's spawned from it has them. |
-| `Counter`, `FreeList` | Emit `increment`, `push` and `pop`, in a section or under a lock. They overwrite r5 to r7. |
-| `Kernel` | `spawn`, `register`, `advance`, `advance_by_ticks`, `run`, `preempt`, `migrate` and `signal`. `words` and `task` show the state. |
+| `Counter`, `FreeList` | Emit `increment`, `push` and `pop`, in a section or under a lock. They overwrite r5 to r7. `pop` gives 0 if the list is empty, so test for that before you `push`. |
+| `Kernel` | `spawn`, `register`, `advance`, `advance_by_ticks`, `run`, `preempt`, `migrate` and `signal`. `words` and `task` show the state. `register` gives the task its own copy of the program, so put a section that many tasks need in the `Program`. |
 | `Config` | The cores, the `Policy` (slice, extension cap, losses that earn an extension) and the `Costs`. |
-| `Noise` | Runs a kernel under random interruptions, which a seed repeats. |
+| `Noise` | Runs a kernel under random interruptions, which a seed repeats. It can be called again to carry on. |
 | `Report` | Commits, retries by cause, wasted time and extensions. Each task has its own `stats` and `budget`. |
 | `Comparison` | Runs one `Workload` with sections, a lock per core and a shared lock. |
 
@@ -84,7 +84,7 @@ shared lock      1361.3  13,270,434  557,321  598,416        0
 `ticks/op` is all the cores' busy time apart from the tasks' own work. These are a model's numbers, and no processor's. An instruction takes one tick, and `Costs` adds more for an exchange, a word that another core used last, a signal and a switch. The shared lock is a plain test-and-set that yields after 16 tries, so a better one would lose by less.
 
 ## How fast it runs
-bench/study/main.stet times a desk's study, with each kind of interruption about every 1,000 ticks. It needs 10 MB, of which 6 MB is the 20,000 tasks.
+bench/study/main.stet times a desk's study, with each kind of interruption about every 1,000 ticks. It needs 11 MB, of which 6 MB is the 20,000 tasks.
 
 | Part | Time |
 |-|-|
@@ -105,9 +105,10 @@ The proofs cover calls that return, and every way to run a kernel: `run`, `advan
 
 **Restarts**
 - A task that's preempted, migrated or signaled in a section, before its commit, goes on from that section's retry address, and one retry is counted under that cause. Anywhere else, including just after the commit, it keeps its place and no retry is counted. A signal counts from when it's delivered.
+- `preempt` takes a running task off its core, `migrate` moves a task to the core that it's given, and `signal` leaves a signal pending. None changes another task, or takes longer in a larger kernel.
 - No task ever waits, or runs its handler, with a section half done. A running task has its core to itself, and a task never leaves its code.
 - The fast ways to run only do what the tasks' instructions would, one at a time and in some order, and count a commit exactly when a section's last store runs. A stretch that's undone leaves every task and word as it was. That the order is the one that `advance_by_ticks` takes is only tested.
-- `run` succeeds exactly if every task has ended.
+- `run` succeeds exactly if every task has ended, whether by halting or by a fault.
 
 **Counters and free lists** (proved.stet). These are about restartable ones, on any number of cores, and under any order of spawns, registrations, runs and interruptions.
 - A counter's words go up by exactly its committed increments. That's in any programs, so long as nothing else writes those words.
@@ -116,18 +117,18 @@ The proofs cover calls that return, and every way to run a kernel: `run`, `advan
 - `Counter` and `FreeList` emit the very sections that those proofs are about, and `finish` registers them unchanged. A loop and a handler made of increments, and of instructions that don't write, pass the test of the text. That a program with a free list passes it is only tested, on two examples.
 
 **Extensions**
-- A task's losses are its restarts since its last turn with a commit and no restart. If it has enough, is inside a section as its slice ends, and the cap isn't 0, the timer leaves it running. The extension then lasts just until it commits, leaves the section, restarts or reaches the cap, and if another task is waiting, the timer then preempts it.
-- A task never owes more than the cap, each tick past its slice is owed, and its next turn is shorter by exactly that much.
+- A task's losses are its restarts since its last turn with a commit and no restart. If it has enough, is inside a section as its slice ends, and the cap isn't 0, the timer leaves it running. The extension then lasts just until it commits, leaves the section, restarts or reaches the cap, and if another task is waiting, the timer then preempts it. That the timer fires on time is only tested.
+- A task never owes more than the `Config`'s cap, each tick past its slice is owed, and its next turn is shorter by exactly that much.
 
 **Sections**
-- `register` accepts a section exactly if it meets the list above and the task isn't partway through it. A refusal leaves the program and the kernel unchanged. The lookup finds exactly the section that holds an address.
+- `register` accepts a section exactly if it meets the list above and the task isn't partway through it. A refusal leaves the program and the kernel unchanged, and `Kernel.register` then takes no memory. The lookup finds exactly the section that holds an address.
 
 src/model.stet and src/world.stet are a small machine with no clock. The kernel's claims say that it only makes that machine's moves, and proofs/ proves the rules of any such moves. None of those files is compiled in.
 
 ## What's checked as it runs
 A bug in one of these would panic.
 - On every tick, that a task only goes past its slice as a repeated loser inside a section.
-- That a task is waiting for the core that takes it, that a sprint stays in its code, and that the undo logs are empty as a stretch begins.
+- That a task is waiting for the core that takes it, that a waiting task's queue isn't empty when it's moved, that a sprint stays in its code, and that the undo logs are empty as a stretch begins.
 - That a `Comparison`'s counters and lists came out right, under each guard.
 
 ## What's only tested
@@ -138,4 +139,4 @@ A bug in one of these would panic.
 - That the timer fires as a slice ends, that a signal is delivered, the order in which tasks run, and that none drops out of its queue.
 - Which reason a refusal gives, where `Assembler` puts a retry address, the noise, the costs and the report's other figures. Random runs are also watched from outside at every tick, and test/large.stet runs 200,000 sections, and 20,000 tasks on 256 cores.
 
-Nothing promises that a task finishes. A storm of signals can starve it, and so can a section that takes more than a slice to retry, even if an extension would cover the rest. `run` then fails with `StillRunning`. A core, task or label that doesn't exist, or a cap that isn't less than the slice, is the caller's mistake and panics.
+Nothing promises that a task finishes. A storm of signals can starve it, and so can a section that takes more than a slice to retry, even if an extension would cover the rest. `run` then fails with `StillRunning`. A core, task or label that doesn't exist, or a cap that isn't less than the slice, is the caller's mistake and panics. So does a total that doesn't fit in 64 bits.
