@@ -105,7 +105,7 @@ The proofs cover calls that return, and every way to run a kernel: `run`, `advan
 
 **Restarts**
 - A task that's preempted, migrated or signaled in a section, before its commit, goes on from that section's retry address, and one retry is counted under that cause. Anywhere else, including just after the commit, it keeps its place and no retry is counted. A signal counts from when it's delivered.
-- `preempt` takes a running task off its core, `migrate` moves a task to the core that it's given, and `signal` leaves a signal pending. None changes another task, or takes longer in a larger kernel.
+- `preempt` takes a running task off its core, `migrate` moves a task to the core that it's given, and `signal` leaves a signal pending. None changes another task.
 - No task ever waits, or runs its handler, with a section half done. A running task has its core to itself, and a task never leaves its code.
 - The fast ways to run only do what the tasks' instructions would, one at a time and in some order, and count a commit exactly when a section's last store runs. A stretch that's undone leaves every task and word as it was. That the order is the one that `advance_by_ticks` takes is only tested.
 - `run` succeeds exactly if every task has ended, whether by halting or by a fault.
@@ -121,7 +121,7 @@ The proofs cover calls that return, and every way to run a kernel: `run`, `advan
 - A task never owes more than the `Config`'s cap, each tick past its slice is owed, and its next turn is shorter by exactly that much.
 
 **Sections**
-- `register` accepts a section exactly if it meets the list above and the task isn't partway through it. A refusal leaves the program and the kernel unchanged, and `Kernel.register` then takes no memory. The lookup finds exactly the section that holds an address.
+- `register` accepts a section exactly if it meets the list above and the task isn't partway through it. A refusal leaves the program and the kernel unchanged. The lookup finds exactly the section that holds an address.
 
 src/model.stet and src/world.stet are a small machine with no clock. The kernel's claims say that it only makes that machine's moves, and proofs/ proves the rules of any such moves. None of those files is compiled in.
 
@@ -136,6 +136,7 @@ A bug in one of these would panic.
 - The shared lock's figures in a `Comparison`. They're compared with that lock's code on a real kernel, for a thousand small workloads, for the study's own, and for 200 with up to 5,000 rounds, 2,000 tasks or 256 cores (test/shared_lock.stet).
 - That the locks work. Three tasks on two cores are run under every placement of up to two interruptions, and forty on up to eight cores under noise. So are the sections, and the same code without them fails both.
 - That a section that can be retried within a slice commits, once the noise stops.
+- That an interruption is quick among 200,000 tasks, and that a refused section takes no memory (test/refusals.stet).
 - That the timer fires as a slice ends, that a signal is delivered, the order in which tasks run, and that none drops out of its queue.
 - Which reason a refusal gives, where `Assembler` puts a retry address, the noise, the costs and the report's other figures. Random runs are also watched from outside at every tick, and test/large.stet runs 200,000 sections, and 20,000 tasks on 256 cores.
 

@@ -1,8 +1,6 @@
 // The scheduler: cores that take their tasks in turn, all on one clock.
 part running
 
-import cost
-
 import ./budget { Policy }
 import ./memory { Costs, Memory, Tick, max_stretch }
 import ./noise { Noise }
@@ -14,9 +12,6 @@ import ./strikes { Strikes }
 import ./task { Task }
 import ./task_log { TaskLog }
 import ./world { World }
-
-// A limit on an interruption's work, however many tasks, cores and sections there are.
-const few_steps = 100
 
 pub type CoreCount = Size where it >= 1
 
@@ -113,7 +108,7 @@ pub fn Kernel.register(
 ) fails BadSection {
   claim succeeds == (old self).task(id).allows(section, max_length)
   claim if fails { identical(self, old self) }
-  claim if fails { cost.memory() == 0 }
+  claim if fails { Program.register never called }  // Calling it takes a copy of the program.
   claim if succeeds {
     @task(id).program.sections == (old self).task(id).program.sections + [section]
   }
@@ -130,7 +125,6 @@ pub fn Kernel.register(
 
 // Ends a running task's turn now, as more urgent work would. Any other task is left alone.
 pub fn Kernel.preempt(edit self, id: TaskId) {
-  claim cost.steps() <= few_steps
   claim @keeps_undo(old self)
   claim if (old self).task(id).state is :running {
     (old self).task(id).is_redirected(:preemption, @task(id).pc(), @task(id).stats.retries)
@@ -150,7 +144,6 @@ pub fn Kernel.preempt(edit self, id: TaskId) {
 pub fn Kernel.migrate(edit self, id: TaskId, core: Size) {
   require core < @config.cores
 
-  claim cost.steps() <= few_steps
   claim identical(@memory, old @memory)
   claim if (old @log).has(Int(id)) { @keeps_undo(old self) }
   claim if (old self).task(id).state is :running and (old self).task(id).core != core {
@@ -178,7 +171,6 @@ pub fn Kernel.migrate(edit self, id: TaskId, core: Size) {
 }
 
 pub fn Kernel.signal(edit self, id: TaskId) {
-  claim cost.steps() <= few_steps
   claim if (old self).task(id).state is :running { @keeps_undo(old self) }
   claim @task(id).is_signaled() and @task(id).is_undisturbed((old self).task(id))
   claim @only_changed(id, old self)

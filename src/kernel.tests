@@ -2,6 +2,7 @@ import random
 
 import ./assembler { Assembler }
 import ./instruction { Instruction, Ticks }
+import ./report { Report }
 import ./stats { Retries }
 
 const free = Costs { cache_miss: 0, atomic: 0, signal: 0, switch: 0 }
@@ -143,6 +144,25 @@ test "a long queue can be spread over the cores in good time" {
   ids = List.filled_by(200_000, _ => kernel.spawn(program, 0))
   for at, id in reverse ids { kernel.migrate(id, at % 4) }
   expect kernel.run(max_ticks: 50_000 * 102) succeeds
+}
+
+// It would run out of time if any of these looked through the tasks or a queue.
+test "any interruption is quick, however many tasks there are" {
+  var rng = random.new(1), kernel = Kernel(Config { cores: 4, costs: free }, [])
+  program = worker(1_000_000)
+  ids = List.filled_by(200_000, _ => kernel.spawn(program, rng.below(4)))
+  for _ in 0..400_000 {
+    kernel.advance(1)
+    running = kernel.running_on(rng.below(4)) else panic("every core has tasks")
+    id = if rng.chance(0.5) { running } else { ids[rng.below(ids.size)] }
+    match Cause.all[rng.below(3)] {
+      :preemption => kernel.preempt(id)
+      :migration => kernel.migrate(id, rng.below(4))
+      :signal => kernel.signal(id)
+    }
+  }
+
+  expect Report.of(kernel).stats.ticks == 4 * 400_000
 }
 
 test "a section protects only the task that registered it" {
