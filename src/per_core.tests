@@ -230,3 +230,43 @@ test "under any guard, the host sees just the data that the tasks do" (seed: u32
   expect kernel.tasks.map(task => task.value(:r1)).sorted() == nodes
   expect list.nodes(kernel).is_empty() and counter.total(kernel) == nodes.size
 }
+
+test "a push of 0 leaves the counter in word 0 and the list alone" {
+  guard = each(Guard.restart, Guard.core_lock(8), Guard.shared_lock(8))
+  (counter, list) = (Counter { first: 0, guard }, FreeList { first: 2, guard })
+  var code = Assembler(), words = List.filled(if guard is :restart { 8 } else { 10 }, 0)
+  for node in [4, 5] { list.stock(edit words, core: 0, node) }
+  code.repeat(:r0, (edit body) => counter.increment(edit body))
+  list.push(edit code, :r1)
+  code.emit(:halt)
+
+  var kernel = Kernel(Config { cores: 2 }, words)
+  id = kernel.spawn(code.finish(), core: 0, argument: 100)
+  kernel.run(max_ticks: 10_000)
+  expect counter.total(kernel) == 100 and list.nodes(kernel) == Set.of([4, 5])
+  expect kernel.words()[..8] == [100, 0, 5, 0, 0, 4, 0, 0] and kernel.task(id).state is :halted
+  expect kernel.task(id).stats.commits == if guard is :restart { 100 } else { 0 }
+}
+
+test "sixteen tasks that never test a pop can share two nodes" {
+  guard = each(Guard.restart, Guard.core_lock(8), Guard.shared_lock(8))
+  (counter, list) = (Counter { first: 0, guard }, FreeList { first: 4, guard })
+  var code = Assembler(), words = List.filled(14, 0)
+  for core, node in [12, 13] { list.stock(edit words, core, node) }
+  code.repeat(:r0, (edit body) => {
+    counter.increment(edit body)
+    list.pop(edit body, :r1)
+    body.emit(:work(20))
+    list.push(edit body, :r1)
+  })
+
+  code.emit(:halt)
+  program = code.finish()
+  var kernel = Kernel(Config { cores: 4 }, words)
+  for task in 0..16 { kernel.spawn(program, task % 4, argument: 1000) }
+
+  noise = Noise { preempt_every: 200, migrate_every: 200, signal_every: 200 }
+  noise.run(edit kernel, max_ticks: 100_000_000)
+  expect counter.total(kernel) == 16_000 and list.nodes(kernel) == Set.of([12, 13])
+  expect kernel.tasks.all(task => task.state is :halted)
+}
