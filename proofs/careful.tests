@@ -59,6 +59,15 @@ fn trade(edit code: Assembler) {
   give_back(edit code, :r2)
 }
 
+fn trade_untested(edit code: Assembler) {
+  buffers.pop(edit code, :r1)
+  buffers.pop(edit code, :r2)
+  code.emit(:work(20))
+  buffers.push(edit code, :r1)
+  orders.increment(edit code)
+  buffers.push(edit code, :r2)
+}
+
 test "the proofs cover two counters beside a free list, even in a handler" {
   program = program_of(trade, trade)
   desk = desk_for(program)
@@ -75,14 +84,18 @@ test "a program that only counts needs no notes" {
   claim Desk { counters: [0, 4], lists: [], notes: [] }.accepts(program)
 }
 
-type Slip = untested_push | second_push | dropped_node | overwritten_node | stray_store | lock
+test "the proofs cover a program that pushes whatever it popped" {
+  program = program_of(trade_untested, trade_untested)
+  claim desk_for(program).accepts(program)
+}
+
+type Slip = second_push | dropped_node | overwritten_node | stray_store | lock
 
 test "the proofs don't cover a program that could lose or repeat a node, or that has other writes" {
   slip = each(Slip.all)
   program = program_of((edit code) => {
     buffers.pop(edit code, :r1)
     match slip {
-      :untested_push => return buffers.push(edit code, :r1)
       :second_push => give_back(edit code, :r1)
       :dropped_node => return
       :overwritten_node => code.emit(:add(:r1, :r1, 1))

@@ -1,6 +1,7 @@
 // Why a finished program has the very sections that the other proofs are about.
 import ../src/assembler { Assembler }
 import ../src/instruction { Instruction }
+import ../src/model { View }
 import ../src/per_core { CallerRegister, Counter, FreeList }
 import ../src/program { Program }
 import ../src/ready_made { has_section, is_increment, is_pop, is_push }
@@ -33,6 +34,24 @@ pub fn emit(operation: Operation, first: Size, edit code: Assembler) {
     :pop(to) => FreeList { first }.pop(edit code, to)
     :push(node) => FreeList { first }.push(edit code, node)
   }
+}
+
+// Under any guard, and whatever code is around it, a push of 0 only takes the task to what follows.
+// Every word and register stays as it was, and no commit is counted.
+pub fn emit_any_push(list: FreeList, node: CallerRegister, edit code: Assembler) {
+  claim every later: Assembler {
+    every view: View {
+      if later.extends(code)
+          and later.describes(view.thread.program)
+          and view.thread.status is :running(_)
+          and view.thread.frame.pc == (old code).size()
+          and view.thread.value(node) == 0 {
+        identical(view.execute(), view.at(code.size()))
+      }
+    }
+  }
+
+  list.push(edit code, node)
 }
 
 pub type Piece = increment(first: Size) | other(Instruction)

@@ -4,6 +4,7 @@ import ./budget { Policy }
 import ./kernel { Config }
 import ./memory { Costs }
 import ./noise { Noise }
+import ./plain { any_noise }
 import ./program { Program }
 
 // Two cores have their data in words 0 and 1, and their locks in 2 and 3. The nodes are 4 to 6.
@@ -68,7 +69,12 @@ fn bad_counts(guard: Guard, is_registered: Bool, interruptions: Int) -> Int {
 
 // Each task takes two nodes and gives them back in the same order, which would fool a
 // compare-and-swap. Core 1 has only one node, so some pops find nothing.
-fn bad_lists(guard: Guard, is_registered: Bool, interruptions: Int) -> Int {
+fn bad_lists(
+  guard: Guard,
+  is_registered: Bool,
+  interruptions: Int,
+  tests_pops: Bool = true,
+) -> Int {
   list = FreeList { first: 0, guard }
   var words = List.filled(7, 0)
   for (core, node) in [(0, 4), (0, 5), (1, 6)] { list.stock(edit words, core, node) }
@@ -76,7 +82,7 @@ fn bad_lists(guard: Guard, is_registered: Bool, interruptions: Int) -> Int {
     for register in [Register.r1, :r2] { list.pop(edit code, register) }
     for register in [Register.r1, :r2] {
       skip = code.label()
-      code.jump_if_zero(register, skip)
+      if tests_pops { code.jump_if_zero(register, skip) }
       list.push(edit code, register)
       code.place(skip)
     }
@@ -100,6 +106,11 @@ test "the locks keep both safe from any two interruptions" {
   guard = each(Guard.core_lock(2), Guard.shared_lock(2))
   expect bad_counts(guard, is_registered: true, interruptions: 2) == 0
   expect bad_lists(guard, is_registered: true, interruptions: 2) == 0
+}
+
+test "no two interruptions harm a list whose tasks never test a pop, under any guard" {
+  guard = each(Guard.restart, Guard.core_lock(2), Guard.shared_lock(2))
+  expect bad_lists(guard, is_registered: true, interruptions: 2, tests_pops: false) == 0
 }
 
 test "without its sections, the same code only works until it's interrupted" {
@@ -269,4 +280,67 @@ test "sixteen tasks that never test a pop can share two nodes" {
   noise.run(edit kernel, max_ticks: 100_000_000)
   expect counter.total(kernel) == 16_000 and list.nodes(kernel) == Set.of([12, 13])
   expect kernel.tasks.all(task => task.state is :halted)
+}
+
+// Pops, counts, works and pushes in any order, tests no pop, and ends with no node in hand. Returns
+// the number of its increments.
+fn emit_untested(
+  counter: Counter,
+  list: FreeList,
+  edit code: Assembler,
+  edit rng: random.Rng,
+) -> Int {
+  var in_hand = List<CallerRegister>(), increments = 0
+  for _ in 0..1 + rng.below(20) {
+    node: CallerRegister = [Register.r1, :r1, :r1, :r2, :r3][rng.below(5)]
+    match rng.below(4) {
+      0 => code.emit(:work(1 + rng.below(20)))
+      1 => {
+        counter.increment(edit code)
+        increments += 1
+      }
+      else => if in_hand.find(node) is some(at) {
+        list.push(edit code, in_hand.remove(at))
+      } else {
+        list.pop(edit code, node)
+        in_hand.push(node)
+      }
+    }
+  }
+
+  for node in in_hand { list.push(edit code, node) }
+  increments
+}
+
+// The counter, the heads, the locks and a bystander's data each have a row of four words, and any
+// of them may have word 0. The nodes come after those.
+test "tasks that push whatever they popped harm no data, however few nodes there are" (seed: u32) {
+  var rng = random.new(seed), rows: List<Size> = [0, 4, 8, 12]
+  rng.shuffle(edit rows)
+  guard = [Guard.restart, :core_lock(rows[0]), :shared_lock(rows[0])][rng.below(3)]
+  (counter, list) = (Counter { first: rows[1], guard }, FreeList { first: rows[2], guard })
+  cores = 1 + rng.below(4)
+  nodes = List.filled_by(rng.below(5), at => 16 + at)
+  var words = List.filled(20, 0)
+  words[rows[3]..rows[3] + 4].fill(-7)
+  for node in nodes { list.stock(edit words, rng.below(cores), node) }
+
+  var code = Assembler(), increments = 0
+  code.repeat(:r0, (edit body) => {
+    increments = emit_untested(counter, list, edit body, edit rng)
+  })
+
+  code.emit(:halt)
+  program = code.finish()
+  policy = Policy { slice: 20 + rng.below(200), extension_cap: rng.below(20) }
+  costs = Costs { cache_miss: rng.below(5), atomic: 1, signal: 1, switch: rng.below(5) }
+  var kernel = Kernel(Config { cores, policy, costs }, words)
+  for _ in 0..1 + rng.below(8) { kernel.spawn(program, rng.below(cores), argument: 10) }
+
+  any_noise(edit rng).run(edit kernel, max_ticks: 20_000) catch _ {}
+  kernel.run(max_ticks: 10_000_000)
+  expect kernel.tasks.all(task => task.state is :halted)
+  expect counter.total(kernel) == kernel.tasks.size * 10 * increments
+  expect list.nodes(kernel) == Set.of(nodes)
+  expect kernel.words()[rows[3]..rows[3] + 4].all(word => word == -7)
 }
