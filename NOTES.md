@@ -5,7 +5,6 @@
 - **Who is a repeated loser?** SPEC.md doesn't say. Here it's a task that has been restarted a set number of times, for any cause, since its last clean turn, which is one with a commit and no restart. Counting only back-to-back failures would almost never fire, since a restarted task begins its next turn at the retry address and commits at once.
 - **Is a task inside a range before its first instruction has run?** Here it is, as in Linux, once the instruction before the range has finished. It restarts, though it has no work to lose.
 - **May a range have stores before its last one?** Here it may, since a free list's push has to link its node first. A restart doesn't undo them, so they must only write words that the task owns. The package can't check that.
-- **Should a push check its node?** Here it doesn't, since that would cost every push a tick. `pop` gives 0 when the list is empty, and a task that pushes that 0 overwrites word 0, which may be a counter's, and loses whatever is on its core's list. Nothing reports it. So rules 3 and 4 are for tasks that only push nodes that they hold.
 
 ## Rules that must always hold
 1. If my task is preempted, migrated or signaled before its committing store, it restarts at its retry address.
@@ -15,12 +14,14 @@
 5. An extension never runs past the cap, and each of its ticks comes off that task's next turn.
 6. A range that the kernel couldn't restart safely is refused, and the refusal changes nothing.
 7. Each retry is reported once, under its cause.
+8. A task that pushes whatever its pop gave it, without testing it, loses no node and spoils no counter, however it's interrupted.
 
 ## Other rules
 - A signal is delivered before the task's next instruction. While its handler runs, more signals wait, and they count as one. A task with no handler is restarted all the same.
 - A handler starts with the task's registers, and `resume` puts them all back. A restart puts none back.
 - A word outside memory, a sum that overflows or a `resume` outside the handler ends that task with a fault, and the others go on.
 - A task that halts or faults while it holds a node keeps it. The kernel doesn't put it back on a list.
+- A push tests its node for 0 before it enters its range or takes its lock. That takes one tick, which is all that a push of 0 costs, and a retry doesn't repeat it.
 - Each core takes its own tasks in turn, and a task changes core only when it's migrated. A task that has a core to itself isn't interrupted by the timer.
 - Moving a task that's waiting is no interruption, and nor is a `yield`.
 - A task can't register a range that it's partway through.

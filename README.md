@@ -58,7 +58,7 @@ fn main() {
 |-|-|
 | `Assembler` | Writes a program with labels, `repeat`, `restartable` and `on_signal`. src/instruction.stet lists the instructions. |
 | `Program`, `Section` | Code, with its sections. Every task that's spawned from it has them. |
-| `Counter`, `FreeList` | Emit `increment`, `push` and `pop`, in a section or under a lock. They overwrite r5 to r7. `pop` gives 0 if the list is empty, so test for that before you `push`. |
+| `Counter`, `FreeList` | Emit `increment`, `push` and `pop`, in a section or under a lock. They overwrite r5 to r7. `pop` gives 0 if the list is empty, and a `push` of 0 does nothing. Test for 0 before you use the node in any other way, and push no other number unless it's a node that the task holds. |
 | `Kernel` | `spawn`, `register`, `advance`, `advance_by_ticks`, `run`, `preempt`, `migrate` and `signal`. `words` and `task` show the state. `register` gives the task its own copy of the program, so put a section that many tasks need in the `Program`. |
 | `Config` | The cores, the `Policy` (slice, extension cap, losses that earn an extension) and the `Costs`. |
 | `Noise` | Runs a kernel under random interruptions, which a seed repeats. It can be called again to carry on. |
@@ -113,8 +113,9 @@ The proofs cover calls that return, and every way to run a kernel: `run`, `advan
 **Counters and free lists** (proved.stet). These are about restartable ones, on any number of cores, and under any order of spawns, registrations, runs and interruptions.
 - A counter's words go up by exactly its committed increments. That's in any programs, so long as nothing else writes those words.
 - Each node is on exactly one list, or is held by the one task that popped it. That's in any programs, so long as only their own core's pops and pushes write the lists' heads, and a task only pushes or writes a node that it holds. Handing a node straight to another task, or pushing a new one during a run, is outside the proof.
-- Both conditions are met if the programs only write by `increment`, `pop` and `push`, on counters, heads and nodes in different words, and push each node that they pop once, from the same register, after testing it for 0. proofs/careful.stet has that as a test of a program's text. The reported commits are then exactly the increments, pops and pushes, so with only counters, they're the sum of the totals. With one `FreeList`, `nodes` finds all of its nodes once every task has halted outside its handler.
-- `Counter` and `FreeList` emit the very sections that those proofs are about, and `finish` registers them unchanged. A loop and a handler made of increments, and of instructions that don't write, pass the test of the text. That a program with a free list passes it is only tested, on two examples.
+- Both conditions are met if the programs only write by `increment`, `pop` and `push`, on counters, heads and nodes in different words, and push each node that they pop once, from the same register, whether or not they test it for 0. proofs/careful.stet has that as a test of a program's text. The reported commits are then exactly the increments, pops and pushes, so with only counters, they're the sum of the totals. With one `FreeList`, `nodes` finds all of its nodes once every task has halted outside its handler.
+- `Counter` and `FreeList` emit the very sections that those proofs are about, and `finish` registers them unchanged. A loop and a handler made of increments, and of instructions that don't write, pass the test of the text. That a program with a free list passes it is only tested, on three examples, one of which tests no pop.
+- Under any of the three guards, a push of 0 is one instruction, which takes the task on to what follows. It changes no word or register, and counts no commit.
 
 **Extensions**
 - A task's losses are its restarts since its last turn with a commit and no restart. If it has enough, is inside a section as its slice ends, and the cap isn't 0, the timer leaves it running. The extension then lasts just until it commits, leaves the section, restarts or reaches the cap, and if another task is waiting, the timer then preempts it. That the timer fires on time is only tested.
@@ -134,7 +135,7 @@ A bug in one of these would panic.
 ## What's only tested
 - That the fast ways to run agree with `advance_by_ticks` on the time and order of everything. Generated programs, machines and noise are run both ways, and the whole kernels are compared.
 - The shared lock's figures in a `Comparison`. They're compared with that lock's code on a real kernel, for a thousand small workloads, for the study's own, and for 200 with up to 5,000 rounds, 2,000 tasks or 256 cores (test/shared_lock.stet).
-- That the locks work. Three tasks on two cores are run under every placement of up to two interruptions, and forty on up to eight cores under noise. So are the sections, and the same code without them fails both.
+- That the locks work. Three tasks on two cores are run under every placement of up to two interruptions, and forty on up to eight cores under noise. So are the sections, and the same code without them fails both. Programs that test no pop are run under each guard too, with too few nodes to go round.
 - That a section that can be retried within a slice commits, once the noise stops.
 - That an interruption is quick among 200,000 tasks, and that a refused section takes no memory (test/refusals.stet).
 - That the timer fires as a slice ends, that a signal is delivered, the order in which tasks run, and that none drops out of its queue.

@@ -22,8 +22,11 @@ pub fn emit(operation: Operation, first: Size, edit code: Assembler) {
             is_increment(program.code, start, first) and has_section(program.sections, start, 4)
           :pop(to) =>
             is_pop(program.code, start, to, first) and has_section(program.sections, start, 5)
-          :push(node) =>
-            is_push(program.code, start, node, first) and has_section(program.sections, start, 4)
+          :push(node) => {
+            program.code.get(start) == :jump_if_zero(node, code.size())
+              and is_push(program.code, start + 1, node, first)
+              and has_section(program.sections, start + 1, 4)
+          }
         }
       }
     }

@@ -195,10 +195,14 @@ pub spec fn Assembler.has_range(self, start: Int, length: Int) -> Bool {
 
 // Whether these instructions are all that it has written since then, and are one section.
 pub spec fn Assembler.has_added(self, earlier: Assembler, section: [Instruction]) -> Bool {
-  @extends(earlier)
-    and @size() == earlier.size() + section.size
-    and @has_range(earlier.size(), section.size)
-    and every at, instruction in section { @will_have(earlier.size() + at, instruction) }
+  @extends(earlier) and @ends_with_section(earlier.size(), section)
+}
+
+// Whether these instructions are all that it has from this address on, and are one section.
+pub spec fn Assembler.ends_with_section(self, start: Int, section: [Instruction]) -> Bool {
+  @size() == start + section.size
+    and @has_range(start, section.size)
+    and every at, instruction in section { @will_have(start + at, instruction) }
 }
 
 pub spec fn Assembler.extends(self, earlier: Assembler) -> Bool {

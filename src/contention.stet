@@ -284,7 +284,8 @@ fn Contention.unlock(edit self, core: Size, tick: Int, is_miss: Bool) {
   stall = @charge(is_miss)
   edit task = @tasks[@cores[core].task]
   if task.node != 0 {
-    return @aim(core, tick, stall, 1 + lock_lead + @tries_span(), :yield)
+    // The workload tests the node for 0, and then so does its push.
+    return @aim(core, tick, stall, 2 + lock_lead + @tries_span(), :yield)
   }
 
   task.rounds_left -= 1

@@ -80,10 +80,13 @@ pub fn FreeList.pop(self, edit code: Assembler, to: CallerRegister) {
   })
 }
 
-// Gives a node that the task owns to this core's list.
+// Gives a node that the task owns to this core's list. A push of 0 does nothing, so a task can push
+// whatever its pop gave it.
 pub fn FreeList.push(self, edit code: Assembler, node: CallerRegister) {
+  claim code.extends(old code)
+  claim code.will_have((old code).size(), :jump_if_zero(node, code.size()))
   claim if @guard is :restart {
-    code.has_added(old code, [
+    code.ends_with_section((old code).size() + 1, [
       :read_core(:r7),
       :load(:r6, :r7, @first),
       :store(:r6, node, 0),
@@ -91,11 +94,16 @@ pub fn FreeList.push(self, edit code: Assembler, node: CallerRegister) {
     ])
   }
 
+  // The test is outside the guard, so a push of 0 takes no lock and is never restarted.
+  done = code.label()
+  code.jump_if_zero(node, done)
   guarded(edit code, @guard, (edit body) => {
     body.emit(:load(scratch, slot, @first))
     body.emit(:store(scratch, node, 0))  // Nobody else can see this until the commit.
     body.emit(:store(node, slot, @first))
   })
+
+  code.place(done)
 }
 
 // Links a node into the list that a core uses, in the memory that a kernel is going to start with.

@@ -28,7 +28,7 @@ pub spec fn is_pop(code: [Instruction], start: Int, node: Register, first: Int) 
     and (code[start + 4] is :store(:r6, :r7, to) and to == first)
 }
 
-// The same for the four that push the node that's in a register.
+// The same for the four that push the node that's in a register. Its test for 0 comes before them.
 pub spec fn is_push(code: [Instruction], start: Int, node: Register, first: Int) -> Bool {
   0 <= start
     and start + 4 <= code.size
