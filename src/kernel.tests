@@ -263,17 +263,93 @@ test "a section that's shorter than a slice gets through once the noise stops" (
   expect kernel.task(id).state is :halted
 }
 
-// NOTES.md asks whether it should. Each extension only makes up for the one before.
-test "a section that needs its extension starves once an extension has failed" {
+test "a section that needs its extension commits, even once an extension has failed" {
   policy = Policy { slice: 10, extension_cap: 5 }
   var kernel = Kernel(Config { cores: 1, policy, costs: free }, [0])
   id = kernel.spawn(long_section(lead: 1, length: 12), 0, argument: 1)
   kernel.spawn(worker(1_000_000), 0)
   kernel.advance(45)  // It's halfway through its third turn, the first that can be extended.
-  is_signaled = each(false, true)
-  if is_signaled { kernel.signal(id) }
+  if each(false, true) { kernel.signal(id) }
   kernel.advance(10_000)
-  expect kernel.task(id).stats.commits == if is_signaled { 0 } else { 1 }
+  expect kernel.task(id).stats.commits == 1
+}
+
+// Runs sections of these lengths back to back, and halts. Each is some work and a store.
+fn sections_of(lengths: [Ticks]) -> Frozen<Program> {
+  var code = Assembler()
+  for length in lengths {
+    code.restartable((edit section) => {
+      section.emit(:work(length - 1))
+      section.emit(:store(:r0, :r0, 0))
+    })
+  }
+
+  code.emit(:halt)
+  code.finish()
+}
+
+// The task shares core 0 with one that only works.
+fn with_rival(program: Frozen<Program>, config: Config = Config { cores: 1 }) -> (Kernel, TaskId) {
+  var kernel = Kernel(config, [0])
+  id = kernel.spawn(program, 0)
+  kernel.spawn(worker(1_000_000_000), 0)
+  (kernel, id)
+}
+
+// Returns the task as it is after its first commit, and before its next turn.
+fn Kernel.first_commit(edit self, id: TaskId) -> Task {
+  stride = each(1, 50)  // The plain way to run, and the fast one.
+  while @task(id).stats.commits == 0 {
+    expect @now < 100_000
+    @advance(stride)
+  }
+
+  @task(id)
+}
+
+test "left alone, a section that needs an extension commits in its third turn" {
+  var (kernel, id) = with_rival(sections_of([1050]))
+  budget = kernel.first_commit(id).budget
+  expect (budget.turns, budget.extensions, budget.borrowed) == (3, 1, 51)
+}
+
+test "after one signal, it commits in its fifth" {
+  var (kernel, id) = with_rival(sections_of([1050]))
+  kernel.advance(4900)
+  kernel.signal(id)
+  task = kernel.first_commit(id)
+  expect task.stats.retries == Retries { preemption: 3, signal: 1 }
+  expect (task.budget.turns, task.budget.extensions, task.budget.borrowed) == (5, 2, 102)
+  kernel.advance(1_000_000)
+  expect kernel.task(id).state is :halted and kernel.task(id).stats.commits == 1
+}
+
+test "a section that needs the whole cap commits after a preemption in its extension" {
+  var (kernel, id) = with_rival(sections_of([1099]))
+  kernel.advance(5410)
+  expect kernel.task(id).budget.debt == 10
+  kernel.preempt(id)
+  task = kernel.first_commit(id)
+  expect task.stats.retries == Retries { preemption: 4 }
+  expect (task.budget.turns, task.budget.extensions, task.budget.borrowed) == (5, 2, 110)
+}
+
+test "a section that's one tick longer never commits" {
+  var (kernel, id) = with_rival(sections_of([1100]))
+  kernel.advance(1_000_000)
+  expect kernel.task(id).stats.commits == 0
+}
+
+test "the turn after a failed extension isn't extended, and its loss still counts" {
+  (lengths, task) = turn_lengths(sections_of([30]), Policy { slice: 10, extension_cap: 5 }, 7)
+  expect lengths == [10, 10, 15, 5, 15, 5, 15] and task.budget.losses == 7
+}
+
+test "an extension that commits hasn't failed, though the next section is restarted" {
+  policy = Policy { slice: 10, extension_cap: 5, losses_to_qualify: 0 }
+  (lengths, task) = turn_lengths(sections_of([11, 11, 11]), policy, 3)
+  expect lengths == [11, 12, 12] and task.budget.borrowed == 9
+  expect task.stats.commits == 3 and task.stats.retries == Retries { preemption: 2 }
 }
 
 test "a task that's outside its sections is never extended" {
