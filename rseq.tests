@@ -35,6 +35,15 @@ data Watch {
   ran: Int = 0,  // In this turn.
   allowed: Int = 0,
   increments: Int = 0,
+  lent_in: Int? = none,  // The turn in which the attempt that's under way last borrowed.
+  unextended_turn: Int? = none,
+}
+
+// An extension fails if its attempt ends in a restart, and the turn that repays it isn't extended.
+fn Watch.follow_attempt(edit self, before: Task, after: Task) {
+  is_restarted = after.stats.retries != before.stats.retries
+  if is_restarted and @lent_in is some(turn) { @unextended_turn = turn + 1 }
+  if is_restarted or section_around(after) != section_around(before) { @lent_in = none }
 }
 
 // `cause` is the only kind of interruption that can have come between the two, if one did.
@@ -59,8 +68,18 @@ fn Watch.tick(edit self, before: Task, after: Task, policy: Policy) {
   was_preempted = before.state is :running and not did_run
   cause: Cause = if was_signaled { :signal } else { :preemption }
   check_restart(before, after, cause, was_signaled or was_preempted)
-  if not did_run { return }
+  if did_run { @run(before, after, policy) }
 
+  // Only a failed extension keeps a repeated loser in a section from having one.
+  if was_preempted and @ran == @allowed and after.stats.retries != before.stats.retries {
+    is_eligible = before.budget.losses >= policy.losses_to_qualify and policy.extension_cap > 0
+    expect not is_eligible or @unextended_turn == @turn
+  }
+
+  @follow_attempt(before, after)
+}
+
+fn Watch.run(edit self, before: Task, after: Task, policy: Policy) {
   if after.budget.turns > @turn {
     @allowed = policy.slice - max(@ran - @allowed, 0)
     @turn += 1
@@ -69,7 +88,12 @@ fn Watch.tick(edit self, before: Task, after: Task, policy: Policy) {
 
   @ran += 1
   expect @ran <= @allowed + policy.extension_cap
-  if was_signaled { return }
+  if @ran > @allowed {
+    expect @unextended_turn != @turn
+    @lent_in = @turn
+  }
+
+  if after.stats.signals > before.stats.signals { return }
   section = section_around(before)
   if @ran > @allowed {
     expect section is not none and before.stats.retries.total() >= policy.losses_to_qualify
@@ -121,6 +145,7 @@ test "the rules hold at every tick, whatever the machine and the interruptions" 
       else => {}
     }
 
+    watches[Int(id)].follow_attempt(before, kernel.task(id))
     earlier = copy kernel.tasks
     kernel.advance(1)
     for at, task in kernel.tasks { watches[at].tick(earlier[at], task, policy) }

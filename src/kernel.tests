@@ -2,6 +2,7 @@ import random
 
 import ./assembler { Assembler }
 import ./instruction { Instruction, Ticks }
+import ./plain { any_noise }
 import ./report { Report }
 import ./stats { Retries }
 
@@ -261,6 +262,55 @@ test "a section that's shorter than a slice gets through once the noise stops" (
   Noise { seed, preempt_every: 20, signal_every: 20 }.run(edit kernel, rng.below(500)) catch _ {}
   kernel.advance(20_000)
   expect kernel.task(id).state is :halted
+}
+
+// Has a loop whose section takes this many ticks from its retry address through its commit. Some of
+// those may be work before the section, and a signal can be delivered between any two instructions.
+fn any_section_taking(ticks: Ticks, edit rng: random.Rng) -> Frozen<Program> {
+  lead = if rng.chance(0.5) { 1 } else { 1 + rng.below(ticks - 1) }
+  var code = Assembler(), left = ticks - lead - 1
+  code.repeat(:r0, (edit round) => {
+    round.emit(:work(1 + rng.below(30)))
+    retry = round.here()
+    round.emit(:work(lead))
+    round.restartable((edit section) => {
+      while left > 0 {
+        work = 1 + rng.below(left)
+        section.emit(:work(work))
+        left -= work
+      }
+
+      section.emit(:store(:r1, :r1, 0))
+    }, retry)
+  })
+
+  code.emit(:halt)
+  if rng.chance(0.5) { code.on_signal((edit handler) => handler.emit(:work(2))) }
+  code.finish()
+}
+
+test "a section that fits in a slice and the cap gets through once the noise stops" (seed: u32) {
+  var rng = random.new(seed)
+  slice = 2 + rng.below(20)
+  policy = Policy { slice, extension_cap: rng.below(slice), losses_to_qualify: rng.below(4) }
+  longest = slice + policy.extension_cap
+  ticks = if rng.chance(0.5) { longest } else { 2 + rng.below(longest - 1) }
+  costs = Costs { cache_miss: rng.below(4), signal: rng.below(4), switch: rng.below(3) }
+  cores = 1 + rng.below(3)
+  var kernel = Kernel(Config { cores, policy, costs }, [0])
+  id = kernel.spawn(any_section_taking(ticks, edit rng), 0, argument: 1_000_000)
+  for rival in 0..2 * cores { kernel.spawn(worker(1_000_000), rival % cores) }
+
+  // It has to finish what it was doing, become a repeated loser, and get past a failed extension.
+  turns_allowed = (30 + 10) / slice + policy.losses_to_qualify + 6
+  for _ in 0..10 {
+    any_noise(edit rng).run(edit kernel, rng.below(300)) catch _ {}
+    before = copy kernel.task(id)
+    while kernel.task(id).stats.commits == before.stats.commits {
+      expect kernel.task(id).budget.turns <= before.budget.turns + turns_allowed
+      kernel.advance(slice)
+    }
+  }
 }
 
 test "a section that needs its extension commits, even once an extension has failed" {
