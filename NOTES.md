@@ -1,7 +1,6 @@
 # Notes
 
 ## Open questions
-- **Should a task be extended again right after an extension that failed?** Here it is. But each extension then only makes up for the one before, so a section that needs more than a slice never commits, even if it would fit in a slice and the cap. One signal can start that. Skipping the next extension would give the task a full turn again, at the price of sometimes refusing a repeated loser.
 - **Who is a repeated loser?** SPEC.md doesn't say. Here it's a task that has been restarted a set number of times, for any cause, since its last clean turn, which is one with a commit and no restart. Counting only back-to-back failures would almost never fire, since a restarted task begins its next turn at the retry address and commits at once.
 - **Is a task inside a range before its first instruction has run?** Here it is, as in Linux, once the instruction before the range has finished. It restarts, though it has no work to lose.
 - **May a range have stores before its last one?** Here it may, since a free list's push has to link its node first. A restart doesn't undo them, so they must only write words that the task owns. The package can't check that.
@@ -15,6 +14,7 @@
 6. A range that the kernel couldn't restart safely is refused, and the refusal changes nothing.
 7. Each retry is reported once, under its cause.
 8. A task that pushes whatever its pop gave it, without testing it, loses no node and spoils no counter, however it's interrupted.
+9. Once the noise stops, a repeated loser commits if going from its retry address through its commit takes no more than a slice plus the cap.
 
 ## Other rules
 - A signal is delivered before the task's next instruction. While its handler runs, more signals wait, and they count as one. A task with no handler is restarted all the same.
@@ -26,4 +26,8 @@
 - Moving a task that's waiting is no interruption, and nor is a `yield`.
 - A task can't register a range that it's partway through.
 - An extension only puts off the timer. It ends when the task commits, leaves the range or is interrupted in another way, and it's owed even if the task didn't get to commit.
+- An extension fails if the attempt that it was lent for is restarted, for any cause, after at least one borrowed tick. The turn that repays it is never extended, even on another core, and a restart in that turn is a loss like any other. The turn after that is a full slice, and can be extended.
+- An extension that ends in a commit or a jump out of the range hasn't failed, even if the task is then restarted in another range.
+- The tick that delivers a signal can be a borrowed one, so a signal that's delivered just as the slice ends makes a failed extension of one tick.
+- If a task is left alone on its core during an extension, its attempt goes on into the turn that repays. A restart there still fails the extension, and it's that turn which isn't extended.
 - Noise keeps its means however a run is divided into calls. The same calls repeat a run, but dividing it differently gives other interruptions.

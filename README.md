@@ -118,7 +118,8 @@ The proofs cover calls that return, and every way to run a kernel: `run`, `advan
 - Under any of the three guards, a push of 0 is one instruction, which takes the task on to what follows. It changes no word or register, and counts no commit.
 
 **Extensions**
-- A task's losses are its restarts since its last turn with a commit and no restart. If it has enough, is inside a section as its slice ends, and the cap isn't 0, the timer leaves it running. The extension then lasts just until it commits, leaves the section, restarts or reaches the cap, and if another task is waiting, the timer then preempts it. That the timer fires on time is only tested.
+- A task's losses are its restarts since its last turn with a commit and no restart. If it has enough, is inside a section as its slice ends, isn't repaying a failed extension, and the cap isn't 0, the timer leaves it running. The extension then lasts just until it commits, leaves the section, restarts or reaches the cap, and if another task is waiting, the timer then preempts it. That the timer fires on time is only tested.
+- An extension fails exactly if the attempt that it was lent for is restarted after a borrowed tick. The turn that repays it borrows nothing, on any core, so the one after is a full slice. That the fast ways to run notice a jump out of a section is only tested.
 - A task never owes more than the `Config`'s cap, each tick past its slice is owed, and its next turn is shorter by exactly that much.
 
 **Sections**
@@ -136,9 +137,9 @@ A bug in one of these would panic.
 - That the fast ways to run agree with `advance_by_ticks` on the time and order of everything. Generated programs, machines and noise are run both ways, and the whole kernels are compared.
 - The shared lock's figures in a `Comparison`. They're compared with that lock's code on a real kernel, for a thousand small workloads, for the study's own, and for 200 with up to 5,000 rounds, 2,000 tasks or 256 cores (test/shared_lock.stet).
 - That the locks work. Three tasks on two cores are run under every placement of up to two interruptions, and forty on up to eight cores under noise. So are the sections, and the same code without them fails both. Programs that test no pop are run under each guard too, with too few nodes to go round.
-- That a section that can be retried within a slice commits, once the noise stops.
+- That a repeated loser commits once the noise stops, if going from its retry address through its commit takes no more than a slice plus the cap.
 - That an interruption is quick among 200,000 tasks, and that a refused section takes no memory (test/refusals.stet).
 - That the timer fires as a slice ends, that a signal is delivered, the order in which tasks run, and that none drops out of its queue.
 - Which reason a refusal gives, where `Assembler` puts a retry address, the noise, the costs and the report's other figures. Random runs are also watched from outside at every tick, and test/large.stet runs 200,000 sections, and 20,000 tasks on 256 cores.
 
-Nothing promises that a task finishes. A storm of signals can starve it, and so can a section that takes more than a slice to retry, even if an extension would cover the rest. `run` then fails with `StillRunning`. A core, task or label that doesn't exist, or a cap that isn't less than the slice, is the caller's mistake and panics. So does a total that doesn't fit in 64 bits.
+Nothing promises that a task finishes. A storm of signals can starve it, and so can a section that takes more than a slice plus the cap, from its retry address through its commit. `run` then fails with `StillRunning`. A core, task or label that doesn't exist, or a cap that isn't less than the slice, is the caller's mistake and panics. So does a total that doesn't fit in 64 bits.

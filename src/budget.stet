@@ -1,4 +1,8 @@
 // A task's time slice, and the extension that it can borrow from its next turn.
+//
+// An extension *fails* if the attempt that it was lent for is restarted. The turn that repays it
+// isn't extended, so the one after is a full slice. Otherwise each extension might only make up
+// for the last, and the task would never again have more than a slice.
 import ./instruction { Ticks }
 
 pub data Policy {
@@ -16,6 +20,8 @@ pub type Budget {
   pub readonly extensions: Int = 0,
   pub readonly borrowed: Int = 0,  // The ticks of all its extensions.
   pub readonly repaid: Int = 0,
+  internal readonly lent_in: Int? = none,      // The last turn in which this attempt has borrowed.
+  internal readonly barred_turn: Int? = none,  // The one that repays the last failed extension.
   has_committed: Bool = false,
   has_restarted: Bool = false,
 }
@@ -23,6 +29,10 @@ pub type Budget {
   claim @debt == 0 or @left == 0
   claim @turns >= 0
   claim @borrowed == @repaid + @debt
+  claim if @lent_in is some(turn) { turn <= @turns and (turn == @turns) == (@debt > 0) }
+  // A barred turn borrows nothing, so the next is a full slice, and that one isn't barred.
+  claim if @barred_turn == @turns { @debt == 0 }
+  claim if @barred_turn is some(turn) { turn <= @turns + Int(@debt > 0) }
 
 internal fn Budget.new(policy: Policy) -> Budget { Budget { policy } }
 
@@ -40,9 +50,9 @@ internal fn Budget.begin_turn(edit self) {
   @has_restarted = false
 }
 
-// Whether it's a repeated loser that hasn't reached the cap.
+// Whether it's a repeated loser that hasn't reached the cap, and isn't repaying a failed extension.
 pub fn Budget.may_borrow(self) -> Bool {
-  @losses >= @policy.losses_to_qualify and @debt < @policy.extension_cap
+  @losses >= @policy.losses_to_qualify and @debt < @policy.extension_cap and @barred_turn != @turns
 }
 
 // Pays for one tick. An extension is borrowed a tick at a time, so only what's used is owed.
@@ -55,6 +65,7 @@ internal fn Budget.spend(edit self) {
     if @debt == 0 { @extensions += 1 }
     @debt += 1
     @borrowed += 1
+    @lent_in = @turns
   }
 }
 
@@ -64,11 +75,18 @@ internal fn Budget.spend_in_turn(edit self, ticks: Size) {
   @left -= ticks
 }
 
-internal fn Budget.note_commit(edit self) { @has_committed = true }
+internal fn Budget.note_commit(edit self) {
+  @has_committed = true
+  @note_exit()
+}
+
+// The attempt has ended without a restart, so any extension that it had can no longer fail.
+internal fn Budget.note_exit(edit self) { @lent_in = none }
 
 internal fn Budget.note_restart(edit self) {
   @has_restarted = true
   @losses += 1
+  if @lent_in.take() is some(turn) { @barred_turn = turn + 1 }
 }
 
 // Whether it has counted just this many commits and restarts since then.

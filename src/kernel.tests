@@ -232,8 +232,8 @@ test "without extensions, the same task never commits" {
 
 test "a task that the cap doesn't save is restarted, and still repays" {
   (lengths, task) = turn_lengths(repeater(2, 50), Policy { slice: 10, extension_cap: 3 }, 6)
-  expect lengths == [10, 10, 13, 7 + 3, 7 + 3, 7 + 3]
-  expect task.stats.retries == Retries { preemption: 6 } and task.budget.debt == 3
+  expect lengths == [10, 10, 13, 7, 13, 7]
+  expect task.stats.retries == Retries { preemption: 6 } and task.budget.repaid == 6
 }
 
 // Runs a section of `length` one-tick instructions as often as its argument says. A retry takes one
@@ -400,6 +400,66 @@ test "an extension that commits hasn't failed, though the next section is restar
   (lengths, task) = turn_lengths(sections_of([11, 11, 11]), policy, 3)
   expect lengths == [11, 12, 12] and task.budget.borrowed == 9
   expect task.stats.commits == 3 and task.stats.retries == Retries { preemption: 2 }
+}
+
+const eager = Config {
+  cores: 2,
+  policy: Policy { slice: 10, extension_cap: 5, losses_to_qualify: 0 },
+  costs: free,
+}
+
+// Runs until the task begins this turn, and returns what it has borrowed by then.
+fn Kernel.borrowed_before(edit self, id: TaskId, turn: Int) -> Int {
+  while @task(id).budget.turns < turn { @advance(1) }
+  @task(id).budget.borrowed
+}
+
+test "an extension that's left by a jump hasn't failed, though the next section is restarted" {
+  store = Instruction.store(:r0, :r0, 0)
+  var program = Program([:work(11), :jump(3), store, :work(30), store, :halt, :jump(3)])
+  program.register(Section { start: 0, commit: 2, retry: 6 })
+  program.register(Section { start: 3, commit: 4, retry: 6 })
+  (lengths, task) = turn_lengths(Frozen.of(program), eager.policy, 3)
+  expect lengths == [12, 8 + 5, 5] and task.stats.retries == Retries { preemption: 3 }
+}
+
+test "a restart just as the slice ends fails no extension, since none has begun" {
+  var (kernel, id) = with_rival(sections_of([30]), eager)
+  kernel.advance(10)
+  kernel.preempt(id)
+  expect kernel.borrowed_before(id, turn: 3) == 5
+}
+
+test "a signal that's delivered in an extension's first tick fails it" {
+  var (kernel, id) = with_rival(repeater(lead: 10, length: 30), eager)
+  kernel.advance(10)  // It has just reached the section.
+  kernel.signal(id)
+  expect kernel.borrowed_before(id, turn: 2) == 1 and not kernel.task(id).budget.may_borrow()
+  expect kernel.borrowed_before(id, turn: 3) == 1 and kernel.task(id).budget.may_borrow()
+}
+
+test "a failed extension follows its task to another core" {
+  var (kernel, id) = with_rival(sections_of([30]), eager)
+  kernel.spawn(worker(1000), 1)
+  kernel.advance(12)
+  if each(false, true) { kernel.preempt(id) }
+  kernel.migrate(id, 1)
+  expect kernel.borrowed_before(id, turn: 3) == 2
+  expect kernel.borrowed_before(id, turn: 4) == 2 + 5
+}
+
+// With its core to itself, the task goes on to the turn that repays, and so does its attempt.
+test "an extension can still fail during the turn that repays it" {
+  var kernel = Kernel(eager, [0])
+  id = kernel.spawn(long_section(lead: 1, length: 30), 0, argument: 1)
+  rival = kernel.spawn(worker(1000), 0)
+  kernel.advance(12)
+  kernel.migrate(rival, 1)
+  expect kernel.borrowed_before(id, turn: 2) == 2
+  kernel.migrate(rival, 0)
+  is_restarted = each(false, true)
+  if is_restarted { kernel.signal(id) }
+  expect kernel.borrowed_before(id, turn: 3) == if is_restarted { 2 } else { 2 + 5 }
 }
 
 test "a task that's outside its sections is never extended" {

@@ -55,6 +55,7 @@ pub type Task {
   claim if @interrupted is some(saved) { not is_midway(@program, saved.pc) }
   // Its budget hears of every commit and restart, which decide whether it's a repeated loser.
   claim every pub method except [dispatch, renew] { @has_noted_since(old self) }
+  claim every pub method { @has_followed_extension_since(old self) }
   claim every pub method except [register] { @is_like(old self) }
 
 // The task starts with the argument in r0, and 0 in its other registers.
@@ -195,10 +196,11 @@ internal fn Task.tick(edit self, edit memory: Memory, costs: Costs) -> Outcome {
       == (@budget.debt < @budget.policy.extension_cap
         and @stats.commits == old @stats.commits
         and @stats.retries == old @stats.retries
-        and any section in @program.sections {
-          section.contains(old @context.pc) and section.contains(@context.pc)
-        })
+        and @is_in_section_of(old self))
   }
+
+  // An extension can't fail once the task has jumped out of its section.
+  claim if (old self).is_inside() and not @is_in_section_of(old self) { @budget.lent_in is none }
 
   // A commit is the last store of a section, and leaves the task just past that section.
   claim @stats.commits == old @stats.commits
@@ -247,6 +249,7 @@ internal fn Task.tick(edit self, edit memory: Memory, costs: Costs) -> Outcome {
 
   is_still_inside = section is some(entered) and entered.contains(@context.pc)
   @attempt_ticks = if is_still_inside { @attempt_ticks + 1 } else { 0 }
+  if not is_still_inside { @budget.note_exit() }
   outcome
 }
 
@@ -395,6 +398,35 @@ spec fn Task.has_noted_since(self, earlier: Task) -> Bool {
   @budget.has_noted(earlier.budget, @stats.commits - earlier.stats.commits, restarts)
 }
 
+// Whether a turn has been barred exactly if an attempt that had borrowed was restarted, and an
+// attempt's borrowing is remembered until that attempt ends.
+spec fn Task.has_followed_extension_since(self, earlier: Task) -> Bool {
+  lent_in: Int? = if @budget.borrowed > earlier.budget.borrowed {
+    @budget.turns
+  } else {
+    earlier.budget.lent_in
+  }
+
+  is_restarted = @stats.retries != earlier.stats.retries
+  (if is_restarted and lent_in is some(turn) {
+    @budget.barred_turn == turn + 1
+  } else {
+    @budget.barred_turn == earlier.budget.barred_turn
+  })
+    and if is_restarted or @stats.commits > earlier.stats.commits {
+      @budget.lent_in is none
+    } else {
+      @budget.lent_in == lent_in or (@budget.lent_in is none and not @is_in_section_of(earlier))
+    }
+}
+
+// Whether it's in the section that it was in then.
+spec fn Task.is_in_section_of(self, earlier: Task) -> Bool {
+  any section in @program.sections {
+    section.contains(earlier.context.pc) and section.contains(@context.pc)
+  }
+}
+
 // Whether it has the same program and policy as the other.
 internal spec fn Task.is_like(self, other: Task) -> Bool {
   identical(@program, other.program) and @budget.policy == other.budget.policy
@@ -418,11 +450,13 @@ spec fn Task.is_inside(self) -> Bool {
     or (@stall == 0 and any section in @program.sections { section.start == @context.pc })
 }
 
-// Whether it's a repeated loser in a section, under a policy that has extensions.
+// Whether it's a repeated loser in a section, under a policy that has extensions, and this turn
+// isn't repaying a failed one.
 pub spec fn Task.deserves_extension(self) -> Bool {
   @is_inside()
     and @budget.losses >= @budget.policy.losses_to_qualify
     and @budget.policy.extension_cap > 0
+    and @budget.barred_turn != @budget.turns
 }
 
 // The rule for interrupting this task, given where it goes on from and its retries afterward. If it
