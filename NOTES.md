@@ -1,6 +1,7 @@
 # Notes
 
 ## Open questions
+- **Should an extension go on when a jump out of one range lands on the start of another?** Here it ends, and the timer restarts the task in the second range. If that range's retry address leads back through the first, this can repeat forever, even though the whole way fits in a slice plus the cap. That's the one known exception to rule 9. It follows from two other rules, that a jump out ends an extension and that a task is inside a range at its first instruction. One instruction between the ranges avoids it, and so does the `Assembler`'s default retry address.
 - **Who is a repeated loser?** SPEC.md doesn't say. Here it's a task that has been restarted a set number of times, for any cause, since its last clean turn, which is one with a commit and no restart. Counting only back-to-back failures would almost never fire, since a restarted task begins its next turn at the retry address and commits at once.
 - **Is a task inside a range before its first instruction has run?** Here it is, as in Linux, once the instruction before the range has finished. It restarts, though it has no work to lose.
 - **May a range have stores before its last one?** Here it may, since a free list's push has to link its node first. A restart doesn't undo them, so they must only write words that the task owns. The package can't check that.
@@ -14,7 +15,7 @@
 6. A range that the kernel couldn't restart safely is refused, and the refusal changes nothing.
 7. Each retry is reported once, under its cause.
 8. A task that pushes whatever its pop gave it, without testing it, loses no node and spoils no counter, however it's interrupted.
-9. Once the noise stops, a repeated loser commits if going from its retry address through its commit takes no more than a slice plus the cap.
+9. Once the noise stops, a repeated loser commits if going from its retry address through its commit takes no more than a slice plus the cap. The open question has an exception.
 
 ## Other rules
 - A signal is delivered before the task's next instruction. While its handler runs, more signals wait, and they count as one. A task with no handler is restarted all the same.

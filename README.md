@@ -137,9 +137,9 @@ A bug in one of these would panic.
 - That the fast ways to run agree with `advance_by_ticks` on the time and order of everything. Generated programs, machines and noise are run both ways, and the whole kernels are compared.
 - The shared lock's figures in a `Comparison`. They're compared with that lock's code on a real kernel, for a thousand small workloads, for the study's own, and for 200 with up to 5,000 rounds, 2,000 tasks or 256 cores (test/shared_lock.stet).
 - That the locks work. Three tasks on two cores are run under every placement of up to two interruptions, and forty on up to eight cores under noise. So are the sections, and the same code without them fails both. Programs that test no pop are run under each guard too, with too few nodes to go round.
-- That a repeated loser commits once the noise stops, if going from its retry address through its commit takes no more than a slice plus the cap.
+- That a repeated loser commits once the noise stops, if going from its retry address through its commit takes no more than a slice plus the cap, and passes through no other section.
 - That an interruption is quick among 200,000 tasks, and that a refused section takes no memory (test/refusals.stet).
 - That the timer fires as a slice ends, that a signal is delivered, the order in which tasks run, and that none drops out of its queue.
 - Which reason a refusal gives, where `Assembler` puts a retry address, the noise, the costs and the report's other figures. Random runs are also watched from outside at every tick, and test/large.stet runs 200,000 sections, and 20,000 tasks on 256 cores.
 
-Nothing promises that a task finishes. A storm of signals can starve it, and so can a section that takes more than a slice plus the cap, from its retry address through its commit. `run` then fails with `StillRunning`. A core, task or label that doesn't exist, or a cap that isn't less than the slice, is the caller's mistake and panics. So does a total that doesn't fit in 64 bits.
+Nothing promises that a task finishes. A storm of signals can starve it, and so can a section that takes more than a slice plus the cap, from its retry address through its commit. So can a shorter one, if its retry address leads through another section that jumps straight to its start (NOTES.md). `run` then fails with `StillRunning`. A core, task or label that doesn't exist, or a cap that isn't less than the slice, is the caller's mistake and panics. So does a total that doesn't fit in 64 bits.

@@ -423,6 +423,19 @@ test "an extension that's left by a jump hasn't failed, though the next section 
   expect lengths == [12, 8 + 5, 5] and task.stats.retries == Retries { preemption: 3 }
 }
 
+// NOTES.md asks about this. Each extension ends at the jump, and the timer then restarts the task.
+test "a retry that has to jump out of another section can starve, unless there's a gap between" {
+  has_gap = each(false, true)
+  store = Instruction.store(:r0, :r0, 0)
+  jump = Instruction.jump(if has_gap { 3 } else { 4 })
+  var program = Program([:work(10), jump, store, :work(1), store, :halt, :jump(0)])
+  program.register(Section { start: 0, commit: 2, retry: 6 })
+  program.register(Section { start: 4, commit: 4, retry: 6 })
+  var (kernel, id) = with_rival(Frozen.of(program), eager)
+  kernel.advance(10_000)
+  expect kernel.task(id).stats.commits == Int(has_gap)
+}
+
 test "a restart just as the slice ends fails no extension, since none has begun" {
   var (kernel, id) = with_rival(sections_of([30]), eager)
   kernel.advance(10)
