@@ -2,9 +2,6 @@
 
 ## Open questions
 - **Should an extension go on when a jump out of one range lands on the start of another?** Here it ends, and the timer restarts the task in the second range. If that range's retry address leads back through the first, this can repeat forever, even though the whole way fits in a slice plus the cap. That's the one known exception to rule 9. It follows from two other rules, that a jump out ends an extension and that a task is inside a range at its first instruction. One instruction between the ranges avoids it, and so does the `Assembler`'s default retry address.
-- **Who is a repeated loser?** SPEC.md doesn't say. Here it's a task that has been restarted a set number of times, for any cause, since its last clean turn, which is one with a commit and no restart. Counting only back-to-back failures would almost never fire, since a restarted task begins its next turn at the retry address and commits at once.
-- **Is a task inside a range before its first instruction has run?** Here it is, as in Linux, once the instruction before the range has finished. It restarts, though it has no work to lose.
-- **May a range have stores before its last one?** Here it may, since a free list's push has to link its node first. A restart doesn't undo them, so they must only write words that the task owns. The package can't check that.
 
 ## Rules that must always hold
 1. If my task is preempted, migrated or signaled before its committing store, it restarts at its retry address.
@@ -18,6 +15,10 @@
 9. Once the noise stops, a repeated loser commits if going from its retry address through its commit takes no more than a slice plus the cap. The open question has an exception.
 
 ## Other rules
+- A repeated loser is a task that has been restarted a set number of times, for any cause, since its last clean turn, which is one with a commit and no restart.
+- A task is inside a range once it has reached the first instruction, which is when the one before has finished. It restarts there, though it has no work to lose.
+- A range may store before its commit, and a restart doesn't undo that.
+- Registering a range for one task may copy its program.
 - A signal is delivered before the task's next instruction. While its handler runs, more signals wait, and they count as one. A task with no handler is restarted all the same.
 - A handler starts with the task's registers, and `resume` puts them all back. A restart puts none back.
 - A word outside memory, a sum that overflows or a `resume` outside the handler ends that task with a fault, and the others go on.

@@ -29,7 +29,7 @@ extensions  249 (397 ticks borrowed, 397 repaid)
 faults      0
 ```
 
-You can also write a section by hand, and choose when it's interrupted. Read the core's number inside the section, or a migration can make it stale.
+You can also write a section by hand, and choose when it's interrupted. Read the core's number inside the section, or a migration can make it stale. A section may store before its commit, but a restart doesn't undo that store, and the retry runs it again. So have it write only a word that the task owns, and a value that's safe to write twice, as `push` does when it links its node. The package can't check that.
 
 ```stet
 import desk/rseq { Config, Kernel, Program, Section }
@@ -59,7 +59,7 @@ fn main() {
 | `Assembler` | Writes a program with labels, `repeat`, `restartable` and `on_signal`. src/instruction.stet lists the instructions. |
 | `Program`, `Section` | Code, with its sections. Every task that's spawned from it has them. |
 | `Counter`, `FreeList` | Emit `increment`, `push` and `pop`, in a section or under a lock. They overwrite r5 to r7. `pop` gives 0 if the list is empty, and a `push` of 0 does nothing. Test for 0 before you use the node in any other way, and push no other number unless it's a node that the task holds. |
-| `Kernel` | `spawn`, `register`, `advance`, `advance_by_ticks`, `run`, `preempt`, `migrate` and `signal`. `words` and `task` show the state. `register` gives the task its own copy of the program, so put a section that many tasks need in the `Program`. |
+| `Kernel` | `spawn`, `register`, `advance`, `advance_by_ticks`, `run`, `preempt`, `migrate` and `signal`. `words` and `task` show the state. `register` may give the task its own copy of the program, so put a section that many tasks need in the `Program`. |
 | `Config` | The cores, the `Policy` (slice, extension cap, losses that earn an extension) and the `Costs`. |
 | `Noise` | Runs a kernel under random interruptions, which a seed repeats. It can be called again to carry on. |
 | `Report` | Commits, retries by cause, wasted time and extensions. Each task has its own `stats` and `budget`. |
