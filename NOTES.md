@@ -1,18 +1,21 @@
 # Notes
 
 ## Open questions
-- **Should an extension go on when a jump out of one range lands on the start of another?** Here it ends, and the timer restarts the task in the second range. If that range's retry address leads back through the first, this can repeat forever, even though the whole way fits in a slice plus the cap. That's the one known exception to rule 9. It follows from two other rules, that a jump out ends an extension and that a task is inside a range at its first instruction. One instruction between the ranges avoids it, and so does the `Assembler`'s default retry address.
+None.
 
 ## Rules that must always hold
-1. If my task is preempted, migrated or signaled before its committing store, it restarts at its retry address.
+1. If my task is preempted, migrated, signaled or fenced before its committing store, it restarts at its retry address.
 2. If it's interrupted after that store, it never restarts, so nothing is done twice.
-3. The per-core counters sum to exactly the number of committed increments.
-4. No node of a free list is lost or handed out twice.
+3. What a counter holds, plus all that has been drained from it, is exactly its committed increments.
+4. No node of a free list is lost or handed out twice, in any mix of pops, stealing pops and pushes.
 5. An extension never runs past the cap, and each of its ticks comes off that task's next turn.
 6. A range that the kernel couldn't restart safely is refused, and the refusal changes nothing.
 7. Each retry is reported once, under its cause.
 8. A task that pushes whatever its pop gave it, without testing it, loses no node and spoils no counter, however it's interrupted.
-9. Once the noise stops, a repeated loser commits if going from its retry address through its commit takes no more than a slice plus the cap. The open question has an exception.
+9. Once the noise stops, a repeated loser commits if going from its retry address through its commit takes no more than a slice plus the cap. Fences count as noise. There's one exception: if that way leads through another range, which jumps straight to this one's start, each extension may end at the jump, and the timer then restarts the task. One instruction between the ranges avoids that, and so does the `Assembler`'s default retry address.
+10. With ranges, taking a count or a node is one step with its fence. It's no commit, is never left half done, and makes no task wait for another.
+11. A stealing pop gives 0 only if it saw each core's list empty when it looked, even if it's migrated meanwhile.
+12. Every way to run a kernel gives the same results.
 
 ## Other rules
 - A repeated loser is a task that has been restarted a set number of times, for any cause, since its last clean turn, which is one with a commit and no restart.
@@ -21,7 +24,7 @@
 - Registering a range for one task may copy its program.
 - A signal is delivered before the task's next instruction. While its handler runs, more signals wait, and they count as one. A task with no handler is restarted all the same.
 - A handler starts with the task's registers, and `resume` puts them all back. A restart puts none back.
-- A word outside memory, a sum that overflows or a `resume` outside the handler ends that task with a fault, and the others go on.
+- A word outside memory, a core that doesn't exist, a sum that overflows or a `resume` outside the handler ends that task with a fault, and the others go on.
 - A task that halts or faults while it holds a node keeps it. The kernel doesn't put it back on a list.
 - A push tests its node for 0 before it enters its range or takes its lock. That takes one tick, which is all that a push of 0 costs, and a retry doesn't repeat it.
 - Each core takes its own tasks in turn, and a task changes core only when it's migrated. A task that has a core to itself isn't interrupted by the timer.
@@ -33,3 +36,11 @@
 - The tick that delivers a signal can be a borrowed one, so a signal that's delivered just as the slice ends makes a failed extension of one tick.
 - If a task is left alone on its core during an extension, its attempt goes on into the turn that repays. A restart there still fails the extension, and it's that turn which isn't extended.
 - Noise keeps its means however a run is divided into calls. The same calls repeat a run, but dividing it differently gives other interruptions.
+- A fence instruction acts in its first tick, with the cores in their usual order. So a task on an earlier core has already had that tick, and one on a later core spends it at its retry address.
+- A task never restarts itself, even if a fence of its own core is free and a range comes next. That fence is still paid for and counted.
+- A fence from outside costs nothing, and isn't counted among the fences. Noise makes none.
+- A taking from the core that the task is on is a fence like any other. Looking at a core that has nothing is no fence, though it can miss the cache. Neither is counted as an atomic.
+- A fence or a taking that faults fences nobody, takes nothing and isn't counted.
+- A drain that would overflow keeps what it has already taken in its register, and visits no more cores. Under a lock, it lets go of the lock before it faults.
+- A stealing pop that's migrated goes on from the core whose list it first found empty. If that brings it to the core that it's now on, it takes from there as from any other.
+- Under a lock per core, a drain or a stealing pop that finds a lock held yields, and then tries the same lock again.

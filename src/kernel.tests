@@ -423,7 +423,8 @@ test "an extension that's left by a jump hasn't failed, though the next section 
   expect lengths == [12, 8 + 5, 5] and task.stats.retries == Retries { preemption: 3 }
 }
 
-// NOTES.md asks about this. Each extension ends at the jump, and the timer then restarts the task.
+// This is the exception to rule 9 in NOTES.md. Each extension ends at the jump, and the timer then
+// restarts the task.
 test "a retry that has to jump out of another section can starve, unless there's a gap between" {
   has_gap = each(false, true)
   store = Instruction.store(:r0, :r0, 0)
