@@ -24,7 +24,7 @@ fn main() {
 160000 orders
 ticks       345131 elapsed, 1061981 busy, 1167 lost to retries
 commits     160000
-retries     632 (preemption 377, migration 90, signal 165)
+retries     632 (preemption 377, migration 90, signal 165, fence 0)
 extensions  249 (397 ticks borrowed, 397 repaid)
 faults      0
 ```

@@ -142,6 +142,11 @@ test "the rules hold at every tick, whatever the machine and the interruptions" 
         check_restart(before, kernel.task(id), :migration, is_running and core != before.core)
       }
       2 => kernel.signal(id)
+      3 if is_running => {
+        kernel.fence(before.core)
+        check_restart(before, kernel.task(id), :fence, was_interrupted: true)
+        expect kernel.running_on(before.core) == id
+      }
       else => {}
     }
 

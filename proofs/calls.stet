@@ -16,6 +16,7 @@ pub type Call =
   | preempt(TaskId)
   | migrate(TaskId, core: Size)
   | signal(TaskId)
+  | fence(core: Size)
 
 // Whatever calls are made, some moves of the model lead to the same words, registers and commits.
 // The rules in proved.stet are about any such moves.
@@ -74,6 +75,7 @@ fn make(calls: [Call], at: Size, edit kernel: Kernel) {
     :preempt(id) => kernel.preempt(id)
     :migrate(id, core) => kernel.migrate(id, core)
     :signal(id) => kernel.signal(id)
+    :fence(core) => kernel.fence(core)
   }
 }
 

@@ -179,6 +179,23 @@ pub fn Kernel.signal(edit self, id: TaskId) {
   @tasks[id].send_signal()
 }
 
+// Restarts the task that's running on a core, if it's inside a section. It keeps the core.
+pub fn Kernel.fence(edit self, core: Size) {
+  require core < @config.cores
+
+  claim identical(self, Kernel { ..old self, tasks: @tasks })
+  claim if @cores[core].running is some(id) {
+    @task(id).is_fenced_from((old self).task(id)) and @only_changed(id, old self)
+  } else {
+    identical(self, old self)
+  }
+
+  proof world.stays(world_of(self))
+  id = @cores[core].running else return
+  @tasks[id].fence()
+  proof one_runs(old self, id, self)
+}
+
 // Runs until every task has ended. If that takes too long, it fails, and can be called again.
 pub fn Kernel.run(edit self, max_ticks: Size) fails StillRunning {
   claim succeeds == every task in @tasks { task.has_ended() }

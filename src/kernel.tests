@@ -156,10 +156,11 @@ test "any interruption is quick, however many tasks there are" {
     kernel.advance(1)
     running = kernel.running_on(rng.below(4)) else panic("every core has tasks")
     id = if rng.chance(0.5) { running } else { ids[rng.below(ids.size)] }
-    match Cause.all[rng.below(3)] {
+    match Cause.all[rng.below(4)] {
       :preemption => kernel.preempt(id)
       :migration => kernel.migrate(id, rng.below(4))
       :signal => kernel.signal(id)
+      :fence => kernel.fence(kernel.task(id).core)
     }
   }
 
@@ -305,6 +306,7 @@ test "a section that fits in a slice and the cap gets through once the noise sto
   turns_allowed = (30 + 10) / slice + policy.losses_to_qualify + 6
   for _ in 0..10 {
     any_noise(edit rng).run(edit kernel, rng.below(300)) catch _ {}
+    if rng.chance(0.5) { kernel.fence(kernel.task(id).core) }
     before = copy kernel.task(id)
     while kernel.task(id).stats.commits == before.stats.commits {
       expect kernel.task(id).budget.turns <= before.budget.turns + turns_allowed
@@ -495,6 +497,7 @@ test "an extension doesn't hold off other interruptions, and the debt follows th
       kernel.signal(id)
       kernel.advance(1)
     }
+    :fence => kernel.fence(0)
   }
 
   expect kernel.task(id).stats.retries.of(cause) == 1 and kernel.task(id).pc() == 0

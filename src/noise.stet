@@ -1,8 +1,7 @@
 // Interrupts a kernel's tasks at random, in a way that a seed repeats.
 import ./instruction { Ticks }
 import ./kernel { Kernel, StillRunning, world_of }
-import ./stats { Cause }
-import ./strikes { Strikes }
+import ./strikes { Strike, Strikes }
 
 // The mean time between interruptions of each kind, over the whole machine, or none for never. Each
 // strikes a random core, and does nothing if no task is running there.
@@ -23,7 +22,7 @@ pub fn Noise.run(self, edit kernel: Kernel, max_ticks: Size) fails StillRunning 
   if kernel.unfinished > 0 { fail StillRunning { tasks: kernel.unfinished } }
 }
 
-internal fn Noise.mean(self, cause: Cause) -> Ticks? {
+internal fn Noise.mean(self, cause: Strike) -> Ticks? {
   match cause {
     :preemption => @preempt_every
     :migration => @migrate_every

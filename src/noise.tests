@@ -8,6 +8,7 @@ import ./per_core { Counter }
 import ./plain { below_any }
 import ./program { Program }
 import ./report { Report }
+import ./stats { Cause }
 import ./task { Task }
 
 fn spinner() -> Frozen<Program> { Frozen.of(Program([:jump(0)])) }
@@ -64,7 +65,7 @@ fn strikes_on(tasks: [Task]) -> Int {
 test "noise keeps its mean, and favors no core, however a run is divided" (seed: u32) {
   var rng = random.new(seed)
   mean = 1 + rng.below(20)
-  cause = Cause.all[rng.below(3)]
+  cause = Strike.all[rng.below(3)]
   noise = match cause {
     :preemption => Noise { seed, preempt_every: mean }
     :migration => Noise { seed, migrate_every: mean }

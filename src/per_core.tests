@@ -37,12 +37,13 @@ fn bad_runs(start: Kernel, interruptions: Int, is_good: fn(Kernel) -> Bool) -> I
     if kernel.now > 1000 { return bad + 1 }
     for core in 0..if interruptions > 0 { 2 } else { 0 } {
       id = kernel.running_on(core) else continue
-      for kind in 0..3 {
+      for kind in 0..4 {
         var branch = copy kernel
         match kind {
           0 => branch.preempt(id)
           1 => branch.migrate(id, 1 - core)
-          else => branch.signal(id)
+          2 => branch.signal(id)
+          else => branch.fence(core)
         }
 
         bad += bad_runs(branch, interruptions - 1, is_good)

@@ -5,10 +5,9 @@ import random
 import ./instruction { Ticks }
 import ./kernel { Kernel }
 import ./noise { Noise }
-import ./stats { Cause }
-import ./strikes { generator }
+import ./strikes { Strike, generator }
 
-data Source { cause: Cause, mean: Ticks, due_in: Int }
+data Source { cause: Strike, mean: Ticks, due_in: Int }
 
 pub fn run_plainly(noise: Noise, edit kernel: Kernel, max_ticks: Size) {
   var rng = generator(noise.seed, kernel.now), sources = List<Source>(), left = max_ticks
@@ -16,7 +15,7 @@ pub fn run_plainly(noise: Noise, edit kernel: Kernel, max_ticks: Size) {
     mean = found else continue
     var due_in = gap(edit rng, mean)
     if kernel.now > 0 { due_in = min(due_in, 1 + rng.below(2 * mean)) }
-    sources.push(Source { cause: Cause.all[at], mean, due_in })
+    sources.push(Source { cause: Strike.all[at], mean, due_in })
   }
 
   while left > 0 and kernel.unfinished > 0 {
@@ -35,7 +34,7 @@ pub fn run_plainly(noise: Noise, edit kernel: Kernel, max_ticks: Size) {
 
 fn gap(edit rng: random.Rng, mean: Ticks) -> Int { 1 + rng.below(2 * mean - 1) }
 
-fn strike(edit kernel: Kernel, cause: Cause, edit rng: random.Rng) {
+fn strike(edit kernel: Kernel, cause: Strike, edit rng: random.Rng) {
   cores = kernel.config.cores
   core = rng.below(cores)
   id = kernel.running_on(core) else return

@@ -37,8 +37,7 @@ pub fn Report.busy_ticks(self) -> Int { @stats.ticks + @switch_ticks }
 Report is Shown {
   fn text(self) -> Text {
     retries = @stats.retries
-    causes =
-      "preemption {retries.preemption}, migration {retries.migration}, signal {retries.signal}"
+    causes = Cause.all.map(cause => "{cause.name} {retries.of(cause)}").join(", ")
     """
       ticks       {@elapsed} elapsed, {@busy_ticks()} busy, {@stats.wasted_ticks} lost to retries
       commits     {@stats.commits}

@@ -30,7 +30,7 @@ test "a report has each retry under its cause, and adds up the tasks" {
   expect "{Report.of(kernel)}" == """
     ticks       27 elapsed, 35 busy, 12 lost to retries
     commits     2
-    retries     6 (preemption 1, migration 2, signal 3)
+    retries     6 (preemption 1, migration 2, signal 3, fence 0)
     extensions  0 (0 ticks borrowed, 0 repaid)
     faults      0
     """

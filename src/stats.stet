@@ -1,16 +1,17 @@
 // What's counted for each task.
 
-pub type Cause = preemption | migration | signal
+pub type Cause = preemption | migration | signal | fence
 
-pub data Retries { preemption: Int = 0, migration: Int = 0, signal: Int = 0 }
+pub data Retries { preemption: Int = 0, migration: Int = 0, signal: Int = 0, fence: Int = 0 }
 
-pub fn Retries.total(self) -> Int { @preemption + @migration + @signal }
+pub fn Retries.total(self) -> Int { @preemption + @migration + @signal + @fence }
 
 pub fn Retries.of(self, cause: Cause) -> Int {
   match cause {
     :preemption => @preemption
     :migration => @migration
     :signal => @signal
+    :fence => @fence
   }
 }
 
@@ -19,6 +20,7 @@ internal fn Retries.record(edit self, cause: Cause) {
     :preemption => @preemption += 1
     :migration => @migration += 1
     :signal => @signal += 1
+    :fence => @fence += 1
   }
 }
 
@@ -38,6 +40,7 @@ pub fn Stats.add(edit self, other: Stats) {
   @retries.preemption += other.retries.preemption
   @retries.migration += other.retries.migration
   @retries.signal += other.retries.signal
+  @retries.fence += other.retries.fence
   @wasted_ticks += other.wasted_ticks
   @signals += other.signals
   @atomics += other.atomics

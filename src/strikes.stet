@@ -5,15 +5,17 @@ import random
 import ./instruction { Ticks }
 import ./kernel { CoreCount }
 import ./noise { Noise }
-import ./stats { Cause }
+
+// The causes of a retry that noise can be. It makes no fences.
+pub type Strike = preemption | migration | signal
 
 // A time that no clock reaches.
 pub const end_of_time = Int.max_value()
 
 pub type Strikes {
-  // The next one comes just before this tick. Those that are due together go in Cause's order.
+  // The next one comes just before this tick. Those that are due together go in Strike's order.
   pub readonly at: Int = end_of_time,
-  pub readonly cause: Cause = :preemption,
+  pub readonly cause: Strike = :preemption,
   pub readonly core: Size = 0,
   rng: random.Rng,
   cores: CoreCount,
@@ -25,7 +27,7 @@ pub type Strikes {
 // even if a kernel is run a few ticks at a time.
 pub fn Strikes.new(noise: Noise, cores: CoreCount, now: Int) -> Strikes {
   var strikes = Strikes { rng: generator(noise.seed, now), cores }
-  for cause in Cause.all {
+  for cause in Strike.all {
     strikes.means[Int(cause)] = noise.mean(cause) else continue
     wait = if now == 0 { strikes.gap(cause) } else { strikes.rest_of_gap(cause) }
     strikes.due[Int(cause)] = now + wait
@@ -54,15 +56,17 @@ pub fn Strikes.next(edit self) {
   @choose()
 }
 
-fn Strikes.gap(edit self, cause: Cause) -> Int { 1 + @rng.below(2 * @means[Int(cause)] - 1) }
+fn Strikes.gap(edit self, cause: Strike) -> Int { 1 + @rng.below(2 * @means[Int(cause)] - 1) }
 
 // What's left of a gap at a random time. Each length is as likely as it is that a gap reaches it.
-fn Strikes.rest_of_gap(edit self, cause: Cause) -> Int {
+fn Strikes.rest_of_gap(edit self, cause: Strike) -> Int {
   min(@gap(cause), 1 + @rng.below(2 * @means[Int(cause)]))
 }
 
 fn Strikes.choose(edit self) {
   @at = min(@due[0], min(@due[1], @due[2]))
-  @cause = Cause.all[Int(@due[0] != @at) * (1 + Int(@due[1] != @at))]  // It's random, so no branch.
+
+  // It's random, so no branch.
+  @cause = Strike.all[Int(@due[0] != @at) * (1 + Int(@due[1] != @at))]
   @core = @rng.below(@cores)
 }

@@ -161,6 +161,16 @@ internal fn Task.reassign(edit self, core: Size) {
 // The signal is delivered before the task's next instruction, or when its handler has returned.
 internal fn Task.send_signal(edit self) { @is_signal_pending = true }
 
+// Restarts the task if it's inside a section, and leaves it on its core.
+internal fn Task.fence(edit self) {
+  require @state is :running
+
+  claim @is_fenced_from(old self)
+  claim every words: List<Int> { (old self).view(words).leads_to(@view(words)) }
+
+  @restart_if_inside(:fence)
+}
+
 fn Task.has_signal_due(self) -> Bool { @is_signal_pending and @interrupted is none }
 
 fn Task.restart_if_inside(edit self, cause: Cause) {
@@ -459,6 +469,17 @@ pub spec fn Task.deserves_extension(self) -> Bool {
     and @budget.barred_turn != @budget.turns
 }
 
+// The rule for a fence. A task that's inside a section restarts, and keeps its core and the rest of
+// its turn. Nothing happens to any other.
+pub spec fn Task.is_fenced_from(self, earlier: Task) -> Bool {
+  earlier.is_redirected(:fence, @context.pc, @stats.retries)
+    and (earlier.is_inside() or identical(self, earlier))
+    and @state == earlier.state
+    and @core == earlier.core
+    and @budget.turns == earlier.budget.turns
+    and @budget.left == earlier.budget.left
+}
+
 // The rule for interrupting this task, given where it goes on from and its retries afterward. If it
 // has reached a section and not run the commit, that's the retry address, with one more retry of
 // that cause. Otherwise nothing changes.
@@ -468,6 +489,7 @@ pub spec fn Task.is_redirected(self, cause: Cause, next_pc: Address, retries: Re
   retries.preemption == @stats.retries.preemption + Int(is_inside and cause is :preemption)
     and retries.migration == @stats.retries.migration + Int(is_inside and cause is :migration)
     and retries.signal == @stats.retries.signal + Int(is_inside and cause is :signal)
+    and retries.fence == @stats.retries.fence + Int(is_inside and cause is :fence)
     and if is_inside {
       every section in @program.sections {
         if section.start <= pc <= section.commit { next_pc == section.retry }

@@ -103,6 +103,8 @@ test "each cause restarts a task before the committing store, and none does afte
   if cause is :signal {
     task.send_signal()
     task.advance(edit memory, 3)  // It's delivered, and the handler runs and returns.
+  } else if cause is :fence {
+    task.fence()
   } else {
     task.interrupt(cause, if cause is :migration { 1 } else { 0 })
     task.dispatch(task.core)

@@ -183,11 +183,12 @@ fn meddle(edit kernel: Kernel, seed: Int) {
   var rng = random.new(seed)
   id = TaskId.at(kernel.tasks, rng.below(kernel.tasks.size))
   core = rng.below(kernel.config.cores)
-  match rng.below(5) {
+  match rng.below(6) {
     0 => kernel.preempt(id)
     1 => kernel.migrate(id, core)
     2 => kernel.signal(id)
     3 => kernel.spawn(kernel.task(id).program, core, argument: 3)
+    4 => kernel.fence(core)
     else => for _ in 0..10 {
       kernel.register(id, any_section(edit rng, kernel.task(id).program.code.size)) catch _ {}
     }
