@@ -26,6 +26,7 @@ ticks       345131 elapsed, 1061981 busy, 1167 lost to retries
 commits     160000
 retries     632 (preemption 377, migration 90, signal 165, fence 0)
 extensions  249 (397 ticks borrowed, 397 repaid)
+fences      0
 faults      0
 ```
 

@@ -51,7 +51,7 @@ pub spec fn Desk.is_careful_at(self, program: Program, notes: Notes, pc: Int) ->
     :jump(target) => notes.carries(pc, target)
     :jump_if_zero(test, target) => notes.branches(pc, test, if_zero: target, otherwise: pc + 1)
     :jump_unless_zero(test, target) => notes.branches(pc, test, if_zero: pc + 1, otherwise: target)
-    :work(_) | :yield => notes.carries(pc, pc + 1)
+    :work(_) | :yield | :fence(_) => notes.carries(pc, pc + 1)
     :resume | :halt => notes.has_none(pc)
   }
 }

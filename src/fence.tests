@@ -1,6 +1,7 @@
 import ./assembler { Assembler }
 import ./instruction { Instruction }
 import ./kernel { Config, Kernel }
+import ./memory { Costs }
 import ./program { Program }
 import ./report { Report }
 import ./section { Section }
@@ -40,6 +41,7 @@ test "a fence from outside restarts a task before its store, and leaves it runni
     commits     1
     retries     1 (preemption 0, migration 0, signal 0, fence 1)
     extensions  0 (0 ticks borrowed, 0 repaid)
+    fences      0
     faults      0
     """
 }
@@ -79,4 +81,67 @@ test "a fence fails an extension, and the timer then takes the task off with no 
   task = kernel.task(id)
   expect task.stats.retries == Retries { preemption: 3, fence: 1 }
   expect (task.budget.turns, task.budget.extensions, task.budget.borrowed) == (5, 2, 110)
+}
+
+// Its fence falls in the tick of the adder's store. The core to fence is its argument.
+fn fencer() -> Frozen<Program> { program_of([:work(3), :fence(:r0)]) }
+
+fn Kernel.finish(edit self) {
+  if each(false, true) { @advance_by_ticks(1000) } else { @advance(1000) }
+  expect @unfinished == 0
+}
+
+test "a fence in the tick of a store comes after it on an earlier core, and before it on a later" {
+  core = each(0, 1)
+  var kernel = two_cores()
+  (victim, caller) = (kernel.spawn(adder(), core), kernel.spawn(fencer(), 1 - core, argument: core))
+  kernel.finish()
+  expect kernel.words() == if core == 0 { [5, 0] } else { [0, 5] }
+  expect kernel.task(victim).stats.retries == Retries { fence: core }
+  expect kernel.task(victim).stats.ticks == if core == 0 { 5 } else { 9 }
+  expect kernel.task(caller).stats.ticks == 205 and kernel.task(caller).stats.fences == 1
+  expect "{Report.of(kernel)}".ends_with("\nfences      1\nfaults      0")
+}
+
+test "fencing a core that doesn't exist is a fault, and no fence" {
+  var kernel = two_cores()
+  kernel.spawn(adder(), 0)
+  caller = kernel.spawn(fencer(), 1, argument: each(2, -1, Int.min_value(), Int.max_value()))
+  kernel.finish()
+  expect kernel.task(caller).state == :faulted(:no_such_core, 1)
+  expect Report.of(kernel).stats.fences == 0 and kernel.words() == [5, 0]
+}
+
+test "a task that fences its own core pays for it, and restarts nobody" {
+  var kernel = two_cores()
+  kernel.spawn(adder(), 0)
+  caller = kernel.spawn(fencer(), 1, argument: 1)
+  kernel.finish()
+  expect Report.of(kernel).stats.retries == Retries {} and kernel.words() == [5, 0]
+  expect kernel.task(caller).stats.ticks == 205 and kernel.task(caller).stats.fences == 1
+}
+
+test "a task doesn't restart itself, even if its fence is free and a section comes next" {
+  var program = Program([:fence(:r0), :store(:r0, :r0, 0), :halt, :jump(1)])
+  program.register(Section { start: 1, commit: 1, retry: 3 })
+  var kernel = Kernel(Config { cores: 1, costs: Costs { fence: 0 } }, [7])
+  kernel.spawn(Frozen.of(program), 0)
+  kernel.finish()
+  expect kernel.now == 3 and Report.of(kernel).stats.retries == Retries {}
+}
+
+test "a fence finds a task partway through long work, however far that core could run ahead" {
+  core = each(0, 1)
+  var code = Assembler(), kernel = two_cores()
+  code.restartable((edit section) => {
+    section.emit(:work(1 << 34))
+    section.emit(:store(:r0, :r0, 0))
+  })
+
+  code.emit(:halt)
+  victim = kernel.spawn(code.finish(), core)
+  kernel.spawn(program_of([:work(1 << 33), :fence(:r0)]), 1 - core, argument: core)
+  kernel.run(max_ticks: 1 << 35)
+  expect kernel.task(victim).stats.retries == Retries { fence: 1 }
+  expect kernel.task(victim).stats.wasted_ticks == (1 << 33) + 1 - core
 }

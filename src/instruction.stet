@@ -19,6 +19,7 @@ pub type Instruction =
   | yield               // Gives up the rest of the turn.
   | resume              // Returns from a signal handler.
   | halt
+  | fence(core: Register)  // Restarts any other task that's running on that core, in a section.
 
 // A number of ticks that something takes, which is at least one.
 pub type Ticks = Size where it >= 1
@@ -41,8 +42,11 @@ internal fn Instruction.word(self) -> (Register, Int)? {
 // Whether the instruction at the next address may run after this one.
 pub fn Instruction.falls_through(self) -> Bool { self is not (:jump(_) | :resume | :halt) }
 
-// Whether a section may hold this. An exchange would publish a change before the commit, and the
-// rest would leave the core or the handler with the section half done.
+// Whether it can fence a core.
+internal fn Instruction.may_fence(self) -> Bool { self is :fence(_) }
+
+// Whether a section may hold this. An exchange or a fence would reach others before the commit, and
+// the rest would leave the core or the handler with the section half done.
 pub fn Instruction.can_restart(self) -> Bool {
-  self is not (:exchange(_, _, _) | :yield | :resume | :halt)
+  self is not (:exchange(_, _, _) | :yield | :resume | :halt) and not @may_fence()
 }

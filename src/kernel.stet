@@ -45,6 +45,7 @@ pub type Kernel {
   cores: List<Core>,
   links: Links = SideTable(),
   log: TaskLog = TaskLog(),
+  may_fence: Bool = false,  // Whether any task's code can.
 }
   // A running task has its core to itself.
   claim @cores.size == @config.cores
@@ -90,6 +91,7 @@ pub fn Kernel.spawn(
 
   claim identical(world_of(self), world_of(old self).after(:spawn(program.value, argument)))
 
+  if program.may_fence { @may_fence = true }
   @tasks.push(Task(program, core, argument, @config.policy))
   id = TaskId.at(@tasks, @tasks.size - 1)
   @links.push(Link { ahead: id, behind: id })
@@ -247,7 +249,7 @@ inline fn Kernel.tick_task(edit self, id: TaskId, core: Size) {
   claim world_of(old self).runs_to(world_of(self))
   claim if (old self).tasks[id].is_undoable(old @memory) { @keeps_undo(old self) }
 
-  match @tasks[id].tick(edit @memory, @config.costs) {
+  match @tasks[id].tick(edit @memory, @config.costs, @config.cores) {
     :ran => {}
     :yielded => {
       @cores[core].vacate(@config.costs)
@@ -257,6 +259,7 @@ inline fn Kernel.tick_task(edit self, id: TaskId, core: Size) {
       @cores[core].vacate(@config.costs)
       @unfinished -= 1
     }
+    :fenced(other) => if other != core { @fence(other) }  // A task never restarts itself.
   }
 
   proof one_runs(old self, id, self)

@@ -6,6 +6,7 @@ pub data Costs {
   atomic: Size = 20,      // An exchange.
   signal: Size = 50,      // Delivering a signal.
   switch: Size = 100,     // Taking a task off a core. The core pays this, and not the task's turn.
+  fence: Size = 200,      // Fencing a core, whatever is found there. The task that fences pays.
 }
 
 // A time within a stretch of a run. See running.stet.

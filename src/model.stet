@@ -115,7 +115,7 @@ pub spec fn View.execute(self) -> View {
     :jump(target) => @at(target)
     :jump_if_zero(test, target) => if thread.value(test) == 0 { @at(target) } else { next }
     :jump_unless_zero(test, target) => if thread.value(test) != 0 { @at(target) } else { next }
-    :work(_) | :yield => next
+    :work(_) | :yield | :fence(_) => next
     :resume => {
       frame = thread.interrupted else return self
       View { ..self, thread: Thread { ..thread, frame, interrupted: none } }

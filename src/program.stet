@@ -29,6 +29,7 @@ pub type Program {
   pub readonly handler: Address?,
   pub readonly sections: List<Section>,
   internal readonly steps: Steps,
+  internal readonly may_fence: Bool,
   covering: List<SectionId?>,
   sources: Map<Address, Sources>,
   is_retry: List<Bool>,
@@ -70,7 +71,8 @@ pub fn Program.new(take code: List<Instruction>, handler: Address? = none) -> Pr
   covering = List<SectionId?>.filled(code.size, none)
   is_retry = List.filled(code.size, false)
   steps = Steps(code)
-  Program { code, handler, sections: [], steps, covering, sources, is_retry }
+  may_fence = code.any(instruction => instruction.may_fence())
+  Program { code, handler, sections: [], steps, may_fence, covering, sources, is_retry }
 }
 
 internal fn check_code(code: [Instruction], handler: Address?) fails BadProgram {
@@ -193,7 +195,7 @@ pub spec fn is_safe(code: [Instruction], handler: Address?, section: Section) ->
     and code[commit] is :store(_, _, _)
     and not (handler is some(entry) and start < entry <= commit)
     and (every at in start..commit + 1 {
-      code[at] is not (:exchange(_, _, _) | :yield | :resume | :halt)
+      code[at] is not (:exchange(_, _, _) | :yield | :resume | :halt | :fence(_))
     })
     and every at, instruction in code {
       if instruction.target() is some(target) and start <= target <= commit {

@@ -43,7 +43,7 @@ test "a section may store early, skip ahead or leave, but not loop or call the k
   expect register_around(each(store, :jump(2), :jump_if_zero(:r0, 3))) succeeds
   expect register_around(:jump_if_zero(:r0, each(0, 1))) fails :loops(1)
   expect register_around(
-    each(:exchange(:r0, :r1, 0), :yield, :resume, :halt)
+    each(:exchange(:r0, :r1, 0), :yield, :resume, :halt, :fence(:r0))
   ) fails :cannot_restart(1)
 }
 

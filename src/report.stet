@@ -43,6 +43,7 @@ Report is Shown {
       commits     {@stats.commits}
       retries     {retries.total()} ({causes})
       extensions  {@extensions} ({@borrowed_ticks} ticks borrowed, {@repaid_ticks} repaid)
+      fences      {@stats.fences}
       faults      {@faults}
       """
   }

@@ -32,6 +32,7 @@ test "a report has each retry under its cause, and adds up the tasks" {
     commits     2
     retries     6 (preemption 1, migration 2, signal 3, fence 0)
     extensions  0 (0 ticks borrowed, 0 repaid)
+    fences      0
     faults      0
     """
 }

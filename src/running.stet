@@ -5,6 +5,9 @@
 // word. So a stretch is first run with the cores *apart*, each going ahead by itself. If they turn
 // out to have used a word in the wrong order, the stretch is undone. The ticks around that clash
 // are then run *in order*, with each core waiting for the others before it uses memory.
+//
+// A fence has to find the other core just as it is at that tick. So it always counts as a clash,
+// and in a kernel whose tasks may fence, the cores that run in order do so a tick at a time.
 part of kernel
 
 // These only affect speed. Fewer ticks than min_stretch aren't worth setting the clocks for.
@@ -164,14 +167,14 @@ fn Kernel.advance_in_order(edit self, edit strikes: Strikes, end: Int) {
     invariant world_of(old self).runs_to(world_of(self))
 
     quiet = min(end, strikes.at) - @now
-    if quiet < min_stretch { @advance_by_ticks(quiet) } else { @run_in_order(quiet) }
+    if quiet < min_stretch or @may_fence { @advance_by_ticks(quiet) } else { @run_in_order(quiet) }
     while strikes.at == @now {
       if @strike(edit strikes) is some((id, core)) { @migrate(id, core) }
     }
   }
 }
 
-// Runs a stretch that has no interruptions.
+// Runs a stretch that has no interruptions or fences.
 fn Kernel.run_in_order(edit self, ticks: Tick) {
   claim world_of(old self).runs_to(world_of(self))
 
@@ -192,7 +195,8 @@ fn Kernel.run_in_order(edit self, ticks: Tick) {
   @end_stretch(stretch)
 }
 
-// Runs a core up to a time, and returns that, or else the tick at which it may not use its word.
+// Runs a core up to a time, and returns that, or else the tick at which it may not use its word or
+// make its fence.
 inline fn Kernel.run_core(
   edit self,
   core: Size,
@@ -238,6 +242,11 @@ inline fn Kernel.run_core(
         stopped = clock
         break
       }
+    }
+
+    if is_apart and @tasks[id].is_about_to_fence() {
+      stopped = clock
+      break
     }
 
     @tick_task(id, core)

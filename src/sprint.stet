@@ -180,6 +180,11 @@ internal fn Task.next_word(self, memory: Memory) -> Size? {
   if 0 <= word < memory.words.size { word } else { none }
 }
 
+// Whether its next tick will fence a core, unless it faults.
+internal fn Task.is_about_to_fence(self) -> Bool {
+  @stall == 0 and not @has_signal_due() and @program.code[@context.pc].may_fence()
+}
+
 // The model can take any work that's next, as `past_work` does.
 proof fn works(start: View, view: View) {
   claim if start.leads_to(view) and view.thread.instruction() is some(:work(_)) {

@@ -32,6 +32,7 @@ pub data Stats {
   signals: Int = 0,       // Those that were delivered.
   atomics: Int = 0,
   cache_misses: Int = 0,
+  fences: Int = 0,  // Those that it made.
 }
 
 pub fn Stats.add(edit self, other: Stats) {
@@ -45,4 +46,5 @@ pub fn Stats.add(edit self, other: Stats) {
   @signals += other.signals
   @atomics += other.atomics
   @cache_misses += other.cache_misses
+  @fences += other.fences
 }

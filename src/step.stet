@@ -55,7 +55,7 @@ fn quick_step(instruction: Instruction) -> Step? {
     :jump(target) => :jump(try u32.of(target))
     :jump_if_zero(test, target) => :jump_if_zero(test, try u32.of(target))
     :jump_unless_zero(test, target) => :jump_unless_zero(test, try u32.of(target))
-    :exchange(_, _, _) | :yield | :resume | :halt => none
+    :exchange(_, _, _) | :yield | :resume | :halt | :fence(_) => none
   }
 }
 

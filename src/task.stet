@@ -13,11 +13,11 @@ import ./section { BadSection, Section }
 import ./stats { Cause, Retries, Stats }
 import ./step { Step }
 
-pub type Fault = outside_memory | overflow | not_in_handler
+pub type Fault = outside_memory | overflow | not_in_handler | no_such_core
 pub type State = waiting | running | halted | faulted(fault: Fault, at: Address)
 
 // What a tick did, as far as the scheduler cares.
-pub type Outcome = ran | yielded | ended
+pub type Outcome = ran | yielded | ended | fenced(core: Size)
 
 data Context { pc: Address, registers: [Int; 8] }
 
@@ -189,7 +189,7 @@ fn Task.restart_if_inside(edit self, cause: Cause) {
   @budget.note_restart()
 }
 
-internal fn Task.tick(edit self, edit memory: Memory, costs: Costs) -> Outcome {
+internal fn Task.tick(edit self, edit memory: Memory, costs: Costs, cores: Size) -> Outcome {
   require @state is :running
   require @budget.left > 0 or @may_extend()
 
@@ -246,7 +246,7 @@ internal fn Task.tick(edit self, edit memory: Memory, costs: Costs) -> Outcome {
 
   pc = @context.pc
   section = @section()
-  outcome = @execute(edit memory, costs) catch fault {
+  outcome = @execute(edit memory, costs, cores) catch fault {
     @state = :faulted(fault, pc)
     :ended
   }
@@ -285,7 +285,7 @@ fn Task.deliver_signal(edit self, costs: Costs) {
   }
 }
 
-fn Task.execute(edit self, edit memory: Memory, costs: Costs) -> Outcome fails Fault {
+fn Task.execute(edit self, edit memory: Memory, costs: Costs, cores: Size) -> Outcome fails Fault {
   spec start = (old self).view(old memory.words)
 
   proved require @state is :running
@@ -296,7 +296,7 @@ fn Task.execute(edit self, edit memory: Memory, costs: Costs) -> Outcome fails F
       start
     } else {
       match result {
-        :ran => start.execute()
+        :ran | :fenced(_) => start.execute()
         :yielded => start.execute().after(:wait)
         :ended => start.after(:end)
       }
@@ -346,6 +346,7 @@ fn Task.execute(edit self, edit memory: Memory, costs: Costs) -> Outcome fails F
       @state = :halted
       return :ended
     }
+    :fence(core) => outcome = @pay_for_fence(@core_in(core, cores), costs)
   }
 
   @context.pc = next
@@ -356,6 +357,21 @@ fn Task.put(edit self, register: Register, value: Int) {
   proved require @state is :running
 
   @context.registers[Int(register)] = value
+}
+
+fn Task.core_in(self, register: Register, cores: Size) -> Size fails Fault {
+  core = @value(register)
+  if not 0 <= core < cores { fail :no_such_core }
+  core
+}
+
+// Returns the outcome that has the scheduler make the fence.
+fn Task.pay_for_fence(edit self, core: Size, costs: Costs) -> Outcome {
+  proved require @state is :running
+
+  @stall += costs.fence
+  @stats.fences += 1
+  :fenced(core)
 }
 
 // Returns the number of the word that an instruction names, and charges for a cache miss.

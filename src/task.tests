@@ -7,7 +7,7 @@ fn started(program: Program, core: Size = 0, argument: Int = 0) -> Task {
 }
 
 fn Task.finish(edit self, edit memory: Memory) {
-  while not @has_ended() { _ = @tick(edit memory, Costs {}) }
+  while not @has_ended() { _ = @tick(edit memory, Costs {}, cores: 4) }
 }
 
 fn finished(code: List<Instruction>, edit memory: Memory, core: Size = 0) -> Task {
@@ -92,7 +92,7 @@ fn increment(handler: Address? = 7) -> Program {
 }
 
 fn Task.advance(edit self, edit memory: Memory, ticks: Int) {
-  for _ in 0..ticks { _ = @tick(edit memory, Costs { signal: 0 }) }
+  for _ in 0..ticks { _ = @tick(edit memory, Costs { signal: 0 }, cores: 4) }
 }
 
 test "each cause restarts a task before the committing store, and none does after it" {

@@ -4,7 +4,7 @@ import random
 import ./assembler { Assembler }
 import ./budget { Policy }
 import ./instruction { Instruction, Register }
-import ./kernel { Config, Kernel, TaskId }
+import ./kernel { Config, CoreCount, Kernel, TaskId }
 import ./memory { Costs }
 import ./noise { Noise }
 import ./per_core { Counter, FreeList, Guard }
@@ -34,6 +34,8 @@ fn any_number(edit rng: random.Rng) -> Int {
   if rng.chance(0.1) { edges[rng.below(edges.size)] } else { below_any(edit rng, [2, 12]) }
 }
 
+fn any_reach(edit rng: random.Rng) -> Instruction { :fence(any_register(edit rng)) }
+
 fn any_instruction(edit rng: random.Rng, size: Size) -> Instruction {
   (a, b) = (any_register(edit rng), any_register(edit rng))
   (number, target) = (any_number(edit rng), rng.below(size))
@@ -58,8 +60,9 @@ fn emit_work(edit code: Assembler, edit rng: random.Rng) {
 }
 
 // Counters and free lists with work between them. A few have a lock around them, push without
-// looking at what they popped, or use each other's words.
-fn desk_program(edit rng: random.Rng) -> Frozen<Program> {
+// looking at what they popped, or use each other's words. `reach` is the chance that each reaches
+// for another core.
+fn desk_program(edit rng: random.Rng, cores: CoreCount, reach: F64) -> Frozen<Program> {
   guards = [Guard.restart, :core_lock(2 * max_cores), :shared_lock(2 * max_cores)]
   has_locks = rng.chance(0.3)
   oddity = if rng.chance(0.3) { 0.15 } else { 0.0 }
@@ -75,6 +78,11 @@ fn desk_program(edit rng: random.Rng) -> Frozen<Program> {
       list = FreeList { first: if rng.chance(oddity) { 0 } else { max_cores }, guard }
       node: Register = if rng.chance(oddity) { :r2 } else { :r1 }
       emit_work(edit body, edit rng)
+      if rng.chance(reach) {
+        body.emit(:set(:r4, rng.below(cores)))
+        body.emit(:fence(:r4))
+      }
+
       if rng.chance(0.5) {
         counter.increment(edit body)
         continue
@@ -122,14 +130,16 @@ fn any_section(edit rng: random.Rng, size: Size) -> Section {
 }
 
 // A desk's program, one that's nearly so, or any code at all.
-fn any_program(edit rng: random.Rng) -> Frozen<Program> {
-  desk = desk_program(edit rng)
+fn any_program(edit rng: random.Rng, cores: CoreCount, reach: F64) -> Frozen<Program> {
+  desk = desk_program(edit rng, cores, reach)
   kind = rng.below(4)
   if kind < 2 { return desk }
 
   var code = copy desk.code
   for at in 0..code.size - 1 {
-    if kind == 2 {
+    if rng.chance(reach / 4.0) {
+      code[at] = any_reach(edit rng)
+    } else if kind == 2 {
       code[at] = any_instruction(edit rng, code.size)
     } else if rng.chance(0.1) {
       code[at] = altered(code[at], edit rng, code.size)
@@ -150,7 +160,7 @@ fn any_program(edit rng: random.Rng) -> Frozen<Program> {
   Frozen.of(program)
 }
 
-fn any_kernel(edit rng: random.Rng) -> Kernel {
+fn any_kernel(edit rng: random.Rng, reach: F64) -> Kernel {
   slice = 1 + below_any(edit rng, [8, 60, 1000])
   policy = Policy { slice, extension_cap: rng.below(slice), losses_to_qualify: rng.below(3) }
   costs = Costs {
@@ -158,6 +168,7 @@ fn any_kernel(edit rng: random.Rng) -> Kernel {
     atomic: below_any(edit rng, [2, 30]),
     signal: below_any(edit rng, [2, 60]),
     switch: below_any(edit rng, [2, 120]),
+    fence: below_any(edit rng, [2, 300]),
   }
 
   cores = 1 + rng.below(max_cores)
@@ -169,9 +180,10 @@ fn any_kernel(edit rng: random.Rng) -> Kernel {
   if rng.chance(0.2) { words[rng.below(memory_size)] = any_number(edit rng) }
   if rng.chance(0.1) { words[0] = Int.max_value() - 5 }
 
-  var kernel = Kernel(Config { cores, policy, costs }, words), program = any_program(edit rng)
+  var kernel = Kernel(Config { cores, policy, costs }, words)
+  var program = any_program(edit rng, cores, reach)
   for _ in 0..1 + rng.below(12) {
-    if rng.chance(0.1) { program = any_program(edit rng) }
+    if rng.chance(0.1) { program = any_program(edit rng, cores, reach) }
     kernel.spawn(program, rng.below(cores), argument: below_any(edit rng, [4, 100]))
   }
 
@@ -195,8 +207,8 @@ fn meddle(edit kernel: Kernel, seed: Int) {
   }
 }
 
-fn check_world(seed: Int) {
-  var rng = random.new(seed), fast = any_kernel(edit rng), plain = copy fast
+fn check_world(seed: Int, reach: F64 = 0.0) {
+  var rng = random.new(seed), fast = any_kernel(edit rng, reach), plain = copy fast
   for _ in 0..5 {
     ticks = below_any(edit rng, [10, 300, 3000, 3000])
     if rng.chance(0.25) {
@@ -220,6 +232,11 @@ test "any run leaves the kernel just as a plain one does" (seed: u32) { check_wo
 test "a thousand fixed worlds run just as they do plainly" {
   set_time_limit(120s)
   for seed in 0..1000 { check_world(seed) }
+}
+
+test "a thousand worlds whose tasks reach other cores, seldom or often, run as they do plainly" {
+  set_time_limit(120s)
+  for seed in 0..1000 { check_world(seed, reach: [0.02, 0.1, 0.5][seed % 3]) }
 }
 
 test "a row of sections that's too long for one passage runs just as it does plainly" {
