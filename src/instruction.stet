@@ -20,6 +20,12 @@ pub type Instruction =
   | resume              // Returns from a signal handler.
   | halt
   | fence(core: Register)  // Restarts any other task that's running on that core, in a section.
+  // Moves the word into the register by adding it, and leaves 0. If that would overflow, it does
+  // nothing, so that a task that holds a lock can let go of it before it faults.
+  | absorb(to: Register, base: Register, offset: Int)
+  // A taking uses the word at `first` plus a core's number. If that isn't 0, it fences that core
+  // and takes what's there, all in one tick. This one adds the word to the register, and leaves 0.
+  | take_count(to: Register, core: Register, first: Int)
 
 // A number of ticks that something takes, which is at least one.
 pub type Ticks = Size where it >= 1
@@ -35,6 +41,7 @@ pub fn Instruction.target(self) -> Address? {
 internal fn Instruction.word(self) -> (Register, Int)? {
   match self {
     :load(_, base, offset) | :store(_, base, offset) | :exchange(_, base, offset) => (base, offset)
+    :absorb(_, base, offset) | :take_count(_, base, offset) => (base, offset)
     else => none
   }
 }
@@ -43,10 +50,11 @@ internal fn Instruction.word(self) -> (Register, Int)? {
 pub fn Instruction.falls_through(self) -> Bool { self is not (:jump(_) | :resume | :halt) }
 
 // Whether it can fence a core.
-internal fn Instruction.may_fence(self) -> Bool { self is :fence(_) }
+internal fn Instruction.may_fence(self) -> Bool { self is :fence(_) | :take_count(_, _, _) }
 
-// Whether a section may hold this. An exchange or a fence would reach others before the commit, and
-// the rest would leave the core or the handler with the section half done.
+// Whether a section may hold this. It mustn't publish a change or make a fence before its commit,
+// or leave the core or the handler when it's half done.
 pub fn Instruction.can_restart(self) -> Bool {
-  self is not (:exchange(_, _, _) | :yield | :resume | :halt) and not @may_fence()
+  self is not (:exchange(_, _, _) | :absorb(_, _, _) | :yield | :resume | :halt)
+    and not @may_fence()
 }

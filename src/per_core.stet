@@ -1,7 +1,7 @@
 // Ready-made per-core counters and free lists, guarded by a section or, for comparison, by a lock.
 // The code that they emit overwrites r5, r6 and r7.
 import ../proofs/free_lists { Ledger }
-import ./assembler { Assembler }
+import ./assembler { Assembler, Label }
 import ./instruction { Register }
 import ./kernel { CoreCount, Kernel }
 
@@ -23,6 +23,7 @@ fn Guard.slots(self, cores: CoreCount) -> Size { @slot_of(cores - 1) + 1 }
 internal const slot = Register.r7  // The number of the core whose data is in use.
 internal const scratch = Register.r6
 const tries_left = Register.r5
+const left_over = Register.r5  // What a drain couldn't add, once it has its lock.
 
 pub type CallerRegister = Register where it is not (:r5 | :r6 | :r7), "r5 to r7 are overwritten"
 
@@ -44,6 +45,36 @@ pub fn Counter.increment(self, edit code: Assembler) {
     body.emit(:add(scratch, scratch, 1))
     body.emit(:store(scratch, slot, @first))
   })
+}
+
+// Adds each core's count to the register, from core 0 upward, and leaves 0 there. If a sum would
+// overflow, the task faults and that count stays. `cores` has to be the kernel's number of cores.
+pub fn Counter.drain(self, edit code: Assembler, to: CallerRegister, cores: CoreCount) {
+  code.emit(:set(slot, 0))
+  again = code.here()
+  if @guard is :restart {
+    code.emit(:take_count(to, slot, @first))
+  } else {
+    @drain_under_lock(edit code, to)
+  }
+
+  code.emit(:add(slot, slot, 1))
+  code.emit(:add(scratch, slot, -@guard.slots(cores)))
+  code.jump_unless_zero(scratch, again)
+}
+
+// The fault comes after the lock is let go, or every task that needs that lock would wait forever.
+fn Counter.drain_under_lock(self, edit code: Assembler, to: CallerRegister) {
+  with_slot_locked(edit code, @guard, (edit body) => {
+    body.emit(:absorb(to, slot, @first))
+    body.emit(:load(left_over, slot, @first))
+  })
+
+  done = code.label()
+  code.jump_if_zero(left_over, done)
+  code.emit(:set(scratch, Int.max_value()))
+  code.emit(:add(scratch, scratch, 1))
+  code.place(done)
 }
 
 pub fn Counter.total(self, kernel: Kernel) -> Int {
@@ -187,7 +218,9 @@ fn guarded(edit code: Assembler, guard: Guard, body: fn(edit Assembler)) {
       body(edit section)
     })
     :core_lock(first) => {
-      lock_core(edit code, first)
+      again = code.here()
+      code.emit(:read_core(slot))
+      lock_core(edit code, first, again)
       body(edit code)
       unlock(edit code, first)
     }
@@ -199,11 +232,21 @@ fn guarded(edit code: Assembler, guard: Guard, body: fn(edit Assembler)) {
   }
 }
 
-// If a core's lock is held, its holder has been taken off that core, so spinning wouldn't help.
-fn lock_core(edit code: Assembler, first: Size) {
-  held = code.label()
+// Runs the body under the lock of the core whose number is in `slot`, wherever the task is.
+fn with_slot_locked(edit code: Assembler, guard: Guard, body: fn(edit Assembler)) {
+  require guard is not :restart
+
+  :core_lock(first) = guard else return guarded(edit code, guard, body)
   again = code.here()
-  code.emit(:read_core(slot))
+  lock_core(edit code, first, again)
+  body(edit code)
+  unlock(edit code, first)
+}
+
+// If a core's lock is held, its holder has most likely been taken off its core, so spinning
+// wouldn't help. The task yields, and goes on from `again`.
+fn lock_core(edit code: Assembler, first: Size, again: Label) {
+  held = code.label()
   code.emit(:set(scratch, 1))
   code.emit(:exchange(scratch, slot, first))
   code.jump_if_zero(scratch, held)

@@ -9,6 +9,8 @@ import ./program { Program }
 
 // Two cores have their data in words 0 and 1, and their locks in 2 and 3. The nodes are 4 to 6.
 
+const free = Costs { cache_miss: 0, atomic: 0, signal: 0, switch: 0, fence: 0 }
+
 // Three tasks that each do the operation once, and again in their handler if no lock forbids it.
 fn small_world(
   words: List<Int>,
@@ -23,8 +25,7 @@ fn small_world(
   program = code.finish()
   chosen = if is_registered { program } else { Frozen.of(Program(program.code, program.handler)) }
 
-  costs = Costs { cache_miss: 0, atomic: 0, signal: 0, switch: 0 }
-  var kernel = Kernel(Config { cores: 2, costs }, words)
+  var kernel = Kernel(Config { cores: 2, costs: free }, words)
   for core in [0, 0, 1] { kernel.spawn(chosen, core) }
   kernel
 }
@@ -66,6 +67,21 @@ fn bad_counts(guard: Guard, is_registered: Bool, interruptions: Int) -> Int {
     counter.total(kernel) == 3 + handled
       and commits == if guard is :restart and is_registered { 3 + handled } else { 0 }
   })
+}
+
+test "no two interruptions lose or repeat a count that's being drained, under any guard" {
+  set_time_limit(120s)
+  guard = each(Guard.restart, Guard.core_lock(2), Guard.shared_lock(2))
+  counter = Counter { first: 0, guard }
+  var code = Assembler()
+  counter.increment(edit code)
+  counter.drain(edit code, :r1, cores: 2)
+  code.emit(:halt)
+  var start = Kernel(Config { cores: 2, costs: free }, [0, 0, 0, 0])
+  for core in [0, 1, 1] { start.spawn(code.finish(), core) }
+  expect bad_runs(start, interruptions: 2, kernel => {
+    counter.total(kernel) == 0 and kernel.tasks.sum(task => task.value(:r1)) == 3
+  }) == 0
 }
 
 // Each task takes two nodes and gives them back in the same order, which would fool a

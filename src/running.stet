@@ -244,7 +244,7 @@ inline fn Kernel.run_core(
       }
     }
 
-    if is_apart and @tasks[id].is_about_to_fence() {
+    if is_apart and @tasks[id].is_about_to_fence(@memory) {
       stopped = clock
       break
     }

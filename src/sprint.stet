@@ -180,9 +180,11 @@ internal fn Task.next_word(self, memory: Memory) -> Size? {
   if 0 <= word < memory.words.size { word } else { none }
 }
 
-// Whether its next tick will fence a core, unless it faults.
-internal fn Task.is_about_to_fence(self) -> Bool {
-  @stall == 0 and not @has_signal_due() and @program.code[@context.pc].may_fence()
+// Whether its next tick will fence a core, unless it faults. A taking that finds 0 doesn't.
+internal fn Task.is_about_to_fence(self, memory: Memory) -> Bool {
+  if @stall > 0 or @has_signal_due() or not @program.code[@context.pc].may_fence() { return false }
+  word = @next_word(memory) else return true
+  memory.words[word] != 0
 }
 
 // The model can take any work that's next, as `past_work` does.

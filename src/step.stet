@@ -55,7 +55,8 @@ fn quick_step(instruction: Instruction) -> Step? {
     :jump(target) => :jump(try u32.of(target))
     :jump_if_zero(test, target) => :jump_if_zero(test, try u32.of(target))
     :jump_unless_zero(test, target) => :jump_unless_zero(test, try u32.of(target))
-    :exchange(_, _, _) | :yield | :resume | :halt | :fence(_) => none
+    :exchange(_, _, _) | :yield | :resume | :halt => none
+    :fence(_) | :absorb(_, _, _) | :take_count(_, _, _) => none
   }
 }
 

@@ -347,6 +347,22 @@ fn Task.execute(edit self, edit memory: Memory, costs: Costs, cores: Size) -> Ou
       return :ended
     }
     :fence(core) => outcome = @pay_for_fence(@core_in(core, cores), costs)
+    :absorb(to, base, offset) => {
+      word = @reach(edit memory, base, offset, costs)
+      if @value(to).checked_add(memory.words[word]) is some(sum) {
+        @put(to, sum)
+        memory.write(word, 0)
+      }
+    }
+    :take_count(to, core, first) => {
+      other = @core_in(core, cores)
+      word = @reach(edit memory, core, first, costs)
+      if memory.words[word] != 0 {
+        @put(to, @value(to).checked_add(memory.words[word]) else fail Fault.overflow)
+        memory.write(word, 0)
+        outcome = @pay_for_fence(other, costs)
+      }
+    }
   }
 
   @context.pc = next

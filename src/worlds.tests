@@ -34,7 +34,10 @@ fn any_number(edit rng: random.Rng) -> Int {
   if rng.chance(0.1) { edges[rng.below(edges.size)] } else { below_any(edit rng, [2, 12]) }
 }
 
-fn any_reach(edit rng: random.Rng) -> Instruction { :fence(any_register(edit rng)) }
+fn any_reach(edit rng: random.Rng) -> Instruction {
+  (a, b, number) = (any_register(edit rng), any_register(edit rng), any_number(edit rng))
+  [Instruction.fence(a), :absorb(a, b, number), :take_count(a, b, number)][rng.below(3)]
+}
 
 fn any_instruction(edit rng: random.Rng, size: Size) -> Instruction {
   (a, b) = (any_register(edit rng), any_register(edit rng))
@@ -83,6 +86,7 @@ fn desk_program(edit rng: random.Rng, cores: CoreCount, reach: F64) -> Frozen<Pr
         body.emit(:fence(:r4))
       }
 
+      if rng.chance(reach) { counter.drain(edit body, :r3, cores) }
       if rng.chance(0.5) {
         counter.increment(edit body)
         continue
