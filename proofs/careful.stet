@@ -47,7 +47,7 @@ pub spec fn Desk.is_careful_at(self, program: Program, notes: Notes, pc: Int) ->
         and notes.carries(pc, pc + 1)
     }
     :store(_, _, _) => @is_careful_store(program, notes, pc)
-    :exchange(_, _, _) | :absorb(_, _, _) | :take_count(_, _, _) => false
+    :exchange(_, _, _) | :absorb(_, _, _) | :take_count(_, _, _) | :take_node(_, _, _) => false
     :jump(target) => notes.carries(pc, target)
     :jump_if_zero(test, target) => notes.branches(pc, test, if_zero: target, otherwise: pc + 1)
     :jump_unless_zero(test, target) => notes.branches(pc, test, if_zero: pc + 1, otherwise: target)

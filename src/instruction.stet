@@ -26,6 +26,8 @@ pub type Instruction =
   // A taking uses the word at `first` plus a core's number. If that isn't 0, it fences that core
   // and takes what's there, all in one tick. This one adds the word to the register, and leaves 0.
   | take_count(to: Register, core: Register, first: Int)
+  // This one puts the word in the register, as a list's top node, and leaves that node's link.
+  | take_node(to: Register, core: Register, first: Int)
 
 // A number of ticks that something takes, which is at least one.
 pub type Ticks = Size where it >= 1
@@ -37,11 +39,12 @@ pub fn Instruction.target(self) -> Address? {
   }
 }
 
-// The base and the offset of the word that it uses.
+// The base and the offset of the word that it uses. Taking a node then uses that node's word too.
 internal fn Instruction.word(self) -> (Register, Int)? {
   match self {
     :load(_, base, offset) | :store(_, base, offset) | :exchange(_, base, offset) => (base, offset)
-    :absorb(_, base, offset) | :take_count(_, base, offset) => (base, offset)
+    :absorb(_, base, offset) => (base, offset)
+    :take_count(_, core, first) | :take_node(_, core, first) => (core, first)
     else => none
   }
 }
@@ -50,7 +53,9 @@ internal fn Instruction.word(self) -> (Register, Int)? {
 pub fn Instruction.falls_through(self) -> Bool { self is not (:jump(_) | :resume | :halt) }
 
 // Whether it can fence a core.
-internal fn Instruction.may_fence(self) -> Bool { self is :fence(_) | :take_count(_, _, _) }
+internal fn Instruction.may_fence(self) -> Bool {
+  self is :fence(_) | :take_count(_, _, _) | :take_node(_, _, _)
+}
 
 // Whether a section may hold this. It mustn't publish a change or make a fence before its commit,
 // or leave the core or the handler when it's half done.

@@ -120,7 +120,7 @@ pub spec fn View.execute(self) -> View {
       frame = thread.interrupted else return self
       View { ..self, thread: Thread { ..thread, frame, interrupted: none } }
     }
-    :halt | :absorb(_, _, _) | :take_count(_, _, _) => self
+    :halt | :absorb(_, _, _) | :take_count(_, _, _) | :take_node(_, _, _) => self
   }
 }
 

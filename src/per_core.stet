@@ -23,7 +23,8 @@ fn Guard.slots(self, cores: CoreCount) -> Size { @slot_of(cores - 1) + 1 }
 internal const slot = Register.r7  // The number of the core whose data is in use.
 internal const scratch = Register.r6
 const tries_left = Register.r5
-const left_over = Register.r5  // What a drain couldn't add, once it has its lock.
+const cores_left = Register.r5  // Those that a stealing pop has yet to try.
+const left_over = Register.r5   // What a drain couldn't add, once it has its lock.
 
 pub type CallerRegister = Register where it is not (:r5 | :r6 | :r7), "r5 to r7 are overwritten"
 
@@ -101,14 +102,49 @@ pub fn FreeList.pop(self, edit code: Assembler, to: CallerRegister) {
     ])
   }
 
-  guarded(edit code, @guard, (edit body) => {
-    done = body.label()
-    body.emit(:load(to, slot, @first))
-    body.jump_if_zero(to, done)
-    body.emit(:load(scratch, to, 0))
-    body.emit(:store(scratch, slot, @first))
-    body.place(done)
-  })
+  guarded(edit code, @guard, (edit body) => @unlink(edit body, to))
+}
+
+fn FreeList.unlink(self, edit code: Assembler, to: CallerRegister) {
+  done = code.label()
+  code.emit(:load(to, slot, @first))
+  code.jump_if_zero(to, done)
+  code.emit(:load(scratch, to, 0))
+  code.emit(:store(scratch, slot, @first))
+  code.place(done)
+}
+
+// Pops, and if this core's list is empty, tries the others in rising order, wrapping round. Gives 0
+// if each was empty when it looked. `cores` has to be the kernel's number of cores.
+pub fn FreeList.pop_or_steal(self, edit code: Assembler, to: CallerRegister, cores: CoreCount) {
+  @pop(edit code, to)
+  if @guard.slots(cores) == 1 { return }
+
+  // `slot` goes on from the list that the pop saw. Reading the core again could skip a list.
+  done = code.label()
+  code.jump_unless_zero(to, done)
+  code.emit(:set(cores_left, cores - 1))
+  again = code.here()
+  next_slot(edit code, cores)
+  if @guard is :restart {
+    code.emit(:take_node(to, slot, @first))
+  } else {
+    with_slot_locked(edit code, @guard, (edit body) => @unlink(edit body, to))
+  }
+
+  code.emit(:add(cores_left, cores_left, -1))
+  code.jump_if_zero(cores_left, done)
+  code.jump_if_zero(to, again)
+  code.place(done)
+}
+
+fn next_slot(edit code: Assembler, cores: CoreCount) {
+  done = code.label()
+  code.emit(:add(slot, slot, 1))
+  code.emit(:add(scratch, slot, -cores))
+  code.jump_unless_zero(scratch, done)
+  code.emit(:set(slot, 0))
+  code.place(done)
 }
 
 // Gives a node that the task owns to this core's list. A push of 0 does nothing, so a task can push

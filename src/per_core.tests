@@ -91,12 +91,14 @@ fn bad_lists(
   is_registered: Bool,
   interruptions: Int,
   tests_pops: Bool = true,
+  steals: Bool = false,
 ) -> Int {
   list = FreeList { first: 0, guard }
   var words = List.filled(7, 0)
   for (core, node) in [(0, 4), (0, 5), (1, 6)] { list.stock(edit words, core, node) }
   start = small_world(words, guard, is_registered, (edit code) => {
-    for register in [Register.r1, :r2] { list.pop(edit code, register) }
+    list.pop(edit code, :r1)
+    if steals { list.pop_or_steal(edit code, :r2, cores: 2) } else { list.pop(edit code, :r2) }
     for register in [Register.r1, :r2] {
       skip = code.label()
       if tests_pops { code.jump_if_zero(register, skip) }
@@ -128,6 +130,12 @@ test "the locks keep both safe from any two interruptions" {
 test "no two interruptions harm a list whose tasks never test a pop, under any guard" {
   guard = each(Guard.restart, Guard.core_lock(2), Guard.shared_lock(2))
   expect bad_lists(guard, is_registered: true, interruptions: 2, tests_pops: false) == 0
+}
+
+test "no two interruptions harm a list whose tasks steal, under any guard" {
+  set_time_limit(120s)
+  guard = each(Guard.restart, Guard.core_lock(2), Guard.shared_lock(2))
+  expect bad_lists(guard, is_registered: true, interruptions: 2, steals: true) == 0
 }
 
 test "without its sections, the same code only works until it's interrupted" {

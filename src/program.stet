@@ -196,7 +196,10 @@ pub spec fn is_safe(code: [Instruction], handler: Address?, section: Section) ->
     and not (handler is some(entry) and start < entry <= commit)
     and (every at in start..commit + 1 {
       code[at] is not (:exchange(_, _, _) | :yield | :resume | :halt)
-        and code[at] is not (:fence(_) | :absorb(_, _, _) | :take_count(_, _, _))
+        and code[at] is not (:fence(_)
+          | :absorb(_, _, _)
+          | :take_count(_, _, _)
+          | :take_node(_, _, _))
     })
     and every at, instruction in code {
       if instruction.target() is some(target) and start <= target <= commit {

@@ -46,7 +46,7 @@ test "a section may store early, skip ahead or leave, but not loop or call the k
     each(:exchange(:r0, :r1, 0), :yield, :resume, :halt, :fence(:r0))
   ) fails :cannot_restart(1)
   expect register_around(
-    each(:absorb(:r0, :r1, 0), :take_count(:r0, :r1, 0))
+    each(:absorb(:r0, :r1, 0), :take_count(:r0, :r1, 0), :take_node(:r0, :r1, 0))
   ) fails :cannot_restart(1)
 }
 

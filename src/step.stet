@@ -56,7 +56,7 @@ fn quick_step(instruction: Instruction) -> Step? {
     :jump_if_zero(test, target) => :jump_if_zero(test, try u32.of(target))
     :jump_unless_zero(test, target) => :jump_unless_zero(test, try u32.of(target))
     :exchange(_, _, _) | :yield | :resume | :halt => none
-    :fence(_) | :absorb(_, _, _) | :take_count(_, _, _) => none
+    :fence(_) | :absorb(_, _, _) | :take_count(_, _, _) | :take_node(_, _, _) => none
   }
 }
 

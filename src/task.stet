@@ -363,6 +363,18 @@ fn Task.execute(edit self, edit memory: Memory, costs: Costs, cores: Size) -> Ou
         outcome = @pay_for_fence(other, costs)
       }
     }
+    :take_node(to, core, first) => {
+      other = @core_in(core, cores)
+      head = @reach(edit memory, core, first, costs)
+      node = memory.words[head]
+      if node != 0 {
+        link = @fetch(edit memory, node, costs)
+        memory.write(head, memory.words[link])
+        outcome = @pay_for_fence(other, costs)
+      }
+
+      @put(to, node)
+    }
   }
 
   @context.pc = next
@@ -396,6 +408,13 @@ fn Task.reach(edit self, edit memory: Memory, base: Register, offset: Int, costs
   proved require @state is :running
 
   word = @value(base).checked_add(offset) else fail :outside_memory
+  @fetch(edit memory, word, costs)
+}
+
+// The same for a word that's given by its number.
+fn Task.fetch(edit self, edit memory: Memory, word: Int, costs: Costs) -> Size fails Fault {
+  proved require @state is :running
+
   if not 0 <= word < memory.words.size { fail :outside_memory }
   if memory.fetch(word, @core) {
     @stall += costs.cache_miss

@@ -36,7 +36,12 @@ fn any_number(edit rng: random.Rng) -> Int {
 
 fn any_reach(edit rng: random.Rng) -> Instruction {
   (a, b, number) = (any_register(edit rng), any_register(edit rng), any_number(edit rng))
-  [Instruction.fence(a), :absorb(a, b, number), :take_count(a, b, number)][rng.below(3)]
+  match rng.below(4) {
+    0 => :fence(a)
+    1 => :absorb(a, b, number)
+    2 => :take_count(a, b, number)
+    else => :take_node(a, b, number)
+  }
 }
 
 fn any_instruction(edit rng: random.Rng, size: Size) -> Instruction {
@@ -93,7 +98,12 @@ fn desk_program(edit rng: random.Rng, cores: CoreCount, reach: F64) -> Frozen<Pr
       }
 
       empty = body.label()
-      if not rng.chance(oddity) { list.pop(edit body, node) }
+      if rng.chance(2.0 * reach) {
+        list.pop_or_steal(edit body, node, cores)
+      } else if not rng.chance(oddity) {
+        list.pop(edit body, node)
+      }
+
       emit_work(edit body, edit rng)
       if not rng.chance(oddity) { body.jump_if_zero(node, empty) }
       if rng.chance(0.2) { counter.increment(edit body) }
