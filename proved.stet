@@ -3,7 +3,7 @@
 // moves of the model explain them.
 import ./proofs/calls { Call, explains, first_world, kernel_after }
 import ./proofs/careful { Desk }
-import ./proofs/counters { all_spare_counter, increments }
+import ./proofs/counters { all_spare_counter, drained, increments }
 import ./proofs/desks { fits, has_in, is_accepted, list_changes }
 import ./proofs/emitting
 import ./proofs/free_lists { Ledger }
@@ -12,8 +12,8 @@ import ./src/per_core { Counter, FreeList }
 import ./src/report { Report }
 import ./src/world { History, Move, World }
 
-// In any programs at all, a counter goes up by exactly the increments that were committed, so long
-// as nothing else wrote its words.
+// In any programs at all, a counter and what has been drained from it go up by exactly the
+// increments that were committed, so long as nothing else wrote its words.
 pub proof fn any_counter_adds_up(
   config: Config,
   words: [Int],
@@ -28,7 +28,8 @@ pub proof fn any_counter_adds_up(
   require start.has_row(counter.first), all_spare_counter(start, moves, counter.first)
 
   claim if counter.total(kernel) returns total {
-    total == counters.total(start, counter.first) + increments(start, moves, counter.first)
+    total + drained(start, moves, counter.first)
+      == counters.total(start, counter.first) + increments(start, moves, counter.first)
   }
 
   counters.adds_up(start, moves, counter.first)
@@ -36,8 +37,8 @@ pub proof fn any_counter_adds_up(
 }
 
 // In any programs at all, each node is on exactly one list or is held by the one task that popped
-// it, so long as only pops and pushes write the heads, and tasks only push or write nodes they
-// hold.
+// or stole it, so long as only pops, takings and pushes write the heads, and tasks only push or
+// write nodes they hold.
 pub proof fn any_list_keeps_its_nodes(
   config: Config,
   words: [Int],
@@ -73,9 +74,9 @@ pub spec fn is_set_up(
     and every role in ledger.roles { role is not :held(_) }
 }
 
-// With any number of counters and free lists, each counter goes up by exactly its committed
-// increments, and those, with the pops and pushes, are all of the commits. Every node is on one
-// list, or in the register that one task popped it into.
+// With any number of counters and free lists, each counter and what has been drained from it go up
+// by exactly its committed increments, and those, with the pops and pushes, are all of the commits.
+// Every node is on one list, or in the register that one task popped or stole it into.
 pub proof fn desk_keeps_its_data(
   desk: Desk,
   ledger: Ledger,
@@ -92,7 +93,8 @@ pub proof fn desk_keeps_its_data(
   require is_set_up(desk, ledger, config, words, calls), explains(moves, start, calls, end)
 
   claim every first in desk.counters {
-    counters.total(end, first) == counters.total(start, first) + increments(start, moves, first)
+    counters.total(end, first) + drained(start, moves, first)
+      == counters.total(start, first) + increments(start, moves, first)
   } by {
     counters.adds_up(start, moves, first)
   }
@@ -100,6 +102,7 @@ pub proof fn desk_keeps_its_data(
   claim kernel.tasks.sum(task => task.stats.commits)
     == desk.counters.sum(first => increments(start, moves, first)) + list_changes(start, moves)
   claim if desk.lists.is_empty() { list_changes(start, moves) == 0 }
+  claim every first in desk.counters { desk.may_drain or drained(start, moves, first) == 0 }
   claim last.describes(kernel.words()) and last.has_same_nodes(ledger)
   claim every node, role in last.roles {
     if role is :held(hand) {
@@ -121,7 +124,8 @@ pub spec fn has_halted(kernel: Kernel, id: Int) -> Bool {
   kernel.tasks.get(id) is some(task) and task.state is :halted and not task.is_in_handler()
 }
 
-// If there are only counters, their totals come to exactly the reported commits.
+// If there are only counters and nothing drains them, their totals come to exactly the reported
+// commits.
 pub fn counters_add_up(
   config: Config,
   memory_size: Size,

@@ -16,7 +16,12 @@ pub spec fn Notes.at(self, pc: Int, register: Register) -> Holding {
 }
 
 // The `first` of each counter and free list, and the notes for each program that pops.
-pub data Desk { counters: List<Size>, lists: List<Size>, notes: List<Notes> }
+pub data Desk {
+  counters: List<Size>,
+  lists: List<Size>,
+  notes: List<Notes>,
+  may_drain: Bool = false,
+}
 
 pub spec fn Desk.accepts(self, program: Program) -> Bool {
   @is_careful(program, @notes_for(program))
@@ -27,8 +32,9 @@ pub spec fn Desk.notes_for(self, program: Program) -> Notes {
   @notes.first_where(notes => @is_careful(program, notes)) else Notes { rows: [] }
 }
 
-// Whether it only writes in the desk's ready-made sections, only pushes a node that it has popped,
-// and never drops one. Around that it may load, jump, yield and handle signals as it likes.
+// Whether it only writes by the desk's ready-made sections and takings, only pushes a node that it
+// has popped or taken, and never drops one. Around that it may load, jump, yield, fence and handle
+// signals as it likes.
 pub spec fn Desk.is_careful(self, program: Program, notes: Notes) -> Bool {
   notes.has_none(0)
     and (if program.handler is some(entry) { notes.has_none(entry) })
@@ -47,7 +53,20 @@ pub spec fn Desk.is_careful_at(self, program: Program, notes: Notes, pc: Int) ->
         and notes.carries(pc, pc + 1)
     }
     :store(_, _, _) => @is_careful_store(program, notes, pc)
-    :exchange(_, _, _) | :absorb(_, _, _) | :take_count(_, _, _) | :take_node(_, _, _) => false
+    :exchange(_, _, _) | :absorb(_, _, _) => false
+    :take_count(to, _, first) => {
+      @may_drain
+        and @counters.any(each => each == first)
+        and notes.at(pc, to) is :nothing
+        and notes.at(pc + 1, to) is :nothing
+        and notes.carries(pc, pc + 1)
+    }
+    :take_node(to, _, first) => {
+      @lists.any(each => each == first)
+        and notes.at(pc, to) is :nothing
+        and notes.at(pc + 1, to) is :node_or_zero
+        and notes.carries_others(pc, pc + 1, to)
+    }
     :jump(target) => notes.carries(pc, target)
     :jump_if_zero(test, target) => notes.branches(pc, test, if_zero: target, otherwise: pc + 1)
     :jump_unless_zero(test, target) => notes.branches(pc, test, if_zero: pc + 1, otherwise: target)

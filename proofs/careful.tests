@@ -15,8 +15,13 @@ pub fn notes_of(program: Program) -> Notes {
     }
 
     rows.push(row)
-    if instruction is :jump_if_zero(test, _) and row[Int(test)] is :node_or_zero {
-      row[Int(test)] = :node
+    match instruction {
+      :jump_if_zero(test, target) if target > pc and row[Int(test)] is :node_or_zero => {
+        row[Int(test)] = :node
+      }
+      :jump_unless_zero(test, _) => row[Int(test)] = :nothing
+      :take_node(to, _, _) => row[Int(to)] = :node_or_zero
+      else => {}
     }
 
     section = program.section_at(pc) else continue
@@ -89,7 +94,29 @@ test "the proofs cover a program that pushes whatever it popped" {
   claim desk_for(program).accepts(program)
 }
 
-type Slip = second_push | dropped_node | overwritten_node | stray_store | lock
+fn reach_out(edit code: Assembler) {
+  buffers.pop_or_steal(edit code, :r1, cores: 4)
+  orders.increment(edit code)
+  orders.drain(edit code, :r2, cores: 4)
+  code.emit(:fence(:r3))
+  buffers.push(edit code, :r1)
+}
+
+test "the proofs cover drains, stealing pops and fences, even in a handler" {
+  program = program_of(reach_out, reach_out)
+  desk = Desk { ..desk_for(program), may_drain: true }
+  claim desk.accepts(program)
+  claim not Desk { ..desk, may_drain: false }.accepts(program)
+}
+
+type Slip =
+  | second_push
+  | dropped_node
+  | overwritten_node
+  | stray_store
+  | lock
+  | stolen_over
+  | drained_list
 
 test "the proofs don't cover a program that could lose or repeat a node, or that has other writes" {
   slip = each(Slip.all)
@@ -101,10 +128,12 @@ test "the proofs don't cover a program that could lose or repeat a node, or that
       :overwritten_node => code.emit(:add(:r1, :r1, 1))
       :stray_store => code.emit(:store(:r0, :r0, 0))
       :lock => Counter { first: 0, guard: :core_lock(4) }.increment(edit code)
+      :stolen_over => code.emit(:take_node(:r1, :r3, 8))
+      :drained_list => Counter { first: 8 }.drain(edit code, :r2, cores: 4)
     }
 
     give_back(edit code, :r1)
   }, trade)
 
-  claim not desk_for(program).accepts(program)
+  claim not Desk { ..desk_for(program), may_drain: true }.accepts(program)
 }

@@ -1,5 +1,5 @@
-// Why a counter sums to its committed increments, in any program and under any moves of the model.
-// None of this is compiled.
+// Why a counter, with what has been drained from it, sums to its committed increments, in any
+// program and under any moves of the model. None of this is compiled.
 import ../src/model { Thread }
 import ../src/ready_made { is_in_increment }
 import ../src/world { Move, World }
@@ -19,8 +19,28 @@ pub spec fn increments(start: World, moves: [Move], first: Int) -> Int {
   increments(start, earlier, first) + Int(is_increment_of(start.after_all(earlier), last, first))
 }
 
-// All that's asked of the programs: nothing but its increments writes the counter's words.
+// What the move adds to a register by taking one of this counter's counts.
+pub spec fn drained_by(world: World, move: Move, first: Int) -> Int {
+  :taking(id) = move else return 0
+  taking = world.taking(move) else return 0
+  if taking.is_of_node or taking.first != first { return 0 }
+  world.after(move).threads[id].value(taking.to) - world.threads[id].value(taking.to)
+}
+
+pub spec fn drained(start: World, moves: [Move], first: Int) -> Int {
+  last = moves.last() else return 0
+  earlier = moves[..moves.size - 1]
+  drained(start, earlier, first) + drained_by(start.after_all(earlier), last, first)
+}
+
+// All that's asked of the programs: nothing but its increments and drains writes the counter's
+// words.
 pub spec fn spares_counter(world: World, move: Move, first: Int) -> Bool {
+  if world.taking(move) is some(taking) {
+    is_drain = not taking.is_of_node and taking.first == first
+    return not first <= taking.word() < first + world.cores or is_drain
+  }
+
   word = world.executor(move)?.written_word() else return true
   not first <= word < first + world.cores or is_increment_of(world, move, first)
 }
@@ -48,7 +68,8 @@ pub proof fn adds_up(start: World, moves: [Move], first: Int) {
 
   end = start.after_all(moves)
 
-  claim total(end, first) == total(start, first) + increments(start, moves, first)
+  claim total(end, first) + drained(start, moves, first)
+    == total(start, first) + increments(start, moves, first)
   claim all_current(end, first)
 
   if moves.last() is some(last) {
@@ -76,7 +97,7 @@ proof fn adds_once(before: World, move: Move, first: Int) {
   require before.is_sound(), before.has_row(first)
   require all_current(before, first), spares_counter(before, move, first)
 
-  claim total(before.after(move), first)
+  claim total(before.after(move), first) + drained_by(before, move, first)
     == total(before, first) + Int(is_increment_of(before, move, first))
 
   world.writes_one_word(before, move)

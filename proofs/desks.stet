@@ -5,7 +5,9 @@ import ../src/model { Act, Frame, Thread, View }
 import ../src/ready_made { is_in_increment, pop_in, push_in }
 import ../src/world { Move, World }
 import ./careful { Desk, Notes }
-import ./counters { all_spare_counter, increments, is_increment_of, spares_counter }
+import ./counters {
+  all_spare_counter, drained, drained_by, increments, is_increment_of, spares_counter,
+}
 import ./free_lists { Hand, Ledger }
 
 // Whether the counters, the heads and the nodes are all different words.
@@ -94,6 +96,7 @@ pub proof fn stays_in_order(desk: Desk, ledger: Ledger, start: World, moves: [Mo
   claim commits(start.after_all(moves))
     == desk.counters.sum(first => increments(start, moves, first)) + list_changes(start, moves)
   claim if desk.lists.is_empty() { list_changes(start, moves) == 0 }
+  claim every first in desk.counters { desk.may_drain or drained(start, moves, first) == 0 }
 
   if moves.last() is some(last) {
     earlier = moves[..moves.size - 1]
@@ -112,13 +115,19 @@ proof fn is_allowed(desk: Desk, ledger: Ledger, before: World, move: Move) {
 
   claim ledger.allows(before, move)
   claim every first in desk.counters { spares_counter(before, move, first) }
+  claim every first in desk.counters { desk.may_drain or drained_by(before, move, first) == 0 }
 
   if move is :act(id, _) and before.executor(move) is some(thread) {
     writes_carefully(desk, ledger, id, thread, before.cores)
   }
+
+  if move is :taking(id) and before.can_take(id) {
+    thread = before.threads[id]
+    prove desk.is_careful_at(thread.program, desk.notes_for(thread.program), thread.frame.pc)
+  }
 }
 
-// The four ways in which an accepted program writes.
+// The four ways in which an accepted program writes, other than by a taking.
 proof fn writes_carefully(desk: Desk, ledger: Ledger, id: Int, thread: Thread, cores: Int) {
   notes = desk.notes_for(thread.program)
 
@@ -181,6 +190,10 @@ proof fn still_holds(desk: Desk, ledger: Ledger, before: World, move: Move, id: 
     }
   }
 
+  if move is :taking(mover) and mover == id and before.can_take(id) {
+    takes_carefully(desk, ledger, before, id)
+  }
+
   if move is :register(mover, section, _) and mover == id {
     prove desk.is_careful_at(
       before.threads[id].program,
@@ -218,6 +231,20 @@ proof fn stores_carefully(desk: Desk, ledger: Ledger, before: World, id: Int) {
 
   prove desk.is_careful_at(thread.program, notes, thread.frame.pc)
   writes_carefully(desk, ledger, id, thread, before.cores)
+  free_lists.pops_a_free_node(ledger, before, move)
+}
+
+proof fn takes_carefully(desk: Desk, ledger: Ledger, before: World, id: Int) {
+  move = Move.taking(id)
+
+  require is_in_order(desk, ledger, before), ledger.allows(before, move), before.can_take(id)
+
+  thread = before.threads[id]
+  notes = desk.notes_for(thread.program)
+
+  claim thread_holds(ledger.after(before, move), id, before.view(id).taken().thread, notes)
+
+  prove desk.is_careful_at(thread.program, notes, thread.frame.pc)
   free_lists.pops_a_free_node(ledger, before, move)
 }
 

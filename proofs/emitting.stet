@@ -81,9 +81,14 @@ pub spec fn are_for(pieces: [Piece], firsts: [Size]) -> Bool {
   every piece in pieces {
     match piece {
       :increment(first) => firsts.has(first)
-      :other(instruction) => instruction is not (:store(_, _, _) | :exchange(_, _, _))
+      :other(instruction) => not may_write(instruction)
     }
   }
+}
+
+spec fn may_write(instruction: Instruction) -> Bool {
+  instruction is :store(_, _, _) | :exchange(_, _, _) | :absorb(_, _, _)
+    or instruction is :take_count(_, _, _) | :take_node(_, _, _)
 }
 
 fn emit_pieces(firsts: [Size], pieces: [Piece], edit code: Assembler) {
@@ -104,13 +109,12 @@ spec fn only_counts(code: Assembler, firsts: [Size]) -> Bool {
 spec fn writes_well(code: Assembler, firsts: [Size], at: Int) -> Bool {
   instruction = code.draft().get(at) else return true
   match instruction {
-    :exchange(_, _, _) => false
     :store(_, _, first) => {
       firsts.any(each => each == first)
         and is_increment(code.draft(), at - 3, first)
         and code.has_range(at - 3, 4)
     }
-    else => true
+    else => not may_write(instruction)
   }
 }
 

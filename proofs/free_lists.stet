@@ -87,8 +87,16 @@ pub spec fn Ledger.has_list(self, first: Int, cores: Int) -> Bool {
   every head in first..first + cores { @role(head) == :head(head - first) }
 }
 
-// A node only moves when a pop or a push commits, and it's the one in that thread's register.
+// A node only moves when a pop or a push commits or it's taken, and it's the one in that thread's
+// register.
 pub spec fn Ledger.after(self, before: World, move: Move) -> Ledger {
+  if move is :taking(id) and before.taking(move) is some(taking) {
+    if @role(taking.word()) is not :head(_) { return self }
+    thief = before.after(move).threads[id]
+    hand = Hand { id, is_in_handler: thief.interrupted is not none, register: taking.to }
+    return @popped(taking.word(), thief.value(taking.to), hand)
+  }
+
   :act(id, _) = move else return self
   thread = before.executor(move) else return self
   head = thread.written_word() else return self
@@ -108,9 +116,14 @@ pub spec fn Ledger.after_all(self, start: World, moves: [Move]) -> Ledger {
   @after_all(start, earlier).after(start.after_all(earlier), last)
 }
 
-// All that's asked of the programs: only its own core's pops and pushes write a head, and a thread
-// only pushes or writes a node that it holds.
+// All that's asked of the programs: a head is only written by its own core's pops and pushes, and
+// by takings of a node from that core. A thread only pushes or writes a node that it holds.
 pub spec fn Ledger.allows(self, before: World, move: Move) -> Bool {
+  if before.taking(move) is some(taking) {
+    role = @role(taking.word())
+    return role is :other or (role == :head(taking.core) and taking.is_of_node)
+  }
+
   :act(id, _) = move else return true
   thread = before.executor(move) else return true
   word = thread.written_word() else return true
@@ -179,7 +192,8 @@ pub proof fn loses_nothing(ledger: Ledger, start: World, moves: [Move]) {
   }
 }
 
-// No node is handed out twice: the one that a pop commits was first on its list, so nobody held it.
+// No node is handed out twice: the one that a pop commits, or that's taken, was first on its list,
+// so nobody held it.
 pub proof fn pops_a_free_node(ledger: Ledger, before: World, move: Move) {
   require before.is_sound(), ledger.agrees_with(before), ledger.allows(before, move)
 
@@ -188,6 +202,13 @@ pub proof fn pops_a_free_node(ledger: Ledger, before: World, move: Move) {
       and thread.written_word() is some(head)
       and ledger.role(head) is :head(_) {
     ledger.role(thread.value(pop.node)) == :listed(head, ledger.stack(head).size - 1)
+  }
+
+  claim if move is :taking(id)
+      and before.taking(move) is some(taking)
+      and ledger.role(taking.word()) is :head(_) {
+    ledger.role(before.after(move).threads[id].value(taking.to))
+      == :listed(taking.word(), ledger.stack(taking.word()).size - 1)
   }
 
   if before.executor(move) is some(thread) and thread.written_word() is some(head) {
@@ -215,6 +236,17 @@ pub proof fn still_describes(ledger: Ledger, before: World, move: Move) {
       follows_pop(ledger, before.words, word, thread.value(pop.node), hand)
     } else if push_in(thread, done: 3) is some(push) {
       follows_push(ledger, before.words, word, thread.value(push.node))
+    }
+  }
+
+  if move is :taking(id) and before.taking(move) is some(taking) {
+    word = taking.word()
+    if ledger.role(word) is :head(_) {
+      is_in_handler = before.threads[id].interrupted is not none
+      hand = Hand { id, is_in_handler, register: taking.to }
+      follows_pop(ledger, before.words, word, before.words[word], hand)
+    } else {
+      ignores_write(ledger, before.words, word, before.after(move).words[word])
     }
   }
 }

@@ -185,6 +185,7 @@ pub fn Kernel.signal(edit self, id: TaskId) {
 pub fn Kernel.fence(edit self, core: Size) {
   require core < @config.cores
 
+  claim @keeps_undo(old self)
   claim identical(self, Kernel { ..old self, tasks: @tasks })
   claim if @cores[core].running is some(id) {
     @task(id).is_fenced_from((old self).task(id)) and @only_changed(id, old self)
@@ -249,6 +250,19 @@ inline fn Kernel.tick_task(edit self, id: TaskId, core: Size) {
   claim world_of(old self).runs_to(world_of(self))
   claim if (old self).tasks[id].is_undoable(old @memory) { @keeps_undo(old self) }
 
+  // A fence reaches the task that's running on that core, unless it's this one, and no other.
+  claim every at, task in @tasks {
+    earlier = (old self).tasks[at]
+    is_reached = earlier.state is :running
+      and (old self).tasks[id].fenced_core(old @memory.words, @config.cores) == earlier.core
+    at == Int(id)
+      or if is_reached { task.is_fenced_from(earlier) } else { identical(task, earlier) }
+  }
+
+  claim if (old self).tasks[id].fenced_core(old @memory.words, @config.cores) is not none {
+    @tasks[id].stats.retries == (old self).tasks[id].stats.retries
+  }
+
   match @tasks[id].tick(edit @memory, @config.costs, @config.cores) {
     :ran => {}
     :yielded => {
@@ -259,7 +273,17 @@ inline fn Kernel.tick_task(edit self, id: TaskId, core: Size) {
       @cores[core].vacate(@config.costs)
       @unfinished -= 1
     }
-    :fenced(other) => if other != core { @fence(other) }  // A task never restarts itself.
+    :fenced(other) => {
+      spec ticked = self
+      if other != core { @fence(other) }  // A task never restarts itself.
+      proof if (old self).tasks[id].thread().taking() is none {
+        one_runs(old self, id, ticked)
+      } else {
+        one_takes(old self, id, other, self)
+      }
+
+      return
+    }
   }
 
   proof one_runs(old self, id, self)
@@ -364,4 +388,39 @@ proof fn one_runs(before: Kernel, id: TaskId, after: Kernel) {
     after.tasks[id].view(after.memory.words),
     world_of(after),
   )
+}
+
+// A task takes and then the kernel fences, within one tick. The model has the restart come first,
+// which comes to the same, since the two change different tasks.
+proof fn one_takes(before: Kernel, id: TaskId, core: Size, after: Kernel) {
+  (start, words) = (world_of(before), before.memory.words)
+
+  require Int(id) < before.tasks.size,
+    after.tasks.size == before.tasks.size,
+    after.config == before.config
+  require before.tasks[id].thread().taking() is not none
+  require before.tasks[id].view(words).fenced_core(before.config.cores) == core
+  require identical(after.tasks[id].view(after.memory.words), before.tasks[id].view(words).taken())
+  require every at, task in after.tasks {
+    at == Int(id)
+      or if before.tasks[at].thread().is_on(core) {
+        before.tasks[at].view(words).leads_to(task.view(words)) and not task.thread().is_midway()
+      } else {
+        identical(task, before.tasks[at])
+      }
+  }
+
+  claim start.runs_to(world_of(after))
+
+  if before.cores[core].running is some(other) and other != id {
+    restarted = start.with_view(Int(other), after.tasks[other].view(words))
+    world.one_runs(start, Int(other), after.tasks[other].view(words), restarted)
+    world.moves_once(restarted, :taking(Int(id)))
+    prove restarted.can_take(Int(id))
+    prove identical(restarted.after(:taking(Int(id))), world_of(after))
+  } else {
+    world.moves_once(start, :taking(Int(id)))
+    prove start.can_take(Int(id))
+    prove identical(start.after(:taking(Int(id))), world_of(after))
+  }
 }

@@ -25,17 +25,33 @@ pub spec fn Thread.instruction(self) -> Instruction? {
   if @status is :running(_) { @program.code.get(@frame.pc) } else { none }
 }
 
-// The word that it's about to write.
+// The word that it's about to write, other than by a taking. An `absorb` may leave it as it is.
 pub spec fn Thread.written_word(self) -> Int? {
   instruction = try @instruction()
   match instruction {
-    :store(_, base, offset) | :exchange(_, base, offset) => @value(base) + offset
+    :store(_, base, offset) | :exchange(_, base, offset) | :absorb(_, base, offset) => {
+      @value(base) + offset
+    }
     else => none
   }
 }
 
 pub spec fn Thread.written_value(self) -> Int {
   if @instruction() is some(:store(from, _, _) | :exchange(from, _, _)) { @value(from) } else { 0 }
+}
+
+pub spec data Taking { to: Register, core: Int, first: Int, is_of_node: Bool }
+
+pub spec fn Taking.word(self) -> Int { @first + @core }
+
+// The taking that it's about to try.
+pub spec fn Thread.taking(self) -> Taking? {
+  instruction = try @instruction()
+  match instruction {
+    :take_count(to, core, first) => Taking { to, core: @value(core), first, is_of_node: false }
+    :take_node(to, core, first) => Taking { to, core: @value(core), first, is_of_node: true }
+    else => none
+  }
 }
 
 pub spec fn Thread.is_committing(self) -> Bool {
@@ -80,18 +96,23 @@ pub spec fn View.add_commits(self, count: Int) -> View {
   View { ..self, thread: Thread { ..@thread, commits: @thread.commits + count } }
 }
 
-// Whether it has an instruction to run, whose word is in memory.
+// Whether it has an instruction to run, whose word is in memory. A taking that finds something
+// involves another thread, so that's a move of the world.
 pub spec fn View.can_execute(self) -> Bool {
   instruction = @thread.instruction() else return false
   match instruction {
     :load(_, base, offset) | :store(_, base, offset) | :exchange(_, base, offset) => {
       @has(@thread.value(base) + offset)
     }
+    :absorb(_, base, offset) => @has(@thread.value(base) + offset)
+    :take_count(_, core, first) | :take_node(_, core, first) => {
+      @words.get(first + @thread.value(core)) == 0
+    }
     else => true
   }
 }
 
-// Runs one instruction. This is the only move that writes memory or counts a commit.
+// Runs one instruction. This is the only act that writes memory or counts a commit.
 pub spec fn View.execute(self) -> View {
   thread = @thread
   instruction = thread.instruction() else return self
@@ -112,6 +133,13 @@ pub spec fn View.execute(self) -> View {
       word = thread.value(base) + offset
       next.store(word, thread.value(register)).put(register, @load(word))
     }
+    :absorb(to, base, offset) => {
+      word = thread.value(base) + offset
+      sum = thread.value(to) + @load(word)
+      if fits(sum) { next.put(to, sum).store(word, 0) } else { next }
+    }
+    :take_count(_, _, _) => next
+    :take_node(to, _, _) => next.put(to, 0)
     :jump(target) => @at(target)
     :jump_if_zero(test, target) => if thread.value(test) == 0 { @at(target) } else { next }
     :jump_unless_zero(test, target) => if thread.value(test) != 0 { @at(target) } else { next }
@@ -120,8 +148,43 @@ pub spec fn View.execute(self) -> View {
       frame = thread.interrupted else return self
       View { ..self, thread: Thread { ..thread, frame, interrupted: none } }
     }
-    :halt | :absorb(_, _, _) | :take_count(_, _, _) | :take_node(_, _, _) => self
+    :halt => self
   }
+}
+
+spec fn fits(sum: Int) -> Bool { Int.min_value() <= sum <= Int.max_value() }
+
+// Whether it's about to try a taking that finds something, and can take it.
+pub spec fn View.can_take(self) -> Bool {
+  taking = @thread.taking() else return false
+  found = @words.get(taking.word()) else return false
+  found != 0
+    and if taking.is_of_node { @has(found) } else { fits(@thread.value(taking.to) + found) }
+}
+
+// The view once it has.
+pub spec fn View.taken(self) -> View {
+  taking = @thread.taking() else return self
+  found = @load(taking.word())
+  next = @at(@thread.frame.pc + 1)
+  if taking.is_of_node {
+    next.put(taking.to, found).store(taking.word(), @load(found))
+  } else {
+    next.put(taking.to, @thread.value(taking.to) + found).store(taking.word(), 0)
+  }
+}
+
+// The core that its next instruction fences, if that's one of this many.
+pub spec fn View.fenced_core(self, cores: Int) -> Int? {
+  core = if @thread.instruction() is some(:fence(register)) {
+    @thread.value(register)
+  } else if @can_take() and @thread.taking() is some(taking) {
+    taking.core
+  } else {
+    return none
+  }
+
+  if 0 <= core < cores { core } else { none }
 }
 
 pub spec type Act = execute | restart | enter_handler | wait | end

@@ -165,7 +165,7 @@ internal fn Task.send_signal(edit self) { @is_signal_pending = true }
 internal fn Task.fence(edit self) {
   require @state is :running
 
-  claim @is_fenced_from(old self)
+  claim @is_fenced_from(old self) and not @thread().is_midway()
   claim every words: List<Int> { (old self).view(words).leads_to(@view(words)) }
 
   @restart_if_inside(:fence)
@@ -226,7 +226,22 @@ internal fn Task.tick(edit self, edit memory: Memory, costs: Costs, cores: Size)
     @stats.retries == old @stats.retries
   }
 
-  claim (old self).view(old memory.words).leads_to(@view(memory.words))
+  // It asks for a fence exactly when an instruction makes one, and then counts it and pays for it.
+  claim match result {
+    :fenced(core) => (old self).fenced_core(old memory.words, cores) == core
+      and @stats.fences == old @stats.fences + 1
+      and @stats.commits == old @stats.commits
+      and @stall == costs.fence + costs.cache_miss * (@stats.cache_misses - old @stats.cache_misses)
+    else =>
+      (old self).fenced_core(old memory.words, cores) is none and @stats.fences == old @stats.fences
+  }
+
+  claim if result is :fenced(_) and (old self).thread().taking() is not none {
+    identical(@view(memory.words), (old self).view(old memory.words).taken())
+  } else {
+    (old self).view(old memory.words).leads_to(@view(memory.words))
+  }
+
   claim if (old self).is_undoable(old memory) { memory.undone() == (old memory).undone() }
 
   spec start = @view(memory.words)
@@ -296,7 +311,8 @@ fn Task.execute(edit self, edit memory: Memory, costs: Costs, cores: Size) -> Ou
       start
     } else {
       match result {
-        :ran | :fenced(_) => start.execute()
+        :ran => start.execute()
+        :fenced(_) => if start.thread.taking() is none { start.execute() } else { start.taken() }
         :yielded => start.execute().after(:wait)
         :ended => start.after(:end)
       }
@@ -496,6 +512,11 @@ internal spec fn Task.is_like(self, other: Task) -> Bool {
 // Whether it has kept its place, and nothing has been counted against it.
 internal spec fn Task.is_undisturbed(self, earlier: Task) -> Bool {
   @state == earlier.state and @context == earlier.context and @stats == earlier.stats
+}
+
+// The core that its next tick fences, if any.
+internal spec fn Task.fenced_core(self, words: [Int], cores: Int) -> Int? {
+  if @stall > 0 or @has_signal_due() { none } else { @view(words).fenced_core(cores) }
 }
 
 internal spec fn Task.is_signaled(self) -> Bool { @is_signal_pending }

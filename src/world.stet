@@ -1,6 +1,6 @@
 // All of the model's threads together, on their cores. None of this is compiled.
 import ./instruction { Instruction }
-import ./model { Act, Frame, Status, Thread, View }
+import ./model { Act, Frame, Status, Taking, Thread, View }
 import ./program { Program }
 import ./section { Section }
 
@@ -8,6 +8,7 @@ pub spec data World { cores: Int, words: [Int], threads: [Thread] }
 
 pub spec type Move =
   | act(id: Int, act: Act)
+  | taking(id: Int)
   | dispatch(id: Int, core: Int)
   | spawn(program: Program, argument: Int)
   | register(id: Int, section: Section, program: Program)  // The program that has the section.
@@ -40,6 +41,7 @@ pub spec fn World.after(self, move: Move) -> World {
     } else {
       self
     }
+    :taking(id) => if @can_take(id) { @with_view(id, @view(id).taken()) } else { self }
     :dispatch(id, core) => {
       thread = @threads.get(id) else return self
       is_free = 0 <= core < @cores and every other in @threads { not other.is_on(core) }
@@ -60,6 +62,15 @@ pub spec fn World.after(self, move: Move) -> World {
       }
     }
   }
+}
+
+// Nothing is taken from a core while a thread there is midway through a section. A kernel meets
+// that by its fence, which is that thread's restart.
+pub spec fn World.can_take(self, id: Int) -> Bool {
+  taking = @threads.get(id)?.taking() else return false
+  @view(id).can_take()
+    and 0 <= taking.core < @cores
+    and every other in @threads { not (other.is_on(taking.core) and other.is_midway()) }
 }
 
 spec fn can_register(thread: Thread, section: Section, program: Program) -> Bool {
@@ -85,7 +96,7 @@ pub spec fn World.runs_to(self, later: World) -> Bool {
 }
 
 pub spec fn is_run(moves: [Move]) -> Bool {
-  every move in moves { move is :act(_, _) | :dispatch(_, _) }
+  every move in moves { move is :act(_, _) | :taking(_) | :dispatch(_, _) }
 }
 
 proof fn is_reached(world: World, history: History) {
@@ -101,7 +112,7 @@ pub proof fn stays(world: World) {
 }
 
 pub proof fn moves_once(world: World, move: Move) {
-  require move is :act(_, _) | :dispatch(_, _)
+  require move is :act(_, _) | :taking(_) | :dispatch(_, _)
 
   claim world.runs_to(world.after(move))
 
@@ -165,6 +176,12 @@ pub spec fn World.has_row(self, first: Int) -> Bool { 0 <= first <= first + @cor
 pub spec fn World.executor(self, move: Move) -> Thread? {
   :act(id, :execute) = move else return none
   if 0 <= id < @threads.size and @view(id).can_execute() { @threads[id] } else { none }
+}
+
+// The taking that this move makes, if it makes one.
+pub spec fn World.taking(self, move: Move) -> Taking? {
+  :taking(id) = move else return none
+  if @can_take(id) { @threads[id].taking() } else { none }
 }
 
 // What's true whatever the programs are.
@@ -261,7 +278,13 @@ pub proof fn writes_one_word(before: World, move: Move) {
   claim before.after(move).cores == before.cores
   claim if before.executor(move) is some(thread) and thread.written_word() is some(word) {
     0 <= word < before.words.size
-      and before.after(move).words == before.words.with_item_at(word, thread.written_value())
+      and (before.after(move).words == before.words.with_item_at(word, thread.written_value())
+        or (thread.instruction() is some(:absorb(_, _, _))
+          and before.after(move).words == before.words))
+  } else if before.taking(move) is some(taking) {
+    found = before.words.get(taking.word()) else 0
+    left = if taking.is_of_node { before.words.get(found) else 0 } else { 0 }
+    found != 0 and before.after(move).words == before.words.with_item_at(taking.word(), left)
   } else {
     before.after(move).words == before.words
   }
