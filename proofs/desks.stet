@@ -213,7 +213,7 @@ proof fn acts_carefully(desk: Desk, ledger: Ledger, id: Int, view: View, act: Ac
   require act is not :execute or not view.can_execute() or view.thread.written_word() is none
 
   claim identical(view.after(act).thread.program, view.thread.program)
-  claim thread_holds(ledger, id, view.after(act).thread, notes)
+  claim thread_holds(ledger, id, view.after(act).thread, notes) by { cases act }
 
   prove desk.is_careful_at(view.thread.program, notes, view.thread.frame.pc)
 }
