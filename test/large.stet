@@ -1,5 +1,5 @@
 // Runs a large program and a large machine, where a slow lookup or scheduler would show.
-import rseq { Assembler, Config, Counter, Kernel, Noise, Report }
+import rseq { Assembler, Config, Counter, FreeList, Kernel, Noise, Report }
 
 // Each task runs through all the sections once.
 fn check(cores: Size, tasks: Size, sections: Size) -> Bool {
@@ -17,9 +17,32 @@ fn check(cores: Size, tasks: Size, sections: Size) -> Bool {
     and report.stats.retries.total() > 0
 }
 
+// Each task steals a node, counts, pushes the node and drains. All the nodes start on core 0.
+fn check_reaching(cores: Size, tasks: Size) -> Bool {
+  (counter, list) = (Counter { first: 0 }, FreeList { first: cores })
+  var code = Assembler(), words = List.filled(3 * cores, 0)
+  for node in 2 * cores..3 * cores { list.stock(edit words, core: 0, node) }
+  list.pop_or_steal(edit code, :r1, cores)
+  code.repeat(:r0, (edit body) => counter.increment(edit body))
+  list.push(edit code, :r1)
+  counter.drain(edit code, :r2, cores)
+  code.emit(:halt)
+  program = code.finish()
+  var kernel = Kernel(Config { cores }, words)
+  for task in 0..tasks { kernel.spawn(program, task % cores, argument: 100) }
+
+  Noise { migrate_every: 200, signal_every: 200 }.run(edit kernel, max_ticks: 100_000_000)
+  report = Report.of(kernel)
+  Console.print("{report}")
+  kernel.tasks.sum(task => task.value(:r2)) == tasks * 100
+    and list.nodes(kernel).size == cores
+    and report.stats.retries.fence > 0
+}
+
 fn main() -> u8 {
-  is_right =
-    check(cores: 4, tasks: 8, sections: 200_000) and check(cores: 256, tasks: 20_000, sections: 100)
+  is_right = check(cores: 4, tasks: 8, sections: 200_000)
+    and check(cores: 256, tasks: 20_000, sections: 100)
+    and check_reaching(cores: 256, tasks: 2000)
 
   if is_right { 0 } else { 1 }
 }
