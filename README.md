@@ -1,5 +1,5 @@
 # rseq
-Restartable sequences in a simulated kernel, as a Stet package. A task registers a short range of instructions, a *section*, whose last store commits a change to its core's data. If the task is preempted, migrated or signaled before that store, the kernel sends it to a retry address, so it needs no lock. The package validates sections, finds them with two loads at each switch, lends repeated losers a brief slice extension, reports retries by cause, and compares the cost with locking.
+Restartable sequences in a simulated kernel, as a Stet package. A task registers a short range of instructions, a *section*, whose last store commits a change to its core's data. If the task is preempted, migrated, signaled or fenced before that store, the kernel sends it to a retry address, so it needs no lock. The package validates sections, finds them with two loads at each switch, lends repeated losers a brief slice extension, lets a task drain or steal from other cores, reports retries by cause, and compares the cost with locking.
 
 ## Using it
 Add it to your project with `stet add DIR desk/rseq`, where DIR is this folder.
@@ -55,20 +55,49 @@ fn main() {
 }
 ```
 
+To reach another core's data, drain a counter or steal a node. Any number of tasks may do so at once, while the others go on counting, popping and pushing.
+
+```stet
+import desk/rseq { Assembler, Config, Counter, FreeList, Kernel }
+
+fn main() {
+  (orders, buffers) = (Counter { first: 0 }, FreeList { first: 4 })
+  var words: List<Int> = [7, 0, 5, 1, 0, 0, 0, 0, 0]
+  buffers.stock(edit words, core: 3, node: 8)
+
+  var code = Assembler()
+  orders.drain(edit code, :r1, cores: 4)          // Adds each core's count to r1, and leaves 0.
+  buffers.pop_or_steal(edit code, :r2, cores: 4)  // This core has no node, so it takes core 3's.
+  buffers.push(edit code, :r2)
+  code.emit(:halt)
+
+  var kernel = Kernel(Config { cores: 4 }, words)
+  id = kernel.spawn(code.finish(), core: 0)
+  kernel.run(max_ticks: 1000)
+  task = kernel.task(id)
+  Console.print("{task.value(:r1)} orders, node {task.value(:r2)}, {task.stats.fences} fences")
+}
+```
+```text
+13 orders, node 8, 4 fences
+```
+
+A *fence* restarts the task that's running on a core if it's inside a section, and leaves it its core and the rest of its turn. With sections, each *taking* of a count or a node is one instruction that also fences that core, so nobody commits what they read before it. A core that has nothing isn't fenced. The `fence` instruction and `Kernel.fence` make a fence alone, which doesn't stop the task from entering its section again, so a fence and then a store of your own isn't safe.
+
 | Type | What it's for |
 |-|-|
 | `Assembler` | Writes a program with labels, `repeat`, `restartable` and `on_signal`. src/instruction.stet lists the instructions. |
 | `Program`, `Section` | Code, with its sections. Every task that's spawned from it has them. |
-| `Counter`, `FreeList` | Emit `increment`, `push` and `pop`, in a section or under a lock. They overwrite r5 to r7. `pop` gives 0 if the list is empty, and a `push` of 0 does nothing. Test for 0 before you use the node in any other way, and push no other number unless it's a node that the task holds. |
-| `Kernel` | `spawn`, `register`, `advance`, `advance_by_ticks`, `run`, `preempt`, `migrate` and `signal`. `words` and `task` show the state. `register` may give the task its own copy of the program, so put a section that many tasks need in the `Program`. |
+| `Counter`, `FreeList` | Emit `increment`, `drain`, `push`, `pop` and `pop_or_steal`, with sections or under a lock. They overwrite r5 to r7. Give `drain` and `pop_or_steal` the kernel's number of cores, which they can't check. A handler that drains has to store its sum, since `resume` puts the registers back. `pop` gives 0 if the list is empty, `pop_or_steal` does if each core's was when it looked, and a `push` of 0 does nothing. Test for 0 before you use the node in any other way, and push no other number unless it's a node that the task holds. |
+| `Kernel` | `spawn`, `register`, `advance`, `advance_by_ticks`, `run`, `preempt`, `migrate`, `signal` and `fence`. `words` and `task` show the state. `register` may give the task its own copy of the program, so put a section that many tasks need in the `Program`. |
 | `Config` | The cores, the `Policy` (slice, extension cap, losses that earn an extension) and the `Costs`. |
 | `Noise` | Runs a kernel under random interruptions, which a seed repeats. It can be called again to carry on. |
-| `Report` | Commits, retries by cause, wasted time and extensions. Each task has its own `stats` and `budget`. |
+| `Report` | Commits, retries by cause, wasted time, extensions and fences. Each task has its own `stats` and `budget`. |
 | `Comparison` | Runs one `Workload` with sections, a lock per core and a shared lock. |
 
 A section is accepted if:
 - it ends with a store, and has at most `max_length` instructions, which is 32 unless you pass another
-- it has no `exchange`, `yield`, `resume` or `halt`, and no jump back into itself, though it may jump out
+- it has no `exchange`, `absorb`, `fence`, `take_count`, `take_node`, `yield`, `resume` or `halt`, and no jump back into itself, though it may jump out
 - no jump from outside, and no signal handler, enters it after its start
 - it overlaps no other, and no retry address is inside any section
 
@@ -82,7 +111,18 @@ lock per core      46.1     666,464   34,377      432        0
 shared lock      1361.3  13,270,434  557,321  598,416        0
 ```
 
-`ticks/op` is all the cores' busy time apart from the tasks' own work. These are a model's numbers, and no processor's. An instruction takes one tick, and `Costs` adds more for an exchange, a word that another core used last, a signal and a switch. The shared lock is a plain test-and-set that yields after 16 tries, so a better one would lose by less.
+`ticks/op` is all the cores' busy time apart from the tasks' own work. These are a model's numbers, and no processor's. An instruction takes one tick, and `Costs` adds more for an exchange, a word that another core used last, a signal, a switch and a fence. The shared lock is a plain test-and-set that yields after 16 tries, so a better one would lose by less.
+
+With sections and the default costs, reaching other cores takes:
+
+| Operation | Ticks |
+|-|-|
+| A `fence` instruction | 201 |
+| A drain | 1, plus 4 for each core, plus 200 for each core that has a count |
+| A stealing pop whose own list has a node | 6, which is one more than a plain pop |
+| Any other stealing pop | 5, plus about 7 for each other list that it tries, plus 200 if it takes a node |
+
+Each word that another core used last adds a cache miss, and that core then has one too when it next uses the word. A task that's fenced in a section loses its attempt. With a lock per core there's no fence: a drain takes 1 tick plus 31 for each core if the locks are free, and a stealing pop takes the lock of each list that it tries. With the shared lock, a drain takes 34, and a stealing pop is a plain one.
 
 ## How fast it runs
 bench/study/main.stet times a desk's study, with each kind of interruption about every 1,000 ticks. It needs 11 MB, of which 6 MB is the 20,000 tasks.
@@ -95,7 +135,7 @@ bench/study/main.stet times a desk's study, with each kind of interruption about
 | Comparing guards for counters and for free lists, with 64 tasks on 16 cores | 130 ms |
 
 `advance_by_ticks` runs every tick of every core in order, at about 10 ns each. The other ways to run give the same results with less work:
-- Each core runs ahead by itself. If two turn out to have used a word in the wrong order, that stretch is undone and run in order (src/running.stet). So code whose cores share a word at nearly every tick gains nothing.
+- Each core runs ahead by itself. If two turn out to have used a word in the wrong order, that stretch is undone and run in order (src/running.stet). So code whose cores share a word at nearly every tick gains nothing. The ticks around each fence are run one at a time, so a run that's full of fences gains nothing either. On 16 busy cores, a drain about every 500,000 ticks doubled the time of a run, and draining all the time made it 36 times as long.
 - A task takes work, a ready-made section or a whole row of them as one step (src/sprint.stet, src/passage.stet).
 - `Comparison` runs its strategies on separate threads, and works out the shared lock's spinning without running each try (src/contention.stet).
 
@@ -105,17 +145,19 @@ bench/main.stet times the lookup. Finding a section took 4 ns among 100, and 23 
 The proofs cover calls that return, and every way to run a kernel: `run`, `advance`, `advance_by_ticks` and `Noise.run`. They don't say that a run gets anywhere, or how long it takes.
 
 **Restarts**
-- A task that's preempted, migrated or signaled in a section, before its commit, goes on from that section's retry address, and one retry is counted under that cause. Anywhere else, including just after the commit, it keeps its place and no retry is counted. A signal counts from when it's delivered.
+- A task that's preempted, migrated, signaled or fenced in a section, before its commit, goes on from that section's retry address, and one retry is counted under that cause. Anywhere else, including just after the commit, it keeps its place and no retry is counted. A signal counts from when it's delivered.
 - `preempt` takes a running task off its core, `migrate` moves a task to the core that it's given, and `signal` leaves a signal pending. None changes another task.
+- A fence, from outside or by an instruction, reaches just the task that's running on that core, and never the one that makes it. That task keeps its core and the rest of its turn, and outside a section nothing happens to it.
+- A task makes a fence exactly when it runs `fence` on a core that exists, or takes a count or a node from one. It counts that fence, is charged for it, and counts no commit.
 - No task ever waits, or runs its handler, with a section half done. A running task has its core to itself, and a task never leaves its code.
 - The fast ways to run only do what the tasks' instructions would, one at a time and in some order, and count a commit exactly when a section's last store runs. A stretch that's undone leaves every task and word as it was. That the order is the one that `advance_by_ticks` takes is only tested.
 - `run` succeeds exactly if every task has ended, whether by halting or by a fault.
 
 **Counters and free lists** (proved.stet). These are about restartable ones, on any number of cores, and under any order of spawns, registrations, runs and interruptions.
-- A counter's words go up by exactly its committed increments. That's in any programs, so long as nothing else writes those words.
-- Each node is on exactly one list, or is held by the one task that popped it. That's in any programs, so long as only their own core's pops and pushes write the lists' heads, and a task only pushes or writes a node that it holds. Handing a node straight to another task, or pushing a new one during a run, is outside the proof.
-- Both conditions are met if the programs only write by `increment`, `pop` and `push`, on counters, heads and nodes in different words, and push each node that they pop once, from the same register, whether or not they test it for 0. proofs/careful.stet has that as a test of a program's text. The reported commits are then exactly the increments, pops and pushes, so with only counters, they're the sum of the totals. With one `FreeList`, `nodes` finds all of its nodes once every task has halted outside its handler.
-- `Counter` and `FreeList` emit the very sections that those proofs are about, and `finish` registers them unchanged. A loop and a handler made of increments, and of instructions that don't write, pass the test of the text. That a program with a free list passes it is only tested, on three examples, one of which tests no pop.
+- A counter's words, plus what drains have added to their registers, go up by exactly its committed increments. That's in any programs, so long as nothing else writes those words.
+- Each node is on exactly one list, or is held by the one task that popped or stole it. That's in any programs, so long as only their own core's pops and pushes, and takings of a node, write the lists' heads, and a task only pushes or writes a node that it holds. Handing a node straight to another task, or pushing a new one during a run, is outside the proof.
+- Both conditions are met if the programs only write by `increment`, `drain`, `pop`, `pop_or_steal` and `push`, on counters, heads and nodes in different words, and push each node that they pop once, from the same register, whether or not they test it for 0. proofs/careful.stet has that as a test of a program's text. The reported commits are then exactly the increments, the pushes and the pops from a task's own list, so with only counters and no drains, they're the sum of the totals. With one `FreeList`, `nodes` finds all of its nodes once every task has halted outside its handler.
+- `Counter` and `FreeList` emit the very sections that those proofs are about, and `finish` registers them unchanged. A loop and a handler made of increments, and of instructions that don't write, pass the test of the text. That a program with a free list or a drain passes it is only tested, on four examples. One of them tests no pop, and one drains and steals.
 - Under any of the three guards, a push of 0 is one instruction, which takes the task on to what follows. It changes no word or register, and counts no commit.
 
 **Extensions**
@@ -135,12 +177,13 @@ A bug in one of these would panic.
 - That a `Comparison`'s counters and lists came out right, under each guard.
 
 ## What's only tested
-- That the fast ways to run agree with `advance_by_ticks` on the time and order of everything. Generated programs, machines and noise are run both ways, and the whole kernels are compared.
+- That the fast ways to run agree with `advance_by_ticks` on the time and order of everything. Generated programs, machines and noise, with fences, drains and steals and without, are run both ways, and the whole kernels are compared.
 - The shared lock's figures in a `Comparison`. They're compared with that lock's code on a real kernel, for a thousand small workloads, for the study's own, and for 200 with up to 5,000 rounds, 2,000 tasks or 256 cores (test/shared_lock.stet).
 - That the locks work. Three tasks on two cores are run under every placement of up to two interruptions, and forty on up to eight cores under noise. So are the sections, and the same code without them fails both. Programs that test no pop are run under each guard too, with too few nodes to go round.
-- That a repeated loser commits once the noise stops, if going from its retry address through its commit takes no more than a slice plus the cap, and passes through no other section.
+- That a drain visits each core once and in order, and that one which would overflow faults with no lock held. That a stealing pop tries the lists in order, and gives 0 only if it saw each empty, wherever its task is migrated. What each costs, and that they lose nothing under the locks, with up to two interruptions and in crowds.
+- That a repeated loser commits once the noise and the fences stop, if going from its retry address through its commit takes no more than a slice plus the cap, and passes through no other section.
 - That an interruption is quick among 200,000 tasks, and that a refused section takes no memory (test/refusals.stet).
 - That the timer fires as a slice ends, that a signal is delivered, the order in which tasks run, and that none drops out of its queue.
-- Which reason a refusal gives, where `Assembler` puts a retry address, the noise, the costs and the report's other figures. Random runs are also watched from outside at every tick, and test/large.stet runs 200,000 sections, and 20,000 tasks on 256 cores.
+- Which reason a refusal or a fault gives, where `Assembler` puts a retry address, the noise, the costs and the report's other figures. Random runs are also watched from outside at every tick, and test/large.stet runs 200,000 sections, 20,000 tasks on 256 cores, and 2,000 that drain and steal on as many.
 
-Nothing promises that a task finishes. A storm of signals can starve it, and so can a section that takes more than a slice plus the cap, from its retry address through its commit. So can a shorter one, if its retry address leads through another section that jumps straight to its start (NOTES.md). `run` then fails with `StillRunning`. A core, task or label that doesn't exist, or a cap that isn't less than the slice, is the caller's mistake and panics. So does a total that doesn't fit in 64 bits.
+Nothing promises that a task finishes. A storm of signals or fences can starve it, and so can a section that takes more than a slice plus the cap, from its retry address through its commit. So can a shorter one, if its retry address leads through another section that jumps straight to its start (rule 9 in NOTES.md). `run` then fails with `StillRunning`. In a call, a core, task or label that doesn't exist, or a cap that isn't less than the slice, is the caller's mistake and panics. So does a total that doesn't fit in 64 bits.

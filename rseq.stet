@@ -1,5 +1,5 @@
 // Restartable sequences in a simulated kernel: short per-core critical sections that take no lock,
-// and start over if they're preempted, migrated or signaled before their last store.
+// and start over if they're preempted, migrated, signaled or fenced before their last store.
 
 pub module
 
