@@ -1,21 +1,22 @@
 # Notes
 
 ## Open questions
-None.
+- What should happen when a task is given a slice that's too short to repay its extension, such as 200 when it has borrowed 250? Any policy should do at any time, but rule 5 takes the whole extension off the next turn. Rule 5 is kept, so that change is refused for now, and an extension that has yet to begin is kept short enough to repay (the last two lines below). Spreading a debt over several turns would avoid both, but would change rule 5.
 
 ## Rules that must always hold
 1. If my task is preempted, migrated, signaled or fenced before its committing store, it restarts at its retry address.
 2. If it's interrupted after that store, it never restarts, so nothing is done twice.
 3. What a counter holds, plus all that has been drained from it, is exactly its committed increments.
 4. No node of a free list is lost or handed out twice, in any mix of pops, stealing pops and pushes.
-5. An extension never runs past the cap, and each of its ticks comes off that task's next turn.
+5. An extension never runs past the cap that its turn began with, and each of its ticks comes off that task's next turn.
 6. A range that the kernel couldn't restart safely is refused, and the refusal changes nothing.
 7. Each retry is reported once, under its cause.
 8. A task that pushes whatever its pop gave it, without testing it, loses no node and spoils no counter, however it's interrupted.
-9. Once the noise stops, a repeated loser commits if going from its retry address through its commit takes no more than a slice plus the cap. Fences count as noise. There's one exception: if that way leads through another range, which jumps straight to this one's start, each extension may end at the jump, and the timer then restarts the task. One instruction between the ranges avoids that, and so does the `Assembler`'s default retry address.
+9. Once the noise stops, a repeated loser commits if going from its retry address through its commit takes no more than its slice plus its cap. Fences and changes of its policy count as noise. There's one exception: if that way leads through another range, which jumps straight to this one's start, each extension may end at the jump, and the timer then restarts the task. One instruction between the ranges avoids that, and so does the `Assembler`'s default retry address.
 10. With ranges, taking a count or a node is one step with its fence. It's no commit, is never left half done, and makes no task wait for another.
 11. A stealing pop gives 0 only if it saw each core's list empty when it looked, even if it's migrated meanwhile.
 12. Every way to run a kernel gives the same results.
+13. Giving a task a policy never restarts it, and changes no other task. Its turn keeps the ticks that it has left, and its later turns follow the last policy that it was given. A refusal changes nothing.
 
 ## Other rules
 - A repeated loser is a task that has been restarted a set number of times, for any cause, since its last clean turn, which is one with a commit and no restart.
@@ -44,3 +45,6 @@ None.
 - A drain that would overflow keeps what it has already taken in its register, and visits no more cores. Under a lock, it lets go of the lock before it faults.
 - A stealing pop that's migrated goes on from the core whose list it first found empty. If that brings it to the core that it's now on, it takes from there as from any other.
 - Under a lock per core, a drain or a stealing pop that finds a lock held yields, and then tries the same lock again.
+- A turn keeps the cap, and the losses that earn an extension, that it began with. So a task may owe more than its new cap, and repays it all.
+- A policy is refused if what the task owes would leave its next turn no tick. If its slice has run out and it can still be extended, that counts all that it may yet borrow, so no extension is cut short. The policy can be given once the task's next turn has begun.
+- If a task is given a policy earlier in its turn, any extension of that turn also stops one tick short of the new slice.
