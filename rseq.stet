@@ -41,6 +41,7 @@ pub type Kernel = kernel.Kernel
 pub type Config = kernel.Config
 pub type CoreCount = kernel.CoreCount
 pub type Policy = budget.Policy
+pub type PolicyRefusal = task.PolicyRefusal
 pub type Costs = memory.Costs
 pub type Ticks = instruction.Ticks
 pub type TaskId = kernel.TaskId

@@ -167,6 +167,9 @@ test "a refusal says where the trouble is, or which limit to raise" {
   expect "{BadProgram.jump_outside(3)}" == "the jump at 3 goes outside the code"
   expect "{BadSection.too_long(32)}" == "the section has more instructions than max_length, 32"
   expect "{StillRunning { tasks: 1 }}" == "max_ticks ran out with 1 task unfinished"
+  expect "{PolicyRefusal.task_ended}" == "the task has ended"
+  expect "{PolicyRefusal.cannot_repay(250)}"
+    == "the slice has to be more than 250, to repay the task's extension"
 }
 
 test "the README's hand-written range is restarted on its new core" {

@@ -12,7 +12,8 @@ pub data Policy {
 } where extension_cap < slice, "the extension's cap has to leave the next turn at least one tick"
 
 pub type Budget {
-  pub readonly policy: Policy,
+  pub readonly policy: Policy,       // For the turns that have yet to begin.
+  pub readonly turn_policy: Policy,  // What its latest turn began with, or its first will.
   pub readonly turns: Int = 0,
   pub readonly left: Size = 0,   // Of this turn, without any extension.
   pub readonly debt: Size = 0,   // The extension so far, which the next turn will repay.
@@ -25,7 +26,8 @@ pub type Budget {
   has_committed: Bool = false,
   has_restarted: Bool = false,
 }
-  claim @debt <= @policy.extension_cap
+  claim @debt <= @turn_policy.extension_cap
+  claim @debt < @policy.slice  // The next turn can repay it all, and still have a tick.
   claim @debt == 0 or @left == 0
   claim @turns >= 0
   claim @borrowed == @repaid + @debt
@@ -34,7 +36,14 @@ pub type Budget {
   claim if @barred_turn == @turns { @debt == 0 }
   claim if @barred_turn is some(turn) { turn <= @turns + Int(@debt > 0) }
 
-internal fn Budget.new(policy: Policy) -> Budget { Budget { policy } }
+internal fn Budget.new(policy: Policy) -> Budget { Budget { policy, turn_policy: policy } }
+
+internal fn Budget.set_policy(edit self, policy: Policy) {
+  proved require @debt < policy.slice
+
+  @policy = policy
+  if @turns == 0 { @turn_policy = policy }
+}
 
 internal fn Budget.begin_turn(edit self) {
   claim @left == @policy.slice - old @debt and @left >= 1 and @debt == 0
@@ -42,6 +51,7 @@ internal fn Budget.begin_turn(edit self) {
   claim not @has_committed and not @has_restarted
 
   @turns += 1
+  @turn_policy = @policy
   @left = @policy.slice - @debt
   @repaid += @debt
   @debt = 0
@@ -50,9 +60,13 @@ internal fn Budget.begin_turn(edit self) {
   @has_restarted = false
 }
 
-// Whether it's a repeated loser that hasn't reached the cap, and isn't repaying a failed extension.
+// The most that this turn can borrow. That's its cap, unless the task has since been given a slice
+// that couldn't repay so much.
+internal fn Budget.max_debt(self) -> Size { min(@turn_policy.extension_cap, @policy.slice - 1) }
+
+// Whether it's a repeated loser that has room to borrow, and isn't repaying a failed extension.
 pub fn Budget.may_borrow(self) -> Bool {
-  @losses >= @policy.losses_to_qualify and @debt < @policy.extension_cap and @barred_turn != @turns
+  @losses >= @turn_policy.losses_to_qualify and @debt < @max_debt() and @barred_turn != @turns
 }
 
 // Pays for one tick. An extension is borrowed a tick at a time, so only what's used is owed.

@@ -8,7 +8,7 @@ import ./section { Section }
 import ./stats { Retries }
 
 // The README's hand-written task, which adds 5 to its core's word.
-fn adder() -> Frozen<Program> {
+pub fn adder() -> Frozen<Program> {
   var program = Program([
     :read_core(:r1),
     :load(:r2, :r1, 0),

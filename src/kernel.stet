@@ -9,7 +9,7 @@ import ./queue { Link, Links, Queue }
 import ./section { BadSection, Section, default_max_length }
 import ./stats { Cause }
 import ./strikes { Strikes }
-import ./task { Task }
+import ./task { PolicyRefusal, Task }
 import ./task_log { TaskLog }
 import ./world { World }
 
@@ -123,6 +123,12 @@ pub fn Kernel.register(
   }
 
   @tasks[id].register(section, max_length)
+}
+
+// Gives one task a policy for its later turns. An extension comes off the next of those, so a slice
+// that's too short for that is refused, and can be given once that turn has begun.
+pub fn Kernel.set_policy(edit self, id: TaskId, policy: Policy) fails PolicyRefusal {
+  @tasks[id].set_policy(policy)
 }
 
 // Ends a running task's turn now, as more urgent work would. Any other task is left alone.

@@ -16,6 +16,20 @@ import ./step { Step }
 pub type Fault = outside_memory | overflow | not_in_handler | no_such_core
 pub type State = waiting | running | halted | faulted(fault: Fault, at: Address)
 
+// Why a task can't be given a policy.
+pub type PolicyRefusal =
+  | task_ended
+  | cannot_repay(ticks: Size)  // What it owes, or may by the end of the extension that it's in.
+
+PolicyRefusal is Shown {
+  fn text(self) -> Text {
+    match self {
+      :task_ended => "the task has ended"
+      :cannot_repay(ticks) => "the slice has to be more than {ticks}, to repay the task's extension"
+    }
+  }
+}
+
 // What a tick did, as far as the scheduler cares.
 pub type Outcome = ran | yielded | ended | fenced(core: Size)
 
@@ -109,6 +123,16 @@ internal fn Task.register(edit self, section: Section, max_length: Size) fails B
   // Editing a shared program copies it, so a refusal has to come first.
   @program.check(section, max_length)
   @program.edit_value(program => program.register(section, max_length))
+}
+
+internal fn Task.set_policy(edit self, policy: Policy) fails PolicyRefusal {
+  if @has_ended() { fail :task_ended }
+
+  // Cutting an extension short would restart the task, so the new slice has to cover all of it.
+  is_extended = @state is :running and @budget.left == 0 and @may_extend()
+  owed = if is_extended { @budget.max_debt() } else { @budget.debt }
+  if owed >= policy.slice { fail :cannot_repay(owed) }
+  @budget.set_policy(policy)
 }
 
 internal fn Task.dispatch(edit self, core: Size) {
