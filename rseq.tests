@@ -31,6 +31,8 @@ fn section_around(task: Task) -> Section? {
 
 // What the watcher has worked out for one task.
 data Watch {
+  given: Policy,   // The last that it was given.
+  policy: Policy,  // This turn's.
   turn: Int = 0,
   ran: Int = 0,  // In this turn.
   allowed: Int = 0,
@@ -62,32 +64,34 @@ fn check_restart(before: Task, after: Task, cause: Cause, was_interrupted: Bool)
   }
 }
 
-fn Watch.tick(edit self, before: Task, after: Task, policy: Policy) {
+fn Watch.tick(edit self, before: Task, after: Task) {
   was_signaled = after.stats.signals > before.stats.signals
   did_run = after.stats.ticks > before.stats.ticks
   was_preempted = before.state is :running and not did_run
   cause: Cause = if was_signaled { :signal } else { :preemption }
   check_restart(before, after, cause, was_signaled or was_preempted)
-  if did_run { @run(before, after, policy) }
+  if did_run { @run(before, after) }
 
   // Only a failed extension keeps a repeated loser in a section from having one.
   if was_preempted and @ran == @allowed and after.stats.retries != before.stats.retries {
-    is_eligible = before.budget.losses >= policy.losses_to_qualify and policy.extension_cap > 0
+    is_eligible = before.budget.losses >= @policy.losses_to_qualify and @policy.extension_cap > 0
     expect not is_eligible or @unextended_turn == @turn
   }
 
   @follow_attempt(before, after)
 }
 
-fn Watch.run(edit self, before: Task, after: Task, policy: Policy) {
+fn Watch.run(edit self, before: Task, after: Task) {
   if after.budget.turns > @turn {
-    @allowed = policy.slice - max(@ran - @allowed, 0)
+    @policy = @given
+    @allowed = @policy.slice - max(@ran - @allowed, 0)
+    expect after.budget.left == @allowed - 1
     @turn += 1
     @ran = 0
   }
 
   @ran += 1
-  expect @ran <= @allowed + policy.extension_cap
+  expect @ran <= @allowed + @policy.extension_cap
   if @ran > @allowed {
     expect @unextended_turn != @turn
     @lent_in = @turn
@@ -96,17 +100,33 @@ fn Watch.run(edit self, before: Task, after: Task, policy: Policy) {
   if after.stats.signals > before.stats.signals { return }
   section = section_around(before)
   if @ran > @allowed {
-    expect section is not none and before.stats.retries.total() >= policy.losses_to_qualify
+    expect section is not none and before.stats.retries.total() >= @policy.losses_to_qualify
   }
 
   is_increment = before.program.code[before.pc()] == :store(:r6, :r7, 0)
   if is_increment and after.pc() == before.pc() + 1 { @increments += 1 }
 }
 
+// A task that hasn't ended is only refused once it has used up a turn whose cap is too much to
+// repay.
+fn Watch.offer(edit self, edit kernel: Kernel, id: TaskId, policy: Policy) {
+  kernel.set_policy(id, policy) catch _ {
+    expect kernel.task(id).has_ended()
+      or (@ran >= @allowed > 0 and @policy.extension_cap >= policy.slice)
+    return
+  }
+
+  @given = policy
+}
+
+fn any_policy(edit rng: random.Rng, slice: Ticks) -> Policy {
+  Policy { slice, extension_cap: rng.below(slice), losses_to_qualify: rng.below(3) }
+}
+
 test "the rules hold at every tick, whatever the machine and the interruptions" (seed: u32) {
+  has_policies = each(false, true)
   var rng = random.new(seed)
-  slice = 12 + rng.below(30)
-  policy = Policy { slice, extension_cap: rng.below(slice), losses_to_qualify: rng.below(3) }
+  policy = any_policy(edit rng, slice: 12 + rng.below(30))
 
   // A switch takes a tick or more, so that the watcher sees a task between its turns.
   costs = Costs {
@@ -125,7 +145,7 @@ test "the rules hold at every tick, whatever the machine and the interruptions" 
   var kernel = Kernel(Config { cores, policy, costs }, words)
   program = busy_program(1 + rng.below(9))
   ids = List.filled_by(1 + rng.below(7), _ => kernel.spawn(program, rng.below(cores), argument: 5))
-  var watches = List.filled(ids.size, Watch {})
+  var watches = List.filled(ids.size, Watch { given: policy, policy })
   while kernel.unfinished > 0 {
     expect kernel.now < 100_000
     id = ids[rng.below(ids.size)]
@@ -147,13 +167,17 @@ test "the rules hold at every tick, whatever the machine and the interruptions" 
         check_restart(before, kernel.task(id), :fence, was_interrupted: true)
         expect kernel.running_on(before.core) == id
       }
+      4..=6 if has_policies => {
+        offered = any_policy(edit rng, slice: 2 + rng.below(if rng.chance(0.5) { 4 } else { 40 }))
+        watches[Int(id)].offer(edit kernel, id, offered)
+      }
       else => {}
     }
 
     watches[Int(id)].follow_attempt(before, kernel.task(id))
     earlier = copy kernel.tasks
     kernel.advance(1)
-    for at, task in kernel.tasks { watches[at].tick(earlier[at], task, policy) }
+    for at, task in kernel.tasks { watches[at].tick(earlier[at], task) }
     expect counter.total(kernel) == watches.sum(watch => watch.increments)
   }
 

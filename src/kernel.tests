@@ -252,12 +252,16 @@ fn long_section(lead: Ticks, length: Ticks) -> Frozen<Program> {
   code.finish()
 }
 
+fn any_policy(edit rng: random.Rng) -> Policy {
+  slice = 2 + rng.below(20)
+  Policy { slice, extension_cap: rng.below(slice), losses_to_qualify: rng.below(4) }
+}
+
 test "a section that's shorter than a slice gets through once the noise stops" (seed: u32) {
   var rng = random.new(seed)
-  slice = 2 + rng.below(20)
-  policy = Policy { slice, extension_cap: rng.below(slice), losses_to_qualify: rng.below(4) }
+  policy = any_policy(edit rng)
   var kernel = Kernel(Config { cores: 1, policy, costs: Costs { signal: 3, switch: 1 } }, [0])
-  length = if rng.chance(0.5) { slice - 1 } else { 1 + rng.below(slice - 1) }
+  length = if rng.chance(0.5) { policy.slice - 1 } else { 1 + rng.below(policy.slice - 1) }
   id = kernel.spawn(long_section(1 + rng.below(30), length), 0, argument: 20)
   kernel.spawn(worker(1_000_000), 0)
   Noise { seed, preempt_every: 20, signal_every: 20 }.run(edit kernel, rng.below(500)) catch _ {}
@@ -290,11 +294,18 @@ fn any_section_taking(ticks: Ticks, edit rng: random.Rng) -> Frozen<Program> {
   code.finish()
 }
 
+fn Kernel.expect_commit(edit self, id: TaskId, turns_allowed: Int) {
+  before = copy @task(id)
+  while @task(id).stats.commits == before.stats.commits {
+    expect @task(id).budget.turns <= before.budget.turns + turns_allowed
+    @advance(before.budget.policy.slice)
+  }
+}
+
 test "a section that fits in a slice and the cap gets through once the noise stops" (seed: u32) {
   var rng = random.new(seed)
-  slice = 2 + rng.below(20)
-  policy = Policy { slice, extension_cap: rng.below(slice), losses_to_qualify: rng.below(4) }
-  longest = slice + policy.extension_cap
+  policy = any_policy(edit rng)
+  longest = policy.slice + policy.extension_cap
   ticks = if rng.chance(0.5) { longest } else { 2 + rng.below(longest - 1) }
   costs = Costs { cache_miss: rng.below(4), signal: rng.below(4), switch: rng.below(3) }
   cores = 1 + rng.below(3)
@@ -303,15 +314,29 @@ test "a section that fits in a slice and the cap gets through once the noise sto
   for rival in 0..2 * cores { kernel.spawn(worker(1_000_000), rival % cores) }
 
   // It has to finish what it was doing, become a repeated loser, and get past a failed extension.
-  turns_allowed = (30 + 10) / slice + policy.losses_to_qualify + 6
+  turns_allowed = (30 + 10) / policy.slice + policy.losses_to_qualify + 6
   for _ in 0..10 {
     any_noise(edit rng).run(edit kernel, rng.below(300)) catch _ {}
     if rng.chance(0.5) { kernel.fence(kernel.task(id).core) }
-    before = copy kernel.task(id)
-    while kernel.task(id).stats.commits == before.stats.commits {
-      expect kernel.task(id).budget.turns <= before.budget.turns + turns_allowed
-      kernel.advance(slice)
-    }
+    kernel.expect_commit(id, turns_allowed)
+  }
+}
+
+test "a section that fits in its task's last policy gets through, whatever came before" (
+  seed: u32,
+) {
+  var rng = random.new(seed)
+  policy = any_policy(edit rng)
+  var kernel = Kernel(Config { cores: 1, policy: any_policy(edit rng), costs: free }, [0])
+  program = any_section_taking(policy.slice + policy.extension_cap, edit rng)
+  id = kernel.spawn(program, 0, argument: 1_000_000)
+  kernel.spawn(worker(1_000_000), 0)
+  turns_allowed = (30 + 10) / policy.slice + policy.losses_to_qualify + 6
+  for _ in 0..10 {
+    kernel.set_policy(id, any_policy(edit rng)) catch _ {}
+    any_noise(edit rng).run(edit kernel, rng.below(300)) catch _ {}
+    kernel.set_policy(id, policy) catch _ { continue }
+    kernel.expect_commit(id, turns_allowed)
   }
 }
 

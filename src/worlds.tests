@@ -174,9 +174,13 @@ fn any_program(edit rng: random.Rng, cores: CoreCount, reach: F64) -> Frozen<Pro
   Frozen.of(program)
 }
 
-fn any_kernel(edit rng: random.Rng, reach: F64) -> Kernel {
+fn any_policy(edit rng: random.Rng) -> Policy {
   slice = 1 + below_any(edit rng, [8, 60, 1000])
-  policy = Policy { slice, extension_cap: rng.below(slice), losses_to_qualify: rng.below(3) }
+  Policy { slice, extension_cap: rng.below(slice), losses_to_qualify: rng.below(3) }
+}
+
+fn any_kernel(edit rng: random.Rng, reach: F64) -> Kernel {
+  policy = any_policy(edit rng)
   costs = Costs {
     cache_miss: below_any(edit rng, [2, 50]),
     atomic: below_any(edit rng, [2, 30]),
@@ -221,9 +225,24 @@ fn meddle(edit kernel: Kernel, seed: Int) {
   }
 }
 
-fn check_world(seed: Int, reach: F64 = 0.0) {
+// Offers about half of the tasks a policy each.
+fn give_policies(edit kernel: Kernel, seed: Int) {
+  var rng = random.new(seed)
+  for at in 0..kernel.tasks.size {
+    if rng.chance(0.5) { continue }
+    kernel.set_policy(TaskId.at(kernel.tasks, at), any_policy(edit rng)) catch _ {}
+  }
+}
+
+fn check_world(seed: Int, reach: F64 = 0.0, has_policies: Bool = false) {
   var rng = random.new(seed), fast = any_kernel(edit rng, reach), plain = copy fast
   for _ in 0..5 {
+    if has_policies {
+      policy_seed = rng.below(1_000_000)
+      give_policies(edit fast, policy_seed)
+      give_policies(edit plain, policy_seed)
+    }
+
     ticks = below_any(edit rng, [10, 300, 3000, 3000])
     if rng.chance(0.25) {
       fast.advance(ticks)
@@ -251,6 +270,13 @@ test "a thousand fixed worlds run just as they do plainly" {
 test "a thousand worlds whose tasks reach other cores, seldom or often, run as they do plainly" {
   set_time_limit(120s)
   for seed in 0..1000 { check_world(seed, reach: [0.02, 0.1, 0.5][seed % 3]) }
+}
+
+test "a thousand worlds whose tasks keep changing policies run as they do plainly" {
+  set_time_limit(120s)
+  for seed in 0..1000 {
+    check_world(seed, reach: [0.0, 0.0, 0.1][seed % 3], has_policies: true)
+  }
 }
 
 test "a row of sections that's too long for one passage runs just as it does plainly" {
