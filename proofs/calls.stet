@@ -1,4 +1,5 @@
 // Ties any list of calls on a real kernel to the moves of the model.
+import ../src/budget { Policy }
 import ../src/kernel { Config, Kernel, TaskId, world_of }
 import ../src/noise { Noise }
 import ../src/program { Program }
@@ -9,6 +10,7 @@ import ../src/world { History, Move, World }
 pub type Call =
   | spawn(program: Frozen<Program>, core: Size, argument: Int)
   | register(TaskId, Section, max_length: Size)
+  | set_policy(TaskId, Policy)
   | advance(ticks: Size)
   | advance_by_ticks(ticks: Size)
   | run(max_ticks: Size)
@@ -68,6 +70,7 @@ fn make(calls: [Call], at: Size, edit kernel: Kernel) {
         world_of(kernel),
       )
     }
+    :set_policy(id, policy) => kernel.set_policy(id, policy) catch _ {}
     :advance(ticks) => kernel.advance(ticks)
     :advance_by_ticks(ticks) => kernel.advance_by_ticks(ticks)
     :run(max_ticks) => kernel.run(max_ticks) catch _ {}

@@ -39,7 +39,7 @@ pub type Budget {
 internal fn Budget.new(policy: Policy) -> Budget { Budget { policy, turn_policy: policy } }
 
 internal fn Budget.set_policy(edit self, policy: Policy) {
-  proved require @debt < policy.slice
+  proved require @debt < policy.slice and (@turns > 0 or @debt == 0)
 
   @policy = policy
   if @turns == 0 { @turn_policy = policy }
@@ -101,6 +101,17 @@ internal fn Budget.note_restart(edit self) {
   @has_restarted = true
   @losses += 1
   if @lent_in.take() is some(turn) { @barred_turn = turn + 1 }
+}
+
+// Whether its turn is on the same terms as then, or is a new one under the policy that it had then.
+pub spec fn Budget.has_followed_policy(self, earlier: Budget) -> Bool {
+  @turn_policy == if @turns == earlier.turns { earlier.turn_policy } else { earlier.policy }
+}
+
+// Whether it has been given this policy, and any turn that it has begun is as it was.
+pub spec fn Budget.is_given(self, policy: Policy, earlier: Budget) -> Bool {
+  turn_policy = if earlier.turns == 0 { policy } else { earlier.turn_policy }
+  earlier.debt < policy.slice and identical(self, Budget { ..earlier, policy, turn_policy })
 }
 
 // Whether it has counted just this many commits and restarts since then.

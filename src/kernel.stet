@@ -59,7 +59,7 @@ pub type Kernel {
   }
   claim @unfinished == @tasks.count(task => not task.has_ended())
   // The slice and the cap in each task's claims are the ones that the caller chose.
-  claim every task in @tasks { task.budget.policy == @config.policy }
+  claim every pub method except [set_policy] { @keeps_policies(old self) }
   // However it's run or interrupted, it only makes the moves of the model.
   claim every pub method except [spawn, register] { world_of(old self).runs_to(world_of(self)) }
 
@@ -90,6 +90,7 @@ pub fn Kernel.spawn(
   require core < @config.cores
 
   claim identical(world_of(self), world_of(old self).after(:spawn(program.value, argument)))
+  claim Int(result) == old @tasks.size and @task(result).budget.policy == @config.policy
 
   if program.may_fence { @may_fence = true }
   @tasks.push(Task(program, core, argument, @config.policy))
@@ -128,7 +129,25 @@ pub fn Kernel.register(
 // Gives one task a policy for its later turns. An extension comes off the next of those, so a slice
 // that's too short for that is refused, and can be given once that turn has begun.
 pub fn Kernel.set_policy(edit self, id: TaskId, policy: Policy) fails PolicyRefusal {
+  claim succeeds == (old self).task(id).can_follow(policy)
+  claim if succeeds {
+    @task(id).is_given(policy, (old self).task(id))
+  } else {
+    identical(self, old self)
+  }
+
+  claim identical(self, Kernel { ..old self, tasks: @tasks }) and @only_changed(id, old self)
+
+  // It doesn't restart the task, or leave the timer to do so by taking away its ticks.
+  claim @task(id).is_undisturbed((old self).task(id))
+  claim @task(id).budget.left == (old self).task(id).budget.left
+  claim if (old self).task(id).is_extended() {
+    @task(id).is_extended() and @task(id).budget.max_debt() >= (old self).task(id).budget.max_debt()
+  }
+
+  proof world.stays(world_of(self))
   @tasks[id].set_policy(policy)
+  prove identical(world_of(self), world_of(old self))
 }
 
 // Ends a running task's turn now, as more urgent work would. Any other task is left alone.
@@ -369,6 +388,11 @@ fn Core.vacate(edit self, costs: Costs) {
 spec fn Kernel.only_changed(self, id: TaskId, earlier: Kernel) -> Bool {
   @tasks.size == earlier.tasks.size
     and every at, task in @tasks { at == Int(id) or identical(task, earlier.tasks[at]) }
+}
+
+spec fn Kernel.keeps_policies(self, earlier: Kernel) -> Bool {
+  @tasks.size >= earlier.tasks.size
+    and every at, task in earlier.tasks { @tasks[at].budget.policy == task.budget.policy }
 }
 
 // The kernel as world.stet sees it.

@@ -48,12 +48,12 @@ pub type Task {
   // An instruction takes effect in its first tick. These are the ticks that it still has to pay.
   stall: Int where it >= 0 = 0,
 }
-  // However often it's extended, it has had no more than a slice for each turn, and what it owes.
-  claim @stats.ticks + @budget.left <= @budget.turns * @budget.policy.slice + @budget.debt
+  // However often it's extended, it gets no more than a slice for each turn, and what it owes.
+  claim every pub method except [set_policy] { @surplus() <= (old self).surplus() }
   claim @attempt_ticks >= 0
   claim if @budget.turns == 0 {
     @state is :waiting
-      and @budget == Budget(@budget.policy)
+      and identical(@budget, Budget(@budget.policy))
       and @stats == Stats {}
       and @attempt_ticks == 0
       and @context == first_context(@context.registers[0])
@@ -70,7 +70,8 @@ pub type Task {
   // Its budget hears of every commit and restart, which decide whether it's a repeated loser.
   claim every pub method except [dispatch, renew] { @has_noted_since(old self) }
   claim every pub method { @has_followed_extension_since(old self) }
-  claim every pub method except [register] { @is_like(old self) }
+  claim every pub method except [register, set_policy] { @is_like(old self) }
+  claim every pub method except [set_policy] { @budget.has_followed_policy(old @budget) }
 
 // The task starts with the argument in r0, and 0 in its other registers.
 internal fn Task.new(
@@ -126,6 +127,9 @@ internal fn Task.register(edit self, section: Section, max_length: Size) fails B
 }
 
 internal fn Task.set_policy(edit self, policy: Policy) fails PolicyRefusal {
+  claim succeeds == (old self).can_follow(policy)
+  claim if succeeds { @is_given(policy, old self) } else { identical(self, old self) }
+
   if @has_ended() { fail :task_ended }
 
   // Cutting an extension short would restart the task, so the new slice has to cover all of it.
@@ -221,13 +225,15 @@ internal fn Task.tick(edit self, edit memory: Memory, costs: Costs, cores: Size)
   claim @stats.ticks == old @stats.ticks + 1
   claim @budget.debt - @budget.left == old @budget.debt - old @budget.left + 1
   claim if @budget.debt > old @budget.debt {
-    old @budget.losses >= @budget.policy.losses_to_qualify and (old self).section() is not none
+    old @budget.losses >= @budget.turn_policy.losses_to_qualify and (old self).section() is not none
   }
 
-  // An extension lasts until the task commits, leaves its section, restarts or reaches the cap.
+  // An extension lasts until the task commits, leaves its section, restarts or reaches the cap,
+  // or until it would leave the next turn no tick.
   claim if @budget.debt > old @budget.debt and @state is :running {
     @may_extend()
-      == (@budget.debt < @budget.policy.extension_cap
+      == (@budget.debt < @budget.turn_policy.extension_cap
+        and @budget.debt + 1 < @budget.policy.slice
         and @stats.commits == old @stats.commits
         and @stats.retries == old @stats.retries
         and @is_in_section_of(old self))
@@ -475,6 +481,26 @@ pub spec fn Task.allows(self, section: Section, max_length: Int) -> Bool {
     and not (@interrupted is some(saved) and section.start < saved.pc <= section.commit)
 }
 
+// Whether it hasn't ended, and the slice is more than it owes, and than any extension that it's in
+// could reach.
+pub spec fn Task.can_follow(self, policy: Policy) -> Bool {
+  not @has_ended()
+    and policy.slice > @budget.debt
+    and if @is_extended() {
+      policy.slice > @budget.turn_policy.extension_cap or policy.slice >= @budget.policy.slice
+    }
+}
+
+// Whether its slice has run out, and the timer would leave it running.
+pub spec fn Task.is_extended(self) -> Bool {
+  @state is :running and @budget.left == 0 and @may_extend()
+}
+
+// Whether it has been given this policy, and nothing else has happened to it.
+pub spec fn Task.is_given(self, policy: Policy, earlier: Task) -> Bool {
+  @budget.is_given(policy, earlier.budget) and identical(self, Task { ..earlier, budget: @budget })
+}
+
 // The task as model.stet sees it.
 internal spec fn Task.thread(self) -> Thread {
   Thread {
@@ -528,6 +554,11 @@ spec fn Task.is_in_section_of(self, earlier: Task) -> Bool {
   }
 }
 
+// The ticks that it has had or has left, less what it owes and its policy's slice for each turn.
+spec fn Task.surplus(self) -> Int {
+  @stats.ticks + @budget.left - @budget.debt - @budget.turns * @budget.policy.slice
+}
+
 // Whether it has the same program and policy as the other.
 internal spec fn Task.is_like(self, other: Task) -> Bool {
   identical(@program, other.program) and @budget.policy == other.budget.policy
@@ -556,12 +587,13 @@ spec fn Task.is_inside(self) -> Bool {
     or (@stall == 0 and any section in @program.sections { section.start == @context.pc })
 }
 
-// Whether it's a repeated loser in a section, under a policy that has extensions, and this turn
-// isn't repaying a failed one.
+// Whether it's a repeated loser in a section, in a turn whose policy has extensions and that isn't
+// repaying a failed one, and its next turn has a tick to spare.
 pub spec fn Task.deserves_extension(self) -> Bool {
   @is_inside()
-    and @budget.losses >= @budget.policy.losses_to_qualify
-    and @budget.policy.extension_cap > 0
+    and @budget.losses >= @budget.turn_policy.losses_to_qualify
+    and @budget.turn_policy.extension_cap > 0
+    and @budget.policy.slice > 1
     and @budget.barred_turn != @budget.turns
 }
 
