@@ -2,7 +2,7 @@
 import ./assembler { Assembler }
 import ./budget { Policy }
 import ./fence { adder }
-import ./kernel { Config, Kernel, TaskId }
+import ./kernel { Config, CoreCount, Kernel, TaskId }
 import ./noise { Noise }
 import ./per_core { Counter, Guard }
 import ./program { Program }
@@ -122,8 +122,8 @@ test "tasks with different policies lose no count under noise, with any guard" {
 }
 
 // The task shares its core with a worker, and takes 1,250 ticks from its retry through its commit.
-fn long_section() -> (Kernel, TaskId) {
-  var kernel = Kernel(Config { cores: 1 }, [0])
+fn long_section(cores: CoreCount = 1) -> (Kernel, TaskId) {
+  var kernel = Kernel(Config { cores }, [0])
   program = Program([:work(1248), :store(:r0, :r0, 0), :work(1_000_000), :halt, :jump(0)])
   id = kernel.spawn(Frozen.of(program), 0)
   kernel.register(id, Section { start: 0, commit: 1, retry: 4 })
@@ -132,8 +132,8 @@ fn long_section() -> (Kernel, TaskId) {
 }
 
 // Under the generous policy, its third turn begins at 4,400, and is extended from 5,400 to 5,650.
-fn long_section_at(time: Size) -> (Kernel, TaskId) {
-  var (kernel, id) = long_section()
+fn long_section_at(time: Size, cores: CoreCount = 1) -> (Kernel, TaskId) {
+  var (kernel, id) = long_section(cores)
   kernel.set_policy(id, generous)
   kernel.advance(time)
   (kernel, id)
@@ -204,6 +204,16 @@ test "a slice that could cut an extension short is refused" {
   before = copy kernel
   expect kernel.set_policy(id, Policy { ..short, slice: each(200, 300) }) fails :cannot_repay(300)
   expect kernel == before
+}
+
+test "a task that's left alone on its core has no extension to cut short" {
+  (time, debt) = each((5400, 0), (5450, 50))
+  var (kernel, id) = long_section_at(time, cores: 2)
+  kernel.migrate(TaskId.at(kernel.tasks, 1), 1)
+  kernel.set_policy(id, short)
+  expect kernel.next_turn(id) == 200 - debt
+  kernel.advance_to(5650)
+  expect kernel.task(id).stats.commits == 1
 }
 
 test "an extension that has yet to begin borrows no more than the new slice can repay" {

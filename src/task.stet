@@ -126,14 +126,15 @@ internal fn Task.register(edit self, section: Section, max_length: Size) fails B
   @program.edit_value(program => program.register(section, max_length))
 }
 
-internal fn Task.set_policy(edit self, policy: Policy) fails PolicyRefusal {
-  claim succeeds == (old self).can_follow(policy)
+// It has a rival if any task is waiting for its core. Only then does the timer extend it.
+internal fn Task.set_policy(edit self, policy: Policy, has_rival: Bool) fails PolicyRefusal {
+  claim succeeds == (old self).can_follow(policy, has_rival)
   claim if succeeds { @is_given(policy, old self) } else { identical(self, old self) }
 
   if @has_ended() { fail :task_ended }
 
   // Cutting an extension short would restart the task, so the new slice has to cover all of it.
-  is_extended = @state is :running and @budget.left == 0 and @may_extend()
+  is_extended = has_rival and @state is :running and @budget.left == 0 and @may_extend()
   owed = if is_extended { @budget.max_debt() } else { @budget.debt }
   if owed >= policy.slice { fail :cannot_repay(owed) }
   @budget.set_policy(policy)
@@ -483,15 +484,15 @@ pub spec fn Task.allows(self, section: Section, max_length: Int) -> Bool {
 
 // Whether it hasn't ended, and the slice is more than it owes, and than any extension that it's in
 // could reach.
-pub spec fn Task.can_follow(self, policy: Policy) -> Bool {
+pub spec fn Task.can_follow(self, policy: Policy, has_rival: Bool) -> Bool {
   not @has_ended()
     and policy.slice > @budget.debt
-    and if @is_extended() {
+    and if has_rival and @is_extended() {
       policy.slice > @budget.turn_policy.extension_cap or policy.slice >= @budget.policy.slice
     }
 }
 
-// Whether its slice has run out, and the timer would leave it running.
+// Whether its slice has run out, and the timer would leave it running though others wait.
 pub spec fn Task.is_extended(self) -> Bool {
   @state is :running and @budget.left == 0 and @may_extend()
 }
