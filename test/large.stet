@@ -1,5 +1,5 @@
 // Runs a large program and a large machine, where a slow lookup or scheduler would show.
-import rseq { Assembler, Config, Counter, FreeList, Kernel, Noise, Report }
+import rseq { Assembler, Config, Counter, FreeList, Kernel, Noise, Policy, Report }
 
 // Each task runs through all the sections once.
 fn check(cores: Size, tasks: Size, sections: Size) -> Bool {
@@ -39,10 +39,35 @@ fn check_reaching(cores: Size, tasks: Size) -> Bool {
     and report.stats.retries.fence > 0
 }
 
+// Every task is offered another policy after each 1,000 ticks.
+fn check_policies(cores: Size, tasks: Size) -> Bool {
+  counter = Counter { first: 0 }
+  var code = Assembler(), kernel = Kernel(Config { cores }, List.filled(cores, 0))
+  code.repeat(:r0, (edit body) => counter.increment(edit body))
+  code.emit(:halt)
+  program = code.finish()
+  ids = List.filled_by(tasks, task => kernel.spawn(program, task % cores, argument: 200))
+
+  for round in 0..500 {
+    for at, id in ids {
+      slice = 1 + (at + round) % 200
+      policy = Policy { slice, extension_cap: slice - 1, losses_to_qualify: at % 3 }
+      kernel.set_policy(id, policy) catch _ {}
+    }
+
+    kernel.advance(1000)
+  }
+
+  report = Report.of(kernel)
+  Console.print("{report}")
+  counter.total(kernel) == tasks * 200 and report.repaid_ticks == report.borrowed_ticks > 0
+}
+
 fn main() -> u8 {
   is_right = check(cores: 4, tasks: 8, sections: 200_000)
     and check(cores: 256, tasks: 20_000, sections: 100)
     and check_reaching(cores: 256, tasks: 2000)
+    and check_policies(cores: 256, tasks: 20_000)
 
   if is_right { 0 } else { 1 }
 }
