@@ -127,9 +127,11 @@ pub fn Kernel.register(
 }
 
 // Gives one task a policy for its later turns. An extension comes off the next of those, so a slice
-// that's too short for that is refused, and can be given once that turn has begun.
+// that's too short for that is refused, and can be tried again once that turn has begun.
 pub fn Kernel.set_policy(edit self, id: TaskId, policy: Policy) fails PolicyRefusal {
-  claim succeeds == (old self).task(id).can_follow(policy, (old self).has_rival(id))
+  spec others_wait = (old @cores)[(old self).task(id).core].queue is :tasks(_, _)
+
+  claim succeeds == (old self).task(id).can_follow(policy, others_wait)
   claim if succeeds {
     @task(id).is_given(policy, (old self).task(id))
   } else {
@@ -141,16 +143,14 @@ pub fn Kernel.set_policy(edit self, id: TaskId, policy: Policy) fails PolicyRefu
   // It doesn't restart the task, or leave the timer to do so by taking away its ticks.
   claim @task(id).is_undisturbed((old self).task(id))
   claim @task(id).budget.left == (old self).task(id).budget.left
-  claim if (old self).has_rival(id) and (old self).task(id).is_extended() {
+  claim if others_wait and (old self).task(id).is_extended() {
     @task(id).is_extended() and @task(id).budget.max_debt() >= (old self).task(id).budget.max_debt()
   }
 
   proof world.stays(world_of(self))
-  @tasks[id].set_policy(policy, @has_rival(id))
+  @tasks[id].set_policy(policy, has_rival: @cores[@task(id).core].queue is not :empty)
   prove identical(world_of(self), world_of(old self))
 }
-
-fn Kernel.has_rival(self, id: TaskId) -> Bool { @cores[@task(id).core].queue is not :empty }
 
 // Ends a running task's turn now, as more urgent work would. Any other task is left alone.
 pub fn Kernel.preempt(edit self, id: TaskId) {
