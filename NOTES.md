@@ -46,5 +46,5 @@
 - A stealing pop that's migrated goes on from the core whose list it first found empty. If that brings it to the core that it's now on, it takes from there as from any other.
 - Under a lock per core, a drain or a stealing pop that finds a lock held yields, and then tries the same lock again.
 - A turn keeps the cap, and the losses that earn an extension, that it began with. So a task may owe more than its new cap, and repays it all.
-- A policy is refused if what the task owes would leave its next turn no tick. If its slice has run out, another task is waiting and it can still be extended, that counts all that it may yet borrow, so no extension is cut short. The policy can be given once the task's next turn has begun.
+- A policy is refused if what the task owes would leave its next turn no tick. If its slice has run out, another task is waiting and it can still be extended, that counts all that it may yet borrow, so no extension is cut short. The caller can try again once the task's next turn has begun.
 - If a task is given a policy earlier in its turn, any extension of that turn also stops one tick short of the new slice.

@@ -84,13 +84,15 @@ fn main() {
 
 A *fence* restarts the task that's running on a core if it's inside a section, and leaves it its core and the rest of its turn. With sections, each *taking* of a count or a node is one instruction that also fences that core, so nobody commits what they read before it. A core that has nothing isn't fenced. The `fence` instruction and `Kernel.fence` make a fence alone, which doesn't stop the task from entering its section again, so a fence and then a store of your own isn't safe.
 
+To give one task its own slice, cap and losses, call `kernel.set_policy(task, Policy { slice: 200, extension_cap: 20 })` between any two ticks. It costs nothing and interrupts nothing, and applies from the task's next turn, on any core. Pass `kernel.config.policy` to put it back. It fails with `:task_ended`, or with `:cannot_repay` if the slice is too short to repay an extension that the task owes or is in, and then you can try again once its next turn has begun. If the task's turn is extended after the change, that stops one tick short of the new slice. A slice that's more than the old cap avoids both.
+
 | Type | What it's for |
 |-|-|
 | `Assembler` | Writes a program with labels, `repeat`, `restartable` and `on_signal`. src/instruction.stet lists the instructions. |
 | `Program`, `Section` | Code, with its sections. Every task that's spawned from it has them. |
 | `Counter`, `FreeList` | Emit `increment`, `drain`, `push`, `pop` and `pop_or_steal`, with sections or under a lock. They overwrite r5 to r7. Give `drain` and `pop_or_steal` the kernel's number of cores, which they can't check. A handler that drains has to store its sum, since `resume` puts the registers back. `pop` gives 0 if the list is empty, `pop_or_steal` does if each core's was when it looked, and a `push` of 0 does nothing. Test for 0 before you use the node in any other way, and push no other number unless it's a node that the task holds. |
-| `Kernel` | `spawn`, `register`, `advance`, `advance_by_ticks`, `run`, `preempt`, `migrate`, `signal` and `fence`. `words` and `task` show the state. `register` may give the task its own copy of the program, so put a section that many tasks need in the `Program`. |
-| `Config` | The cores, the `Policy` (slice, extension cap, losses that earn an extension) and the `Costs`. |
+| `Kernel` | `spawn`, `register`, `set_policy`, `advance`, `advance_by_ticks`, `run`, `preempt`, `migrate`, `signal` and `fence`. `words` and `task` show the state. `register` may give the task its own copy of the program, so put a section that many tasks need in the `Program`. |
+| `Config` | The cores, the `Policy` that each task starts with (slice, extension cap, losses that earn an extension) and the `Costs`. |
 | `Noise` | Runs a kernel under random interruptions, which a seed repeats. It can be called again to carry on. |
 | `Report` | Commits, retries by cause, wasted time, extensions and fences. Each task has its own `stats` and `budget`. |
 | `Comparison` | Runs one `Workload` with sections, a lock per core and a shared lock. |
@@ -125,7 +127,7 @@ With sections and the default costs, reaching other cores takes:
 Each word that another core used last adds a cache miss, and that core then has one too when it next uses the word. A task that's fenced in a section loses its attempt. With a lock per core there's no fence: a drain takes 1 tick plus 31 for each core if the locks are free, and a stealing pop takes the lock of each list that it tries. With the shared lock, a drain takes 34, and a stealing pop is a plain one.
 
 ## How fast it runs
-bench/study/main.stet times a desk's study, with each kind of interruption about every 1,000 ticks. It needs 11 MB, of which 6 MB is the 20,000 tasks.
+bench/study/main.stet times a desk's study, with each kind of interruption about every 1,000 ticks. It needs 13 MB, of which about half is the 20,000 tasks.
 
 | Part | Time |
 |-|-|
@@ -153,7 +155,7 @@ The proofs cover calls that return, and every way to run a kernel: `run`, `advan
 - The fast ways to run only do what the tasks' instructions would, one at a time and in some order, and count a commit exactly when a section's last store runs. A stretch that's undone leaves every task and word as it was. That the order is the one that `advance_by_ticks` takes is only tested.
 - `run` succeeds exactly if every task has ended, whether by halting or by a fault.
 
-**Counters and free lists** (proved.stet). These are about restartable ones, on any number of cores, and under any order of spawns, registrations, runs and interruptions.
+**Counters and free lists** (proved.stet). These are about restartable ones, on any number of cores, and under any order of spawns, registrations, changes of policy, runs and interruptions.
 - A counter's words, plus what drains have added to their registers, go up by exactly its committed increments. That's in any programs, so long as nothing else writes those words.
 - Each node is on exactly one list, or is held by the one task that popped or stole it. That's in any programs, so long as only their own core's pops and pushes, and takings of a node, write the lists' heads, and a task only pushes or writes a node that it holds. Handing a node straight to another task, or pushing a new one during a run, is outside the proof.
 - Both conditions are met if the programs only write by `increment`, `drain`, `pop`, `pop_or_steal` and `push`, on counters, heads and nodes in different words, and push each node that they pop once, from the same register, whether or not they test it for 0. proofs/careful.stet has that as a test of a program's text. The reported commits are then exactly the increments, the pushes and the pops from a task's own list, so with only counters and no drains, they're the sum of the totals. With one `FreeList`, `nodes` finds all of its nodes once every task has halted outside its handler.
@@ -161,9 +163,14 @@ The proofs cover calls that return, and every way to run a kernel: `run`, `advan
 - Under any of the three guards, a push of 0 is one instruction, which takes the task on to what follows. It changes no word or register, and counts no commit.
 
 **Extensions**
-- A task's losses are its restarts since its last turn with a commit and no restart. If it has enough, is inside a section as its slice ends, isn't repaying a failed extension, and the cap isn't 0, the timer leaves it running. The extension then lasts just until it commits, leaves the section, restarts or reaches the cap, and if another task is waiting, the timer then preempts it. That the timer fires on time is only tested.
+- A task's losses are its restarts since its last turn with a commit and no restart. If it has enough, is inside a section as its slice ends, isn't repaying a failed extension, and its limit isn't 0, the timer leaves it running. The limit is that turn's cap, or one less than the next turn's slice if that's lower. The extension then lasts just until it commits, leaves the section, restarts or reaches the limit, and if another task is waiting, the timer then preempts it. That the timer fires on time is only tested.
 - An extension fails exactly if the attempt that it was lent for is restarted after a borrowed tick. The turn that repays it borrows nothing, on any core, so the one after is a full slice. That the fast ways to run notice a jump out of a section is only tested.
-- A task never owes more than the `Config`'s cap, each tick past its slice is owed, and its next turn is shorter by exactly that much.
+- A task never owes more than the cap that its turn began with, each tick past its slice is owed, and its next turn is shorter by exactly that much.
+
+**Policies**
+- A task starts with the kernel's policy, and only `set_policy` changes it. Each turn has the slice, the cap and the losses of the policy that the task had as it began.
+- `set_policy` changes that task's policy and nothing else in the kernel. So it restarts nothing, and the turn keeps its ticks. Nor does it shorten an extension that the task is in, with another waiting.
+- It's refused exactly if the task has ended, or the slice is no more than the task owes, or than such an extension's limit. A refusal changes nothing.
 
 **Sections**
 - `register` accepts a section exactly if it meets the list above and the task isn't partway through it. A refusal leaves the program and the kernel unchanged. The lookup finds exactly the section that holds an address.
@@ -177,13 +184,13 @@ A bug in one of these would panic.
 - That a `Comparison`'s counters and lists came out right, under each guard.
 
 ## What's only tested
-- That the fast ways to run agree with `advance_by_ticks` on the time and order of everything. Generated programs, machines and noise, with fences, drains and steals and without, are run both ways, and the whole kernels are compared.
+- That the fast ways to run agree with `advance_by_ticks` on the time and order of everything. Generated programs, machines and noise, with fences, drains, steals and changes of policy and without, are run both ways, and the whole kernels are compared.
 - The shared lock's figures in a `Comparison`. They're compared with that lock's code on a real kernel, for a thousand small workloads, for the study's own, and for 200 with up to 5,000 rounds, 2,000 tasks or 256 cores (test/shared_lock.stet).
 - That the locks work. Three tasks on two cores are run under every placement of up to two interruptions, and forty on up to eight cores under noise. So are the sections, and the same code without them fails both. Programs that test no pop are run under each guard too, with too few nodes to go round.
 - That a drain visits each core once and in order, and that one which would overflow faults with no lock held. That a stealing pop tries the lists in order, and gives 0 only if it saw each empty, wherever its task is migrated. What each costs, and that they lose nothing under the locks, with up to two interruptions and in crowds.
-- That a repeated loser commits once the noise and the fences stop, if going from its retry address through its commit takes no more than a slice plus the cap, and passes through no other section.
+- That a repeated loser commits once the noise, the fences and changes of its policy stop, if going from its retry address through its commit takes no more than its slice plus its cap, and passes through no other section.
 - That an interruption is quick among 200,000 tasks, and that a refused section takes no memory (test/refusals.stet).
 - That the timer fires as a slice ends, that a signal is delivered, the order in which tasks run, and that none drops out of its queue.
-- Which reason a refusal or a fault gives, where `Assembler` puts a retry address, the noise, the costs and the report's other figures. Random runs are also watched from outside at every tick, and test/large.stet runs 200,000 sections, 20,000 tasks on 256 cores, and 2,000 that drain and steal on as many.
+- Which reason a refusal or a fault gives, where `Assembler` puts a retry address, the noise, the costs and the report's other figures. Random runs are also watched from outside at every tick, and test/large.stet runs 200,000 sections, 20,000 tasks on 256 cores, with changes of policy and without, and 2,000 that drain and steal on as many.
 
 Nothing promises that a task finishes. A storm of signals or fences can starve it, and so can a section that takes more than a slice plus the cap, from its retry address through its commit. So can a shorter one, if its retry address leads through another section that jumps straight to its start (rule 9 in NOTES.md). `run` then fails with `StillRunning`. In a call, a core, task or label that doesn't exist, or a cap that isn't less than the slice, is the caller's mistake and panics. So does a total that doesn't fit in 64 bits.
