@@ -149,7 +149,6 @@ pub fn Kernel.set_policy(edit self, id: TaskId, policy: Policy) fails PolicyRefu
 
   proof world.stays(world_of(self))
   @tasks[id].set_policy(policy, has_rival: @cores[@task(id).core].queue is not :empty)
-  prove identical(world_of(self), world_of(old self))
 }
 
 // Ends a running task's turn now, as more urgent work would. Any other task is left alone.
