@@ -144,36 +144,44 @@ bench/study/main.stet times a desk's study, with each kind of interruption about
 bench/main.stet times the lookup. Finding a section took 4 ns among 100, and 23 ns among a million, where it misses the cache.
 
 ## What's proved
-The proofs cover calls that return, and every way to run a kernel: `run`, `advance`, `advance_by_ticks` and `Noise.run`. They don't say that a run gets anywhere, or how long it takes.
+The proofs cover every way to run a kernel: `run`, `advance`, `advance_by_ticks` and `Noise.run`. They say what happens at each step, and not when. So it's only tested that the timer fires on time, that a signal gets delivered, and that the ways to run agree on order, ticks and cache misses (REVIEWS.md has a case where they don't). Nor do the proofs rule out a panic, or a task that never finishes.
 
 **Restarts**
-- A task that's preempted, migrated, signaled or fenced in a section, before its commit, goes on from that section's retry address, and one retry is counted under that cause. Anywhere else, including just after the commit, it keeps its place and no retry is counted. A signal counts from when it's delivered.
+- A task that's preempted, migrated, signaled or fenced in a section, before its commit, goes on from that section's retry address, and one retry is counted under that cause. Anywhere else, including just after the commit, it keeps its place and no retry is counted. For a signal, what matters is where the task is when it's delivered.
 - `preempt` takes a running task off its core, `migrate` moves a task to the core that it's given, and `signal` leaves a signal pending. None changes another task.
-- A fence, from outside or by an instruction, reaches just the task that's running on that core, and never the one that makes it. That task keeps its core and the rest of its turn, and outside a section nothing happens to it.
+- A fence, from outside or by an instruction, reaches just the task that's running on that core, and never the one that makes it. The fenced task keeps its core and the rest of its turn, and outside a section nothing happens to it.
 - A task makes a fence exactly when it runs `fence` on a core that exists, or takes a count or a node from one. It counts that fence, is charged for it, and counts no commit.
 - No task ever waits, or runs its handler, with a section half done. A running task has its core to itself, and a task never leaves its code.
-- The fast ways to run only do what the tasks' instructions would, one at a time and in some order, and count a commit exactly when a section's last store runs. A stretch that's undone leaves every task and word as it was. That the order is the one that `advance_by_ticks` takes is only tested.
+- The fast ways to run only do what the tasks' instructions would, one at a time and in some order. They count a commit exactly when a section's last store runs. A stretch that's undone leaves every task and word as it was.
 - `run` succeeds exactly if every task has ended, whether by halting or by a fault.
 
-**Counters and free lists** (proved.stet). These are about restartable ones, on any number of cores, and under any order of spawns, registrations, changes of policy, runs and interruptions.
-- A counter's words, plus what drains have added to their registers, go up by exactly its committed increments. That's in any programs, so long as nothing else writes those words.
-- Each node is on exactly one list, or is held by the one task that popped or stole it. That's in any programs, so long as only their own core's pops and pushes, and takings of a node, write the lists' heads, and a task only pushes or writes a node that it holds. Handing a node straight to another task, or pushing a new one during a run, is outside the proof.
-- Both conditions are met if the programs only write by `increment`, `drain`, `pop`, `pop_or_steal` and `push`, on counters, heads and nodes in different words, and push each node that they pop once, from the same register, whether or not they test it for 0. proofs/careful.stet has that as a test of a program's text. The reported commits are then exactly the increments, the pushes and the pops from a task's own list, so with only counters and no drains, they're the sum of the totals. With one `FreeList`, `nodes` finds all of its nodes once every task has halted outside its handler.
-- `Counter` and `FreeList` emit the very sections that those proofs are about, and `finish` registers them unchanged. A loop and a handler made of increments, and of instructions that don't write, pass the test of the text. That a program with a free list or a drain passes it is only tested, on four examples. One of them tests no pop, and one drains and steals.
+**Counters and free lists** (proved.stet). These are about `Counter` and `FreeList` with sections, on any number of cores, and after any calls on the kernel. The locks are only tested, and nothing is proved of what your own sections compute.
+- A counter's words, plus what drains have added to their registers, go up by exactly its committed increments, so long as nothing else writes those words. That each `increment` commits just once also needs its retry address to lead back to its start, which is only tested.
+- If each node starts on one list, it's always on exactly one list, or held by the one task that popped or stole it. That's so long as only pops, steals and pushes write the lists' heads, and a task only pushes or writes a node that it holds. Handing a node straight to another task, or pushing a new one during a run, is outside the proof.
 - Under any of the three guards, a push of 0 is one instruction, which takes the task on to what follows. It changes no word or register, and counts no commit.
 
+To meet those conditions, keep counters, heads and nodes in different words, and write memory only by `increment`, `drain`, `pop`, `pop_or_steal` and `push`. Push each node that you pop once, from the same register, whether or not you test it for 0. proofs/careful.stet puts that as a check of a program's text, and if every program passes it:
+- Both rules above hold.
+- The reported commits are exactly the increments, the nodes pushed and the nodes popped from a task's own list. So with only counters that start at 0, and no drains, they're the sum of the totals.
+- With one `FreeList`, `nodes` finds all of its nodes once every task has halted outside its handler.
+
+`increment`, `pop` and `push` are proved to emit the sections that the check looks for, and `finish` to register them unchanged. A loop and a handler made of increments, and of instructions that don't write, are proved to pass it. That a program with a free list or a drain passes is only tested, on four examples.
+
 **Extensions**
-- A task's losses are its restarts since its last turn with a commit and no restart. If it has enough, is inside a section as its slice ends, isn't repaying a failed extension, and its limit isn't 0, the timer leaves it running. The limit is that turn's cap, or one less than the next turn's slice if that's lower. The extension then lasts just until it commits, leaves the section, restarts or reaches the limit, and if another task is waiting, the timer then preempts it. That the timer fires on time is only tested.
-- An extension fails exactly if the attempt that it was lent for is restarted after a borrowed tick. The turn that repays it borrows nothing, on any core, so the one after is a full slice. That the fast ways to run notice a jump out of a section is only tested.
+- A task's *losses* are its restarts since its last turn with a commit and no restart. Its *limit* is its turn's cap, or one less than its next turn's slice if that's lower.
+- When its slice ends and another task is waiting, a task is extended exactly if it's inside a section, has enough losses, has a limit above 0, and isn't repaying a failed extension.
+- The extension lasts until the task commits, leaves the section, restarts or reaches its limit. The timer then preempts it, if another task is still waiting.
+- An extension *fails* exactly if the attempt that it was lent for is restarted after a borrowed tick. The turn that repays it borrows nothing, on any core, so the one after is a full slice. That the fast ways to run notice a jump out of a section is only tested.
 - A task never owes more than the cap that its turn began with, each tick past its slice is owed, and its next turn is shorter by exactly that much.
 
 **Policies**
-- A task starts with the kernel's policy, and only `set_policy` changes it. Each turn has the slice, the cap and the losses of the policy that the task had as it began.
-- `set_policy` changes that task's policy and nothing else in the kernel. So it restarts nothing, and the turn keeps its ticks. Nor does it shorten an extension that the task is in, with another waiting.
-- It's refused exactly if the task has ended, or the slice is no more than the task owes, or than such an extension's limit. A refusal changes nothing.
+- A task starts with the kernel's policy, and only `set_policy` changes it. Each turn follows the policy that the task had as that turn began.
+- `set_policy` changes that task's policy and nothing else in the kernel. So the call restarts nothing, and the turn keeps its ticks.
+- It doesn't shorten an extension that the task is in while another task waits. But a short slice lowers the limit of one that begins later in that turn, so the timer may restart an attempt that would have committed.
+- It's refused exactly if the task has ended, or the new slice is no more than the task owes, or no more than the limit of an extension that it's in while another task waits. A refusal changes nothing.
 
 **Sections**
-- `register` accepts a section exactly if it meets the list above and the task isn't partway through it. A refusal leaves the program and the kernel unchanged. The lookup finds exactly the section that holds an address.
+- `register` accepts a section exactly if it meets the list under "Using it" and the task isn't partway through it. A refusal leaves the program and the kernel unchanged. The lookup finds exactly the section that holds an address.
 
 src/model.stet and src/world.stet are a small machine with no clock. The kernel's claims say that it only makes that machine's moves, and proofs/ proves the rules of any such moves. None of those files is compiled in.
 
