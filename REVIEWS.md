@@ -46,3 +46,68 @@ Each of these follows from a rule or a gap that's already written down, and coul
 - **`repeat` accepts a scratch register.** Ten increments counted in r6 make one, with no error, though `pop` and `drain` refuse r5 to r7.
 - **A store before the commit can be done twice.** A section that adds 1 to a word before its commit, and is preempted once between the two, leaves 2 there with one commit.
 - **Drains slow a large machine far more than README.md's 16 cores suggest.** On 256 cores that each count once every million ticks, 100 drains at the same rate took a run from 0.15 s to 10.5 s.
+
+## 2027-01-09, at 15f49e0
+The code is as it was for the review above, so I looked where that one didn't, from a project that imports the package. I found one more way to starve, and two runs that take minutes. These found nothing:
+- 20,000 generated worlds whose work, slices and costs reach past 2^32 ticks, each run in a few calls and in many
+- the shared lock's figures against a real kernel, run to the end with slices of millions of ticks and more
+- 20,000 crowds that count, drain, pop and steal under each guard, with spawns, fences and changes of policy during heavy noise. With sections, their handlers steal too. No count or node was lost, and every extension was repaid.
+- 200,000 drawn cases like bug 3, but in which the first section's retry code is no slower than the second's. None starved.
+
+The settings and the "worker" are as above, and the bugs' numbers go on from there. Times varied about twofold on this machine.
+
+### Bug 3: one interruption starves a task for good, though its section fits and there's a gap before it
+```stet
+var program = Program([
+  :work(919), :store(:r0, :r0, 0),  // 0: the first section
+  :work(1),                         // 2: one instruction between them
+  :work(169), :store(:r0, :r0, 1),  // 3: the second section
+  :halt,
+  :work(50), :jump(0),              // 6: the first one's retry, which backs off
+  :jump(0),                         // 8: the second one's, which does both again
+])
+program.register(Section { start: 0, commit: 1, retry: 6 })
+program.register(Section { start: 3, commit: 4, retry: 8 })
+```
+Spawn it and then a worker on one core, with words 7, 7. Advance 5,000 ticks, preempt the task once, and go on with no noise.
+
+**Right answer:** the second section commits, and the task halts. From retry address through commit, the first takes 971 ticks and the second 1,092, of the 1,100 that rule 9 allows. Neither jumps out, so that rule's exception doesn't apply. Nor is this bug 2, since it has the instruction between the sections that cures that one. README.md says that such a way isn't tested, but doesn't list it among the causes of starvation.
+
+**What it did:** 10,000,000 ticks later, the task has 4,548 losses and 2,273 extensions. The first section has committed 2,275 times, and the second never. `advance` and `advance_by_ticks` agree, and a signal or a fence does the same. Left alone, the task halts in its fourth turn, and with a back-off of 5 it halts in its fifth. One preemption starves it at 1,852 of the run's first 6,000 ticks. With small random slices, a longer back-off and some noise, 1,310 of 200,000 drawn cases starved.
+
+### Bug 4: `run` takes minutes if tasks work for long and then wait briefly for a word
+```stet
+waiter = Frozen.of(Program([
+  :work(600_000_000), :read_core(:r1), :load(:r2, :r1, 0), :jump_if_zero(:r2, 2), :halt,
+]))
+var opener = Assembler()  // Sets each waiter's word, 100 ticks after they begin to wait.
+opener.emit(:work(600_000_100))
+opener.emit(:set(:r1, 1))
+for core in 0..255 { opener.emit(:store(:r1, :r0, core)) }
+opener.emit(:halt)
+
+var kernel = Kernel(Config { cores: 256 }, List.filled(256, 0))
+for core in 0..255 { kernel.spawn(waiter, core) }
+kernel.spawn(opener.finish(), 255)
+kernel.run(1_000_000_000)
+```
+**Right answer:** it takes a second or two, as it does if the caller repeats `advance(1_000_000)` in place of `run`. The waiting is only the last 11,000 of the run's 600,010,560 ticks. There's no fence, and the cores share no word before that, so README.md's warnings about speed don't apply.
+
+**What it did:** the report was the same, but one call took 186 s, and 279 s on another try. With 16 cores it took 16 s, for 0.3 s in pieces.
+
+### Bug 5: a `Comparison` of long rounds on many cores takes minutes
+```stet
+workload = Workload { job: :counters, tasks: 1024, rounds: 200, work: 1_000_000 }
+Comparison.of(workload, Config { cores: 256 }, Noise {}, max_ticks: 1_000_000_000)
+```
+**Right answer:** it takes about 13 s. That's how long the shared lock's own code takes on a real kernel, with the very same report. README.md says that a comparison works that lock's figures out with less work than running it.
+
+**What it did:** the figures were right, but it took 132 s, and 240 s on another try. With `Costs { switch: 62 }` the whole comparison takes 13 s. Likewise, 5 such rounds with two tasks on each core take 24 s on 1,000 cores, and 2 s on 1,001.
+
+### For the owner to decide
+- **`stock` takes a core that doesn't exist, and spoils what comes next.** On 2 cores, with a list at word 0 and a counter at word 2, stocking node 4 on core 2 turns words 0, 0, 7, 1, 0 into 0, 0, 4, 1, 7. So the count goes from 8 to 5. It can't know the number of cores, but README.md says that such a core in a call panics, and names only `drain` and `pop_or_steal` as unable to check.
+- **A node that's stocked twice is handed out twice.** Two pops in a row both give it, with no fault.
+- **A missing `halt` isn't refused if a handler follows.** Ten increments, and then `on_signal` with one more, count 11 with no signal. The task then faults, and `run` succeeds. Without a handler, `finish` refuses such code.
+- **`repeat` takes a negative count as endless.** With an argument of -1, it had made 166,650 increments after a million ticks.
+- **A comparison of free lists gives the guards different amounts of work, and its table doesn't show that.** A pop that finds nothing skips its push, and under the shared lock none does. With 16 tasks on 16 cores and `migrate_every: 1000`, sections made 103,340 pushes, a lock per core 81,274, and the shared lock all 160,000. So `elapsed` isn't for the same job.
+- **`ticks/op` hides what a guard costs when rounds are long,** since it includes the switches during the tasks' own work. With 1,000 rounds of 10,000 ticks, 4 tasks give 6, 31 and 112 for the three guards, and 16 tasks give 1,007, 1,034 and 1,125.
