@@ -2,6 +2,7 @@ import random
 
 import ./assembler { Assembler }
 import ./budget { Policy }
+import ./instruction { Instruction, Ticks }
 import ./kernel { Config, Kernel }
 import ./memory { Costs }
 import ./noise { Noise }
@@ -92,6 +93,39 @@ test "a taking from a core that doesn't exist is a fault, whatever the word hold
   id = kernel.spawn(drainer(Counter { first: 0 }), core: 0)
   kernel.run(max_ticks: 1000)
   expect kernel.task(id).state is :faulted(:no_such_core, _) and kernel.words()[3] == count
+}
+
+// Loads word 2, and then runs the rest.
+fn reader(rest: [Instruction]) -> Frozen<Program> {
+  Frozen.of(Program([:load(:r1, :r0, 2)] + rest + [:halt]))
+}
+
+// Core 1 of 2 drains as if there were 3, and then runs the second program. It tries each stride.
+fn after_faulty_drain(first: Frozen<Program>, second: Frozen<Program>) -> Kernel {
+  var code = Assembler(), kernel = Kernel(Config { cores: 2 }, [0, 0, 0])
+  Counter { first: 0 }.drain(edit code, :r1, cores: 3)
+  code.emit(:halt)
+  kernel.spawn(first, core: 0)
+  kernel.spawn(code.finish(), core: 1)
+  kernel.spawn(second, core: 1)
+  stride = each(1, 100, 1000)
+  while kernel.unfinished > 0 { kernel.advance(stride) }
+  kernel
+}
+
+test "a drain that faults leaves the next task its cache miss, however the kernel is run" {
+  kernel = after_faulty_drain(reader([]), reader([]))
+  expect kernel.now == 152 and Report.of(kernel).faults == 1
+  expect kernel.tasks.map(task => task.stats.cache_misses) == [0, 0, 1]
+}
+
+fn writer(work: Ticks, value: Int) -> Frozen<Program> {
+  reader([:work(work), :set(:r1, value), :store(:r1, :r0, 0)])
+}
+
+test "a drain that faults leaves the others' stores in order, however the kernel is run" {
+  kernel = after_faulty_drain(writer(work: 300, value: 1), writer(work: 170, value: 2))
+  expect kernel.now == 364 and kernel.words() == [2, 0, 0]
 }
 
 test "two tasks drain while sixteen count, and nothing is lost" {
