@@ -123,6 +123,10 @@ pub spec fn Memory.is_claimed(self, word: Int) -> Bool {
   0 <= word < @words.size and @claims[word].holder != 0
 }
 
+pub spec fn Memory.is_cached(self, word: Int, core: Int) -> Bool {
+  @last_core.get(word) == core + 1
+}
+
 // The words that `undo_claims` would leave.
 pub spec fn Memory.undone(self) -> [Int] { restored(@words, @saved) }
 

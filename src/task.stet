@@ -275,6 +275,10 @@ internal fn Task.tick(edit self, edit memory: Memory, costs: Costs, cores: Size)
 
   claim if (old self).is_undoable(old memory) { memory.undone() == (old memory).undone() }
 
+  // A sprint charges no miss for a word that its core has claimed, so the tick that the word was
+  // claimed for has to fetch it, even if it faults.
+  claim if (old self).next_word(old memory) is some(word) { memory.is_cached(word, @core) }
+
   spec start = @view(memory.words)
   proof model.stays(start)
   @budget.spend()

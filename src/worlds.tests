@@ -11,6 +11,7 @@ import ./per_core { Counter, FreeList, Guard }
 import ./plain { any_noise, below_any, run_plainly }
 import ./program { Program }
 import ./section { Section }
+import ./task { Fault }
 
 // Each core has a counter, a list and a lock, and the nodes come after those.
 const max_cores = 6
@@ -277,6 +278,81 @@ test "a thousand worlds whose tasks keep changing policies run as they do plainl
   for seed in 0..1000 {
     check_world(seed, reach: [0.0, 0.0, 0.1][seed % 3], has_policies: true)
   }
+}
+
+// An instruction whose operands, in r1 and r2, may be a mistake of any kind. A missing core or an
+// overflow often comes with a word that's real.
+fn emit_mistake(edit code: Assembler, edit rng: random.Rng, words: Size) {
+  (number, word) = (rng.below(8) - 2, rng.below(words + 2) - 1)
+  code.emit(:set(:r1, [1, Int.max_value(), Int.min_value()][rng.below(3)]))
+  code.emit(:set(:r2, number))
+  choices: List<Instruction> = [
+    :add(:r1, :r1, number),
+    :load(:r1, :r2, word - number),
+    :store(:r1, :r2, word - number),
+    :exchange(:r1, :r2, word - number),
+    :absorb(:r1, :r2, word - number),
+    :take_count(:r1, :r2, word - number),
+    :take_node(:r1, :r2, word - number),
+    :fence(:r2),
+    :resume,
+  ]
+
+  code.emit(choices[rng.below(choices.size)])
+}
+
+// Its few steps are far enough apart that the cores can often run ahead without a clash.
+fn careless_program(edit rng: random.Rng, words: Size) -> Frozen<Program> {
+  var code = Assembler()
+  for _ in 0..1 + rng.below(3) {
+    emit_work(edit code, edit rng)
+    word = rng.below(words)
+    match rng.below(8) {
+      0 | 1 => code.emit(:load(:r1, :r0, word))
+      2 => code.emit(:store(:r1, :r0, word))
+      3 => Counter { first: word }.increment(edit code)
+      4 => FreeList { first: word }.pop(edit code, :r1)
+      5 => FreeList { first: word }.push(edit code, :r1)
+      else => emit_mistake(edit code, edit rng, words)
+    }
+  }
+
+  code.emit(:halt)
+  code.finish()
+}
+
+// Returns the kernel as it ends.
+fn check_careless_world(seed: Int) -> Kernel {
+  var rng = random.new(seed)
+  words =
+    List.filled_by(1 + rng.below(4), _ => if rng.chance(0.7) { 0 } else { any_number(edit rng) })
+  var fast = Kernel(Config { cores: 1 + rng.below(3) }, words)
+  for _ in 0..2 + rng.below(5) {
+    fast.spawn(careless_program(edit rng, words.size), rng.below(fast.config.cores))
+  }
+
+  var plain = copy fast
+  noise = if rng.chance(0.7) { Noise {} } else { any_noise(edit rng) }
+  noise.run(edit fast, 3000) catch _ {}
+  run_plainly(noise, edit plain, 3000)
+  expect fast == plain
+  fast
+}
+
+test "whatever mistakes its tasks make, a run goes as a plain one does" (seed: u32) {
+  _ = check_careless_world(seed)
+}
+
+test "ten thousand fixed worlds, with faults of every kind, run as they do plainly" {
+  set_time_limit(120s)
+  var faults = Set<Fault>()
+  for seed in 0..10_000 {
+    for task in check_careless_world(seed).tasks {
+      if task.state is :faulted(fault, _) { faults.add(fault) }
+    }
+  }
+
+  expect faults.size == Fault.all.size
 }
 
 test "a row of sections that's too long for one passage runs just as it does plainly" {
