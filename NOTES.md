@@ -15,7 +15,7 @@
 9. Once the noise stops, a repeated loser commits if going from its retry address through its commit takes no more than its slice plus its cap. Fences and changes of its policy count as noise. There's one exception: if that way leads through another range, which jumps straight to this one's start, each extension may end at the jump, and the timer then restarts the task. One instruction between the ranges avoids that, and so does the `Assembler`'s default retry address.
 10. With ranges, taking a count or a node is one step with its fence. It's no commit, is never left half done, and makes no task wait for another.
 11. A stealing pop gives 0 only if it saw each core's list empty when it looked, even if it's migrated meanwhile.
-12. Every way to run a kernel gives the same results.
+12. Every way to run a kernel gives the same results, also after a task faults.
 13. Giving a task a policy never restarts it, and changes no other task. Its turn keeps the ticks that it has left, and its later turns follow the last policy that it was given. A refusal changes nothing.
 
 ## Other rules

@@ -144,7 +144,7 @@ bench/study/main.stet times a desk's study, with each kind of interruption about
 bench/main.stet times the lookup. Finding a section took 4 ns among 100, and 23 ns among a million, where it misses the cache.
 
 ## What's proved
-The proofs cover every way to run a kernel: `run`, `advance`, `advance_by_ticks` and `Noise.run`. They say what happens at each step, and not when. So it's only tested that the timer fires on time, that a signal gets delivered, and that the ways to run agree on order, ticks and cache misses (REVIEWS.md has a case where they don't). Nor do the proofs rule out a panic, or a task that never finishes.
+The proofs cover every way to run a kernel: `run`, `advance`, `advance_by_ticks` and `Noise.run`. They say what happens at each step, and not when. So it's only tested that the timer fires on time, that a signal gets delivered, and that the ways to run agree on order, ticks and cache misses. Nor do the proofs rule out a panic, or a task that never finishes.
 
 **Restarts**
 - A task that's preempted, migrated, signaled or fenced in a section, before its commit, goes on from that section's retry address, and one retry is counted under that cause. Anywhere else, including just after the commit, it keeps its place and no retry is counted. For a signal, what matters is where the task is when it's delivered.
@@ -192,7 +192,7 @@ A bug in one of these would panic.
 - That a `Comparison`'s counters and lists came out right, under each guard.
 
 ## What's only tested
-- That the fast ways to run agree with `advance_by_ticks` on the time and order of everything. Generated programs, machines and noise, with fences, drains, steals and changes of policy and without, are run both ways, and the whole kernels are compared.
+- That the fast ways to run agree with `advance_by_ticks` on the time and order of everything. Generated programs, machines and noise, with fences, drains, steals and changes of policy and without, are run both ways, and the whole kernels are compared. So are small worlds whose tasks fault in every way.
 - The shared lock's figures in a `Comparison`. They're compared with that lock's code on a real kernel, for a thousand small workloads, for the study's own, and for 200 with up to 5,000 rounds, 2,000 tasks or 256 cores (test/shared_lock.stet).
 - That the locks work. Three tasks on two cores are run under every placement of up to two interruptions, and forty on up to eight cores under noise. So are the sections, and the same code without them fails both. Programs that test no pop are run under each guard too, with too few nodes to go round.
 - That a drain visits each core once and in order, and that one which would overflow faults with no lock held. That a stealing pop tries the lists in order, and gives 0 only if it saw each empty, wherever its task is migrated. What each costs, and that they lose nothing under the locks, with up to two interruptions and in crowds.

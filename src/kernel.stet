@@ -274,7 +274,7 @@ inline fn Kernel.tick_task(edit self, id: TaskId, core: Size) {
   proved require @cores.get(core)?.running == id
 
   claim world_of(old self).runs_to(world_of(self))
-  claim if (old self).tasks[id].is_undoable(old @memory) { @keeps_undo(old self) }
+  claim if (old self).tasks[id].is_undoable(old @memory, @config.cores) { @keeps_undo(old self) }
 
   // A fence reaches the task that's running on that core, unless it's this one, and no other.
   claim every at, task in @tasks {

@@ -236,7 +236,7 @@ inline fn Kernel.run_core(
       if @cores[core].running is none or @tasks[id].budget.left > 0 { continue }
     }
 
-    if @tasks[id].next_word(@memory) is some(word) {
+    if @tasks[id].next_word(@memory, @config.cores) is some(word) {
       may_use = if is_apart { @memory.claim_word(word, core, clock) } else { clock == stretch.tick }
       if not may_use {
         stopped = clock
@@ -244,7 +244,7 @@ inline fn Kernel.run_core(
       }
     }
 
-    if is_apart and @tasks[id].is_about_to_fence(@memory) {
+    if is_apart and @tasks[id].is_about_to_fence(@memory, @config.cores) {
       stopped = clock
       break
     }

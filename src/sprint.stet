@@ -172,18 +172,21 @@ inline fn past_work(steps: [Step], pc: Int, clock: Tick) -> (Int, Int) {
   if steps[pc] is :work(ticks) { (pc + 1, clock + ticks) } else { (pc, clock) }
 }
 
-// The word that its next tick will use, if there is one.
-internal fn Task.next_word(self, memory: Memory) -> Size? {
+// The word that its next tick will fetch, if there is one. A taking from a core that doesn't exist
+// faults before it gets that far.
+internal fn Task.next_word(self, memory: Memory, cores: Size) -> Size? {
   if @stall > 0 or @has_signal_due() { return none }
-  (base, offset) = try @program.code[@context.pc].word()
+  instruction = @program.code[@context.pc]
+  (base, offset) = try instruction.word()
+  if instruction.may_fence() and not 0 <= @value(base) < cores { return none }
   word = try @value(base).checked_add(offset)
   if 0 <= word < memory.words.size { word } else { none }
 }
 
 // Whether its next tick will fence a core, unless it faults. A taking that finds 0 doesn't.
-internal fn Task.is_about_to_fence(self, memory: Memory) -> Bool {
+internal fn Task.is_about_to_fence(self, memory: Memory, cores: Size) -> Bool {
   if @stall > 0 or @has_signal_due() or not @program.code[@context.pc].may_fence() { return false }
-  word = @next_word(memory) else return true
+  word = @next_word(memory, cores) else return true
   memory.words[word] != 0
 }
 

@@ -273,11 +273,11 @@ internal fn Task.tick(edit self, edit memory: Memory, costs: Costs, cores: Size)
     (old self).view(old memory.words).leads_to(@view(memory.words))
   }
 
-  claim if (old self).is_undoable(old memory) { memory.undone() == (old memory).undone() }
+  claim if (old self).is_undoable(old memory, cores) { memory.undone() == (old memory).undone() }
 
   // A sprint charges no miss for a word that its core has claimed, so the tick that the word was
   // claimed for has to fetch it, even if it faults.
-  claim if (old self).next_word(old memory) is some(word) { memory.is_cached(word, @core) }
+  claim if (old self).next_word(old memory, cores) is some(word) { memory.is_cached(word, @core) }
 
   spec start = @view(memory.words)
   proof model.stays(start)
@@ -582,8 +582,8 @@ internal spec fn Task.fenced_core(self, words: [Int], cores: Int) -> Int? {
 internal spec fn Task.is_signaled(self) -> Bool { @is_signal_pending }
 
 // Whether the word that its next tick will use, if any, has been saved.
-internal spec fn Task.is_undoable(self, memory: Memory) -> Bool {
-  if @next_word(memory) is some(word) { memory.is_claimed(word) } else { true }
+internal spec fn Task.is_undoable(self, memory: Memory, cores: Size) -> Bool {
+  if @next_word(memory, cores) is some(word) { memory.is_claimed(word) } else { true }
 }
 
 // Whether it has reached a section, and hasn't run the commit.
