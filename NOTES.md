@@ -12,7 +12,7 @@
 6. A range that the kernel couldn't restart safely is refused, and the refusal changes nothing.
 7. Each retry is reported once, under its cause.
 8. A task that pushes whatever its pop gave it, without testing it, loses no node and spoils no counter, however it's interrupted.
-9. Once the noise stops, a repeated loser commits if going from its retry address through its commit takes no more than its slice plus its cap. Fences and changes of its policy count as noise. There's one exception: if that way leads through another range, which jumps straight to this one's start, each extension may end at the jump, and the timer then restarts the task. One instruction between the ranges avoids that, and so does the `Assembler`'s default retry address.
+9. Once the noise stops, a repeated loser commits if going from its retry address through its commit takes no more than its slice plus its cap, and passes through no other section. Fences and changes of its policy count as noise.
 10. With ranges, taking a count or a node is one step with its fence. It's no commit, is never left half done, and makes no task wait for another.
 11. A stealing pop gives 0 only if it saw each core's list empty when it looked, even if it's migrated meanwhile.
 12. Every way to run a kernel gives the same results, also after a task faults.

@@ -201,4 +201,6 @@ A bug in one of these would panic.
 - That the timer fires as a slice ends, that a signal is delivered, the order in which tasks run, and that none drops out of its queue.
 - Which reason a refusal or a fault gives, where `Assembler` puts a retry address, the noise, the costs and the report's other figures. Random runs are also watched from outside at every tick, and test/large.stet runs 200,000 sections, 20,000 tasks on 256 cores, with changes of policy and without, and 2,000 that drain and steal on as many.
 
-Nothing promises that a task finishes. A storm of signals or fences can starve it, and so can a section that takes more than a slice plus the cap, from its retry address through its commit. So can a shorter one, if its retry address leads through another section that jumps straight to its start (rule 9 in NOTES.md). `run` then fails with `StillRunning`. In a call, a core, task or label that doesn't exist, or a cap that isn't less than the slice, is the caller's mistake and panics. So does a total that doesn't fit in 64 bits.
+Nothing promises that a task finishes. A storm of signals or fences can starve it, and so can a section that takes more than a slice plus the cap, from its retry address through its commit. A retry that passes through any other section can starve too, however short the way is. Retrying a section from its own start avoids that, and it's what `Assembler` does unless you give it a retry label. If a task starves, `run` fails with `StillRunning`.
+
+In a call, a core, task or label that doesn't exist, or a cap that isn't less than the slice, is the caller's mistake and panics. So does a total that doesn't fit in 64 bits.

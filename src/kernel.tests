@@ -1,6 +1,6 @@
 import random
 
-import ./assembler { Assembler }
+import ./assembler { Assembler, Label }
 import ./instruction { Instruction, Ticks }
 import ./plain { any_noise }
 import ./report { Report }
@@ -450,9 +450,9 @@ test "an extension that's left by a jump hasn't failed, though the next section 
   expect lengths == [12, 8 + 5, 5] and task.stats.retries == Retries { preemption: 3 }
 }
 
-// This is the exception to rule 9 in NOTES.md. Each extension ends at the jump, and the timer then
-// restarts the task.
-test "a retry that has to jump out of another section can starve, unless there's a gap between" {
+// Rule 9 in NOTES.md promises nothing of a retry that passes through another section. Without the
+// gap, each extension ends at the jump, and the timer then restarts the task.
+test "a retry that has to jump out of another section can starve" {
   has_gap = each(false, true)
   store = Instruction.store(:r0, :r0, 0)
   jump = Instruction.jump(if has_gap { 3 } else { 4 })
@@ -462,6 +462,88 @@ test "a retry that has to jump out of another section can starve, unless there's
   var (kernel, id) = with_rival(Frozen.of(program), eager)
   kernel.advance(10_000)
   expect kernel.task(id).stats.commits == Int(has_gap)
+}
+
+// Has sections at 0 and 3, with a tick of work between. The first one's retry backs off, and the
+// second one's jumps straight to the given address.
+fn two_sections(second_retries_from: Size) -> Frozen<Program> {
+  store = Instruction.store(:r0, :r0, 0)
+  main: List<Instruction> = [:work(919), store, :work(1), :work(169), store, :halt]
+  var program = Program(main + [:work(50), :jump(0), :jump(second_retries_from)])
+  program.register(Section { start: 0, commit: 1, retry: 6 })
+  program.register(Section { start: 3, commit: 4, retry: 8 })
+  Frozen.of(program)
+}
+
+test "a retry that does an earlier section again can starve after one preemption" {
+  var (kernel, id) = with_rival(two_sections(second_retries_from: 0))
+  kernel.advance(5000)
+  is_preempted = each(false, true)
+  if is_preempted { kernel.preempt(id) }
+  kernel.advance(300_000)
+  expect kernel.task(id).has_ended() != is_preempted
+}
+
+test "left alone, a task that retries that section from its own start halts in its second turn" {
+  var (kernel, id) = with_rival(two_sections(second_retries_from: 3))
+  kernel.advance(10_000)
+  task = kernel.task(id)
+  expect task.state is :halted and task.budget.turns == 2
+  expect task.stats.commits == 2 and task.stats.retries.total() == 1
+}
+
+test "and it halts wherever one preemption falls" {
+  var (undisturbed, id) = with_rival(two_sections(second_retries_from: 3))
+  while not undisturbed.task(id).has_ended() {
+    var kernel = copy undisturbed
+    kernel.preempt(id)
+    kernel.advance(10_000 - kernel.now)
+    expect kernel.task(id).state is :halted
+    undisturbed.advance(1)
+  }
+}
+
+// Has a row of sections, some of them back to back. Each one's retry may back off or yield, and
+// then goes to its own start, which takes at most this many ticks through its commit.
+fn any_row(sections: Size, longest: Ticks, edit rng: random.Rng) -> Frozen<Program> {
+  var code = Assembler()
+  retries = List.filled_by(sections, _ => code.label())
+  var back_offs = List<(Label, Size)>()
+  for retry in retries {
+    ticks = if rng.chance(0.5) { longest } else { 2 + rng.below(longest - 1) }
+    back_off = rng.below(ticks - 1)
+    if rng.chance(0.5) { code.emit(:work(1 + rng.below(30))) }
+    back_offs.push((code.here(), back_off))
+    code.restartable((edit section) => {
+      for _ in 0..ticks - back_off - 1 { section.emit(:store(:r0, :r0, 0)) }
+    }, retry)
+  }
+
+  code.emit(:halt)
+  for at, (start, back_off) in back_offs {
+    code.place(retries[at])
+    for _ in 0..back_off {
+      code.emit(if rng.chance(0.05) { :yield } else { :work(1) })
+    }
+
+    code.jump(start)
+  }
+
+  code.finish(max_length: longest)
+}
+
+test "sections that each fit and retry from their own start all commit once the noise stops" (
+  seed: u32,
+) {
+  var rng = random.new(seed)
+  (policy, sections) = (any_policy(edit rng), 2 + rng.below(6))
+  program = any_row(sections, longest: policy.slice + policy.extension_cap, edit rng)
+  costs = Costs { signal: rng.below(4), switch: rng.below(3) }
+  var (kernel, id) = with_rival(program, Config { cores: 1, policy, costs })
+  any_noise(edit rng).run(edit kernel, rng.below(500)) catch _ {}
+  if rng.chance(0.5) { kernel.fence(0) }
+  kernel.advance(10_000)
+  expect kernel.task(id).state is :halted and kernel.task(id).stats.commits == sections
 }
 
 test "a restart just as the slice ends fails no extension, since none has begun" {
