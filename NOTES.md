@@ -1,14 +1,14 @@
 # Notes
 
 ## Open questions
-- What should happen when a task is given a slice that's too short to repay its extension, such as 200 when it has borrowed 250? Any policy should do at any time, but rule 5 takes the whole extension off the next turn. Rule 5 is kept, so that change is refused for now, and an extension that has yet to begin is kept short enough to repay (the last two lines below). Spreading a debt over several turns would avoid both, but would change rule 5.
+None.
 
 ## Rules that must always hold
 1. If my task is preempted, migrated, signaled or fenced before its committing store, it restarts at its retry address.
 2. If it's interrupted after that store, it never restarts, so nothing is done twice.
 3. What a counter holds, plus all that has been drained from it, is exactly its committed increments.
 4. No node of a free list is lost or handed out twice, in any mix of pops, stealing pops and pushes.
-5. An extension never runs past the cap that its turn began with, and each of its ticks comes off that task's next turn.
+5. An extension never runs past the cap that its turn began with, and each of its ticks comes off that task's next turn. A debt is never spread over turns.
 6. A range that the kernel couldn't restart safely is refused, and the refusal changes nothing.
 7. Each retry is reported once, under its cause.
 8. A task that pushes whatever its pop gave it, without testing it, loses no node and spoils no counter, however it's interrupted.
@@ -47,4 +47,4 @@
 - Under a lock per core, a drain or a stealing pop that finds a lock held yields, and then tries the same lock again.
 - A turn keeps the cap, and the losses that earn an extension, that it began with. So a task may owe more than its new cap, and repays it all.
 - A policy is refused if what the task owes would leave its next turn no tick. If its slice has run out, another task is waiting and it can still be extended, that counts all that it may yet borrow, so no extension is cut short. The caller can try again once the task's next turn has begun.
-- If a task is given a policy earlier in its turn, any extension of that turn also stops one tick short of the new slice.
+- If a task is given a policy earlier in its turn, any extension of that turn also stops one tick short of the new slice, even if that costs the attempt.
