@@ -1,3 +1,6 @@
+import ./kernel { Config, Kernel }
+import ./per_core { Counter }
+
 const store: Instruction = :store(:r1, :r2, 0)
 
 test "labels become addresses, and a section gets a jump back to its start" {
@@ -48,4 +51,45 @@ test "a section that's empty or too long is refused" {
   code.emit(:halt)
   expect code.finish() fails BadSection(found) and found == problem
   if length > 0 { expect code.finish(max_length: length) succeeds }
+}
+
+type Part = loop_of_ten | halt | handler | jump_to_loop
+
+// The loop makes ten increments, and the handler makes one more.
+fn assemble(parts: [Part]) -> Frozen<Program> {
+  counter = Counter { first: 0 }
+  var code = Assembler()
+  start = code.label()
+  for part in parts {
+    match part {
+      :loop_of_ten => {
+        code.place(start)
+        code.emit(:set(:r0, 10))
+        code.repeat(:r0, (edit body) => counter.increment(edit body))
+      }
+      :halt => code.emit(:halt)
+      :handler => code.on_signal((edit body) => counter.increment(edit body))
+      :jump_to_loop => code.jump(start)
+    }
+  }
+
+  code.finish()
+}
+
+test "a program that would run straight on into its handler is refused" {
+  expect assemble([:loop_of_ten, :handler]) fails BadProgram(_)
+  expect assemble([:handler, :loop_of_ten, :halt]) fails BadProgram(_)
+}
+
+test "a handler can follow a halt or a jump" {
+  program = if each(false, true) {
+    assemble([:jump_to_loop, :handler, :loop_of_ten, :halt])
+  } else {
+    assemble([:loop_of_ten, :halt, :handler])
+  }
+
+  var kernel = Kernel(Config { cores: 1 }, [0])
+  id = kernel.spawn(program, 0)
+  kernel.run(max_ticks: 1000)
+  expect kernel.words() == [10] and kernel.task(id).state is :halted
 }
