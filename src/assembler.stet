@@ -100,6 +100,11 @@ pub fn Assembler.finish(self, max_length: Size = default_max_length) -> Frozen<P
     fails UnplacedLabel | BadProgram | BadSection {
   claim if succeeds { @describes(result.value) }
 
+  // No task starts in its handler, or comes to it just by going on to the next address.
+  claim if succeeds and result.handler is some(entry) {
+    result.code.get(entry - 1) is some(:jump(_) | :resume | :halt)
+  }
+
   var code = copy @code, sections = List<Section>()
   for done, (at, label) in @jumps {
     invariant every other in 0..code.size {

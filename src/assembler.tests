@@ -93,3 +93,21 @@ test "a handler can follow a halt or a jump" {
   kernel.run(max_ticks: 1000)
   expect kernel.words() == [10] and kernel.task(id).state is :halted
 }
+
+// Its jumps all go to the handler, which is no reason to refuse it.
+test "only what comes just before a handler decides, and only for an assembler" (
+  before: List<Instruction>,
+) {
+  var code = Assembler()
+  written =
+    before.map(found => if found.target() is none { found } else { aimed(found, before.size) })
+  for instruction in written { code.emit(instruction) }
+  code.on_signal((edit body) => body.emit(:work(1)))
+  if written.last() is some(:jump(_) | :resume | :halt) {
+    expect code.finish() succeeds
+  } else {
+    expect code.finish() fails BadProgram(_)
+  }
+
+  expect Program(written + [:work(1), :resume], handler: written.size) succeeds
+}
