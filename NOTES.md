@@ -24,6 +24,7 @@ None.
 - A range may store before its commit, and a restart doesn't undo that.
 - Registering a range for one task may copy its program.
 - A signal is delivered before the task's next instruction. While its handler runs, more signals wait, and they count as one. A task with no handler is restarted all the same.
+- Code may jump to its handler, and a program that's written by hand may also run straight on into it.
 - A handler starts with the task's registers, and `resume` puts them all back. A restart puts none back.
 - A word outside memory, a core that doesn't exist, a sum that overflows or a `resume` outside the handler ends that task with a fault, and the others go on.
 - A task that halts or faults while it holds a node keeps it. The kernel doesn't put it back on a list.

@@ -88,7 +88,7 @@ To give one task its own slice, cap and losses, call `kernel.set_policy(task, Po
 
 | Type | What it's for |
 |-|-|
-| `Assembler` | Writes a program with labels, `repeat`, `restartable` and `on_signal`. src/instruction.stet lists the instructions. |
+| `Assembler` | Writes a program with labels, `repeat`, `restartable` and `on_signal`. `finish` refuses a handler that comes first, or follows anything but a `halt`, a `resume` or a jump that's always taken. src/instruction.stet lists the instructions. |
 | `Program`, `Section` | Code, with its sections. Every task that's spawned from it has them. |
 | `Counter`, `FreeList` | Emit `increment`, `drain`, `push`, `pop` and `pop_or_steal`, with sections or under a lock. They overwrite r5 to r7. Give `drain` and `pop_or_steal` the kernel's number of cores, which they can't check. A handler that drains has to store its sum, since `resume` puts the registers back. `pop` gives 0 if the list is empty, `pop_or_steal` does if each core's was when it looked, and a `push` of 0 does nothing. Test for 0 before you use the node in any other way, and push no other number unless it's a node that the task holds. |
 | `Kernel` | `spawn`, `register`, `set_policy`, `advance`, `advance_by_ticks`, `run`, `preempt`, `migrate`, `signal` and `fence`. `words` and `task` show the state. `register` may give the task its own copy of the program, so put a section that many tasks need in the `Program`. |
@@ -182,6 +182,9 @@ To meet those conditions, keep counters, heads and nodes in different words, and
 
 **Sections**
 - `register` accepts a section exactly if it meets the list under "Using it" and the task isn't partway through it. A refusal leaves the program and the kernel unchanged. The lookup finds exactly the section that holds an address.
+
+**Handlers**
+- In a program that `finish` accepts, the handler comes just after a `halt`, a `resume` or a jump that's always taken, so no task runs straight on into it. That `finish` doesn't refuse such a handler is only tested.
 
 src/model.stet and src/world.stet are a small machine with no clock. The kernel's claims say that it only makes that machine's moves, and proofs/ proves the rules of any such moves. None of those files is compiled in.
 

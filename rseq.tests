@@ -189,6 +189,8 @@ test "the rules hold at every tick, whatever the machine and the interruptions" 
 
 test "a refusal says where the trouble is, or which limit to raise" {
   expect "{BadProgram.jump_outside(3)}" == "the jump at 3 goes outside the code"
+  expect "{BadProgram.runs_into_handler}"
+    == "the signal handler needs a halt, a resume or a jump that's always taken just before it"
   expect "{BadSection.too_long(32)}" == "the section has more instructions than max_length, 32"
   expect "{StillRunning { tasks: 1 }}" == "max_ticks ran out with 1 task unfinished"
   expect "{PolicyRefusal.task_ended}" == "the task has ended"

@@ -86,7 +86,8 @@ pub fn Assembler.restartable(edit self, body: fn(edit Assembler), retry: Label? 
   @ranges.push(Range { start, end: @code.size, retry })
 }
 
-// Makes the signal handler of what the body emits. It goes after the task's `halt`.
+// Makes the signal handler of what the body emits. It goes after the task's `halt`, or a jump
+// that's always taken.
 pub fn Assembler.on_signal(edit self, body: fn(edit Assembler)) {
   require @handler is none, "a program has only one signal handler"
 
@@ -147,6 +148,10 @@ pub fn Assembler.finish(self, max_length: Size = default_max_length) -> Frozen<P
     invariant program.code == whole and program.sections == sections[..done]
 
     program.register(section, max_length)
+  }
+
+  if @handler is some(entry) and (entry == 0 or code[entry - 1].falls_through()) {
+    fail BadProgram.runs_into_handler
   }
 
   Frozen.of(program)

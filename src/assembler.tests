@@ -77,8 +77,12 @@ fn assemble(parts: [Part]) -> Frozen<Program> {
 }
 
 test "a program that would run straight on into its handler is refused" {
-  expect assemble([:loop_of_ten, :handler]) fails BadProgram(_)
-  expect assemble([:handler, :loop_of_ten, :halt]) fails BadProgram(_)
+  expect assemble([:loop_of_ten, :handler]) fails BadProgram.runs_into_handler
+  expect assemble([:handler, :loop_of_ten, :halt]) fails BadProgram.runs_into_handler
+}
+
+test "one that also runs off its end is refused for that" {
+  expect assemble([:handler, :loop_of_ten]) fails BadProgram.runs_off_the_end
 }
 
 test "a handler can follow a halt or a jump" {
@@ -106,7 +110,7 @@ test "only what comes just before a handler decides, and only for an assembler" 
   if written.last() is some(:jump(_) | :resume | :halt) {
     expect code.finish() succeeds
   } else {
-    expect code.finish() fails BadProgram(_)
+    expect code.finish() fails BadProgram.runs_into_handler
   }
 
   expect Program(written + [:work(1), :resume], handler: written.size) succeeds

@@ -3,7 +3,11 @@ import ./instruction { Address, Instruction }
 import ./section { BadSection, Section, default_max_length }
 import ./step { Steps }
 
-pub type BadProgram = runs_off_the_end | jump_outside(at: Address) | handler_outside
+pub type BadProgram =
+  | runs_off_the_end
+  | jump_outside(at: Address)
+  | handler_outside
+  | runs_into_handler
 
 BadProgram is Shown {
   fn text(self) -> Text {
@@ -11,6 +15,8 @@ BadProgram is Shown {
       :runs_off_the_end => "the code has to end with a jump, a resume or a halt"
       :jump_outside(at) => "the jump at {at} goes outside the code"
       :handler_outside => "the signal handler is outside the code"
+      :runs_into_handler =>
+        "the signal handler needs a halt, a resume or a jump that's always taken just before it"
     }
   }
 }
