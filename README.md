@@ -137,7 +137,7 @@ bench/study/main.stet times a desk's study, with each kind of interruption about
 | Comparing guards for counters and for free lists, with 64 tasks on 16 cores | 130 ms |
 
 `advance_by_ticks` runs every tick of every core in order, at about 10 ns each. The other ways to run give the same results with less work:
-- Each core runs ahead by itself. If two turn out to have used a word in the wrong order, that stretch is undone and run in order (src/running.stet). So code whose cores share a word at nearly every tick gains nothing. The ticks around each fence are run one at a time, so a run that's full of fences gains nothing either. On 16 busy cores, a drain about every 500,000 ticks doubled the time of a run, and draining all the time made it 36 times as long.
+- Each core runs ahead by itself. If two turn out to have used a word in the wrong order, that stretch is undone and run in order (src/running.stet). A core that keeps going round a loop soon lets the others catch up, in case it's waiting for one of them, so there's no need to divide a long run into calls. Code whose cores share a word at nearly every tick gains nothing. The ticks around each fence are run one at a time, so a run that's full of fences gains nothing either. On 16 busy cores, a drain about every 500,000 ticks doubled the time of a run, and draining all the time made it 36 times as long.
 - A task takes work, a ready-made section or a whole row of them as one step (src/sprint.stet, src/passage.stet).
 - `Comparison` runs its strategies on separate threads, and works out the shared lock's spinning without running each try (src/contention.stet).
 
@@ -200,6 +200,7 @@ A bug in one of these would panic.
 - That the locks work. Three tasks on two cores are run under every placement of up to two interruptions, and forty on up to eight cores under noise. So are the sections, and the same code without them fails both. Programs that test no pop are run under each guard too, with too few nodes to go round.
 - That a drain visits each core once and in order, and that one which would overflow faults with no lock held. That a stealing pop tries the lists in order, and gives 0 only if it saw each empty, wherever its task is migrated. What each costs, and that they lose nothing under the locks, with up to two interruptions and in crowds.
 - That a repeated loser commits once the noise, the fences and changes of its policy stop, if going from its retry address through its commit takes no more than its slice plus its cap, and passes through no other section.
+- That one call is about as fast as calls of a million ticks, when tasks work for long and then wait briefly for a word (test/long_waits.stet).
 - That an interruption is quick among 200,000 tasks, and that a refused section takes no memory (test/refusals.stet).
 - That the timer fires as a slice ends, that a signal is delivered, the order in which tasks run, and that none drops out of its queue.
 - Which reason a refusal or a fault gives, where `Assembler` puts a retry address, the noise, the costs and the report's other figures. Random runs are also watched from outside at every tick, and test/large.stet runs 200,000 sections, 20,000 tasks on 256 cores, with changes of policy and without, and 2,000 that drain and steal on as many.

@@ -9,7 +9,7 @@ import ./queue { Link, Links, Queue }
 import ./section { BadSection, Section, default_max_length }
 import ./stats { Cause }
 import ./strikes { Strikes }
-import ./task { PolicyRefusal, Task }
+import ./task { PolicyRefusal, Task, take_lap }
 import ./task_log { TaskLog }
 import ./world { World }
 

@@ -13,7 +13,9 @@ part of kernel
 // These only affect speed. Fewer ticks than min_stretch aren't worth setting the clocks for.
 const min_stretch = 8
 const min_round = 256
+const min_laps_apart = 4096
 const max_ticks_in_order = 1 << 16
+const first_ticks_per_task = 1 << 20
 
 data Stretch {
   last_end: Int = 0,  // The time by which the tasks that have ended had done so.
@@ -26,7 +28,11 @@ data Clash {}
 internal fn Kernel.advance_under(edit self, edit strikes: Strikes, ticks: Size) {
   proof world.stays(world_of(self))
   end = @now + ticks
-  var round = min_round, ticks_apart = max_stretch, ticks_in_order = min_round
+
+  // Stretches grow from one that's worth saving the tasks for, so a late clash undoes only part of
+  // the run.
+  var ticks_apart = min(first_ticks_per_task * @unfinished.ceil_div(@cores.size), max_stretch)
+  var round = min_round, ticks_in_order = min_round
   while end - @now >= min_stretch and @unfinished > 0 {
     var stretch = Stretch {}
     if @try_apart(edit strikes, edit stretch, round, min(ticks_apart, end - @now)) {
@@ -39,7 +45,7 @@ internal fn Kernel.advance_under(edit self, edit strikes: Strikes, ticks: Size) 
     // Shorter stretches close in on the clash, until it's in the first round.
     round = min_round
     ticks_apart = max(stretch.tick / 2, min_round)
-    if stretch.tick == 0 {
+    if stretch.tick < min_round {
       @advance_in_order(edit strikes, min(end, @now + ticks_in_order))
       ticks_in_order = min(2 * ticks_in_order, max_ticks_in_order)
     }
@@ -89,8 +95,8 @@ fn Kernel.try_apart(
   true
 }
 
-// The cores meet after each round, which is as long as those before it. Otherwise one could spin
-// to the end of the stretch, waiting for a word that another was about to write.
+// The cores meet after each round, which is as long as those before it, so that none goes far past
+// an early clash.
 fn Kernel.run_apart(
   edit self,
   edit strikes: Strikes,
@@ -110,8 +116,7 @@ fn Kernel.run_apart(
       @strike_apart(edit strikes, edit stretch)
     }
 
-    for core in 0..@cores.size { @catch_up(core, until, edit stretch) }
-    stretch.tick = until
+    @catch_up_all(until, edit stretch)
     if @log.is_large() { return }
   }
 }
@@ -136,7 +141,40 @@ fn Kernel.catch_up(edit self, core: Size, until: Tick, edit stretch: Stretch) fa
   claim @keeps_undo(old self)
   claim world_of(old self).runs_to(world_of(self))
 
-  if @run_core(core, until, edit stretch, is_apart: true) < until { fail Clash {} }
+  if @go_ahead(core, until, edit stretch) < until { @catch_up_all(until, edit stretch) }
+}
+
+// A core that has run many laps may be spinning on a word that another has yet to write. So the
+// others come up to where it stopped before it goes on.
+fn Kernel.catch_up_all(edit self, until: Tick, edit stretch: Stretch) fails Clash {
+  claim @keeps_undo(old self)
+  claim world_of(old self).runs_to(world_of(self))
+
+  proof world.stays(world_of(self))
+  var stride: Int = until
+  loop {
+    invariant world_of(old self).runs_to(world_of(self))
+
+    var meeting = min(stretch.tick + stride, until)
+    for core in 0..@cores.size { meeting = @go_ahead(core, meeting, edit stretch) }
+    stride = 2 * (meeting - replace(edit stretch.tick, meeting))
+    if meeting == until { return }
+  }
+}
+
+// Runs a core by itself up to a time, and returns that, or else where it ran out of laps.
+fn Kernel.go_ahead(edit self, core: Size, until: Tick, edit stretch: Stretch) -> Int fails Clash {
+  claim @keeps_undo(old self)
+  claim world_of(old self).runs_to(world_of(self))
+
+  proof world.stays(world_of(self))
+  if @cores[core].clock >= until { return until }
+
+  // A meeting visits every core, so a larger machine goes longer between them.
+  var laps_left = min_laps_apart + 8 * @cores.size
+  reached = @run_core(core, until, edit stretch, edit laps_left, is_apart: true)
+  if reached < until and laps_left > 0 { fail Clash {} }
+  reached
 }
 
 // Makes the interruption that's due, unless it's a migration, which it returns.
@@ -179,13 +217,16 @@ fn Kernel.run_in_order(edit self, ticks: Tick) {
   claim world_of(old self).runs_to(world_of(self))
 
   proof world.stays(world_of(self))
-  var due = List.filled(@cores.size, 0), stretch = Stretch {}
+  var due = List.filled(@cores.size, 0), stretch = Stretch {}, laps_left = Int.max_value()
   while stretch.tick < ticks {
     invariant world_of(old self).runs_to(world_of(self))
 
     var next: Int = ticks
     for core, edit time in due {
-      if time == stretch.tick { time = @run_core(core, ticks, edit stretch, is_apart: false) }
+      if time == stretch.tick {
+        time = @run_core(core, ticks, edit stretch, edit laps_left, is_apart: false)
+      }
+
       next = min(next, time)
     }
 
@@ -195,13 +236,14 @@ fn Kernel.run_in_order(edit self, ticks: Tick) {
   @end_stretch(stretch)
 }
 
-// Runs a core up to a time, and returns that, or else the tick at which it may not use its word or
-// make its fence.
+// Runs a core up to a time, and returns that, or else the tick at which it has no laps left, or
+// may not use its word or make its fence. Each jump is a *lap*, and so is each pass of this loop.
 inline fn Kernel.run_core(
   edit self,
   core: Size,
   until: Tick,
   edit stretch: Stretch,
+  edit laps_left: Int,
   is_apart: Bool,
 ) -> Int {
   claim never uses Task.interrupt except [Kernel.expire]
@@ -227,8 +269,13 @@ inline fn Kernel.run_core(
     id = @cores[core].running else @dispatch(core) else break
     if @tasks[id].budget.left > 0 {
       turn_end = clock + @tasks[id].budget.left
-      clock = @sprint(id, clock, min(until, turn_end))
+      clock = @sprint(id, clock, min(until, turn_end), edit laps_left)
       if clock == until { break }
+    }
+
+    if not take_lap(edit laps_left) {
+      stopped = clock
+      break
     }
 
     if @tasks[id].budget.left == 0 {
@@ -258,12 +305,18 @@ inline fn Kernel.run_core(
   stopped
 }
 
-inline fn Kernel.sprint(edit self, id: TaskId, from: Tick, until: Tick) -> Tick {
+inline fn Kernel.sprint(
+  edit self,
+  id: TaskId,
+  from: Tick,
+  until: Tick,
+  edit laps_left: Int,
+) -> Tick {
   claim identical(@cores, old @cores)
   claim @keeps_undo(old self)
   claim world_of(old self).runs_to(world_of(self))
 
-  reached = @tasks[id].sprint(edit @memory, from, until)
+  reached = @tasks[id].sprint(edit @memory, from, until, edit laps_left)
   proof one_runs(old self, id, self)
   reached
 }

@@ -2,8 +2,15 @@
 part of task
 
 // Runs from one time to another within the turn, and returns the time that it reached. It stops
-// early at anything that needs `tick`, such as a word that its core hasn't claimed.
-internal inline fn Task.sprint(edit self, edit memory: Memory, from: Tick, until: Tick) -> Tick {
+// early at anything that needs `tick`, such as a word that its core hasn't claimed, and at a jump
+// that takes its last lap.
+internal inline fn Task.sprint(
+  edit self,
+  edit memory: Memory,
+  from: Tick,
+  until: Tick,
+  edit laps_left: Int,
+) -> Tick {
   require @state is :running
   require from <= until <= from + @budget.left
 
@@ -19,7 +26,9 @@ internal inline fn Task.sprint(edit self, edit memory: Memory, from: Tick, until
 
   proof model.stays(@view(memory.words))
   var clock = from + @stall
-  if clock < until and not @has_signal_due() { clock = @run_steps(edit memory, clock, until) }
+  if clock < until and not @has_signal_due() {
+    clock = @run_steps(edit memory, clock, until, edit laps_left)
+  }
 
   reached = min(clock, until)
   @stall = clock - reached
@@ -32,7 +41,13 @@ internal inline fn Task.sprint(edit self, edit memory: Memory, from: Tick, until
 }
 
 // Runs the steps that begin before `until`, and returns the time at which the last is paid for.
-inline fn Task.run_steps(edit self, edit memory: Memory, from: Tick, until: Tick) -> Int {
+inline fn Task.run_steps(
+  edit self,
+  edit memory: Memory,
+  from: Tick,
+  until: Tick,
+  edit laps_left: Int,
+) -> Int {
   require @state is :running
 
   claim memory.undone() == (old memory).undone()
@@ -101,11 +116,16 @@ inline fn Task.run_steps(edit self, edit memory: Memory, from: Tick, until: Tick
 
         (pc, clock) = (pc + 1, clock + 1)
       }
-      :jump(target) => (pc, clock) = (target, clock + 1)
+      :jump(target) => {
+        if not take_lap(edit laps_left) { break }
+        (pc, clock) = (target, clock + 1)
+      }
       :jump_if_zero(test, target) => {
+        if not take_lap(edit laps_left) { break }
         (pc, clock) = (if registers[Int(test)] == 0 { Int(target) } else { pc + 1 }, clock + 1)
       }
       :jump_unless_zero(test, target) => {
+        if not take_lap(edit laps_left) { break }
         (pc, clock) = (if registers[Int(test)] != 0 { Int(target) } else { pc + 1 }, clock + 1)
       }
       :increment(first) => {
@@ -165,6 +185,13 @@ inline fn Task.run_steps(edit self, edit memory: Memory, from: Tick, until: Tick
   @stats.commits += commits
   if commits > 0 { @budget.note_commit() }
   clock
+}
+
+// Counts one, and returns whether there are more. No code goes on for long without a jump, so laps
+// measure its effort, and cost less than counting every step.
+internal inline fn take_lap(edit laps_left: Int) -> Bool {
+  laps_left -= 1
+  laps_left > 0
 }
 
 // Work often follows a section, and taking it at once saves a trip round the loop.

@@ -355,6 +355,48 @@ test "ten thousand fixed worlds, with faults of every kind, run as they do plain
   expect faults.size == Fault.all.size
 }
 
+// Works, and then goes round a loop many times, at its own pace. Then it may set the last word, or
+// spin until that's set.
+fn looping_program(edit rng: random.Rng) -> Frozen<Program> {
+  var code = Assembler()
+  code.emit(:work(1 + rng.below(30_000)))
+  code.emit(:set(:r1, rng.below(10_000)))
+  code.repeat(:r1, (edit body) => {
+    if rng.chance(0.5) { Counter { first: 0 }.increment(edit body) }
+    if rng.chance(0.3) { body.emit(:work(1 + rng.below(5))) }
+    if rng.chance(0.1) { body.emit(:yield) }
+  })
+
+  again = code.here()
+  if rng.chance(0.5) {
+    code.emit(:load(:r1, :r0, max_cores))
+    code.jump_if_zero(:r1, again)
+  } else if rng.chance(0.5) {
+    code.emit(:set(:r1, 1))
+    code.emit(:store(:r1, :r0, max_cores))
+  }
+
+  code.emit(:halt)
+  code.finish()
+}
+
+test "cores that go round loops for long enough to wait for each other run as they do plainly" (
+  seed: u32,
+) {
+  set_time_limit(120s)
+  var rng = random.new(seed)
+  (cores, slice) = (2 + rng.below(3), [200, 1000, 100_000][rng.below(3)])
+  config = Config { cores, policy: Policy { slice }, costs: Costs { switch: rng.below(3) } }
+  var fast = Kernel(config, List.filled(max_cores + 1, 0))
+  for _ in 0..2 + rng.below(4) { fast.spawn(looping_program(edit rng), rng.below(cores)) }
+
+  var plain = copy fast
+  noise = if rng.chance(0.3) { Noise {} } else { Noise { seed, migrate_every: 15_000 } }
+  noise.run(edit fast, 100_000) catch _ {}
+  run_plainly(noise, edit plain, 100_000)
+  expect fast == plain
+}
+
 test "a row of sections that's too long for one passage runs just as it does plainly" {
   list = FreeList { first: 1 }
   var code = Assembler()
