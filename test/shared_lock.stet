@@ -1,43 +1,13 @@
 // Comparison works out the shared lock's figures without running its code. This runs that code on a
 // real kernel, at a study's size and past it, and expects the same report to the tick.
 import random
-import rseq {
-  Assembler, Comparison, Config, Costs, Counter, FreeList, Job, Kernel, Noise, Policy, Report,
-  Workload,
-}
+import rseq { Comparison, Config, Costs, Job, Noise, Policy, Report, Workload }
 
-data Case { workload: Workload, config: Config, noise: Noise }
-
-// The lock is the word after the cores' data, and the nodes come after a row of locks.
-fn kernel_for(workload: Workload, config: Config) -> Kernel {
-  counter = Counter { first: 0, guard: :shared_lock(config.cores) }
-  list = FreeList { first: 0, guard: counter.guard }
-  var code = Assembler(), words = List.filled(2 * config.cores + workload.tasks, 0)
-  code.repeat(:r0, (edit round) => {
-    round.emit(:work(workload.work))
-    if workload.job is :counters { return counter.increment(edit round) }
-    empty = round.label()
-    list.pop(edit round, :r1)
-    round.jump_if_zero(:r1, empty)
-    list.push(edit round, :r1)
-    round.emit(:add(:r2, :r2, 1))
-    round.place(empty)
-  })
-
-  code.emit(:halt)
-  program = code.finish() catch _ { panic("the program is valid") }
-  if workload.job is :free_lists {
-    for node in 2 * config.cores..words.size { list.stock(edit words, core: 0, node) }
-  }
-
-  var kernel = Kernel(config, words)
-  for task in 0..workload.tasks { kernel.spawn(program, task % config.cores, workload.rounds) }
-  kernel
-}
+import ./workloads { Case, kernel_for }
 
 fn agrees(case: Case) -> Bool {
   Case { workload, config, noise } = case
-  var kernel = kernel_for(workload, config)
+  var kernel = kernel_for(:shared_lock, workload, config)
   noise.run(edit kernel, Size.largest())
   modeled = Comparison.of(workload, config, noise, Size.largest()).measurements[2]
   real = Report.of(kernel)
