@@ -37,6 +37,7 @@ None.
 - An extension that ends in a commit or a jump out of the range hasn't failed, even if the task is then restarted in another range.
 - The tick that delivers a signal can be a borrowed one, so a signal that's delivered just as the slice ends makes a failed extension of one tick.
 - If a task is left alone on its core during an extension, its attempt goes on into the turn that repays. A restart there still fails the extension, and it's that turn which isn't extended.
+- One call to run a kernel is about as fast as many short ones, and a comparison never takes much longer than running its three guards' code on ordinary kernels.
 - Noise keeps its means however a run is divided into calls. The same calls repeat a run, but dividing it differently gives other interruptions.
 - A fence instruction acts in its first tick, with the cores in their usual order. So a task on an earlier core has already had that tick, and one on a later core spends it at its retry address.
 - A task never restarts itself, even if a fence of its own core is free and a range comes next. That fence is still paid for and counted.

@@ -139,7 +139,7 @@ bench/study/main.stet times a desk's study, with each kind of interruption about
 `advance_by_ticks` runs every tick of every core in order, at about 10 ns each. The other ways to run give the same results with less work:
 - Each core runs ahead by itself. If two turn out to have used a word in the wrong order, that stretch is undone and run in order (src/running.stet). A core that keeps going round a loop soon lets the others catch up, in case it's waiting for one of them, so there's no need to divide a long run into calls. Code whose cores share a word at nearly every tick gains nothing. The ticks around each fence are run one at a time, so a run that's full of fences gains nothing either. On 16 busy cores, a drain about every 500,000 ticks doubled the time of a run, and draining all the time made it 36 times as long.
 - A task takes work, a ready-made section or a whole row of them as one step (src/sprint.stet, src/passage.stet).
-- `Comparison` runs its strategies on separate threads, and works out the shared lock's spinning without running each try (src/contention.stet).
+- `Comparison` runs its strategies on separate threads, and works out the shared lock's spinning without running each try (src/contention.stet). Where the lock is seldom busy, that gains little, and takes about as long as running the three guards' code on kernels.
 
 bench/main.stet times the lookup. Finding a section took 4 ns among 100, and 23 ns among a million, where it misses the cache.
 
@@ -197,6 +197,7 @@ A bug in one of these would panic.
 ## What's only tested
 - That the fast ways to run agree with `advance_by_ticks` on the time and order of everything. Generated programs, machines and noise, with fences, drains, steals and changes of policy and without, are run both ways, and the whole kernels are compared. So are small worlds whose tasks fault in every way.
 - The shared lock's figures in a `Comparison`. They're compared with that lock's code on a real kernel, for a thousand small workloads, for the study's own, and for 200 with up to 5,000 rounds, 2,000 tasks or 256 cores (test/shared_lock.stet).
+- That a `Comparison` doesn't take much longer than its three guards' code does on ordinary kernels, with up to 8,000 cores (test/comparing.stet).
 - That the locks work. Three tasks on two cores are run under every placement of up to two interruptions, and forty on up to eight cores under noise. So are the sections, and the same code without them fails both. Programs that test no pop are run under each guard too, with too few nodes to go round.
 - That a drain visits each core once and in order, and that one which would overflow faults with no lock held. That a stealing pop tries the lists in order, and gives 0 only if it saw each empty, wherever its task is migrated. What each costs, and that they lose nothing under the locks, with up to two interruptions and in crowds.
 - That a repeated loser commits once the noise, the fences and changes of its policy stop, if going from its retry address through its commit takes no more than its slice plus its cap, and passes through no other section.

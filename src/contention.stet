@@ -9,6 +9,7 @@
 // each exchange is made in order.
 part contention_turns
 
+import ./agenda { Agenda, Event }
 import ./comparison { Workload }
 import ./kernel { Config, StillRunning }
 import ./memory { Memory }
@@ -38,6 +39,9 @@ const lock_lead = 3   // The instructions before a lock's first exchange.
 const yield_lead = 2  // Those between a yield and the next exchange.
 const data_word = 0
 
+// Looking at this many cores takes about as long as making one exchange. It only affects speed.
+const cores_per_exchange = 16
+
 // A task's place in its code is its distance, in ticks, from its action.
 data Contender {
   behind: Size,
@@ -61,6 +65,7 @@ type Contention {
   memory: Memory,
   tasks: List<Contender>,
   cores: List<Turn>,
+  agenda: Agenda,  // Of each core's next event. It's out of date while exchanges are being skipped.
   lagging: List<Size>,  // Scratch space for catch_up_all.
   unfinished: Int,
   halting: Int = 0,  // The tasks whose action is to halt.
@@ -68,6 +73,7 @@ type Contention {
   last_use: Use = (-1, -1),  // While exchanges are being skipped, this may be out of date.
   witnesses: (Size, Size) = (0, 0),
   witnessed_until: Int = 0,
+  searches_to_skip: Int = 0,  // For witnesses, after one that found none.
   stats: Stats = Stats {},
   turns: Int = 0,
   idle_ticks: Int = 0,  // The time that cores have waited for a task to come.
@@ -88,7 +94,7 @@ fn period_of(config: Config) -> Int {
 }
 
 // After a shorter switch, a core's next task could find the lock still in the cache. With more
-// cores, a kernel may be faster, since this looks at them all as each turn begins.
+// cores than ticks in a slice, a kernel may be faster, since it needn't put their turns in order.
 pub fn can_model(config: Config) -> Bool {
   period_of(config) <= min(config.costs.switch + 1, max_period)
     and config.cores <= config.policy.slice
@@ -106,11 +112,11 @@ pub fn run(
 
   var model = Contention(workload, config, words, noise)
   while model.unfinished > 0 {
-    (tick, core) = model.next_event()
+    Event { time: tick, core } = model.agenda.first()
     if tick < min(model.strikes.at, max_ticks) {
       model.handle_event(tick, core, max_ticks)
     } else if model.strikes.at < max_ticks {
-      model.strike()
+      for touched in model.strike() { model.reschedule(touched) }
     } else {
       fail StillRunning { tasks: model.unfinished }
     }
@@ -134,6 +140,7 @@ fn Contention.new(
     memory: Memory(words),
     tasks: [],
     cores: List.filled(config.cores, Turn { end: -config.costs.switch }),
+    agenda: Agenda(config.cores),
     lagging: List<Size>.filled(config.cores, 0),
     unfinished: workload.tasks,
   }
@@ -144,6 +151,7 @@ fn Contention.new(
     model.enqueue(id, id % config.cores, now: 0)
   }
 
+  model.reschedule_all()
   model
 }
 
@@ -152,18 +160,20 @@ fn Contention.tries_span(self) -> Int { shared_lock_tries * @period.ticks }
 // The distance from a round's work to its first yield.
 fn Contention.round_span(self) -> Int { @workload.work + lock_lead + @tries_span() }
 
-// The earliest exchange, action or start of a turn.
-fn Contention.next_event(self) -> (Int, Size) {
-  var earliest = distant, found = 0
-  for core, turn in @cores {
-    from = max(@last_use.0 + Int(core <= @last_use.1), turn.from)
-    next = from + @period.remainder(max(turn.acts_at - from, 0))
-    tick = choose(next < turn.until, next, turn.next_start)
-    found = choose(tick < earliest, core, found)
-    earliest = min(tick, earliest)
-  }
+// The time of its next exchange or action, or else of the start of the core's next turn.
+inline fn Turn.next_event(self, core: Size, last_use: Use, period: Period) -> Int {
+  from = max(last_use.0 + Int(core <= last_use.1), @from)
+  next = from + period.remainder(max(@acts_at - from, 0))
+  choose(next < @until, next, @next_start)
+}
 
-  (earliest, found)
+// An event that's handled in order changes the next event of no other core.
+fn Contention.reschedule(edit self, core: Size) {
+  @agenda.set(core, @cores[core].next_event(core, @last_use, @period))
+}
+
+fn Contention.reschedule_all(edit self) {
+  @agenda.set_all(core => @cores[core].next_event(core, @last_use, @period))
 }
 
 // Picks without a branch, for a condition that can't be predicted.
@@ -178,7 +188,10 @@ fn Contention.handle_event(edit self, tick: Int, core: Size, max_ticks: Size) {
     @act(core, is_witnessed: false)
   } else if @exchange(tick, core) and @halting == 0 and @is_witnessed(tick) {
     @follow_holder(max_ticks)
+    return @reschedule_all()
   }
+
+  @reschedule(core)
 }
 
 // Returns whether it missed the cache. Either way, the lock is then held.
@@ -228,9 +241,14 @@ fn Contention.follow_holder(edit self, max_ticks: Size) {
 }
 
 // Whether two cores have been spinning for a period, and go on after this tick. If the witnesses
-// have stopped, it takes the two that will go on longest.
+// have stopped, it takes the two that will go on longest. That search looks at every core, so once
+// it has failed, it isn't repeated until the exchanges since have cost about as much.
 fn Contention.is_witnessed(edit self, tick: Int) -> Bool {
   if @witnessed_until > tick { return true }
+  if @searches_to_skip > 0 {
+    @searches_to_skip -= 1
+    return false
+  }
 
   var longest = 0, second = 0, best = 0, runner_up = 0
   for core, turn in @cores {
@@ -243,6 +261,7 @@ fn Contention.is_witnessed(edit self, tick: Int) -> Bool {
 
   @witnesses = (best, runner_up)
   @witnessed_until = second
+  if second <= tick { @searches_to_skip = @cores.size / cores_per_exchange }
   second > tick
 }
 

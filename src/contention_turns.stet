@@ -88,19 +88,25 @@ fn Contention.catch_up_all(edit self, now: Int) {
   }
 }
 
-fn Contention.strike(edit self) {
+// Returns the cores that it may have changed, which are the same unless a task was migrated.
+fn Contention.strike(edit self) -> ignorable [Size; 2] {
   (now, core) = (@strikes.at, @strikes.core)
+  var next_core = core
   @catch_up(core, now)
   if now <= @cores[core].until {
     @note_skipped_use(core, now)
     match @strikes.cause {
       :preemption => @end_turn(core, now)
-      :migration => if @strikes.destination() is some(next_core) { @migrate(core, next_core, now) }
+      :migration => if @strikes.destination() is some(destination) {
+        next_core = destination
+        @migrate(core, next_core, now)
+      }
       :signal => @signal(core, now)
     }
   }
 
   @strikes.next()
+  [core, next_core]
 }
 
 fn Contention.end_turn(edit self, core: Size, now: Int) {

@@ -29,19 +29,20 @@ fn compare_quickly(name: Str, case: Case) -> List<Report>? {
 
 // Each has many events of one kind, which cost a kernel little. `work` is in ticks, and `atomic` is
 // the cost of an exchange.
-table Shape   | tasks: Int | rounds: Int | work: Int  | atomic: Int | strikes_every: Int {
-  turns       | 1000       | 2           | 3_000_000  | 20          | 100_000
-  strikes     | 40         | 2           | 30_000_000 | 20          | 30
-  lone_rounds | 1          | 500_000     | 20         | 20          | 100_000
-  few_tasks   | 4          | 5000        | 3000       | 20          | 1000
-  halts       | 1000       | 1           | 20         | 20          | 1000
-  slow_spins  | 300        | 1           | 20         | 2000        | 100_000
+table Shape   | cores: Int | tasks: Int | rounds: Int | work: Int  | atomic: Int | noise_every: Int {
+  turns       | 500        | 1000       | 2           | 3_000_000  | 20          | 100_000
+  strikes     | 500        | 40         | 2           | 30_000_000 | 20          | 30
+  lone_rounds | 500        | 1          | 500_000     | 20         | 20          | 100_000
+  few_tasks   | 500        | 4          | 5000        | 3000       | 20          | 1000
+  halts       | 500        | 1000       | 1           | 20         | 20          | 1000
+  slow_spins  | 200        | 300        | 1           | 20         | 2000        | 100_000
+  lockstep    | 4000       | 2000       | 1           | 20         | 20          | 100_000
 }
 
 fn any_case(shape: Shape, seed: Int) -> Case {
   var rng = random.new(seed)
-  cores = 200 + rng.below(800)
-  every = if shape is :strikes or rng.chance(0.5) { Size.of(shape.strikes_every) } else { none }
+  cores = shape.cores + rng.below(shape.cores)
+  every = if shape is :strikes or rng.chance(0.5) { Size.of(shape.noise_every) } else { none }
   Case {
     workload: Workload {
       job: Job.all[rng.below(2)],
@@ -73,7 +74,7 @@ fn are_long_rounds_right() -> Bool {
 
 // An argument sets the number of generated cases.
 fn main() -> u8 {
-  count = Env.args().first()?.to_int() else 12
+  count = Env.args().first()?.to_int() else 14
   if List.filled_by(count, is_quick).all(passed => passed) and are_long_rounds_right() {
     0
   } else {
