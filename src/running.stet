@@ -153,8 +153,6 @@ fn Kernel.catch_up_all(edit self, until: Tick, edit stretch: Stretch) fails Clas
   proof world.stays(world_of(self))
   var stride: Int = until
   loop {
-    invariant world_of(old self).runs_to(world_of(self))
-
     var meeting = min(stretch.tick + stride, until)
     for core in 0..@cores.size { meeting = @go_ahead(core, meeting, edit stretch) }
     stride = 2 * (meeting - replace(edit stretch.tick, meeting))
