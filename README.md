@@ -197,7 +197,7 @@ A bug in one of these would panic.
 ## What's only tested
 - That the fast ways to run agree with `advance_by_ticks` on the time and order of everything. Generated programs, machines and noise, with fences, drains, steals and changes of policy and without, are run both ways, and the whole kernels are compared. So are small worlds whose tasks fault in every way.
 - The shared lock's figures in a `Comparison`. They're compared with that lock's code on a real kernel, for a thousand small workloads, for the study's own, and for 200 with up to 5,000 rounds, 2,000 tasks or 256 cores (test/shared_lock.stet).
-- That a `Comparison` doesn't take much longer than its three guards' code does on ordinary kernels, with up to 8,000 cores (test/comparing.stet).
+- That a `Comparison` doesn't take much longer than its three guards' code does on ordinary kernels, with up to thousands of cores (test/comparing.stet).
 - That the locks work. Three tasks on two cores are run under every placement of up to two interruptions, and forty on up to eight cores under noise. So are the sections, and the same code without them fails both. Programs that test no pop are run under each guard too, with too few nodes to go round.
 - That a drain visits each core once and in order, and that one which would overflow faults with no lock held. That a stealing pop tries the lists in order, and gives 0 only if it saw each empty, wherever its task is migrated. What each costs, and that they lose nothing under the locks, with up to two interruptions and in crowds.
 - That a repeated loser commits once the noise, the fences and changes of its policy stop, if going from its retry address through its commit takes no more than its slice plus its cap, and passes through no other section.
@@ -206,6 +206,6 @@ A bug in one of these would panic.
 - That the timer fires as a slice ends, that a signal is delivered, the order in which tasks run, and that none drops out of its queue.
 - Which reason a refusal or a fault gives, where `Assembler` puts a retry address, the noise, the costs and the report's other figures. Random runs are also watched from outside at every tick, and test/large.stet runs 200,000 sections, 20,000 tasks on 256 cores, with changes of policy and without, and 2,000 that drain and steal on as many.
 
-Nothing promises that a task finishes. A storm of signals or fences can starve it, and so can a section that takes more than a slice plus the cap, from its retry address through its commit. A retry that passes through any other section can starve too, however short the way is. Retrying a section from its own start avoids that, and it's what `Assembler` does unless you give it a retry label. If a task starves, `run` fails with `StillRunning`.
+Nothing promises that a task finishes. A storm of signals or fences can starve it, and so can a section that takes more than a slice plus the cap, from its retry address through its commit. A retry that passes through any other section can starve too, however short the way is. Retrying a section from its own start avoids that: have its retry address jump there, as `Assembler` does unless you give it a retry label. If a task starves, `run` fails with `StillRunning`.
 
 In a call, a core, task or label that doesn't exist, or a cap that isn't less than the slice, is the caller's mistake and panics. So does a total that doesn't fit in 64 bits.
