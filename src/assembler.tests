@@ -1,4 +1,4 @@
-import ./kernel { Config, Kernel }
+import ./kernel { Config, Kernel, StillRunning }
 import ./per_core { Counter }
 
 const store: Instruction = :store(:r1, :r2, 0)
@@ -53,6 +53,27 @@ test "a section that's empty or too long is refused" {
   if length > 0 { expect code.finish(max_length: length) succeeds }
 }
 
+// One task repeats an increment this many times.
+fn repeating(count: Int) -> Kernel {
+  var code = Assembler(), kernel = Kernel(Config { cores: 1 }, [0])
+  code.repeat(:r0, (edit body) => Counter { first: 0 }.increment(edit body))
+  code.emit(:halt)
+  kernel.spawn(code.finish(), 0, argument: count)
+  kernel
+}
+
+test "a repeat with a count of 0 skips its body" {
+  var kernel = repeating(0)
+  kernel.run(max_ticks: 10_000)
+  expect kernel.now == 2 and kernel.words() == [0]
+}
+
+test "a repeat with a negative count is endless" {
+  var kernel = repeating(-1)
+  expect kernel.run(max_ticks: 10_000) fails StillRunning { tasks: 1 }
+  expect kernel.words() == [1666]
+}
+
 type Part = loop_of_ten | halt | handler | jump_to_loop
 
 // The loop makes ten increments, and the handler makes one more.
@@ -83,6 +104,30 @@ test "a program that would run straight on into its handler is refused" {
 
 test "one that also runs off its end is refused for that" {
   expect assemble([:handler, :loop_of_ten]) fails BadProgram.runs_off_the_end
+}
+
+// There's no halt between its section and its handler.
+fn section_into_handler(stores: Size) -> Frozen<Program> {
+  var code = Assembler()
+  code.restartable((edit section) => {
+    for _ in 0..stores { section.emit(store) }
+  })
+
+  code.on_signal((edit handler) => handler.emit(:work(1)))
+  code.finish()
+}
+
+test "a program that runs into its handler and has a bad section is refused for the section" {
+  expect section_into_handler(stores: 33) fails BadSection.too_long(32)
+  expect section_into_handler(stores: 32) fails BadProgram.runs_into_handler
+}
+
+test "a hand-written program may run into its handler, and then faults at the resume" {
+  program = Program([:store(:r0, :r0, 0), :work(1), :resume], handler: 1)
+  var kernel = Kernel(Config { cores: 1 }, [0])
+  id = kernel.spawn(Frozen.of(program), 0)
+  kernel.run(max_ticks: 10_000)
+  expect kernel.task(id).state == :faulted(:not_in_handler, 2) and kernel.now == 3
 }
 
 test "a handler can follow a halt or a jump" {

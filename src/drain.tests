@@ -95,6 +95,29 @@ test "a taking from a core that doesn't exist is a fault, whatever the word hold
   expect kernel.task(id).state is :faulted(:no_such_core, _) and kernel.words()[3] == count
 }
 
+test "a drain waits for a core's lock that's held" {
+  var code = Assembler(), kernel = Kernel(Config { cores: 2 }, [7, 5, 0, 1])
+  Counter { first: 0, guard: :core_lock(2) }.drain(edit code, :r1, cores: 2)
+  code.emit(:halt)
+  id = kernel.spawn(code.finish(), core: 0)
+  kernel.spawn(Frozen.of(Program([:work(500), :store(:r0, :r0, 3), :halt])), core: 1)
+  kernel.run(max_ticks: 10_000)
+  stats = Report.of(kernel).stats
+  expect kernel.task(id).value(:r1) == 12 and kernel.words() == [0, 0, 0, 0]
+  expect kernel.now == 604 and stats.atomics == 6 and stats.fences == 0
+}
+
+test "a drain of too few cores leaves the others' counts, and doesn't fault" {
+  var code = Assembler(), kernel = Kernel(Config { cores: 4 }, [7, 1, 5, 1])
+  Counter { first: 0 }.drain(edit code, :r1, cores: 2)
+  code.emit(:halt)
+  id = kernel.spawn(code.finish(), core: 0)
+  kernel.run(max_ticks: 10_000)
+  report = Report.of(kernel)
+  expect kernel.task(id).value(:r1) == 8 and kernel.words() == [0, 0, 5, 1]
+  expect kernel.now == 410 and report.stats.fences == 2 and report.faults == 0
+}
+
 // Loads word 2, and then runs the rest.
 fn reader(rest: [Instruction]) -> Frozen<Program> {
   Frozen.of(Program([:load(:r1, :r0, 2)] + rest + [:halt]))

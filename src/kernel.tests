@@ -110,6 +110,26 @@ test "a waiting task can be moved from any place in its queue, and the rest keep
   }
 }
 
+test "a restart doesn't undo a store that came before the commit" {
+  var program = Program([
+    :load(:r1, :r0, 0),
+    :add(:r1, :r1, 1),
+    :store(:r1, :r0, 0),
+    :store(:r1, :r0, 1),
+    :halt,
+    :jump(0),
+  ])
+
+  program.register(Section { start: 0, commit: 3, retry: 5 })
+  var kernel = Kernel(Config { cores: 1 }, [0, 0])
+  id = kernel.spawn(Frozen.of(program), 0)
+  kernel.advance(3)
+  kernel.preempt(id)
+  kernel.run(max_ticks: 10_000)
+  expect kernel.now == 109 and kernel.words() == [2, 2]
+  expect kernel.task(id).stats.commits == 1 and kernel.task(id).stats.retries.total() == 1
+}
+
 type Shuffle = move(task: u8, core: u8) | tick
 
 test "tasks take their turns as plain lists would have them, however they're moved" (

@@ -1,11 +1,12 @@
 import random
 
 import ./budget { Policy }
-import ./kernel { Config }
+import ./kernel { Config, StillRunning }
 import ./memory { Costs }
 import ./noise { Noise }
 import ./plain { any_noise }
 import ./program { Program }
+import ./report { Report }
 
 // Two cores have their data in words 0 and 1, and their locks in 2 and 3. The nodes are 4 to 6.
 
@@ -368,4 +369,69 @@ test "tasks that push whatever they popped harm no data, however few nodes there
   expect counter.total(kernel) == kernel.tasks.size * 10 * increments
   expect list.nodes(kernel) == Set.of(nodes)
   expect kernel.words()[rows[3]..rows[3] + 4].all(word => word == -7)
+}
+
+// One task pushes a node that's outside memory, and then another pops.
+fn after_bad_push(guard: Guard) -> Kernel {
+  list = FreeList { first: 0, guard }
+  var pusher = Assembler(), popper = Assembler(), kernel = Kernel(Config { cores: 1 }, [2, 0, 0])
+  pusher.emit(:set(:r1, 99))
+  list.push(edit pusher, :r1)
+  pusher.emit(:halt)
+  list.pop(edit popper, :r1)
+  popper.emit(:halt)
+  kernel.spawn(pusher.finish(), 0)
+  kernel.spawn(popper.finish(), 0)
+  kernel.advance(10_000)
+  kernel
+}
+
+test "a task that faults in a section holds up no other" {
+  kernel = after_bad_push(:restart)
+  expect kernel.unfinished == 0 and kernel.now == 111 and Report.of(kernel).faults == 1
+  expect kernel.tasks[1].value(:r1) == 2
+}
+
+test "a task that faults under a lock keeps it, and the next one waits forever" {
+  var kernel = after_bad_push(each(Guard.core_lock(1), Guard.shared_lock(1)))
+  expect kernel.run(max_ticks: 0) fails StillRunning { tasks: 1 }
+  expect Report.of(kernel).faults == 1 and kernel.words() == [2, 1, 0]
+}
+
+// A task and its handler each increment once, and the signal comes partway through the task's.
+fn signaled_midway(guard: Guard) -> Kernel {
+  counter = Counter { first: 0, guard }
+  var code = Assembler(), kernel = Kernel(Config { cores: 1 }, [0, 0])
+  counter.increment(edit code)
+  code.emit(:halt)
+  code.on_signal((edit handler) => counter.increment(edit handler))
+  id = kernel.spawn(code.finish(), 0)
+  kernel.advance(3)
+  kernel.signal(id)
+  kernel
+}
+
+test "with sections, a handler can use the counter that its task was incrementing" {
+  var kernel = signaled_midway(:restart)
+  kernel.run(max_ticks: 10_000)
+  expect kernel.now == 65 and kernel.words() == [2, 0]
+  expect Report.of(kernel).stats.retries.total() == 1
+}
+
+test "a handler waits forever for a lock that its own task holds" {
+  var kernel = signaled_midway(:core_lock(1))
+  expect kernel.run(max_ticks: 10_000) fails StillRunning { tasks: 1 }
+  expect Report.of(kernel).faults == 0 and kernel.words() == [0, 1]
+}
+
+test "a pop gives the node that was stocked last" {
+  list = FreeList { first: 0 }
+  var code = Assembler(), words = [0, 0, 0]
+  for node in [1, 2] { list.stock(edit words, core: 0, node) }
+  list.pop(edit code, :r1)
+  code.emit(:halt)
+  var kernel = Kernel(Config { cores: 1 }, words)
+  id = kernel.spawn(code.finish(), 0)
+  kernel.run(max_ticks: 10_000)
+  expect kernel.task(id).value(:r1) == 2 and list.nodes(kernel) == Set.of([1])
 }
