@@ -13,7 +13,8 @@ part of kernel
 // These only affect speed. Fewer ticks than min_stretch aren't worth setting the clocks for.
 const min_stretch = 8
 const min_round = 256
-const min_laps_apart = 4096
+const min_laps = 4096
+const laps_per_core = 8
 const max_ticks_in_order = 1 << 16
 const first_ticks_per_task = 1 << 20
 
@@ -21,6 +22,8 @@ data Stretch {
   last_end: Int = 0,  // The time by which the tasks that have ended had done so.
   tick: Int = 0,      // The tick that every core has reached.
 }
+
+fn Stretch.note_end(edit self, time: Int) { @last_end = max(@last_end, time) }
 
 data Clash {}
 
@@ -141,7 +144,7 @@ fn Kernel.catch_up(edit self, core: Size, until: Tick, edit stretch: Stretch) fa
   claim @keeps_undo(old self)
   claim world_of(old self).runs_to(world_of(self))
 
-  if @go_ahead(core, until, edit stretch) < until { @catch_up_all(until, edit stretch) }
+  if @run_core_apart(core, until, edit stretch) < until { @catch_up_all(until, edit stretch) }
 }
 
 // A core that has run many laps may be spinning on a word that another has yet to write. So the
@@ -154,25 +157,63 @@ fn Kernel.catch_up_all(edit self, until: Tick, edit stretch: Stretch) fails Clas
   var stride: Int = until
   loop {
     var meeting = min(stretch.tick + stride, until)
-    for core in 0..@cores.size { meeting = @go_ahead(core, meeting, edit stretch) }
+    for core in 0..@cores.size { meeting = @run_core_apart(core, meeting, edit stretch) }
     stride = 2 * (meeting - replace(edit stretch.tick, meeting))
     if meeting == until { return }
   }
 }
 
-// Runs a core by itself up to a time, and returns that, or else where it ran out of laps.
-fn Kernel.go_ahead(edit self, core: Size, until: Tick, edit stretch: Stretch) -> Int fails Clash {
+// Runs a core by itself, and returns the time that it reached. That's `until`, unless it ran out of
+// laps first.
+fn Kernel.run_core_apart(edit self, core: Size, until: Tick, edit stretch: Stretch) -> Int
+    fails Clash {
+  claim never uses Task.interrupt except [Kernel.expire]
+  claim never uses Task.renew except [Kernel.expire]
+  claim before Kernel.expire(kernel, id, _) { kernel.tasks[id].budget.left == 0 }
   claim @keeps_undo(old self)
   claim world_of(old self).runs_to(world_of(self))
 
   proof world.stays(world_of(self))
-  if @cores[core].clock >= until { return until }
+  var clock = @cores[core].clock, reached: Int = until, laps_left = @laps_between_meetings()
+  while clock < until {
+    invariant @keeps_undo(old self)
+    invariant world_of(old self).runs_to(world_of(self))
 
-  // A meeting visits every core, so a larger machine goes longer between them.
-  var laps_left = min_laps_apart + 8 * @cores.size
-  reached = @run_core(core, until, edit stretch, edit laps_left, is_apart: true)
-  if reached < until and laps_left > 0 { fail Clash {} }
+    clock += @take_switch(core, until - clock)
+    if clock == until { break }
+    if @cores[core].running is none and @cores[core].queue is :tasks(next, _) { @save_task(next) }
+    id = @cores[core].running else @dispatch(core) else break
+    clock = @sprint(id, clock, until, edit laps_left)
+    if clock == until { break }
+    if not take_lap(edit laps_left) {
+      reached = clock
+      break
+    }
+
+    if @end_turn_if_due(id, core) { continue }
+    if @tasks[id].next_word(@memory, @config.cores) is some(word)
+        and not @memory.claim_word(word, core, clock) {
+      fail Clash {}
+    }
+
+    if @tasks[id].is_about_to_fence(@memory, @config.cores) { fail Clash {} }
+    @tick_task(id, core)
+    clock += 1
+    if @tasks[id].has_ended() { stretch.note_end(clock) }
+  }
+
+  @cores[core].clock = clock
   reached
+}
+
+// A meeting visits every core, so a larger machine goes longer between them.
+fn Kernel.laps_between_meetings(self) -> Int { min_laps + laps_per_core * @cores.size }
+
+// Saves a task that's about to run, and starts to fetch the one that's behind it.
+inline fn Kernel.save_task(edit self, id: TaskId) {
+  @log.save(id, @tasks, @links)
+  @tasks.prefetch(Int(@links[id].behind))
+  @links.items.prefetch(Int(@links[id].behind))
 }
 
 // Makes the interruption that's due, unless it's a migration, which it returns.
@@ -215,16 +256,13 @@ fn Kernel.run_in_order(edit self, ticks: Tick) {
   claim world_of(old self).runs_to(world_of(self))
 
   proof world.stays(world_of(self))
-  var due = List.filled(@cores.size, 0), stretch = Stretch {}, laps_left = Int.max_value()
+  var due = List.filled(@cores.size, 0), stretch = Stretch {}
   while stretch.tick < ticks {
     invariant world_of(old self).runs_to(world_of(self))
 
     var next: Int = ticks
     for core, edit time in due {
-      if time == stretch.tick {
-        time = @run_core(core, ticks, edit stretch, edit laps_left, is_apart: false)
-      }
-
+      if time == stretch.tick { time = @run_core_in_order(core, ticks, edit stretch) }
       next = min(next, time)
     }
 
@@ -234,75 +272,48 @@ fn Kernel.run_in_order(edit self, ticks: Tick) {
   @end_stretch(stretch)
 }
 
-// Runs a core up to a time, and returns that, or else the tick at which it has no laps left, or
-// may not use its word or make its fence. Each jump is a *lap*, and so is each pass of this loop.
-inline fn Kernel.run_core(
+// Runs a core, and returns the time that it reached. That's `until`, unless it came to a word that
+// it has to wait for the other cores to use first.
+inline fn Kernel.run_core_in_order(
   edit self,
   core: Size,
   until: Tick,
   edit stretch: Stretch,
-  edit laps_left: Int,
-  is_apart: Bool,
 ) -> Int {
   claim never uses Task.interrupt except [Kernel.expire]
   claim never uses Task.renew except [Kernel.expire]
   claim before Kernel.expire(kernel, id, _) { kernel.tasks[id].budget.left == 0 }
-  claim if is_apart { @keeps_undo(old self) }
   claim world_of(old self).runs_to(world_of(self))
 
   proof world.stays(world_of(self))
-  var clock = @cores[core].clock, stopped: Int = until
-  loop {
-    invariant if is_apart { @keeps_undo(old self) }
+  var clock = @cores[core].clock, reached: Int = until
+  while clock < until {
     invariant world_of(old self).runs_to(world_of(self))
 
     clock += @take_switch(core, until - clock)
-    if clock >= until { break }
-    if is_apart and @cores[core].running is none and @cores[core].queue is :tasks(next, _) {
-      @log.save(next, @tasks, @links)
-      @tasks.prefetch(Int(@links[next].behind))
-      @links.items.prefetch(Int(@links[next].behind))
-    }
-
+    if clock == until { break }
     id = @cores[core].running else @dispatch(core) else break
-    if @tasks[id].budget.left > 0 {
-      turn_end = clock + @tasks[id].budget.left
-      clock = @sprint(id, clock, min(until, turn_end), edit laps_left)
-      if clock == until { break }
-    }
 
-    if not take_lap(edit laps_left) {
-      stopped = clock
-      break
-    }
-
-    if @tasks[id].budget.left == 0 {
-      @expire(id, core)
-      if @cores[core].running is none or @tasks[id].budget.left > 0 { continue }
-    }
-
-    if @tasks[id].next_word(@memory, @config.cores) is some(word) {
-      may_use = if is_apart { @memory.claim_word(word, core, clock) } else { clock == stretch.tick }
-      if not may_use {
-        stopped = clock
-        break
-      }
-    }
-
-    if is_apart and @tasks[id].is_about_to_fence(@memory, @config.cores) {
-      stopped = clock
+    // No core gets ahead of a word here, so laps only limit each sprint, and not the core.
+    var laps_left = min_laps
+    clock = @sprint(id, clock, until, edit laps_left)
+    if clock == until { break }
+    if @end_turn_if_due(id, core) { continue }
+    if @tasks[id].next_word(@memory, @config.cores) is not none and clock != stretch.tick {
+      reached = clock
       break
     }
 
     @tick_task(id, core)
     clock += 1
-    if @tasks[id].has_ended() { stretch.last_end = max(stretch.last_end, clock) }
+    if @tasks[id].has_ended() { stretch.note_end(clock) }
   }
 
   @cores[core].clock = clock
-  stopped
+  reached
 }
 
+// Sprints toward a time, as far as the task's slice allows, and returns the time that it reached.
 inline fn Kernel.sprint(
   edit self,
   id: TaskId,
@@ -314,9 +325,20 @@ inline fn Kernel.sprint(
   claim @keeps_undo(old self)
   claim world_of(old self).runs_to(world_of(self))
 
-  reached = @tasks[id].sprint(edit @memory, from, until, edit laps_left)
+  proof world.stays(world_of(self))
+  left = @tasks[id].budget.left
+  if left == 0 { return from }
+  reached = @tasks[id].sprint(edit @memory, from, min(until, from + left), edit laps_left)
   proof one_runs(old self, id, self)
   reached
+}
+
+// Fires the timer if the task's slice has run out. Returns whether that ended its turn, which it
+// doesn't if the task is extended.
+inline fn Kernel.end_turn_if_due(edit self, id: TaskId, core: Size) -> Bool {
+  if @tasks[id].budget.left > 0 { return false }
+  @expire(id, core)
+  @cores[core].running is none or @tasks[id].budget.left > 0
 }
 
 // Counts as much of a core's switch as there's time for, and returns its length.
