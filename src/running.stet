@@ -8,15 +8,26 @@
 //
 // A fence has to find the other core just as it is at that tick. So it always counts as a clash,
 // and in a kernel whose tasks may fence, the cores that run in order do so a tick at a time.
+//
+// These limit how far a core goes ahead while the cores are apart. They only affect speed.
+// - A *stretch* is all that a clash undoes. Each is longer than the last, until one clashes.
+// - A *round* is a part of a stretch that all the cores finish before any goes on, so that none
+//   goes far past an early clash. Each is as long as all those before it.
+// - A *lap* is a jump that a task makes, or a pass of the core's loop. Laps count our effort, where
+//   ticks count the task's. A core that has run many may be spinning on a word that another has yet
+//   to write, so it stops.
+// - A *meeting* brings all the cores up to one time. There's one at the end of each round, and one
+//   wherever a core has run out of laps.
+// - A *stride* is how far the cores try to go from one meeting to the next. Once a core has run out
+//   of laps, it's twice as far as they got last time, so that the others stay near it.
 part of kernel
 
-// These only affect speed. Fewer ticks than min_stretch aren't worth setting the clocks for.
-const min_stretch = 8
-const min_round = 256
+const min_stretch = 8  // Fewer ticks than this aren't worth setting the clocks for.
+const first_ticks_per_task = 1 << 20  // Makes the first stretch worth saving the tasks for.
+const min_round = 256  // In ticks. Stretches close in on a clash until it's this near.
+const max_ticks_in_order = 1 << 16  // The longest that the cores go without trying to run apart.
 const min_laps = 4096
-const laps_per_core = 8
-const max_ticks_in_order = 1 << 16
-const first_ticks_per_task = 1 << 20
+const laps_per_core = 8  // A meeting visits every core, so a larger machine has fewer of them.
 
 data Stretch {
   last_end: Int = 0,  // The time by which the tasks that have ended had done so.
@@ -25,6 +36,7 @@ data Stretch {
 
 fn Stretch.note_end(edit self, time: Int) { @last_end = max(@last_end, time) }
 
+// Two cores have used a word in the wrong order, or one is about to make a fence.
 data Clash {}
 
 // Runs as `advance` does, with each interruption that's due by the end.
@@ -32,8 +44,7 @@ internal fn Kernel.advance_under(edit self, edit strikes: Strikes, ticks: Size) 
   proof world.stays(world_of(self))
   end = @now + ticks
 
-  // Stretches grow from one that's worth saving the tasks for, so a late clash undoes only part of
-  // the run.
+  // Stretches grow gradually, so a late clash undoes only part of the run.
   var ticks_apart = min(first_ticks_per_task * @unfinished.ceil_div(@cores.size), max_stretch)
   var round = min_round, ticks_in_order = min_round
   while end - @now >= min_stretch and @unfinished > 0 {
@@ -98,8 +109,7 @@ fn Kernel.try_apart(
   true
 }
 
-// The cores meet after each round, which is as long as those before it, so that none goes far past
-// an early clash.
+// Runs a stretch round by round. It ends early if the log has grown large.
 fn Kernel.run_apart(
   edit self,
   edit strikes: Strikes,
@@ -140,6 +150,7 @@ fn Kernel.strike_apart(edit self, edit strikes: Strikes, edit stretch: Stretch) 
   }
 }
 
+// Brings one core up to a time, and the others too if it runs out of laps on the way.
 fn Kernel.catch_up(edit self, core: Size, until: Tick, edit stretch: Stretch) fails Clash {
   claim @keeps_undo(old self)
   claim world_of(old self).runs_to(world_of(self))
@@ -147,8 +158,7 @@ fn Kernel.catch_up(edit self, core: Size, until: Tick, edit stretch: Stretch) fa
   if @run_core_apart(core, until, edit stretch) < until { @catch_up_all(until, edit stretch) }
 }
 
-// A core that has run many laps may be spinning on a word that another has yet to write. So the
-// others come up to where it stopped before it goes on.
+// Brings every core up to a time, with as many meetings as that takes.
 fn Kernel.catch_up_all(edit self, until: Tick, edit stretch: Stretch) fails Clash {
   claim @keeps_undo(old self)
   claim world_of(old self).runs_to(world_of(self))
@@ -206,7 +216,6 @@ fn Kernel.run_core_apart(edit self, core: Size, until: Tick, edit stretch: Stret
   reached
 }
 
-// A meeting visits every core, so a larger machine goes longer between them.
 fn Kernel.laps_between_meetings(self) -> Int { min_laps + laps_per_core * @cores.size }
 
 // Saves a task that's about to run, and starts to fetch the one that's behind it.
@@ -236,6 +245,7 @@ inline fn Kernel.strike(edit self, edit strikes: Strikes) -> (TaskId, Size)? {
   migration
 }
 
+// Runs up to a time with the cores in order, stopping all of them for each interruption.
 fn Kernel.advance_in_order(edit self, edit strikes: Strikes, end: Int) {
   claim world_of(old self).runs_to(world_of(self))
 
@@ -294,7 +304,7 @@ inline fn Kernel.run_core_in_order(
     if clock == until { break }
     id = @cores[core].running else @dispatch(core) else break
 
-    // No core gets ahead of a word here, so laps only limit each sprint, and not the core.
+    // A core that spins on a word already waits for the others here, so laps only limit the sprint.
     var laps_left = min_laps
     clock = @sprint(id, clock, until, edit laps_left)
     if clock == until { break }
