@@ -1,6 +1,8 @@
 // The rules, checked at every tick of random runs by a watcher that only sees what a user can.
 import random
 
+import ./src/fixtures { any_policy }
+
 // Has a counter's section next to another, a pop that may leave early, a lock, and a handler with a
 // section of its own. Words 0 to 3 are counters, 4 to 7 are lists, 8 is a lock, and 9 is its count.
 fn busy_program(work: Ticks) -> Frozen<Program> {
@@ -117,10 +119,6 @@ fn Watch.offer(edit self, edit kernel: Kernel, id: TaskId, policy: Policy) {
   }
 
   @given = policy
-}
-
-fn any_policy(edit rng: random.Rng, slice: Ticks) -> Policy {
-  Policy { slice, extension_cap: rng.below(slice), losses_to_qualify: rng.below(3) }
 }
 
 test "the rules hold at every tick, whatever the machine and the interruptions" (seed: u32) {

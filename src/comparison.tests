@@ -1,6 +1,7 @@
 import random
 
 import ./budget { Policy }
+import ./fixtures { any_policy }
 import ./memory { Costs }
 import ./plain { any_noise, below_any, run_plainly }
 
@@ -59,7 +60,7 @@ fn any_config(edit rng: random.Rng) -> Config {
   slice = cores + below_any(edit rng, [20, 200, 1500])
   Config {
     cores,
-    policy: Policy { slice, extension_cap: rng.below(slice), losses_to_qualify: rng.below(3) },
+    policy: any_policy(edit rng, slice),
     costs: Costs { cache_miss, atomic: exchange, signal: below_any(edit rng, [3, 60]), switch },
   }
 }

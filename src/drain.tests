@@ -2,6 +2,7 @@ import random
 
 import ./assembler { Assembler }
 import ./budget { Policy }
+import ./fixtures { straight }
 import ./instruction { Instruction, Ticks }
 import ./kernel { Config, Kernel }
 import ./memory { Costs }
@@ -100,7 +101,7 @@ test "a drain waits for a core's lock that's held" {
   Counter { first: 0, guard: :core_lock(2) }.drain(edit code, :r1, cores: 2)
   code.emit(:halt)
   id = kernel.spawn(code.finish(), core: 0)
-  kernel.spawn(Frozen.of(Program([:work(500), :store(:r0, :r0, 3), :halt])), core: 1)
+  kernel.spawn(straight([:work(500), :store(:r0, :r0, 3)]), core: 1)
   kernel.run(max_ticks: 10_000)
   stats = Report.of(kernel).stats
   expect kernel.task(id).value(:r1) == 12 and kernel.words() == [0, 0, 0, 0]
@@ -119,9 +120,7 @@ test "a drain of too few cores leaves the others' counts, and doesn't fault" {
 }
 
 // Loads word 2, and then runs the rest.
-fn reader(rest: [Instruction]) -> Frozen<Program> {
-  Frozen.of(Program([:load(:r1, :r0, 2)] + rest + [:halt]))
-}
+fn reader(rest: [Instruction]) -> Frozen<Program> { straight([:load(:r1, :r0, 2)] + rest) }
 
 // Core 1 of 2 drains as if there were 3, and then runs the second program. It tries each stride.
 fn after_faulty_drain(first: Frozen<Program>, second: Frozen<Program>) -> Kernel {

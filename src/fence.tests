@@ -1,28 +1,10 @@
-import ./assembler { Assembler }
-import ./instruction { Instruction }
+import ./fixtures { adder, first_commit, sections_of, straight, with_rival }
 import ./kernel { Config, Kernel }
 import ./memory { Costs }
 import ./program { Program }
 import ./report { Report }
 import ./section { Section }
 import ./stats { Retries }
-
-// The README's hand-written task, which adds 5 to its core's word.
-pub fn adder() -> Frozen<Program> {
-  var program = Program([
-    :read_core(:r1),
-    :load(:r2, :r1, 0),
-    :add(:r2, :r2, 5),
-    :store(:r2, :r1, 0),
-    :halt,
-    :jump(0),
-  ])
-
-  program.register(Section { start: 0, commit: 3, retry: 5 })
-  Frozen.of(program)
-}
-
-fn program_of(code: List<Instruction>) -> Frozen<Program> { Frozen.of(Program(code + [:halt])) }
 
 fn two_cores() -> Kernel { Kernel(Config { cores: 2 }, words: [0, 0]) }
 
@@ -60,15 +42,7 @@ test "a fence from outside does nothing after the store, to a waiting task or to
 }
 
 test "a fence fails an extension, and the timer then takes the task off with no second retry" {
-  var code = Assembler(), kernel = Kernel(Config { cores: 1 }, [0])
-  code.restartable((edit section) => {
-    section.emit(:work(1098))
-    section.emit(:store(:r0, :r0, 0))
-  })
-
-  code.emit(:halt)
-  id = kernel.spawn(code.finish(), 0)
-  kernel.spawn(program_of([:work(1_000_000)]), 0)
+  var (kernel, id) = with_rival(sections_of([1099]))
   kernel.advance(5410)
   expect kernel.task(id).budget.debt == 10
   kernel.fence(0)
@@ -76,15 +50,13 @@ test "a fence fails an extension, and the timer then takes the task off with no 
   expect kernel.task(id).state is :waiting
   expect kernel.task(id).stats.retries == Retries { preemption: 2, fence: 1 }
 
-  stride = each(1, 50)  // The plain way to run, and the fast one.
-  while kernel.task(id).stats.commits == 0 and kernel.now < 100_000 { kernel.advance(stride) }
-  task = kernel.task(id)
+  task = first_commit(edit kernel, id)
   expect task.stats.retries == Retries { preemption: 3, fence: 1 }
   expect (task.budget.turns, task.budget.extensions, task.budget.borrowed) == (5, 2, 110)
 }
 
 // Its fence falls in the tick of the adder's store. The core to fence is its argument.
-fn fencer() -> Frozen<Program> { program_of([:work(3), :fence(:r0)]) }
+fn fencer() -> Frozen<Program> { straight([:work(3), :fence(:r0)]) }
 
 fn Kernel.finish(edit self) {
   if each(false, true) { @advance_by_ticks(1000) } else { @advance(1000) }
@@ -132,15 +104,9 @@ test "a task doesn't restart itself, even if its fence is free and a section com
 
 test "a fence finds a task partway through long work, however far that core could run ahead" {
   core = each(0, 1)
-  var code = Assembler(), kernel = two_cores()
-  code.restartable((edit section) => {
-    section.emit(:work(1 << 34))
-    section.emit(:store(:r0, :r0, 0))
-  })
-
-  code.emit(:halt)
-  victim = kernel.spawn(code.finish(), core)
-  kernel.spawn(program_of([:work(1 << 33), :fence(:r0)]), 1 - core, argument: core)
+  var kernel = two_cores()
+  victim = kernel.spawn(sections_of([(1 << 34) + 1]), core)
+  kernel.spawn(straight([:work(1 << 33), :fence(:r0)]), 1 - core, argument: core)
   kernel.run(max_ticks: 1 << 35)
   expect kernel.task(victim).stats.retries == Retries { fence: 1 }
   expect kernel.task(victim).stats.wasted_ticks == (1 << 33) + 1 - core

@@ -1,39 +1,16 @@
 import random
 
 import ./assembler { Assembler, Label }
+import ./fixtures {
+  any_policy, first_commit, free, increment, increment_section, sections_of, unprotected_increment,
+  with_rival, worker,
+}
 import ./instruction { Instruction, Ticks }
 import ./plain { any_noise }
 import ./report { Report }
 import ./stats { Retries }
 
-const free = Costs { cache_miss: 0, atomic: 0, signal: 0, switch: 0 }
-const increment_section = Section { start: 1, commit: 4, retry: 6 }
-
 fn fixed(slice: Ticks) -> Policy { Policy { slice, extension_cap: 0 } }
-
-// Works for `lead` ticks, and then takes four to add 1 to its core's word.
-fn unprotected(lead: Ticks = 1) -> Program {
-  code: List<Instruction> = [
-    :work(lead),
-    :read_core(:r1),
-    :load(:r2, :r1, 0),
-    :add(:r2, :r2, 1),
-    :store(:r2, :r1, 0),
-    :halt,
-    :jump(1),
-    :resume,
-  ]
-
-  Program.new(code, handler: 7)
-}
-
-fn increment(lead: Ticks = 1) -> Frozen<Program> {
-  var program = unprotected(lead)
-  program.register(increment_section)
-  Frozen.of(program)
-}
-
-fn worker(ticks: Ticks) -> Frozen<Program> { Frozen.of(Program.new([:work(ticks), :halt])) }
 
 // Runs on, and returns how long each task has now run.
 fn Kernel.ticks_after(edit self, ticks: Size) -> List<Int> {
@@ -170,7 +147,7 @@ test "a long queue can be spread over the cores in good time" {
 // It would run out of time if any of these looked through the tasks or a queue.
 test "any interruption is quick, however many tasks there are" {
   var rng = random.new(1), kernel = Kernel(Config { cores: 4, costs: free }, [])
-  program = worker(1_000_000)
+  program = worker()
   ids = List.filled_by(200_000, _ => kernel.spawn(program, rng.below(4)))
   for _ in 0..400_000 {
     kernel.advance(1)
@@ -189,7 +166,7 @@ test "any interruption is quick, however many tasks there are" {
 
 test "a section protects only the task that registered it" {
   var kernel = Kernel(Config { cores: 1, costs: free }, [0])
-  program = Frozen.of(unprotected())
+  program = Frozen.of(unprotected_increment())
   ids = [kernel.spawn(program, 0), kernel.spawn(program, 0)]
   registrant = each(0, 1)
   kernel.register(ids[registrant], increment_section)
@@ -201,7 +178,7 @@ test "a section protects only the task that registered it" {
 
 test "a task can't register a section that it's partway through, even from its handler" {
   var kernel = Kernel(Config { cores: 1 }, [0])
-  id = kernel.spawn(Frozen.of(unprotected()), 0)
+  id = kernel.spawn(Frozen.of(unprotected_increment()), 0)
   kernel.advance(3)
   if each(false, true) {
     kernel.signal(id)
@@ -226,7 +203,7 @@ fn repeater(lead: Ticks, length: Ticks) -> Frozen<Program> {
 fn turn_lengths(program: Frozen<Program>, policy: Policy, turns: Size) -> (List<Int>, Task) {
   var kernel = Kernel(Config { cores: 1, policy, costs: free }, [0]), lengths = List<Int>()
   id = kernel.spawn(program, 0)
-  kernel.spawn(worker(1_000_000), 0)
+  kernel.spawn(worker(), 0)
   var length = 0
   while lengths.size < turns {
     kernel.advance(1)
@@ -259,7 +236,7 @@ test "a task that the cap doesn't save is restarted, and still repays" {
 
 // Runs a section of `length` one-tick instructions as often as its argument says. A retry takes one
 // more tick, to jump back.
-fn long_section(lead: Ticks, length: Ticks) -> Frozen<Program> {
+fn store_loop(lead: Ticks, length: Ticks) -> Frozen<Program> {
   var code = Assembler()
   code.repeat(:r0, (edit round) => {
     round.emit(:work(lead))
@@ -272,18 +249,17 @@ fn long_section(lead: Ticks, length: Ticks) -> Frozen<Program> {
   code.finish()
 }
 
-fn any_policy(edit rng: random.Rng) -> Policy {
-  slice = 2 + rng.below(20)
-  Policy { slice, extension_cap: rng.below(slice), losses_to_qualify: rng.below(4) }
+fn any_short_policy(edit rng: random.Rng) -> Policy {
+  any_policy(edit rng, slice: 2 + rng.below(20), max_losses: 3)
 }
 
 test "a section that's shorter than a slice gets through once the noise stops" (seed: u32) {
   var rng = random.new(seed)
-  policy = any_policy(edit rng)
+  policy = any_short_policy(edit rng)
   var kernel = Kernel(Config { cores: 1, policy, costs: Costs { signal: 3, switch: 1 } }, [0])
   length = if rng.chance(0.5) { policy.slice - 1 } else { 1 + rng.below(policy.slice - 1) }
-  id = kernel.spawn(long_section(1 + rng.below(30), length), 0, argument: 20)
-  kernel.spawn(worker(1_000_000), 0)
+  id = kernel.spawn(store_loop(1 + rng.below(30), length), 0, argument: 20)
+  kernel.spawn(worker(), 0)
   Noise { seed, preempt_every: 20, signal_every: 20 }.run(edit kernel, rng.below(500)) catch _ {}
   kernel.advance(20_000)
   expect kernel.task(id).state is :halted
@@ -324,14 +300,14 @@ fn Kernel.expect_commit(edit self, id: TaskId, turns_allowed: Int) {
 
 test "a section that fits in a slice and the cap gets through once the noise stops" (seed: u32) {
   var rng = random.new(seed)
-  policy = any_policy(edit rng)
+  policy = any_short_policy(edit rng)
   longest = policy.slice + policy.extension_cap
   ticks = if rng.chance(0.5) { longest } else { 2 + rng.below(longest - 1) }
   costs = Costs { cache_miss: rng.below(4), signal: rng.below(4), switch: rng.below(3) }
   cores = 1 + rng.below(3)
   var kernel = Kernel(Config { cores, policy, costs }, [0])
   id = kernel.spawn(any_section_taking(ticks, edit rng), 0, argument: 1_000_000)
-  for rival in 0..2 * cores { kernel.spawn(worker(1_000_000), rival % cores) }
+  for rival in 0..2 * cores { kernel.spawn(worker(), rival % cores) }
 
   // It has to finish what it was doing, become a repeated loser, and get past a failed extension.
   turns_allowed = (30 + 10) / policy.slice + policy.losses_to_qualify + 6
@@ -346,14 +322,14 @@ test "a section that fits in its task's last policy gets through, whatever came 
   seed: u32,
 ) {
   var rng = random.new(seed)
-  policy = any_policy(edit rng)
-  var kernel = Kernel(Config { cores: 1, policy: any_policy(edit rng), costs: free }, [0])
+  policy = any_short_policy(edit rng)
+  var kernel = Kernel(Config { cores: 1, policy: any_short_policy(edit rng), costs: free }, [0])
   program = any_section_taking(policy.slice + policy.extension_cap, edit rng)
   id = kernel.spawn(program, 0, argument: 1_000_000)
-  kernel.spawn(worker(1_000_000), 0)
+  kernel.spawn(worker(), 0)
   turns_allowed = (30 + 10) / policy.slice + policy.losses_to_qualify + 6
   for _ in 0..10 {
-    kernel.set_policy(id, any_policy(edit rng)) catch _ {}
+    kernel.set_policy(id, any_short_policy(edit rng)) catch _ {}
     any_noise(edit rng).run(edit kernel, rng.below(300)) catch _ {}
     kernel.set_policy(id, policy) catch _ { continue }
     kernel.expect_commit(id, turns_allowed)
@@ -363,50 +339,17 @@ test "a section that fits in its task's last policy gets through, whatever came 
 test "a section that needs its extension commits, even once an extension has failed" {
   policy = Policy { slice: 10, extension_cap: 5 }
   var kernel = Kernel(Config { cores: 1, policy, costs: free }, [0])
-  id = kernel.spawn(long_section(lead: 1, length: 12), 0, argument: 1)
-  kernel.spawn(worker(1_000_000), 0)
+  id = kernel.spawn(store_loop(lead: 1, length: 12), 0, argument: 1)
+  kernel.spawn(worker(), 0)
   kernel.advance(45)  // It's halfway through its third turn, the first that can be extended.
   if each(false, true) { kernel.signal(id) }
   kernel.advance(10_000)
   expect kernel.task(id).stats.commits == 1
 }
 
-// Runs sections of these lengths back to back, and halts. Each is some work and a store.
-fn sections_of(lengths: [Ticks]) -> Frozen<Program> {
-  var code = Assembler()
-  for length in lengths {
-    code.restartable((edit section) => {
-      section.emit(:work(length - 1))
-      section.emit(:store(:r0, :r0, 0))
-    })
-  }
-
-  code.emit(:halt)
-  code.finish()
-}
-
-// The task shares core 0 with one that only works.
-fn with_rival(program: Frozen<Program>, config: Config = Config { cores: 1 }) -> (Kernel, TaskId) {
-  var kernel = Kernel(config, [0])
-  id = kernel.spawn(program, 0)
-  kernel.spawn(worker(1_000_000_000), 0)
-  (kernel, id)
-}
-
-// Returns the task as it is after its first commit, and before its next turn.
-fn Kernel.first_commit(edit self, id: TaskId) -> Task {
-  stride = each(1, 50)  // The plain way to run, and the fast one.
-  while @task(id).stats.commits == 0 {
-    expect @now < 100_000
-    @advance(stride)
-  }
-
-  @task(id)
-}
-
 test "left alone, a section that needs an extension commits in its third turn" {
   var (kernel, id) = with_rival(sections_of([1050]))
-  budget = kernel.first_commit(id).budget
+  budget = first_commit(edit kernel, id).budget
   expect (budget.turns, budget.extensions, budget.borrowed) == (3, 1, 51)
 }
 
@@ -414,7 +357,7 @@ test "after one signal, it commits in its fifth" {
   var (kernel, id) = with_rival(sections_of([1050]))
   kernel.advance(4900)
   kernel.signal(id)
-  task = kernel.first_commit(id)
+  task = first_commit(edit kernel, id)
   expect task.stats.retries == Retries { preemption: 3, signal: 1 }
   expect (task.budget.turns, task.budget.extensions, task.budget.borrowed) == (5, 2, 102)
   kernel.advance(1_000_000)
@@ -426,7 +369,7 @@ test "a section that needs the whole cap commits after a preemption in its exten
   kernel.advance(5410)
   expect kernel.task(id).budget.debt == 10
   kernel.preempt(id)
-  task = kernel.first_commit(id)
+  task = first_commit(edit kernel, id)
   expect task.stats.retries == Retries { preemption: 4 }
   expect (task.budget.turns, task.budget.extensions, task.budget.borrowed) == (5, 2, 110)
 }
@@ -556,7 +499,7 @@ test "sections that each fit and retry from their own start all commit once the 
   seed: u32,
 ) {
   var rng = random.new(seed)
-  (policy, sections) = (any_policy(edit rng), 2 + rng.below(6))
+  (policy, sections) = (any_short_policy(edit rng), 2 + rng.below(6))
   program = any_row(sections, longest: policy.slice + policy.extension_cap, edit rng)
   costs = Costs { signal: rng.below(4), switch: rng.below(3) }
   var (kernel, id) = with_rival(program, Config { cores: 1, policy, costs })
@@ -594,7 +537,7 @@ test "a failed extension follows its task to another core" {
 // With its core to itself, the task goes on to the turn that repays, and so does its attempt.
 test "an extension can still fail during the turn that repays it" {
   var kernel = Kernel(eager, [0])
-  id = kernel.spawn(long_section(lead: 1, length: 30), 0, argument: 1)
+  id = kernel.spawn(store_loop(lead: 1, length: 30), 0, argument: 1)
   rival = kernel.spawn(worker(1000), 0)
   kernel.advance(12)
   kernel.migrate(rival, 1)

@@ -1,6 +1,7 @@
 import random
 
 import ./budget { Policy }
+import ./fixtures { free }
 import ./kernel { Config, StillRunning }
 import ./memory { Costs }
 import ./noise { Noise }
@@ -9,8 +10,6 @@ import ./program { Program }
 import ./report { Report }
 
 // Two cores have their data in words 0 and 1, and their locks in 2 and 3. The nodes are 4 to 6.
-
-const free = Costs { cache_miss: 0, atomic: 0, signal: 0, switch: 0, fence: 0 }
 
 // Three tasks that each do the operation once, and again in their handler if no lock forbids it.
 fn small_world(

@@ -1,7 +1,7 @@
 // Giving one task a policy of its own.
 import ./assembler { Assembler }
 import ./budget { Policy }
-import ./fence { adder }
+import ./fixtures { adder, worker }
 import ./kernel { Config, CoreCount, Kernel, TaskId }
 import ./noise { Noise }
 import ./per_core { Counter, Guard }
@@ -11,8 +11,6 @@ import ./stats { Retries }
 
 const short = Policy { slice: 200, extension_cap: 20, losses_to_qualify: 2 }
 const generous = Policy { slice: 1000, extension_cap: 300, losses_to_qualify: 2 }
-
-fn worker() -> Frozen<Program> { Frozen.of(Program([:work(1_000_000), :halt])) }
 
 // They share one core, and one program.
 fn workers(count: Size) -> (Kernel, List<TaskId>) {
@@ -122,7 +120,7 @@ test "tasks with different policies lose no count under noise, with any guard" {
 }
 
 // The task shares its core with a worker, and takes 1,250 ticks from its retry through its commit.
-fn long_section(cores: CoreCount = 1) -> (Kernel, TaskId) {
+fn needing_larger_cap(cores: CoreCount = 1) -> (Kernel, TaskId) {
   var kernel = Kernel(Config { cores }, [0])
   program = Program([:work(1248), :store(:r0, :r0, 0), :work(1_000_000), :halt, :jump(0)])
   id = kernel.spawn(Frozen.of(program), 0)
@@ -132,8 +130,8 @@ fn long_section(cores: CoreCount = 1) -> (Kernel, TaskId) {
 }
 
 // Under the generous policy, its third turn begins at 4,400, and is extended from 5,400 to 5,650.
-fn long_section_at(time: Size, cores: CoreCount = 1) -> (Kernel, TaskId) {
-  var (kernel, id) = long_section(cores)
+fn generous_at(time: Size, cores: CoreCount = 1) -> (Kernel, TaskId) {
+  var (kernel, id) = needing_larger_cap(cores)
   kernel.set_policy(id, generous)
   kernel.advance(time)
   (kernel, id)
@@ -147,11 +145,11 @@ fn Kernel.next_turn(edit self, id: TaskId) -> Int {
 }
 
 test "a long section commits only once it's given a larger cap" {
-  var (starved, loser) = long_section()
+  var (starved, loser) = needing_larger_cap()
   starved.advance(100_000)
   expect starved.task(loser).stats.commits == 0
 
-  var (kernel, id) = long_section_at(5649)
+  var (kernel, id) = generous_at(5649)
   expect kernel.task(id).stats.commits == 0
   kernel.advance(1)
   task = kernel.task(id)
@@ -160,14 +158,14 @@ test "a long section commits only once it's given a larger cap" {
 }
 
 test "a larger cap waits for the next turn" {
-  var (kernel, id) = long_section()
+  var (kernel, id) = needing_larger_cap()
   kernel.advance(each(5000, 5450))
   kernel.set_policy(id, generous)
   expect kernel.next_turn(id) == 900 and kernel.task(id).stats.commits == 0
 }
 
 test "the losses that a task already has count under its new policy" {
-  var (kernel, id) = long_section()
+  var (kernel, id) = needing_larger_cap()
   kernel.advance(4000)
   losses_to_qualify = each(2, 3)
   kernel.set_policy(id, Policy { ..generous, losses_to_qualify })
@@ -176,14 +174,14 @@ test "the losses that a task already has count under its new policy" {
 }
 
 test "a turn is extended on the terms that it began with, and the new slice repays it all" {
-  var (kernel, id) = long_section_at(each(4401, 5400, 5500, 5650, 6000))
+  var (kernel, id) = generous_at(each(4401, 5400, 5500, 5650, 6000))
   kernel.set_policy(id, Policy { slice: 301, extension_cap: 0, losses_to_qualify: 9 })
   expect kernel.next_turn(id) == 301 - 250 and kernel.task(id).stats.commits == 1
   expect kernel.next_turn(id) == 301
 }
 
 test "a slice that can't repay what's owed is refused until the next turn has begun" {
-  var (kernel, id) = long_section_at(each(5650, 6000))
+  var (kernel, id) = generous_at(each(5650, 6000))
   before = copy kernel
   policy = Policy { ..short, slice: each(200, 250) }
   expect kernel.set_policy(id, policy) fails :cannot_repay(250)
@@ -194,13 +192,13 @@ test "a slice that can't repay what's owed is refused until the next turn has be
 }
 
 test "a slice that leaves the next turn one tick will do" {
-  var (kernel, id) = long_section_at(each(5650, 6000))
+  var (kernel, id) = generous_at(each(5650, 6000))
   kernel.set_policy(id, Policy { ..short, slice: 251 })
   expect kernel.next_turn(id) == 1
 }
 
 test "a slice that could cut an extension short is refused" {
-  var (kernel, id) = long_section_at(each(5400, 5401, 5649))
+  var (kernel, id) = generous_at(each(5400, 5401, 5649))
   before = copy kernel
   expect kernel.set_policy(id, Policy { ..short, slice: each(200, 300) }) fails :cannot_repay(300)
   expect kernel == before
@@ -208,7 +206,7 @@ test "a slice that could cut an extension short is refused" {
 
 test "a task that's left alone on its core has no extension to cut short" {
   (time, debt) = each((5400, 0), (5450, 50))
-  var (kernel, id) = long_section_at(time, cores: 2)
+  var (kernel, id) = generous_at(time, cores: 2)
   kernel.migrate(TaskId.at(kernel.tasks, 1), 1)
   kernel.set_policy(id, short)
   expect kernel.next_turn(id) == 200 - debt
@@ -217,7 +215,7 @@ test "a task that's left alone on its core has no extension to cut short" {
 }
 
 test "an extension that has yet to begin borrows no more than the new slice can repay" {
-  var (kernel, id) = long_section_at(each(4401, 5399))
+  var (kernel, id) = generous_at(each(4401, 5399))
   kernel.set_policy(id, short)
   kernel.advance_to(5500)
   if each(false, true) { kernel.set_policy(id, short) }
@@ -226,10 +224,10 @@ test "an extension that has yet to begin borrows no more than the new slice can 
 }
 
 test "a short slice that's taken back doesn't limit the extension" {
-  var (kernel, id) = long_section_at(5000)
+  var (kernel, id) = generous_at(5000)
   kernel.set_policy(id, short)
   kernel.advance_to(each(5000, 5599))
   kernel.set_policy(id, generous)
   kernel.advance_to(10_000)
-  expect kernel == long_section_at(10_000).0
+  expect kernel == generous_at(10_000).0
 }

@@ -1,7 +1,8 @@
+import ./fixtures { increment }
 import ./instruction { Instruction }
 
-fn started(program: Program, core: Size = 0, argument: Int = 0) -> Task {
-  var task = Task.new(Frozen.of(program), core, argument, Policy {})
+fn started(program: Frozen<Program>, core: Size = 0, argument: Int = 0) -> Task {
+  var task = Task.new(program, core, argument, Policy {})
   task.dispatch(task.core)
   task
 }
@@ -11,7 +12,7 @@ fn Task.finish(edit self, edit memory: Memory) {
 }
 
 fn finished(code: List<Instruction>, edit memory: Memory, core: Size = 0) -> Task {
-  var task = started(Program.new(code), core)
+  var task = started(Frozen.of(Program(code)), core)
   task.finish(edit memory)
   task
 }
@@ -31,7 +32,7 @@ test "a task loops, loads, stores and exchanges" {
     :halt,
   ]
 
-  var memory = Memory([4, 5]), task = started(Program.new(code), core: 2, argument: 3)
+  var memory = Memory([4, 5]), task = started(Frozen.of(Program(code)), core: 2, argument: 3)
   task.finish(edit memory)
   expect memory.words == [7, 35] and task.value(:r3) == 4 and task.state == :halted
   expect task.stats.commits == 0
@@ -65,30 +66,11 @@ test "only a section's last store is a commit" {
   store = Instruction.store(:r0, :r0, 0)
   var program = Program.new([store, store, store, :halt])
   program.register(Section { start: 0, commit: 1, retry: 3 })
-  var memory = Memory([0]), task = started(program)
+  var memory = Memory([0]), task = started(Frozen.of(program))
   for commits in [0, 1, 1, 1] {
     task.advance(edit memory, 1)
     expect task.stats.commits == commits
   }
-}
-
-// Adds 1 to its core's word in the section from 1 to 4. The handler, at 7, clobbers a register.
-fn increment(handler: Address? = 7) -> Program {
-  code: List<Instruction> = [
-    :work(1),
-    :read_core(:r1),
-    :load(:r2, :r1, 0),
-    :add(:r2, :r2, 1),
-    :store(:r2, :r1, 0),
-    :halt,
-    :jump(1),
-    :set(:r0, -1),
-    :resume,
-  ]
-
-  var program = Program.new(code, handler)
-  program.register(Section { start: 1, commit: 4, retry: 6 })
-  program
 }
 
 fn Task.advance(edit self, edit memory: Memory, ticks: Int) {

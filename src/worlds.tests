@@ -3,7 +3,8 @@ import random
 
 import ./assembler { Assembler }
 import ./budget { Policy }
-import ./instruction { Instruction, Register }
+import ./fixtures { any_policy }
+import ./instruction { Instruction, Register, Ticks }
 import ./kernel { Config, CoreCount, Kernel, TaskId }
 import ./memory { Costs }
 import ./noise { Noise }
@@ -175,13 +176,10 @@ fn any_program(edit rng: random.Rng, cores: CoreCount, reach: F64) -> Frozen<Pro
   Frozen.of(program)
 }
 
-fn any_policy(edit rng: random.Rng) -> Policy {
-  slice = 1 + below_any(edit rng, [8, 60, 1000])
-  Policy { slice, extension_cap: rng.below(slice), losses_to_qualify: rng.below(3) }
-}
+fn any_slice(edit rng: random.Rng) -> Ticks { 1 + below_any(edit rng, [8, 60, 1000]) }
 
 fn any_kernel(edit rng: random.Rng, reach: F64) -> Kernel {
-  policy = any_policy(edit rng)
+  policy = any_policy(edit rng, any_slice(edit rng))
   costs = Costs {
     cache_miss: below_any(edit rng, [2, 50]),
     atomic: below_any(edit rng, [2, 30]),
@@ -231,7 +229,10 @@ fn give_policies(edit kernel: Kernel, seed: Int) {
   var rng = random.new(seed)
   for at in 0..kernel.tasks.size {
     if rng.chance(0.5) { continue }
-    kernel.set_policy(TaskId.at(kernel.tasks, at), any_policy(edit rng)) catch _ {}
+    kernel.set_policy(
+      TaskId.at(kernel.tasks, at),
+      any_policy(edit rng, any_slice(edit rng)),
+    ) catch _ {}
   }
 }
 
