@@ -1,7 +1,6 @@
+import ./fixtures { counting_loop, emit_counting_loop, store }
 import ./kernel { Config, Kernel, StillRunning }
 import ./per_core { Counter }
-
-const store: Instruction = :store(:r1, :r2, 0)
 
 test "labels become addresses, and a section gets a jump back to its start" {
   var code = Assembler()
@@ -53,23 +52,16 @@ test "a section that's empty or too long is refused" {
   if length > 0 { expect code.finish(max_length: length) succeeds }
 }
 
-// One task repeats an increment this many times.
-fn repeating(count: Int) -> Kernel {
-  var code = Assembler(), kernel = Kernel(Config { cores: 1 }, [0])
-  code.repeat(:r0, (edit body) => Counter { first: 0 }.increment(edit body))
-  code.emit(:halt)
-  kernel.spawn(code.finish(), 0, argument: count)
-  kernel
-}
-
 test "a repeat with a count of 0 skips its body" {
-  var kernel = repeating(0)
+  var kernel = Kernel(Config { cores: 1 }, [0])
+  kernel.spawn(counting_loop(), 0, argument: 0)
   kernel.run(max_ticks: 10_000)
   expect kernel.now == 2 and kernel.words() == [0]
 }
 
 test "a repeat with a negative count is endless" {
-  var kernel = repeating(-1)
+  var kernel = Kernel(Config { cores: 1 }, [0])
+  kernel.spawn(counting_loop(), 0, argument: -1)
   expect kernel.run(max_ticks: 10_000) fails StillRunning { tasks: 1 }
   expect kernel.words() == [1666]
 }
@@ -86,7 +78,7 @@ fn assemble(parts: [Part]) -> Frozen<Program> {
       :loop_of_ten => {
         code.place(start)
         code.emit(:set(:r0, 10))
-        code.repeat(:r0, (edit body) => counter.increment(edit body))
+        emit_counting_loop(counter, edit code)
       }
       :halt => code.emit(:halt)
       :handler => code.on_signal((edit body) => counter.increment(edit body))

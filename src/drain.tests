@@ -2,7 +2,7 @@ import random
 
 import ./assembler { Assembler }
 import ./budget { Policy }
-import ./fixtures { straight }
+import ./fixtures { counting_loop, guards, straight }
 import ./instruction { Instruction, Ticks }
 import ./kernel { Config, Kernel }
 import ./memory { Costs }
@@ -14,8 +14,6 @@ import ./report { Report }
 import ./stats { Retries }
 
 // Four cores count in words 0 to 3, and have their locks in 4 to 7.
-const guards = [Guard.restart, :core_lock(4), :shared_lock(4)]
-
 fn kernel_with(counts: [Int]) -> Kernel { Kernel(Config { cores: 4 }, counts + [0, 0, 0, 0]) }
 
 // Adds to its argument.
@@ -26,15 +24,8 @@ fn drainer(counter: Counter) -> Frozen<Program> {
   code.finish()
 }
 
-fn incrementer(counter: Counter) -> Frozen<Program> {
-  var code = Assembler()
-  code.repeat(:r0, (edit body) => counter.increment(edit body))
-  code.emit(:halt)
-  code.finish()
-}
-
 test "a drain adds each count to its register, and fences only the cores that had one" {
-  guard = each(guards)
+  guard = each(guards(locks: 4))
   var kernel = kernel_with(if guard is :shared_lock(_) { [13, 0, 0, 0] } else { [7, 0, 5, 1] })
   id = kernel.spawn(drainer(Counter { first: 0, guard }), core: 0, argument: 100)
   kernel.run(max_ticks: 1000)
@@ -61,7 +52,7 @@ test "a drain under the shared lock leaves the words after its one alone" {
 }
 
 test "a drain that would overflow faults, leaves that count, and holds no lock" {
-  guard = each(guards)
+  guard = each(guards(locks: 4))
   counter = Counter { first: 0, guard }
   (sign, edge) = each((1, Int.max_value()), (-1, Int.min_value()))
   is_shared = guard is :shared_lock(_)
@@ -80,7 +71,7 @@ test "a drain restarts an increment on a core that has a count, and not on one t
   count = each(0, 7)
   counter = Counter { first: 0 }
   var kernel = kernel_with([count, 0, 0, 0])
-  victim = kernel.spawn(incrementer(counter), core: 0, argument: 1)
+  victim = kernel.spawn(counting_loop(counter), core: 0, argument: 1)
   kernel.advance(2)
   id = kernel.spawn(drainer(counter), core: 1)  // It takes after the increment has read its word.
   kernel.run(max_ticks: 1000)
@@ -152,7 +143,7 @@ test "a drain that faults leaves the others' stores in order, however the kernel
 
 test "two tasks drain while sixteen count, and nothing is lost" {
   set_time_limit(120s)
-  counter = Counter { first: 0, guard: each(guards) }
+  counter = Counter { first: 0, guard: each(guards(locks: 4)) }
   var code = Assembler(), kernel = kernel_with([0, 0, 0, 0])
   code.repeat(:r0, (edit body) => {
     counter.drain(edit body, :r1, cores: 4)
@@ -161,7 +152,7 @@ test "two tasks drain while sixteen count, and nothing is lost" {
 
   code.emit(:halt)
   for task in 0..16 {
-    kernel.spawn(incrementer(counter), task % 4, argument: 10_000)
+    kernel.spawn(counting_loop(counter), task % 4, argument: 10_000)
   }
 
   drainers = List.filled_by(2, core => kernel.spawn(code.finish(), core, argument: 100))

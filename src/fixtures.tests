@@ -6,11 +6,17 @@ import ./budget { Policy }
 import ./instruction { Address, Instruction, Ticks }
 import ./kernel { Config, Kernel, TaskId }
 import ./memory { Costs }
+import ./per_core { Counter, Guard }
 import ./program { Program }
 import ./section { Section }
 import ./task { Task }
 
 pub const free = Costs { cache_miss: 0, atomic: 0, signal: 0, switch: 0, fence: 0 }
+
+pub const store = Instruction.store(:r0, :r0, 0)
+
+// One of each kind, with any locks starting at this word.
+pub fn guards(locks: Size) -> [Guard; 3] { [:restart, :core_lock(locks), :shared_lock(locks)] }
 
 // Has any cap that the slice allows, and needs up to `max_losses` to earn an extension.
 pub fn any_policy(edit rng: random.Rng, slice: Ticks, max_losses: Size = 2) -> Policy {
@@ -21,6 +27,19 @@ pub fn any_policy(edit rng: random.Rng, slice: Ticks, max_losses: Size = 2) -> P
 pub fn straight(code: [Instruction]) -> Frozen<Program> { Frozen.of(Program(code + [:halt])) }
 
 pub fn worker(ticks: Ticks = 1_000_000) -> Frozen<Program> { straight([:work(ticks)]) }
+
+// Increments as often as its argument says.
+pub fn emit_counting_loop(counter: Counter, edit code: Assembler) {
+  code.repeat(:r0, (edit body) => counter.increment(edit body))
+}
+
+// Does just that, and halts.
+pub fn counting_loop(counter: Counter = Counter { first: 0 }) -> Frozen<Program> {
+  var code = Assembler()
+  emit_counting_loop(counter, edit code)
+  code.emit(:halt)
+  code.finish()
+}
 
 pub const increment_section = Section { start: 1, commit: 4, retry: 6 }
 
@@ -69,7 +88,7 @@ pub fn sections_of(lengths: [Ticks]) -> Frozen<Program> {
   for length in lengths {
     code.restartable((edit section) => {
       section.emit(:work(length - 1))
-      section.emit(:store(:r0, :r0, 0))
+      section.emit(store)
     })
   }
 

@@ -2,8 +2,8 @@ import random
 
 import ./assembler { Assembler, Label }
 import ./fixtures {
-  any_policy, first_commit, free, increment, increment_section, sections_of, unprotected_increment,
-  with_rival, worker,
+  any_policy, first_commit, free, increment, increment_section, sections_of, store,
+  unprotected_increment, with_rival, worker,
 }
 import ./instruction { Instruction, Ticks }
 import ./plain { any_noise }
@@ -191,7 +191,6 @@ test "a task can't register a section that it's partway through, even from its h
 
 // Forever works for `lead` ticks, and then runs two sections, of `length` ticks and of one.
 fn repeater(lead: Ticks, length: Ticks) -> Frozen<Program> {
-  store = Instruction.store(:r0, :r0, 0)
   var program = Program.new([:work(lead), :work(length - 1), store, store, :jump(0)])
   program.register(Section { start: 1, commit: 2, retry: 0 })
   program.register(Section { start: 3, commit: 3, retry: 4 })
@@ -405,7 +404,6 @@ fn Kernel.borrowed_before(edit self, id: TaskId, turn: Int) -> Int {
 }
 
 test "an extension that's left by a jump hasn't failed, though the next section is restarted" {
-  store = Instruction.store(:r0, :r0, 0)
   var program = Program([:work(11), :jump(3), store, :work(30), store, :halt, :jump(3)])
   program.register(Section { start: 0, commit: 2, retry: 6 })
   program.register(Section { start: 3, commit: 4, retry: 6 })
@@ -417,7 +415,6 @@ test "an extension that's left by a jump hasn't failed, though the next section 
 // gap, each extension ends at the jump, and the timer then restarts the task.
 test "a retry that has to jump out of another section can starve" {
   has_gap = each(false, true)
-  store = Instruction.store(:r0, :r0, 0)
   jump = Instruction.jump(if has_gap { 3 } else { 4 })
   var program = Program([:work(10), jump, store, :work(1), store, :halt, :jump(0)])
   program.register(Section { start: 0, commit: 2, retry: 6 })
@@ -430,7 +427,6 @@ test "a retry that has to jump out of another section can starve" {
 // Has sections at 0 and 3, with a tick of work between. The first one's retry backs off, and the
 // second one's jumps straight to the given address.
 fn two_sections(second_retries_from: Size) -> Frozen<Program> {
-  store = Instruction.store(:r0, :r0, 0)
   main: List<Instruction> = [:work(919), store, :work(1), :work(169), store, :halt]
   var program = Program(main + [:work(50), :jump(0), :jump(second_retries_from)])
   program.register(Section { start: 0, commit: 1, retry: 6 })

@@ -1,10 +1,9 @@
 import random
 
-import ./assembler { Assembler }
 import ./budget { Policy }
+import ./fixtures { counting_loop }
 import ./kernel { Config }
 import ./memory { Costs }
-import ./per_core { Counter }
 import ./plain { below_any }
 import ./program { Program }
 import ./report { Report }
@@ -15,10 +14,8 @@ fn spinner() -> Frozen<Program> { Frozen.of(Program([:jump(0)])) }
 
 // There is only one task, so the timer never interrupts it.
 fn report_under(noise: Noise, max_ticks: Size = 1_000_000, cores: Size = 2) -> Report {
-  var code = Assembler(), kernel = Kernel(Config { cores }, [0, 0])
-  code.repeat(:r0, (edit body) => Counter { first: 0 }.increment(edit body))
-  code.emit(:halt)
-  kernel.spawn(code.finish(), 0, argument: 2000)
+  var kernel = Kernel(Config { cores }, [0, 0])
+  kernel.spawn(counting_loop(), 0, argument: 2000)
   noise.run(edit kernel, max_ticks)
   Report.of(kernel)
 }

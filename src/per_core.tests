@@ -1,7 +1,7 @@
 import random
 
 import ./budget { Policy }
-import ./fixtures { free }
+import ./fixtures { emit_counting_loop, free, guards }
 import ./kernel { Config, StillRunning }
 import ./memory { Costs }
 import ./noise { Noise }
@@ -71,7 +71,7 @@ fn bad_counts(guard: Guard, is_registered: Bool, interruptions: Int) -> Int {
 
 test "no two interruptions lose or repeat a count that's being drained, under any guard" {
   set_time_limit(120s)
-  guard = each(Guard.restart, Guard.core_lock(2), Guard.shared_lock(2))
+  guard = each(guards(locks: 2))
   counter = Counter { first: 0, guard }
   var code = Assembler()
   counter.increment(edit code)
@@ -128,13 +128,13 @@ test "the locks keep both safe from any two interruptions" {
 }
 
 test "no two interruptions harm a list whose tasks never test a pop, under any guard" {
-  guard = each(Guard.restart, Guard.core_lock(2), Guard.shared_lock(2))
+  guard = each(guards(locks: 2))
   expect bad_lists(guard, is_registered: true, interruptions: 2, tests_pops: false) == 0
 }
 
 test "no two interruptions harm a list whose tasks steal, under any guard" {
   set_time_limit(120s)
-  guard = each(Guard.restart, Guard.core_lock(2), Guard.shared_lock(2))
+  guard = each(guards(locks: 2))
   expect bad_lists(guard, is_registered: true, interruptions: 2, steals: true) == 0
 }
 
@@ -202,7 +202,7 @@ fn keeps_data_in_a_crowd(guard: Guard, is_registered: Bool, seed: Int) -> Bool {
 
 test "a crowd that writes in its nodes never shares or loses one, under any guard" (seed: u32) {
   set_time_limit(120s)
-  guard = [Guard.restart, :core_lock(16), :shared_lock(16)][seed % 3]
+  guard = guards(locks: 16)[seed % 3]
   expect keeps_data_in_a_crowd(guard, is_registered: true, seed)
 }
 
@@ -242,7 +242,7 @@ test "a core can pop the node that it was stocked with, under a shared lock too"
 test "under any guard, the host sees just the data that the tasks do" (seed: u32) {
   var rng = random.new(seed)
   cores = 1 + rng.below(4)
-  guard = [Guard.restart, :core_lock(8), :shared_lock(8)][rng.below(3)]
+  guard = guards(locks: 8)[rng.below(3)]
   (list, counter) = (FreeList { first: 0, guard }, Counter { first: 4, guard })
   var words = List.filled_by(20, _ => 1 + rng.below(19))
   for first in [0, 4, 8] {
@@ -268,11 +268,11 @@ test "under any guard, the host sees just the data that the tasks do" (seed: u32
 }
 
 test "a push of 0 leaves the counter in word 0 and the list alone" {
-  guard = each(Guard.restart, Guard.core_lock(8), Guard.shared_lock(8))
+  guard = each(guards(locks: 8))
   (counter, list) = (Counter { first: 0, guard }, FreeList { first: 2, guard })
   var code = Assembler(), words = List.filled(if guard is :restart { 8 } else { 10 }, 0)
   for node in [4, 5] { list.stock(edit words, core: 0, node) }
-  code.repeat(:r0, (edit body) => counter.increment(edit body))
+  emit_counting_loop(counter, edit code)
   list.push(edit code, :r1)
   code.emit(:halt)
 
@@ -285,7 +285,7 @@ test "a push of 0 leaves the counter in word 0 and the list alone" {
 }
 
 test "sixteen tasks that never test a pop can share two nodes" {
-  guard = each(Guard.restart, Guard.core_lock(8), Guard.shared_lock(8))
+  guard = each(guards(locks: 8))
   (counter, list) = (Counter { first: 0, guard }, FreeList { first: 4, guard })
   var code = Assembler(), words = List.filled(14, 0)
   for core, node in [12, 13] { list.stock(edit words, core, node) }
@@ -342,7 +342,7 @@ fn emit_untested(
 test "tasks that push whatever they popped harm no data, however few nodes there are" (seed: u32) {
   var rng = random.new(seed), rows: List<Size> = [0, 4, 8, 12]
   rng.shuffle(edit rows)
-  guard = [Guard.restart, :core_lock(rows[0]), :shared_lock(rows[0])][rng.below(3)]
+  guard = guards(locks: rows[0])[rng.below(3)]
   (counter, list) = (Counter { first: rows[1], guard }, FreeList { first: rows[2], guard })
   cores = 1 + rng.below(4)
   nodes = List.filled_by(rng.below(5), at => 16 + at)

@@ -1,10 +1,9 @@
 // Giving one task a policy of its own.
-import ./assembler { Assembler }
 import ./budget { Policy }
-import ./fixtures { adder, worker }
+import ./fixtures { adder, counting_loop, guards, worker }
 import ./kernel { Config, CoreCount, Kernel, TaskId }
 import ./noise { Noise }
-import ./per_core { Counter, Guard }
+import ./per_core { Counter }
 import ./program { Program }
 import ./section { Section }
 import ./stats { Retries }
@@ -104,11 +103,9 @@ test "a policy is refused once the task has faulted" {
 }
 
 test "tasks with different policies lose no count under noise, with any guard" {
-  counter = Counter { first: 0, guard: each(Guard.restart, :core_lock(4), :shared_lock(4)) }
-  var code = Assembler(), kernel = Kernel(Config { cores: 4 }, List.filled(8, 0))
-  code.repeat(:r0, (edit body) => counter.increment(edit body))
-  code.emit(:halt)
-  program = code.finish()
+  counter = Counter { first: 0, guard: each(guards(locks: 4)) }
+  var kernel = Kernel(Config { cores: 4 }, List.filled(8, 0))
+  program = counting_loop(counter)
   for task in 0..16 {
     id = kernel.spawn(program, core: task / 4, argument: 10_000)
     if task % 2 == 1 { kernel.set_policy(id, short) }

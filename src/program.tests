@@ -1,5 +1,7 @@
 import random
 
+import ./fixtures { store }
+
 test "code that could leave the program is refused" {
   expect Program.new([]) fails :runs_off_the_end
   expect Program.new([:set(:r0, 1)]) fails :runs_off_the_end
@@ -8,8 +10,6 @@ test "code that could leave the program is refused" {
   expect Program.new([:halt], handler: 1) fails :handler_outside
   expect Program.new([:jump(1), :halt, :resume], handler: 2).code.size == 3
 }
-
-const store: Instruction = :store(:r0, :r1, 0)
 
 fn span(start: Address, commit: Address, retry: Address) -> Section {
   Section { start, commit, retry }

@@ -1,4 +1,5 @@
 import ./assembler { Assembler }
+import ./fixtures { guards }
 import ./instruction { Instruction, Register }
 import ./kernel { Config, Kernel }
 import ./memory { Costs }
@@ -8,7 +9,6 @@ import ./program { Program }
 import ./report { Report }
 
 // Four cores have their heads in words 0 to 3, and their locks in 4 to 7. The nodes come after.
-const guards = [Guard.restart, :core_lock(4), :shared_lock(4)]
 
 // Each pair is a core and its node.
 fn stocked(list: FreeList, stock: [(Int, Int)], config: Config = Config { cores: 4 }) -> Kernel {
@@ -25,7 +25,7 @@ fn thief(list: FreeList, registers: [CallerRegister] = [:r1]) -> Frozen<Program>
 }
 
 test "stealing pops take from the other cores in rising order, wrapping round" {
-  guard = each(guards)
+  guard = each(guards(locks: 4))
   list = FreeList { first: 0, guard }
   var kernel = stocked(list, [(0, 8), (0, 9), (1, 10), (3, 11)])
   registers: List<CallerRegister> = [:r0, :r1, :r2, :r3, :r4]
@@ -50,7 +50,7 @@ fn ticks_to_pop(guard: Guard, core: Int, steals: Bool) -> Int {
 }
 
 test "with a node on its own list, a stealing pop costs at most a tick more than a plain one" {
-  guard = each(guards)
+  guard = each(guards(locks: 4))
   extra = ticks_to_pop(guard, core: 0, steals: true) - ticks_to_pop(guard, core: 0, steals: false)
   expect extra == Int(guard is not :shared_lock(_))
 }
@@ -62,7 +62,7 @@ test "a theft costs what the README says" {
 }
 
 test "a stealing pop finds the only node, wherever and whenever its task is migrated" {
-  list = FreeList { first: 0, guard: each(guards) }
+  list = FreeList { first: 0, guard: each(guards(locks: 4)) }
   costs = Costs { atomic: 0, switch: 0, fence: 0 }
   start = stocked(list, [(each(0..4), 8)], Config { cores: 4, costs })
   program = thief(list)
@@ -131,8 +131,8 @@ fn borrow_alone(list: FreeList, edit code: Assembler) {
 
 test "sixteen tasks that steal two nodes never hold the same one, under any guard" {
   set_time_limit(120s)
-  (guard, in_handler) =
-    each((guards[0], false), (guards[0], true), (guards[1], false), (guards[2], false))
+  guard = each(guards(locks: 4))
+  in_handler = guard is :restart and each(false, true)
   list = FreeList { first: 0, guard }
   var code = Assembler(), kernel = stocked(list, [(0, 8), (1, 10)])
   code.repeat(:r0, (edit body) => borrow_alone(list, edit body))

@@ -1,4 +1,4 @@
-import ./fixtures { increment }
+import ./fixtures { increment, store }
 import ./instruction { Instruction }
 
 fn started(program: Frozen<Program>, core: Size = 0, argument: Int = 0) -> Task {
@@ -63,7 +63,6 @@ test "a bad instruction ends its task, and changes no memory" {
 }
 
 test "only a section's last store is a commit" {
-  store = Instruction.store(:r0, :r0, 0)
   var program = Program.new([store, store, store, :halt])
   program.register(Section { start: 0, commit: 1, retry: 3 })
   var memory = Memory([0]), task = started(Frozen.of(program))

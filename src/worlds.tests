@@ -3,12 +3,12 @@ import random
 
 import ./assembler { Assembler }
 import ./budget { Policy }
-import ./fixtures { any_policy }
+import ./fixtures { any_policy, emit_counting_loop, guards }
 import ./instruction { Instruction, Register, Ticks }
 import ./kernel { Config, CoreCount, Kernel, TaskId }
 import ./memory { Costs }
 import ./noise { Noise }
-import ./per_core { Counter, FreeList, Guard }
+import ./per_core { Counter, FreeList }
 import ./plain { any_noise, below_any, run_plainly }
 import ./program { Program }
 import ./section { Section }
@@ -73,13 +73,12 @@ fn emit_work(edit code: Assembler, edit rng: random.Rng) {
 // looking at what they popped, or use each other's words. `reach` is the chance that each reaches
 // for another core.
 fn desk_program(edit rng: random.Rng, cores: CoreCount, reach: F64) -> Frozen<Program> {
-  guards = [Guard.restart, :core_lock(2 * max_cores), :shared_lock(2 * max_cores)]
   has_locks = rng.chance(0.3)
   oddity = if rng.chance(0.3) { 0.15 } else { 0.0 }
   var code = Assembler()
   code.repeat(:r0, (edit body) => {
     for _ in 0..1 + rng.below(16) {
-      guard = guards[if has_locks { rng.below(3) } else { 0 }]
+      guard = guards(locks: 2 * max_cores)[if has_locks { rng.below(3) } else { 0 }]
       counter = Counter {
         first: if rng.chance(oddity) { rng.below(memory_size) } else { 0 },
         guard,
@@ -420,7 +419,7 @@ test "a row of sections that's too long for one passage runs just as it does pla
 
 test "more tasks than the log likes to hold run just as they do plainly, up to a late clash" {
   var code = Assembler()
-  code.repeat(:r0, (edit body) => Counter { first: 0 }.increment(edit body))
+  emit_counting_loop(Counter { first: 0 }, edit code)
   code.emit(:store(:r6, :r0, 4))  // All the cores share this word.
   code.emit(:halt)
   program = code.finish()

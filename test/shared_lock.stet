@@ -21,7 +21,7 @@ fn agrees(case: Case) -> Bool {
   is_same
 }
 
-fn any_mean(edit rng: random.Rng, scale: Int) -> Size? {
+fn any_scaled_mean(edit rng: random.Rng, scale: Int) -> Size? {
   if rng.chance(0.25) {
     none
   } else {
@@ -59,9 +59,9 @@ fn any_case(seed: Int) -> Case {
     },
     noise: Noise {
       seed,
-      preempt_every: any_mean(edit rng, scale),
-      migrate_every: any_mean(edit rng, scale),
-      signal_every: any_mean(edit rng, scale),
+      preempt_every: any_scaled_mean(edit rng, scale),
+      migrate_every: any_scaled_mean(edit rng, scale),
+      signal_every: any_scaled_mean(edit rng, scale),
     },
   }
 }
