@@ -13,6 +13,16 @@ import ./task { Task }
 
 pub const free = Costs { cache_miss: 0, atomic: 0, signal: 0, switch: 0, fence: 0 }
 
+// Has no extensions.
+pub fn fixed(slice: Ticks) -> Policy { Policy { slice, extension_cap: 0 } }
+
+// Any task that's in a section as its slice ends is extended.
+pub const eager = Config {
+  cores: 2,
+  policy: Policy { slice: 10, extension_cap: 5, losses_to_qualify: 0 },
+  costs: free,
+}
+
 pub const store = Instruction.store(:r0, :r0, 0)
 
 // One of each kind, with any locks starting at this word.
@@ -91,6 +101,21 @@ pub fn sections_of(lengths: [Ticks]) -> Frozen<Program> {
       section.emit(store)
     })
   }
+
+  code.emit(:halt)
+  code.finish()
+}
+
+// Runs a section of `length` one-tick instructions as often as its argument says. A retry takes one
+// more tick, to jump back.
+pub fn store_loop(lead: Ticks, length: Ticks) -> Frozen<Program> {
+  var code = Assembler()
+  code.repeat(:r0, (edit round) => {
+    round.emit(:work(lead))
+    round.restartable((edit section) => {
+      for _ in 0..length { section.emit(:store(:r1, :r1, 0)) }
+    })
+  })
 
   code.emit(:halt)
   code.finish()
