@@ -94,7 +94,7 @@ test "a program that would run straight on into its handler is refused" {
   expect assemble([:handler, :loop_of_ten, :halt]) fails BadProgram.runs_into_handler
 }
 
-test "one that also runs off its end is refused for that" {
+test "a program that has its handler first and runs off its end is refused for running off" {
   expect assemble([:handler, :loop_of_ten]) fails BadProgram.runs_off_the_end
 }
 

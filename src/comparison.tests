@@ -47,7 +47,7 @@ test "work that doesn't finish in time isn't measured" {
   ) fails StillRunning { tasks: 16 }
 }
 
-test "nor is work that could never be counted" {
+test "work that's too long ever to be counted runs out of time, and isn't measured" {
   workload = Workload { job: :counters, tasks: 200, rounds: Size.largest() }
   expect Comparison.of(workload, Config {}, Noise {}, 1000) fails StillRunning { tasks: 200 }
 }

@@ -43,7 +43,7 @@ test "a repeated loser is extended up to its commit, and its next turn is that m
   expect task.stats.commits == 1 and task.budget.extensions == 1
 }
 
-test "without extensions, the same task never commits" {
+test "without extensions, a task whose section always outlasts its slice never commits" {
   (lengths, task) = turn_lengths(repeater(7, 6), fixed(10), 4)
   expect lengths == [10, 10, 10, 10] and task.stats.commits == 0
 }
@@ -60,7 +60,7 @@ test "left alone, a section that needs an extension commits in its third turn" {
   expect (budget.turns, budget.extensions, budget.borrowed) == (3, 1, 51)
 }
 
-test "after one signal, it commits in its fifth" {
+test "after one signal, a section that needs an extension commits in its fifth turn" {
   var (kernel, id) = with_rival(sections_of([1050]))
   kernel.advance(4900)
   kernel.signal(id)

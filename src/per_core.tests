@@ -121,7 +121,7 @@ test "no two interruptions lose a node or hand one out twice" {
   expect bad_lists(:restart, is_registered: true, interruptions: 2) == 0
 }
 
-test "the locks keep both safe from any two interruptions" {
+test "the locks keep counters and lists safe from any two interruptions" {
   guard = each(Guard.core_lock(2), Guard.shared_lock(2))
   expect bad_counts(guard, is_registered: true, interruptions: 2) == 0
   expect bad_lists(guard, is_registered: true, interruptions: 2) == 0
@@ -138,7 +138,7 @@ test "no two interruptions harm a list whose tasks steal, under any guard" {
   expect bad_lists(guard, is_registered: true, interruptions: 2, steals: true) == 0
 }
 
-test "without its sections, the same code only works until it's interrupted" {
+test "without their sections, counters and lists only work until they're interrupted" {
   expect bad_counts(:restart, is_registered: false, interruptions: 0) == 0
   expect bad_counts(:restart, is_registered: false, interruptions: 1) > 0
   expect bad_lists(:restart, is_registered: false, interruptions: 0) == 0
@@ -206,7 +206,7 @@ test "a crowd that writes in its nodes never shares or loses one, under any guar
   expect keeps_data_in_a_crowd(guard, is_registered: true, seed)
 }
 
-test "without its sections, the crowd does" {
+test "without its sections, a crowd that writes in its nodes spoils its data" {
   expect not keeps_data_in_a_crowd(:restart, is_registered: false, seed: each(0..3))
 }
 

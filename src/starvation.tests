@@ -110,7 +110,7 @@ test "a section that needs its extension commits, even once an extension has fai
   expect kernel.task(id).stats.commits == 1
 }
 
-test "a section that's one tick longer never commits" {
+test "a section that takes one tick more than a slice and the cap never commits" {
   var (kernel, id) = with_rival(sections_of([1100]))
   kernel.advance(1_000_000)
   expect kernel.task(id).stats.commits == 0
@@ -148,7 +148,7 @@ test "a retry that does an earlier section again can starve after one preemption
   expect kernel.task(id).has_ended() != is_preempted
 }
 
-test "left alone, a task that retries that section from its own start halts in its second turn" {
+test "left alone, a task whose sections retry from their own starts halts in its second turn" {
   var (kernel, id) = with_rival(two_sections(second_retries_from: 3))
   kernel.advance(10_000)
   task = kernel.task(id)
@@ -156,7 +156,7 @@ test "left alone, a task that retries that section from its own start halts in i
   expect task.stats.commits == 2 and task.stats.retries.total() == 1
 }
 
-test "and it halts wherever one preemption falls" {
+test "a task whose sections retry from their own starts halts wherever one preemption falls" {
   var (undisturbed, id) = with_rival(two_sections(second_retries_from: 3))
   while not undisturbed.task(id).has_ended() {
     var kernel = copy undisturbed
