@@ -1,6 +1,6 @@
 // One task, the processor that runs it a tick at a time, and what an interruption does to it. The
 // scheduler decides when these things happen, but only this module can move a task or restart it.
-part processor, sprint
+part interruptions, processor, sprint
 
 import ./budget { Budget, Policy }
 import ./instruction { Address, Register }
@@ -161,82 +161,6 @@ pub fn Task.may_extend(self) -> Bool {
   @budget.may_borrow() and @section() is not none and @attempt_ticks >= @budget.debt
 }
 
-// Takes the task off its core, to wait for the given one, which may be the same.
-internal fn Task.interrupt(edit self, cause: Cause, next_core: Size) {
-  require @state is :running
-
-  claim (old self).is_redirected(cause, @context.pc, @stats.retries)
-  claim every words: List<Int> { (old self).view(words).leads_to(@view(words)) }
-
-  @restart_if_inside(cause)
-  spec restarted = self
-  @state = :waiting
-  @core = next_core
-  prove every words: List<Int> { (old self).view(words).leads_to(@view(words)) } by {
-    model.acts((old self).view(words), restarted.view(words), :wait)
-  }
-}
-
-// A waiting task has no section under way, so moving it interrupts nothing.
-internal fn Task.reassign(edit self, core: Size) {
-  require @state is :waiting
-
-  @core = core
-}
-
-// The signal is delivered before the task's next instruction, or when its handler has returned.
-internal fn Task.send_signal(edit self) { @is_signal_pending = true }
-
-// Restarts the task if it's inside a section, and leaves it on its core.
-internal fn Task.fence(edit self) {
-  require @state is :running
-
-  claim @is_fenced_from(old self) and not @thread().is_midway()
-  claim every words: List<Int> { (old self).view(words).leads_to(@view(words)) }
-
-  @restart_if_inside(:fence)
-}
-
-fn Task.has_signal_due(self) -> Bool { @is_signal_pending and @interrupted is none }
-
-fn Task.restart_if_inside(edit self, cause: Cause) {
-  proved require @state is :running
-
-  claim every words: List<Int> { (old self).view(words).leads_to(@view(words)) } by {
-    model.stays((old self).view(words))
-    model.acts((old self).view(words), (old self).view(words), :restart)
-  }
-
-  section = @section() else return
-  @context.pc = section.retry
-  @stall = 0  // The instruction that it was paying for is abandoned with the rest.
-  @stats.retries.record(cause)
-  @stats.wasted_ticks += replace(edit @attempt_ticks, 0)
-  @budget.note_restart()
-}
-
-// The restart comes first, so that the handler returns to the retry address.
-fn Task.deliver_signal(edit self, costs: Costs) {
-  proved require @state is :running
-  proved require @interrupted is none
-
-  claim every words: List<Int> { (old self).view(words).leads_to(@view(words)) }
-
-  @restart_if_inside(:signal)
-  spec restarted = self
-  @is_signal_pending = false
-  @stats.signals += 1
-  @stall = costs.signal
-  if @program.handler is some(handler) {
-    @interrupted = Box.of(@context)
-    @context.pc = handler
-  }
-
-  prove every words: List<Int> { (old self).view(words).leads_to(@view(words)) } by {
-    model.acts((old self).view(words), restarted.view(words), :enter_handler)
-  }
-}
-
 spec fn is_midway(program: Program, address: Address) -> Bool {
   any section in program.sections { section.start < address <= section.commit }
 }
@@ -331,13 +255,6 @@ internal spec fn Task.is_like(self, other: Task) -> Bool {
   identical(@program, other.program) and @budget.policy == other.budget.policy
 }
 
-// Whether it has kept its place, and nothing has been counted against it.
-internal spec fn Task.is_undisturbed(self, earlier: Task) -> Bool {
-  @state == earlier.state and @context == earlier.context and @stats == earlier.stats
-}
-
-internal spec fn Task.is_signaled(self) -> Bool { @is_signal_pending }
-
 // Whether it has reached a section, and hasn't run the commit.
 spec fn Task.is_inside(self) -> Bool {
   is_midway(@program, @context.pc)
@@ -352,34 +269,4 @@ pub spec fn Task.deserves_extension(self) -> Bool {
     and @budget.turn_policy.extension_cap > 0
     and @budget.policy.slice > 1
     and @budget.barred_turn != @budget.turns
-}
-
-// The rule for a fence. A task that's inside a section restarts, and keeps its core and the rest of
-// its turn. Nothing happens to any other.
-pub spec fn Task.is_fenced_from(self, earlier: Task) -> Bool {
-  earlier.is_redirected(:fence, @context.pc, @stats.retries)
-    and (earlier.is_inside() or identical(self, earlier))
-    and @state == earlier.state
-    and @core == earlier.core
-    and @budget.turns == earlier.budget.turns
-    and @budget.left == earlier.budget.left
-}
-
-// The rule for interrupting this task, given where it goes on from and its retries afterward. If it
-// has reached a section and not run the commit, that's the retry address, with one more retry of
-// that cause. Otherwise nothing changes.
-pub spec fn Task.is_redirected(self, cause: Cause, next_pc: Address, retries: Retries) -> Bool {
-  pc = @context.pc
-  is_inside = @is_inside()
-  retries.preemption == @stats.retries.preemption + Int(is_inside and cause is :preemption)
-    and retries.migration == @stats.retries.migration + Int(is_inside and cause is :migration)
-    and retries.signal == @stats.retries.signal + Int(is_inside and cause is :signal)
-    and retries.fence == @stats.retries.fence + Int(is_inside and cause is :fence)
-    and if is_inside {
-      every section in @program.sections {
-        if section.start <= pc <= section.commit { next_pc == section.retry }
-      }
-    } else {
-      next_pc == pc
-    }
 }
