@@ -62,11 +62,15 @@ internal fn Budget.begin_turn(edit self) {
 
 // The most that this turn can borrow. That's its cap, unless the task has since been given a slice
 // that couldn't repay so much.
-internal fn Budget.max_debt(self) -> Size { min(@turn_policy.extension_cap, @policy.slice - 1) }
+internal fn Budget.extension_limit(self) -> Size {
+  min(@turn_policy.extension_cap, @policy.slice - 1)
+}
 
 // Whether it's a repeated loser that has room to borrow, and isn't repaying a failed extension.
 pub fn Budget.may_borrow(self) -> Bool {
-  @losses >= @turn_policy.losses_to_qualify and @debt < @max_debt() and @barred_turn != @turns
+  @losses >= @turn_policy.losses_to_qualify
+    and @debt < @extension_limit()
+    and @barred_turn != @turns
 }
 
 // Pays for one tick. An extension is borrowed a tick at a time, so only what's used is owed.

@@ -144,7 +144,8 @@ pub fn Kernel.set_policy(edit self, id: TaskId, policy: Policy) fails PolicyRefu
   claim @task(id).is_undisturbed((old self).task(id))
   claim @task(id).budget.left == (old self).task(id).budget.left
   claim if others_wait and (old self).task(id).is_extended() {
-    @task(id).is_extended() and @task(id).budget.max_debt() >= (old self).task(id).budget.max_debt()
+    @task(id).is_extended()
+      and @task(id).budget.extension_limit() >= (old self).task(id).budget.extension_limit()
   }
 
   proof world.stays(world_of(self))

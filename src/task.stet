@@ -57,7 +57,7 @@ pub type Task {
   // Its budget hears of every commit and restart, which decide whether it's a repeated loser.
   claim every pub method except [dispatch, renew] { @has_noted_since(old self) }
   claim every pub method { @has_followed_extension_since(old self) }
-  claim every pub method except [register, set_policy] { @is_like(old self) }
+  claim every pub method except [register, set_policy] { @has_same_program_and_policy(old self) }
   claim every pub method except [set_policy] { @budget.has_followed_policy(old @budget) }
 
 // The task starts with the argument in r0, and 0 in its other registers.
@@ -137,8 +137,7 @@ pub spec fn Task.allows(self, section: Section, max_length: Int) -> Bool {
     and not (@interrupted is some(saved) and section.start < saved.pc <= section.commit)
 }
 
-// Whether it has the same program and policy as the other.
-internal spec fn Task.is_like(self, other: Task) -> Bool {
+internal spec fn Task.has_same_program_and_policy(self, other: Task) -> Bool {
   identical(@program, other.program) and @budget.policy == other.budget.policy
 }
 

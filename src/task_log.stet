@@ -115,7 +115,7 @@ pub spec fn TaskLog.has(self, at: Int) -> Bool { @is_saved.items.get(at) == true
 pub spec fn TaskLog.undoes(self, tasks: [Task], before: [Task]) -> Bool {
   tasks.size == before.size
     and (every at, task in tasks {
-      task.is_like(before[at]) and (@has(at) or identical(task, before[at]))
+      task.has_same_program_and_policy(before[at]) and (@has(at) or identical(task, before[at]))
     })
     and (every saved in @new_tasks {
       before.get(Int(saved.id)) is some(task)

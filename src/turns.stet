@@ -1,4 +1,11 @@
 // A task's turns, their extensions, and changes of its policy. budget.stet keeps the accounts.
+//
+// There are four questions about an extension. Each of the first three adds to the one before.
+// - `Budget.may_borrow`: do the accounts allow one more borrowed tick, wherever the task is?
+// - `Task.may_extend`: is it also in an attempt that the tick could be lent for?
+// - `Task.is_extended`: is it also running with no slice left, so that its next tick is borrowed?
+// - `Task.deserves_extension`: may an extension begin? This is the rule that `may_extend` is proved
+//   against, so it's written out separately.
 part of task
 
 // Why a task can't be given a policy.
@@ -39,16 +46,23 @@ pub fn Task.may_extend(self) -> Bool {
   @budget.may_borrow() and @section() is not none and @attempt_ticks >= @budget.debt
 }
 
-// It has a rival if any task is waiting for its core. Only then does the timer extend it.
+// The most that its next turn may have to repay. Cutting an extension short would restart the task,
+// so all that's left of one counts. The timer only extends a task that has a rival, which is any
+// other that's waiting for its core.
+fn Task.ticks_to_repay(self, has_rival: Bool) -> Size {
+  if has_rival and @state is :running and @budget.left == 0 and @may_extend() {
+    @budget.extension_limit()
+  } else {
+    @budget.debt
+  }
+}
+
 internal fn Task.set_policy(edit self, policy: Policy, has_rival: Bool) fails PolicyRefusal {
   claim succeeds == (old self).can_follow(policy, has_rival)
   claim if succeeds { @is_given(policy, old self) } else { identical(self, old self) }
 
   if @has_ended() { fail :task_ended }
-
-  // Cutting an extension short would restart the task, so the new slice has to cover all of it.
-  is_extended = has_rival and @state is :running and @budget.left == 0 and @may_extend()
-  owed = if is_extended { @budget.max_debt() } else { @budget.debt }
+  owed = @ticks_to_repay(has_rival)
   if owed >= policy.slice { fail :cannot_repay(owed) }
   @budget.set_policy(policy)
 }
@@ -90,6 +104,7 @@ spec fn Task.has_followed_extension_since(self, earlier: Task) -> Bool {
     }
 }
 
+// Whether its budget has heard of each commit and restart since then.
 spec fn Task.has_noted_since(self, earlier: Task) -> Bool {
   restarts = Cause.all.sum(cause => @stats.retries.of(cause) - earlier.stats.retries.of(cause))
   @budget.has_noted(earlier.budget, @stats.commits - earlier.stats.commits, restarts)
