@@ -29,7 +29,7 @@ pub fn Agenda.set(edit self, core: Size, time: Int) {
   while at > 1 {
     @events[at] = first
     other = @events[at ^ 1]
-    first = pick(other.time - at % 2 < first.time, other, first)  // A tie goes to the left.
+    if other.time - at % 2 < first.time { first = other }  // A tie goes to the left.
     at /= 2
   }
 
@@ -41,7 +41,7 @@ pub inline fn Agenda.set_all(edit self, time_of: fn(Size) -> Int) {
   var first = Event { time: Int.max_value(), core: 0 }
   for core, edit event in @events[@first_leaf()..][..@cores] {
     event = Event { time: time_of(core), core }
-    first = pick(event.time < first.time, event, first)
+    if event.time < first.time { first = event }
   }
 
   @events[1] = first
@@ -51,13 +51,8 @@ pub inline fn Agenda.set_all(edit self, time_of: fn(Size) -> Int) {
 fn Agenda.make_branches(edit self) {
   for at in reverse 1..@first_leaf() {
     (left, right) = (@events[2 * at], @events[2 * at + 1])
-    @events[at] = pick(right.time < left.time, right, left)
+    @events[at] = if right.time < left.time { right } else { left }
   }
 
   @has_branches = true
-}
-
-// Picks without a branch, since which event is first can't be predicted.
-inline fn pick(condition: Bool, a: Event, b: Event) -> Event {
-  if condition { a } else { b }
 }

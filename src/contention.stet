@@ -164,7 +164,7 @@ fn Contention.round_span(self) -> Int { @workload.work + lock_lead + @tries_span
 inline fn Turn.next_event(self, core: Size, last_use: Use, period: Period) -> Int {
   from = max(last_use.0 + Int(core <= last_use.1), @from)
   next = from + period.remainder(max(@acts_at - from, 0))
-  choose(next < @until, next, @next_start)
+  if next < @until { next } else { @next_start }
 }
 
 // An event that's handled in order changes the next event of no other core.
@@ -174,11 +174,6 @@ fn Contention.reschedule(edit self, core: Size) {
 
 fn Contention.reschedule_all(edit self) {
   @agenda.set_all(core => @cores[core].next_event(core, @last_use, @period))
-}
-
-// Picks without a branch, for a condition that can't be predicted.
-inline fn choose(condition: Bool, a: Int, b: Int) -> Int {
-  if condition { a } else { b }
 }
 
 fn Contention.handle_event(edit self, tick: Int, core: Size, max_ticks: Size) {
@@ -252,9 +247,9 @@ fn Contention.is_witnessed(edit self, tick: Int) -> Bool {
 
   var longest = 0, second = 0, best = 0, runner_up = 0
   for core, turn in @cores {
-    until = choose(turn.from <= tick - @period.ticks, turn.until, 0)
-    runner_up = choose(until > longest, best, choose(until > second, core, runner_up))
-    best = choose(until > longest, core, best)
+    until = if turn.from <= tick - @period.ticks { turn.until } else { 0 }
+    runner_up = if until > longest { best } else if until > second { core } else { runner_up }
+    if until > longest { best = core }
     second = max(second, min(longest, until))
     longest = max(longest, until)
   }

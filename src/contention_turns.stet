@@ -44,7 +44,7 @@ inline fn Contention.replan(edit self, core: Size, now: Int) {
 
 inline fn Contention.disturb(edit self, core: Size, now: Int) {
   is_witness = (core == @witnesses.0) | (core == @witnesses.1)
-  @witnessed_until = min(@witnessed_until, choose(is_witness, now, distant))
+  @witnessed_until = min(@witnessed_until, if is_witness { now } else { distant })
 }
 
 inline fn Contention.begin_turn(edit self, core: Size) {
@@ -54,12 +54,12 @@ inline fn Contention.begin_turn(edit self, core: Size) {
   turn.task = @tasks[turn.task].behind
   edit task = @tasks[turn.task]
   has_yielded = task.wait < 0
-  task.span = choose(has_yielded, yield_lead + tries_span, task.span)
+  task.span = if has_yielded { yield_lead + tries_span } else { task.span }
 
   // A task that has its core to itself goes from turn to turn with no switch.
   turn.start = turn.next_start
-  turn.expires_at = choose(turn.size == 1, distant, turn.start + @config.policy.slice)
-  turn.acts_at = turn.start + choose(has_yielded, task.span, task.wait)
+  turn.expires_at = if turn.size == 1 { distant } else { turn.start + @config.policy.slice }
+  turn.acts_at = turn.start + if has_yielded { task.span } else { task.wait }
   turn.plan(edit task, tries_span, @config.costs.switch)
   @stats.atomics += shared_lock_tries * Int(has_yielded)
   @turns += 1
