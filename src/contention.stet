@@ -46,7 +46,7 @@ const cores_per_exchange = 16
 data Contender {
   behind: Size,
   action: Action = :yield,
-  wait: Int,  // The distance once its latest turn is over, or -1 if that ends with a yield.
+  wait: Int,  // The distance once its latest turn is over. A negative one is to a past action.
   span: Int,  // Any distance beyond this is a stall or a signal.
   is_signaled: Bool = false,  // Whether a signal was the last thing to shorten the span.
   rounds_left: Int,
@@ -54,8 +54,17 @@ data Contender {
   loaded: Int = 0,
 }
 
-// A use of the lock's word, by its tick and then its core.
-type Use = (Int, Int)
+// Whether its last turn ended with a yield. Any other action has been run, and has led to the next,
+// before the turn is over. So a yield is the only one that a waiting task can be past.
+inline fn Contender.has_yielded(self) -> Bool { @wait < 0 }
+
+// A use of the lock's word. The fields are in the order that makes a later use the greater.
+data Use { tick: Int, core: Size }
+
+Use is Ordered
+
+// Whether a use by this core, coming next, would miss the cache. The first one of a run doesn't.
+inline fn Use.makes_miss(self, core: Size) -> Bool { @tick != long_ago and @core != core }
 
 type Contention {
   workload: Workload,
@@ -70,7 +79,8 @@ type Contention {
   unfinished: Int,
   halting: Int = 0,  // The tasks whose action is to halt.
   holder_core: Size? = none,
-  last_use: Use = (-1, -1),  // While exchanges are being skipped, this may be out of date.
+  // While exchanges are being skipped, this may be out of date.
+  last_use: Use = Use { tick: long_ago, core: 0 },
   witnesses: (Size, Size) = (0, 0),
   witnessed_until: Int = 0,
   searches_to_skip: Int = 0,  // For witnesses, after one that found none.
@@ -162,7 +172,7 @@ fn Contention.round_span(self) -> Int { @workload.work + lock_lead + @tries_span
 
 // The time of its next exchange or action, or else of the start of the core's next turn.
 inline fn Turn.next_event(self, core: Size, last_use: Use, period: Period) -> Int {
-  from = max(last_use.0 + Int(core <= last_use.1), @from)
+  from = max(last_use.tick + Int(core <= last_use.core), @from)
   next = from + period.remainder(max(@acts_at - from, 0))
   if next < @until { next } else { @next_start }
 }
@@ -191,8 +201,8 @@ fn Contention.handle_event(edit self, tick: Int, core: Size, max_ticks: Size) {
 
 // Returns whether it missed the cache. Either way, the lock is then held.
 fn Contention.exchange(edit self, tick: Int, core: Size) -> Bool {
-  is_miss = @last_use.1 >= 0 and @last_use.1 != core
-  @last_use = (tick, core)
+  is_miss = @last_use.makes_miss(core)
+  @last_use = Use { tick, core }
   stall = @config.costs.atomic + @config.costs.cache_miss * Int(is_miss)
   rest = @cores[core].acts_at - tick - @period.ticks
   if not is_miss { @stats.cache_misses -= 1 }  // The report adds one for every exchange.
@@ -232,7 +242,7 @@ fn Contention.follow_holder(edit self, max_ticks: Size) {
     }
   }
 
-  @catch_up_all(@last_use.0)
+  @catch_up_all(@last_use.tick)
 }
 
 // Whether two cores have been spinning for a period, and go on after this tick. If the witnesses
@@ -266,7 +276,7 @@ fn Contention.note_skipped_use(edit self, core: Size, now: Int) {
   until = min(turn.until, now)
   if until <= turn.from { return }
   tick = until + @period.remainder(turn.acts_at - until) - @period.ticks
-  if tick >= turn.from and (tick, Int(core)) > @last_use { @last_use = (tick, core) }
+  if tick >= turn.from and Use { tick, core } > @last_use { @last_use = Use { tick, core } }
 }
 
 // Runs the action of the task that's on this core.
@@ -280,7 +290,7 @@ fn Contention.act(edit self, core: Size, is_witnessed: Bool) {
     :store_count => @memory.write(word, task.loaded + 1)
     :store_second | :store_link => @memory.write(word, task.loaded)
     :store_head => @memory.write(word, replace(edit task.node, 0))
-    :unlock => return @unlock(core, tick, is_miss: is_witnessed or @last_use.1 != core)
+    :unlock => return @unlock(core, tick, is_miss: is_witnessed or @last_use.makes_miss(core))
     :halt => return @halt(core, tick)
     :yield => panic("a yield is part of its turn's plan")
   }
@@ -294,7 +304,7 @@ fn Contention.act(edit self, core: Size, is_witnessed: Bool) {
 
 fn Contention.unlock(edit self, core: Size, tick: Int, is_miss: Bool) {
   @holder_core = none
-  @last_use = (tick, core)
+  @last_use = Use { tick, core }
   stall = @charge(is_miss)
   edit task = @tasks[@cores[core].task]
   if task.node != 0 {

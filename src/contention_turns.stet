@@ -2,8 +2,9 @@
 // exchange will fail and miss, and is planned again if anything else happens.
 part of contention
 
-// Later than any run goes on, with room to add to it.
-const distant = 1 << 61
+// Times for what won't happen, and for what's over or has never happened.
+const distant = 1 << 61  // Later than any run goes on, with room to add to it.
+const long_ago = -1      // Earlier than any run's first tick.
 
 // A core's latest turn, which may be over. The core's tasks form a ring, with `task` at the back.
 data Turn {
@@ -12,13 +13,16 @@ data Turn {
   ahead: Size = 0,  // The task that a running one is behind.
   start: Int = 0,
   expires_at: Int = 0,
-  acts_at: Int = -1,
-  // Its exchanges, or else its action, are in from..until. It's running for a strike up to `until`.
+  acts_at: Int = long_ago,
+  // Its exchanges, or else its action, are in from..until. A turn that has been cut short has none.
   from: Int = 0,
-  until: Int = -1,
+  until: Int = long_ago,
   end: Int,
   next_start: Int = distant,
 }
+
+// Whether a strike that comes just before this tick finds the task still on its core.
+inline fn Turn.is_running(self, now: Int) -> Bool { now <= @until }
 
 inline fn Turn.plan(edit self, edit task: Contender, tries_span: Int, switch: Size) {
   if task.action is :yield {
@@ -53,7 +57,7 @@ inline fn Contention.begin_turn(edit self, core: Size) {
   turn.ahead = turn.task
   turn.task = @tasks[turn.task].behind
   edit task = @tasks[turn.task]
-  has_yielded = task.wait < 0
+  has_yielded = task.has_yielded()
   task.span = if has_yielded { yield_lead + tries_span } else { task.span }
 
   // A task that has its core to itself goes from turn to turn with no switch.
@@ -93,7 +97,7 @@ fn Contention.strike(edit self) -> ignorable [Size; 2] {
   (now, core) = (@strikes.at, @strikes.core)
   var next_core = core
   @catch_up(core, now)
-  if now <= @cores[core].until {
+  if @cores[core].is_running(now) {
     @note_skipped_use(core, now)
     match @strikes.cause {
       :preemption => @end_turn(core, now)
@@ -112,7 +116,7 @@ fn Contention.strike(edit self) -> ignorable [Size; 2] {
 fn Contention.end_turn(edit self, core: Size, now: Int) {
   @cores[core].expires_at = now
   @replan(core, now)
-  @cores[core].until = -1
+  @cores[core].until = long_ago
 }
 
 fn Contention.migrate(edit self, core: Size, next_core: Size, now: Int) {
@@ -144,7 +148,7 @@ fn Contention.enqueue(edit self, id: Size, core: Size, now: Int) {
     return
   }
 
-  is_running = now <= turn.until
+  is_running = turn.is_running(now)
   ahead = if is_running { replace(edit turn.ahead, id) } else { replace(edit turn.task, id) }
   behind = replace(edit @tasks[ahead].behind, id)
   @tasks[id].behind = behind
