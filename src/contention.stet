@@ -35,6 +35,19 @@ table Action   | lead: Int {
   halt         | 2
 }
 
+// The action that follows each one on the data, in an increment, a pop and a push.
+table after(action: Action) -> Action {
+  :load_count                => :store_count
+  :store_count               => :unlock
+  :load_first                => :load_second
+  :load_second               => :store_second
+  :store_second              => :unlock
+  :load_head                 => :store_link
+  :store_link                => :store_head
+  :store_head                => :unlock
+  :yield or :unlock or :halt => panic("what follows depends on the task")
+}
+
 const lock_lead = 3   // The instructions before a lock's first exchange.
 const yield_lead = 2  // Those between a yield and the next exchange.
 const data_word = 0
@@ -75,7 +88,7 @@ type Contention {
   tasks: List<Contender>,
   cores: List<Turn>,
   agenda: Agenda,  // Of each core's next event. It's out of date while exchanges are being skipped.
-  lagging: List<Size>,  // Scratch space for catch_up_all.
+  lagging: List<Size>,  // Scratch space for begin_all_turns_before.
   unfinished: Int,
   halting: Int = 0,  // The tasks whose action is to halt.
   holder_core: Size? = none,
@@ -84,7 +97,10 @@ type Contention {
   witnesses: (Size, Size) = (0, 0),
   witnessed_until: Int = 0,
   searches_to_skip: Int = 0,  // For witnesses, after one that found none.
+  // Exchanges are counted in batches, since most are skipped: all of a task's tries once it has
+  // yielded, or those that it needed once it has the lock. Their misses aren't in `stats`.
   stats: Stats = Stats {},
+  exchange_hits: Int = 0,  // The exchanges that didn't miss the cache. A skipped one always misses.
   turns: Int = 0,
   idle_ticks: Int = 0,  // The time that cores have waited for a task to come.
 }
@@ -188,7 +204,7 @@ fn Contention.reschedule_all(edit self) {
 
 fn Contention.handle_event(edit self, tick: Int, core: Size, max_ticks: Size) {
   if tick == @cores[core].next_start {
-    @catch_up(core, tick + 1)
+    @begin_turns_before(core, tick + 1)
   } else if @tasks[@cores[core].task].action is not :yield {
     @act(core, is_witnessed: false)
   } else if @exchange(tick, core) and @halting == 0 and @is_witnessed(tick) {
@@ -205,7 +221,7 @@ fn Contention.exchange(edit self, tick: Int, core: Size) -> Bool {
   @last_use = Use { tick, core }
   stall = @config.costs.atomic + @config.costs.cache_miss * Int(is_miss)
   rest = @cores[core].acts_at - tick - @period.ticks
-  if not is_miss { @stats.cache_misses -= 1 }  // The report adds one for every exchange.
+  if not is_miss { @exchange_hits += 1 }
 
   if @holder_core is none {
     @holder_core = core
@@ -231,18 +247,18 @@ fn Contention.follow_holder(edit self, max_ticks: Size) {
     if turn.acts_at < min(turn.until, until) {
       @act(core, is_witnessed: true)
     } else if turn.next_start < until {
-      @catch_up(core, turn.next_start + 1)
+      @begin_turns_before(core, turn.next_start + 1)
     } else if until == @strikes.at and until < max_ticks {
       @strike()
     } else {
-      @catch_up_all(until)
+      @begin_all_turns_before(until)
       if until < max_ticks and @is_witnessed(until) { continue }
       for other in 0..@cores.size { @note_skipped_use(other, until) }
       return
     }
   }
 
-  @catch_up_all(@last_use.tick)
+  @begin_all_turns_before(@last_use.tick)
 }
 
 // Whether two cores have been spinning for a period, and go on after this tick. If the witnesses
@@ -295,8 +311,7 @@ fn Contention.act(edit self, core: Size, is_witnessed: Bool) {
     :yield => panic("a yield is part of its turn's plan")
   }
 
-  is_done = task.action is :store_count | :store_second | :store_head
-  next = if is_done { Action.unlock } else { Action.all[Int(task.action) + 1] }
+  next = after(task.action)
   is_miss = @memory.fetch(word, core)
   stall = @charge(is_miss)
   @aim(core, tick, stall, next.lead, next)
@@ -374,9 +389,10 @@ fn Contention.report(self) -> Report {
   last_turns = @cores.filter(turn => turn.end > 0)
   between_turns = (@turns - last_turns.size) * switch
   ticks = last_turns.sum(turn => turn.end) - between_turns - @idle_ticks
+  exchange_misses = @stats.atomics - @exchange_hits
   Report {
     elapsed,
-    stats: Stats { ..@stats, ticks, cache_misses: @stats.cache_misses + @stats.atomics },
+    stats: Stats { ..@stats, ticks, cache_misses: @stats.cache_misses + exchange_misses },
     switch_ticks: between_turns + last_turns.sum(turn => min(switch, elapsed - turn.end)),
     faults: 0,
     extensions: 0,

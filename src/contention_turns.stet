@@ -69,13 +69,12 @@ inline fn Contention.begin_turn(edit self, core: Size) {
   @turns += 1
 }
 
-// Begins the core's turns that start before this time.
-fn Contention.catch_up(edit self, core: Size, now: Int) {
+fn Contention.begin_turns_before(edit self, core: Size, now: Int) {
   while @cores[core].next_start < now { @begin_turn(core) }
 }
 
 // The cores take a turn each in rotation, so that there are few branches to mispredict.
-fn Contention.catch_up_all(edit self, now: Int) {
+fn Contention.begin_all_turns_before(edit self, now: Int) {
   var count = 0
   for core, turn in @cores {
     @lagging[count] = core
@@ -96,7 +95,7 @@ fn Contention.catch_up_all(edit self, now: Int) {
 fn Contention.strike(edit self) -> ignorable [Size; 2] {
   (now, core) = (@strikes.at, @strikes.core)
   var next_core = core
-  @catch_up(core, now)
+  @begin_turns_before(core, now)
   if @cores[core].is_running(now) {
     @note_skipped_use(core, now)
     match @strikes.cause {
@@ -124,7 +123,7 @@ fn Contention.migrate(edit self, core: Size, next_core: Size, now: Int) {
   if @tasks[id].action is not (:yield | :halt) { @holder_core = next_core }
   @end_turn(core, now)
   @dequeue(core)
-  @catch_up(next_core, now)
+  @begin_turns_before(next_core, now)
   @enqueue(id, next_core, now)
 }
 
