@@ -10,6 +10,7 @@ import ./model { View }
 import ./per_core { scratch, slot }
 import ./ready_made { incremented, popped, pushed }
 import ./section { Section }
+import ./shapes { increment_length, pop_length, push_length }
 import ./step { Step }
 
 // The place before one of the passage's steps, or after the last. It counts from the first.
@@ -72,14 +73,14 @@ pub fn Passage.extend(edit self, step: Step) -> Bool {
     :jump_if_zero(test, _) if test == @node and @holds_node(point) => {}
     :increment(first) if (@counter else first) == first and @list != first => {
       @counter = first
-      (length, point.is_after_increment) = (4, true)
+      (length, point.is_after_increment) = (increment_length, true)
       point.increments += 1
     }
     :pop(node, first) | :push(node, first) if @counter != first => {
       is_push = step is :push(_, _)
       if @list is none { (@list, @node, @starts_with_push) = (first, node, is_push) }
       if @list != first or @node != node or @holds_node(point) != is_push { return false }
-      (length, point.is_after_increment) = (if is_push { 4 } else { 5 }, false)
+      (length, point.is_after_increment) = (if is_push { push_length } else { pop_length }, false)
       point.list_changes += 1
     }
     else => return false

@@ -1,5 +1,8 @@
 // Ready-made per-core counters and free lists, guarded by a section or, for comparison, by a lock.
 // The code that they emit overwrites r5, r6 and r7.
+//
+// shapes.stet recognizes the sections of `increment`, `pop` and `push` by their exact instructions,
+// so change the two together, or they'll run much more slowly.
 import ../proofs/free_lists { Ledger }
 import ./assembler { Assembler, Label }
 import ./instruction { Register }

@@ -58,133 +58,88 @@ inline fn Task.run_steps(
   proof model.stays(start)
   steps = @program.steps.by_address[..]
   passages = @program.steps.passages[..]
-  core = @core
   edit registers = @context.registers
-  var clock: Int = from, pc: Int = @context.pc, commits = 0
-  while clock < until {
+  var at = Progress { core: @core, until, pc: @context.pc, clock: from }
+  while at.clock < until {
     invariant memory.undone() == (old memory).undone()
-    invariant start.leads_to(start.moved(pc, registers, memory.words).add_commits(commits))
+    invariant start.leads_to(at.view(start, registers, memory.words))
 
-    spec view = start.moved(pc, registers, memory.words).add_commits(commits)
+    spec view = at.view(start, registers, memory.words)
     proof model.acts(start, view, :execute)
-    var step = steps[pc]
+    var step = steps[at.pc]
     if step is :passage(number, point) {
       passage = passages[number]
-      if passage.cross(point, edit registers, edit memory, core, clock, until) is some(crossing) {
-        commits += crossing.commits
-        spec crossed = start.moved(crossing.pc, registers, memory.words).add_commits(commits)
-        proof model.goes_on(start, view, crossed)
-        proof model.acts(start, crossed, :execute)
-        (pc, clock) = past_work(steps, crossing.pc, crossing.clock)
+      if passage.cross(point, edit registers, edit memory, at.core, at.clock, until) is some(made) {
+        (at.pc, at.clock, at.commits) = (made.pc, made.clock, at.commits + made.commits)
+        proof model.goes_on(start, view, at.view(start, registers, memory.words))
+        proof works(start, at.view(start, registers, memory.words))
+        at.take_work(steps)
         continue
       }
 
       step = passage.steps[point]
     }
 
-    prove step.is_for(start.thread.program.code, start.thread.program.sections, pc)
+    prove step.is_for(start.thread.program.code, start.thread.program.sections, at.pc)
     match step {
       :slow | :passage(_, _) => break
-      :work(ticks) => (pc, clock) = (pc + 1, clock + ticks)
-      :set(to, value) => {
-        registers[Int(to)] = value
-        (pc, clock) = (pc + 1, clock + 1)
-      }
+      :work(ticks) => at.go(at.pc + 1, ticks)
+      :set(to, value) => at.put(edit registers, to, value)
       :add(to, source, amount) => {
-        registers[Int(to)] = registers[Int(source)].checked_add(amount) else break
-        (pc, clock) = (pc + 1, clock + 1)
+        sum = registers[Int(source)].checked_add(amount) else break
+        at.put(edit registers, to, sum)
       }
-      :read_core(to) => {
-        registers[Int(to)] = core
-        (pc, clock) = (pc + 1, clock + 1)
-      }
+      :read_core(to) => at.put(edit registers, to, at.core)
       :load(to, base, offset) => {
-        word = registers[Int(base)].checked_add(offset) else break
-        if not memory.is_held(word, core) { break }
-        memory.renew_claim(word, clock)
-        registers[Int(to)] = memory.words[word]
-        (pc, clock) = (pc + 1, clock + 1)
+        word = at.held_word(memory, registers[Int(base)], offset) else break
+        memory.renew_claim(word, at.clock)
+        at.put(edit registers, to, memory.words[word])
       }
       :store(source, base, offset) | :commit(source, base, offset) => {
-        word = registers[Int(base)].checked_add(offset) else break
-        if not memory.is_held(word, core) { break }
-        memory.write_held(word, registers[Int(source)], clock)
-        if step is :commit(_, _, _) {
-          commits += 1
-          @attempt_ticks = 0
-        }
-
-        (pc, clock) = (pc + 1, clock + 1)
+        word = at.held_word(memory, registers[Int(base)], offset) else break
+        memory.write_held(word, registers[Int(source)], at.clock)
+        if step is :commit(_, _, _) { at.commits += 1 }
+        at.go(at.pc + 1)
       }
-      :jump(target) => {
-        if not take_lap(edit laps_left) { break }
-        (pc, clock) = (target, clock + 1)
-      }
+      :jump(target) => if take_lap(edit laps_left) { at.go(target) } else { break }
       :jump_if_zero(test, target) => {
         if not take_lap(edit laps_left) { break }
-        (pc, clock) = (if registers[Int(test)] == 0 { Int(target) } else { pc + 1 }, clock + 1)
+        at.go(if registers[Int(test)] == 0 { Int(target) } else { at.pc + 1 })
       }
       :jump_unless_zero(test, target) => {
         if not take_lap(edit laps_left) { break }
-        (pc, clock) = (if registers[Int(test)] != 0 { Int(target) } else { pc + 1 }, clock + 1)
+        at.go(if registers[Int(test)] != 0 { Int(target) } else { at.pc + 1 })
       }
       :increment(first) => {
-        word = core + first
-        if clock + 4 >= until or not memory.is_held(word, core) { break }
-        count = memory.words[word].checked_add(1) else break
-        memory.write_held(word, count, clock + 3)
-        (registers[Int(slot)], registers[Int(scratch)]) = (core, count)
-        commits += 1
-        proof ready_made.increments(start, view, core, first)
-        proof works(start, ready_made.incremented(view, core, first))
-        (pc, clock) = past_work(steps, pc + 4, clock + 4)
+        if not run_increment(edit at, first, edit registers, edit memory) { break }
+        proof ready_made.increments(start, view, at.core, first)
+        proof works(start, ready_made.incremented(view, at.core, first))
+        at.take_work(steps)
       }
       :pop(to, first) => {
-        head = core + first
-        if clock + 5 >= until or not memory.is_held(head, core) { break }
-        node = memory.words[head]
-        if node == 0 {
-          memory.renew_claim(head, clock + 1)
-          (registers[Int(slot)], registers[Int(to)]) = (core, 0)
-          proof ready_made.pops(start, view, core, to, first)
-          proof works(start, ready_made.popped(view, core, to, first))
-          (pc, clock) = past_work(steps, pc + 5, clock + 3)
-          continue
-        }
-
-        if not memory.is_held(node, core) { break }
-        next = memory.words[node]
-        memory.renew_claim(node, clock + 4)
-        memory.write_held(head, next, clock + 4)
-        (registers[Int(slot)], registers[Int(scratch)], registers[Int(to)]) = (core, next, node)
-        commits += 1
-        proof ready_made.pops(start, view, core, to, first)
-        proof works(start, ready_made.popped(view, core, to, first))
-        (pc, clock) = past_work(steps, pc + 5, clock + 5)
+        if not run_pop(edit at, to, first, edit registers, edit memory) { break }
+        proof ready_made.pops(start, view, at.core, to, first)
+        proof works(start, ready_made.popped(view, at.core, to, first))
+        at.take_work(steps)
       }
       :push(source, first) => {
-        (head, node) = (core + first, registers[Int(source)])
-        if clock + 4 >= until or not memory.is_held(head, core) or not memory.is_held(node, core) {
-          break
-        }
-
-        next = memory.words[head]
-        memory.write_held(node, next, clock + 3)
-        memory.write_held(head, node, clock + 3)
-        (registers[Int(slot)], registers[Int(scratch)]) = (core, next)
-        commits += 1
-        proof ready_made.pushes(start, view, core, source, first)
-        proof works(start, ready_made.pushed(view, core, source, first))
-        (pc, clock) = past_work(steps, pc + 4, clock + 4)
+        if not run_push(edit at, source, first, edit registers, edit memory) { break }
+        proof ready_made.pushes(start, view, at.core, source, first)
+        proof works(start, ready_made.pushed(view, at.core, source, first))
+        at.take_work(steps)
       }
     }
   }
 
-  if pc >= @program.code.size { panic("no step leads out of the code") }
-  @context.pc = pc
-  @stats.commits += commits
-  if commits > 0 { @budget.note_commit() }
-  clock
+  if at.pc >= @program.code.size { panic("no step leads out of the code") }
+  @context.pc = at.pc
+  @stats.commits += at.commits
+  if at.commits > 0 {
+    @attempt_ticks = 0  // Any section that it began in has committed, and it stops in no other.
+    @budget.note_commit()
+  }
+
+  at.clock
 }
 
 // Counts one, and returns whether there are more. No code goes on for long without a jump, so laps
@@ -192,11 +147,6 @@ inline fn Task.run_steps(
 internal inline fn take_lap(edit laps_left: Int) -> Bool {
   laps_left -= 1
   laps_left > 0
-}
-
-// Work often follows a section, and taking it at once saves a trip round the loop.
-inline fn past_work(steps: [Step], pc: Int, clock: Tick) -> (Int, Int) {
-  if steps[pc] is :work(ticks) { (pc + 1, clock + ticks) } else { (pc, clock) }
 }
 
 // The word that its next tick will fetch, if there is one. A taking from a core that doesn't exist
@@ -217,7 +167,7 @@ internal fn Task.is_about_to_fence(self, memory: Memory, cores: Size) -> Bool {
   memory.words[word] != 0
 }
 
-// The model can take any work that's next, as `past_work` does.
+// The model can take any work that's next, as `take_work` does.
 proof fn works(start: View, view: View) {
   claim if start.leads_to(view) and view.thread.instruction() is some(:work(_)) {
     start.leads_to(view.at(view.thread.frame.pc + 1))

@@ -1,9 +1,10 @@
 // A program's code in the form that a task sprints through, with eight bytes for each address.
 import ./instruction { Address, Instruction, Register }
 import ./passage { Passage }
-import ./per_core { CallerRegister, scratch, slot }
+import ./per_core { CallerRegister }
 import ./ready_made { has_section, is_increment, is_pop, is_push }
 import ./section { Section }
+import ./shapes { whole_section }
 
 // Most are the instruction of the same name. A slow one is left to `Task.tick`, as is any whose
 // number doesn't fit.
@@ -123,37 +124,6 @@ fn Steps.extend_passage(edit self, start: Address) -> Bool {
   }
 
   true
-}
-
-fn whole_section(code: [Instruction], section: Section) -> Step? {
-  claim if result is some(step) {
-    step is not (:store(_, _, _) | :passage(_, _)) and step.is_for(code, [section], section.start)
-  }
-
-  end = section.commit + 1
-  [:read_core(core), :load(to, base, offset), ..] = code[section.start..end] else return none
-  if core != slot or base != slot { return none }
-  first = try u32.of(offset)
-  rest = code[section.start + 2..end]
-  if CallerRegister.of(to) is some(node) {
-    pop: [Instruction; 3] = [
-      :jump_if_zero(node, end),
-      :load(scratch, node, 0),
-      :store(scratch, slot, offset),
-    ]
-    return if rest == pop { :pop(node, first) } else { none }
-  }
-
-  if to != scratch { return none }
-  if rest == [:add(scratch, scratch, 1), :store(scratch, slot, offset)] { return :increment(first) }
-
-  [:store(_, link, _), _] = rest else return none
-  node = try CallerRegister.of(link)
-  if rest == [:store(scratch, node, 0), :store(node, slot, offset)] {
-    :push(node, first)
-  } else {
-    none
-  }
 }
 
 // Whether every step, including those in passages, stands for the code at its address.

@@ -10,12 +10,12 @@ import ./budget { Budget, Policy }
 import ./instruction { Address, Register }
 import ./memory { Costs, Memory, Tick }
 import ./model { Frame, Status, Thread, View }
-import ./per_core { scratch, slot }
 import ./program { Program }
+import ./progress { Progress }
 import ./ready_made
 import ./section { BadSection, Section }
+import ./shapes { run_increment, run_pop, run_push }
 import ./stats { Cause, Retries, Stats }
-import ./step { Step }
 
 pub type Fault = outside_memory | overflow | not_in_handler | no_such_core
 pub type State = waiting | running | halted | faulted(fault: Fault, at: Address)
