@@ -74,11 +74,17 @@ fn Counter.drain_under_lock(self, edit code: Assembler, to: CallerRegister) {
     body.emit(:load(left_over, slot, @first))
   })
 
+  // `absorb` only leaves a count behind if adding it would overflow.
   done = code.label()
   code.jump_if_zero(left_over, done)
+  fault_by_overflow(edit code)
+  code.place(done)
+}
+
+// No instruction just faults, so this adds 1 to the largest Int.
+fn fault_by_overflow(edit code: Assembler) {
   code.emit(:set(scratch, Int.max_value()))
   code.emit(:add(scratch, scratch, 1))
-  code.place(done)
 }
 
 pub fn Counter.total(self, kernel: Kernel) -> Int {
@@ -250,6 +256,7 @@ spec fn FreeList.is_described(self, kernel: Kernel, ledger: Ledger) -> Bool {
 // How often a task tries the shared lock before it supposes that the holder isn't running.
 internal const shared_lock_tries = 16
 
+// Runs the body under the guard, with `slot` set for the data that the task's core uses.
 fn guarded(edit code: Assembler, guard: Guard, body: fn(edit Assembler)) {
   match guard {
     :restart => code.restartable((edit section) => {
@@ -259,9 +266,7 @@ fn guarded(edit code: Assembler, guard: Guard, body: fn(edit Assembler)) {
     :core_lock(first) => {
       again = code.here()
       code.emit(:read_core(slot))
-      lock_core(edit code, first, again)
-      body(edit code)
-      unlock(edit code, first)
+      with_core_lock(edit code, first, again, body)
     }
     :shared_lock(word) => {
       lock_shared(edit code, word)
@@ -277,14 +282,12 @@ fn with_slot_locked(edit code: Assembler, guard: Guard, body: fn(edit Assembler)
 
   :core_lock(first) = guard else return guarded(edit code, guard, body)
   again = code.here()
-  lock_core(edit code, first, again)
-  body(edit code)
-  unlock(edit code, first)
+  with_core_lock(edit code, first, again, body)
 }
 
 // If a core's lock is held, its holder has most likely been taken off its core, so spinning
 // wouldn't help. The task yields, and goes on from `again`.
-fn lock_core(edit code: Assembler, first: Size, again: Label) {
+fn with_core_lock(edit code: Assembler, first: Size, again: Label, body: fn(edit Assembler)) {
   held = code.label()
   code.emit(:set(scratch, 1))
   code.emit(:exchange(scratch, slot, first))
@@ -292,6 +295,8 @@ fn lock_core(edit code: Assembler, first: Size, again: Label) {
   code.emit(:yield)
   code.jump(again)
   code.place(held)
+  body(edit code)
+  unlock(edit code, first)
 }
 
 // contention.stet follows this code's timing, so change the two together.
