@@ -58,11 +58,15 @@ inline fn Contention.begin_turn(edit self, core: Size) {
   turn.task = @tasks[turn.task].behind
   edit task = @tasks[turn.task]
   has_yielded = task.has_yielded()
-  task.span = if has_yielded { yield_lead + tries_span } else { task.span }
+
+  // Which way the `if`s below go can't be predicted. Working out their sums first lets the compiler
+  // choose between the values without a branch.
+  (span_after_yield, slice_end) = (yield_lead + tries_span, turn.next_start + @config.policy.slice)
+  task.span = if has_yielded { span_after_yield } else { task.span }
 
   // A task that has its core to itself goes from turn to turn with no switch.
   turn.start = turn.next_start
-  turn.expires_at = if turn.size == 1 { distant } else { turn.start + @config.policy.slice }
+  turn.expires_at = if turn.size == 1 { distant } else { slice_end }
   turn.acts_at = turn.start + if has_yielded { task.span } else { task.wait }
   turn.plan(edit task, tries_span, @config.costs.switch)
   @stats.atomics += shared_lock_tries * Int(has_yielded)
