@@ -106,7 +106,25 @@ pub fn Assembler.finish(self, max_length: Size = default_max_length) -> Frozen<P
     result.code.get(entry - 1) is some(:jump(_) | :resume | :halt)
   }
 
-  var code = copy @code, sections = List<Section>()
+  // The code is checked as it was written, since it mustn't run on into the jumps that are added.
+  var code = @aimed_code()
+  check_code(code, @handler)
+  sections = @add_retries(edit code)
+  var program = Program.new(code, @handler)
+  register_all(edit program, sections, max_length)
+
+  // This comes last, so that a program that has another mistake too is refused for that one.
+  check_handler(program)
+  Frozen.of(program)
+}
+
+// The code, with each jump aimed at its label.
+fn Assembler.aimed_code(self) -> List<Instruction> fails UnplacedLabel {
+  claim if succeeds {
+    result.size == @code.size and every at, instruction in result { @will_have(at, instruction) }
+  }
+
+  var code = copy @code
   for done, (at, label) in @jumps {
     invariant every other in 0..code.size {
       if any jump in @jumps[..done] { jump.0 == other } {
@@ -119,14 +137,17 @@ pub fn Assembler.finish(self, max_length: Size = default_max_length) -> Frozen<P
     code[at] = aimed(code[at], @address(label))
   }
 
-  prove every at, instruction in code { @will_have(at, instruction) }
+  code
+}
 
-  // The code is checked as it was written, since it mustn't run on into the jumps that are added.
-  check_code(code, @handler)
-  spec written = code
+// Returns the sections. A retry address has to be outside its section, so each that has no retry
+// label gets a jump back to its start, at the end of the code.
+fn Assembler.add_retries(self, edit code: List<Instruction>) -> List<Section>
+    fails UnplacedLabel | BadSection {
+  var sections = List<Section>()
   for done, Range { start, end, retry } in @ranges {
-    invariant written.is_prefix_of(code)
-      and every at in written.size..code.size { code[at] is :jump(_) }
+    invariant (old code).is_prefix_of(code)
+      and every at in (old code).size..code.size { code[at] is :jump(_) }
     invariant sections.size == done and every at in 0..done {
       sections[at].start == @ranges[at].start and sections[at].commit == @ranges[at].end - 1
     }
@@ -134,7 +155,7 @@ pub fn Assembler.finish(self, max_length: Size = default_max_length) -> Frozen<P
     if end == start { fail BadSection.commit_is_not_a_store }
     retry_at = if retry is some(label) { @address(label) } else { code.size }
     if retry is none {
-      code.push(:jump(start))  // A retry address has to be outside its section.
+      code.push(:jump(start))
     } else if retry_at >= @code.size {
       fail BadSection.outside_code
     }
@@ -142,19 +163,21 @@ pub fn Assembler.finish(self, max_length: Size = default_max_length) -> Frozen<P
     sections.push(Section { start, commit: end - 1, retry: retry_at })
   }
 
-  spec whole = code
-  var program = Program.new(code, @handler)
+  sections
+}
+
+fn register_all(edit program: Program, sections: [Section], max_length: Size) fails BadSection {
   for done, section in sections {
-    invariant program.code == whole and program.sections == sections[..done]
+    invariant program.code == old program.code
+      and program.sections == old program.sections + sections[..done]
 
     program.register(section, max_length)
   }
+}
 
-  if @handler is some(entry) and (entry == 0 or code[entry - 1].falls_through()) {
-    fail BadProgram.runs_into_handler
-  }
-
-  Frozen.of(program)
+fn check_handler(program: Program) fails BadProgram {
+  entry = program.handler else return
+  if entry == 0 or program.code[entry - 1].falls_through() { fail :runs_into_handler }
 }
 
 fn Assembler.address(self, label: Label) -> Address fails UnplacedLabel {
