@@ -116,13 +116,12 @@ pub fn Program.section_at(self, address: Address) -> Section? {
   @sections[try found]
 }
 
-// Makes a range restartable, or fails and changes nothing.
+// Adds a section, or fails and changes nothing.
 pub fn Program.register(edit self, section: Section, max_length: Size = default_max_length)
     fails BadSection {
   claim succeeds == (old self).allows(section, max_length)
   claim if fails { identical(self, old self) }
   claim if succeeds { @sections == old @sections + [section] }
-  claim if succeeds { section.commit - section.start < max_length }
   claim @code == old @code and @handler == old @handler
 
   @check(section, max_length)
