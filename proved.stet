@@ -223,7 +223,6 @@ pub fn list_keeps_its_nodes(
   } by {
     last = ledger.after_all(start, history.moves)
     desk_keeps_its_data(desk, ledger, config, words, calls, history.moves, kernel)
-    prove every node: Int { after.has(node) == last.is_listed(node, list.first, end) }
     prove every node: Int {
       last.is_listed(node, list.first, end) == (last.role(node) is :listed(_, _))
     }

@@ -146,6 +146,7 @@ fn Assembler.add_retries(self, edit code: List<Instruction>) -> List<Section>
     fails UnplacedLabel | BadSection {
   var sections = List<Section>()
   for done, Range { start, end, retry } in @ranges {
+    // Only jumps are added to the code.
     invariant (old code).is_prefix_of(code)
       and every at in (old code).size..code.size { code[at] is :jump(_) }
     invariant sections.size == done and every at in 0..done {

@@ -179,12 +179,6 @@ pub inline fn Passage.cross(
   }
 
   prove every view: View {
-    if view.holds(old registers, old memory.words) {
-      registers == @crossed_registers(view, core, from, to)
-    }
-  }
-
-  prove every view: View {
     if @is_at(view, point, core) and view.holds(old registers, old memory.words) {
       view.leads_to(crossing.applied(view, registers, memory.words))
     }

@@ -145,7 +145,6 @@ fn Kernel.strike_apart(edit self, edit strikes: Strikes, edit stretch: Stretch) 
     prove if (old self).has_saved_running() { @log.has(Int(id)) }
     @catch_up(core, at, edit stretch)
     @cores[core].clock = max(@cores[core].clock, at)  // An idle core's clock stands still.
-    prove @keeps_undo(old self) and if (old self).has_saved_running() { @log.has(Int(id)) }
     @migrate(id, core)
   }
 }
@@ -187,7 +186,6 @@ fn Kernel.run_core_apart(edit self, core: Size, until: Tick, edit stretch: Stret
   var clock = @cores[core].clock, reached: Int = until, laps_left = @laps_between_meetings()
   while clock < until {
     invariant @keeps_undo(old self)
-    invariant world_of(old self).runs_to(world_of(self))
 
     clock += @take_switch(core, until - clock)
     if clock == until { break }
@@ -298,8 +296,6 @@ inline fn Kernel.run_core_in_order(
   proof world.stays(world_of(self))
   var clock = @cores[core].clock, reached: Int = until
   while clock < until {
-    invariant world_of(old self).runs_to(world_of(self))
-
     clock += @take_switch(core, until - clock)
     if clock == until { break }
     id = @cores[core].running else @dispatch(core) else break

@@ -95,14 +95,7 @@ pub fn TaskLog.undo(edit self, edit tasks: [Task], edit links: Links) {
 pub fn TaskLog.clear(edit self) {
   claim @is_empty()
 
-  for saved in @new_tasks {
-    invariant every at, is_saved in @is_saved.items {
-      if is_saved { is_listed(@new_tasks, @old_tasks, at) }
-    }
-
-    @is_saved[saved.id] = false
-  }
-
+  for saved in @new_tasks { @is_saved[saved.id] = false }
   for saved in @old_tasks { @is_saved[saved.id] = false }
 
   @new_tasks = []  // Tasks are only new once, so this gives back its memory.
