@@ -196,7 +196,7 @@ test "a refusal says where the trouble is, or which limit to raise" {
     == "the slice has to be more than 250, to repay the task's extension"
 }
 
-test "the README's hand-written range is restarted on its new core" {
+test "a hand-written section is restarted on its new core" {
   var kernel = Kernel(Config { cores: 2 }, words: [0, 0])
   program = Program([
     :read_core(:r1),
@@ -213,4 +213,20 @@ test "the README's hand-written range is restarted on its new core" {
   kernel.migrate(task, core: 1)
   kernel.run(max_ticks: 1000)
   expect kernel.words() == [0, 5] and kernel.task(task).stats.retries.migration == 1
+}
+
+test "a task drains every core's count, and steals a node when its own core has none" {
+  (orders, buffers) = (Counter { first: 0 }, FreeList { first: 4 })
+  var code = Assembler(), words: List<Int> = [7, 0, 5, 1, 0, 0, 0, 0, 0]
+  buffers.stock(edit words, core: 3, node: 8)
+  orders.drain(edit code, :r1, cores: 4)
+  buffers.pop_or_steal(edit code, :r2, cores: 4)
+  buffers.push(edit code, :r2)
+  code.emit(:halt)
+
+  var kernel = Kernel(Config { cores: 4 }, words)
+  id = kernel.spawn(code.finish(), core: 0)
+  kernel.run(max_ticks: 1000)
+  task = kernel.task(id)
+  expect task.value(:r1) == 13 and task.value(:r2) == 8 and task.stats.fences == 4
 }

@@ -35,7 +35,7 @@ test "a drain adds each count to its register, and fences only the cores that ha
   expect task.stats.commits == 0
   expect [task.value(:r1), task.value(:r2), task.value(:r3), task.value(:r4)] == [0, 0, 0, 0]
 
-  // These are the README's costs, and a tick to halt.
+  // These are the costs in NOTES.md, and a tick to halt.
   expect task.stats.ticks
     == 1 + match guard {
       :restart => 1 + 4 * 4 + 3 * 200

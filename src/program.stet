@@ -178,7 +178,7 @@ fn Program.is_entered_from_outside(self, at: Address, section: Section) -> Bool 
   sources.first < section.start or sources.last > section.commit
 }
 
-// The README's list of what's asked of a new section.
+// NOTES.md's list of what's asked of a new section.
 pub spec fn Program.allows(self, section: Section, max_length: Int) -> Bool {
   Section { start, commit, retry } = section
   is_safe(@code, @handler, section)

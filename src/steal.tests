@@ -55,7 +55,7 @@ test "with a node on its own list, a stealing pop costs at most a tick more than
   expect extra == Int(guard is not :shared_lock(_))
 }
 
-test "a theft costs what the README says" {
+test "a theft costs what NOTES.md says" {
   expect ticks_to_pop(:restart, core: 0, steals: true) == 6
   expect ticks_to_pop(:restart, core: 1, steals: true) == 5 + 7 + 200
   expect ticks_to_pop(:restart, core: 2, steals: true) == 5 + 2 * 7 + 200

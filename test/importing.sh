@@ -1,23 +1,17 @@
 #!/bin/sh
-# Adds the package to a new project, and runs the README's examples that show their output there. An
-# import that only works inside this folder would pass every other test.
+# Adds the package to a new project, and runs the README's example there. An import that only works
+# inside this folder would pass every other test.
 set -e
 package=$PWD
 project=$(mktemp -d)
 trap 'rm -rf "$project"' EXIT
 cd "$project"
 
-# Prints the README's nth block in a language.
-block() { awk -v fence="\`\`\`$1" -v n="$2" 'inside && /^```/ { exit } inside; $0 == fence && --n == 0 { inside = 1 }' "$package/README.md"; }
-
-check() {
-  block stet "$1" > src/main.stet
-  block text "$2" > expected.txt
-  stet build src/main.stet --dev -o example
-  ./example | diff expected.txt -
-}
+# Prints the README's first block in a language.
+block() { awk -v fence="\`\`\`$1" 'inside && /^```/ { exit } inside; $0 == fence { inside = 1 }' "$package/README.md"; }
 
 stet new . tool empty > /dev/null
 stet add "$package" desk/rseq
-check 1 1
-check 3 2
+block stet > src/main.stet
+block text > expected.txt
+stet run src/main.stet | diff expected.txt -
